@@ -1,0 +1,67 @@
+// Samples the workers through /proc. This is the only module that touches the system's files.
+import io
+import ./sample { Frame, Sample }
+
+pub type Pid = Int where it >= 1
+
+pub type Error = no_such_process(Pid) | no_scheduler_counts | unknown_format(Pid)
+
+// A worker's open files. They stay tied to that one process, so a later process that's given the
+// same ID is never mistaken for it.
+type Probe { pid: Pid, status: io.File, schedstat: io.File, sleeps: Size = 0 }
+
+fn Probe.open(pid: Pid) -> Probe {
+  status = io.open("/proc/{pid}/status") catch io.Error { reason: :missing, .. } {
+    fail Error.no_such_process(pid)
+  }
+
+  schedstat = io.open("/proc/{pid}/schedstat") catch io.Error { reason: :missing, .. } {
+    fail if io.exists("/proc/{pid}") {
+      Error.no_scheduler_counts
+    } else {
+      Error.no_such_process(pid)
+    }
+  }
+
+  Probe { pid, status, schedstat }
+}
+
+// Returns none if the process is gone. Linux then fails the read with ESRCH, which io calls
+// `other`.
+fn contents(file: io.File) -> List<u8>? {
+  file.read_all() catch io.Error { reason: :other, .. } { return none }
+}
+
+fn Probe.read_once(self) -> Sample? {
+  status = try contents(@status)
+  schedstat = try contents(@schedstat)
+  found = sample.parse(status, schedstat) else fail Error.unknown_format(@pid)
+  if found.state is :exited { none } else { found }
+}
+
+// Returns none once the worker has exited.
+fn Probe.read(edit self) -> Sample? {
+  var found = try @read_once()
+
+  // The kernel prints the state before the count of sleeps. A worker that falls asleep in between
+  // would seem to have slept and woken again, so a second look settles it.
+  if found.state is :running and found.sleeps != @sleeps { found = try @read_once() }
+  @sleeps = found.sleeps
+  found
+}
+
+pub type Ending = time_up | exited(Pid)
+
+// Passes a frame to `handle` after each `interval`, until `length` has passed or a worker exits.
+pub fn run(pids: [Pid], length: Duration, interval: Duration, handle: fn(Frame)) -> Ending {
+  var probes = pids.map(pid => Probe.open(pid))
+  start = Clock.monotonic()
+  loop {
+    var samples = List<Sample>()
+    for edit probe in probes { samples.push(probe.read() else return :exited(probe.pid)) }
+    at = Clock.monotonic() - start
+    handle(Frame { at, samples })
+    if at >= length { return :time_up }
+    _ = Timer.sleep(min(interval, length - at))
+  }
+}

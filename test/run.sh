@@ -1,0 +1,31 @@
+#!/bin/sh
+# Runs the built program, $PROGRAM, on real processes that don't work in rounds.
+set -eu
+
+# Runs a command, saves what it prints in the files out and err, and checks its exit code.
+expect_exit() {
+  expected_code=$1
+  shift
+  code=0
+  "$@" > out 2> err || code=$?
+  if [ "$code" != "$expected_code" ]; then
+    echo "$*: expected exit code $expected_code, but got $code: $(cat out err)"
+    exit 1
+  fi
+}
+
+expect_text() {
+  grep -qF -- "$2" "$1" || { echo "expected '$2' in $1, but got: $(cat "$1")"; exit 1; }
+}
+
+expect_exit 0 "$PROGRAM" --help
+expect_text out usage
+
+# No process ID is this high.
+expect_exit 2 "$PROGRAM" $$ 99999999
+expect_text err 'there is no process 99999999'
+
+sleep 3 &
+sleeper=$!
+expect_exit 0 "$PROGRAM" $$ $sleeper --for 1m
+expect_text err "process $sleeper exited"
