@@ -1,0 +1,165 @@
+// Finds the rounds in a stream of frames.
+//
+// When the last worker reaches the barrier, those who were waiting for it all wake. That's a
+// *release*, and a round is the time from one release to the next. At most barriers the last worker
+// never sleeps, so a release doesn't need everyone to wake. It needs nobody to sleep through it.
+import ./activity { Activity }
+import ./sample { Frame, Sample }
+
+pub data Round {
+  length: Duration,
+  // When each worker went to sleep at the barrier, from the round's start. For one that didn't,
+  // it's the round's length.
+  finishes: List<Duration>,
+  activities: List<Activity>,
+  // The longest gap between two frames in which a worker slept or woke. A gap in which nobody did
+  // can't hide anything.
+  blur: Duration,
+  // How many workers woke in the middle of the round, apart from either release.
+  strays: Size,
+}
+
+// Wakeups count as shared if they're within this fraction of the round's length of each other, or
+// are seen in neighboring frames. A barrier that wakes its workers in turn can take a while.
+const spread_divisor = 8
+
+// A sleep that has ended. Something that's seen in a frame is dated halfway to the frame before.
+data Sleep { from: Duration, until: Duration }
+
+// One worker's sleeps since the last release.
+data History { sleeps: List<Sleep> = [], asleep_since: Duration = 0s }
+
+// The kernel counts every sleep, so this also finds one that began and ended between two samples.
+// The end of a stall isn't a wakeup.
+fn has_woken(before: Sample, after: Sample) -> Bool {
+  begun = after.sleeps - before.sleeps + if before.state is :asleep { 1 } else { 0 }
+  unfinished = if after.state is :running { 0 } else { 1 }
+  begun > unfinished
+}
+
+fn History.add(edit self, before: Sample, after: Sample, now: Duration) {
+  was_asleep = before.state is :asleep
+  woke = has_woken(before, after)
+  if woke {
+    @sleeps.push(Sleep { from: if was_asleep { @asleep_since } else { now }, until: now })
+  }
+
+  if woke or not was_asleep { @asleep_since = now }
+}
+
+// Returns the first sleep that ended at `time` or later.
+fn History.ended_since(self, time: Duration) -> Sleep? {
+  @sleeps.get(@sleeps.partition_point(sleep => sleep.until < time))
+}
+
+// A release, and the frame in which it was seen.
+data Release { at: Duration, frame: Frame }
+
+pub type Tracker {
+  histories: List<History>,
+  latest: Frame,
+  latest_date: Duration,  // the date of what was seen in the latest frame
+  release: Release? = none,
+  blur: Duration = 0s,
+}
+
+pub fn Tracker.new(first: Frame) -> Tracker {
+  history = History { asleep_since: first.at }
+  Tracker {
+    histories: List.filled(first.samples.size, history),
+    latest: first,
+    latest_date: first.at,
+  }
+}
+
+// Returns the round that ended just before this frame, if one did. What comes before the first
+// release is only part of a round, and is left out.
+pub fn Tracker.add(edit self, frame: Frame) -> Round? {
+  require frame.samples.size == @histories.size
+
+  gap = frame.at - @latest.at
+  now = frame.at - gap / 2
+  for worker, after in frame.samples {
+    before = @latest.samples[worker]
+    @histories[worker].add(before, after, now)
+    if (before.state, before.sleeps) != (after.state, after.sleeps) { @blur = max(@blur, gap) }
+  }
+
+  start = @release?.at else 0s
+  shared_since = min(@latest_date, now - (now - start) / spread_divisor)
+
+  // One release may be seen in two frames, since the workers aren't all read at one instant.
+  is_echo = @release?.frame.at == @latest.at
+  @latest = frame
+  @latest_date = now
+  if is_echo { @forget_sleeps() }
+  if not @is_release(shared_since) { return none }
+
+  round = @release.map(opening => @round_since(opening, shared_since))
+  @release = Release { at: now, frame }
+  @blur = gap
+  @forget_sleeps()
+  round
+}
+
+fn Tracker.forget_sleeps(edit self) {
+  for edit history in @histories { history.sleeps.clear() }
+}
+
+// How many workers have to wake together. It's a majority, and not all but one, since a worker that
+// arrives just before the last one may not have time to fall asleep.
+fn quorum(workers: Size) -> Int { min(workers - 1, workers / 2 + 1) }
+
+fn Tracker.is_release(self, shared_since: Duration) -> Bool {
+  wakeups = @histories.filter_map(history => history.ended_since(shared_since)?.until)
+  first_wakeup = wakeups.min() else return false
+  for worker, history in @histories {
+    is_asleep = @latest.samples[worker].state is :asleep
+    if is_asleep
+        and history.asleep_since < first_wakeup
+        and history.ended_since(shared_since) is none {
+      return false
+    }
+  }
+
+  wakeups.size >= quorum(@histories.size)
+}
+
+fn Tracker.finish_of(self, worker: Size, shared_since: Duration) -> Duration {
+  history = @histories[worker]
+  if history.ended_since(shared_since) is some(sleep) { return sleep.from }
+  if @latest.samples[worker].state is :asleep { history.asleep_since } else { @latest_date }
+}
+
+fn Tracker.round_since(self, opening: Release, shared_since: Duration) -> Round {
+  length = @latest_date - opening.at
+  settled = opening.at + length / spread_divisor
+  Round {
+    length,
+    // A worker that slept through the whole round finished at its start.
+    finishes: List.filled_by(
+      @histories.size,
+      worker => max(@finish_of(worker, shared_since) - opening.at, 0s),
+    ),
+    activities: activity.between(opening.frame, @latest),
+    blur: @blur,
+    strays: @histories.count(
+      history => history.sleeps.any(sleep => settled < sleep.until < shared_since)
+    ),
+  }
+}
+
+// Returns none if the samples can't tell who was last.
+pub fn Round.last_worker(self) -> Size? {
+  claim if result is some(last) {
+    last < @finishes.size
+      and every other in 0..@finishes.size { other == last or @finishes[other] < @finishes[last] }
+  }
+
+  last = try @finishes.find_max_by(finish => finish)
+  for other, finish in @finishes {
+    if other != last and finish >= @finishes[last] { return none }
+  }
+
+  last
+}

@@ -1,0 +1,108 @@
+import ./lockstep { Load, Lockstep, drawn }
+
+fn rounds_in(frames: [Frame]) -> List<Round> {
+  var tracker = Tracker.new(frames[0]), found = List<Round>()
+  for frame in frames[1..] {
+    if tracker.add(frame) is some(round) { found.push(round) }
+  }
+
+  found
+}
+
+fn lengths(rows: [Str]) -> List<Int> { rounds_in(drawn(rows)).map(round => round.length.ms()) }
+
+test "a round runs from one shared wakeup to the next" {
+  [first, second] = rounds_in(drawn([
+    "..###.......#########.#",
+    "..######....####......#",
+    "###################...#",
+  ])) else panic("expected two rounds")
+  expect first.length == 10ms and first.finishes == [3ms, 6ms, 10ms]
+  expect first.last_worker() == 2
+  expect second.length == 10ms and second.finishes == [9ms, 4ms, 7ms]
+  expect second.last_worker() == 0
+}
+
+test "a release that's seen over two frames is one release" {
+  expect lengths([
+    "..###.......###.......##",
+    "...###.......###.......#",
+    "########################",
+  ]) == [10, 10]
+  expect lengths([
+    "..#!#.......#!#.......#!",
+    "########################",
+  ]) == [10, 10]
+}
+
+test "in a long round, the workers may be woken in turn" {
+  expect lengths([
+    "..####....................................######",
+    "..####......................................####",
+    "..####........................................##",
+    "################################################",
+  ]) == [44]
+}
+
+test "one worker's own sleep isn't a release" {
+  [round] = rounds_in(drawn([
+    "..###..###......#",
+    "..###########...#",
+    "#################",
+  ])) else panic("expected one round")
+  expect round.length == 14ms and round.finishes[0] == 8ms and round.strays == 1
+}
+
+test "nobody sleeps through a release" {
+  expect lengths([
+    "..##............#",
+    "#########..######",
+  ]) == [14]
+}
+
+test "the end of a wait for the disk isn't a wakeup" {
+  expect lengths([
+    "..##DDD###......#",
+    "#################",
+  ]) == [14]
+}
+
+test "a sleep that's too short to see ends a round, in which nobody is known to be last" {
+  [round] = rounds_in(drawn([
+    "##!#########!",
+    "#############",
+  ])) else panic("expected one round")
+  expect round.length == 10ms and round.last_worker() is none
+}
+
+test "only a gap in which something happened blurs a round" {
+  frames = drawn([
+    "..####..............#",
+    "#####################",
+  ])
+  expect rounds_in(frames[..8] + frames[16..]).map(round => round.blur) == [1ms]
+  expect rounds_in(frames[..4] + frames[12..]).map(round => round.blur) == [9ms]
+}
+
+type WorkMs = Int where 1 <= it <= 30
+type Works = List<WorkMs> where 1 <= it.size <= 8
+
+test "finds every round of a simulation, and who was last" (
+  others: Works,
+  place: u8,
+  has_coordinator: Bool,
+  seed: u8,
+) {
+  last = Int(place) % (others.size + 1)
+  var loads = others.map(ms => Load { work: ms * 1ms })
+  loads.insert(last, Load { work: 33ms })
+  simulation = Lockstep { loads, handover: if has_coordinator { 300us } else { 0s } }
+
+  found = rounds_in(simulation.frames(350ms, seed))
+  expect found.size == 9
+  for round in found {
+    expect (round.length - simulation.period()).abs() <= 1200us
+    expect round.last_worker() == last and round.strays == 0
+    for worker, load in loads { expect (round.finishes[worker] - load.work).abs() <= 1500us }
+  }
+}
