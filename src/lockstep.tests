@@ -1,6 +1,7 @@
 // Made-up simulations, and what the kernel would say about them, for the other tests to watch.
 import random
 import ./sample { Frame, Sample }
+import ./survey { Survey }
 
 // What one worker needs in each round.
 pub data Load { work: Duration, queued: Duration = 0s }
@@ -77,4 +78,10 @@ pub fn drawn(rows: [Str]) -> List<Frame> {
   }
 
   frames
+}
+
+pub fn survey_of(frames: [Frame]) -> Survey {
+  var found = Survey.new(frames[0])
+  for frame in frames[1..] { found.add(frame) }
+  found
 }

@@ -1,0 +1,116 @@
+// Decides whether the rounds that were found can be trusted, and adds up those that can.
+import ./activity { Activity }
+import ./rounds { Round, Tracker }
+import ./sample { Frame }
+
+// To be distinguished, a round needs as much work as would fill this many gaps between samples.
+pub const min_gaps_per_round = 5
+
+pub const min_rounds = 5
+
+// A barrier may take a few sleeps to pass. Many more than that are rounds that went unseen.
+const max_sleeps_per_round = 8
+
+type Quality = clear | brief | disorderly
+
+// A round is measured by its work, and not just by its length. When a rival holds up one worker of
+// a fast simulation, the pause looks like a long round, but little gets done in it.
+fn quality_of(round: Round) -> Quality {
+  most_work = round.activities.map(done => done.work).max() else 0s
+  if min(round.length, most_work) < round.blur * min_gaps_per_round { return :brief }
+
+  // If half of the workers woke partway through, it's several rounds, or they aren't in lockstep.
+  if round.strays * 2 >= round.finishes.size { :disorderly } else { :clear }
+}
+
+pub data Timing { length: Duration, finishes: List<Duration> }
+
+// A worker's totals over the clear rounds.
+pub data Tally { work: Duration = 0s, queued: Duration = 0s, times_last: Size = 0 }
+
+// The rounds that were seen clearly.
+pub data Rounds { timings: List<Timing>, tallies: List<Tally> }
+
+// The reasons why the rounds can't be judged.
+pub type Doubt = no_rounds | too_brief | not_in_lockstep | too_few
+
+pub type Finding = clear(Rounds) | unclear(Doubt)
+
+pub type Survey {
+  first: Frame,
+  last: Frame,
+  pub readonly frame_count: Size = 1,
+  tracker: Tracker,
+  clear: Rounds,
+  has_any_round: Bool = false,
+  // The processor time that went into each quality of round, and each worker's sleeps in them all.
+  clear_work: Duration = 0s,
+  brief_work: Duration = 0s,
+  disorderly_work: Duration = 0s,
+  sleeps: List<Int>,
+}
+
+pub fn Survey.new(first: Frame) -> Survey {
+  workers = first.samples.size
+  Survey {
+    first,
+    last: first,
+    tracker: Tracker.new(first),
+    clear: Rounds { timings: [], tallies: List.filled(workers, Tally {}) },
+    sleeps: List.filled(workers, 0),
+  }
+}
+
+pub fn Survey.add(edit self, frame: Frame) {
+  @last = frame
+  @frame_count += 1
+  round = @tracker.add(frame) else return
+
+  @has_any_round = true
+  var work = 0s
+  for worker, done in round.activities {
+    work += done.work
+    @sleeps[worker] += done.sleeps
+  }
+
+  match quality_of(round) {
+    :brief => @brief_work += work
+    :disorderly => @disorderly_work += work
+    :clear => {
+      @clear_work += work
+      @clear.add(round)
+    }
+  }
+}
+
+fn Rounds.add(edit self, round: Round) {
+  @timings.push(Timing { length: round.length, finishes: round.finishes })
+  for worker, done in round.activities {
+    @tallies[worker].work += done.work
+    @tallies[worker].queued += done.queued
+  }
+
+  if round.last_worker() is some(worker) { @tallies[worker].times_last += 1 }
+}
+
+pub fn Survey.length(self) -> Duration { @last.at - @first.at }
+
+// What each worker did during the whole watch, whether or not that was in rounds.
+pub fn Survey.activities(self) -> List<Activity> { activity.between(@first, @last) }
+
+// The clear rounds have to hold two thirds of the work, or they don't speak for the simulation.
+pub fn Survey.doubt(self) -> Doubt? {
+  if not @has_any_round { return :no_rounds }
+  if @clear.timings.is_empty() or @clear_work < (@brief_work + @disorderly_work) * 2 {
+    return if @disorderly_work > @brief_work { :not_in_lockstep } else { :too_brief }
+  }
+
+  // One worker may often sleep for reasons of its own, so this goes by the median.
+  typical_sleeps = @sleeps.sorted()[@sleeps.size / 2]
+  if typical_sleeps > @clear.timings.size * max_sleeps_per_round { return :too_brief }
+  if @clear.timings.size < min_rounds { :too_few } else { none }
+}
+
+pub fn Survey.finding(self) -> Finding {
+  if @doubt() is some(doubt) { :unclear(doubt) } else { :clear(@clear) }
+}

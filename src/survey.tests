@@ -1,0 +1,93 @@
+import ./lockstep { Load, Lockstep, of_ms, sample_times, survey_of }
+
+fn clear_rounds(frames: [Frame]) -> Rounds {
+  :clear(found) = survey_of(frames).finding() else panic("the rounds should be clear")
+  found
+}
+
+test "adds up each worker's work, queueing and last places" {
+  loads: List<Load> = [Load { work: 10ms }, Load { work: 12ms, queued: 8ms }]
+  found = clear_rounds(Lockstep { loads }.frames(1010ms))
+  expect found.timings.size == 49
+  expect found.tallies.map(tally => tally.times_last) == [0, 49]
+  for worker, load in loads {
+    expect (found.tallies[worker].work / 49 - load.work).abs() < 100us
+    expect (found.tallies[worker].queued / 49 - load.queued).abs() < 200us
+  }
+}
+
+type BriefMicros = Int where 20 <= it <= 4000
+type Percent = Int where 1 <= it <= 99
+type Percents = List<Percent> where 1 <= it.size <= 5
+
+// A period that's close to the sampling interval makes the states change slowly, as a wheel does on
+// film.
+test "brief rounds are never taken for long ones" (
+  period: BriefMicros,
+  shares: Percents,
+  has_coordinator: Bool,
+  is_evenly_sampled: Bool,
+) {
+  loads =
+    shares.map(share => Load { work: period * 1us * share / 100 }) + [Load { work: period * 1us }]
+  simulation = Lockstep { loads, handover: if has_coordinator { 10us } else { 0s } }
+  times = if is_evenly_sampled { List.filled_by(300, i => i * 1ms) } else { sample_times(300ms) }
+  expect survey_of(times.map(time => simulation.frame(time))).doubt() == :too_brief
+}
+
+test "rounds that are too brief for slow sampling are clear at a faster one" {
+  simulation = of_ms([10, 20])
+  expect survey_of(List.filled_by(200, i => simulation.frame(i * 7ms))).doubt() == :too_brief
+  expect survey_of(List.filled_by(200, i => simulation.frame(i * 2ms))).doubt() is none
+}
+
+test "pauses in a fast simulation aren't rounds" {
+  simulation = Lockstep { loads: [Load { work: 50us }, Load { work: 100us }] }
+
+  // It runs for 1 ms in every 20, and is held up with one worker asleep for the rest.
+  frames = sample_times(1s).map(time => {
+    progress = (time / 20ms) * 1ms + min(time - time.round_down(20ms), 1ms) + 70us
+    Frame { ..simulation.frame(progress), at: time }
+  })
+
+  expect survey_of(frames).doubt() == :too_brief
+}
+
+test "a long step now and then doesn't speak for many brief ones" {
+  simulation = Lockstep { loads: [Load { work: 50us }, Load { work: 100us }] }
+
+  // After each 5 ms of brief rounds, the second worker spends 95 ms on a checkpoint.
+  frames = sample_times(2s).map(time => {
+    progress = (time / 100ms) * 5ms + min(time - time.round_down(100ms), 5ms) + 70us
+    var frame = Frame { ..simulation.frame(progress), at: time }
+    frame.samples[1].work = time
+    frame
+  })
+
+  expect survey_of(frames).doubt() == :too_brief
+}
+
+test "rounds that pass while the watcher is held up are left out" {
+  frames = of_ms([10, 20]).frames(1s).filter(frame => not (405ms < frame.at < 495ms))
+  for timing in clear_rounds(frames).timings { expect (timing.length - 20ms).abs() <= 1200us }
+}
+
+test "workers that keep their own time aren't in lockstep" {
+  periods = [37ms, 53ms, 71ms, 43ms]
+  workers = each(2, 3, 4)
+  frames = sample_times(5s).map(time => Frame {
+    at: time,
+    samples: periods[..workers].map(period => Load { work: period / 3 }.sample(period, time)),
+  })
+
+  expect survey_of(frames).doubt() == :not_in_lockstep
+}
+
+test "workers that never sleep show no rounds" {
+  expect survey_of(of_ms([20, 20]).frames(1s)).doubt() == :no_rounds
+}
+
+test "five rounds are needed" {
+  expect survey_of(of_ms([10, 20]).frames(110ms)).doubt() == :too_few
+  expect survey_of(of_ms([10, 20]).frames(130ms)).doubt() is none
+}
