@@ -1,0 +1,52 @@
+import ./lockstep { Load, Lockstep, survey_of }
+
+// Takes each worker's work and queueing, in milliseconds.
+fn diagnose(loads: [(Int, Int)]) -> Diagnosis {
+  simulation = Lockstep {
+    loads: loads.map(((work, queued)) => Load { work: work * 1ms, queued: queued * 1ms }),
+  }
+
+  :clear(found) =
+    survey_of(simulation.frames(2s)).finding() else panic("the rounds should be clear")
+  of(found)
+}
+
+fn Diagnosis.causes(self) -> List<Cause> { List.filled_by(@workers.size, worker => @cause(worker)) }
+
+test "a straggler with more work" {
+  found = diagnose([(20, 0), (40, 0), (20, 1)])
+  expect found.stragglers() == [1]
+  expect found.causes() == [:nothing, :more_work, :nothing]
+}
+
+test "a straggler with less processor time" {
+  found = diagnose([(20, 0), (20, 0), (each(15, 20, 22), 20)])
+  expect found.stragglers() == [2] and found.cause(2) == :competition
+}
+
+test "a straggler with both" {
+  found = diagnose([(30, 30), (20, 0), (20, 0)])
+  expect found.stragglers() == [0] and found.cause(0) == :both
+}
+
+test "the worker with the most work needn't be the straggler" {
+  found = diagnose([(30, 0), (20, 25), (20, 0)])
+  expect found.stragglers() == [1]
+  expect found.causes() == [:more_work, :competition, :nothing]
+}
+
+test "a tiny slab's wait for a processor isn't competition" {
+  expect diagnose([(2, 1), (100, 0)]).cause(0) == :nothing
+}
+
+fn stragglers_of(times_last: [Size]) -> List<Size> {
+  workers =
+    times_last.map(times => Worker { work: 1ms, queued: 0s, finish: 1ms, times_last: times })
+  Diagnosis { round_count: 100, round_length: 1ms, workers }.stragglers()
+}
+
+test "several workers may take turns at being last" {
+  expect stragglers_of([25, 24, 51, 0]) == [2, 0]
+  expect stragglers_of([3, 9, 9]) == [1]
+  expect stragglers_of([0, 0]).is_empty()
+}
