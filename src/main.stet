@@ -3,9 +3,9 @@
 // Watches the workers of a lockstep simulation, and reports who everyone waits for.
 import cli
 import io
-import ./activity
+import ./diagnosis
 import ./report
-import ./sample { Frame }
+import ./survey { Survey }
 import ./watch { Pid }
 
 // Watches the workers of a lockstep simulation, and reports who everyone waits for.
@@ -23,20 +23,29 @@ Options is cli.Cli {
 
 type Period = Duration where it > 0s, "must be more than zero"
 
+// Returns 0 if the rounds could be judged, and otherwise 1.
 fn run(options: Options) -> u8 {
-  var first: Frame? = none, last: Frame? = none
+  var so_far: Survey? = none
   ending = watch.run(options.pids, options.length, options.interval, frame => {
-    if first is none { first = frame }
-    last = frame
+    if edit so_far is some(started) { started.add(frame) } else { so_far = Survey.new(frame) }
   })
 
   if ending is :exited(pid) {
     Log.line("waitsfor: process {pid} exited, which ended the watch")
   }
 
-  (some(from), some(to)) = (first, last) else return 1
-  io.write_stdout(report.activity_table(options.pids, activity.between(from, to)))
-  0
+  watched = so_far else return 1
+  heading = report.heading(options.pids, watched)
+  match watched.finding() {
+    :unclear(doubt) => {
+      io.write_stdout(heading + report.unclear(options.pids, watched, doubt))
+      1
+    }
+    :clear(rounds) => {
+      io.write_stdout(heading + report.stragglers(options.pids, diagnosis.of(rounds)))
+      0
+    }
+  }
 }
 
 fn message(problem: watch.Error) -> LogLine {

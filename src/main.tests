@@ -1,5 +1,8 @@
 // These tests run the real main on a simulated machine, whose /proc they fill in.
+import sim
+import tasks
 import server/scenarios { CommandResult, main_host, run_command, start_command }
+import ./lockstep { Load, Lockstep, of_ms }
 import ./sample { Sample }
 
 // Changes the files in place, since the watcher keeps them open.
@@ -19,37 +22,89 @@ fn publish(pid: Int, now: Sample) {
   })
 }
 
-const idle = Sample { state: :asleep, sleeps: 0, work: 0s, queued: 0s }
+const starting = Sample { state: :running, sleeps: 0, work: 0s, queued: 0s }
 
 fn with_workers(pids: [Int], scene: fn()) {
   scenarios.run(main, autostart: false, () => {
-    for pid in pids { publish(pid, idle) }
+    sim.set_max_delay(0s)  // The reports depend on when each sample is taken.
+    for pid in pids { publish(pid, starting) }
     scene()
   })
 }
 
-test "reports what each worker did during the watch" with scenarios {
-  with_workers([11, 12], () => {
-    watcher = start_command("11 12 --for 100ms")
-    scenarios.wait(50ms)
-    publish(12, Sample { state: :running, sleeps: 3, work: 20ms, queued: 1500us })
-    expect watcher.wait_for_exit(1s) == 0
-    expect watcher.stdout() == """
-      pid     work  queued  sleeps
-       11   0.0 ms  0.0 ms       0
-       12  20.0 ms  1.5 ms       3
+// Watches a simulation for 400 ms. Its workers' process IDs are 11, 12 and so on.
+fn watch_of(simulation: Lockstep, arguments: Str = "") -> CommandResult {
+  pids = List.filled_by(simulation.loads.size, worker => 11 + worker)
+  var result = CommandResult {}
+  with_workers(pids, () => {
+    watcher =
+      start_command("{pids.map(pid => "{pid}").join(" ")} --for 400ms --interval 2ms {arguments}")
 
-      """
+    // The files change halfway between two samples.
+    _ = tasks.sleep(1ms)
+    for step in 1..=200 {
+      for worker, now in simulation.frame(step * 2ms).samples { publish(pids[worker], now) }
+      _ = tasks.sleep(2ms)
+    }
+
+    exit_code = watcher.wait_for_exit(1s) else panic("the watch should have ended")
+    result = CommandResult { exit_code, stdout: watcher.stdout(), stderr: watcher.stderr() }
   })
+
+  result
 }
 
-test "a worker's exit ends the watch" with scenarios {
+test "names a straggler that has more work" with scenarios {
+  expect watch_of(of_ms([20, 40, 24])) == CommandResult {
+    stdout: """
+      Watched 3 workers for 0.4 s (201 samples of each).
+      Saw 9 rounds of 40.0 ms. In the average round:
+
+      worker  pid     work  queued  waiting  last  slowed by
+           1   11  20.0 ms  0.0 ms  20.0 ms     0
+           2   12  40.0 ms  0.0 ms   0.0 ms     9  more work
+           3   13  24.0 ms  0.0 ms  16.0 ms     0
+
+      Everyone waits for worker 2 (pid 12), last in 9 of 9 rounds.
+      It has more work: 43% above the average.
+
+      """,
+  }
+}
+
+test "names a straggler that gets less processor time" with scenarios {
+  loads: List<Load> = [Load { work: 20ms, queued: 20ms }, Load { work: 20ms }]
+  expect watch_of(Lockstep { loads }).stdout.ends_with("""
+    Everyone waits for worker 1 (pid 11), last in 9 of 9 rounds.
+    It gets less processor time: it's queued for 50% of the time that it could have run.
+
+    """)
+}
+
+test "says when the rounds are too brief" with scenarios {
+  expect watch_of(of_ms([1, 4])) == CommandResult {
+    exit_code: 1,
+    stdout: """
+      Watched 2 workers for 0.4 s (201 samples of each).
+      The rounds are too brief to distinguish. Each needs enough work to span several samples.
+      No rebalancing is offered.
+
+      worker  pid      work  queued  sleeps
+           1   11  100.0 ms  0.0 ms     100
+           2   12  400.0 ms  0.0 ms       0
+
+      """,
+  }
+}
+
+test "a worker's exit ends the watch, and what was seen is reported" with scenarios {
   with_workers([11, 12], () => {
     watcher = start_command("11 12 --for 1h")
     scenarios.wait(50ms)
-    publish(12, Sample { ..idle, state: :exited })
-    expect watcher.wait_for_exit(1s) == 0
+    publish(12, Sample { ..starting, state: :exited })
+    expect watcher.wait_for_exit(1s) == 1
     expect watcher.stderr() == "waitsfor: process 12 exited, which ended the watch\n"
+    expect watcher.stdout().contains("No rounds were found.")
   })
 }
 

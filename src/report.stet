@@ -1,20 +1,101 @@
 // Words the findings for the user.
 import unicode
-import ./activity { Activity }
+import ./diagnosis { Cause, Diagnosis }
+import ./survey { Doubt, Survey }
 
 fn milliseconds(time: Duration) -> Text { "{(time.float_seconds() * 1000.0).to_fixed(1)} ms" }
 
-// Lists what each worker did during the whole watch.
-pub fn activity_table(pids: [Int], activities: [Activity]) -> Text {
-  var rows: List<List<Text>> = [["pid", "work", "queued", "sleeps"]]
-  for worker, done in activities {
+fn percent(part: Duration, whole: Duration) -> Text {
+  "{(100.0 * part.float_seconds() / whole.float_seconds()).to_fixed(0)}%"
+}
+
+pub fn heading(pids: [Int], watched: Survey) -> Text {
+  seconds = watched.length().float_seconds().to_fixed(1)
+  samples = watched.frame_count.with_noun("sample", "samples")
+  "Watched {pids.size} workers for {seconds} s ({samples} of each).\n"
+}
+
+table explanation(doubt: Doubt) -> Str {
+  :no_rounds       => "No rounds were found. Every process that's named has to be a worker that sleeps while it\nwaits, and the watch has to span several rounds."
+  :too_brief       => "The rounds are too brief to distinguish. Each needs enough work to span several samples."
+  :not_in_lockstep => "These processes often wake at different times, so they don't seem to be in lockstep."
+  :too_few         => "Too few whole rounds were seen. Watch for longer, with --for."
+}
+
+// Says why the rounds can't be judged, and lists what each worker did during the whole watch.
+pub fn unclear(pids: [Int], watched: Survey, doubt: Doubt) -> Text {
+  var rows: List<List<Text>> = [["worker", "pid", "work", "queued", "sleeps"]]
+  for index, done in watched.activities() {
     rows.push([
-      "{pids[worker]}",
+      "{index + 1}",
+      "{pids[index]}",
       milliseconds(done.work),
       milliseconds(done.queued),
       "{done.sleeps}",
     ])
   }
 
-  unicode.format_table(rows, [:right; 4])
+  "{explanation(doubt)}\nNo rebalancing is offered.\n\n" + unicode.format_table(rows, [:right; 5])
+}
+
+table label(cause: Cause) -> Str {
+  :nothing     => ""
+  :more_work   => "more work"
+  :competition => "competition"
+  :both        => "more work and competition"
+}
+
+fn workers_table(pids: [Int], found: Diagnosis) -> Text {
+  var rows: List<List<Text>> = [["worker", "pid", "work", "queued", "waiting", "last", "slowed by"]]
+  for index, worker in found.workers {
+    rows.push([
+      "{index + 1}",
+      "{pids[index]}",
+      milliseconds(worker.work),
+      milliseconds(worker.queued),
+      milliseconds(found.round_length - worker.finish),
+      "{worker.times_last}",
+      label(found.cause(index)),
+    ])
+  }
+
+  unicode.format_table(rows, [:right; 6])
+}
+
+fn reason(found: Diagnosis, index: Size) -> Text {
+  worker = found.workers[index]
+  average = found.average_work()
+  extra = "{percent(worker.work - average, average)} above the average"
+  queued = "queued for {percent(worker.queued, worker.work + worker.queued)} of the time that it could have run"
+  match found.cause(index) {
+    :more_work => "It has more work: {extra}."
+    :competition => "It gets less processor time: it's {queued}."
+    :both => "It has more work: {extra}.\nIt also gets less processor time: it's {queued}."
+    :nothing => {
+      elsewhere = worker.finish - worker.work - worker.queued
+      if elsewhere <= found.round_length / 10 {
+        return "It has neither clearly more work nor less processor time."
+      }
+
+      "It loses {milliseconds(elsewhere)} a round off the processor, as to a disk or a CPU quota."
+    }
+  }
+}
+
+pub fn stragglers(pids: [Int], found: Diagnosis) -> Text {
+  var text = "Saw {found.round_count} rounds of {milliseconds(found.round_length)}. In the average round:\n\n"
+  text += workers_table(pids, found)
+  slowest = found.stragglers()
+  if slowest.is_empty() {
+    text += "\nThe workers finish too close together to tell who is last.\n"
+  }
+
+  for index in slowest {
+    times = found.workers[index].times_last
+    lead = if times * 2 > found.round_count { "Everyone waits for" } else { "Some rounds wait for" }
+    text += "\n{lead} worker {index + 1} (pid {pids[index]}), last in {times} of {found.round_count} rounds.\n"
+    text += "{reason(found, index)}\n"
+  }
+
+  text
 }

@@ -27,5 +27,6 @@ expect_text err 'there is no process 99999999'
 
 sleep 3 &
 sleeper=$!
-expect_exit 0 "$PROGRAM" $$ $sleeper --for 1m
+expect_exit 1 "$PROGRAM" $$ $sleeper --for 1m
 expect_text err "process $sleeper exited"
+expect_text out 'No rounds were found'
