@@ -35,31 +35,36 @@ pub fn Diagnosis.average_work(self) -> Duration {
   total(@workers.map(worker => worker.work)) / @workers.size
 }
 
-// Every wakeup brings a little queueing, which would look large beside a very small slab's work. So
-// it has to matter to the round as well.
-fn has_competition(worker: Worker, round_length: Duration) -> Bool {
-  worker.queued > worker.work / 10 and worker.queued > round_length / 50
+// Even on an idle machine a wakeup brings a little queueing, which would look large beside a very
+// small slab's work.
+const wakeup_allowance = 500us
+
+fn has_competition(worker: Worker) -> Bool {
+  worker.queued > worker.work / 10 and worker.queued > wakeup_allowance
 }
 
 // Sharing a processor also means sharing its caches, so the same rows take a little longer to
 // compute. A worker with a rival is therefore allowed more before its slab is blamed.
-fn cause_of(worker: Worker, average_work: Duration, round_length: Duration) -> Cause {
+fn cause_of(worker: Worker, average_work: Duration) -> Cause {
   // A worker isn't blamed for work that it didn't do, or excused by queueing that didn't happen.
   claim if worker.work <= average_work { result is :nothing | :competition }
   claim if worker.queued == 0s { result is :nothing | :more_work }
 
-  require average_work >= 0s, round_length >= 0s
+  // However small its slab, a worker that plainly has a rival is known to have one.
+  claim if 0s <= worker.work <= average_work and worker.queued >= max(worker.work / 4, 1ms) {
+    result is :competition
+  }
 
-  if has_competition(worker, round_length) {
+  require average_work >= 0s
+
+  if has_competition(worker) {
     if worker.work > average_work + average_work / 10 { :both } else { :competition }
   } else {
     if worker.work > average_work + average_work / 50 { :more_work } else { :nothing }
   }
 }
 
-pub fn Diagnosis.cause(self, worker: Size) -> Cause {
-  cause_of(@workers[worker], @average_work(), @round_length)
-}
+pub fn Diagnosis.cause(self, worker: Size) -> Cause { cause_of(@workers[worker], @average_work()) }
 
 // Returns the worker that's most often last, and then any others that are last in a quarter of the
 // rounds. It's empty if every round was a tie.

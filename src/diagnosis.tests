@@ -35,8 +35,10 @@ test "the worker with the most work needn't be the straggler" {
   expect found.causes() == [:more_work, :competition, :nothing]
 }
 
-test "a tiny slab's wait for a processor isn't competition" {
-  expect diagnose([(2, 1), (100, 0)]).cause(0) == :nothing
+test "a tiny slab can have a rival, but the delay of a wakeup isn't one" {
+  expect diagnose([(2, 1), (100, 0)]).cause(0) == :competition
+  expect cause_of(Worker { work: 1ms, queued: 300us, finish: 1300us, times_last: 0 }, 50ms)
+    == :nothing
 }
 
 fn stragglers_of(times_last: [Size]) -> List<Size> {

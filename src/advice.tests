@@ -1,0 +1,106 @@
+import ./diagnosis
+import ./lockstep { Load, Lockstep, of_ms, survey_of }
+import ./survey { Rounds, Tally }
+
+fn advise(simulation: Lockstep, widths: List<Rows>) -> Proposal? {
+  frames = simulation.frames(simulation.period() * 22)
+  :clear(rounds) = survey_of(frames).finding() else panic("the rounds should be clear")
+  propose(diagnosis.of(rounds), rounds.timings, widths)
+}
+
+// Takes each worker's work and queueing, in milliseconds.
+fn with_rivals(loads: [(Int, Int)]) -> Lockstep {
+  Lockstep { loads: loads.map(((work, queued)) => Load { work: work * 1ms, queued: queued * 1ms }) }
+}
+
+fn expect_proposal(proposed: Proposal?, widths: [Int], round_length: Duration) {
+  proposal = proposed else panic("expected a proposal")
+  expect proposal.widths == widths
+  expect (proposal.round_length - round_length).abs() < 600us
+}
+
+test "a slab that's too wide is narrowed" {
+  expect_proposal(advise(of_ms([10, 40, 10]), [10, 40, 10]), [20, 20, 20], 20ms)
+}
+
+test "the barrier's own time isn't counted as a saving" {
+  simulation = Lockstep { ..of_ms([10, 30]), handover: 10ms }
+  expect_proposal(advise(simulation, [10, 30]), [20, 20], 30ms)
+}
+
+test "a split that's nearly even is left alone" {
+  expect advise(of_ms([100, 102, 101]), [1000, 1020, 1010]) is none
+}
+
+test "a slab of one row can't be narrowed" { expect advise(of_ms([10, 40]), [10, 1]) is none }
+
+test "a worker with a rival keeps its share while the others are evened out" {
+  simulation = with_rivals([(50, 0), (10, 10), (10, 0)])
+  expect_proposal(advise(simulation, [50, 10, 10]), [30, 10, 30], 30ms)
+}
+
+test "nothing is proposed while a rival sets the pace" {
+  expect advise(with_rivals([(30, 0), (20, 20), (10, 0)]), [30, 20, 10]) is none
+}
+
+test "a worker with a rival and more work gives up only the extra work" {
+  expect_proposal(advise(with_rivals([(30, 30), (10, 0)]), [30, 10]), [20, 20], 40ms)
+}
+
+test "a worker with a rival isn't slid onto rows that would make it last" {
+  simulation = with_rivals([(50, 0), (10, 20), (60, 0), (2, 0), (2, 0)])
+  expect_proposal(advise(simulation, [10, 100, 30, 1, 1]), [10, 100, 11, 11, 10], 50ms)
+}
+
+test "workers that take turns at being slow gain nothing" {
+  // The first has more work on average, but each round would only wait longer for the other.
+  timings = [
+    Timing { length: 40ms, finishes: [40ms, 10ms] },
+    Timing { length: 40ms, finishes: [20ms, 40ms] },
+  ]
+  rounds = Rounds { timings, tallies: [Tally { work: 60ms }, Tally { work: 50ms }] }
+  expect propose(diagnosis.of(rounds), timings, [300, 250]) is none
+}
+
+test "a tiny slab with a rival isn't given more rows" {
+  expect_proposal(advise(with_rivals([(1, 1), (26, 26), (10, 0)]), [1, 26, 10]), [1, 18, 18], 36ms)
+}
+
+type Width = Int where 1 <= it <= 40
+type RowCost = Int where 1 <= it <= 3
+type Drawn = List<(Width, RowCost, Bool)> where 1 <= it.size <= 4
+
+// A rival takes half of its worker's processor.
+fn simulation_of(row_costs: [Duration], widths: [Int], has_rival: [Bool]) -> Lockstep {
+  var loads = List<Load>(), start = 0
+  for index, width in widths {
+    var work = 0s
+    for cost in row_costs[start..start + width] { work += cost }
+    loads.push(Load { work, queued: if has_rival[index] { work } else { 0s } })
+    start += width
+  }
+
+  Lockstep { loads, handover: 100us }
+}
+
+test "a simulation that follows the advice is faster, by about as much as was estimated" (
+  drawn: Drawn,
+) {
+  // One slab is always long enough for the rounds to be clear.
+  all: List<(Width, RowCost, Bool)> = drawn + [(30, 1, false)]
+  row_costs = all.flat_map(((rows, cost, _)) => List.filled(rows, cost * 1ms))
+  widths: List<Rows> = all.map(((rows, _, _)) => Rows(rows))
+  has_rival = all.map(slab => slab.2)
+
+  before = simulation_of(row_costs, all.map(slab => Int(slab.0)), has_rival)
+  proposal = advise(before, widths) else return
+  after = simulation_of(row_costs, proposal.widths, has_rival)
+  expect after.period() < before.period()
+  expect (after.period() - proposal.round_length).abs() <= before.period() / 20
+
+  for index, load in before.loads {
+    if has_rival[index] and load.work * all.size <= 1ms * all.sum(slab => slab.0 * slab.1) {
+      expect proposal.widths[index] == widths[index]
+    }
+  }
+}
