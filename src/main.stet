@@ -1,27 +1,54 @@
-// waitsfor PID PID... [--for DURATION] [--interval DURATION]
+// waitsfor PID PID... [--widths ROWS,ROWS...] [--for DURATION] [--interval DURATION]
 //
 // Watches the workers of a lockstep simulation, and reports who everyone waits for.
 import cli
 import io
-import ./diagnosis
 import ./report
+import ./slabs { Rows }
 import ./survey { Survey }
+import ./verdict
 import ./watch { Pid }
 
 // Watches the workers of a lockstep simulation, and reports who everyone waits for.
 data Options {
   pids: List<Pid>,         // the workers' process IDs, in the order of their slabs
+  widths: Widths?,         // the rows in each worker's slab, such as 200,400,200
   length: Period = 5s,     // how long to watch
   interval: Period = 1ms,  // the pause between samples
 }
   where pids.size >= 2, "name at least two workers",
-    Set.of(pids).size == pids.size, "a worker is named twice"
+    Set.of(pids).size == pids.size, "a worker is named twice",
+    (widths?.rows.size else pids.size) == pids.size, "--widths needs one width for each worker"
 
 Options is cli.Cli {
-  pids as "PID", length as "--for DURATION", interval as "--interval DURATION"
+  pids as "PID",
+  widths as "--widths ROWS,ROWS...",
+  length as "--for DURATION",
+  interval as "--interval DURATION"
 }
 
 type Period = Duration where it > 0s, "must be more than zero"
+
+type Widths { rows: List<Rows> }
+
+Widths is Shown {
+  fn text(self) -> Text { @rows.map(width => "{width}").join(",") }
+}
+
+Widths is FromText {
+  misfit = "must be whole numbers of rows, each at least 1, with commas between them"
+
+  fn read(text: Str) -> Widths? {
+    var rows = List<Rows>(), total = 0
+    for word in text.split(',') {
+      width = try Rows.of(try word.trim().to_int())
+      total = try total.checked_add(width)  // The whole grid's rows have to fit in an Int.
+      rows.push(width)
+    }
+
+    Widths { rows }
+  }
+}
 
 // Returns 0 if the rounds could be judged, and otherwise 1.
 fn run(options: Options) -> u8 {
@@ -35,17 +62,9 @@ fn run(options: Options) -> u8 {
   }
 
   watched = so_far else return 1
-  heading = report.heading(options.pids, watched)
-  match watched.finding() {
-    :unclear(doubt) => {
-      io.write_stdout(heading + report.unclear(options.pids, watched, doubt))
-      1
-    }
-    :clear(rounds) => {
-      io.write_stdout(heading + report.stragglers(options.pids, diagnosis.of(rounds)))
-      0
-    }
-  }
+  outcome = verdict.of(watched, options.widths?.rows)
+  io.write_stdout(report.write(options.pids, watched, outcome))
+  if outcome is :unclear(_) { 1 } else { 0 }
 }
 
 fn message(problem: watch.Error) -> LogLine {

@@ -54,8 +54,8 @@ fn watch_of(simulation: Lockstep, arguments: Str = "") -> CommandResult {
   result
 }
 
-test "names a straggler that has more work" with scenarios {
-  expect watch_of(of_ms([20, 40, 24])) == CommandResult {
+test "names a straggler that has more work, and proposes new slabs" with scenarios {
+  expect watch_of(of_ms([20, 40, 24]), "--widths 100,200,120") == CommandResult {
     stdout: """
       Watched 3 workers for 0.4 s (201 samples of each).
       Saw 9 rounds of 40.0 ms. In the average round:
@@ -68,21 +68,42 @@ test "names a straggler that has more work" with scenarios {
       Everyone waits for worker 2 (pid 12), last in 9 of 9 rounds.
       It has more work: 43% above the average.
 
+      Proposed widths: 140,140,140
+
+      worker  rows now  new rows  first row  last row  new work
+           1       100       140          0       139   28.0 ms
+           2       200       140        140       279   28.0 ms
+           3       120       140        280       419   28.0 ms
+
+      A round would take about 28.0 ms, a saving of 30%.
+
       """,
   }
 }
 
 test "names a straggler that gets less processor time" with scenarios {
   loads: List<Load> = [Load { work: 20ms, queued: 20ms }, Load { work: 20ms }]
-  expect watch_of(Lockstep { loads }).stdout.ends_with("""
+  expect watch_of(Lockstep { loads }, "--widths 100,100").stdout.ends_with("""
     Everyone waits for worker 1 (pid 11), last in 9 of 9 rounds.
     It gets less processor time: it's queued for 50% of the time that it could have run.
+
+    Keep the present slabs. No split was found that would save 2% or more.
+    Worker 1 keeps its share, since it's slowed only by competition.
 
     """)
 }
 
-test "says when the rounds are too brief" with scenarios {
-  expect watch_of(of_ms([1, 4])) == CommandResult {
+test "without the widths, it only names the straggler" with scenarios {
+  expect watch_of(of_ms([20, 40])).stdout.ends_with("""
+    It has more work: 33% above the average.
+
+    For a fairer split, give the slabs' rows with --widths.
+
+    """)
+}
+
+test "offers no rebalancing when the rounds are too brief" with scenarios {
+  expect watch_of(of_ms([1, 4]), "--widths 100,400") == CommandResult {
     exit_code: 1,
     stdout: """
       Watched 2 workers for 0.4 s (201 samples of each).
@@ -121,6 +142,10 @@ test "a wrong command line is refused" with scenarios {
     expect_refusal("11 0", "PID")
     expect_refusal("11 12 --for 0s", "must be more than zero")
     expect_refusal("11 12 --interval 0s", "must be more than zero")
+    expect_refusal("11 12 --widths 5,5,5", "one width for each worker")
+    for widths in ["5,0", "5,-1", "5,2.5", "5,", "1,9223372036854775807"] {
+      expect_refusal("11 12 --widths {widths}", "whole numbers of rows")
+    }
   })
 }
 

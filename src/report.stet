@@ -1,7 +1,10 @@
 // Words the findings for the user.
 import unicode
+import ./advice { Proposal }
 import ./diagnosis { Cause, Diagnosis }
+import ./slabs { Rows }
 import ./survey { Doubt, Survey }
+import ./verdict { Advice, Verdict }
 
 fn milliseconds(time: Duration) -> Text { "{(time.float_seconds() * 1000.0).to_fixed(1)} ms" }
 
@@ -9,7 +12,7 @@ fn percent(part: Duration, whole: Duration) -> Text {
   "{(100.0 * part.float_seconds() / whole.float_seconds()).to_fixed(0)}%"
 }
 
-pub fn heading(pids: [Int], watched: Survey) -> Text {
+fn heading(pids: [Int], watched: Survey) -> Text {
   seconds = watched.length().float_seconds().to_fixed(1)
   samples = watched.frame_count.with_noun("sample", "samples")
   "Watched {pids.size} workers for {seconds} s ({samples} of each).\n"
@@ -23,7 +26,7 @@ table explanation(doubt: Doubt) -> Str {
 }
 
 // Says why the rounds can't be judged, and lists what each worker did during the whole watch.
-pub fn unclear(pids: [Int], watched: Survey, doubt: Doubt) -> Text {
+fn unclear(pids: [Int], watched: Survey, doubt: Doubt) -> Text {
   var rows: List<List<Text>> = [["worker", "pid", "work", "queued", "sleeps"]]
   for index, done in watched.activities() {
     rows.push([
@@ -82,7 +85,7 @@ fn reason(found: Diagnosis, index: Size) -> Text {
   }
 }
 
-pub fn stragglers(pids: [Int], found: Diagnosis) -> Text {
+fn stragglers(pids: [Int], found: Diagnosis) -> Text {
   var text = "Saw {found.round_count} rounds of {milliseconds(found.round_length)}. In the average round:\n\n"
   text += workers_table(pids, found)
   slowest = found.stragglers()
@@ -98,4 +101,58 @@ pub fn stragglers(pids: [Int], found: Diagnosis) -> Text {
   }
 
   text
+}
+
+fn slabs_table(present: [Rows], proposal: Proposal) -> Text {
+  var rows: List<List<Text>> = [
+    ["worker", "rows now", "new rows", "first row", "last row", "new work"],
+  ]
+  var start = 0
+  for index, width in proposal.widths {
+    rows.push([
+      "{index + 1}",
+      "{present[index]}",
+      "{width}",
+      "{start}",
+      "{start + width - 1}",
+      milliseconds(proposal.works[index]),
+    ])
+    start += width
+  }
+
+  unicode.format_table(rows, [:right; 6])
+}
+
+fn kept_shares(found: Diagnosis) -> Text {
+  var text = ""
+  for index in 0..found.workers.size {
+    if found.cause(index) is :competition {
+      text += "Worker {index + 1} keeps its share, since it's slowed only by competition.\n"
+    }
+  }
+
+  text
+}
+
+fn recommendation(found: Diagnosis, given: Advice) -> Text {
+  match given {
+    :needs_widths => "For a fairer split, give the slabs' rows with --widths.\n"
+    :keep => "Keep the present slabs. No split was found that would save {advice.min_saving_percent}% or more.\n"
+      + kept_shares(found)
+    :change(present, proposal) => {
+      widths = proposal.widths.map(width => "{width}").join(",")
+      saving = percent(found.round_length - proposal.round_length, found.round_length)
+      "Proposed widths: {widths}\n\n{slabs_table(present, proposal)}\n{kept_shares(found)}"
+        + "A round would take about {milliseconds(proposal.round_length)}, a saving of {saving}.\n"
+    }
+  }
+}
+
+pub fn write(pids: [Int], watched: Survey, outcome: Verdict) -> Text {
+  body = match outcome {
+    :unclear(doubt) => unclear(pids, watched, doubt)
+    :clear(found, given) => "{stragglers(pids, found)}\n{recommendation(found, given)}"
+  }
+
+  heading(pids, watched) + body
 }

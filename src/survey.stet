@@ -100,6 +100,9 @@ pub fn Survey.activities(self) -> List<Activity> { activity.between(@first, @las
 
 // The clear rounds have to hold two thirds of the work, or they don't speak for the simulation.
 pub fn Survey.doubt(self) -> Doubt? {
+  // A simulation that does most of its work in brief rounds is never judged by its few long ones.
+  claim if @brief_work > @clear_work >= 0s and @disorderly_work >= 0s { result is not none }
+
   if not @has_any_round { return :no_rounds }
   if @clear.timings.is_empty() or @clear_work < (@brief_work + @disorderly_work) * 2 {
     return if @disorderly_work > @brief_work { :not_in_lockstep } else { :too_brief }
