@@ -3,6 +3,7 @@
 // Watches the workers of a lockstep simulation, and reports who everyone waits for.
 import cli
 import io
+import sockets
 import ./report
 import ./slabs { Rows }
 import ./survey { Survey }
@@ -53,8 +54,12 @@ Widths is FromText {
 // Returns 0 if the rounds could be judged, and otherwise 1.
 fn run(options: Options) -> u8 {
   var so_far: Survey? = none
-  ending = watch.run(options.pids, options.length, options.interval, frame => {
-    if edit so_far is some(started) { started.add(frame) } else { so_far = Survey.new(frame) }
+
+  // A signal only cuts the watch short, and what was seen until then is still reported.
+  (ending, _) = sockets.until_signal([:int, :term], 5s, () => {
+    watch.run(options.pids, options.length, options.interval, frame => {
+      if edit so_far is some(started) { started.add(frame) } else { so_far = Survey.new(frame) }
+    })
   })
 
   if ending is :exited(pid) {

@@ -129,6 +129,27 @@ test "a worker's exit ends the watch, and what was seen is reported" with scenar
   })
 }
 
+test "a signal ends the watch, and what was seen is reported" with scenarios {
+  with_workers([11, 12], () => {
+    watcher = start_command("11 12 --for 1h")
+    scenarios.wait(200ms)
+    watcher.signal(each(:int, :term))
+    expect watcher.wait_for_exit(1s) == 1
+    expect watcher.stdout().starts_with("Watched 2 workers for 0.2 s")
+  })
+}
+
+test "a long status file is read to its end" with scenarios {
+  with_workers([11, 12], () => {
+    groups = "1000 ".repeat(2000)
+    scenarios.write_file(
+      "/proc/12/status",
+      "Name:\tfdtd\nState:\tS\nGroups:\t{groups}\nvoluntary_ctxt_switches:\t0\n",
+    )
+    expect run_command("11 12 --for 10ms").stdout.contains("No rounds were found.")
+  })
+}
+
 fn expect_refusal(arguments: Str, message: Str) {
   result = run_command(arguments)
   expect result.exit_code == 2 and result.stdout == ""

@@ -26,10 +26,24 @@ fn Probe.open(pid: Pid) -> Probe {
   Probe { pid, status, schedstat }
 }
 
-// Returns none if the process is gone. Linux then fails the read with ESRCH, which io calls
-// `other`.
+// Reads the file afresh. Returns none if the process is gone, since Linux then fails the read with
+// ESRCH, which is reported as `other`.
+//
+// This blocks, which takes a few microseconds. The reads in std/io would hand the work to another
+// thread, whose wakeups slow the sampling and take enough processor time to disturb the workers.
 fn contents(file: io.File) -> List<u8>? {
-  file.read_all() catch io.Error { reason: :other, .. } { return none }
+  var bytes = List.filled(2048, u8(0))
+  loop {
+    match Disk.read_at(file.handle, 0, edit bytes) {
+      :ok(size) if size < bytes.size => {
+        bytes.truncate(size)
+        return bytes
+      }
+      :ok(size) => bytes.grow_by(size, 0)
+      :failed(:other) => return none
+      :failed(reason) => fail file.error(reason)
+    }
+  }
 }
 
 fn Probe.read_once(self) -> Sample? {
@@ -50,9 +64,10 @@ fn Probe.read(edit self) -> Sample? {
   found
 }
 
-pub type Ending = time_up | exited(Pid)
+pub type Ending = time_up | exited(Pid) | canceled
 
-// Passes a frame to `handle` after each `interval`, until `length` has passed or a worker exits.
+// Passes a frame to `handle` after each `interval`, until `length` has passed, a worker exits or
+// the task is canceled.
 pub fn run(pids: [Pid], length: Duration, interval: Duration, handle: fn(Frame)) -> Ending {
   var probes = pids.map(pid => Probe.open(pid))
   start = Clock.monotonic()
@@ -62,6 +77,6 @@ pub fn run(pids: [Pid], length: Duration, interval: Duration, handle: fn(Frame))
     at = Clock.monotonic() - start
     handle(Frame { at, samples })
     if at >= length { return :time_up }
-    _ = Timer.sleep(min(interval, length - at))
+    if Timer.sleep(min(interval, length - at)) is not :woke { return :canceled }
   }
 }
