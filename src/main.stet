@@ -12,10 +12,10 @@ import ./watch { Pid }
 
 // Watches the workers of a lockstep simulation, and reports who everyone waits for.
 data Options {
-  pids: List<Pid>,         // the workers' process IDs, in the order of their slabs
-  widths: Widths?,         // the rows in each worker's slab, such as 200,400,200
-  length: Period = 5s,     // how long to watch
-  interval: Period = 1ms,  // the pause between samples
+  pids: List<Pid>,      // the workers' process IDs, in the order of their slabs
+  widths: Widths?,      // the rows in each worker's slab, such as 200,400,200
+  length: Period = 5s,  // how long to watch
+  interval: Period?,    // the pause between samples (by default 1ms, or more for many workers)
 }
   where pids.size >= 2, "name at least two workers",
     Set.of(pids).size == pids.size, "a worker is named twice",

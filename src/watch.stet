@@ -1,5 +1,6 @@
 // Samples the workers through /proc. This is the only module that touches the system's files.
 import io
+import unix
 import ./sample { Frame, Sample }
 
 pub type Pid = Int where it >= 1
@@ -66,17 +67,30 @@ fn Probe.read(edit self) -> Sample? {
 
 pub type Ending = time_up | exited(Pid) | canceled
 
+// On a full machine, the watcher takes its processor time from a worker. Resting fifteen times as
+// long as a frame takes keeps that below what would be reported as competition.
+fn default_pause(frame_cost: Duration) -> Duration { max(1ms, frame_cost * 15) }
+
+expect default_pause(30us) == 1ms
+expect default_pause(600us) == 9ms
+
+fn own_processor_time() -> Duration { Process.read_clock(:thread) / 1000 * 1us }
+
 // Passes a frame to `handle` after each `interval`, until `length` has passed, a worker exits or
 // the task is canceled.
-pub fn run(pids: [Pid], length: Duration, interval: Duration, handle: fn(Frame)) -> Ending {
-  var probes = pids.map(pid => Probe.open(pid))
+pub fn run(pids: [Pid], length: Duration, interval: Duration?, handle: fn(Frame)) -> Ending {
+  var probes = pids.map(pid => Probe.open(pid)), frame_count = 0
   start = Clock.monotonic()
+  spent_before = own_processor_time()
   loop {
     var samples = List<Sample>()
     for edit probe in probes { samples.push(probe.read() else return :exited(probe.pid)) }
     at = Clock.monotonic() - start
     handle(Frame { at, samples })
+    frame_count += 1
     if at >= length { return :time_up }
-    if Timer.sleep(min(interval, length - at)) is not :woke { return :canceled }
+
+    pause = interval else default_pause((own_processor_time() - spent_before) / frame_count)
+    if Timer.sleep(min(pause, length - at)) is not :woke { return :canceled }
   }
 }
