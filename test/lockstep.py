@@ -1,0 +1,100 @@
+"""A stand-in for a lockstep simulation, with one process for each slab.
+
+Prints the workers' process IDs, and then runs until its time is up or it's terminated.
+"""
+import argparse
+import ctypes
+import mmap
+import multiprocessing
+import os
+import signal
+import time
+
+PR_SET_PDEATHSIG = 1
+libc = ctypes.CDLL(None)
+
+
+def pthread_barrier(count):
+    """The last worker wakes the others, and doesn't sleep."""
+    memory = (ctypes.c_char * 128).from_buffer(mmap.mmap(-1, 128))
+    attributes = ctypes.create_string_buffer(16)
+    libc.pthread_barrierattr_init(attributes)
+    libc.pthread_barrierattr_setpshared(attributes, 1)
+    libc.pthread_barrier_init(memory, attributes, count)
+    return lambda worker: libc.pthread_barrier_wait(memory)
+
+
+def python_barrier(count):
+    """Each worker may sleep several times, on the barrier's locks."""
+    barrier = multiprocessing.Barrier(count)
+    return lambda worker: barrier.wait()
+
+
+def pipe_barrier(count):
+    """Everyone sleeps, while another process collects the reports and wakes them in turn."""
+    reports = os.pipe()
+    orders = [os.pipe() for _ in range(count)]
+
+    def coordinate():
+        while True:
+            for _ in orders:
+                os.read(reports[0], 1)
+            for order in orders:
+                os.write(order[1], b".")
+
+    def wait(worker):
+        os.write(reports[1], b".")
+        os.read(orders[worker][0], 1)
+
+    start(coordinate)
+    return wait
+
+
+BARRIERS = {"pthread": pthread_barrier, "python": python_barrier, "pipes": pipe_barrier}
+
+
+def start(body, cpu=None):
+    """Runs body in a child, which ends when this process does."""
+    parent = os.getpid()
+    pid = os.fork()
+    if pid == 0:
+        libc.prctl(PR_SET_PDEATHSIG, signal.SIGKILL)
+        if os.getppid() == parent:
+            if cpu is not None:
+                os.sched_setaffinity(0, {cpu})
+            body()
+        os._exit(0)
+    return pid
+
+
+def compute(milliseconds):
+    end = time.thread_time() + milliseconds / 1000
+    while time.thread_time() < end:
+        sum(range(200))
+
+
+def main():
+    parser = argparse.ArgumentParser(description=__doc__)
+    parser.add_argument("work", type=float, nargs="+", help="each worker's milliseconds per round")
+    parser.add_argument("--barrier", choices=BARRIERS, default="pthread")
+    parser.add_argument("--rival", type=int, help="make this worker share its processor (from 1)")
+    parser.add_argument("--seconds", type=float, default=30)
+    options = parser.parse_args()
+
+    cpus = sorted(os.sched_getaffinity(0))
+    wait = BARRIERS[options.barrier](len(options.work))
+
+    def work(worker):
+        while True:
+            compute(options.work[worker])
+            wait(worker)
+
+    workers = range(len(options.work))
+    pids = [start(lambda: work(worker), cpus[worker % len(cpus)]) for worker in workers]
+    if options.rival:
+        start(lambda: compute(options.seconds * 1000), cpus[(options.rival - 1) % len(cpus)])
+    print(*pids, flush=True)
+    time.sleep(options.seconds)
+
+
+main()
