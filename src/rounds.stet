@@ -85,15 +85,15 @@ pub fn Tracker.add(edit self, frame: Frame) -> Round? {
     if (before.state, before.sleeps) != (after.state, after.sleeps) { @blur = max(@blur, gap) }
   }
 
-  start = @release?.at else 0s
-  shared_since = min(@latest_date, now - (now - start) / spread_divisor)
+  spread = (now - (@release?.at else 0s)) / spread_divisor
+  shared_since = min(@latest_date, now - spread)
 
   // One release may be seen in two frames, since the workers aren't all read at one instant.
   is_echo = @release?.frame.at == @latest.at
   @latest = frame
   @latest_date = now
   if is_echo { @forget_sleeps() }
-  if not @is_release(shared_since) { return none }
+  if not @is_release(shared_since, spread) { return none }
 
   round = @release.map(opening => @round_since(opening, shared_since))
   @release = Release { at: now, frame }
@@ -106,23 +106,23 @@ fn Tracker.forget_sleeps(edit self) {
   for edit history in @histories { history.sleeps.clear() }
 }
 
-// How many workers have to wake together. It's a majority, and not all but one, since a worker that
-// arrives just before the last one may not have time to fall asleep.
-fn quorum(workers: Size) -> Int { min(workers - 1, workers / 2 + 1) }
+// A sleep that's shorter than this may be a worker's own affair, such as a write to a log.
+const min_barrier_wait = 5ms
 
-fn Tracker.is_release(self, shared_since: Duration) -> Bool {
-  wakeups = @histories.filter_map(history => history.ended_since(shared_since)?.until)
-  first_wakeup = wakeups.min() else return false
+// Workers that arrive just before the last one may not have time to fall asleep. So it's enough
+// that a majority woke, or that someone woke from a sleep so long that it must have been at the
+// barrier.
+fn Tracker.is_release(self, shared_since: Duration, spread: Duration) -> Bool {
+  ended = @histories.filter_map(history => history.ended_since(shared_since))
+  first_wakeup = ended.map(sleep => sleep.until).min() else return false
   for worker, history in @histories {
-    is_asleep = @latest.samples[worker].state is :asleep
-    if is_asleep
-        and history.asleep_since < first_wakeup
-        and history.ended_since(shared_since) is none {
-      return false
-    }
+    was_asleep = @latest.samples[worker].state is :asleep and history.asleep_since < first_wakeup
+    if was_asleep and history.ended_since(shared_since) is none { return false }
   }
 
-  wakeups.size >= quorum(@histories.size)
+  workers = @histories.size
+  ended.size >= min(workers - 1, workers / 2 + 1)
+    or ended.any(sleep => sleep.until - sleep.from >= max(min_barrier_wait, spread))
 }
 
 fn Tracker.finish_of(self, worker: Size, shared_since: Duration) -> Duration {

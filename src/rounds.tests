@@ -53,6 +53,15 @@ test "one worker's own sleep isn't a release" {
   expect round.length == 14ms and round.finishes[0] == 8ms and round.strays == 1
 }
 
+test "workers that arrive together needn't sleep" {
+  expect lengths([
+    "......######......######......#",
+    "###############################",
+    "###############################",
+    "###############################",
+  ]) == [12, 12]
+}
+
 test "nobody sleeps through a release" {
   expect lengths([
     "..##............#",
