@@ -67,7 +67,7 @@ fn cause_of(worker: Worker, average_work: Duration) -> Cause {
 pub fn Diagnosis.cause(self, worker: Size) -> Cause { cause_of(@workers[worker], @average_work()) }
 
 // Returns the worker that's most often last, and then any others that are last in a quarter of the
-// rounds. It's empty if every round was a tie.
+// rounds for a known cause. It's empty if all the workers always finished together.
 pub fn Diagnosis.stragglers(self) -> List<Size> {
   var ranked = List<Size>()
   for index, worker in @workers {
@@ -75,7 +75,8 @@ pub fn Diagnosis.stragglers(self) -> List<Size> {
   }
 
   ranked.sort_by(index => -@workers[index].times_last)
-  often = ranked.count(index => @workers[index].times_last * 4 >= @round_count)
-  ranked.truncate(max(often, 1))
-  ranked
+  ranked.filter(index => {
+    is_often_last = @workers[index].times_last * 4 >= @round_count
+    index == ranked[0] or (is_often_last and @cause(index) is not :nothing)
+  })
 }

@@ -41,9 +41,8 @@ test "a tiny slab can have a rival, but the delay of a wakeup isn't one" {
     == :nothing
 }
 
-fn stragglers_of(times_last: [Size]) -> List<Size> {
-  workers =
-    times_last.map(times => Worker { work: 1ms, queued: 0s, finish: 1ms, times_last: times })
+fn stragglers_of(times_last: [Size], queued: Duration = 1ms) -> List<Size> {
+  workers = times_last.map(times => Worker { work: 1ms, queued, finish: 1ms, times_last: times })
   Diagnosis { round_count: 100, round_length: 1ms, workers }.stragglers()
 }
 
@@ -51,4 +50,14 @@ test "several workers may take turns at being last" {
   expect stragglers_of([25, 24, 51, 0]) == [2, 0]
   expect stragglers_of([3, 9, 9]) == [1]
   expect stragglers_of([0, 0]).is_empty()
+}
+
+test "even workers aren't all called stragglers" {
+  expect stragglers_of([40, 60, 50], queued: 0s) == [1]
+}
+
+test "two slabs that are equally heavy are both stragglers" {
+  found = diagnose([(20, 0), (40, 0), (40, 0), (20, 0)])
+  expect found.stragglers() == [1, 2]
+  expect found.workers[1].times_last == found.round_count
 }

@@ -25,8 +25,6 @@ test "even workers that take turns" {
   expect conclusion(Worker { work: 20ms, queued: 0s, finish: 20ms, times_last: 4 }, 5) == """
     Some rounds wait for worker 2 (pid 12), last in 5 of 10 rounds.
     It has neither clearly more work nor less processor time.
-    Some rounds wait for worker 1 (pid 11), last in 4 of 10 rounds.
-    It has neither clearly more work nor less processor time.
 
     """
 }

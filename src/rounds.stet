@@ -149,17 +149,19 @@ fn Tracker.round_since(self, opening: Release, shared_since: Duration) -> Round 
   }
 }
 
-// Returns none if the samples can't tell who was last.
-pub fn Round.last_worker(self) -> Size? {
-  claim if result is some(last) {
-    last < @finishes.size
-      and every other in 0..@finishes.size { other == last or @finishes[other] < @finishes[last] }
+// Whether others waited for this worker until the end. Workers that finish between the same two
+// samples are last together, unless that's all of them.
+pub fn Round.was_last(self, worker: Size) -> Bool {
+  require worker < @finishes.size
+
+  claim if result {
+    every finish in @finishes { finish <= @finishes[worker] }
   }
 
-  last = try @finishes.find_max_by(finish => finish)
-  for other, finish in @finishes {
-    if other != last and finish >= @finishes[last] { return none }
+  claim if result {
+    any finish in @finishes { finish < @finishes[worker] }
   }
 
-  last
+  own = @finishes[worker]
+  @finishes.all(finish => finish <= own) and @finishes.any(finish => finish < own)
 }

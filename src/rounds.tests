@@ -9,6 +9,10 @@ fn rounds_in(frames: [Frame]) -> List<Round> {
   found
 }
 
+fn Round.last_workers(self) -> List<Int> {
+  List.filled_by(@finishes.size, worker => Int(worker)).filter(worker => @was_last(worker))
+}
+
 fn lengths(rows: [Str]) -> List<Int> { rounds_in(drawn(rows)).map(round => round.length.ms()) }
 
 test "a round runs from one shared wakeup to the next" {
@@ -18,9 +22,9 @@ test "a round runs from one shared wakeup to the next" {
     "###################...#",
   ])) else panic("expected two rounds")
   expect first.length == 10ms and first.finishes == [3ms, 6ms, 10ms]
-  expect first.last_worker() == 2
+  expect first.last_workers() == [2]
   expect second.length == 10ms and second.finishes == [9ms, 4ms, 7ms]
-  expect second.last_worker() == 0
+  expect second.last_workers() == [0]
 }
 
 test "a release that's seen over two frames is one release" {
@@ -81,7 +85,7 @@ test "a sleep that's too short to see ends a round, in which nobody is known to 
     "##!#########!",
     "#############",
   ])) else panic("expected one round")
-  expect round.length == 10ms and round.last_worker() is none
+  expect round.length == 10ms and round.last_workers().is_empty()
 }
 
 test "only a gap in which something happened blurs a round" {
@@ -111,7 +115,7 @@ test "finds every round of a simulation, and who was last" (
   expect found.size == 9
   for round in found {
     expect (round.length - simulation.period()).abs() <= 1200us
-    expect round.last_worker() == last and round.strays == 0
+    expect round.last_workers() == [last] and round.strays == 0
     for worker, load in loads { expect (round.finishes[worker] - load.work).abs() <= 1500us }
   }
 }

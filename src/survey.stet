@@ -88,9 +88,8 @@ fn Rounds.add(edit self, round: Round) {
   for worker, done in round.activities {
     @tallies[worker].work += done.work
     @tallies[worker].queued += done.queued
+    if round.was_last(worker) { @tallies[worker].times_last += 1 }
   }
-
-  if round.last_worker() is some(worker) { @tallies[worker].times_last += 1 }
 }
 
 pub fn Survey.length(self) -> Duration { @last.at - @first.at }
