@@ -11,6 +11,7 @@ import signal
 import time
 
 PR_SET_PDEATHSIG = 1
+SEND, HEAR = "send", "hear"
 libc = ctypes.CDLL(None)
 
 
@@ -50,7 +51,92 @@ def pipe_barrier(count):
     return wait
 
 
-BARRIERS = {"pthread": pthread_barrier, "python": python_barrier, "pipes": pipe_barrier}
+def messages(count, steps_of):
+    """Each worker takes its steps in order. A step is (SEND, other) or (HEAR, other)."""
+    steps = [steps_of(worker) for worker in range(count)]
+    pipes = {
+        (worker, other): os.pipe()
+        for worker in range(count)
+        for action, other in steps[worker]
+        if action == SEND
+    }
+
+    def wait(worker):
+        for action, other in steps[worker]:
+            if action == SEND:
+                os.write(pipes[worker, other][1], b".")
+            else:
+                os.read(pipes[other, worker][0], 1)
+
+    return wait
+
+
+def each(action, others):
+    return [(action, other) for other in others]
+
+
+def tree_barrier(count, branches=2):
+    """Each worker hears from its children, reports to its parent, and passes the answer down."""
+
+    def steps_of(worker):
+        children = range(count)[worker * branches + 1 :][:branches]
+        parents = [(worker - 1) // branches] if worker else []
+        up = each(HEAR, children) + each(SEND, parents)
+        return up + each(HEAR, parents) + each(SEND, children)
+
+    return messages(count, steps_of)
+
+
+def collector_barrier(count):
+    """The first worker hears from each of the others in order, and then answers them all."""
+    return tree_barrier(count, branches=count)
+
+
+def doubling_barrier(count):
+    """Each worker sends 1 place on and hears from 1 place back, then 2 places, and so on."""
+    distances = [2**stage for stage in range((count - 1).bit_length())]
+
+    def steps_of(worker):
+        return [
+            step
+            for distance in distances
+            for step in [(SEND, (worker + distance) % count), (HEAR, (worker - distance) % count)]
+        ]
+
+    return messages(count, steps_of)
+
+
+def edges_only(count):
+    """Each worker sends to its neighbors and hears from them, which isn't a barrier."""
+
+    def steps_of(worker):
+        neighbors = [other for other in [worker - 1, worker + 1] if 0 <= other < count]
+        return each(SEND, neighbors) + each(HEAR, neighbors)
+
+    return messages(count, steps_of)
+
+
+def exchange_barrier(count):
+    """The workers exchange their edges, and then enter an ordinary barrier."""
+    exchange, barrier = edges_only(count), pthread_barrier(count)
+
+    def wait(worker):
+        exchange(worker)
+        barrier(worker)
+
+    return wait
+
+
+BARRIERS = {
+    "pthread": pthread_barrier,
+    "python": python_barrier,
+    "pipes": pipe_barrier,
+    "collector": collector_barrier,
+    "exchange": exchange_barrier,
+    "tree": tree_barrier,
+    "doubling": doubling_barrier,
+    "edges": edges_only,
+}
 
 
 def start(body, cpu=None):
@@ -76,6 +162,7 @@ def compute(milliseconds):
 def main():
     parser = argparse.ArgumentParser(description=__doc__)
     parser.add_argument("work", type=float, nargs="+", help="each worker's milliseconds per round")
+    parser.add_argument("--then", type=float, nargs="+", help="the same, for every second round")
     parser.add_argument("--barrier", choices=BARRIERS, default="pthread")
     parser.add_argument("--rival", type=int, help="make this worker share its processor (from 1)")
     parser.add_argument("--seconds", type=float, default=30)
@@ -86,8 +173,9 @@ def main():
 
     def work(worker):
         while True:
-            compute(options.work[worker])
-            wait(worker)
+            for loads in [options.work, options.then or options.work]:
+                compute(loads[worker])
+                wait(worker)
 
     workers = range(len(options.work))
     pids = [start(lambda: work(worker), cpus[worker % len(cpus)]) for worker in workers]

@@ -75,6 +75,44 @@ def one_straggler_among_many():
     assert "Everyone waits for worker 128 " in report and "It has more work" in report
 
 
+def expect_advice(work, barrier, straggler, widths, saving, rows="100,100,100,100"):
+    """The rounds have to average 50 ms."""
+    workers = range(1, len(widths) + 1)
+    code, report = watch(f"{work} --barrier {barrier}", f"--widths {rows} --for 2s", workers)
+    assert code == 0
+    assert abs(number(r"rounds of ([\d.]+) ms", report) - 50) <= 2.5
+    assert re.findall(r"waits? for worker (\d+)", report) == [str(straggler)]
+    proposed = re.search(r"Proposed widths: (.*)", report).group(1).split(",")
+    assert all(abs(int(width) - best) <= 5 for width, best in zip(proposed, widths))
+    assert abs(number(r"a saving of (\d+)%", report) - saving) <= 5
+
+
+def messages_are_part_of_the_wait():
+    expect_advice("20 40 30 50", "collector", 4, [137, 96, 97, 70], 30)
+    expect_advice("20 30 40 50", "exchange", 4, [150, 100, 80, 70], 30)
+    expect_advice("30 10 50 40", "tree", 3, [125, 125, 69, 81], 35)
+    expect_advice("50 30 40 20", "doubling", 1, [70, 97, 96, 137], 30)
+
+
+def two_stretches_are_two_rounds():
+    expect_advice("28 70 28 --then 12 30 12", "pthread", 2, [300] * 3, 40, rows="200,500,200")
+
+
+def a_rival_is_found_behind_an_exchange():
+    options = "--widths 100,100,100 --for 2s"
+    code, report = watch("30 30 30 --rival 2 --barrier exchange", options, [1, 3])
+    assert code == 0
+    assert abs(number(r"rounds of ([\d.]+) ms", report) - 60) <= 3
+    assert "Everyone waits for worker 2 " in report and "It gets less processor time" in report
+    assert "Worker 2 keeps its share" in report and "Proposed" not in report
+
+
+def brief_rounds_of_messages_get_no_advice():
+    code, report = watch("0.2 0.3 0.4 0.5 --barrier collector", "--widths 100,100,100,100 --for 1s")
+    assert code == 1
+    assert "too brief to distinguish" in report and "Proposed" not in report
+
+
 if len(os.sched_getaffinity(0)) < 2:
     skip("two processors are needed")
 
@@ -84,3 +122,11 @@ for kind in ["pthread", "python", "pipes"]:
 for kind in ["pthread", "python", "pipes"]:
     a_wide_slab_is_narrowed(kind)
     a_worker_with_a_rival_keeps_its_share(kind)
+
+if len(os.sched_getaffinity(0)) < 4:
+    skip("four processors are needed for the workers that pass messages")
+
+brief_rounds_of_messages_get_no_advice()
+two_stretches_are_two_rounds()
+a_rival_is_found_behind_an_exchange()
+messages_are_part_of_the_wait()

@@ -1,0 +1,147 @@
+// Made-up simulations whose workers wait by passing messages, played out one message at a time.
+import ./lockstep { Load, sample_times }
+import ./sample { Frame, Sample }
+
+// The ways to hold every worker until the last has finished.
+pub type Barrier = plain | collector | exchange | tree | doubling
+
+// A worker sleeps at `hear` until it has a message from each of those workers.
+type Action = send(to: List<Int>) | hear(from: List<Int>)
+
+fn send_each(others: [Int]) -> List<Action> { others.map(other => Action.send([other])) }
+fn hear_each(others: [Int]) -> List<Action> { others.map(other => Action.hear([other])) }
+
+fn workers_where(count: Size, is_wanted: fn(Int) -> Bool) -> List<Int> {
+  List.filled_by(count, worker => Int(worker)).filter(is_wanted)
+}
+
+fn edge_actions(worker: Int, count: Size) -> List<Action> {
+  neighbors = workers_where(count, other => (other - worker).abs() == 1)
+  send_each(neighbors) + hear_each(neighbors)
+}
+
+fn tree_actions(worker: Int, count: Size, branches: Int) -> List<Action> {
+  children = workers_where(count, other => other > 0 and (other - 1) / branches == worker)
+  parents = workers_where(count, other => worker > 0 and (worker - 1) / branches == other)
+  hear_each(children) + send_each(parents) + hear_each(parents) + send_each(children)
+}
+
+fn Barrier.actions(self, worker: Int, count: Size) -> List<Action> {
+  match self {
+    :plain => {
+      others = workers_where(count, other => other != worker)
+      [Action.send(others), Action.hear(others)]
+    }
+    :collector => tree_actions(worker, count, branches: count)
+    :exchange => edge_actions(worker, count) + Barrier.plain.actions(worker, count)
+    :tree => tree_actions(worker, count, branches: 2)
+    :doubling => {
+      var actions = List<Action>(), distance = 1
+      while distance < count {
+        actions.push(:send([(worker + distance) % count]))
+        actions.push(:hear([(worker - distance).floor_mod(count)]))
+        distance *= 2
+      }
+
+      actions
+    }
+  }
+}
+
+type Doing = working | queued | asleep
+
+// A stretch of one worker's life, with the kernel's totals at its start.
+data Span { from: Duration, doing: Doing, totals: Sample }
+
+data Life {
+  spans: List<Span> = [],
+  now: Duration = 0s,
+  totals: Sample = Sample { state: :running, sleeps: 0, work: 0s, queued: 0s },
+}
+
+fn Life.spend(edit self, doing: Doing, time: Duration) {
+  if time == 0s { return }
+  if doing is :asleep { @totals.sleeps += 1 }
+  @spans.push(Span { from: @now, doing, totals: @totals })
+  @now += time
+  if doing is :working { @totals.work += time }
+  if doing is :queued { @totals.queued += time }
+}
+
+// As in Linux, the time of a running worker is only brought up to date at each tick.
+fn Life.sample(self, time: Duration) -> Sample {
+  span = @spans[@spans.partition_point(earlier => earlier.from <= time) - 1]
+  match span.doing {
+    :working => {
+      counted = max(time.round_down(4ms) - span.from, 0s)
+      Sample { ..span.totals, work: span.totals.work + counted }
+    }
+    :queued => span.totals
+    :asleep => Sample { ..span.totals, state: :asleep }
+  }
+}
+
+// `rounds` has each worker's load for each round of a step. With no barrier, the workers only
+// exchange their edges.
+pub data Messaging {
+  rounds: List<List<Load>>,
+  barrier: Barrier?,
+  message_work: Duration = 20us,  // to send or take one message
+  rival_delay: Duration = 0s,     // how long a worker that has a rival is queued after each wakeup
+}
+
+const wakeup_time = 30us
+
+fn Messaging.play_round(self, loads: [Load], edit lives: List<Life>) {
+  var to_do = List<Deque<Action>>(), sent = Map<(Int, Int), Deque<Duration>>()
+  for worker, load in loads {
+    lives[worker].spend(:queued, load.queued)
+    lives[worker].spend(:working, load.work)
+    actions = @barrier.map(barrier => barrier.actions(worker, loads.size))
+    to_do.push(Deque.of(actions else edge_actions(worker, loads.size)))
+  }
+
+  while to_do.any(actions => not actions.is_empty()) {
+    for worker, load in loads {
+      edit life = lives[worker]
+      match to_do[worker].first() else continue {
+        :send(others) => {
+          life.spend(:working, @message_work)
+          for other in others {
+            sent.get_or_insert((worker, other), Deque()).push_back(life.now + wakeup_time)
+          }
+        }
+        :hear(others) => {
+          if others.any(other => sent.get((other, worker))?.is_empty() else true) { continue }
+          var arrival = 0s
+          for other in others {
+            edit mailbox = sent.get((other, worker)) else panic("it has a message")
+            arrival = max(arrival, mailbox.pop_front() else panic("it has a message"))
+          }
+
+          if arrival > life.now {
+            life.spend(:asleep, arrival - life.now)
+            if load.queued > 0s { life.spend(:queued, @rival_delay) }
+          }
+
+          life.spend(:working, @message_work)
+        }
+      }
+
+      to_do[worker].pop_front()
+    }
+  }
+}
+
+// The workers are read one after another, so a frame can show a message's end and not its start.
+pub fn Messaging.frames(self, length: Duration, seed: Int = 0) -> List<Frame> {
+  var lives = List.filled(@rounds[0].size, Life {})
+  while lives.any(life => life.now <= length + 10ms) {
+    for loads in @rounds { @play_round(loads, edit lives) }
+  }
+
+  sample_times(length, seed).map(time => Frame {
+    at: time,
+    samples: List.filled_by(lives.size, worker => lives[worker].sample(time + 30us * worker)),
+  })
+}
