@@ -84,3 +84,55 @@ test "two stretches of computing in a step are two rounds" {
   outcome.expect_rounds(50ms, straggler: 1)
   outcome.expect_proposal([300, 300, 300], saving_percent: 40)
 }
+
+type WorkMs = Int where 1 <= it <= 45
+type Works = List<WorkMs> where 1 <= it.size <= 7
+type MessageMicros = Int where 5 <= it <= 60
+
+fn Verdict.saving_percent(self) -> Int {
+  :clear(found, :change(_, proposal)) = self else return 0
+  (found.round_length - proposal.round_length) * 100 / found.round_length
+}
+
+// A very small slab has a twentieth of the work that was drawn, which is 0.05 to 2.25 ms.
+test "the report is true, and the same, however the workers pass their barrier" (
+  others: Works,
+  small_slabs: u8,
+  place: u8,
+  barrier: Barrier,
+  message: MessageMicros,
+  seed: u8,
+) {
+  var loads = List.filled_by(others.size, worker => {
+    is_small = (Int(small_slabs) >> worker) % 2 == 1
+    Load { work: others[worker] * if is_small { 50us } else { 1ms } }
+  })
+
+  last = Int(place) % (others.size + 1)
+  loads.insert(last, Load { work: 50ms })
+  simulation = Messaging { rounds: [loads], barrier, message_work: message * 1us }
+  outcome = watch(simulation, 700ms, seed)
+  outcome.expect_rounds(50ms, straggler: last)
+
+  found = outcome.diagnosis()
+  expect found.round_count == 12
+  for worker, load in loads {
+    expect found.workers[worker].times_last == if worker == last { 12 } else { 0 }
+    expect (found.workers[worker].finish - load.work).abs() <= 2ms
+  }
+
+  on_plain = watch(Messaging { ..simulation, barrier: :plain }, 700ms, seed)
+  expect (outcome.saving_percent() - on_plain.saving_percent()).abs() <= 5
+}
+
+type BriefMicros = Int where 20 <= it <= 3500
+type BriefWorks = List<BriefMicros> where 2 <= it.size <= 6
+
+test "brief rounds are never joined into long ones, however the workers pass their barrier" (
+  drawn: BriefWorks,
+  barrier: Barrier,
+  seed: u8,
+) {
+  rounds = [drawn.map(work => Load { work: work * 1us })]
+  expect watch(Messaging { rounds, barrier }, 200ms, seed) == :unclear(:too_brief)
+}
