@@ -56,7 +56,8 @@ pub fn Lockstep.frames(self, length: Duration, seed: Int = 0) -> List<Frame> {
 }
 
 // Draws frames that are 1 ms apart, with a row for each worker. `#` is running, `.` asleep and `D`
-// stalled. `!` is running after a sleep that was too short to see.
+// stalled. `!` is running after a sleep that was too short to see, `m` is running for only 0.1 ms,
+// and `q` is queued.
 pub fn drawn(rows: [Str]) -> List<Frame> {
   var samples = List.filled(rows.size, Sample { state: :running, sleeps: 0, work: 0s, queued: 0s })
   var frames = List<Frame>()
@@ -70,7 +71,13 @@ pub fn drawn(rows: [Str]) -> List<Frame> {
         else => :running
       }
 
-      if now.state is :running { now.work += 1ms }
+      match row[column] {
+        '#' | '!' => now.work += 1ms
+        'm' => now.work += 100us
+        'q' => now.queued += 1ms
+        else => {}
+      }
+
       if row[column] == '!' or (now.state is not :running and now.state != was) { now.sleeps += 1 }
     }
 

@@ -58,14 +58,14 @@ test "names a straggler that has more work, and proposes new slabs" with scenari
   expect watch_of(of_ms([20, 40, 24]), "--widths 100,200,120") == CommandResult {
     stdout: """
       Watched 3 workers for 0.4 s (201 samples of each).
-      Saw 9 rounds of 40.0 ms. In the average round:
+      Saw 8 rounds of 40.0 ms. In the average round:
 
       worker  pid     work  queued  waiting  last  slowed by
            1   11  20.0 ms  0.0 ms  20.0 ms     0
-           2   12  40.0 ms  0.0 ms   0.0 ms     9  more work
+           2   12  40.0 ms  0.0 ms   0.0 ms     8  more work
            3   13  24.0 ms  0.0 ms  16.0 ms     0
 
-      Everyone waits for worker 2 (pid 12), last in 9 of 9 rounds.
+      Everyone waits for worker 2 (pid 12), last in 8 of 8 rounds.
       It has more work: 43% above the average.
 
       Proposed widths: 140,140,140
@@ -84,7 +84,7 @@ test "names a straggler that has more work, and proposes new slabs" with scenari
 test "names a straggler that gets less processor time" with scenarios {
   loads: List<Load> = [Load { work: 20ms, queued: 20ms }, Load { work: 20ms }]
   expect watch_of(Lockstep { loads }, "--widths 100,100").stdout.ends_with("""
-    Everyone waits for worker 1 (pid 11), last in 9 of 9 rounds.
+    Everyone waits for worker 1 (pid 11), last in 8 of 8 rounds.
     It gets less processor time: it's queued for 50% of the time that it could have run.
 
     Keep the present slabs. No split was found that would save 2% or more.

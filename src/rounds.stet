@@ -3,19 +3,23 @@
 // When the last worker reaches the barrier, those who were waiting for it all wake. That's a
 // *release*, and a round is the time from one release to the next. At most barriers the last worker
 // never sleeps, so a release doesn't need everyone to wake. It needs nobody to sleep through it.
+//
+// A worker has finished when it stops computing. It may then wake to take or pass on messages, and
+// is still waiting.
 import ./activity { Activity }
 import ./sample { Frame, Sample }
+import ./wakeups { Wakeup }
 
 pub data Round {
   length: Duration,
-  // When each worker went to sleep at the barrier, from the round's start. For one that didn't,
-  // it's the round's length.
+  // When each worker stopped computing, from the round's start. For one that never slept, it's the
+  // round's length.
   finishes: List<Duration>,
   activities: List<Activity>,
   // The longest gap between two frames in which a worker slept or woke. A gap in which nobody did
   // can't hide anything.
   blur: Duration,
-  // How many workers woke in the middle of the round, apart from either release.
+  // How many workers woke in the middle of the round, other than for a message.
   strays: Size,
 }
 
@@ -23,33 +27,39 @@ pub data Round {
 // are seen in neighboring frames. A barrier that wakes its workers in turn can take a while.
 const spread_divisor = 8
 
-// A sleep that has ended. Something that's seen in a frame is dated halfway to the frame before.
-data Sleep { from: Duration, until: Duration }
+// A sleep that has ended. It's counted `from` the start of the wait that it's part of, which is
+// before any messages. Something that's seen in a frame is dated halfway to the frame before.
+data Sleep { from: Duration, until: Duration, is_for_message: Bool }
 
-// One worker's sleeps since the last release.
-data History { sleeps: List<Sleep> = [], asleep_since: Duration = 0s }
-
-// The kernel counts every sleep, so this also finds one that began and ended between two samples.
-// The end of a stall isn't a wakeup.
-fn has_woken(before: Sample, after: Sample) -> Bool {
-  begun = after.sleeps - before.sleeps + if before.state is :asleep { 1 } else { 0 }
-  unfinished = if after.state is :running { 0 } else { 1 }
-  begun > unfinished
+// What one worker has done since the last release.
+data History {
+  sleeps: List<Sleep> = [],
+  work: Duration = 0s,
+  asleep_since: Duration,
+  waiting_since: Duration?,  // none while it's computing
 }
 
-fn History.add(edit self, before: Sample, after: Sample, now: Duration) {
-  was_asleep = before.state is :asleep
-  woke = has_woken(before, after)
+// A round begins with each worker's slab, however small. So one that's awake counts as computing.
+fn History.new(first: Sample, now: Duration) -> History {
+  History { asleep_since: now, waiting_since: if first.state is :asleep { now } else { none } }
+}
+
+fn History.add(edit self, before: Sample, after: Sample, wakeup: Wakeup, now: Duration) {
+  @work += after.work - before.work
+  woke = wakeup is not :no_wakeup
   if woke {
-    @sleeps.push(Sleep { from: if was_asleep { @asleep_since } else { now }, until: now })
+    from = @waiting_since else now
+    @sleeps.push(Sleep { from, until: now, is_for_message: wakeup is :message })
+    @waiting_since = if wakeup is :message { from } else { none }
   }
 
-  if woke or not was_asleep { @asleep_since = now }
+  if woke or before.state is not :asleep { @asleep_since = now }
+  if after.state is :asleep and @waiting_since is none { @waiting_since = now }
 }
 
-// Returns the first sleep that ended at `time` or later.
-fn History.ended_since(self, time: Duration) -> Sleep? {
-  @sleeps.get(@sleeps.partition_point(sleep => sleep.until < time))
+// Returns the sleeps that ended at `time` or later.
+fn History.ended_since(self, time: Duration) -> [Sleep] {
+  @sleeps[@sleeps.partition_point(sleep => sleep.until < time)..]
 }
 
 // A release, and the frame in which it was seen.
@@ -57,6 +67,7 @@ data Release { at: Duration, frame: Frame }
 
 pub type Tracker {
   histories: List<History>,
+  ahead: List<Frame> = [],  // frames that wait until their wakeups can be judged
   latest: Frame,
   latest_date: Duration,  // the date of what was seen in the latest frame
   release: Release? = none,
@@ -64,24 +75,41 @@ pub type Tracker {
 }
 
 pub fn Tracker.new(first: Frame) -> Tracker {
-  history = History { asleep_since: first.at }
   Tracker {
-    histories: List.filled(first.samples.size, history),
+    histories: first.samples.map(sample => History.new(sample, first.at)),
     latest: first,
     latest_date: first.at,
   }
 }
 
-// Returns the round that ended just before this frame, if one did. What comes before the first
-// release is only part of a round, and is left out.
-pub fn Tracker.add(edit self, frame: Frame) -> Round? {
+// Returns the rounds that this frame shows to have ended, which is a few frames after they did.
+// What comes before the first release is only part of a round, and is left out.
+pub fn Tracker.add(edit self, frame: Frame) -> List<Round> {
   require frame.samples.size == @histories.size
 
+  @ahead.push(frame)
+  var found = List<Round>()
+  while @ahead.size >= 2 and @next_wakeups() is some(judged) {
+    next = @ahead.remove(0)
+    if @advance(next, judged) is some(round) { found.push(round) }
+  }
+
+  found
+}
+
+fn Tracker.next_wakeups(self) -> List<Wakeup>? {
+  var judged = List<Wakeup>()
+  for worker, before in @latest.samples { judged.push(try wakeups.judge(worker, before, @ahead)) }
+  judged
+}
+
+// Returns the round that ended just before this frame, if one did.
+fn Tracker.advance(edit self, frame: Frame, judged: [Wakeup]) -> Round? {
   gap = frame.at - @latest.at
   now = frame.at - gap / 2
   for worker, after in frame.samples {
     before = @latest.samples[worker]
-    @histories[worker].add(before, after, now)
+    @histories[worker].add(before, after, judged[worker], now)
     if (before.state, before.sleeps) != (after.state, after.sleeps) { @blur = max(@blur, gap) }
   }
 
@@ -98,7 +126,7 @@ pub fn Tracker.add(edit self, frame: Frame) -> Round? {
   round = @release.map(opening => @round_since(opening, shared_since))
   @release = Release { at: now, frame }
   @blur = gap
-  @forget_sleeps()
+  @histories = frame.samples.map(sample => History.new(sample, now))
   round
 }
 
@@ -113,22 +141,55 @@ const min_barrier_wait = 5ms
 // that a majority woke, or that someone woke from a sleep so long that it must have been at the
 // barrier.
 fn Tracker.is_release(self, shared_since: Duration, spread: Duration) -> Bool {
-  ended = @histories.filter_map(history => history.ended_since(shared_since))
+  ended = @histories.filter_map(history => history.ended_since(shared_since).first())
   first_wakeup = ended.map(sleep => sleep.until).min() else return false
   for worker, history in @histories {
     was_asleep = @latest.samples[worker].state is :asleep and history.asleep_since < first_wakeup
-    if was_asleep and history.ended_since(shared_since) is none { return false }
+    if was_asleep and history.ended_since(shared_since).is_empty() { return false }
+  }
+
+  long = max(min_barrier_wait, spread)
+  parts = List.filled_by(@histories.size, worker => @part_of(worker, shared_since))
+
+  // If nobody starts computing, it's only messages, unless the waiting workers' slabs are so small
+  // that their work looks like messages too.
+  if not parts.any(part => part is :starts(_)) {
+    if is_handover(parts, first_wakeup) { return false }
+    for worker, part in parts {
+      if part is :waits(_) and @histories[worker].work >= long { return false }
+    }
   }
 
   workers = @histories.size
   ended.size >= min(workers - 1, workers / 2 + 1)
-    or ended.any(sleep => sleep.until - sleep.from >= max(min_barrier_wait, spread))
+    or ended.any(sleep => sleep.until - sleep.from >= long)
+}
+
+// What a worker does at a wakeup that may be a release. One that `carries_on` is computing, and
+// didn't sleep.
+type Part = starts(at: Duration) | waits(since: Duration) | carries_on
+
+fn Tracker.part_of(self, worker: Size, shared_since: Duration) -> Part {
+  history = @histories[worker]
+  if history.ended_since(shared_since).first_where(sleep => not sleep.is_for_message)
+      is some(sleep) {
+    return :starts(sleep.until)
+  }
+
+  if history.waiting_since is some(since) { return :waits(since) }
+
+  // A worker that sends a message and then sleeps may have been read in between.
+  if @ahead[0].samples[worker].state is :asleep { :waits(@latest_date) } else { :carries_on }
+}
+
+// A handover is one worker finishing, and waking another, while a third is still computing.
+fn is_handover(parts: [Part], first_wakeup: Duration) -> Bool {
+  parts.has(:carries_on) and parts.any(part => part is :waits(since) and since >= first_wakeup)
 }
 
 fn Tracker.finish_of(self, worker: Size, shared_since: Duration) -> Duration {
   history = @histories[worker]
-  if history.ended_since(shared_since) is some(sleep) { return sleep.from }
-  if @latest.samples[worker].state is :asleep { history.asleep_since } else { @latest_date }
+  history.ended_since(shared_since).first()?.from else history.waiting_since else @latest_date
 }
 
 fn Tracker.round_since(self, opening: Release, shared_since: Duration) -> Round {
@@ -144,7 +205,9 @@ fn Tracker.round_since(self, opening: Release, shared_since: Duration) -> Round 
     activities: activity.between(opening.frame, @latest),
     blur: @blur,
     strays: @histories.count(
-      history => history.sleeps.any(sleep => settled < sleep.until < shared_since)
+      history => history.sleeps.any(
+        sleep => settled < sleep.until < shared_since and not sleep.is_for_message
+      )
     ),
   }
 }

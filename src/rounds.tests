@@ -2,10 +2,7 @@ import ./lockstep { Load, Lockstep, drawn }
 
 fn rounds_in(frames: [Frame]) -> List<Round> {
   var tracker = Tracker.new(frames[0]), found = List<Round>()
-  for frame in frames[1..] {
-    if tracker.add(frame) is some(round) { found.push(round) }
-  }
-
+  for frame in frames[1..] { found.append(tracker.add(frame)) }
   found
 }
 
@@ -17,9 +14,9 @@ fn lengths(rows: [Str]) -> List<Int> { rounds_in(drawn(rows)).map(round => round
 
 test "a round runs from one shared wakeup to the next" {
   [first, second] = rounds_in(drawn([
-    "..###.......#########.#",
-    "..######....####......#",
-    "###################...#",
+    "..###.......#########.##",
+    "..######....####......##",
+    "###################...##",
   ])) else panic("expected two rounds")
   expect first.length == 10ms and first.finishes == [3ms, 6ms, 10ms]
   expect first.last_workers() == [2]
@@ -29,72 +26,118 @@ test "a round runs from one shared wakeup to the next" {
 
 test "a release that's seen over two frames is one release" {
   expect lengths([
-    "..###.......###.......##",
-    "...###.......###.......#",
-    "########################",
+    "..###.......###.......###",
+    "...###.......###.......##",
+    "#########################",
   ]) == [10, 10]
   expect lengths([
-    "..#!#.......#!#.......#!",
-    "########################",
+    "..#!#.......#!#.......#!#",
+    "#########################",
   ]) == [10, 10]
 }
 
 test "in a long round, the workers may be woken in turn" {
   expect lengths([
-    "..####....................................######",
-    "..####......................................####",
-    "..####........................................##",
-    "################################################",
+    "..####....................................#######",
+    "..####......................................#####",
+    "..####........................................###",
+    "#################################################",
   ]) == [44]
 }
 
 test "one worker's own sleep isn't a release" {
   [round] = rounds_in(drawn([
-    "..###..###......#",
-    "..###########...#",
-    "#################",
+    "..###..###......##",
+    "..###########...##",
+    "##################",
   ])) else panic("expected one round")
   expect round.length == 14ms and round.finishes[0] == 8ms and round.strays == 1
 }
 
 test "workers that arrive together needn't sleep" {
   expect lengths([
-    "......######......######......#",
-    "###############################",
-    "###############################",
-    "###############################",
+    "......######......######......##",
+    "################################",
+    "################################",
+    "################################",
   ]) == [12, 12]
 }
 
 test "nobody sleeps through a release" {
   expect lengths([
-    "..##............#",
-    "#########..######",
+    "..##............##",
+    "#########..#######",
   ]) == [14]
 }
 
 test "the end of a wait for the disk isn't a wakeup" {
   expect lengths([
-    "..##DDD###......#",
-    "#################",
+    "..##DDD###......##",
+    "##################",
   ]) == [14]
 }
 
 test "a sleep that's too short to see ends a round, in which nobody is known to be last" {
   [round] = rounds_in(drawn([
-    "##!#########!",
-    "#############",
+    "##!#########!#",
+    "##############",
   ])) else panic("expected one round")
   expect round.length == 10ms and round.last_workers().is_empty()
 }
 
 test "only a gap in which something happened blurs a round" {
   frames = drawn([
-    "..####..............#",
-    "#####################",
+    "..####..............##",
+    "######################",
   ])
   expect rounds_in(frames[..8] + frames[16..]).map(round => round.blur) == [1ms]
   expect rounds_in(frames[..4] + frames[12..]).map(round => round.blur) == [9ms]
+}
+
+test "a worker that wakes only for a message is still waiting" {
+  [round] = rounds_in(drawn([
+    "..####....m.....m...##",
+    "..########......m...##",
+    "..##############....##",
+    "######################",
+  ])) else panic("expected one round")
+  expect round.length == 18ms and round.finishes == [4ms, 8ms, 14ms, 18ms] and round.strays == 0
+}
+
+test "a message isn't a release, even if it wakes everyone who's waiting" {
+  expect lengths([
+    "..######....m.......##",
+    "..##########.m......##",
+    "######################",
+  ]) == [18]
+  expect lengths([
+    "..######....m.......##",
+    "######################",
+  ]) == [18]
+}
+
+test "a message isn't a release if its sender is seen just before it sleeps" {
+  expect lengths([
+    "..m.........m.......m.",
+    "..###########.......##",
+    "######################",
+  ]) == [18]
+}
+
+test "a slab that's as small as a message still shows the releases" {
+  expect lengths([
+    "..m.........m.........#.........m.........m.",
+    "############################################",
+  ]) == [10, 10, 10, 10]
+}
+
+test "a release isn't counted until it's known not to be a message" {
+  frames = drawn([
+    "..######......qqq##",
+    "###################",
+  ])
+  expect rounds_in(frames[..17]).is_empty()
+  expect rounds_in(frames).map(round => round.length) == [12ms]
 }
 
 type WorkMs = Int where 1 <= it <= 30

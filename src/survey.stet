@@ -64,8 +64,10 @@ pub fn Survey.new(first: Frame) -> Survey {
 pub fn Survey.add(edit self, frame: Frame) {
   @last = frame
   @frame_count += 1
-  round = @tracker.add(frame) else return
+  for round in @tracker.add(frame) { @add_round(round) }
+}
 
+fn Survey.add_round(edit self, round: Round) {
   @has_any_round = true
   var work = 0s
   for worker, done in round.activities {
