@@ -15,7 +15,9 @@ pub data Round {
   // When each worker stopped computing, from the round's start. For one that never slept, it's the
   // round's length.
   finishes: List<Duration>,
+  // These leave out the time that went into messages while a worker was waiting.
   activities: List<Activity>,
+  message_work: Duration,  // the processor time that was left out, for all the workers together
   // The longest gap between two frames in which a worker slept or woke. A gap in which nobody did
   // can't hide anything.
   blur: Duration,
@@ -34,7 +36,8 @@ data Sleep { from: Duration, until: Duration, is_for_message: Bool }
 // What one worker has done since the last release.
 data History {
   sleeps: List<Sleep> = [],
-  work: Duration = 0s,
+  done: Activity = Activity {},
+  message_work: Duration = 0s,
   asleep_since: Duration,
   waiting_since: Duration?,  // none while it's computing
 }
@@ -44,8 +47,19 @@ fn History.new(first: Sample, now: Duration) -> History {
   History { asleep_since: now, waiting_since: if first.state is :asleep { now } else { none } }
 }
 
+fn History.has_computed(self) -> Bool { @done.work >= wakeups.min_computing }
+
 fn History.add(edit self, before: Sample, after: Sample, wakeup: Wakeup, now: Duration) {
-  @work += after.work - before.work
+  @done.sleeps += after.sleeps - before.sleeps
+
+  // A very small slab's work can't be told from messages, so it's all counted.
+  if @waiting_since is not none and wakeup is not :start and @has_computed() {
+    @message_work += after.work - before.work
+  } else {
+    @done.work += after.work - before.work
+    @done.queued += after.queued - before.queued
+  }
+
   woke = wakeup is not :no_wakeup
   if woke {
     from = @waiting_since else now
@@ -62,8 +76,8 @@ fn History.ended_since(self, time: Duration) -> [Sleep] {
   @sleeps[@sleeps.partition_point(sleep => sleep.until < time)..]
 }
 
-// A release, and the frame in which it was seen.
-data Release { at: Duration, frame: Frame }
+// A release, and the time of the frame in which it was seen.
+data Release { at: Duration, seen_at: Duration }
 
 pub type Tracker {
   histories: List<History>,
@@ -117,14 +131,14 @@ fn Tracker.advance(edit self, frame: Frame, judged: [Wakeup]) -> Round? {
   shared_since = min(@latest_date, now - spread)
 
   // One release may be seen in two frames, since the workers aren't all read at one instant.
-  is_echo = @release?.frame.at == @latest.at
+  is_echo = @release?.seen_at == @latest.at
   @latest = frame
   @latest_date = now
   if is_echo { @forget_sleeps() }
   if not @is_release(shared_since, spread) { return none }
 
   round = @release.map(opening => @round_since(opening, shared_since))
-  @release = Release { at: now, frame }
+  @release = Release { at: now, seen_at: frame.at }
   @blur = gap
   @histories = frame.samples.map(sample => History.new(sample, now))
   round
@@ -156,7 +170,7 @@ fn Tracker.is_release(self, shared_since: Duration, spread: Duration) -> Bool {
   if not parts.any(part => part is :starts(_)) {
     if is_handover(parts, first_wakeup) { return false }
     for worker, part in parts {
-      if part is :waits(_) and @histories[worker].work >= long { return false }
+      if part is :waits(_) and @histories[worker].done.work >= long { return false }
     }
   }
 
@@ -171,11 +185,8 @@ type Part = starts(at: Duration) | waits(since: Duration) | carries_on
 
 fn Tracker.part_of(self, worker: Size, shared_since: Duration) -> Part {
   history = @histories[worker]
-  if history.ended_since(shared_since).first_where(sleep => not sleep.is_for_message)
-      is some(sleep) {
-    return :starts(sleep.until)
-  }
-
+  start = history.ended_since(shared_since).first_where(sleep => not sleep.is_for_message)
+  if start is some(sleep) { return :starts(sleep.until) }
   if history.waiting_since is some(since) { return :waits(since) }
 
   // A worker that sends a message and then sleeps may have been read in between.
@@ -195,6 +206,8 @@ fn Tracker.finish_of(self, worker: Size, shared_since: Duration) -> Duration {
 fn Tracker.round_since(self, opening: Release, shared_since: Duration) -> Round {
   length = @latest_date - opening.at
   settled = opening.at + length / spread_divisor
+  var message_work = 0s
+  for history in @histories { message_work += history.message_work }
   Round {
     length,
     // A worker that slept through the whole round finished at its start.
@@ -202,7 +215,8 @@ fn Tracker.round_since(self, opening: Release, shared_since: Duration) -> Round 
       @histories.size,
       worker => max(@finish_of(worker, shared_since) - opening.at, 0s),
     ),
-    activities: activity.between(opening.frame, @latest),
+    activities: @histories.map(history => history.done),
+    message_work,
     blur: @blur,
     strays: @histories.count(
       history => history.sleeps.any(
@@ -210,6 +224,13 @@ fn Tracker.round_since(self, opening: Release, shared_since: Duration) -> Round 
       )
     ),
   }
+}
+
+// The processor time that went into all the slabs.
+pub fn Round.work(self) -> Duration {
+  var sum = 0s
+  for done in @activities { sum += done.work }
+  sum
 }
 
 // Whether others waited for this worker until the end. Workers that finish between the same two

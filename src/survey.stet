@@ -19,6 +19,9 @@ fn quality_of(round: Round) -> Quality {
   most_work = round.activities.map(done => done.work).max() else 0s
   if min(round.length, most_work) < round.blur * min_gaps_per_round { return :brief }
 
+  // Rounds that are briefer still look like messages, but real messages take little of the work.
+  if round.message_work * 4 > round.work() { return :brief }
+
   // If half of the workers woke partway through, it's several rounds, or they aren't in lockstep.
   if round.strays * 2 >= round.finishes.size { :disorderly } else { :clear }
 }
@@ -69,12 +72,9 @@ pub fn Survey.add(edit self, frame: Frame) {
 
 fn Survey.add_round(edit self, round: Round) {
   @has_any_round = true
-  var work = 0s
-  for worker, done in round.activities {
-    work += done.work
-    @sleeps[worker] += done.sleeps
-  }
+  for worker, done in round.activities { @sleeps[worker] += done.sleeps }
 
+  work = round.work() + round.message_work
   match quality_of(round) {
     :brief => @brief_work += work
     :disorderly => @disorderly_work += work

@@ -136,3 +136,18 @@ test "brief rounds are never joined into long ones, however the workers pass the
   rounds = [drawn.map(work => Load { work: work * 1us })]
   expect watch(Messaging { rounds, barrier }, 200ms, seed) == :unclear(:too_brief)
 }
+
+test "what's spent on messages while waiting isn't a slab's work, or a sign of a rival" {
+  // The collector hears from six workers before the last, and is queued for a little each time.
+  var loads = loads_of([4, 10, 16, 22, 28, 34, 40, 50])
+  loads[0].queued = 100us
+  simulation = Messaging { rounds: [loads], barrier: :collector, rival_delay: 150us }
+  found = watch(Messaging { ..simulation, message_work: 30us }).diagnosis()
+  expect (found.workers[0].work - 4ms).abs() <= 300us
+  expect found.cause(0) == :nothing
+}
+
+test "brief rounds aren't written off as the messages of a long one" {
+  rounds = [loads_of([6, 6, 6, 12])] + List.filled(7, loads_of([700, 700, 700, 900], unit: 1us))
+  expect watch(Messaging { rounds, barrier: each(Barrier.all) }) == :unclear(:too_brief)
+}
