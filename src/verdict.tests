@@ -64,6 +64,10 @@ test "a worker that passes on a message at each doubling is still waiting" {
   outcome.expect_proposal([70, 97, 96, 137], saving_percent: 30)
 }
 
+test "workers that only exchange their edges aren't in lockstep" {
+  expect watch(simulation_of([20, 30, 40, 50], none), 3s) == :unclear(:not_in_lockstep)
+}
+
 test "a worker with a rival keeps its share on every barrier" {
   loads = [Load { work: 30ms }, Load { work: 30ms, queued: 30ms }, Load { work: 30ms }]
   outcome = watch(Messaging { rounds: [loads], barrier: each(Barrier.all) })

@@ -94,6 +94,13 @@ def messages_are_part_of_the_wait():
     expect_advice("50 30 40 20", "doubling", 1, [70, 97, 96, 137], 30)
 
 
+def workers_without_a_barrier_get_no_advice():
+    options = "--widths 100,100,100,100 --for 2s"
+    code, report = watch("20 30 40 50 --barrier edges", options, [1, 2, 3, 4])
+    assert code == 1
+    assert "don't seem to be in lockstep" in report and "Proposed" not in report
+
+
 def two_stretches_are_two_rounds():
     expect_advice("28 70 28 --then 12 30 12", "pthread", 2, [300] * 3, 40, rows="200,500,200")
 
@@ -130,3 +137,4 @@ brief_rounds_of_messages_get_no_advice()
 two_stretches_are_two_rounds()
 a_rival_is_found_behind_an_exchange()
 messages_are_part_of_the_wait()
+workers_without_a_barrier_get_no_advice()
