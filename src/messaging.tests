@@ -15,9 +15,11 @@ fn workers_where(count: Size, is_wanted: fn(Int) -> Bool) -> List<Int> {
   List.filled_by(count, worker => Int(worker)).filter(is_wanted)
 }
 
-fn edge_actions(worker: Int, count: Size) -> List<Action> {
+fn edge_actions(worker: Int, count: Size, is_acknowledged: Bool) -> List<Action> {
   neighbors = workers_where(count, other => (other - worker).abs() == 1)
-  send_each(neighbors) + hear_each(neighbors)
+  if not is_acknowledged { return send_each(neighbors) + hear_each(neighbors) }
+  replies = neighbors.flat_map(other => hear_each([other]) + send_each([other]))
+  send_each(neighbors) + replies + hear_each(neighbors)
 }
 
 fn tree_actions(worker: Int, count: Size, branches: Int) -> List<Action> {
@@ -26,14 +28,14 @@ fn tree_actions(worker: Int, count: Size, branches: Int) -> List<Action> {
   hear_each(children) + send_each(parents) + hear_each(parents) + send_each(children)
 }
 
-fn Barrier.actions(self, worker: Int, count: Size) -> List<Action> {
+fn Barrier.actions(self, worker: Int, count: Size, edges: [Action]) -> List<Action> {
   match self {
     :plain => {
       others = workers_where(count, other => other != worker)
       [Action.send(others), Action.hear(others)]
     }
     :collector => tree_actions(worker, count, branches: count)
-    :exchange => edge_actions(worker, count) + Barrier.plain.actions(worker, count)
+    :exchange => edges + Barrier.plain.actions(worker, count, edges)
     :tree => tree_actions(worker, count, branches: 2)
     :doubling => {
       var actions = List<Action>(), distance = 1
@@ -55,6 +57,7 @@ data Span { from: Duration, doing: Doing, totals: Sample }
 
 data Life {
   spans: List<Span> = [],
+  starts: List<Duration> = [],  // when it began each round
   now: Duration = 0s,
   totals: Sample = Sample { state: :running, sleeps: 0, work: 0s, queued: 0s },
 }
@@ -86,6 +89,7 @@ fn Life.sample(self, time: Duration) -> Sample {
 pub data Messaging {
   rounds: List<List<Load>>,
   barrier: Barrier?,
+  is_acknowledged: Bool = false,  // whether a worker waits to hear that its edges were taken
   message_work: Duration = 20us,  // to send or take one message
   rival_delay: Duration = 0s,     // how long a worker that has a rival is queued after each wakeup
 }
@@ -95,10 +99,11 @@ const wakeup_time = 30us
 fn Messaging.play_round(self, loads: [Load], edit lives: List<Life>) {
   var to_do = List<Deque<Action>>(), sent = Map<(Int, Int), Deque<Duration>>()
   for worker, load in loads {
+    lives[worker].starts.push(lives[worker].now)
     lives[worker].spend(:queued, load.queued)
     lives[worker].spend(:working, load.work)
-    actions = @barrier.map(barrier => barrier.actions(worker, loads.size))
-    to_do.push(Deque.of(actions else edge_actions(worker, loads.size)))
+    edges = edge_actions(worker, loads.size, @is_acknowledged)
+    to_do.push(Deque.of(@barrier.map(kind => kind.actions(worker, loads.size, edges)) else edges))
   }
 
   while to_do.any(actions => not actions.is_empty()) {
@@ -133,13 +138,23 @@ fn Messaging.play_round(self, loads: [Load], edit lives: List<Life>) {
   }
 }
 
-// The workers are read one after another, so a frame can show a message's end and not its start.
-pub fn Messaging.frames(self, length: Duration, seed: Int = 0) -> List<Frame> {
+fn Messaging.play(self, length: Duration) -> List<Life> {
   var lives = List.filled(@rounds[0].size, Life {})
   while lives.any(life => life.now <= length + 10ms) {
     for loads in @rounds { @play_round(loads, edit lives) }
   }
 
+  lives
+}
+
+// Returns when each worker began each of its rounds.
+pub fn Messaging.starts(self, length: Duration) -> List<List<Duration>> {
+  @play(length).map(life => life.starts)
+}
+
+// The workers are read one after another, so a frame can show a message's end and not its start.
+pub fn Messaging.frames(self, length: Duration, seed: Int = 0) -> List<Frame> {
+  lives = @play(length)
   sample_times(length, seed).map(time => Frame {
     at: time,
     samples: List.filled_by(lives.size, worker => lives[worker].sample(time + 30us * worker)),

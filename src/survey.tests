@@ -83,6 +83,15 @@ test "workers that keep their own time aren't in lockstep" {
   expect survey_of(frames).doubt() == :not_in_lockstep
 }
 
+test "processes that do a little at their own times aren't in lockstep with a busy one" {
+  frames = sample_times(5s).map(time => {
+    pollers = [37ms, 53ms, 43ms].map(period => Load { work: 300us }.sample(period, time))
+    Frame { at: time, samples: pollers + [Load { work: 1s }.sample(1s, time)] }
+  })
+
+  expect survey_of(frames).doubt() == :not_in_lockstep
+}
+
 test "workers that never sleep show no rounds" {
   expect survey_of(of_ms([20, 20]).frames(1s)).doubt() == :no_rounds
 }

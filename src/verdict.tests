@@ -104,6 +104,7 @@ test "the report is true, and the same, however the workers pass their barrier" 
   small_slabs: u8,
   place: u8,
   barrier: Barrier,
+  is_acknowledged: Bool,
   message: MessageMicros,
   seed: u8,
 ) {
@@ -114,7 +115,7 @@ test "the report is true, and the same, however the workers pass their barrier" 
 
   last = Int(place) % (others.size + 1)
   loads.insert(last, Load { work: 50ms })
-  simulation = Messaging { rounds: [loads], barrier, message_work: message * 1us }
+  simulation = Messaging { rounds: [loads], barrier, is_acknowledged, message_work: message * 1us }
   outcome = watch(simulation, 700ms, seed)
   outcome.expect_rounds(50ms, straggler: last)
 
@@ -154,4 +155,29 @@ test "what's spent on messages while waiting isn't a slab's work, or a sign of a
 test "brief rounds aren't written off as the messages of a long one" {
   rounds = [loads_of([6, 6, 6, 12])] + List.filled(7, loads_of([700, 700, 700, 900], unit: 1us))
   expect watch(Messaging { rounds, barrier: each(Barrier.all) }) == :unclear(:too_brief)
+}
+
+// Returns the farthest that any worker's start is from one of the slowest worker's, in one step.
+fn stagger(starts: [List<Duration>], slowest: Size, step: Size) -> Duration {
+  distances = starts.filter_map(own => starts[slowest].map(time => (time - own[step]).abs()).min())
+  distances.max() else 0s
+}
+
+test "workers with no barrier are judged only if they start their steps together" (
+  others: Works,
+  place: u8,
+  is_acknowledged: Bool,
+  seed: u8,
+) {
+  slowest = Int(place) % (others.size + 1)
+  var loads = loads_of(others)
+  loads.insert(slowest, Load { work: 50ms })
+  simulation = Messaging { rounds: [loads], barrier: none, is_acknowledged }
+  outcome = watch(simulation, 2s, seed)
+
+  // They all begin together, and take some steps to drift apart.
+  starts = simulation.starts(2s)
+  staggers = List.filled_by(25, step => stagger(starts, slowest, step + 10))
+  if staggers.all(apart => apart >= 9ms) { expect outcome == :unclear(:not_in_lockstep) }
+  if staggers.all(apart => apart <= 1ms) { outcome.expect_rounds(50ms, straggler: slowest) }
 }
