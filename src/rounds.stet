@@ -23,6 +23,8 @@ pub data Round {
   blur: Duration,
   // How many workers woke in the middle of the round, other than for a message.
   strays: Size,
+  // Whether some worker began its step when another finished, and not when the rest did.
+  is_staggered: Bool,
 }
 
 // Wakeups count as shared if they're within this fraction of the round's length of each other, or
@@ -39,7 +41,8 @@ data History {
   done: Activity = Activity {},
   message_work: Duration = 0s,
   asleep_since: Duration,
-  waiting_since: Duration?,  // none while it's computing
+  waiting_since: Duration?,    // none while it's computing
+  has_computed: Bool = false,  // whether it did more than a message's work before it began to wait
 }
 
 // A round begins with each worker's slab, however small. So one that's awake counts as computing.
@@ -47,13 +50,11 @@ fn History.new(first: Sample, now: Duration) -> History {
   History { asleep_since: now, waiting_since: if first.state is :asleep { now } else { none } }
 }
 
-fn History.has_computed(self) -> Bool { @done.work >= wakeups.min_computing }
-
 fn History.add(edit self, before: Sample, after: Sample, wakeup: Wakeup, now: Duration) {
   @done.sleeps += after.sleeps - before.sleeps
 
   // A very small slab's work can't be told from messages, so it's all counted.
-  if @waiting_since is not none and wakeup is not :start and @has_computed() {
+  if @waiting_since is not none and wakeup is not :start and @has_computed {
     @message_work += after.work - before.work
   } else {
     @done.work += after.work - before.work
@@ -62,13 +63,21 @@ fn History.add(edit self, before: Sample, after: Sample, wakeup: Wakeup, now: Du
 
   woke = wakeup is not :no_wakeup
   if woke {
-    from = @waiting_since else now
+    from = @begin_waiting(now)
     @sleeps.push(Sleep { from, until: now, is_for_message: wakeup is :message })
-    @waiting_since = if wakeup is :message { from } else { none }
+    if wakeup is :start { @waiting_since = none }
   }
 
   if woke or before.state is not :asleep { @asleep_since = now }
-  if after.state is :asleep and @waiting_since is none { @waiting_since = now }
+  if after.state is :asleep { _ = @begin_waiting(now) }
+}
+
+// Returns when the wait began, which is earlier if the worker was already waiting.
+fn History.begin_waiting(edit self, now: Duration) -> Duration {
+  if @waiting_since is some(since) { return since }
+  @waiting_since = now
+  @has_computed = @done.work >= wakeups.min_computing
+  now
 }
 
 // Returns the sleeps that ended at `time` or later.
@@ -76,8 +85,14 @@ fn History.ended_since(self, time: Duration) -> [Sleep] {
   @sleeps[@sleeps.partition_point(sleep => sleep.until < time)..]
 }
 
-// A release, and the time of the frame in which it was seen.
-data Release { at: Duration, seen_at: Duration }
+// Returns when the worker first started computing, at `time` or later.
+fn History.start_since(self, time: Duration) -> Duration? {
+  @ended_since(time).first_where(sleep => not sleep.is_for_message)?.until
+}
+
+// A release is `at` its last wakeup, and `began` when the first worker started computing. `seen_at`
+// is the time of the frame that showed it.
+data Release { at: Duration, began: Duration, seen_at: Duration }
 
 pub type Tracker {
   histories: List<History>,
@@ -138,7 +153,7 @@ fn Tracker.advance(edit self, frame: Frame, judged: [Wakeup]) -> Round? {
   if not @is_release(shared_since, spread) { return none }
 
   round = @release.map(opening => @round_since(opening, shared_since))
-  @release = Release { at: now, seen_at: frame.at }
+  @release = Release { at: now, began: @first_start(shared_since) else now, seen_at: frame.at }
   @blur = gap
   @histories = frame.samples.map(sample => History.new(sample, now))
   round
@@ -146,6 +161,10 @@ fn Tracker.advance(edit self, frame: Frame, judged: [Wakeup]) -> Round? {
 
 fn Tracker.forget_sleeps(edit self) {
   for edit history in @histories { history.sleeps.clear() }
+}
+
+fn Tracker.first_start(self, shared_since: Duration) -> Duration? {
+  @histories.filter_map(history => history.start_since(shared_since)).min()
 }
 
 // A sleep that's shorter than this may be a worker's own affair, such as a write to a log.
@@ -164,14 +183,14 @@ fn Tracker.is_release(self, shared_since: Duration, spread: Duration) -> Bool {
 
   long = max(min_barrier_wait, spread)
   parts = List.filled_by(@histories.size, worker => @part_of(worker, shared_since))
+  first_start = @first_start(shared_since)
+  if is_handover(parts, first_start else first_wakeup) { return false }
 
   // If nobody starts computing, it's only messages, unless the waiting workers' slabs are so small
   // that their work looks like messages too.
-  if not parts.any(part => part is :starts(_)) {
-    if is_handover(parts, first_wakeup) { return false }
-    for worker, part in parts {
-      if part is :waits(_) and @histories[worker].done.work >= long { return false }
-    }
+  for worker, part in parts {
+    is_finished = part is :waits(_) and @histories[worker].done.work >= long
+    if is_finished and first_start is none { return false }
   }
 
   workers = @histories.size
@@ -181,21 +200,21 @@ fn Tracker.is_release(self, shared_since: Duration, spread: Duration) -> Bool {
 
 // What a worker does at a wakeup that may be a release. One that `carries_on` is computing, and
 // didn't sleep.
-type Part = starts(at: Duration) | waits(since: Duration) | carries_on
+type Part = starts | waits(since: Duration) | carries_on
 
 fn Tracker.part_of(self, worker: Size, shared_since: Duration) -> Part {
   history = @histories[worker]
-  start = history.ended_since(shared_since).first_where(sleep => not sleep.is_for_message)
-  if start is some(sleep) { return :starts(sleep.until) }
+  if history.start_since(shared_since) is not none { return :starts }
   if history.waiting_since is some(since) { return :waits(since) }
 
   // A worker that sends a message and then sleeps may have been read in between.
-  if @ahead[0].samples[worker].state is :asleep { :waits(@latest_date) } else { :carries_on }
+  sleeps_next = @ahead[0].samples[worker].sleeps > @latest.samples[worker].sleeps
+  if sleeps_next { :waits(@latest_date) } else { :carries_on }
 }
 
 // A handover is one worker finishing, and waking another, while a third is still computing.
-fn is_handover(parts: [Part], first_wakeup: Duration) -> Bool {
-  parts.has(:carries_on) and parts.any(part => part is :waits(since) and since >= first_wakeup)
+fn is_handover(parts: [Part], wakeup: Duration) -> Bool {
+  parts.has(:carries_on) and parts.any(part => part is :waits(since) and since >= wakeup)
 }
 
 fn Tracker.finish_of(self, worker: Size, shared_since: Duration) -> Duration {
@@ -205,25 +224,65 @@ fn Tracker.finish_of(self, worker: Size, shared_since: Duration) -> Duration {
 
 fn Tracker.round_since(self, opening: Release, shared_since: Duration) -> Round {
   length = @latest_date - opening.at
-  settled = opening.at + length / spread_divisor
+  finishes = List.filled_by(@histories.size, worker => @finish_of(worker, shared_since))
+  midway = @wakeups_between(opening.began + length / spread_divisor, shared_since, finishes)
   var message_work = 0s
   for history in @histories { message_work += history.message_work }
   Round {
     length,
     // A worker that slept through the whole round finished at its start.
-    finishes: List.filled_by(
-      @histories.size,
-      worker => max(@finish_of(worker, shared_since) - opening.at, 0s),
-    ),
+    finishes: finishes.map(finish => max(finish - opening.at, 0s)),
     activities: @histories.map(history => history.done),
     message_work,
     blur: @blur,
-    strays: @histories.count(
-      history => history.sleeps.any(
-        sleep => settled < sleep.until < shared_since and not sleep.is_for_message
-      )
-    ),
+    strays: midway.count(times => not times.is_empty()),
+    is_staggered: @is_staggered(shared_since, finishes, midway),
   }
+}
+
+// Returns the times at which each worker woke between `from` and `until`, other than for a message.
+// A worker sends its messages when it finishes, so a wakeup before that wasn't for one. Those of a
+// very small slab are over by `from`.
+fn Tracker.wakeups_between(
+  self,
+  from: Duration,
+  until: Duration,
+  finishes: [Duration],
+) -> List<List<Duration>> {
+  var first_sent = until
+  for worker, finish in finishes {
+    if @histories[worker].has_computed or finish > from {
+      first_sent = min(first_sent, finish - @blur)
+    }
+  }
+
+  @histories.map(history => {
+    midway = history.sleeps.filter(sleep => from < sleep.until < until)
+    midway
+      .filter(sleep => not sleep.is_for_message or sleep.until < first_sent)
+      .map(sleep => sleep.until)
+  })
+}
+
+// A worker may wake midway from a sleep of its own. But then it starts at the release like the
+// others, or else they waited for it alone. One that does neither, and woke just as another
+// finished, takes its steps from that one.
+fn Tracker.is_staggered(
+  self,
+  shared_since: Duration,
+  finishes: [Duration],
+  midway: [List<Duration>],
+) -> Bool {
+  began = @first_start(shared_since) else @latest_date
+  for worker, times in midway {
+    if times.is_empty() or @part_of(worker, shared_since) is :starts { continue }
+    if finishes[worker] >= began and finishes.count(finish => finish >= began) == 1 { continue }
+    for other, finish in finishes {
+      if other != worker and times.any(time => (time - finish).abs() <= @blur) { return true }
+    }
+  }
+
+  false
 }
 
 // The processor time that went into all the slabs.

@@ -140,6 +140,32 @@ test "a release isn't counted until it's known not to be a message" {
   expect rounds_in(frames).map(round => round.length) == [12ms]
 }
 
+test "one worker's finish that starts another isn't a release, while a third is computing" {
+  expect lengths([
+    "..####......######......##",
+    "..##########............##",
+    "##########################",
+  ]) == [22]
+}
+
+test "a worker that starts when another finishes, and works through the release, is out of step" {
+  [round] = rounds_in(drawn([
+    "##############################",
+    "......##########............##",
+    "##########......##############",
+  ])) else panic("expected one round")
+  expect round.is_staggered
+}
+
+test "a worker with a sleep of its own may be last, whenever that sleep ends" {
+  [round] = rounds_in(drawn([
+    "..################......##",
+    "..##########............##",
+    "######......##############",
+  ])) else panic("expected one round")
+  expect not round.is_staggered and round.last_workers() == [2]
+}
+
 type WorkMs = Int where 1 <= it <= 30
 type Works = List<WorkMs> where 1 <= it.size <= 8
 

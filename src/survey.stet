@@ -23,7 +23,7 @@ fn quality_of(round: Round) -> Quality {
   if round.message_work * 4 > round.work() { return :brief }
 
   // If half of the workers woke partway through, it's several rounds, or they aren't in lockstep.
-  if round.strays * 2 >= round.finishes.size { :disorderly } else { :clear }
+  if round.strays * 2 >= round.finishes.size or round.is_staggered { :disorderly } else { :clear }
 }
 
 pub data Timing { length: Duration, finishes: List<Duration> }
@@ -105,12 +105,15 @@ pub fn Survey.doubt(self) -> Doubt? {
   claim if @brief_work > @clear_work >= 0s and @disorderly_work >= 0s { result is not none }
 
   if not @has_any_round { return :no_rounds }
-  if @clear.timings.is_empty() or @clear_work < (@brief_work + @disorderly_work) * 2 {
-    return if @disorderly_work > @brief_work { :not_in_lockstep } else { :too_brief }
-  }
 
   // One worker may often sleep for reasons of its own, so this goes by the median.
   typical_sleeps = @sleeps.sorted()[@sleeps.size / 2]
+  if @clear.timings.is_empty() or @clear_work < (@brief_work + @disorderly_work) * 2 {
+    // Workers that wake between most samples would seem out of step, whether or not they are.
+    is_disorderly = @disorderly_work > @brief_work and typical_sleeps * 2 <= @frame_count
+    return if is_disorderly { :not_in_lockstep } else { :too_brief }
+  }
+
   if typical_sleeps > @clear.timings.size * max_sleeps_per_round { return :too_brief }
   if @clear.timings.size < min_rounds { :too_few } else { none }
 }

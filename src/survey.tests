@@ -35,6 +35,11 @@ test "brief rounds are never taken for long ones" (
   expect survey_of(times.map(time => simulation.frame(time))).doubt() == :too_brief
 }
 
+test "brief rounds whose states change slowly aren't taken for steps that start apart" {
+  simulation = Lockstep { loads: [65us, 41us, 122us].map(work => Load { work }) }
+  expect survey_of(List.filled_by(300, i => simulation.frame(i * 1ms))).doubt() == :too_brief
+}
+
 test "rounds that are too brief for slow sampling are clear at a faster one" {
   simulation = of_ms([10, 20])
   expect survey_of(List.filled_by(200, i => simulation.frame(i * 7ms))).doubt() == :too_brief

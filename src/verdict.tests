@@ -181,3 +181,31 @@ test "workers with no barrier are judged only if they start their steps together
   if staggers.all(apart => apart >= 9ms) { expect outcome == :unclear(:not_in_lockstep) }
   if staggers.all(apart => apart <= 1ms) { outcome.expect_rounds(50ms, straggler: slowest) }
 }
+
+test "a message from one small slab to another doesn't move a finish" {
+  found = watch(simulation_of([50, 4, 1], :doubling)).diagnosis()
+  expect (found.workers[2].finish - 1ms).abs() <= 1ms
+}
+
+test "a message that's seen a frame before its sender's finish doesn't spoil the round" {
+  rounds = [loads_of([44_000, 50, 50_000], unit: 1us)]
+  simulation = Messaging { rounds, barrier: :exchange, is_acknowledged: true, message_work: 6us }
+  expect watch(simulation, 700ms, seed: 11).diagnosis().round_count == 12
+}
+
+test "one worker that starts late is enough, even if a message woke it in time" {
+  simulation = simulation_of([50, 9, 4, each(1, 45)], none)
+  outcome = watch(Messaging { ..simulation, is_acknowledged: each(false, true) }, 2s)
+  expect outcome == :unclear(:not_in_lockstep)
+}
+
+test "a worker that finishes just after the others have started wasn't waited for" {
+  simulation = Messaging { ..simulation_of([50, 9, 1, 42, 1], none), is_acknowledged: true }
+  expect watch(simulation, 2s) == :unclear(:not_in_lockstep)
+}
+
+test "a sender that's seen running before and after its sleep doesn't end the round" {
+  simulation = simulation_of([1, 35, 36, 50], :exchange)
+  slow = Messaging { ..simulation, is_acknowledged: true, message_work: 58us }
+  expect watch(slow, 700ms, seed: 160).diagnosis().round_count == 12
+}
