@@ -1,18 +1,21 @@
 // What each worker did over a stretch of time, from the kernel's totals at its two ends.
-import ./sample { Frame }
+import ./sample { Frame, Sample }
 
 pub data Activity { work: Duration = 0s, queued: Duration = 0s, sleeps: Int = 0 }
+
+// Adds what a worker did between two of its samples.
+pub fn Activity.add(edit self, before: Sample, after: Sample) {
+  @work += after.work - before.work
+  @queued += after.queued - before.queued
+  @sleeps += after.sleeps - before.sleeps
+}
 
 pub fn between(first: Frame, last: Frame) -> List<Activity> {
   require first.samples.size == last.samples.size
 
   List.filled_by(first.samples.size, worker => {
-    before = first.samples[worker]
-    after = last.samples[worker]
-    Activity {
-      work: after.work - before.work,
-      queued: after.queued - before.queued,
-      sleeps: after.sleeps - before.sleeps,
-    }
+    var done = Activity {}
+    done.add(first.samples[worker], last.samples[worker])
+    done
   })
 }

@@ -39,7 +39,7 @@ data Sleep { from: Duration, until: Duration, is_for_message: Bool }
 data History {
   sleeps: List<Sleep> = [],
   done: Activity = Activity {},
-  message_work: Duration = 0s,
+  messages: Activity = Activity {},  // the part of that time that it spent during its latest wait
   asleep_since: Duration,
   waiting_since: Duration?,    // none while it's computing
   has_computed: Bool = false,  // whether it did more than a message's work before it began to wait
@@ -51,14 +51,11 @@ fn History.new(first: Sample, now: Duration) -> History {
 }
 
 fn History.add(edit self, before: Sample, after: Sample, wakeup: Wakeup, now: Duration) {
-  @done.sleeps += after.sleeps - before.sleeps
+  @done.add(before, after)
 
-  // A very small slab's work can't be told from messages, so it's all counted.
+  // A very small slab's work can't be told from messages, so it's all counted as the slab's.
   if @waiting_since is not none and wakeup is not :start and @has_computed {
-    @message_work += after.work - before.work
-  } else {
-    @done.work += after.work - before.work
-    @done.queued += after.queued - before.queued
+    @messages.add(before, after)
   }
 
   woke = wakeup is not :no_wakeup
@@ -76,6 +73,7 @@ fn History.add(edit self, before: Sample, after: Sample, wakeup: Wakeup, now: Du
 fn History.begin_waiting(edit self, now: Duration) -> Duration {
   if @waiting_since is some(since) { return since }
   @waiting_since = now
+  @messages = Activity {}
   @has_computed = @done.work >= wakeups.min_computing
   now
 }
@@ -85,9 +83,9 @@ fn History.ended_since(self, time: Duration) -> [Sleep] {
   @sleeps[@sleeps.partition_point(sleep => sleep.until < time)..]
 }
 
-// Returns when the worker first started computing, at `time` or later.
-fn History.start_since(self, time: Duration) -> Duration? {
-  @ended_since(time).first_where(sleep => not sleep.is_for_message)?.until
+// Returns the first sleep from which the worker started computing, at `time` or later.
+fn History.start_since(self, time: Duration) -> Sleep? {
+  @ended_since(time).first_where(sleep => not sleep.is_for_message)
 }
 
 // A release is `at` its last wakeup, and `began` when the first worker started computing. `seen_at`
@@ -153,7 +151,7 @@ fn Tracker.advance(edit self, frame: Frame, judged: [Wakeup]) -> Round? {
   if not @is_release(shared_since, spread) { return none }
 
   round = @release.map(opening => @round_since(opening, shared_since))
-  @release = Release { at: now, began: @first_start(shared_since) else now, seen_at: frame.at }
+  @release = Release { at: now, began: @first_start(shared_since), seen_at: frame.at }
   @blur = gap
   @histories = frame.samples.map(sample => History.new(sample, now))
   round
@@ -163,8 +161,9 @@ fn Tracker.forget_sleeps(edit self) {
   for edit history in @histories { history.sleeps.clear() }
 }
 
-fn Tracker.first_start(self, shared_since: Duration) -> Duration? {
-  @histories.filter_map(history => history.start_since(shared_since)).min()
+// Returns when the release in the latest frame began.
+fn Tracker.first_start(self, shared_since: Duration) -> Duration {
+  @histories.filter_map(history => history.start_since(shared_since)?.until).min() else @latest_date
 }
 
 // A sleep that's shorter than this may be a worker's own affair, such as a write to a log.
@@ -183,15 +182,7 @@ fn Tracker.is_release(self, shared_since: Duration, spread: Duration) -> Bool {
 
   long = max(min_barrier_wait, spread)
   parts = List.filled_by(@histories.size, worker => @part_of(worker, shared_since))
-  first_start = @first_start(shared_since)
-  if is_handover(parts, first_start else first_wakeup) { return false }
-
-  // If nobody starts computing, it's only messages, unless the waiting workers' slabs are so small
-  // that their work looks like messages too.
-  for worker, part in parts {
-    is_finished = part is :waits(_) and @histories[worker].done.work >= long
-    if is_finished and first_start is none { return false }
-  }
+  if is_handover(parts, first_wakeup) or @is_only_messages(parts, long) { return false }
 
   workers = @histories.size
   ended.size >= min(workers - 1, workers / 2 + 1)
@@ -200,11 +191,11 @@ fn Tracker.is_release(self, shared_since: Duration, spread: Duration) -> Bool {
 
 // What a worker does at a wakeup that may be a release. One that `carries_on` is computing, and
 // didn't sleep.
-type Part = starts | waits(since: Duration) | carries_on
+type Part = starts(waited: Duration) | waits(since: Duration) | carries_on
 
 fn Tracker.part_of(self, worker: Size, shared_since: Duration) -> Part {
   history = @histories[worker]
-  if history.start_since(shared_since) is not none { return :starts }
+  if history.start_since(shared_since) is some(sleep) { return :starts(sleep.until - sleep.from) }
   if history.waiting_since is some(since) { return :waits(since) }
 
   // A worker that sends a message and then sleeps may have been read in between.
@@ -213,8 +204,23 @@ fn Tracker.part_of(self, worker: Size, shared_since: Duration) -> Part {
 }
 
 // A handover is one worker finishing, and waking another, while a third is still computing.
-fn is_handover(parts: [Part], wakeup: Duration) -> Bool {
-  parts.has(:carries_on) and parts.any(part => part is :waits(since) and since >= wakeup)
+fn is_handover(parts: [Part], first_wakeup: Duration) -> Bool {
+  parts.has(:carries_on) and parts.any(part => part is :waits(since) and since >= first_wakeup)
+}
+
+// While a worker that has finished a `long` stretch of work goes on waiting, a release has to start
+// somebody computing. If it has also waited long, the end of a sleep that may have been another's
+// own isn't enough. Very small slabs need no start, since their work looks like messages too.
+fn Tracker.is_only_messages(self, parts: [Part], long: Duration) -> Bool {
+  waits_ended = parts.filter_map(part => if part is :starts(waited) { waited } else { none })
+  for worker, part in parts {
+    :waits(since) = part else continue
+    needed = if @latest_date - since >= long { min_barrier_wait } else { 0s }
+    is_finished = @histories[worker].done.work >= long
+    if is_finished and not waits_ended.any(waited => waited >= needed) { return true }
+  }
+
+  false
 }
 
 fn Tracker.finish_of(self, worker: Size, shared_since: Duration) -> Duration {
@@ -226,13 +232,20 @@ fn Tracker.round_since(self, opening: Release, shared_since: Duration) -> Round 
   length = @latest_date - opening.at
   finishes = List.filled_by(@histories.size, worker => @finish_of(worker, shared_since))
   midway = @wakeups_between(opening.began + length / spread_divisor, shared_since, finishes)
-  var message_work = 0s
-  for history in @histories { message_work += history.message_work }
+  var activities = @histories.map(history => history.done), message_work = 0s
+  for worker, history in @histories {
+    // If a worker was computing at the end, its latest wait wasn't at the barrier.
+    if finishes[worker] == @latest_date { continue }
+    activities[worker].work -= history.messages.work
+    activities[worker].queued -= history.messages.queued
+    message_work += history.messages.work
+  }
+
   Round {
     length,
     // A worker that slept through the whole round finished at its start.
     finishes: finishes.map(finish => max(finish - opening.at, 0s)),
-    activities: @histories.map(history => history.done),
+    activities,
     message_work,
     blur: @blur,
     strays: midway.count(times => not times.is_empty()),
@@ -273,9 +286,9 @@ fn Tracker.is_staggered(
   finishes: [Duration],
   midway: [List<Duration>],
 ) -> Bool {
-  began = @first_start(shared_since) else @latest_date
+  began = @first_start(shared_since)
   for worker, times in midway {
-    if times.is_empty() or @part_of(worker, shared_since) is :starts { continue }
+    if times.is_empty() or @part_of(worker, shared_since) is :starts(_) { continue }
     if finishes[worker] >= began and finishes.count(finish => finish >= began) == 1 { continue }
     for other, finish in finishes {
       if other != worker and times.any(time => (time - finish).abs() <= @blur) { return true }

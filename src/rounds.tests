@@ -124,6 +124,31 @@ test "a message isn't a release if its sender is seen just before it sleeps" {
   ]) == [18]
 }
 
+test "a message and the end of another worker's own sleep don't make a release together" {
+  expect lengths([
+    "..########....................m...................##",
+    "..############################....................##",
+    "..######################........############......##",
+    "####################################################",
+  ]) == [48]
+}
+
+test "nor do they when the sleep was the last worker's" {
+  expect lengths([
+    "..########....................m...................##",
+    "..############################....................##",
+    "###########################.########################",
+  ]) == [48]
+}
+
+test "short stretches between a worker's own sleeps are still its work" {
+  [round] = rounds_in(drawn([
+    "..##..................##",
+    "#####.m.m.m.############",
+  ])) else panic("expected one round")
+  expect round.activities[1].work == 13300us and round.message_work == 0s
+}
+
 test "a slab that's as small as a message still shows the releases" {
   expect lengths([
     "..m.........m.........#.........m.........m.",
