@@ -1,0 +1,63 @@
+// What one worker has done since the last release.
+//
+// A worker has finished when it stops computing. It may then wake to take or pass on messages, and
+// is still waiting.
+import ./activity { Activity }
+import ./sample { Sample }
+import ./wakeups { Wakeup }
+
+// A sleep that has ended. It's counted `from` the start of the wait that it's part of, which is
+// before any messages. Something that's seen in a frame is dated halfway to the frame before.
+pub data Sleep { from: Duration, until: Duration, is_for_message: Bool }
+
+pub data History {
+  sleeps: List<Sleep> = [],
+  done: Activity = Activity {},
+  messages: Activity = Activity {},  // the part of that time that it spent during its latest wait
+  asleep_since: Duration,
+  waiting_since: Duration?,    // none while it's computing
+  has_computed: Bool = false,  // whether it did more than a message's work before it began to wait
+}
+
+// A round begins with each worker's slab, however small. So one that's awake counts as computing.
+pub fn History.new(first: Sample, now: Duration) -> History {
+  History { asleep_since: now, waiting_since: if first.state is :asleep { now } else { none } }
+}
+
+pub fn History.add(edit self, before: Sample, after: Sample, wakeup: Wakeup, now: Duration) {
+  @done.add(before, after)
+
+  // A very small slab's work can't be told from messages, so it's all counted as the slab's.
+  if @waiting_since is not none and wakeup is not :start and @has_computed {
+    @messages.add(before, after)
+  }
+
+  woke = wakeup is not :no_wakeup
+  if woke {
+    from = @begin_waiting(now)
+    @sleeps.push(Sleep { from, until: now, is_for_message: wakeup is :message })
+    if wakeup is :start { @waiting_since = none }
+  }
+
+  if woke or before.state is not :asleep { @asleep_since = now }
+  if after.state is :asleep { _ = @begin_waiting(now) }
+}
+
+// Returns when the wait began, which is earlier if the worker was already waiting.
+fn History.begin_waiting(edit self, now: Duration) -> Duration {
+  if @waiting_since is some(since) { return since }
+  @waiting_since = now
+  @messages = Activity {}
+  @has_computed = @done.work >= wakeups.min_computing
+  now
+}
+
+// Returns the sleeps that ended at `time` or later.
+pub fn History.ended_since(self, time: Duration) -> [Sleep] {
+  @sleeps[@sleeps.partition_point(sleep => sleep.until < time)..]
+}
+
+// Returns the first sleep from which the worker started computing, at `time` or later.
+pub fn History.start_since(self, time: Duration) -> Sleep? {
+  @ended_since(time).first_where(sleep => not sleep.is_for_message)
+}
