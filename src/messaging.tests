@@ -155,8 +155,9 @@ pub fn Messaging.starts(self, length: Duration) -> List<List<Duration>> {
 // The workers are read one after another, so a frame can show a message's end and not its start.
 pub fn Messaging.frames(self, length: Duration, seed: Int = 0) -> List<Frame> {
   lives = @play(length)
+  read_time = min(30us, 1ms / lives.size)
   sample_times(length, seed).map(time => Frame {
     at: time,
-    samples: List.filled_by(lives.size, worker => lives[worker].sample(time + 30us * worker)),
+    samples: List.filled_by(lives.size, worker => lives[worker].sample(time + read_time * worker)),
   })
 }

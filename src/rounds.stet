@@ -74,7 +74,7 @@ fn Tracker.next_wakeups(self) -> List<Wakeup>? {
 }
 
 // Returns the round that ended just before this frame, if one did.
-fn Tracker.advance(edit self, frame: Frame, judged: [Wakeup]) -> Round? {
+fn Tracker.advance(edit self, take frame: Frame, judged: [Wakeup]) -> Round? {
   gap = frame.at - @latest.at
   now = frame.at - gap / 2
   for worker, after in frame.samples {
@@ -94,9 +94,9 @@ fn Tracker.advance(edit self, frame: Frame, judged: [Wakeup]) -> Round? {
   if not @is_release(shared_since, spread) { return none }
 
   round = @release.map(opening => @round_since(opening, shared_since))
-  @release = Release { at: now, began: @first_start(shared_since), seen_at: frame.at }
+  @release = Release { at: now, began: @first_start(shared_since), seen_at: @latest.at }
   @blur = gap
-  @histories = frame.samples.map(sample => History.new(sample, now))
+  @histories = @latest.samples.map(sample => History.new(sample, now))
   round
 }
 

@@ -8,8 +8,12 @@ pub const min_gaps_per_round = 5
 
 pub const min_rounds = 5
 
-// A barrier may take a few sleeps to pass. Many more than that are rounds that went unseen.
-const max_sleeps_per_round = 8
+// A barrier may take a few sleeps to pass, or one for each doubling of the workers. Many more than
+// that are rounds that went unseen.
+fn max_sleeps_per_round(workers: Size) -> Int { max(8, workers.bit_width() + 1) }
+
+expect max_sleeps_per_round(127) == 8
+expect max_sleeps_per_round(1024) == 12
 
 type Quality = clear | brief | disorderly
 
@@ -114,7 +118,7 @@ pub fn Survey.doubt(self) -> Doubt? {
     return if is_disorderly { :not_in_lockstep } else { :too_brief }
   }
 
-  if typical_sleeps > @clear.timings.size * max_sleeps_per_round { return :too_brief }
+  if typical_sleeps > @clear.timings.size * max_sleeps_per_round(@sleeps.size) { return :too_brief }
   if @clear.timings.size < min_rounds { :too_few } else { none }
 }
 

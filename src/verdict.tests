@@ -209,3 +209,9 @@ test "a sender that's seen running before and after its sleep doesn't end the ro
   slow = Messaging { ..simulation, is_acknowledged: true, message_work: 58us }
   expect watch(slow, 700ms, seed: 160).diagnosis().round_count == 12
 }
+
+test "many workers may sleep at every doubling" {
+  loads = List.filled_by(600, worker => Load { work: 100ms - 100us * worker })
+  frames = Messaging { rounds: [loads], barrier: :doubling }.frames(800ms)
+  expect (of(survey_of(frames), none).diagnosis().round_length - 100ms).abs() <= 5ms
+}
