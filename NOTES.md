@@ -2,25 +2,33 @@
 
 ## Open questions about the spec
 
-- **What is a worker's "share"?** It's taken to be its number of rows. A slab that keeps its share may still slide along the grid, so that rows can pass from one side of it to the other.
-- **Does a cost belong to the rows or to the worker?** To the rows. A slab's processor time is spread evenly over its rows, and a row takes its cost along when a boundary moves. On a machine with fast and slow cores, that mistakes a slow core for costly rows.
-- **What if the workers compete with each other?** That's competition too. With more workers than processors, most keep their shares, and little is proposed.
+None.
 
 ## Rules that must always hold
 
 1. The proposed slabs are whole numbers of rows, each at least one, and cover my grid exactly.
-2. A worker that's slowed only by competition keeps its share.
-3. When my rounds are too brief to distinguish, I'm offered no rebalancing.
+2. A worker that's slowed only by competition keeps its share, on every kind of barrier.
+3. When my rounds are too brief to distinguish, I'm offered no rebalancing, on every kind of barrier.
 4. I'm never told to change to a split that's expected to be no faster.
 5. The worker that's named as last is the one the others wait for, and competition isn't mistaken for work.
 6. Watching never changes my simulation: the watcher only reads /proc.
+7. The rounds, the worker that's named and the estimated saving don't depend on how my workers pass their barrier.
+8. When my workers don't start their steps together, I'm told that they don't seem to be in lockstep, and offered no rebalancing.
 
 ## Other rules
 
+- A worker's share is its number of rows. A slab that keeps its share may still slide along the grid.
+- A cost belongs to the rows, and not to the worker. A slab's processor time is spread evenly over its rows, and a row takes its cost along when a boundary moves.
+- Workers that compete with each other have competition too.
+- A step with two stretches of computing, each ending at a barrier, is two rounds.
+- A wakeup doesn't end a round if one worker stops computing at it while another computes straight through it.
+- A round whose end falls in the last few samples of a watch isn't counted.
 - A round is too brief if its length, or its busiest worker's work, is under five times the longest gap between samples in which someone slept or woke.
-- A round in which half of the workers wake partway through isn't counted as clear.
+- A round is also too brief if messages take more than a fifth of its processor time.
+- A round in which half of the workers wake partway through, other than for a message, isn't counted as clear. A wakeup before any worker has finished isn't for a message.
+- Nor is a round clear if one worker starts partway through, just as another finishes, unless it starts the next round with the rest or is the only one that's last.
 - Only clear rounds are reported. There have to be five, and they have to hold two thirds of the work in all the rounds that were found.
-- The rounds are also too brief if the median worker sleeps more than eight times for each clear round.
+- The rounds are also too brief if the median worker sleeps more than eight times for each clear round. From 128 workers on, each doubling allows one more.
 - When the rounds can't be judged, the report says why, and lists each worker's totals for the whole watch.
 - A worker has competition if it's queued for more than a tenth as long as it works, and for more than 0.5 ms a round.
 - A worker has more work if it's over 2% above the average, or over 10% if it has competition. One with both may have its slab changed, by its work alone.
