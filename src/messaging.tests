@@ -6,7 +6,7 @@ import ./sample { Frame, Sample }
 pub type Barrier = plain | collector | exchange | tree | doubling
 
 // A worker sleeps at `hear` until it has a message from each of those workers.
-type Action = send(to: List<Int>) | hear(from: List<Int>)
+type Action = compute(Load) | send(to: List<Int>) | hear(from: List<Int>)
 
 fn send_each(others: [Int]) -> List<Action> { others.map(other => Action.send([other])) }
 fn hear_each(others: [Int]) -> List<Action> { others.map(other => Action.hear([other])) }
@@ -92,6 +92,17 @@ pub data Messaging {
   is_acknowledged: Bool = false,  // whether a worker waits to hear that its edges were taken
   message_work: Duration = 20us,  // to send or take one message
   rival_delay: Duration = 0s,     // how long a worker that has a rival is queued after each wakeup
+  exchange_percent: Int? = none,  // how much of the work comes before an exchange partway through
+}
+
+fn percent_of(load: Load, percent: Int) -> Action {
+  :compute(Load { work: load.work * percent / 100, queued: load.queued * percent / 100 })
+}
+
+// What a worker does in a round before it reaches the barrier.
+fn Messaging.slab_actions(self, load: Load, edges: [Action]) -> List<Action> {
+  percent = @exchange_percent else return [Action.compute(load)]
+  [percent_of(load, percent)] + edges + [percent_of(load, 100 - percent)]
 }
 
 const wakeup_time = 30us
@@ -100,16 +111,19 @@ fn Messaging.play_round(self, loads: [Load], edit lives: List<Life>) {
   var to_do = List<Deque<Action>>(), sent = Map<(Int, Int), Deque<Duration>>()
   for worker, load in loads {
     lives[worker].starts.push(lives[worker].now)
-    lives[worker].spend(:queued, load.queued)
-    lives[worker].spend(:working, load.work)
     edges = edge_actions(worker, loads.size, @is_acknowledged)
-    to_do.push(Deque.of(@barrier.map(kind => kind.actions(worker, loads.size, edges)) else edges))
+    waiting = @barrier.map(kind => kind.actions(worker, loads.size, edges)) else edges
+    to_do.push(Deque.of(@slab_actions(load, edges) + waiting))
   }
 
   while to_do.any(actions => not actions.is_empty()) {
     for worker, load in loads {
       edit life = lives[worker]
       match to_do[worker].first() else continue {
+        :compute(part) => {
+          life.spend(:queued, part.queued)
+          life.spend(:working, part.work)
+        }
         :send(others) => {
           life.spend(:working, @message_work)
           for other in others {

@@ -215,3 +215,30 @@ test "many workers may sleep at every doubling" {
   frames = Messaging { rounds: [loads], barrier: :doubling }.frames(800ms)
   expect (of(survey_of(frames), none).diagnosis().round_length - 100ms).abs() <= 5ms
 }
+
+// The workers exchange their edges after `percent` of their work, and end at a plain barrier.
+fn exchanging(works: [Int], percent: Int = 90) -> Messaging {
+  Messaging { ..simulation_of(works, :plain), exchange_percent: percent }
+}
+
+test "an exchange that starts one worker and leaves another waiting doesn't split the round" {
+  watch(exchanging([60, 80, 40, 100])).expect_rounds(100ms, straggler: 3)
+}
+
+test "a worker with a rival keeps its share when edges are exchanged partway" {
+  var simulation = exchanging([60, 60, 60, 60])
+  simulation.rounds[0][1].queued = 60ms
+  outcome = watch(simulation)
+  outcome.expect_rounds(120ms, straggler: 1)
+  expect outcome.diagnosis().cause(1) == :competition
+  expect outcome is :clear(_, :keep)
+}
+
+test "two heavy workers that take turns at being last are both named" {
+  steps = [(500, 505), (503, 495), (497, 498), (505, 496), (495, 502), (501, 499)]
+  rounds = steps.map(((second, third)) => loads_of([202, second, third, 198], unit: 100us))
+  outcome = watch(Messaging { rounds, barrier: :plain }, 2s)
+  expect (outcome.diagnosis().round_length - 50ms).abs() <= 2500us
+  expect outcome.diagnosis().stragglers().sorted() == [1, 2]
+  outcome.expect_proposal([130, 70, 70, 130], saving_percent: 30)
+}
