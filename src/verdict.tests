@@ -242,3 +242,76 @@ test "two heavy workers that take turns at being last are both named" {
   expect outcome.diagnosis().stragglers().sorted() == [1, 2]
   outcome.expect_proposal([130, 70, 70, 130], saving_percent: 30)
 }
+
+// One worker's step: it `sends` its edges, `resumes` once it has its neighbors', and `finishes`.
+data Step { sends: Duration, resumes: Duration, finishes: Duration }
+
+fn steps_of(works: [Int], percent: Int) -> List<Step> {
+  sends = works.map(work => 10us * work * percent)
+  List.filled_by(works.size, worker => {
+    resumes = sends[max(worker - 1, 0)..min(worker + 2, works.size)].max() else 0s
+    Step { sends: sends[worker], resumes, finishes: resumes + 1ms * works[worker] - sends[worker] }
+  })
+}
+
+// Whether the worker is waiting for two samples on each side of `time`.
+fn Step.waits_through(self, time: Duration) -> Bool {
+  @sends + 2500us < time < @resumes - 2500us or @finishes + 2500us < time
+}
+
+// A wakeup looks just like a barrier's if it leaves nobody waiting. So it may if only one worker
+// computes through it, and another finishes at once and wakes the rest with the barrier's messages.
+fn seems_two_barriers(steps: [Step], barrier: Barrier) -> Bool {
+  woken = steps.filter(step => step.resumes > step.sends)
+  woken.map(step => step.resumes).any(time => {
+    is_passed_on = barrier is not :plain
+      and woken.any(step => step.resumes == time and step.finishes < time + 2500us)
+      and steps.count(step => step.resumes == step.sends and step.finishes > time + 2500us) <= 1
+    is_passed_on or not steps.any(step => step.waits_through(time))
+  })
+}
+
+// Watches workers that exchange edges partway through a step of 100 ms. Returns none only in the
+// two cases where README.md doesn't promise the true rounds.
+fn watch_exchange(works: [Int], percent: Int, barrier: Barrier, seed: Int) -> Verdict? {
+  steps = steps_of(works, percent)
+  if seems_two_barriers(steps, barrier) { return none }
+
+  outcome = watch(Messaging { ..exchanging(works, percent), barrier }, 850ms, seed)
+  do_many_wake = steps.count(step => step.resumes > step.sends) * 2 >= steps.size
+  if do_many_wake and outcome == :unclear(:not_in_lockstep) { none } else { outcome }
+}
+
+type LighterMs = Int where 5 <= it <= 97
+type Lighter = List<LighterMs> where 3 <= it.size <= 7
+type PercentAfter = Int where 2 <= it <= 80
+
+fn with_heaviest(others: [Int], place: Int) -> List<Int> {
+  others[..place] + [100] + others[place..]
+}
+
+test "an exchange partway through a step doesn't end a round while somebody goes on waiting" (
+  others: Lighter,
+  place: u8,
+  after: PercentAfter,
+  barrier: Barrier,
+  seed: u8,
+) {
+  works = with_heaviest(others, Int(place) % (others.size + 1))
+  outcome = watch_exchange(works, 100 - after, barrier, seed) else return
+  expect outcome.diagnosis().round_count == 7
+  expect (outcome.diagnosis().round_length - 100ms).abs() <= 1ms
+}
+
+fn orders_of(works: [Int]) -> List<List<Int>> {
+  if works.is_empty() { return [[]] }
+  works.flat_map(first => {
+    orders_of(works.filter(work => work != first)).map(rest => [first] + rest)
+  })
+}
+
+test "an exchange doesn't split the round in any order of four slabs" {
+  works = each(orders_of([40, 60, 80, 100]))
+  outcome = watch_exchange(works, each(50, 90), :plain, seed: 0) else return
+  expect (outcome.diagnosis().round_length - 100ms).abs() <= 1ms
+}
