@@ -22,6 +22,8 @@ None.
 - Workers that compete with each other have competition too.
 - A step with two stretches of computing, each ending at a barrier, is two rounds.
 - A wakeup doesn't end a round if one worker stops computing at it while another computes straight through it.
+- Nor does it if a worker that has been waiting goes on waiting while others compute straight through it. If only one does, as at a barrier, the waiting worker has to have been woken apart from the rest, or for less than half as much work as it had already done.
+- Workers aren't in lockstep if the last third of the watch's work has five such wakeups and no end of a round.
 - A round whose end falls in the last few samples of a watch isn't counted.
 - A round is too brief if its length, or its busiest worker's work, is under five times the longest gap between samples in which someone slept or woke.
 - A round is also too brief if messages take more than a fifth of its processor time.

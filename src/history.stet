@@ -8,7 +8,12 @@ import ./wakeups { Wakeup }
 
 // A sleep that has ended. It's counted `from` the start of the wait that it's part of, which is
 // before any messages. Something that's seen in a frame is dated halfway to the frame before.
-pub data Sleep { from: Duration, until: Duration, is_for_message: Bool }
+pub data Sleep {
+  from: Duration,
+  until: Duration,
+  is_for_message: Bool,
+  work_before: Duration,  // the worker's processor time in the round so far
+}
 
 pub data History {
   sleeps: List<Sleep> = [],
@@ -25,6 +30,7 @@ pub fn History.new(first: Sample, now: Duration) -> History {
 }
 
 pub fn History.add(edit self, before: Sample, after: Sample, wakeup: Wakeup, now: Duration) {
+  work_before = @done.work + wakeups.work_before(before, after) - before.work
   @done.add(before, after)
 
   // A very small slab's work can't be told from messages, so it's all counted as the slab's.
@@ -35,7 +41,7 @@ pub fn History.add(edit self, before: Sample, after: Sample, wakeup: Wakeup, now
   woke = wakeup is not :no_wakeup
   if woke {
     from = @begin_waiting(now)
-    @sleeps.push(Sleep { from, until: now, is_for_message: wakeup is :message })
+    @sleeps.push(Sleep { from, until: now, is_for_message: wakeup is :message, work_before })
     if wakeup is :start { @waiting_since = none }
   }
 
@@ -57,7 +63,28 @@ pub fn History.ended_since(self, time: Duration) -> [Sleep] {
   @sleeps[@sleeps.partition_point(sleep => sleep.until < time)..]
 }
 
-// Returns the first sleep from which the worker started computing, at `time` or later.
-pub fn History.start_since(self, time: Duration) -> Sleep? {
-  @ended_since(time).first_where(sleep => not sleep.is_for_message)
+// Returns the sleep from which the worker last started computing, at `time` or later. If it didn't
+// start, this is its last sleep.
+//
+// One that's seen running may still sleep briefly before it gets going. So a later start only
+// counts if the worker was seen to compute in between, for longer than the `blur` of its dates.
+pub fn History.woken_since(self, time: Duration, blur: Duration) -> Sleep? {
+  var found: Sleep? = none
+  for sleep in @ended_since(time) {
+    if found is some(start) and not start.is_for_message {
+      has_computed = sleep.from - start.until > blur
+        and sleep.work_before - start.work_before >= wakeups.min_computing
+      if sleep.is_for_message or not has_computed { continue }
+    }
+
+    found = sleep
+  }
+
+  found
+}
+
+// Like `woken_since`, but none if the worker didn't start.
+pub fn History.start_since(self, time: Duration, blur: Duration) -> Sleep? {
+  sleep = try @woken_since(time, blur)
+  if sleep.is_for_message { none } else { sleep }
 }

@@ -4,7 +4,8 @@
 // *release*, and a round is the time from one release to the next. At most barriers the last worker
 // never sleeps, so a release doesn't need everyone to wake. It needs nobody to sleep through it.
 //
-// Waiting workers may also wake before that, for the messages that the others send as they finish.
+// Waiting workers may also wake before that, for the messages that the others send as they finish,
+// or to compute the rest of a step once their neighbors' edges have come.
 import ./activity { Activity }
 import ./history { History }
 import ./sample { Frame }
@@ -42,6 +43,8 @@ pub type Tracker {
   latest_date: Duration,  // the date of what was seen in the latest frame
   release: Release? = none,
   blur: Duration = 0s,
+  // How many wakeups since the latest release would have been releases, if they weren't exchanges.
+  pub readonly exchanges: Size = 0,
 }
 
 pub fn Tracker.new(first: Frame) -> Tracker {
@@ -65,6 +68,13 @@ pub fn Tracker.add(edit self, frame: Frame) -> List<Round> {
   }
 
   found
+}
+
+// The processor time that has gone into the round that hasn't ended.
+pub fn Tracker.open_work(self) -> Duration {
+  var sum = 0s
+  for history in @histories { sum += history.done.work }
+  sum
 }
 
 fn Tracker.next_wakeups(self) -> List<Wakeup>? {
@@ -91,11 +101,16 @@ fn Tracker.advance(edit self, take frame: Frame, judged: [Wakeup]) -> Round? {
   @latest = frame
   @latest_date = now
   if is_echo { @forget_sleeps() }
-  if not @is_release(shared_since, spread) { return none }
+  if not @could_be_release(shared_since, spread) { return none }
+  if @is_exchange(shared_since) {
+    if judged.has(:start) { @exchanges += 1 }
+    return none
+  }
 
   round = @release.map(opening => @round_since(opening, shared_since))
   @release = Release { at: now, began: @first_start(shared_since), seen_at: @latest.at }
   @blur = gap
+  @exchanges = 0
   @histories = @latest.samples.map(sample => History.new(sample, now))
   round
 }
@@ -106,7 +121,8 @@ fn Tracker.forget_sleeps(edit self) {
 
 // Returns when the release in the latest frame began.
 fn Tracker.first_start(self, shared_since: Duration) -> Duration {
-  @histories.filter_map(history => history.start_since(shared_since)?.until).min() else @latest_date
+  starts = @histories.filter_map(history => history.start_since(shared_since, @blur))
+  starts.map(sleep => sleep.until).min() else @latest_date
 }
 
 // A sleep that's shorter than this may be a worker's own affair, such as a write to a log.
@@ -115,7 +131,7 @@ const min_barrier_wait = 5ms
 // Workers that arrive just before the last one may not have time to fall asleep. So it's enough
 // that a majority woke, or that someone woke from a sleep so long that it must have been at the
 // barrier.
-fn Tracker.is_release(self, shared_since: Duration, spread: Duration) -> Bool {
+fn Tracker.could_be_release(self, shared_since: Duration, spread: Duration) -> Bool {
   ended = @histories.filter_map(history => history.ended_since(shared_since).first())
   first_wakeup = ended.map(sleep => sleep.until).min() else return false
   for worker, history in @histories {
@@ -138,7 +154,10 @@ type Part = starts(waited: Duration) | waits(since: Duration) | carries_on
 
 fn Tracker.part_of(self, worker: Size, shared_since: Duration) -> Part {
   history = @histories[worker]
-  if history.start_since(shared_since) is some(sleep) { return :starts(sleep.until - sleep.from) }
+  if history.start_since(shared_since, @blur) is some(sleep) {
+    return :starts(sleep.until - sleep.from)
+  }
+
   if history.waiting_since is some(since) { return :waits(since) }
 
   // A worker that sends a message and then sleeps may have been read in between.
@@ -150,6 +169,32 @@ fn Tracker.part_of(self, worker: Size, shared_since: Duration) -> Part {
 fn is_handover(parts: [Part], first_wakeup: Duration) -> Bool {
   parts.has(:carries_on) and parts.any(part => part is :waits(since) and since >= first_wakeup)
 }
+
+// At an exchange, a worker that has been waiting goes on waiting, while others compute straight
+// through. A very small slab isn't a sign of that, since it always seems to go on waiting.
+fn Tracker.is_exchange(self, shared_since: Duration) -> Bool {
+  computing = @histories.count(history => {
+    history.waiting_since is none and history.ended_since(shared_since).is_empty()
+  })
+
+  began = @first_start(shared_since)
+  @histories.any(history => {
+    if not history.has_computed or (history.waiting_since else @latest_date) == @latest_date {
+      return false
+    }
+
+    if computing > 1 { return true }
+
+    // The last worker computes through a release too, and one that's woken there may soon be done.
+    // But it's woken with the rest, and if it starts, that's on its slab and not on the end of one.
+    sleep = history.woken_since(shared_since, @blur) else return false
+    if sleep.is_for_message { return computing == 1 and not @is_near(sleep.until, began) }
+    sleep.work_before >= max((history.done.work - sleep.work_before) * 2, min_barrier_wait)
+  })
+}
+
+// Whether the samples can't tell two times apart.
+fn Tracker.is_near(self, one: Duration, other: Duration) -> Bool { (one - other).abs() <= @blur }
 
 // While a worker that has finished a `long` stretch of work goes on waiting, a release has to start
 // somebody computing. If it has also waited long, the end of a sleep that may have been another's
@@ -231,14 +276,20 @@ fn Tracker.is_staggered(
 ) -> Bool {
   began = @first_start(shared_since)
   for worker, times in midway {
-    if times.is_empty() or @part_of(worker, shared_since) is :starts(_) { continue }
+    if times.is_empty() or @starts_with_the_rest(worker, shared_since) { continue }
     if finishes[worker] >= began and finishes.count(finish => finish >= began) == 1 { continue }
     for other, finish in finishes {
-      if other != worker and times.any(time => (time - finish).abs() <= @blur) { return true }
+      if other != worker and times.any(time => @is_near(time, finish)) { return true }
     }
   }
 
   false
+}
+
+// A worker that was read just before the release is only seen awake in the next frame.
+fn Tracker.starts_with_the_rest(self, worker: Size, shared_since: Duration) -> Bool {
+  @part_of(worker, shared_since) is :starts(_)
+    or (@latest.samples[worker].state is :asleep and @ahead[0].samples[worker].state is :running)
 }
 
 // The processor time that went into all the slabs.

@@ -108,6 +108,10 @@ pub fn Survey.doubt(self) -> Doubt? {
   // A simulation that does most of its work in brief rounds is never judged by its few long ones.
   claim if @brief_work > @clear_work >= 0s and @disorderly_work >= 0s { result is not none }
 
+  // Workers that only wait for their neighbors may go from one exchange to the next with no
+  // release.
+  is_adrift = @tracker.exchanges >= min_rounds
+  if is_adrift and @tracker.open_work() * 2 > @clear_work + @brief_work { return :not_in_lockstep }
   if not @has_any_round { return :no_rounds }
 
   // One worker may often sleep for reasons of its own, so this goes by the median.

@@ -244,31 +244,56 @@ test "two heavy workers that take turns at being last are both named" {
 }
 
 // One worker's step: it `sends` its edges, `resumes` once it has its neighbors', and `finishes`.
-data Step { sends: Duration, resumes: Duration, finishes: Duration }
+// It `wakes` for each of theirs that wasn't sent before its own.
+data Step { sends: Duration, wakes: List<Duration>, resumes: Duration, finishes: Duration }
 
 fn steps_of(works: [Int], percent: Int) -> List<Step> {
-  sends = works.map(work => 10us * work * percent)
+  all_sends = works.map(work => 10us * work * percent)
   List.filled_by(works.size, worker => {
-    resumes = sends[max(worker - 1, 0)..min(worker + 2, works.size)].max() else 0s
-    Step { sends: sends[worker], resumes, finishes: resumes + 1ms * works[worker] - sends[worker] }
+    sends = all_sends[worker]
+    neighbors = [worker - 1, worker + 1].filter_map(other => all_sends.get(other))
+    wakes = neighbors.filter(time => time >= sends)
+    resumes = wakes.max() else sends
+    Step { sends, wakes, resumes, finishes: resumes + 1ms * works[worker] - sends }
   })
 }
 
-// Whether the worker is waiting for two samples on each side of `time`.
+const two_samples = 2500us
+
 fn Step.waits_through(self, time: Duration) -> Bool {
-  @sends + 2500us < time < @resumes - 2500us or @finishes + 2500us < time
+  @sends + two_samples < time < @resumes - two_samples or @finishes + two_samples < time
+}
+
+// A barrier may take an eighth of a round to wake its workers.
+fn Step.woke_just_before(self, time: Duration) -> Bool {
+  @wakes.any(woke => time - time / 8 - two_samples <= woke <= time + two_samples)
+}
+
+fn Step.computes_through(self, time: Duration) -> Bool {
+  time + two_samples < @finishes and not @waits_through(time) and not @woke_just_before(time)
 }
 
 // A wakeup looks just like a barrier's if it leaves nobody waiting. So it may if only one worker
-// computes through it, and another finishes at once and wakes the rest with the barrier's messages.
+// computes through it, and those that it leaves waiting have just been woken too.
 fn seems_two_barriers(steps: [Step], barrier: Barrier) -> Bool {
-  woken = steps.filter(step => step.resumes > step.sends)
+  woken = steps.filter(step => not step.wakes.is_empty())
   woken.map(step => step.resumes).any(time => {
+    waiting = steps.filter(step => step.waits_through(time))
+    computing = steps.count(step => step.computes_through(time))
+
+    // A worker that finishes at once may wake the rest with the barrier's messages.
     is_passed_on = barrier is not :plain
-      and woken.any(step => step.resumes == time and step.finishes < time + 2500us)
-      and steps.count(step => step.resumes == step.sends and step.finishes > time + 2500us) <= 1
-    is_passed_on or not steps.any(step => step.waits_through(time))
+      and woken.any(step => step.woke_just_before(time) and step.finishes < time + two_samples)
+    were_woken = is_passed_on or waiting.all(step => step.woke_just_before(time))
+
+    // One that has hardly computed yet passes for a very small slab.
+    waiting.all(step => step.sends < two_samples and step.woke_just_before(time))
+      or (computing <= 1 and were_woken)
   })
+}
+
+fn do_many_wake(steps: [Step]) -> Bool {
+  steps.count(step => not step.wakes.is_empty()) * 2 >= steps.size
 }
 
 // Watches workers that exchange edges partway through a step of 100 ms. Returns none only in the
@@ -278,8 +303,7 @@ fn watch_exchange(works: [Int], percent: Int, barrier: Barrier, seed: Int) -> Ve
   if seems_two_barriers(steps, barrier) { return none }
 
   outcome = watch(Messaging { ..exchanging(works, percent), barrier }, 850ms, seed)
-  do_many_wake = steps.count(step => step.resumes > step.sends) * 2 >= steps.size
-  if do_many_wake and outcome == :unclear(:not_in_lockstep) { none } else { outcome }
+  if do_many_wake(steps) and outcome == :unclear(:not_in_lockstep) { none } else { outcome }
 }
 
 type LighterMs = Int where 5 <= it <= 97
@@ -299,8 +323,10 @@ test "an exchange partway through a step doesn't end a round while somebody goes
 ) {
   works = with_heaviest(others, Int(place) % (others.size + 1))
   outcome = watch_exchange(works, 100 - after, barrier, seed) else return
-  expect outcome.diagnosis().round_count == 7
   expect (outcome.diagnosis().round_length - 100ms).abs() <= 1ms
+
+  // A round is left out if half of the workers are seen to wake partway through it.
+  if not do_many_wake(steps_of(works, 100 - after)) { expect outcome.diagnosis().round_count == 7 }
 }
 
 fn orders_of(works: [Int]) -> List<List<Int>> {
@@ -314,4 +340,28 @@ test "an exchange doesn't split the round in any order of four slabs" {
   works = each(orders_of([40, 60, 80, 100]))
   outcome = watch_exchange(works, each(50, 90), :plain, seed: 0) else return
   expect (outcome.diagnosis().round_length - 100ms).abs() <= 1ms
+}
+
+test "a worker that has just done the rest of its step, and is waiting again, hasn't started another" {
+  watch(exchanging([20, 95, 100, 60])).expect_rounds(100ms, straggler: 2)
+}
+
+test "a message that follows an exchange doesn't make it a release" {
+  simulation = Messaging { ..exchanging([60, 40, 100, 80]), barrier: each(Barrier.all) }
+  watch(simulation).expect_rounds(100ms, straggler: 2)
+}
+
+test "workers whose every wakeup is an exchange aren't in lockstep" {
+  simulation = simulation_of(each([50, 3, 27, 3, 16], [50, 50, 20, 30, 40, 50, 50]), none)
+  expect watch(simulation, 2s) == :unclear(:not_in_lockstep)
+}
+
+test "two barriers in a step are two rounds, even if a worker has next to no work in one" {
+  rounds = [loads_of([28, 70, 28]), loads_of([120, 300, 2], unit: 100us)]
+  watch(Messaging { rounds, barrier: each(Barrier.all) }, 3s).expect_rounds(50ms, straggler: 1)
+}
+
+test "a worker that woke for its edges, and is seen starting a frame late, isn't out of step" {
+  simulation = Messaging { ..exchanging([87, 9, 76, 5, 100], percent: 89), barrier: :doubling }
+  expect watch(simulation, 850ms, seed: 66).diagnosis().round_count == 7
 }

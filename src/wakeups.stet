@@ -18,6 +18,12 @@ fn has_woken(before: Sample, after: Sample) -> Bool {
   begun > unfinished
 }
 
+// Returns a worker's processor time when it woke between two samples. The kernel brings that up to
+// date when it sleeps. So if it was running, what's new may all be from before the sleep.
+pub fn work_before(before: Sample, after: Sample) -> Duration {
+  if before.state is :asleep { before.work } else { after.work }
+}
+
 // Judges what a worker did between `before` and the first of the frames `ahead`. Returns none if
 // those frames end too soon to tell.
 pub fn judge(worker: Size, before: Sample, ahead: [Frame]) -> Wakeup? {
@@ -26,14 +32,12 @@ pub fn judge(worker: Size, before: Sample, ahead: [Frame]) -> Wakeup? {
   after = ahead[0].samples[worker]
   if not has_woken(before, after) { return :no_wakeup }
 
-  // The kernel brings a worker's time up to date when it sleeps. So if it was running, what's new
-  // in this frame may all be from before the sleep.
-  work_before = if before.state is :asleep { before.work } else { after.work }
   for frame in ahead {
     now = frame.samples[worker]
+    work_since = now.work - work_before(before, after)
 
     // A stalled worker is no longer waiting for the others, and won't wake again when it goes on.
-    if now.work - work_before >= min_computing or now.state is :stalled { return :start }
+    if work_since >= min_computing or now.state is :stalled { return :start }
     if now.state is :asleep { return :message }
   }
 
