@@ -6,7 +6,7 @@ import ./sample { Frame, Sample }
 pub type Barrier = plain | collector | exchange | tree | doubling
 
 // A worker sleeps at `hear` until it has a message from each of those workers.
-type Action = compute(Load) | send(to: List<Int>) | hear(from: List<Int>)
+type Action = compute(Load) | sleep(Duration) | send(to: List<Int>) | hear(from: List<Int>)
 
 fn send_each(others: [Int]) -> List<Action> { others.map(other => Action.send([other])) }
 fn hear_each(others: [Int]) -> List<Action> { others.map(other => Action.hear([other])) }
@@ -84,6 +84,9 @@ fn Life.sample(self, time: Duration) -> Sample {
   }
 }
 
+// A worker sleeps for reasons of its own, after `percent` of its work in each round.
+pub data OwnSleep { worker: Int, percent: Int, length: Duration }
+
 // `rounds` has each worker's load for each round of a step. With no barrier, the workers only
 // exchange their edges.
 pub data Messaging {
@@ -93,6 +96,7 @@ pub data Messaging {
   message_work: Duration = 20us,  // to send or take one message
   rival_delay: Duration = 0s,     // how long a worker that has a rival is queued after each wakeup
   exchange_percent: Int? = none,  // how much of the work comes before an exchange partway through
+  own_sleeps: List<OwnSleep> = [],
 }
 
 fn percent_of(load: Load, percent: Int) -> Action {
@@ -100,9 +104,20 @@ fn percent_of(load: Load, percent: Int) -> Action {
 }
 
 // What a worker does in a round before it reaches the barrier.
-fn Messaging.slab_actions(self, load: Load, edges: [Action]) -> List<Action> {
-  percent = @exchange_percent else return [Action.compute(load)]
-  [percent_of(load, percent)] + edges + [percent_of(load, 100 - percent)]
+fn Messaging.slab_actions(self, worker: Int, load: Load, edges: [Action]) -> List<Action> {
+  var breaks = List<(Int, List<Action>)>()
+  if @exchange_percent is some(percent) { breaks.push((percent, edges)) }
+  for own in @own_sleeps {
+    if own.worker == worker { breaks.push((own.percent, [Action.sleep(own.length)])) }
+  }
+
+  var actions = List<Action>(), done = 0
+  for (percent, between) in breaks.sorted_by(pause => pause.0) {
+    actions += [percent_of(load, percent - done)] + between
+    done = percent
+  }
+
+  actions + [percent_of(load, 100 - done)]
 }
 
 const wakeup_time = 30us
@@ -113,7 +128,7 @@ fn Messaging.play_round(self, loads: [Load], edit lives: List<Life>) {
     lives[worker].starts.push(lives[worker].now)
     edges = edge_actions(worker, loads.size, @is_acknowledged)
     waiting = @barrier.map(kind => kind.actions(worker, loads.size, edges)) else edges
-    to_do.push(Deque.of(@slab_actions(load, edges) + waiting))
+    to_do.push(Deque.of(@slab_actions(worker, load, edges) + waiting))
   }
 
   while to_do.any(actions => not actions.is_empty()) {
@@ -124,6 +139,7 @@ fn Messaging.play_round(self, loads: [Load], edit lives: List<Life>) {
           life.spend(:queued, part.queued)
           life.spend(:working, part.work)
         }
+        :sleep(length) => life.spend(:asleep, length)
         :send(others) => {
           life.spend(:working, @message_work)
           for other in others {

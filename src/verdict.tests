@@ -1,6 +1,6 @@
 // Whole watches of workers that wait by passing messages.
 import ./lockstep { Load, survey_of }
-import ./messaging { Barrier, Messaging }
+import ./messaging { Barrier, Messaging, OwnSleep }
 
 fn loads_of(works: [Int], unit: Duration = 1ms) -> List<Load> {
   works.map(work => Load { work: unit * work })
@@ -364,4 +364,43 @@ test "two barriers in a step are two rounds, even if a worker has next to no wor
 test "a worker that woke for its edges, and is seen starting a frame late, isn't out of step" {
   simulation = Messaging { ..exchanging([87, 9, 76, 5, 100], percent: 89), barrier: :doubling }
   expect watch(simulation, 850ms, seed: 66).diagnosis().round_count == 7
+}
+
+// Allows 5 ms on a wait.
+fn Verdict.expect_waits(self, waits: [Int]) {
+  found = @diagnosis()
+  for worker, wait in waits {
+    expect (found.round_length - found.workers[worker].finish - 1ms * wait).abs() <= 5ms
+  }
+}
+
+test "a wait for a neighbor's edges is waiting, and isn't held against more rows" {
+  outcome = watch(exchanging([40, 80, 100, 60]))
+  outcome.expect_rounds(100ms, straggler: 2)
+  outcome.expect_waits([60, 20, 0, 40])
+  outcome.expect_proposal([137, 83, 70, 110], saving_percent: 30)
+}
+
+test "the saving is the same wherever the heavy slab is" {
+  (works, straggler, widths) = each(
+    ([100, 60, 80, 40], 0, [70, 97, 96, 137]),
+    ([40, 60, 100, 80], 2, [150, 90, 72, 88]),
+    ([60, 80, 40, 100], 3, [112, 88, 130, 70]),
+  )
+
+  outcome = watch(exchanging(works))
+  outcome.expect_rounds(100ms, straggler)
+  outcome.expect_proposal(widths, saving_percent: 30)
+}
+
+// The `sleepers` each sleep for 20 ms, after `percent` of their work.
+fn sleeping(works: [Int], sleepers: [Int], percent: Int = 50) -> Messaging {
+  own_sleeps = sleepers.map(worker => OwnSleep { worker, percent, length: 20ms })
+  Messaging { ..simulation_of(works, :plain), own_sleeps }
+}
+
+test "the last worker's own sleep isn't promised as a saving" {
+  outcome = watch(sleeping([20, 40, 20], sleepers: [1]))
+  outcome.expect_rounds(60ms, straggler: 1)
+  outcome.expect_proposal([117, 67, 116], saving_percent: 22)
 }
