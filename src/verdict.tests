@@ -404,3 +404,35 @@ test "the last worker's own sleep isn't promised as a saving" {
   outcome.expect_rounds(60ms, straggler: 1)
   outcome.expect_proposal([117, 67, 116], saving_percent: 22)
 }
+
+test "waiting for a slower worker is never held against a lighter one" (
+  others: Lighter,
+  place: u8,
+  after: PercentAfter,
+  barrier: Barrier,
+  seed: u8,
+) {
+  heaviest = Int(place) % (others.size + 1)
+  works = with_heaviest(others, heaviest)
+  outcome = watch_exchange(works, 100 - after, barrier, seed) else return
+  outcome.expect_waits(works.map(work => 100 - work))
+
+  // The same workers never wait for each other's edges if they have no exchange.
+  without = watch(simulation_of(works, barrier), 850ms, seed)
+  expect (outcome.saving_percent() - without.saving_percent()).abs() <= 5
+
+  // Only one that finishes between the same two samples may be last together with the heaviest.
+  found = outcome.diagnosis()
+  expect found.workers[heaviest].times_last == found.round_count
+  for worker, step in steps_of(works, 100 - after) {
+    if step.finishes + two_samples < 100ms { expect found.workers[worker].times_last == 0 }
+  }
+}
+
+test "nor is it in any order of four slabs, however little is left after the exchange" {
+  works = each(orders_of([40, 60, 80, 100]))
+  outcome = watch_exchange(works, each(50, 90, 97), :plain, seed: 0) else return
+  outcome.expect_rounds(100ms, straggler: works.find(100) else panic("one slab is the heaviest"))
+  outcome.expect_waits(works.map(work => 100 - work))
+  expect (outcome.saving_percent() - 30).abs() <= 5
+}
