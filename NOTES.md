@@ -14,6 +14,8 @@ None.
 6. Watching never changes my simulation: the watcher only reads /proc.
 7. The rounds, the worker that's named and the estimated saving don't depend on how my workers pass their barrier.
 8. When my workers don't start their steps together, I'm told that they don't seem to be in lockstep, and offered no rebalancing.
+9. Time that a worker spends waiting for a slower one is never held against giving it more rows.
+10. The time that the last worker spends in a sleep of its own is never promised as a saving.
 
 ## Other rules
 
@@ -35,7 +37,9 @@ None.
 - A worker has competition if it's queued for more than a tenth as long as it works, and for more than 0.5 ms a round.
 - A worker has more work if it's over 2% above the average, or over 10% if it has competition. One with both may have its slab changed, by its work alone.
 - Time that's lost to a disk, a stop signal, a CPU quota or a hypervisor isn't competition, and is expected to stay as it is.
-- Workers that finish between the same two samples are last together. If that's all of them, nobody is last.
+- Workers that finish between the same two samples are last together. If that's all of them, nobody is last, and their sleeps are still their own.
+- But of those, one that woke in the round's last eighth, from a sleep of more than a sample, isn't last if another didn't.
+- Who is last, and so whose sleeps are its own, is decided for each round by itself.
 - The report names the worker that's most often last, and any other that's last in a quarter of the rounds and has more work or competition.
 - A split is proposed only if it's expected to save at least 2%.
 - Workers are numbered from 1, and rows from 0.

@@ -3,7 +3,8 @@ import ./survey { Rounds }
 
 pub type Cause = nothing | more_work | competition | both
 
-// One worker's average round. `finish` is when it reached the barrier.
+// One worker's average round. `finish` is when it would have reached the barrier, if it had never
+// waited for the others on the way.
 pub data Worker { work: Duration, queued: Duration, finish: Duration, times_last: Size }
 
 pub data Diagnosis { round_count: Size, round_length: Duration, workers: List<Worker> }

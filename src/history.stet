@@ -12,6 +12,7 @@ pub data Sleep {
   from: Duration,
   until: Duration,
   is_for_message: Bool,
+  length: Duration,       // how long it was seen asleep, this time alone
   work_before: Duration,  // the worker's processor time in the round so far
 }
 
@@ -41,7 +42,15 @@ pub fn History.add(edit self, before: Sample, after: Sample, wakeup: Wakeup, now
   woke = wakeup is not :no_wakeup
   if woke {
     from = @begin_waiting(now)
-    @sleeps.push(Sleep { from, until: now, is_for_message: wakeup is :message, work_before })
+    length = if before.state is :asleep { now - @asleep_since } else { 0s }
+    @sleeps.push(Sleep {
+      from,
+      until: now,
+      is_for_message: wakeup is :message,
+      length,
+      work_before,
+    })
+
     if wakeup is :start { @waiting_since = none }
   }
 
@@ -63,21 +72,34 @@ pub fn History.ended_since(self, time: Duration) -> [Sleep] {
   @sleeps[@sleeps.partition_point(sleep => sleep.until < time)..]
 }
 
+// Returns how long the worker slept in the sleeps that ended from `first` to `last`.
+pub fn History.slept(self, first: Duration, last: Duration) -> Duration {
+  var sum = 0s
+  for sleep in @ended_since(first) {
+    if sleep.until <= last { sum += sleep.length }
+  }
+
+  sum
+}
+
 // Returns the sleep from which the worker last started computing, at `time` or later. If it didn't
 // start, this is its last sleep.
 //
-// One that's seen running may still sleep briefly before it gets going. So a later start only
-// counts if the worker was seen to compute in between, for longer than the `blur` of its dates.
+// One that's seen running may still sleep for an instant before it gets going. So a later start
+// only counts if the worker was seen to wait for it, or to compute for longer than its dates'
+// `blur`.
 pub fn History.woken_since(self, time: Duration, blur: Duration) -> Sleep? {
-  var found: Sleep? = none
+  var found: Sleep? = none, latest_start: Sleep? = none
   for sleep in @ended_since(time) {
-    if found is some(start) and not start.is_for_message {
+    if latest_start is some(start) {
       has_computed = sleep.from - start.until > blur
         and sleep.work_before - start.work_before >= wakeups.min_computing
-      if sleep.is_for_message or not has_computed { continue }
+      if not sleep.is_for_message and (sleep.from < sleep.until or has_computed) { found = sleep }
+    } else {
+      found = sleep
     }
 
-    found = sleep
+    if not sleep.is_for_message { latest_start = sleep }
   }
 
   found

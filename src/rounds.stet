@@ -11,11 +11,16 @@ import ./history { History }
 import ./sample { Frame }
 import ./wakeups { Wakeup }
 
+// How long a worker slept before it finished. It `is_late` if it woke from more than a sample of
+// that in the round's last eighth.
+pub data Pauses { total: Duration, is_late: Bool }
+
 pub data Round {
   length: Duration,
   // When each worker stopped computing, from the round's start. For one that never slept, it's the
   // round's length.
   finishes: List<Duration>,
+  pauses: List<Pauses>,
   // These leave out the time that went into messages while a worker was waiting.
   activities: List<Activity>,
   message_work: Duration,  // the processor time that was left out, for all the workers together
@@ -187,7 +192,7 @@ fn Tracker.is_exchange(self, shared_since: Duration) -> Bool {
 
     // The last worker computes through a release too, and one that's woken there may soon be done.
     // But it's woken with the rest, and if it starts, that's on its slab and not on the end of one.
-    sleep = history.woken_since(shared_since, @blur) else return false
+    sleep = history.woken_since(shared_since, @blur) else return computing == 1
     if sleep.is_for_message { return computing == 1 and not @is_near(sleep.until, began) }
     sleep.work_before >= max((history.done.work - sleep.work_before) * 2, min_barrier_wait)
   })
@@ -213,7 +218,7 @@ fn Tracker.is_only_messages(self, parts: [Part], long: Duration) -> Bool {
 
 fn Tracker.finish_of(self, worker: Size, shared_since: Duration) -> Duration {
   history = @histories[worker]
-  history.ended_since(shared_since).first()?.from else history.waiting_since else @latest_date
+  history.woken_since(shared_since, @blur)?.from else history.waiting_since else @latest_date
 }
 
 fn Tracker.round_since(self, opening: Release, shared_since: Duration) -> Round {
@@ -233,6 +238,10 @@ fn Tracker.round_since(self, opening: Release, shared_since: Duration) -> Round 
     length,
     // A worker that slept through the whole round finished at its start.
     finishes: finishes.map(finish => max(finish - opening.at, 0s)),
+    pauses: List.filled_by(finishes.size, worker => Pauses {
+      total: @histories[worker].slept(opening.at, finishes[worker]),
+      is_late: @histories[worker].slept(shared_since, finishes[worker]) > @blur,
+    }),
     activities,
     message_work,
     blur: @blur,
@@ -242,8 +251,8 @@ fn Tracker.round_since(self, opening: Release, shared_since: Duration) -> Round 
 }
 
 // Returns the times at which each worker woke between `from` and `until`, other than for a message.
-// A worker sends its messages when it finishes, so a wakeup before that wasn't for one. Those of a
-// very small slab are over by `from`.
+// A worker sends its messages when it finishes, or begins a wait that lasts `until` then. So a
+// wakeup before that wasn't for one. Those of a very small slab are over by `from`.
 fn Tracker.wakeups_between(
   self,
   from: Duration,
@@ -252,9 +261,9 @@ fn Tracker.wakeups_between(
 ) -> List<List<Duration>> {
   var first_sent = until
   for worker, finish in finishes {
-    if @histories[worker].has_computed or finish > from {
-      first_sent = min(first_sent, finish - @blur)
-    }
+    history = @histories[worker]
+    sent = history.ended_since(until).first()?.from else finish
+    if history.has_computed or sent > from { first_sent = min(first_sent, sent - @blur) }
   }
 
   @histories.map(history => {
@@ -299,6 +308,24 @@ pub fn Round.work(self) -> Duration {
   sum
 }
 
+// Whether the round ended when it did because of this worker. Of those that finish together, one
+// that has only just woken was waiting for one that hasn't.
+fn Round.sets_pace(self, worker: Size) -> Bool {
+  own = @finishes[worker]
+  for other, finish in @finishes {
+    if finish > own { return false }
+    if finish == own and @pauses[worker].is_late and not @pauses[other].is_late { return false }
+  }
+
+  true
+}
+
+// When a worker would have finished if it hadn't waited for the others. One that isn't last is
+// waiting whenever it sleeps.
+pub fn Round.unhindered_finish(self, worker: Size) -> Duration {
+  if @sets_pace(worker) { @finishes[worker] } else { @finishes[worker] - @pauses[worker].total }
+}
+
 // Whether others waited for this worker until the end. Workers that finish between the same two
 // samples are last together, unless that's all of them.
 pub fn Round.was_last(self, worker: Size) -> Bool {
@@ -312,6 +339,5 @@ pub fn Round.was_last(self, worker: Size) -> Bool {
     any finish in @finishes { finish < @finishes[worker] }
   }
 
-  own = @finishes[worker]
-  @finishes.all(finish => finish <= own) and @finishes.any(finish => finish < own)
+  @sets_pace(worker) and @finishes.any(finish => finish < @finishes[worker])
 }

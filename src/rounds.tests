@@ -213,3 +213,34 @@ test "finds every round of a simulation, and who was last" (
     for worker, load in loads { expect (round.finishes[worker] - load.work).abs() <= 1500us }
   }
 }
+
+fn Round.unhindered_ms(self) -> List<Int> {
+  List.filled_by(@finishes.size, worker => @unhindered_finish(worker).ms())
+}
+
+test "only the last worker's sleeps are its own" {
+  [round] = rounds_in(drawn([
+    "..##................##",
+    "..###...####........##",
+    "#######...############",
+  ])) else panic("expected one round")
+  expect round.unhindered_ms() == [2, 7, 18]
+}
+
+test "if the workers all finish together, their sleeps are all their own" {
+  [round] = rounds_in(drawn([
+    "##!####..#########!#",
+    "##!#########..####!#",
+    "####################",
+  ])) else panic("expected one round")
+  expect round.last_workers().is_empty() and round.unhindered_ms() == [16, 16, 16]
+}
+
+test "of two that finish together, one that has only just woken was waiting for the other" {
+  [round] = rounds_in(drawn([
+    "..########................................##",
+    "..####################................####!#",
+    "############################################",
+  ])) else panic("expected one round")
+  expect round.last_workers() == [2] and round.unhindered_ms() == [8, 24, 40]
+}

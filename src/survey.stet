@@ -30,6 +30,7 @@ fn quality_of(round: Round) -> Quality {
   if round.strays * 2 >= round.finishes.size or round.is_staggered { :disorderly } else { :clear }
 }
 
+// Each finish leaves out the time that the worker spent waiting for others before it.
 pub data Timing { length: Duration, finishes: List<Duration> }
 
 // A worker's totals over the clear rounds.
@@ -90,7 +91,8 @@ fn Survey.add_round(edit self, round: Round) {
 }
 
 fn Rounds.add(edit self, round: Round) {
-  @timings.push(Timing { length: round.length, finishes: round.finishes })
+  finishes = List.filled_by(round.finishes.size, worker => round.unhindered_finish(worker))
+  @timings.push(Timing { length: round.length, finishes })
   for worker, done in round.activities {
     @tallies[worker].work += done.work
     @tallies[worker].queued += done.queued

@@ -436,3 +436,17 @@ test "nor is it in any order of four slabs, however little is left after the exc
   outcome.expect_waits(works.map(work => 100 - work))
   expect (outcome.saving_percent() - 30).abs() <= 5
 }
+
+test "workers that finish together keep their own sleeps" {
+  expect watch(sleeping([20, 40, 60], sleepers: [1])) is :clear(_, :keep)
+}
+
+test "a sleep for an instant at the release doesn't make a light worker last" {
+  simulation = Messaging { ..exchanging([97, 26, 55, 40, 100], percent: 94), barrier: :tree }
+  expect watch(simulation, 850ms, seed: 8987).diagnosis().workers[1].times_last == 0
+}
+
+test "a neighbor's finish just before the last worker's isn't the release" {
+  simulation = Messaging { ..exchanging([14, 9, 100, 86, 97], percent: 93), barrier: :collector }
+  expect (watch(simulation).diagnosis().workers[3].finish - 86ms).abs() <= 1ms
+}
