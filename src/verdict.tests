@@ -450,3 +450,10 @@ test "a neighbor's finish just before the last worker's isn't the release" {
   simulation = Messaging { ..exchanging([14, 9, 100, 86, 97], percent: 93), barrier: :collector }
   expect (watch(simulation).diagnosis().workers[3].finish - 86ms).abs() <= 1ms
 }
+
+test "a sleep of its own that ends just before the round does leaves a worker last" {
+  outcome = watch(sleeping([20, 40, 50], sleepers: [1], percent: 90))
+  outcome.expect_rounds(60ms, straggler: 1)
+  outcome.expect_waits([40, 0, 10])
+  expect outcome.saving_percent() <= 7  // It has 36.7 ms of work at best, and 20 ms of sleep.
+}
