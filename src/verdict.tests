@@ -457,3 +457,33 @@ test "a sleep of its own that ends just before the round does leaves a worker la
   outcome.expect_waits([40, 0, 10])
   expect outcome.saving_percent() <= 7  // It has 36.7 ms of work at best, and 20 ms of sleep.
 }
+
+type SleepMs = Int where 1 <= it <= 40
+
+test "the last worker's own sleep is never promised as a saving, wherever it falls" (
+  others: Lighter,
+  place: u8,
+  sleep: SleepMs,
+  after: PercentAfter,
+  barrier: Barrier,
+  seed: u8,
+) {
+  sleeper = Int(place) % (others.size + 1)
+  var works = with_heaviest(others, sleeper)
+  works[sleeper] -= sleep
+  percent = 100 - after
+
+  // The sleep looks just like a barrier's if nobody waits through its end, if another worker
+  // finishes just then, or if next to no work follows it.
+  woke = 10us * works[sleeper] * percent + 1ms * sleep
+  if others.all(work => 1ms * work + two_samples > woke) { return }
+  if others.any(work => (1ms * work - woke).abs() < two_samples) { return }
+  if woke + two_samples * 2 > 100ms { return }
+
+  own_sleeps = [OwnSleep { worker: sleeper, percent, length: 1ms * sleep }]
+  outcome = watch(Messaging { ..simulation_of(works, barrier), own_sleeps }, 850ms, seed)
+  outcome.expect_rounds(100ms, straggler: sleeper)
+  expect outcome.diagnosis().round_length - outcome.diagnosis().workers[sleeper].finish <= 1500us
+  :clear(_, :change(_, proposal)) = outcome else return
+  expect proposal.round_length >= proposal.works[sleeper] + 1ms * sleep - 1ms
+}
