@@ -24,7 +24,7 @@ None.
 - Workers that compete with each other have competition too.
 - A step with two stretches of computing, each ending at a barrier, is two rounds.
 - A wakeup doesn't end a round if one worker stops computing at it while another computes straight through it.
-- Nor does it if a worker that has been waiting goes on waiting while others compute straight through it. If only one does, as at a barrier, the waiting worker has to have been woken apart from the rest, or for less than half as much work as it had already done.
+- Nor does it if a worker that has been waiting goes on waiting while others compute straight through it. If at most one does, as at a barrier, the waiting worker has to have slept through it, or been woken apart from the rest, or for less than half as much work as it had already done.
 - Workers aren't in lockstep if the last third of the watch's work has five such wakeups and no end of a round.
 - A round whose end falls in the last few samples of a watch isn't counted.
 - A round is too brief if its length, or its busiest worker's work, is under five times the longest gap between samples in which someone slept or woke.
@@ -39,6 +39,7 @@ None.
 - Time that's lost to a disk, a stop signal, a CPU quota or a hypervisor isn't competition, and is expected to stay as it is.
 - Workers that finish between the same two samples are last together. If that's all of them, nobody is last, and their sleeps are still their own.
 - But of those, one that woke in the round's last eighth, from a sleep of more than a sample, isn't last if another didn't.
+- A worker that wakes alone in the round's last eighth, and computes until the others wake together, is last. That's unless it woke just as the last of them finished, when it was the first to be released.
 - Who is last, and so whose sleeps are its own, is decided for each round by itself.
 - The report names the worker that's most often last, and any other that's last in a quarter of the rounds and has more work or competition.
 - A split is proposed only if it's expected to save at least 2%.

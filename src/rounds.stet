@@ -7,7 +7,7 @@
 // Waiting workers may also wake before that, for the messages that the others send as they finish,
 // or to compute the rest of a step once their neighbors' edges have come.
 import ./activity { Activity }
-import ./history { History }
+import ./history { History, Sleep }
 import ./sample { Frame }
 import ./wakeups { Wakeup }
 
@@ -192,8 +192,8 @@ fn Tracker.is_exchange(self, shared_since: Duration) -> Bool {
 
     // The last worker computes through a release too, and one that's woken there may soon be done.
     // But it's woken with the rest, and if it starts, that's on its slab and not on the end of one.
-    sleep = history.woken_since(shared_since, @blur) else return computing == 1
-    if sleep.is_for_message { return computing == 1 and not @is_near(sleep.until, began) }
+    sleep = history.woken_since(shared_since, @blur) else return true
+    if sleep.is_for_message { return not @is_near(sleep.until, began) }
     sleep.work_before >= max((history.done.work - sleep.work_before) * 2, min_barrier_wait)
   })
 }
@@ -221,9 +221,40 @@ fn Tracker.finish_of(self, worker: Size, shared_since: Duration) -> Duration {
   history.woken_since(shared_since, @blur)?.from else history.waiting_since else @latest_date
 }
 
+// Returns the one worker that woke well before all the others woke together, and computed until
+// they did. It may have just fallen asleep, on its way through the barrier.
+fn Tracker.early_riser(self, shared_since: Duration) -> (Size, Sleep)? {
+  var woken = List<(Size, Sleep)>()
+  for worker, history in @histories {
+    sleep = try history.woken_since(shared_since, @blur)
+    if not sleep.is_for_message or @is_near(sleep.until, @latest_date) {
+      woken.push((worker, sleep))
+    }
+  }
+
+  woken.sort_by(((_, sleep)) => sleep.until)
+  [(worker, first), (_, second), ..] = woken else return none
+  is_apart = not @is_near(first.until, second.until) and @is_near(second.until, @latest_date)
+  stopped = @histories[worker].waiting_since else @latest_date
+  if is_apart and @is_near(stopped, @latest_date) { (worker, first) } else { none }
+}
+
+fn Tracker.finishes(self, shared_since: Duration) -> List<Duration> {
+  var finishes = List.filled_by(@histories.size, worker => @finish_of(worker, shared_since))
+  (worker, sleep) = @early_riser(shared_since) else return finishes
+  last = finishes.max() else panic("there's a worker")
+
+  // If it was waiting, and woke as the last worker finished, it was the first to be released.
+  if sleep.length > @blur and @is_near(sleep.until, last) { return finishes }
+
+  // Otherwise it computed until the release, whose time is also known from any finish just before.
+  finishes[worker] = if @is_near(last, @latest_date) { last } else { @latest_date }
+  finishes
+}
+
 fn Tracker.round_since(self, opening: Release, shared_since: Duration) -> Round {
   length = @latest_date - opening.at
-  finishes = List.filled_by(@histories.size, worker => @finish_of(worker, shared_since))
+  finishes = @finishes(shared_since)
   midway = @wakeups_between(opening.began + length / spread_divisor, shared_since, finishes)
   var activities = @histories.map(history => history.done), message_work = 0s
   for worker, history in @histories {

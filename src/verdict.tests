@@ -487,3 +487,15 @@ test "the last worker's own sleep is never promised as a saving, wherever it fal
   :clear(_, :change(_, proposal)) = outcome else return
   expect proposal.round_length >= proposal.works[sleeper] + 1ms * sleep - 1ms
 }
+
+test "a late sleeper is still last if it's seen asleep on its way through the barrier" {
+  own_sleeps = [OwnSleep { worker: 0, percent: 92, length: 3ms }]
+  simulation = Messaging { ..simulation_of([97, 5, 5, 5, 5], :doubling), own_sleeps }
+  expect watch(simulation, 850ms, seed: 51).diagnosis().workers[0].times_last == 7
+}
+
+test "a late sleep, and then messages that wake all the others, don't make a release together" {
+  own_sleeps = [OwnSleep { worker: 0, percent: 93, length: 1ms }]
+  simulation = Messaging { ..simulation_of([99, 96, 96, 5], each(Barrier.all)), own_sleeps }
+  watch(simulation).expect_rounds(100ms, straggler: 0)
+}
