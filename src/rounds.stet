@@ -48,7 +48,7 @@ pub type Tracker {
   latest_date: Duration,  // the date of what was seen in the latest frame
   release: Release? = none,
   blur: Duration = 0s,
-  // How many wakeups since the latest release would have been releases, if they weren't exchanges.
+  // How many wakeups since the latest round would have been releases, if they weren't exchanges.
   pub readonly exchanges: Size = 0,
 }
 
@@ -115,7 +115,7 @@ fn Tracker.advance(edit self, take frame: Frame, judged: [Wakeup]) -> Round? {
   round = @release.map(opening => @round_since(opening, shared_since))
   @release = Release { at: now, began: @first_start(shared_since), seen_at: @latest.at }
   @blur = gap
-  @exchanges = 0
+  if round is not none { @exchanges = 0 }
   @histories = @latest.samples.map(sample => History.new(sample, now))
   round
 }

@@ -113,7 +113,7 @@ pub fn Survey.doubt(self) -> Doubt? {
   // Workers that only wait for their neighbors may go from one exchange to the next with no
   // release.
   is_adrift = @tracker.exchanges >= min_rounds
-  if is_adrift and @tracker.open_work() * 2 > @clear_work + @brief_work { return :not_in_lockstep }
+  if is_adrift and @tracker.open_work() * 2 >= @clear_work + @brief_work { return :not_in_lockstep }
   if not @has_any_round { return :no_rounds }
 
   // One worker may often sleep for reasons of its own, so this goes by the median.

@@ -499,3 +499,12 @@ test "a late sleep, and then messages that wake all the others, don't make a rel
   simulation = Messaging { ..simulation_of([99, 96, 96, 5], each(Barrier.all)), own_sleeps }
   watch(simulation).expect_rounds(100ms, straggler: 0)
 }
+
+test "workers with no barrier aren't in lockstep, even if one late wakeup looks like a release" {
+  simulation = Messaging { ..simulation_of([2, 1, 29, 50], none), is_acknowledged: true }
+  expect watch(simulation, 2s, seed: 193) == :unclear(:not_in_lockstep)
+}
+
+test "a short watch of steps with an exchange is only too short" {
+  expect watch(exchanging([60, 80, 40, 100]), 295ms) == :unclear(:too_few)
+}
