@@ -7,6 +7,7 @@ import ctypes
 import mmap
 import multiprocessing
 import os
+import random
 import signal
 import time
 
@@ -165,16 +166,27 @@ def main():
     parser.add_argument("--then", type=float, nargs="+", help="the same, for every second round")
     parser.add_argument("--barrier", choices=BARRIERS, default="pthread")
     parser.add_argument("--rival", type=int, help="make this worker share its processor (from 1)")
+    parser.add_argument("--exchange", type=float, help="exchange edges after this part of the work")
+    parser.add_argument("--sleeper", type=int, help="make this worker sleep for 20 ms partway")
+    parser.add_argument("--vary", type=float, default=0, help="vary the work by up to this part")
     parser.add_argument("--seconds", type=float, default=30)
     options = parser.parse_args()
 
     cpus = sorted(os.sched_getaffinity(0))
     wait = BARRIERS[options.barrier](len(options.work))
+    exchange = edges_only(len(options.work)) if options.exchange else None
+    first_part = options.exchange or 0.5
 
     def work(worker):
         while True:
             for loads in [options.work, options.then or options.work]:
-                compute(loads[worker])
+                load = loads[worker] * random.uniform(1 - options.vary, 1 + options.vary)
+                compute(load * first_part)
+                if worker + 1 == options.sleeper:
+                    time.sleep(0.02)
+                if exchange:
+                    exchange(worker)
+                compute(load * (1 - first_part))
                 wait(worker)
 
     workers = range(len(options.work))

@@ -75,23 +75,44 @@ def one_straggler_among_many():
     assert "Everyone waits for worker 128 " in report and "It has more work" in report
 
 
-def expect_advice(work, barrier, straggler, widths, saving, rows="100,100,100,100"):
-    """The rounds have to average 50 ms."""
+def expect_advice(work, barrier, stragglers, widths, saving, rows="100,100,100,100", length=50):
+    """The rounds have to average `length` ms. Returns the report."""
     workers = range(1, len(widths) + 1)
     code, report = watch(f"{work} --barrier {barrier}", f"--widths {rows} --for 2s", workers)
     assert code == 0
-    assert abs(number(r"rounds of ([\d.]+) ms", report) - 50) <= 2.5
-    assert re.findall(r"waits? for worker (\d+)", report) == [str(straggler)]
+    assert abs(number(r"rounds of ([\d.]+) ms", report) - length) <= length / 20
+    assert sorted(map(int, re.findall(r"waits? for worker (\d+)", report))) == stragglers
     proposed = re.search(r"Proposed widths: (.*)", report).group(1).split(",")
     assert all(abs(int(width) - best) <= 5 for width, best in zip(proposed, widths))
     assert abs(number(r"a saving of (\d+)%", report) - saving) <= 5
+    return report
 
 
 def messages_are_part_of_the_wait():
-    expect_advice("20 40 30 50", "collector", 4, [137, 96, 97, 70], 30)
-    expect_advice("20 30 40 50", "exchange", 4, [150, 100, 80, 70], 30)
-    expect_advice("30 10 50 40", "tree", 3, [125, 125, 69, 81], 35)
-    expect_advice("50 30 40 20", "doubling", 1, [70, 97, 96, 137], 30)
+    expect_advice("20 40 30 50", "collector", [4], [137, 96, 97, 70], 30)
+    expect_advice("20 30 40 50", "exchange", [4], [150, 100, 80, 70], 30)
+    expect_advice("30 10 50 40", "tree", [3], [125, 125, 69, 81], 35)
+    expect_advice("50 30 40 20", "doubling", [1], [70, 97, 96, 137], 30)
+
+
+def a_wait_for_edges_is_waiting():
+    def expect(work, straggler, widths):
+        return expect_advice(f"{work} --exchange 0.9", "pthread", [straggler], widths, 30, length=100)
+
+    report = expect("40 80 100 60", 3, [137, 83, 70, 110])
+    waits = [number(rf"\n +{worker} .* ([\d.]+) ms +\d+", report) for worker in [1, 2, 3, 4]]
+    assert all(abs(wait - true) <= 5 for wait, true in zip(waits, [60, 20, 0, 40]))
+    expect("100 60 80 40", 1, [70, 97, 96, 137])
+    expect("40 60 100 80", 3, [150, 90, 72, 88])
+    expect("60 80 40 100", 4, [112, 88, 130, 70])
+
+
+def the_last_workers_sleep_stays():
+    expect_advice("20 40 20 --sleeper 2", "pthread", [2], [117, 67, 116], 22, "100,100,100", 60)
+
+
+def two_heavy_workers_are_both_named():
+    expect_advice("20 50 50 20 --vary 0.01", "pthread", [2, 3], [130, 70, 70, 130], 30)
 
 
 def workers_without_a_barrier_get_no_advice():
@@ -102,14 +123,13 @@ def workers_without_a_barrier_get_no_advice():
 
 
 def two_stretches_are_two_rounds():
-    expect_advice("28 70 28 --then 12 30 12", "pthread", 2, [300] * 3, 40, rows="200,500,200")
+    expect_advice("28 70 28 --then 12 30 12", "pthread", [2], [300] * 3, 40, rows="200,500,200")
 
 
-def a_rival_is_found_behind_an_exchange():
-    options = "--widths 100,100,100 --for 2s"
-    code, report = watch("30 30 30 --rival 2 --barrier exchange", options, [1, 3])
+def a_rival_is_found_behind_an_exchange(simulation, rows, others, length):
+    code, report = watch(f"{simulation} --rival 2", f"--widths {rows} --for 2s", others)
     assert code == 0
-    assert abs(number(r"rounds of ([\d.]+) ms", report) - 60) <= 3
+    assert abs(number(r"rounds of ([\d.]+) ms", report) - length) <= length / 20
     assert "Everyone waits for worker 2 " in report and "It gets less processor time" in report
     assert "Worker 2 keeps its share" in report and "Proposed" not in report
 
@@ -135,6 +155,10 @@ if len(os.sched_getaffinity(0)) < 4:
 
 brief_rounds_of_messages_get_no_advice()
 two_stretches_are_two_rounds()
-a_rival_is_found_behind_an_exchange()
+a_rival_is_found_behind_an_exchange("30 30 30 --barrier exchange", "100,100,100", [1, 3], 60)
+a_rival_is_found_behind_an_exchange("60 60 60 60 --exchange 0.9", "100,100,100,100", [1, 3, 4], 120)
 messages_are_part_of_the_wait()
+a_wait_for_edges_is_waiting()
+the_last_workers_sleep_stays()
+two_heavy_workers_are_both_named()
 workers_without_a_barrier_get_no_advice()
