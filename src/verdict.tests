@@ -508,3 +508,16 @@ test "workers with no barrier aren't in lockstep, even if one late wakeup looks 
 test "a short watch of steps with an exchange is only too short" {
   expect watch(exchanging([60, 80, 40, 100]), 295ms) == :unclear(:too_few)
 }
+
+// One worker has its edges after 40 ms, and is computing again when another gets its own at 50 ms.
+test "a worker that's doing the rest of its step isn't last, and its wait isn't its own sleep" {
+  outcome = watch(exchanging([70, 40, 80, 60, 100], percent: 50))
+  outcome.expect_rounds(100ms, straggler: 4)
+  outcome.expect_waits([30, 60, 20, 40, 0])
+  expect (outcome.saving_percent() - 30).abs() <= 5
+}
+
+test "if that makes half of the workers wake partway, I'm not told to keep uneven slabs" {
+  works = each([40, 80, 60, 100], [80, 40, 60, 100], [100, 60, 40, 80], [100, 60, 80, 40])
+  expect watch(exchanging(works, percent: 50)) == :unclear(:not_in_lockstep)
+}
