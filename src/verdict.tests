@@ -521,3 +521,26 @@ test "if that makes half of the workers wake partway, I'm not told to keep uneve
   works = each([40, 80, 60, 100], [80, 40, 60, 100], [100, 60, 40, 80], [100, 60, 80, 40])
   expect watch(exchanging(works, percent: 50)) == :unclear(:not_in_lockstep)
 }
+
+// These workers never sleep but to wait, so each needs no more time than its work takes. That's so
+// even where a step is reported as two rounds.
+fn expect_no_wait_held_against(works: [Int], percent: Int, barrier: Barrier, seed: Int) {
+  outcome = watch(Messaging { ..exchanging(works, percent), barrier }, 850ms, seed)
+  if do_many_wake(steps_of(works, percent)) and outcome == :unclear(:not_in_lockstep) { return }
+  for worker in outcome.diagnosis().workers { expect worker.finish - worker.work <= 4ms }
+}
+
+test "no wait is held against a worker, however its steps are divided into rounds" (
+  others: Lighter,
+  place: u8,
+  after: PercentAfter,
+  barrier: Barrier,
+  seed: u8,
+) {
+  works = with_heaviest(others, Int(place) % (others.size + 1))
+  expect_no_wait_held_against(works, 100 - after, barrier, seed)
+}
+
+test "no wait is held against any of four slabs, in any order" {
+  expect_no_wait_held_against(each(orders_of([40, 60, 80, 100])), each(30, 50, 70), :plain, seed: 0)
+}
