@@ -25,6 +25,7 @@ None.
 - A step with two stretches of computing, each ending at a barrier, is two rounds.
 - A wakeup doesn't end a round if one worker stops computing at it while another computes straight through it.
 - Nor does it if a worker that has been waiting goes on waiting while others compute straight through it. If at most one does, as at a barrier, the waiting worker has to have slept through it, or been woken apart from the rest, or for less than half as much work as it had already done.
+- Nor does it if a worker that waited for the previous round's end, and has waited again since, computes straight through it beside one that hasn't. Both waits have to be 5 ms or longer.
 - Workers aren't in lockstep if the last third of the watch's work has five such wakeups and no end of a round.
 - A round whose end falls in the last few samples of a watch isn't counted.
 - A round is too brief if its length, or its busiest worker's work, is under five times the longest gap between samples in which someone slept or woke.

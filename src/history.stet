@@ -72,6 +72,16 @@ pub fn History.ended_since(self, time: Duration) -> [Sleep] {
   @sleeps[@sleeps.partition_point(sleep => sleep.until < time)..]
 }
 
+// Whether the worker has been computing from `time` on, with no sleep.
+pub fn History.has_run_since(self, time: Duration) -> Bool {
+  @waiting_since is none and @ended_since(time).is_empty()
+}
+
+// Whether the worker has woken from a wait that lasted `length` or longer.
+pub fn History.has_waited(self, length: Duration) -> Bool {
+  @sleeps.any(sleep => sleep.until - sleep.from >= length)
+}
+
 // Returns how long the worker slept in the sleeps that ended from `first` to `last`.
 pub fn History.slept(self, first: Duration, last: Duration) -> Duration {
   var sum = 0s

@@ -38,8 +38,8 @@ pub data Round {
 const spread_divisor = 8
 
 // A release is `at` its last wakeup, and `began` when the first worker started computing. `seen_at`
-// is the time of the frame that showed it.
-data Release { at: Duration, began: Duration, seen_at: Duration }
+// is the time of the frame that showed it, and `waits` has how long each worker had waited for it.
+data Release { at: Duration, began: Duration, seen_at: Duration, waits: List<Duration> }
 
 pub type Tracker {
   histories: List<History>,
@@ -107,13 +107,14 @@ fn Tracker.advance(edit self, take frame: Frame, judged: [Wakeup]) -> Round? {
   @latest_date = now
   if is_echo { @forget_sleeps() }
   if not @could_be_release(shared_since, spread) { return none }
-  if @is_exchange(shared_since) {
+  if @is_exchange(shared_since) or @is_mid_step(shared_since) {
     if judged.has(:start) { @exchanges += 1 }
     return none
   }
 
   round = @release.map(opening => @round_since(opening, shared_since))
-  @release = Release { at: now, began: @first_start(shared_since), seen_at: @latest.at }
+  waits = List.filled_by(@histories.size, worker => now - @finish_of(worker, shared_since))
+  @release = Release { at: now, began: @first_start(shared_since), seen_at: @latest.at, waits }
   @blur = gap
   if round is not none { @exchanges = 0 }
   @histories = @latest.samples.map(sample => History.new(sample, now))
@@ -178,10 +179,7 @@ fn is_handover(parts: [Part], first_wakeup: Duration) -> Bool {
 // At an exchange, a worker that has been waiting goes on waiting, while others compute straight
 // through. A very small slab isn't a sign of that, since it always seems to go on waiting.
 fn Tracker.is_exchange(self, shared_since: Duration) -> Bool {
-  computing = @histories.count(history => {
-    history.waiting_since is none and history.ended_since(shared_since).is_empty()
-  })
-
+  computing = @histories.count(history => history.has_run_since(shared_since))
   began = @first_start(shared_since)
   @histories.any(history => {
     if not history.has_computed or (history.waiting_since else @latest_date) == @latest_date {
@@ -196,6 +194,23 @@ fn Tracker.is_exchange(self, shared_since: Duration) -> Bool {
     if sleep.is_for_message { return not @is_near(sleep.until, began) }
     sleep.work_before >= max((history.done.work - sleep.work_before) * 2, min_barrier_wait)
   })
+}
+
+// Workers that reach a barrier at one instant all compute straight through its release. But one
+// that waited for the previous release, and has waited again since, is lighter than one that
+// hasn't. If both compute through a wakeup, it's doing the rest of its step.
+fn Tracker.is_mid_step(self, shared_since: Duration) -> Bool {
+  var computing = 0, resumed = 0
+  for worker, history in @histories {
+    if not history.has_run_since(shared_since) { continue }
+    computing += 1
+
+    // Before the first release it may have waited unseen, and passing one over does no harm.
+    was_early = @release.map(opening => opening.waits[worker] >= min_barrier_wait) else true
+    if was_early and history.has_waited(min_barrier_wait) { resumed += 1 }
+  }
+
+  0 < resumed < computing
 }
 
 // Whether the samples can't tell two times apart.

@@ -244,3 +244,21 @@ test "of two that finish together, one that has only just woken was waiting for 
   ])) else panic("expected one round")
   expect round.last_workers() == [2] and round.unhindered_ms() == [8, 24, 40]
 }
+
+test "a worker that has resumed, and computes through a wakeup with another, is in mid-step" {
+  [round] = rounds_in(drawn([
+    "......####......##########..........##",
+    "......######..........######........##",
+    "######################################",
+  ])) else panic("expected one round")
+  expect round.last_workers() == [2] and round.unhindered_ms() == [14, 12, 30]
+}
+
+test "but one with a sleep of its own may reach the barrier together with another, every time" {
+  [first, second] = rounds_in(drawn([
+    "......####................####................##",
+    "############......##############......##########",
+    "################################################",
+  ])) else panic("expected two rounds")
+  expect first.unhindered_ms() == [4, 20, 20] and second.unhindered_ms() == [4, 20, 20]
+}
