@@ -78,7 +78,7 @@ def one_straggler_among_many():
 def expect_advice(work, barrier, stragglers, widths, saving, rows="100,100,100,100", length=50):
     """The rounds have to average `length` ms. Returns the report."""
     workers = range(1, len(widths) + 1)
-    code, report = watch(f"{work} --barrier {barrier}", f"--widths {rows} --for 2s", workers)
+    code, report = watch(f"{work} --barrier {barrier}", f"--widths {rows} --for 1500ms", workers)
     assert code == 0
     assert abs(number(r"rounds of ([\d.]+) ms", report) - length) <= length / 20
     assert sorted(map(int, re.findall(r"waits? for worker (\d+)", report))) == stragglers
