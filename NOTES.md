@@ -2,7 +2,7 @@
 
 ## Open questions about the spec
 
-None.
+- Is a worker that's last in only some rounds "the last worker" of rule 10? I decide it for each round, so its sleeps count as waiting in the others, and the saving can be too large. Keeping them all would instead hold its waits for a neighbor against it, which breaks rule 9.
 
 ## Rules that must always hold
 
