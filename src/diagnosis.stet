@@ -9,31 +9,73 @@ pub data Worker { work: Duration, queued: Duration, finish: Duration, times_last
 
 pub data Diagnosis { round_count: Size, round_length: Duration, workers: List<Worker> }
 
-fn total(times: [Duration]) -> Duration {
-  var sum = 0s
-  for time in times { sum += time }
-  sum
+// This adds up microseconds, since a sum of Durations would stop at their limit and be wrong.
+fn average(times: [Duration]) -> Duration {
+  require not times.is_empty()
+
+  claim result.micros() == times.sum(time => time.micros()) / times.size
+
+  times.sum(time => time.micros()) / times.size * 1us
+}
+
+// Each figure is the average of the rounds, rounded to a whole microsecond toward zero.
+pub spec fn Diagnosis.describes(self, rounds: Rounds) -> Bool {
+  count = rounds.timings.size
+  @round_count == count
+    and count > 0
+    and @round_length.micros() == rounds.timings.sum(timing => timing.length.micros()) / count
+    and @workers.size == rounds.tallies.size
+    and every i, worker in @workers {
+      worker.work.micros() == rounds.tallies[i].work.micros() / count
+        and worker.queued.micros() == rounds.tallies[i].queued.micros() / count
+        and worker.finish.micros() == rounds.timings.sum(timing => timing.finish_micros(i)) / count
+        and worker.times_last == rounds.tallies[i].times_last
+    }
 }
 
 pub fn of(rounds: Rounds) -> Diagnosis {
   require not rounds.timings.is_empty()
 
+  claim result.describes(rounds)
+
   count = rounds.timings.size
   workers = List.filled_by(rounds.tallies.size, worker => Worker {
     work: rounds.tallies[worker].work / count,
     queued: rounds.tallies[worker].queued / count,
-    finish: total(rounds.timings.map(timing => timing.finishes[worker])) / count,
+    finish: average(rounds.timings.map(timing => timing.finishes[worker])),
     times_last: rounds.tallies[worker].times_last,
   })
 
-  round_length = total(rounds.timings.map(timing => timing.length)) / count
+  round_length = average(rounds.timings.map(timing => timing.length))
   Diagnosis { round_count: count, round_length, workers }
+}
+
+pub spec fn Diagnosis.average_micros(self) -> Int {
+  @workers.sum(worker => worker.work.micros()) / max(@workers.size, 1)
 }
 
 pub fn Diagnosis.average_work(self) -> Duration {
   require not @workers.is_empty()
 
-  total(@workers.map(worker => worker.work)) / @workers.size
+  claim result.micros() == @average_micros()
+
+  average(@workers.map(worker => worker.work))
+}
+
+// The next three state the thresholds of NOTES.md. They use none of the code's constants or
+// helpers, so that a slip in one of those fails a proof.
+pub spec fn Worker.has_rival(self) -> Bool {
+  @queued.micros() * 10 > @work.micros() and @queued > 500us
+}
+
+pub spec fn Worker.has_more_work(self, average_micros: Int) -> Bool {
+  @work.micros() * 100 > average_micros * if @has_rival() { 110 } else { 102 }
+}
+
+pub spec fn Diagnosis.is_slowed_only_by_competition(self, index: Int) -> Bool {
+  @workers.get(index) is some(worker)
+    and worker.has_rival()
+    and not worker.has_more_work(@average_micros())
 }
 
 // Even on an idle machine a wakeup brings a little queueing, which would look large beside a very
@@ -47,6 +89,9 @@ fn has_competition(worker: Worker) -> Bool {
 // Sharing a processor also means sharing its caches, so the same rows take a little longer to
 // compute. A worker with a rival is therefore allowed more before its slab is blamed.
 fn cause_of(worker: Worker, average_work: Duration) -> Cause {
+  claim (result is :competition | :both) == worker.has_rival()
+  claim (result is :more_work | :both) == worker.has_more_work(average_work.micros())
+
   // A worker isn't blamed for work that it didn't do, or excused by queueing that didn't happen.
   claim if worker.work <= average_work { result is :nothing | :competition }
   claim if worker.queued == 0s { result is :nothing | :more_work }
@@ -65,19 +110,56 @@ fn cause_of(worker: Worker, average_work: Duration) -> Cause {
   }
 }
 
-pub fn Diagnosis.cause(self, worker: Size) -> Cause { cause_of(@workers[worker], @average_work()) }
+pub fn Diagnosis.cause(self, worker: Size) -> Cause {
+  require worker < @workers.size
+
+  claim (result is :competition | :both) == @workers[worker].has_rival()
+  claim (result is :more_work | :both) == @workers[worker].has_more_work(@average_micros())
+
+  cause_of(@workers[worker], @average_work())
+}
 
 // Returns the worker that's most often last, and then any others that are last in a quarter of the
 // rounds for a known cause. It's empty if all the workers always finished together.
 pub fn Diagnosis.stragglers(self) -> List<Size> {
+  // Nobody is named who was never last, and somebody is named if anybody ever was.
+  claim every index in result { index < @workers.size and @workers[index].times_last > 0 }
+  claim result.is_empty() == every worker in @workers { worker.times_last == 0 }
+
+  claim if result.first() is some(first) {
+    every worker in @workers { worker.times_last <= @workers[first].times_last }
+  }
+
+  claim every index, worker in @workers {
+    if worker.times_last > 0 and result.first() != index {
+      result.has(index)
+        == (worker.times_last * 4 >= @round_count
+          and (worker.has_rival() or worker.has_more_work(@average_micros())))
+    }
+  }
+
   var ranked = List<Size>()
   for index, worker in @workers {
+    invariant every earlier in ranked { earlier < index and @workers[earlier].times_last > 0 }
+    invariant every earlier in 0..index {
+      if @workers[earlier].times_last > 0 { ranked.has(earlier) }
+    }
+
     if worker.times_last > 0 { ranked.push(index) }
   }
 
   ranked.sort_by(index => -@workers[index].times_last)
-  ranked.filter(index => {
+  prove every index, worker in @workers {
+    if worker.times_last > 0 { ranked.has(index) }
+  }
+
+  prove every index in ranked { @workers[index].times_last <= @workers[ranked[0]].times_last }
+
+  named = ranked.filter(index => {
     is_often_last = @workers[index].times_last * 4 >= @round_count
     index == ranked[0] or (is_often_last and @cause(index) is not :nothing)
   })
+
+  prove named.first() == ranked.first()
+  named
 }

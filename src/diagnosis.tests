@@ -41,6 +41,21 @@ test "a tiny slab can have a rival, but the delay of a wakeup isn't one" {
     == :nothing
 }
 
+fn cause_beside_20ms(work: Duration, queued: Duration) -> Cause {
+  cause_of(Worker { work, queued, finish: work + queued, times_last: 0 }, average_work: 20ms)
+}
+
+test cause_beside_20ms {
+  20ms, 2ms       => :nothing
+  20ms, 2001us    => :competition
+  1ms, 500us      => :nothing
+  1ms, 501us      => :competition
+  20400us, 0s     => :nothing
+  20401us, 0s     => :more_work
+  22ms, 2201us    => :competition
+  22001us, 2201us => :both
+}
+
 fn stragglers_of(times_last: [Size], queued: Duration = 1ms) -> List<Size> {
   workers = times_last.map(times => Worker { work: 1ms, queued, finish: 1ms, times_last: times })
   Diagnosis { round_count: 100, round_length: 1ms, workers }.stragglers()

@@ -33,6 +33,10 @@ fn quality_of(round: Round) -> Quality {
 // Each finish leaves out the time that the worker spent waiting for others before it.
 pub data Timing { length: Duration, finishes: List<Duration> }
 
+pub spec fn Timing.finish_micros(self, worker: Int) -> Int {
+  (@finishes.get(worker) else 0s).micros()
+}
+
 // A worker's totals over the clear rounds.
 pub data Tally { work: Duration = 0s, queued: Duration = 0s, times_last: Size = 0 }
 
