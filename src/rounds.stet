@@ -6,6 +6,8 @@
 //
 // Waiting workers may also wake before that, for the messages that the others send as they finish,
 // or to compute the rest of a step once their neighbors' edges have come.
+part proofs/rounds
+
 import ./activity { Activity }
 import ./history { History, Sleep }
 import ./sample { Frame }
@@ -31,7 +33,7 @@ pub data Round {
   strays: Size,
   // Whether some worker began its step when another finished, and not when the rest did.
   is_staggered: Bool,
-}
+} where pauses.size == finishes.size and activities.size == finishes.size
 
 // Wakeups count as shared if they're within this fraction of the round's length of each other, or
 // are seen in neighboring frames. A barrier that wakes its workers in turn can take a while.
@@ -354,9 +356,24 @@ pub fn Round.work(self) -> Duration {
   sum
 }
 
+// The worker finished after the other, or with it and not just after a wait that the other lacked.
+spec fn Round.is_no_sooner(self, worker: Int, other: Int) -> Bool {
+  require 0 <= worker < @finishes.size, 0 <= other < @finishes.size
+
+  @finishes[worker] > @finishes[other]
+    or (@finishes[worker] == @finishes[other]
+      and (@pauses[other].is_late or not @pauses[worker].is_late))
+}
+
+pub spec fn Round.is_pacesetter(self, worker: Int) -> Bool {
+  0 <= worker < @finishes.size and every other in 0..@finishes.size { @is_no_sooner(worker, other) }
+}
+
 // Whether the round ended when it did because of this worker. Of those that finish together, one
 // that has only just woken was waiting for one that hasn't.
 fn Round.sets_pace(self, worker: Size) -> Bool {
+  claim result == @is_pacesetter(worker)
+
   own = @finishes[worker]
   for other, finish in @finishes {
     if finish > own { return false }
@@ -369,13 +386,38 @@ fn Round.sets_pace(self, worker: Size) -> Bool {
 // When a worker would have finished if it hadn't waited for the others. One that isn't last is
 // waiting whenever it sleeps.
 pub fn Round.unhindered_finish(self, worker: Size) -> Duration {
+  require worker < @finishes.size
+
+  // The last worker's sleeps stay in its time, and nobody else's do.
+  claim if @is_pacesetter(worker) {
+    result == @finishes[worker]
+  } else {
+    result == @finishes[worker] - @pauses[worker].total
+  }
+
+  // That's so for a worker that finishes after all the others, whenever it slept.
+  claim if every other, finish in @finishes { other == worker or finish < @finishes[worker] } {
+    result == @finishes[worker]
+  }
+
+  // A worker that finishes before some other has none of its sleeps held against it.
+  claim if any finish in @finishes { finish > @finishes[worker] } {
+    result == @finishes[worker] - @pauses[worker].total
+  }
+
   if @sets_pace(worker) { @finishes[worker] } else { @finishes[worker] - @pauses[worker].total }
+}
+
+pub spec fn Round.is_waited_for(self, worker: Int) -> Bool {
+  @is_pacesetter(worker) and any finish in @finishes { finish < @finishes[worker] }
 }
 
 // Whether others waited for this worker until the end. Workers that finish between the same two
 // samples are last together, unless that's all of them.
 pub fn Round.was_last(self, worker: Size) -> Bool {
   require worker < @finishes.size
+
+  claim result == @is_waited_for(worker)
 
   claim if result {
     every finish in @finishes { finish <= @finishes[worker] }
