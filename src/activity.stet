@@ -19,3 +19,9 @@ pub fn between(first: Frame, last: Frame) -> List<Activity> {
     done
   })
 }
+
+// Adds up times in order. Like any sum of Durations, it stops at 36,000 years.
+pub spec fn total(times: [Duration]) -> Duration {
+  last = times.last() else return 0s
+  total(times[..times.size - 1]) + last
+}

@@ -79,9 +79,20 @@ pub fn Tracker.add(edit self, frame: Frame) -> List<Round> {
 
 // The processor time that has gone into the round that hasn't ended.
 pub fn Tracker.open_work(self) -> Duration {
+  claim result == @unfinished_work()
+
   var sum = 0s
-  for history in @histories { sum += history.done.work }
+  for index, history in @histories {
+    invariant sum == activity.total(@histories[..index].map(each => each.done.work))
+
+    sum += history.done.work
+  }
+
   sum
+}
+
+pub spec fn Tracker.unfinished_work(self) -> Duration {
+  activity.total(@histories.map(history => history.done.work))
 }
 
 fn Tracker.next_wakeups(self) -> List<Wakeup>? {
@@ -351,10 +362,19 @@ fn Tracker.starts_with_the_rest(self, worker: Size, shared_since: Duration) -> B
 
 // The processor time that went into all the slabs.
 pub fn Round.work(self) -> Duration {
+  claim result == @slab_work()
+
   var sum = 0s
-  for done in @activities { sum += done.work }
+  for index, done in @activities {
+    invariant sum == activity.total(@activities[..index].map(each => each.work))
+
+    sum += done.work
+  }
+
   sum
 }
+
+pub spec fn Round.slab_work(self) -> Duration { activity.total(@activities.map(done => done.work)) }
 
 // The worker finished after the other, or with it and not just after a wait that the other lacked.
 spec fn Round.is_no_sooner(self, worker: Int, other: Int) -> Bool {

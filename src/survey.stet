@@ -17,10 +17,28 @@ expect max_sleeps_per_round(1024) == 12
 
 type Quality = clear | brief | disorderly
 
+// These state NOTES.md's rules for one round, with none of the code's constants.
+spec fn is_brief(round: Round) -> Bool {
+  five_gaps = round.blur * 5
+  round.length < five_gaps
+    or every done in round.activities { done.work < five_gaps }
+    or round.message_work * 4 > round.slab_work()
+}
+
+spec fn is_disorderly(round: Round) -> Bool {
+  not is_brief(round) and (round.strays * 2 >= round.finishes.size or round.is_staggered)
+}
+
+spec fn is_clear(round: Round) -> Bool { not is_brief(round) and not is_disorderly(round) }
+
 // A round is measured by its work, and not just by its length. When a rival holds up one worker of
 // a fast simulation, the pause looks like a long round, but little gets done in it.
 fn quality_of(round: Round) -> Quality {
-  most_work = round.activities.map(done => done.work).max() else 0s
+  claim (result is :clear) == is_clear(round)
+  claim (result is :brief) == is_brief(round)
+  claim (result is :disorderly) == is_disorderly(round)
+
+  most_work = round.activities.map(done => done.work).max() else panic("a round has workers")
   if min(round.length, most_work) < round.blur * min_gaps_per_round { return :brief }
 
   // Rounds that are briefer still look like messages, but real messages take little of the work.
@@ -109,10 +127,44 @@ pub fn Survey.length(self) -> Duration { @last.at - @first.at }
 // What each worker did during the whole watch, whether or not that was in rounds.
 pub fn Survey.activities(self) -> List<Activity> { activity.between(@first, @last) }
 
+// The next five state NOTES.md's rules for a whole watch, with none of the code's constants.
+spec fn Survey.median_sleeps(self) -> Int { @sleeps.sorted().get(@sleeps.size / 2) else 0 }
+
+spec fn Survey.is_mostly_clear(self) -> Bool {
+  not @clear.timings.is_empty() and @clear_work >= (@brief_work + @disorderly_work) * 2
+}
+
+spec fn Survey.has_enough_clear_rounds(self) -> Bool {
+  sleeps_allowed = if @sleeps.size < 128 { 8 } else { @sleeps.size.bit_width() + 1 }
+  @has_any_round
+    and @is_mostly_clear()
+    and @clear.timings.size >= 5
+    and @median_sleeps() <= @clear.timings.size * sleeps_allowed
+}
+
+spec fn Survey.is_mostly_disorderly(self) -> Bool {
+  @has_any_round
+    and not @is_mostly_clear()
+    and @disorderly_work > @brief_work
+    and @median_sleeps() * 2 <= @frame_count
+}
+
+spec fn Survey.is_adrift(self) -> Bool {
+  @tracker.exchanges >= 5 and @tracker.unfinished_work() * 2 >= @clear_work + @brief_work
+}
+
 // The clear rounds have to hold two thirds of the work, or they don't speak for the simulation.
 pub fn Survey.doubt(self) -> Doubt? {
   // A simulation that does most of its work in brief rounds is never judged by its few long ones.
   claim if @brief_work > @clear_work >= 0s and @disorderly_work >= 0s { result is not none }
+
+  claim (result is none) == (@has_enough_clear_rounds() and not @is_adrift())
+
+  // Workers are said not to be in lockstep if, and only if, one of two signs shows it.
+  claim (result == :not_in_lockstep) == (@is_adrift() or @is_mostly_disorderly())
+
+  claim if not @is_adrift() { (result == :no_rounds) == not @has_any_round }
+  claim if result == :too_few { @clear.timings.size < 5 and @is_mostly_clear() }
 
   // Workers that only wait for their neighbors may go from one exchange to the next with no
   // release.
