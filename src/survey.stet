@@ -61,6 +61,36 @@ pub data Tally { work: Duration = 0s, queued: Duration = 0s, times_last: Size = 
 // The rounds that were seen clearly.
 pub data Rounds { timings: List<Timing>, tallies: List<Tally> }
 
+// The timing has each worker's finish, less its sleeps unless it set the pace.
+spec fn Timing.is_of(self, round: Round) -> Bool {
+  @length == round.length
+    and @finishes.size == round.finishes.size
+    and every worker, finish in round.finishes {
+      @finishes[worker]
+        == if round.is_pacesetter(worker) { finish } else { finish - round.pauses[worker].total }
+    }
+}
+
+spec fn done_in(round: Round, worker: Int) -> Activity {
+  round.activities.get(worker) else Activity {}
+}
+
+spec fn Tally.is_of(self, worker: Int, found: [Round]) -> Bool {
+  @work == activity.total(found.map(round => done_in(round, worker).work))
+    and @queued == activity.total(found.map(round => done_in(round, worker).queued))
+    and @times_last == found.count(round => round.is_waited_for(worker))
+}
+
+pub spec fn Rounds.are_of(self, found: [Round]) -> Bool {
+  @timings.size == found.size
+    and every index, timing in @timings { timing.is_of(found[index]) }
+    and every worker, tally in @tallies { tally.is_of(worker, found) }
+}
+
+spec fn work_in(found: [Round]) -> Duration {
+  activity.total(found.map(round => round.slab_work() + round.message_work))
+}
+
 // The reasons why the rounds can't be judged.
 pub type Doubt = no_rounds | too_brief | not_in_lockstep | too_few
 
@@ -78,7 +108,18 @@ pub type Survey {
   brief_work: Duration = 0s,
   disorderly_work: Duration = 0s,
   sleeps: List<Int>,
+  // every round that the tracker found
+  found: ProofOnly<List<Round>> = proof_only([]),
 }
+  claim @has_any_round == not @found.is_empty()
+  claim @clear.tallies.size == @sleeps.size
+  claim @clear.are_of(@found.filter(round => is_clear(round)))
+  claim @clear_work == work_in(@found.filter(round => is_clear(round)))
+  claim @brief_work == work_in(@found.filter(round => is_brief(round)))
+  claim @disorderly_work == work_in(@found.filter(round => is_disorderly(round)))
+  claim every worker, sleeps in @sleeps {
+    sleeps == @found.sum(round => done_in(round, worker).sleeps)
+  }
 
 pub fn Survey.new(first: Frame) -> Survey {
   workers = first.samples.size
@@ -94,12 +135,35 @@ pub fn Survey.new(first: Frame) -> Survey {
 pub fn Survey.add(edit self, frame: Frame) {
   @last = frame
   @frame_count += 1
-  for round in @tracker.add(frame) { @add_round(round) }
+  spec before = @found
+  ended = @tracker.add(frame)
+  for index, round in ended {
+    invariant @found == before + ended[..index]
+
+    @add_round(round)
+  }
+
+  // No round that the tracker finds is left out, or counted twice.
+  prove @found == before + ended
 }
 
 fn Survey.add_round(edit self, round: Round) {
+  require round.finishes.size == @sleeps.size
+
+  claim @found == old @found + [round]
+
+  spec before = @found
+  @found = proof_only(@found + [round])
   @has_any_round = true
-  for worker, done in round.activities { @sleeps[worker] += done.sleeps }
+  for worker, done in round.activities {
+    invariant @sleeps.size == round.activities.size
+    invariant every other, sleeps in @sleeps {
+      sleeps
+        == (old @sleeps)[other] + if other < worker { round.activities[other].sleeps } else { 0 }
+    }
+
+    @sleeps[worker] += done.sleeps
+  }
 
   work = round.work() + round.message_work
   match quality_of(round) {
@@ -107,15 +171,49 @@ fn Survey.add_round(edit self, round: Round) {
     :disorderly => @disorderly_work += work
     :clear => {
       @clear_work += work
+      spec clear_before = before.filter(each => is_clear(each))
       @clear.add(round)
+      prove @found.filter(each => is_clear(each)) == clear_before + [round]
+      prove every worker, tally in @clear.tallies {
+        tally.is_of(worker, clear_before + [round])
+      } by {
+        tally_grows((old @clear).tallies[worker], tally, worker, clear_before, round)
+      }
     }
   }
 }
 
+spec fn Tally.follows(self, before: Tally, worker: Int, round: Round) -> Bool {
+  @work == before.work + done_in(round, worker).work
+    and @queued == before.queued + done_in(round, worker).queued
+    and @times_last == before.times_last + if round.is_waited_for(worker) { 1 } else { 0 }
+}
+
+proof fn tally_grows(before: Tally, after: Tally, worker: Int, found: [Round], round: Round) {
+  require before.is_of(worker, found), after.follows(before, worker, round)
+
+  claim after.is_of(worker, found + [round])
+}
+
 fn Rounds.add(edit self, round: Round) {
+  require round.finishes.size == @tallies.size
+
+  claim @timings.last() is some(last) and last.is_of(round) and @timings == old @timings + [last]
+  claim @tallies.size == old @tallies.size
+  claim every worker, tally in @tallies { tally.follows((old @tallies)[worker], worker, round) }
+
   finishes = List.filled_by(round.finishes.size, worker => round.unhindered_finish(worker))
   @timings.push(Timing { length: round.length, finishes })
   for worker, done in round.activities {
+    invariant @tallies.size == round.finishes.size
+    invariant every other, tally in @tallies {
+      if other < worker {
+        tally.follows((old @tallies)[other], other, round)
+      } else {
+        tally == (old @tallies)[other]
+      }
+    }
+
     @tallies[worker].work += done.work
     @tallies[worker].queued += done.queued
     if round.was_last(worker) { @tallies[worker].times_last += 1 }
@@ -184,6 +282,17 @@ pub fn Survey.doubt(self) -> Doubt? {
   if @clear.timings.size < min_rounds { :too_few } else { none }
 }
 
+pub spec fn Survey.clear_rounds(self) -> [Round] { @found.filter(round => is_clear(round)) }
+
+// Of all the rounds that were found, at least five are clear, and hold two thirds of the work.
+pub spec fn Survey.is_well_founded(self) -> Bool {
+  brief = work_in(@found.filter(round => is_brief(round)))
+  disorderly = work_in(@found.filter(round => is_disorderly(round)))
+  @clear_rounds().size >= 5 and work_in(@clear_rounds()) >= (brief + disorderly) * 2
+}
+
 pub fn Survey.finding(self) -> Finding {
+  claim if result is :clear(rounds) { @is_well_founded() and rounds.are_of(@clear_rounds()) }
+
   if @doubt() is some(doubt) { :unclear(doubt) } else { :clear(@clear) }
 }
