@@ -1,7 +1,9 @@
 // Chooses new slab widths for a diagnosed simulation, and estimates what they would save.
-import ./diagnosis { Diagnosis }
+part proofs/advice
+
+import ./diagnosis { Diagnosis, Worker }
 import ./slabs { Grid, Rows, Slab }
-import ./survey { Timing }
+import ./survey { Rounds, Timing }
 
 // A smaller saving than this is lost in the noise of the measurements.
 pub const min_saving_percent = 2
@@ -9,11 +11,47 @@ pub const min_saving_percent = 2
 // New widths, with the work that each worker would have and how long a round would take.
 pub data Proposal { widths: List<Int>, works: List<Duration>, round_length: Duration }
 
+// The nearest whole number to a fraction, or the even one of two.
+spec fn nearest(numerator: Int, denominator: Int) -> Int {
+  claim if denominator > 0 { (result * denominator - numerator).abs() * 2 <= denominator }
+
+  if denominator <= 0 { return 0 }
+  below = numerator.floor_div(denominator)
+  twice_left = (numerator - below * denominator) * 2
+  is_up = twice_left > denominator or (twice_left == denominator and below.floor_mod(2) == 1)
+  if is_up { below + 1 } else { below }
+}
+
+// The estimate is worked out in microseconds, since Durations would stop at their limit and be
+// wrong.
+fn scaled(micros: Int, numerator: Duration, denominator: Duration) -> Int {
+  require denominator > 0s
+
+  claim result == nearest(micros * numerator.micros(), denominator.micros())
+
+  micros.mul_div(numerator.micros(), denominator.micros(), :half_even)
+    else panic("a round lasts less than centuries")
+}
+
+spec fn expected_delay(worker: Worker, work: Duration) -> Int {
+  change = work.micros() - worker.work.micros()
+  change
+    + if worker.has_rival() {
+      nearest(change * worker.queued.micros(), worker.work.micros())
+    } else {
+      0
+    }
+}
+
 // How much later a worker would finish if it had `work` to do. This is negative for less work. A
 // worker with a rival is queued in proportion to its work.
-fn delay(found: Diagnosis, index: Size, work: Duration) -> Duration {
+fn delay(found: Diagnosis, index: Size, work: Duration) -> Int {
+  require index < found.workers.size
+
+  claim result == expected_delay(found.workers[index], work)
+
   worker = found.workers[index]
-  change = work - worker.work
+  change = work.micros() - worker.work.micros()
   has_rival = found.cause(index) is :competition | :both
   if has_rival and worker.work > 0s {
     change + scaled(change, worker.queued, worker.work)
@@ -22,31 +60,62 @@ fn delay(found: Diagnosis, index: Size, work: Duration) -> Duration {
   }
 }
 
-fn scaled(time: Duration, numerator: Duration, denominator: Duration) -> Duration {
-  micros = time.micros().mul_div(numerator.micros(), denominator.micros(), :half_even)
-  (micros else panic("a round has a length, and lasts less than centuries")) * 1us
+// The latest of some times in a round, or else its start.
+spec fn latest(times: [Int]) -> Int {
+  claim result >= 0 and every time in times { time <= result }
+  claim result == 0 or any time in times { time == result }
+
+  last = times.last() else return 0
+  max(latest(times[..times.size - 1]), last)
+}
+
+spec fn moved_finish(found: Diagnosis, timing: Timing, works: [Duration], index: Int) -> Int {
+  worker = found.workers.get(index) else return 0
+  moved = expected_delay(worker, works.get(index) else worker.work)
+  timing.finish_micros(index) + nearest(moved * timing.length.micros(), found.round_length.micros())
+}
+
+// A round ends as much sooner or later as its latest finish does.
+spec fn replayed(found: Diagnosis, timing: Timing, works: [Duration]) -> Int {
+  workers = range_list(0, timing.finishes.size)
+  timing.length.micros()
+    - latest(workers.map(index => timing.finish_micros(index)))
+    + latest(workers.map(index => moved_finish(found, timing, works, index)))
+}
+
+// How long the average round would take, if the workers had these `works`.
+pub spec fn expected_micros(found: Diagnosis, timings: [Timing], works: [Duration]) -> Int {
+  timings.sum(timing => replayed(found, timing, works)) / max(timings.size, 1)
 }
 
 // Replays each round with the workers' finishes moved. Working from the averages would promise too
 // much, since a round waits for whoever is slow that time.
 fn replay(found: Diagnosis, timings: [Timing], works: [Duration]) -> Duration {
+  claim result.micros() == expected_micros(found, timings, works)
+
   delays = List.filled_by(works.size, index => delay(found, index, works[index]))
-  var total = 0s
-  for timing in timings {
-    var last_before = 0s, last_after = 0s
+  var total = 0
+  for done, timing in timings {
+    invariant total == timings[..done].sum(each => replayed(found, each, works))
+
+    var last_before = 0, last_after = 0
     for index, finish in timing.finishes {
-      last_before = max(last_before, finish)
+      invariant last_before == latest(range_list(0, index).map(each => timing.finish_micros(each)))
+      invariant last_after
+        == latest(range_list(0, index).map(each => moved_finish(found, timing, works, each)))
+
+      last_before = max(last_before, finish.micros())
 
       // A step may have a long round and a short one, which share the change by their lengths.
-      last_after =
-        max(last_after, finish + scaled(delays[index], timing.length, found.round_length))
+      moved = scaled(delays[index], timing.length, found.round_length)
+      last_after = max(last_after, finish.micros() + moved)
     }
 
     // The barrier's own time stays as it was.
-    total += last_after + (timing.length - last_before)
+    total += last_after + (timing.length.micros() - last_before)
   }
 
-  total / timings.size
+  Duration.checked_from_micros(total / timings.size) else panic("a round lasts less than centuries")
 }
 
 // Returns none unless some split is expected to be clearly faster. `timings` are the rounds that

@@ -55,6 +55,10 @@ pub spec fn Timing.finish_micros(self, worker: Int) -> Int {
   (@finishes.get(worker) else 0s).micros()
 }
 
+pub spec fn Timing.is_in_order(self) -> Bool {
+  @length >= 0s and every finish in @finishes { finish <= @length }
+}
+
 // A worker's totals over the clear rounds.
 pub data Tally { work: Duration = 0s, queued: Duration = 0s, times_last: Size = 0 }
 
