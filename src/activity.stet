@@ -3,6 +3,12 @@ import ./sample { Frame, Sample }
 
 pub data Activity { work: Duration = 0s, queued: Duration = 0s, sleeps: Int = 0 }
 
+pub spec fn Activity.is_after(self, earlier: Activity, before: Sample, after: Sample) -> Bool {
+  @work == earlier.work + (after.work - before.work)
+    and @queued == earlier.queued + (after.queued - before.queued)
+    and @sleeps == earlier.sleeps + after.sleeps - before.sleeps
+}
+
 // Adds what a worker did between two of its samples.
 pub fn Activity.add(edit self, before: Sample, after: Sample) {
   @work += after.work - before.work

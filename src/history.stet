@@ -16,21 +16,74 @@ pub data Sleep {
   work_before: Duration,  // the worker's processor time in the round so far
 }
 
-pub data History {
-  sleeps: List<Sleep> = [],
-  done: Activity = Activity {},
-  messages: Activity = Activity {},  // the part of that time that it spent during its latest wait
-  asleep_since: Duration,
-  waiting_since: Duration?,    // none while it's computing
-  has_computed: Bool = false,  // whether it did more than a message's work before it began to wait
+pub type History {
+  pub readonly sleeps: List<Sleep> = [],
+  pub readonly done: Activity = Activity {},
+  // The part of that time that it spent during its latest wait.
+  pub readonly messages: Activity = Activity {},
+  pub readonly asleep_since: Duration,
+  pub readonly waiting_since: Duration?,  // none while it's computing
+  // Whether it did more than a message's work before it began to wait.
+  pub readonly has_computed: Bool = false,
+  pub readonly latest_date: Duration,
 }
+  claim @asleep_since <= @latest_date and (@waiting_since else @latest_date) <= @latest_date
+  claim every sleep in @sleeps {
+    sleep.from <= sleep.until <= @latest_date and sleep.length >= 0s
+  }
+
+  // `ended_since` relies on this order.
+  claim every later in 0..@sleeps.size {
+    every earlier in 0..later { @sleeps[earlier].until <= @sleeps[later].until }
+  }
 
 // A round begins with each worker's slab, however small. So one that's awake counts as computing.
 pub fn History.new(first: Sample, now: Duration) -> History {
-  History { asleep_since: now, waiting_since: if first.state is :asleep { now } else { none } }
+  claim result.latest_date == now and result.sleeps.is_empty() and result.done == Activity {}
+  claim (result.waiting_since == now) == (first.state is :asleep)
+
+  waiting_since: Duration? = if first.state is :asleep { now } else { none }
+  History { asleep_since: now, waiting_since, latest_date: now }
 }
 
 pub fn History.add(edit self, before: Sample, after: Sample, wakeup: Wakeup, now: Duration) {
+  require now >= @latest_date
+
+  claim @latest_date == now and @done.is_after(old @done, before, after)
+
+  // Only a start ends a wait, so no message moves a worker's finish.
+  claim @waiting_since
+    == if wakeup is not :start and old @waiting_since is some(since) {
+      some(since)
+    } else if after.state is :asleep or wakeup is :message {
+      some(now)
+    } else {
+      none
+    }
+
+  // The time that a waiting worker spends on a message is set aside, and a computing one's isn't.
+  claim if old @waiting_since is not none and wakeup is not :start and old @has_computed {
+    @has_computed and @messages.is_after(old @messages, before, after)
+  } else {
+    @messages == old @messages or @messages == Activity {}
+  }
+
+  // Every wakeup is recorded, with the start of its wait and the time that it was seen asleep.
+  claim if wakeup is :no_wakeup {
+    @sleeps == old @sleeps
+  } else {
+    @sleeps.last() is some(sleep)
+      and @sleeps == old @sleeps + [sleep]
+      and sleep.from == (old @waiting_since else now)
+      and sleep.until == now
+      and sleep.is_for_message == (wakeup is :message)
+      and sleep.length == if before.state is :asleep { now - old @asleep_since } else { 0s }
+  }
+
+  claim @asleep_since
+    == if before.state is :asleep and wakeup is :no_wakeup { old @asleep_since } else { now }
+
+  @latest_date = now
   work_before = @done.work + wakeups.work_before(before, after) - before.work
   @done.add(before, after)
 
@@ -41,7 +94,7 @@ pub fn History.add(edit self, before: Sample, after: Sample, wakeup: Wakeup, now
 
   woke = wakeup is not :no_wakeup
   if woke {
-    from = @begin_waiting(now)
+    from = @begin_waiting()
     length = if before.state is :asleep { now - @asleep_since } else { 0s }
     @sleeps.push(Sleep {
       from,
@@ -55,25 +108,39 @@ pub fn History.add(edit self, before: Sample, after: Sample, wakeup: Wakeup, now
   }
 
   if woke or before.state is not :asleep { @asleep_since = now }
-  if after.state is :asleep { _ = @begin_waiting(now) }
+  if after.state is :asleep { _ = @begin_waiting() }
 }
 
 // Returns when the wait began, which is earlier if the worker was already waiting.
-fn History.begin_waiting(edit self, now: Duration) -> Duration {
+fn History.begin_waiting(edit self) -> Duration {
   if @waiting_since is some(since) { return since }
-  @waiting_since = now
+  @waiting_since = @latest_date
   @messages = Activity {}
   @has_computed = @done.work >= wakeups.min_computing
-  now
+  @latest_date
 }
+
+pub fn History.forget_sleeps(edit self) { @sleeps.clear() }
 
 // Returns the sleeps that ended at `time` or later.
 pub fn History.ended_since(self, time: Duration) -> [Sleep] {
+  claim result == @sleeps.filter(sleep => sleep.until >= time)
+
   @sleeps[@sleeps.partition_point(sleep => sleep.until < time)..]
+}
+
+pub spec fn History.has_woken_since(self, time: Duration) -> Bool {
+  any sleep in @sleeps { sleep.until >= time }
+}
+
+pub spec fn History.has_started_since(self, time: Duration) -> Bool {
+  any sleep in @sleeps { sleep.until >= time and not sleep.is_for_message }
 }
 
 // Whether the worker has been computing from `time` on, with no sleep.
 pub fn History.has_run_since(self, time: Duration) -> Bool {
+  claim result == (@waiting_since is none and not @has_woken_since(time))
+
   @waiting_since is none and @ended_since(time).is_empty()
 }
 
@@ -82,10 +149,21 @@ pub fn History.has_waited(self, length: Duration) -> Bool {
   @sleeps.any(sleep => sleep.until - sleep.from >= length)
 }
 
+pub spec fn History.time_asleep(self, first: Duration, last: Duration) -> Duration {
+  ended = @sleeps.filter(sleep => sleep.until >= first).filter(sleep => sleep.until <= last)
+  activity.total(ended.map(sleep => sleep.length))
+}
+
 // Returns how long the worker slept in the sleeps that ended from `first` to `last`.
 pub fn History.slept(self, first: Duration, last: Duration) -> Duration {
+  claim result == @time_asleep(first, last) and result >= 0s
+
   var sum = 0s
-  for sleep in @ended_since(first) {
+  ended = @ended_since(first)
+  for index, sleep in ended {
+    invariant sum
+      == activity.total(ended[..index].filter(each => each.until <= last).map(each => each.length))
+
     if sleep.until <= last { sum += sleep.length }
   }
 
@@ -99,8 +177,29 @@ pub fn History.slept(self, first: Duration, last: Duration) -> Duration {
 // only counts if the worker was seen to wait for it, or to compute for longer than its dates'
 // `blur`.
 pub fn History.woken_since(self, time: Duration, blur: Duration) -> Sleep? {
+  claim (result is not none) == @has_woken_since(time)
+
+  // No message hides a start, whether it comes before or after.
+  claim if result is some(sleep) {
+    @sleeps.has(sleep)
+      and sleep.until >= time
+      and if @has_started_since(time) { not sleep.is_for_message } else { sleep == @sleeps.last() }
+  }
+
   var found: Sleep? = none, latest_start: Sleep? = none
-  for sleep in @ended_since(time) {
+  ended = @ended_since(time)
+  for index, sleep in ended {
+    invariant (found is none) == (index == 0)
+    invariant (latest_start is none) == every earlier in ended[..index] { earlier.is_for_message }
+    invariant if found is some(so_far) {
+      ended.has(so_far)
+        and if latest_start is none {
+          so_far == ended[index - 1]
+        } else {
+          not so_far.is_for_message
+        }
+    }
+
     if latest_start is some(start) {
       has_computed = sleep.from - start.until > blur
         and sleep.work_before - start.work_before >= wakeups.min_computing
@@ -117,6 +216,8 @@ pub fn History.woken_since(self, time: Duration, blur: Duration) -> Sleep? {
 
 // Like `woken_since`, but none if the worker didn't start.
 pub fn History.start_since(self, time: Duration, blur: Duration) -> Sleep? {
+  claim (result is not none) == @has_started_since(time)
+
   sleep = try @woken_since(time, blur)
   if sleep.is_for_message { none } else { sleep }
 }

@@ -53,6 +53,8 @@ pub type Tracker {
   // How many wakeups since the latest round would have been releases, if they weren't exchanges.
   pub readonly exchanges: Size = 0,
 }
+  claim @latest.samples.size == @histories.size
+  claim every frame in @ahead { frame.samples.size == @histories.size }
 
 pub fn Tracker.new(first: Frame) -> Tracker {
   Tracker {
@@ -103,6 +105,8 @@ fn Tracker.next_wakeups(self) -> List<Wakeup>? {
 
 // Returns the round that ended just before this frame, if one did.
 fn Tracker.advance(edit self, take frame: Frame, judged: [Wakeup]) -> Round? {
+  require frame.samples.size == @histories.size
+
   gap = frame.at - @latest.at
   now = frame.at - gap / 2
   for worker, after in frame.samples {
@@ -135,7 +139,7 @@ fn Tracker.advance(edit self, take frame: Frame, judged: [Wakeup]) -> Round? {
 }
 
 fn Tracker.forget_sleeps(edit self) {
-  for edit history in @histories { history.sleeps.clear() }
+  for edit history in @histories { history.forget_sleeps() }
 }
 
 // Returns when the release in the latest frame began.

@@ -10,6 +10,13 @@ pub const min_computing = 1ms
 
 pub type Wakeup = no_wakeup | message | start
 
+// Each sleep that the kernel has counted has ended, unless the worker is still off the processor.
+spec fn has_ended_a_sleep(before: Sample, after: Sample) -> Bool {
+  ended_before = before.sleeps - if before.state is :asleep { 1 } else { 0 }
+  ended_after = after.sleeps - if after.state is :running { 0 } else { 1 }
+  ended_after > ended_before
+}
+
 // The kernel counts every sleep, so this also finds one that began and ended between two samples.
 // The end of a stall isn't a wakeup.
 fn has_woken(before: Sample, after: Sample) -> Bool {
@@ -24,10 +31,42 @@ pub fn work_before(before: Sample, after: Sample) -> Duration {
   if before.state is :asleep { before.work } else { after.work }
 }
 
+// The worker has had 1 ms of processor time since it woke from between `before` and `after`, or is
+// stalled.
+spec fn has_started(before: Sample, after: Sample, now: Sample) -> Bool {
+  now.state is :stalled
+    or now.work - (if before.state is :asleep { before } else { after }).work >= 1ms
+}
+
+// The first sample that shows a start or a sleep settles what a wakeup was.
+spec fn judgment(before: Sample, ahead: [Sample]) -> Wakeup? {
+  after = ahead.first() else return none
+  if not has_ended_a_sleep(before, after) { return :no_wakeup }
+  settled = ahead.find_where(now => has_started(before, after, now) or now.state is :asleep)
+    else return none
+  if has_started(before, after, ahead[settled]) { :start } else { :message }
+}
+
 // Judges what a worker did between `before` and the first of the frames `ahead`. Returns none if
 // those frames end too soon to tell.
 pub fn judge(worker: Size, before: Sample, ahead: [Frame]) -> Wakeup? {
   require not ahead.is_empty()
+  proved require every frame in ahead { worker < frame.samples.size }
+
+  claim result == judgment(before, ahead.map(frame => frame.samples[worker]))
+
+  // Time that a rival takes never makes a message look like computing.
+  claim if result == :start {
+    any frame in ahead {
+      frame.samples[worker].state is :stalled
+        or frame.samples[worker].work - min(before.work, ahead[0].samples[worker].work) >= 1ms
+    }
+  }
+
+  // A worker that's never seen asleep again isn't taken to be waiting.
+  claim if result == :message {
+    any frame in ahead { frame.samples[worker].state is :asleep }
+  }
 
   after = ahead[0].samples[worker]
   if not has_woken(before, after) { return :no_wakeup }
