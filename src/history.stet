@@ -32,6 +32,9 @@ pub type History {
     sleep.from <= sleep.until <= @latest_date and sleep.length >= 0s
   }
 
+  // A worker that last woke for a message is still in the same wait.
+  claim if @sleeps.last() is some(sleep) and sleep.is_for_message { @waiting_since == sleep.from }
+
   // `ended_since` relies on this order.
   claim every later in 0..@sleeps.size {
     every earlier in 0..later { @sleeps[earlier].until <= @sleeps[later].until }

@@ -17,23 +17,27 @@ import ./wakeups { Wakeup }
 // that in the round's last eighth.
 pub data Pauses { total: Duration, is_late: Bool }
 
-pub data Round {
-  length: Duration,
+pub type Round {
+  pub readonly length: Duration,
   // When each worker stopped computing, from the round's start. For one that never slept, it's the
   // round's length.
-  finishes: List<Duration>,
-  pauses: List<Pauses>,
+  pub readonly finishes: List<Duration>,
+  pub readonly pauses: List<Pauses>,
   // These leave out the time that went into messages while a worker was waiting.
-  activities: List<Activity>,
-  message_work: Duration,  // the processor time that was left out, for all the workers together
+  pub readonly activities: List<Activity>,
+  // The processor time that was left out, for all the workers together.
+  pub readonly message_work: Duration,
   // The longest gap between two frames in which a worker slept or woke. A gap in which nobody did
   // can't hide anything.
-  blur: Duration,
+  pub readonly blur: Duration,
   // How many workers woke in the middle of the round, other than for a message.
-  strays: Size,
+  pub readonly strays: Size,
   // Whether some worker began its step when another finished, and not when the rest did.
-  is_staggered: Bool,
-} where pauses.size == finishes.size and activities.size == finishes.size
+  pub readonly is_staggered: Bool,
+}
+  claim @pauses.size == @finishes.size and @activities.size == @finishes.size
+  claim @length >= 0s and every finish in @finishes { 0s <= finish <= @length }
+  claim every pause in @pauses { pause.total >= 0s }
 
 // Wakeups count as shared if they're within this fraction of the round's length of each other, or
 // are seen in neighboring frames. A barrier that wakes its workers in turn can take a while.
@@ -54,6 +58,8 @@ pub type Tracker {
   pub readonly exchanges: Size = 0,
 }
   claim @latest.samples.size == @histories.size
+  claim every history in @histories { history.latest_date == @latest_date }
+  claim (@release?.at else @latest_date) <= @latest_date <= @latest.at
   claim every frame in @ahead { frame.samples.size == @histories.size }
 
 pub fn Tracker.new(first: Frame) -> Tracker {
@@ -98,6 +104,12 @@ pub spec fn Tracker.unfinished_work(self) -> Duration {
 }
 
 fn Tracker.next_wakeups(self) -> List<Wakeup>? {
+  claim if result is some(judged) {
+    judged.size == @histories.size and every worker, before in @latest.samples {
+      judged[worker] == wakeups.judgment(before, @ahead.map(frame => frame.samples[worker]))
+    }
+  }
+
   var judged = List<Wakeup>()
   for worker, before in @latest.samples { judged.push(try wakeups.judge(worker, before, @ahead)) }
   judged
@@ -105,11 +117,24 @@ fn Tracker.next_wakeups(self) -> List<Wakeup>? {
 
 // Returns the round that ended just before this frame, if one did.
 fn Tracker.advance(edit self, take frame: Frame, judged: [Wakeup]) -> Round? {
-  require frame.samples.size == @histories.size
+  require frame.samples.size == @histories.size, frame.at >= @latest.at
+
+  // Each round begins just where the one before it ended.
+  claim match result {
+    some(round) => old @release is some(opening)
+      and @release?.at == @latest_date
+      and round.length == @latest_date - opening.at
+    none => old @release is none or @release == old @release
+  }
 
   gap = frame.at - @latest.at
   now = frame.at - gap / 2
   for worker, after in frame.samples {
+    invariant every earlier in 0..worker { @histories[earlier].latest_date == now }
+    invariant every later in worker..@histories.size {
+      @histories[later] == (old @histories)[later]
+    }
+
     before = @latest.samples[worker]
     @histories[worker].add(before, after, judged[worker], now)
     if (before.state, before.sleeps) != (after.state, after.sleeps) { @blur = max(@blur, gap) }
@@ -128,6 +153,9 @@ fn Tracker.advance(edit self, take frame: Frame, judged: [Wakeup]) -> Round? {
     if judged.has(:start) { @exchanges += 1 }
     return none
   }
+
+  // No round ends while a worker sleeps on, or while one goes on waiting for two that compute.
+  prove @is_shared_wakeup(shared_since) and not @leaves_one_waiting(shared_since)
 
   round = @release.map(opening => @round_since(opening, shared_since))
   waits = List.filled_by(@histories.size, worker => now - @finish_of(worker, shared_since))
@@ -151,10 +179,24 @@ fn Tracker.first_start(self, shared_since: Duration) -> Duration {
 // A sleep that's shorter than this may be a worker's own affair, such as a write to a log.
 const min_barrier_wait = 5ms
 
+// Somebody woke, and any worker that's asleep either woke too, or fell asleep no sooner than that.
+spec fn Tracker.is_shared_wakeup(self, since: Duration) -> Bool {
+  (any history in @histories { history.has_woken_since(since) })
+    and every worker, history in @histories {
+      if @latest.samples[worker].state is :asleep and not history.has_woken_since(since) {
+        any other in @histories {
+          any sleep in other.sleeps { since <= sleep.until <= history.asleep_since }
+        }
+      }
+    }
+}
+
 // Workers that arrive just before the last one may not have time to fall asleep. So it's enough
 // that a majority woke, or that someone woke from a sleep so long that it must have been at the
 // barrier.
 fn Tracker.could_be_release(self, shared_since: Duration, spread: Duration) -> Bool {
+  claim if result { @is_shared_wakeup(shared_since) }
+
   ended = @histories.filter_map(history => history.ended_since(shared_since).first())
   first_wakeup = ended.map(sleep => sleep.until).min() else return false
   for worker, history in @histories {
@@ -193,9 +235,22 @@ fn is_handover(parts: [Part], first_wakeup: Duration) -> Bool {
   parts.has(:carries_on) and parts.any(part => part is :waits(since) and since >= first_wakeup)
 }
 
+spec fn Tracker.leaves_one_waiting(self, since: Duration) -> Bool {
+  @histories.count(history => history.waiting_since is none and not history.has_woken_since(since))
+      >= 2
+    and any history in @histories {
+      history.has_computed and history.waiting_since is some(began) and began < @latest_date
+    }
+}
+
 // At an exchange, a worker that has been waiting goes on waiting, while others compute straight
 // through. A very small slab isn't a sign of that, since it always seems to go on waiting.
 fn Tracker.is_exchange(self, shared_since: Duration) -> Bool {
+  claim if @leaves_one_waiting(shared_since) { result }
+
+  // A wakeup that leaves nobody waiting is never passed over as an exchange.
+  claim if every history in @histories { history.waiting_since is none } { not result }
+
   computing = @histories.count(history => history.has_run_since(shared_since))
   began = @first_start(shared_since)
   @histories.any(history => {
@@ -248,7 +303,23 @@ fn Tracker.is_only_messages(self, parts: [Part], long: Duration) -> Bool {
   false
 }
 
+// A worker finished when it began the wait that the release ended, however many messages woke it
+// since. If it didn't start again, that's the wait that it's still in, and if it has none, it's
+// now.
+spec fn Tracker.is_finish(self, finish: Duration, worker: Int, since: Duration) -> Bool {
+  history = @histories.get(worker) else return false
+  if history.has_started_since(since) {
+    any sleep in history.sleeps {
+      sleep.until >= since and not sleep.is_for_message and sleep.from == finish
+    }
+  } else {
+    finish == (history.waiting_since else @latest_date)
+  }
+}
+
 fn Tracker.finish_of(self, worker: Size, shared_since: Duration) -> Duration {
+  claim @is_finish(result, worker, shared_since) and result <= @latest_date
+
   history = @histories[worker]
   history.woken_since(shared_since, @blur)?.from else history.waiting_since else @latest_date
 }
@@ -272,6 +343,15 @@ fn Tracker.early_riser(self, shared_since: Duration) -> (Size, Sleep)? {
 }
 
 fn Tracker.finishes(self, shared_since: Duration) -> List<Duration> {
+  claim result.size == @histories.size and every finish in result { finish <= @latest_date }
+
+  // Only one worker's finish may be moved, and only to make it last.
+  claim every worker, finish in result {
+    @is_finish(finish, worker, shared_since) or every other, theirs in result {
+      other == worker or (theirs <= finish and @is_finish(theirs, other, shared_since))
+    }
+  }
+
   var finishes = List.filled_by(@histories.size, worker => @finish_of(worker, shared_since))
   (worker, sleep) = @early_riser(shared_since) else return finishes
   last = finishes.max() else panic("there's a worker")
@@ -285,6 +365,11 @@ fn Tracker.finishes(self, shared_since: Duration) -> List<Duration> {
 }
 
 fn Tracker.round_since(self, opening: Release, shared_since: Duration) -> Round {
+  proved require opening.at <= @latest_date
+
+  claim result.length == @latest_date - opening.at and result.blur == @blur
+  claim result.finishes.size == @histories.size
+
   length = @latest_date - opening.at
   finishes = @finishes(shared_since)
   midway = @wakeups_between(opening.began + length / spread_divisor, shared_since, finishes)

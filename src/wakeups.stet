@@ -39,7 +39,7 @@ spec fn has_started(before: Sample, after: Sample, now: Sample) -> Bool {
 }
 
 // The first sample that shows a start or a sleep settles what a wakeup was.
-spec fn judgment(before: Sample, ahead: [Sample]) -> Wakeup? {
+pub spec fn judgment(before: Sample, ahead: [Sample]) -> Wakeup? {
   after = ahead.first() else return none
   if not has_ended_a_sleep(before, after) { return :no_wakeup }
   settled = ahead.find_where(now => has_started(before, after, now) or now.state is :asleep)
