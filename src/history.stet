@@ -140,6 +140,14 @@ pub spec fn History.has_started_since(self, time: Duration) -> Bool {
   any sleep in @sleeps { sleep.until >= time and not sleep.is_for_message }
 }
 
+pub spec fn History.has_woken_between(self, first: Duration, last: Duration) -> Bool {
+  any sleep in @sleeps { first < sleep.until < last }
+}
+
+pub spec fn History.has_started_between(self, first: Duration, last: Duration) -> Bool {
+  any sleep in @sleeps { first < sleep.until < last and not sleep.is_for_message }
+}
+
 // Whether the worker has been computing from `time` on, with no sleep.
 pub fn History.has_run_since(self, time: Duration) -> Bool {
   claim result == (@waiting_since is none and not @has_woken_since(time))

@@ -364,17 +364,56 @@ fn Tracker.finishes(self, shared_since: Duration) -> List<Duration> {
   finishes
 }
 
+// Queueing is never counted as work, and neither is what a worker did while it waited at the
+// barrier.
+spec fn slab_activity(history: History, has_waited: Bool) -> Activity {
+  if not has_waited { return history.done }
+  Activity {
+    work: history.done.work - history.messages.work,
+    queued: history.done.queued - history.messages.queued,
+    sleeps: history.done.sleeps,
+  }
+}
+
 fn Tracker.round_since(self, opening: Release, shared_since: Duration) -> Round {
   proved require opening.at <= @latest_date
 
   claim result.length == @latest_date - opening.at and result.blur == @blur
   claim result.finishes.size == @histories.size
 
+  // Each worker's figures are its own, and its pauses are all of its sleeps before it finished.
+  claim if @finishes(shared_since) returns finishes {
+    every worker, history in @histories {
+      result.finishes[worker] == max(finishes[worker] - opening.at, 0s)
+        and result.pauses[worker].total == history.time_asleep(opening.at, finishes[worker])
+        and result.pauses[worker].is_late
+          == (history.time_asleep(shared_since, finishes[worker]) > @blur)
+        and result.activities[worker] == slab_activity(history, finishes[worker] != @latest_date)
+    }
+  }
+
+  // Every worker that started computing in the middle of the round is counted as a stray.
+  claim result.strays >= @histories.count(history => {
+    history.has_started_between(opening.began + result.length / 8, shared_since)
+  })
+
+  // Workers that don't wake in the middle of a round are never said to be out of step.
+  claim if every history in @histories {
+    not history.has_woken_between(opening.began + result.length / 8, shared_since)
+  } {
+    result.strays == 0 and not result.is_staggered
+  }
+
   length = @latest_date - opening.at
   finishes = @finishes(shared_since)
   midway = @wakeups_between(opening.began + length / spread_divisor, shared_since, finishes)
   var activities = @histories.map(history => history.done), message_work = 0s
   for worker, history in @histories {
+    invariant activities.size == @histories.size
+    invariant every other, each in @histories {
+      activities[other] == slab_activity(each, other < worker and finishes[other] != @latest_date)
+    }
+
     // If a worker was computing at the end, its latest wait wasn't at the barrier.
     if finishes[worker] == @latest_date { continue }
     activities[worker].work -= history.messages.work
@@ -407,6 +446,12 @@ fn Tracker.wakeups_between(
   until: Duration,
   finishes: [Duration],
 ) -> List<List<Duration>> {
+  claim result.size == @histories.size
+  claim every worker, history in @histories {
+    (if history.has_started_between(from, until) { not result[worker].is_empty() })
+      and if not history.has_woken_between(from, until) { result[worker].is_empty() }
+  }
+
   var first_sent = until
   for worker, finish in finishes {
     history = @histories[worker]
@@ -422,6 +467,24 @@ fn Tracker.wakeups_between(
   })
 }
 
+// The worker `woke` just as another finished, runs through the release, and isn't last by itself.
+spec fn Tracker.is_out_of_step(
+  self,
+  worker: Int,
+  since: Duration,
+  finishes: [Duration],
+  woke: [Duration],
+) -> Bool {
+  history = @histories.get(worker) else return false
+  own = finishes.get(worker) else return false
+  @latest.samples[worker].state is :running
+    and not history.has_started_since(since)
+    and (any other, finish in finishes { other != worker and finish >= own })
+    and any other, finish in finishes {
+      other != worker and any time in woke { (time - finish).abs() <= @blur }
+    }
+}
+
 // A worker may wake midway from a sleep of its own. But then it starts at the release like the
 // others, or else they waited for it alone. One that does neither, and woke just as another
 // finished, takes its steps from that one.
@@ -431,8 +494,22 @@ fn Tracker.is_staggered(
   finishes: [Duration],
   midway: [List<Duration>],
 ) -> Bool {
+  require finishes.size == @histories.size, midway.size == @histories.size
+
+  claim if every times in midway { times.is_empty() } { not result }
+
+  // One such worker is enough.
+  claim every worker, times in midway {
+    if @is_out_of_step(worker, shared_since, finishes, times) { result }
+  }
+
   began = @first_start(shared_since)
   for worker, times in midway {
+    invariant every earlier in 0..worker {
+      not @is_out_of_step(earlier, shared_since, finishes, midway[earlier])
+    }
+
+    proof only_one_from(finishes, began, worker)
     if times.is_empty() or @starts_with_the_rest(worker, shared_since) { continue }
     if finishes[worker] >= began and finishes.count(finish => finish >= began) == 1 { continue }
     for other, finish in finishes {
