@@ -1,4 +1,5 @@
 // Divides a grid's rows among workers, so that the most work that any of them has is small.
+part proofs/slabs
 
 // A slab as it is now. One that's fixed has to keep its number of rows.
 pub data Slab { rows: Rows, work: Work, is_fixed: Bool }
@@ -15,25 +16,67 @@ pub spec fn is_split_of(slabs: [Slab], widths: [Int]) -> Bool {
     }
 }
 
-// What the rows cost. A slab's work is taken to be spread evenly over its rows. `rows_before` and
-// `work_before` have an item for each boundary, including the grid's two edges.
-pub type Grid { rows_before: List<Int>, work_before: List<Duration> }
+spec fn rows_in(slabs: [Slab]) -> Int { slabs.sum(slab => slab.rows) }
+spec fn work_in(slabs: [Slab]) -> Int { slabs.sum(slab => slab.work.micros()) }
+
+// The microseconds of work in a slab's first `rows` rows. Its work is spread evenly over them all.
+spec fn Slab.cost(self, rows: Int) -> Int { @work.micros() * min(max(rows, 0), @rows) / @rows }
+
+// The same for the whole grid.
+pub spec fn cost(slabs: [Slab], rows: Int) -> Int {
+  claim 0 <= result <= work_in(slabs)
+
+  last = slabs.last() else return 0
+  earlier = slabs[..slabs.size - 1]
+  cost(earlier, rows) + last.cost(rows - rows_in(earlier))
+}
+
+// The work that a worker would have with these widths. A row takes its cost along.
+pub spec fn work_with(slabs: [Slab], widths: [Int], index: Int) -> Int {
+  require 0 <= index < widths.size
+
+  cost(slabs, widths[..index + 1].sum()) - cost(slabs, widths[..index].sum())
+}
+
+// What the rows cost. `rows_before` and `work_before` have an item for each boundary, including the
+// grid's two edges.
+pub type Grid {
+  rows_before: List<Int>,
+  work_before: List<Duration>,
+  pub readonly slabs: ProofOnly<List<Slab>>,
+}
+  claim @rows_before.size == @slabs.size + 1 and @work_before.size == @slabs.size + 1
+  claim every count, rows in @rows_before { rows == rows_in(@slabs[..count]) }
+  claim every count, work in @work_before { work.micros() == work_in(@slabs[..count]) }
 
 pub fn Grid.of(slabs: [Slab]) -> Grid {
-  var grid = Grid { rows_before: [0], work_before: [0s] }
+  claim result.slabs == slabs
+
+  var rows_before: List<Int> = [0], work_before: List<Duration> = [0s]
   for index, slab in slabs {
-    grid.rows_before.push(grid.rows_before[index] + slab.rows)
-    grid.work_before.push(grid.work_before[index] + slab.work)
+    invariant rows_before.size == index + 1 and work_before.size == index + 1
+    invariant every count, rows in rows_before { rows == rows_in(slabs[..count]) }
+    invariant every count, work in work_before { work.micros() == work_in(slabs[..count]) }
+
+    rows_before.push(rows_before[index] + slab.rows)
+    work = Duration.checked_from_micros(work_before[index].micros() + slab.work.micros())
+    work_before.push(work else panic("a round has less than centuries of work"))
   }
 
-  grid
+  Grid { rows_before, work_before, slabs: proof_only(slabs) }
 }
 
 // Returns the work in the first `rows` rows.
 fn Grid.work_up_to(self, rows: Int) -> Duration {
+  claim result.micros() == cost(@slabs, rows)
+
   after = @rows_before.partition_point(boundary => boundary < rows)
+  proof cost_at_boundary(@slabs, min(after, @slabs.size))
   if @rows_before[after] == rows { return @work_before[after] }
   slab_work = @work_before[after] - @work_before[after - 1]
+  proof cost_inside(@slabs, after - 1, rows)
+  prove slab_work == @slabs[after - 1].work
+  prove @rows_before[after] - @rows_before[after - 1] == @slabs[after - 1].rows
   slab_rows = @rows_before[after] - @rows_before[after - 1]
   part = slab_work.micros().mul_div(rows - @rows_before[after - 1], slab_rows, :floor)
   @work_before[after - 1] + (part else panic("a part of a slab has less work than all of it")) * 1us
@@ -41,8 +84,14 @@ fn Grid.work_up_to(self, rows: Int) -> Duration {
 
 // Returns the work that each slab would have, with these widths.
 pub fn Grid.works(self, widths: [Int]) -> List<Duration> {
+  claim result.size == widths.size
+  claim every index, work in result { work.micros() == work_with(@slabs, widths, index) }
+
   var works = List<Duration>(), start = 0
-  for width in widths {
+  for done, width in widths {
+    invariant start == widths[..done].sum() and works.size == done
+    invariant every index, work in works { work.micros() == work_with(@slabs, widths, index) }
+
     works.push(@work_up_to(start + width) - @work_up_to(start))
     start += width
   }
