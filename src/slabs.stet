@@ -38,6 +38,22 @@ pub spec fn work_with(slabs: [Slab], widths: [Int], index: Int) -> Int {
   cost(slabs, widths[..index + 1].sum()) - cost(slabs, widths[..index].sum())
 }
 
+// No slab has over `limit` microseconds of work, unless it's fixed or can't be any narrower.
+pub spec fn is_within(slabs: [Slab], widths: [Int], limit: Int) -> Bool {
+  widths.size <= slabs.size and every index, width in widths {
+    slabs[index].is_fixed or width == 1 or work_with(slabs, widths, index) <= limit
+  }
+}
+
+// Whether some way to divide the grid is within `limit`.
+pub spec fn can_be_within(slabs: [Slab], limit: Int) -> Bool {
+  opaque
+
+  any widths: List<Int> {
+    is_split_of(slabs, widths) and is_within(slabs, widths, limit)
+  }
+}
+
 // What the rows cost. `rows_before` and `work_before` have an item for each boundary, including the
 // grid's two edges.
 pub type Grid {
@@ -101,11 +117,20 @@ pub fn Grid.works(self, widths: [Int]) -> List<Duration> {
 
 // Returns the most rows from `start` on whose work is within `limit`, but at least one.
 fn Grid.widest(self, start: Int, max_rows: Rows, limit: Duration) -> Int {
+  require limit >= 0s
+
   claim 1 <= result <= max_rows
+  claim result == 1 or cost(@slabs, start + result) - cost(@slabs, start) <= limit.micros()
+  claim result == max_rows
+    or cost(@slabs, start + result + 1) - cost(@slabs, start) > limit.micros()
 
   allowed = @work_up_to(start) + limit
   var low = 1, high: Int = max_rows
   while low < high {
+    invariant low == 1 or cost(@slabs, start + low) - cost(@slabs, start) <= limit.micros()
+    invariant high == max_rows
+      or cost(@slabs, start + high + 1) - cost(@slabs, start) > limit.micros()
+
     middle = high - (high - low) / 2
     if @work_up_to(start + middle) <= allowed { low = middle } else { high = middle - 1 }
   }
@@ -120,7 +145,11 @@ fn Slab.min_rows(self) -> Int {
 // Gives each slab in turn as many rows as `limit` allows, but leaves enough for those that follow.
 // Returns none if some rows are left over.
 fn fill(slabs: [Slab], grid: Grid, limit: Duration) -> List<Int>? {
+  proved require grid.slabs == slabs
+
   claim if result is some(widths) { is_split_of(slabs, widths) }
+  claim if result is some(widths) { is_within(slabs, widths, limit.micros()) }
+  claim if result is none { not can_be_within(slabs, limit.micros()) }
 
   var widths = List<Int>(), start = 0
   var spare = slabs.sum(slab => slab.rows) - slabs.sum(slab => slab.min_rows())
@@ -129,12 +158,19 @@ fn fill(slabs: [Slab], grid: Grid, limit: Duration) -> List<Int>? {
     invariant widths.sum() + spare + slabs[index..].sum(later => later.min_rows())
       == slabs.sum(each => each.rows)
 
+    invariant start == widths.sum() and widths.size == index and spare >= 0
+    invariant is_within(slabs, widths, limit.micros())
+    invariant is_ahead(slabs, limit.micros(), index, start)
+
     width: Int = if slab.is_fixed { slab.rows } else { grid.widest(start, spare + 1, limit) }
+    proof stays_ahead(slabs, limit.micros(), index, start, width)
+    proof stays_within(slabs, widths, width, limit.micros())
     widths.push(width)
     start += width
     spare -= width - slab.min_rows()
   }
 
+  proof covers_the_grid(slabs, limit.micros(), start)
   if spare == 0 { widths } else { none }
 }
 
@@ -142,19 +178,35 @@ fn fill(slabs: [Slab], grid: Grid, limit: Duration) -> List<Int>? {
 pub fn balance(slabs: [Slab]) -> List<Int> {
   claim is_split_of(slabs, result)
 
+  // No other split is more even: whatever limit on a slab's work can be met, this one meets.
+  claim every limit: Work {
+    if can_be_within(slabs, limit.micros()) { is_within(slabs, result, limit.micros()) }
+  }
+
   grid = Grid.of(slabs)
   var best: List<Int> = slabs.map(slab => slab.rows)
 
   // This searches for the lowest limit that leaves no rows over.
   var low = 0s, high: Duration = slabs.map(slab => slab.work).max() else 0s
+  proof present_is_within(slabs, best, high.micros())
   while low <= high {
+    invariant low >= 0s and is_split_of(slabs, best) and is_within(slabs, best, high.micros() + 1)
+    invariant low == 0s or not can_be_within(slabs, low.micros() - 1)
+
     limit = low + (high - low) / 2
     if fill(slabs, grid, limit) is some(widths) {
       best = widths
       high = limit - 1us
     } else {
       low = limit + 1us
+      proof more_is_easier(slabs, low.micros() - 1, limit.micros())
     }
+  }
+
+  prove every limit: Work {
+    if can_be_within(slabs, limit.micros()) { limit >= low }
+  } by {
+    more_is_easier(slabs, limit.micros(), low.micros() - 1)
   }
 
   best
