@@ -118,10 +118,50 @@ fn replay(found: Diagnosis, timings: [Timing], works: [Duration]) -> Duration {
   Duration.checked_from_micros(total / timings.size) else panic("a round lasts less than centuries")
 }
 
+spec fn present_slabs(found: Diagnosis, widths: [Rows]) -> [Slab] {
+  range_list(0, widths.size).map(index => Slab {
+    rows: widths.get(index) else 1,
+    work: max(found.workers.get(index)?.work else 0s, 0s),
+    is_fixed: found.is_slowed_only_by_competition(index),
+  })
+}
+
+// The proposal's work is what its rows cost, and its round is the replay with that work.
+spec fn Proposal.is_estimated(self, found: Diagnosis, timings: [Timing], present: [Slab]) -> Bool {
+  @works.size == @widths.size
+    and (every index, work in @works { work.micros() == slabs.work_with(present, @widths, index) })
+    and @round_length.micros() == expected_micros(found, timings, @works)
+}
+
+pub spec fn Proposal.saves_two_percent(self, found: Diagnosis) -> Bool {
+  @round_length.micros() * 100 <= found.round_length.micros() * 98
+}
+
+// A most even split was weighed. Nothing is `chosen` only if that would save under 2%, and what's
+// chosen is rightly estimated, and no slower than that.
+pub spec fn is_best_choice(
+  chosen: Proposal?,
+  found: Diagnosis,
+  timings: [Timing],
+  widths: [Rows],
+) -> Bool {
+  present = present_slabs(found, widths)
+  any even: Proposal {
+    slabs.is_split_of(present, even.widths)
+      and slabs.is_evenest(present, even.widths)
+      and even.is_estimated(found, timings, present)
+      and match chosen {
+        some(best) =>
+          best.is_estimated(found, timings, present) and best.round_length <= even.round_length
+        none => not even.saves_two_percent(found)
+      }
+  }
+}
+
 // Returns none unless some split is expected to be clearly faster. `timings` are the rounds that
 // `found` describes.
 pub fn propose(found: Diagnosis, timings: [Timing], widths: [Rows]) -> Proposal? {
-  require widths.size == found.workers.size
+  require widths.size == found.workers.size, found.round_length > 0s
 
   // The slabs are at least one row each, and cover the grid exactly.
   claim if result is some(proposal) {
@@ -133,12 +173,15 @@ pub fn propose(found: Diagnosis, timings: [Timing], widths: [Rows]) -> Proposal?
   // A worker that's slowed only by competition keeps its share.
   claim if result is some(proposal) {
     every i in 0..widths.size {
-      if found.cause(i) is :competition { proposal.widths[i] == widths[i] }
+      if found.is_slowed_only_by_competition(i) { proposal.widths[i] == widths[i] }
     }
   }
 
   // Nobody is told to change to a split that isn't expected to be faster.
   claim if result is some(proposal) { proposal.round_length < found.round_length }
+  claim if result is some(proposal) { proposal.saves_two_percent(found) }
+
+  claim is_best_choice(result, found, timings, widths)
 
   now = List.filled_by(widths.size, index => Slab {
     rows: widths[index],
@@ -146,18 +189,20 @@ pub fn propose(found: Diagnosis, timings: [Timing], widths: [Rows]) -> Proposal?
     is_fixed: found.cause(index) is :competition,
   })
 
+  prove now == present_slabs(found, widths)
+
   // Letting a fixed slab slide frees the others the most, but may land it on costlier rows.
   grid = Grid.of(now)
   in_place = estimate(found, timings, grid, slabs.balance_in_place(now))
   sliding = estimate(found, timings, grid, slabs.balance(now))
   best = if sliding.round_length < in_place.round_length { sliding } else { in_place }
 
-  saving = found.round_length - best.round_length
-  if saving > 0s and saving * 100 >= found.round_length * min_saving_percent { best } else { none }
+  saving = found.round_length.micros() - best.round_length.micros()
+  if saving * 100 >= found.round_length.micros() * min_saving_percent { best } else { none }
 }
 
 fn estimate(found: Diagnosis, timings: [Timing], grid: Grid, take widths: List<Int>) -> Proposal {
-  claim result.widths == old widths
+  claim result.widths == old widths and result.is_estimated(found, timings, grid.slabs)
 
   works = grid.works(widths)
   Proposal { widths, works, round_length: replay(found, timings, works) }

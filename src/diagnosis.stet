@@ -8,7 +8,9 @@ pub type Cause = nothing | more_work | competition | both
 pub data Worker { work: Duration, queued: Duration, finish: Duration, times_last: Size }
 
 // The time before its finish in which a worker is neither working nor queued, as in its own sleep.
-pub spec fn Worker.own_micros(self) -> Int { @finish.micros() - @work.micros() - @queued.micros() }
+pub spec fn Worker.own_micros(self) -> Int {
+  @finish.micros() - @work.micros() - max(@queued.micros(), 0)
+}
 
 pub data Diagnosis { round_count: Size, round_length: Duration, workers: List<Worker> }
 

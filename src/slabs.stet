@@ -54,6 +54,13 @@ pub spec fn can_be_within(slabs: [Slab], limit: Int) -> Bool {
   }
 }
 
+// Whatever limit on a slab's work can be met, these widths meet.
+pub spec fn is_evenest(slabs: [Slab], widths: [Int]) -> Bool {
+  every limit: Work {
+    if can_be_within(slabs, limit.micros()) { is_within(slabs, widths, limit.micros()) }
+  }
+}
+
 // What the rows cost. `rows_before` and `work_before` have an item for each boundary, including the
 // grid's two edges.
 pub type Grid {
@@ -177,11 +184,7 @@ fn fill(slabs: [Slab], grid: Grid, limit: Duration) -> List<Int>? {
 // Evens out the work of the slabs that aren't fixed. Those that are may slide along the grid.
 pub fn balance(slabs: [Slab]) -> List<Int> {
   claim is_split_of(slabs, result)
-
-  // No other split is more even: whatever limit on a slab's work can be met, this one meets.
-  claim every limit: Work {
-    if can_be_within(slabs, limit.micros()) { is_within(slabs, result, limit.micros()) }
-  }
+  claim is_evenest(slabs, result)
 
   grid = Grid.of(slabs)
   var best: List<Int> = slabs.map(slab => slab.rows)

@@ -3,10 +3,10 @@ part of advice
 
 // However small a worker's slab gets, it loses no more than its work and its queueing.
 proof fn only_work_and_queueing_shrink(worker: Worker, work: Duration) {
-  require work >= 0s, worker.queued >= 0s
+  require work >= 0s
 
   claim expected_delay(worker, work)
-    >= work.micros() - worker.work.micros() - worker.queued.micros()
+    >= work.micros() - worker.work.micros() - max(worker.queued.micros(), 0)
 }
 
 // A round lasts at least until each worker's moved finish.
@@ -101,7 +101,7 @@ pub proof fn own_time_stays(found: Diagnosis, rounds: Rounds, works: [Duration],
     timing.is_in_order() and timing.finishes.size == works.size
   }
 
-  require works[index] >= 0s, found.workers[index].queued >= 0s
+  require works[index] >= 0s
 
   // The three microseconds are for rounding.
   claim expected_micros(found, rounds.timings, works)
