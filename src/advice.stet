@@ -182,6 +182,9 @@ pub fn propose(found: Diagnosis, timings: [Timing], widths: [Rows]) -> Proposal?
   claim if result is some(proposal) { proposal.saves_two_percent(found) }
 
   claim is_best_choice(result, found, timings, widths)
+  claim if result is some(proposal) {
+    every work in proposal.works { work >= 0s }
+  }
 
   now = List.filled_by(widths.size, index => Slab {
     rows: widths[index],
@@ -203,6 +206,9 @@ pub fn propose(found: Diagnosis, timings: [Timing], widths: [Rows]) -> Proposal?
 
 fn estimate(found: Diagnosis, timings: [Timing], grid: Grid, take widths: List<Int>) -> Proposal {
   claim result.widths == old widths and result.is_estimated(found, timings, grid.slabs)
+  claim if every width in result.widths { width >= 1 } {
+    every work in result.works { work >= 0s }
+  }
 
   works = grid.works(widths)
   Proposal { widths, works, round_length: replay(found, timings, works) }

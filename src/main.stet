@@ -53,6 +53,11 @@ Widths is FromText {
 
 // Returns 0 if the rounds could be judged, and otherwise 1.
 fn run(options: Options) -> u8 {
+  // What's reported is the verdict on this watch, and on the widths that the user gave.
+  claim before report.write(pids, reported, given) {
+    pids == options.pids and verdict.of(reported, options.widths?.rows) returned given
+  }
+
   var so_far: Survey? = none
 
   // A signal only cuts the watch short, and what was seen until then is still reported.

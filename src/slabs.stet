@@ -108,6 +108,10 @@ fn Grid.work_up_to(self, rows: Int) -> Duration {
 // Returns the work that each slab would have, with these widths.
 pub fn Grid.works(self, widths: [Int]) -> List<Duration> {
   claim result.size == widths.size
+  claim every index, work in result {
+    if widths[index] >= 0 { work >= 0s }
+  }
+
   claim every index, work in result { work.micros() == work_with(@slabs, widths, index) }
 
   var works = List<Duration>(), start = 0
@@ -115,6 +119,7 @@ pub fn Grid.works(self, widths: [Int]) -> List<Duration> {
     invariant start == widths[..done].sum() and works.size == done
     invariant every index, work in works { work.micros() == work_with(@slabs, widths, index) }
 
+    proof cost_grows(@slabs, start, start + max(width, 0))
     works.push(@work_up_to(start + width) - @work_up_to(start))
     start += width
   }

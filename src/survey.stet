@@ -117,6 +117,9 @@ pub type Survey {
 }
   claim @has_any_round == not @found.is_empty()
   claim @clear.tallies.size == @sleeps.size
+  claim every timing in @clear.timings {
+    timing.is_in_order() and timing.finishes.size == @sleeps.size
+  }
   claim @clear.are_of(@found.filter(round => is_clear(round)))
   claim @clear_work == work_in(@found.filter(round => is_clear(round)))
   claim @brief_work == work_in(@found.filter(round => is_brief(round)))
@@ -203,6 +206,7 @@ fn Rounds.add(edit self, round: Round) {
   require round.finishes.size == @tallies.size
 
   claim @timings.last() is some(last) and last.is_of(round) and @timings == old @timings + [last]
+  claim @timings.last() is some(last) and last.is_in_order()
   claim @tallies.size == old @tallies.size
   claim every worker, tally in @tallies { tally.follows((old @tallies)[worker], worker, round) }
 
@@ -286,6 +290,8 @@ pub fn Survey.doubt(self) -> Doubt? {
   if @clear.timings.size < min_rounds { :too_few } else { none }
 }
 
+pub spec fn Survey.summary(self) -> Rounds { @clear }
+
 pub spec fn Survey.clear_rounds(self) -> [Round] { @found.filter(round => is_clear(round)) }
 
 // Of all the rounds that were found, at least five are clear, and hold two thirds of the work.
@@ -296,7 +302,15 @@ pub spec fn Survey.is_well_founded(self) -> Bool {
 }
 
 pub fn Survey.finding(self) -> Finding {
-  claim if result is :clear(rounds) { @is_well_founded() and rounds.are_of(@clear_rounds()) }
+  claim if result is :clear(rounds) {
+    @is_well_founded() and rounds == @summary() and rounds.are_of(@clear_rounds())
+  }
+
+  claim if result is :clear(rounds) {
+    every timing in rounds.timings {
+      timing.is_in_order() and timing.finishes.size == rounds.tallies.size
+    }
+  }
 
   if @doubt() is some(doubt) { :unclear(doubt) } else { :clear(@clear) }
 }

@@ -12,12 +12,59 @@ pub fn of(watched: Survey, widths: List<Rows>?) -> Verdict {
   // When the rounds are in doubt, as when they're too brief, no rebalancing is offered.
   claim (result is :unclear(_)) == (watched.doubt() is not none)
 
+  // A diagnosis is the average of the clear rounds, and those speak for the whole watch.
+  claim if result is :clear(found, given) {
+    watched.is_well_founded()
+      and watched.summary().are_of(watched.clear_rounds())
+      and found.describes(watched.summary())
+      and (given is :needs_widths) == (widths is none)
+  }
+
+  // The new slabs are at least one row each, and cover the user's grid exactly.
+  claim if result is :clear(_, :change(present, proposal)) {
+    widths == present
+      and proposal.widths.size == present.size
+      and proposal.widths.sum() == present.sum()
+      and every width in proposal.widths { width >= 1 }
+  }
+
+  // A worker that's slowed only by competition keeps its share.
+  claim if result is :clear(found, :change(present, proposal)) {
+    every index, rows in present {
+      if found.is_slowed_only_by_competition(index) { proposal.widths[index] == rows }
+    }
+  }
+
+  // A change is advised only if it saves 2%, and always if the most even split does.
+  claim if result is :clear(found, :change(present, proposal)) {
+    proposal.round_length < found.round_length
+      and proposal.saves_two_percent(found)
+      and advice.is_best_choice(proposal, found, watched.summary().timings, present)
+  }
+
+  claim if result is :clear(found, :keep) and widths is some(present) {
+    advice.is_best_choice(none, found, watched.summary().timings, present)
+  }
+
+  // The promised round has time for each worker's new work and its own sleeps, but for rounding.
+  claim if result is :clear(found, :change(_, proposal)) {
+    every index, worker in found.workers {
+      proposal.round_length.micros() >= proposal.works[index].micros() + worker.own_micros() - 3
+    }
+  }
+
   match watched.finding() {
     :unclear(doubt) => :unclear(doubt)
     :clear(rounds) => {
       found = diagnosis.of(rounds)
       present = widths else return :clear(found, :needs_widths)
       proposal = advice.propose(found, rounds.timings, present) else return :clear(found, :keep)
+      prove every index, worker in found.workers {
+        proposal.round_length.micros() >= proposal.works[index].micros() + worker.own_micros() - 3
+      } by {
+        advice.own_time_stays(found, rounds, proposal.works, index)
+      }
+
       :clear(found, :change(present, proposal))
     }
   }
