@@ -1,4 +1,5 @@
 import ./diagnosis { Worker }
+import ./lockstep { drawn, survey_of }
 
 // Reports on 10 rounds of 40 ms, in which the second worker has 20 ms of work and nothing else.
 fn conclusion(first: Worker, second_times_last: Size = 0) -> Text {
@@ -32,4 +33,47 @@ test "even workers that take turns" {
 test "even workers that always tie" {
   expect conclusion(Worker { work: 20ms, queued: 0s, finish: 20ms, times_last: 0 })
     == "The workers finish too close together to tell who is last.\n"
+}
+
+type Mark = working | asleep | stalled | unseen_sleep | message | queued
+type Stretch = Int where 1 <= it <= 12
+type Pattern = List<(Mark, Stretch)> where it.size <= 5
+type Patterns = List<Pattern> where 2 <= it.size <= 4
+type Skipped = Int where 0 <= it <= 9
+
+// Draws a step of 40 ms, which begins with work and ends in a wait.
+fn step_of(pattern: Pattern) -> Text {
+  marks = pattern.map(((mark, length)) => "#.D!mq"[Int(mark)..Int(mark) + 1].repeat(length))
+  ("##" + marks.join("")).first_bytes(38).pad_end(40, '.')
+}
+
+test "whatever the workers do, there's a report, and it proposes nothing if it's in doubt" (
+  patterns: Patterns,
+  skipped: Skipped,
+  rows: Rows,
+) {
+  steps = patterns.map(pattern => step_of(pattern).repeat(9))
+
+  // The watcher is held up now and then.
+  frames = drawn(steps.map(row => row[..])).filter(frame => frame.at.ms() % 131 >= skipped)
+  watched = survey_of(frames)
+  widths: List<Rows> = patterns.map(_ => Rows(max(rows / 4, 1)))
+  text =
+    write(List.filled_by(widths.size, worker => 11 + worker), watched, verdict.of(watched, widths))
+  is_in_doubt = watched.doubt() is not none
+  expect text.contains("No rebalancing is offered.") == is_in_doubt
+  expect (text.contains("Proposed widths") or text.contains("Keep the present")) != is_in_doubt
+  expect not text.contains("NaN") and not text.contains("inf")
+}
+
+test "each doubt is given its own reason" {
+  (doubt, reason) = each(
+    (Doubt.no_rounds, "No rounds were found."),
+    (Doubt.too_brief, "The rounds are too brief to distinguish."),
+    (Doubt.not_in_lockstep, "they don't seem to be in lockstep."),
+    (Doubt.too_few, "Too few whole rounds were seen."),
+  )
+
+  text = write([11, 12], survey_of(drawn(["##", "##"])), :unclear(doubt))
+  expect text.contains(reason) and text.contains("No rebalancing is offered.")
 }

@@ -544,3 +544,26 @@ test "no wait is held against a worker, however its steps are divided into round
 test "no wait is held against any of four slabs, in any order" {
   expect_no_wait_held_against(each(orders_of([40, 60, 80, 100])), each(30, 50, 70), :plain, seed: 0)
 }
+
+type RivalMs = Int where 20 <= it <= 45
+type DelayMicros = Int where 0 <= it <= 1000
+
+// The rival's worker has less work than the average, and is queued for the rest of 100 ms.
+test "a worker with a rival is named, and keeps its share, wherever it is and on any barrier" (
+  others: Works,
+  place: u8,
+  work: RivalMs,
+  delay: DelayMicros,
+  barrier: Barrier,
+  is_acknowledged: Bool,
+  seed: u8,
+) {
+  slowed = Int(place) % (others.size + 1)
+  var loads = loads_of(others.map(extra => 45 + extra))
+  loads.insert(slowed, Load { work: 1ms * work, queued: 100ms - 1ms * work })
+  simulation = Messaging { rounds: [loads], barrier, is_acknowledged, rival_delay: 1us * delay }
+  outcome = watch(simulation, 850ms, seed)
+  outcome.expect_rounds(100ms, straggler: slowed)
+  expect outcome.diagnosis().cause(slowed) == :competition
+  expect outcome is :clear(_, :keep)
+}
