@@ -19,7 +19,7 @@
 
 ## Other rules
 
-- A worker's share is its number of rows. A slab that keeps its share may still slide along the grid.
+- A worker's share is its number of rows. A slab that keeps its share may still slide along the grid, all or part of the way that evens out the others. It isn't slid just to find it cheaper rows.
 - A cost belongs to the rows, and not to the worker. A slab's processor time is spread evenly over its rows, and a row takes its cost along when a boundary moves.
 - Workers that compete with each other have competition too.
 - A step with two stretches of computing, each ending at a barrier, is two rounds.

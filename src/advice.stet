@@ -194,11 +194,38 @@ pub fn propose(found: Diagnosis, timings: [Timing], widths: [Rows]) -> Proposal?
 
   prove now == present_slabs(found, widths)
 
-  // Letting a fixed slab slide frees the others the most, but may land it on costlier rows.
   grid = Grid.of(now)
   in_place = estimate(found, timings, grid, slabs.balance_in_place(now))
   sliding = estimate(found, timings, grid, slabs.balance(now))
-  best = if sliding.round_length < in_place.round_length { sliding } else { in_place }
+  var best = in_place, best_at = 0
+  if sliding.round_length < in_place.round_length {
+    best = sliding
+    best_at = slabs.steps_between
+  }
+
+  // Letting a fixed slab slide frees the others the most, but may land it on costlier rows. So the
+  // best place for it may be only part of the way, which is found by ever smaller strides.
+  var stride = if sliding.widths == in_place.widths { 0 } else { slabs.steps_between / 2 }
+  while stride > 0 {
+    invariant slabs.is_split_of(now, best.widths) and best.is_estimated(found, timings, now)
+    invariant best.round_length <= sliding.round_length and every work in best.works { work >= 0s }
+
+    for at in [best_at - stride, best_at + stride] {
+      invariant slabs.is_split_of(now, best.widths) and best.is_estimated(found, timings, now)
+      invariant best.round_length <= sliding.round_length
+        and every work in best.works { work >= 0s }
+
+      if not 0 < at < slabs.steps_between { continue }
+      tried =
+        estimate(found, timings, grid, slabs.between(now, in_place.widths, sliding.widths, at))
+      if tried.round_length < best.round_length {
+        best = tried
+        best_at = at
+      }
+    }
+
+    stride /= 2
+  }
 
   saving = found.round_length.micros() - best.round_length.micros()
   if saving * 100 >= found.round_length.micros() * min_saving_percent { best } else { none }

@@ -48,8 +48,16 @@ test "a worker with a rival and more work gives up only the extra work" {
 }
 
 test "a worker with a rival isn't slid onto rows that would make it last" {
+  // It can take one of the first worker's rows and finish at 44.7 ms. With two, it would be 59.4
+  // ms.
   simulation = with_rivals([(50, 0), (10, 20), (60, 0), (2, 0), (2, 0)])
-  expect_proposal(advise(simulation, [10, 100, 30, 1, 1]), [10, 100, 11, 11, 10], 50ms)
+  expect_proposal(advise(simulation, [10, 100, 30, 1, 1]), [9, 100, 11, 11, 11], 45ms)
+}
+
+test "a worker with a rival slides part of the way, if all of it would make it last" {
+  loads = [(100, 0), (10, 10), (1, 0)]
+  expect_proposal(advise(with_rivals(loads), [100, 100, 100]), [72, 100, 128], 72ms)
+  expect_proposal(advise(with_rivals(loads.reversed()), [100, 100, 100]), [128, 100, 72], 72ms)
 }
 
 test "workers that take turns at being slow gain nothing" {
@@ -103,4 +111,32 @@ test "a simulation that follows the advice is faster, by about as much as was es
       expect proposal.widths[index] == widths[index]
     }
   }
+}
+
+type SlabMs = Int where 1 <= it <= 100
+
+// Tries every place for a middle slab of 40 rows, in a grid of 120.
+fn shortest_round(row_costs: [Duration]) -> Duration {
+  rounds = List.filled_by(79, before => {
+    simulation_of(row_costs, [before + 1, 40, 79 - before], [false, true, false]).period()
+  })
+
+  rounds.min() else panic("there's a place")
+}
+
+test "a slab with a rival is put in the best place between two others" (
+  first: SlabMs,
+  middle: SlabMs,
+  last: SlabMs,
+) {
+  // The middle slab has less than the average work, and the rounds are long enough to be clear.
+  works = [first + 10, min(middle, (first + last) / 2), last + 10]
+  row_costs = works.flat_map(work => List.filled(40, 25us * work))
+  before = simulation_of(row_costs, [40, 40, 40], [false, true, false])
+  widths: List<Int> = advise(before, [40, 40, 40])?.widths else [40, 40, 40]
+  after = simulation_of(row_costs, widths, [false, true, false])
+
+  // A slab slides only to even out the others, and never in search of cheaper rows for itself.
+  attainable = max(shortest_round(row_costs), 2ms * works[1])
+  expect after.period() - attainable <= before.period() / 20
 }

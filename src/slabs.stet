@@ -237,3 +237,34 @@ pub fn balance_in_place(slabs: [Slab]) -> List<Int> {
   widths.append(balance(slabs[widths.size..]))
   widths
 }
+
+// A way from one split to another has this many steps.
+pub const steps_between = 256
+
+// Moves each boundary of `from` part of the way to its place in `to`.
+pub fn between(slabs: [Slab], from: [Int], to: [Int], steps: Int) -> List<Int> {
+  require 0 <= steps <= steps_between
+  proved require is_split_of(slabs, from), is_split_of(slabs, to)
+
+  claim is_split_of(slabs, result)
+
+  var widths = List<Int>(), from_end = 0, to_end = 0, start = 0
+  for index in 0..slabs.size {
+    invariant from_end == from[..index].sum() and to_end == to[..index].sum()
+    invariant start == widths.sum() and widths.size == index
+    invariant 0 <= (to_end - from_end) * steps - (start - from_end) * steps_between < steps_between
+    invariant every done, width in widths {
+      width >= 1 and (not slabs[done].is_fixed or width == slabs[done].rows)
+    }
+
+    from_end += from[index]
+    to_end += to[index]
+    moved = (to_end - from_end).mul_div(steps, steps_between, :floor)
+    end = from_end + (moved else panic("a boundary stays inside the grid"))
+    prove from[index] * (steps_between - steps) + to[index] * steps >= steps_between
+    widths.push(end - start)
+    start = end
+  }
+
+  widths
+}

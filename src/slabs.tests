@@ -22,6 +22,11 @@ test "a fixed slab keeps its width, and slides only if that's allowed" {
   expect balance_in_place(slabs) == [300, 100, 150, 150]
 }
 
+test "a split can be moved part of the way to another" {
+  slabs = [free(300, 30), fixed(100, 10), free(100, 10)]
+  expect between(slabs, [300, 100, 100], [100, 100, 300], steps_between / 4) == [250, 100, 150]
+}
+
 test "the largest grid" {
   rows = Int.max_value()
   widths = balance([free(rows - 1, 1000), free(1, 0)])

@@ -567,3 +567,22 @@ test "a worker with a rival is named, and keeps its share, wherever it is and on
   expect outcome.diagnosis().cause(slowed) == :competition
   expect outcome is :clear(_, :keep)
 }
+
+// The heaviest slab sets the pace, so a change is worth making.
+test "a worker with a rival keeps its share while a heavier one is narrowed, on any barrier" (
+  others: Works,
+  place: u8,
+  delay: DelayMicros,
+  barrier: Barrier,
+  is_acknowledged: Bool,
+  seed: u8,
+) {
+  slowed = Int(place) % (others.size + 2)
+  var loads = loads_of(with_heaviest(others, Int(seed) % (others.size + 1)))
+  loads.insert(slowed, Load { work: 10ms, queued: 10ms })
+  simulation = Messaging { rounds: [loads], barrier, is_acknowledged, rival_delay: 1us * delay }
+  :clear(found, :change(_, proposal)) =
+    watch(simulation, 850ms, seed) else panic("expected a proposal")
+  expect found.stragglers().map(worker => loads[worker].work) == [100ms]
+  expect found.cause(slowed) == :competition and proposal.widths[slowed] == 100
+}
