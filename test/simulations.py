@@ -6,12 +6,11 @@ import subprocess
 import sys
 
 SIMULATION = os.path.join(os.path.dirname(os.path.abspath(__file__)), "lockstep.py")
+left_out = []
 
 
-def skip(reason):
-    with open(os.environ["SKIP_FILE"], "w") as file:
-        file.write(reason)
-    sys.exit(0)
+class Disturbed(Exception):
+    """The machine is too busy to give the workers their own processors."""
 
 
 def queued_share(pid):
@@ -20,13 +19,28 @@ def queued_share(pid):
     return queued / max(work, 1)
 
 
+def expect_sound(code, report, options):
+    """Checks the rules that hold whatever else the machine is doing."""
+    assert code == (1 if "No rebalancing is offered" in report else 0), report
+    proposed = re.search(r"Proposed widths: (.*)", report)
+    if not proposed:
+        return
+    before = [int(rows) for rows in re.search(r"--widths (\S+)", options).group(1).split(",")]
+    after = [int(rows) for rows in proposed.group(1).split(",")]
+    assert code == 0 and number(r"a saving of (\d+)%", report) >= 2, report
+    assert len(after) == len(before) and sum(after) == sum(before) and min(after) >= 1, report
+    for worker in re.findall(r"^ +(\d+) .*\d  competition$", report, re.MULTILINE):
+        assert after[int(worker) - 1] == before[int(worker) - 1], report
+
+
 def watch(simulation, options, undisturbed=()):
     """Returns the watcher's exit code and report.
 
     Other programs on this machine are real rivals, and would change the right answer. So a run is
-    repeated if the kernel says that one of the `undisturbed` workers had a rival.
+    repeated if the kernel says that one of the `undisturbed` workers had a rival. Once that has
+    failed to help, later runs aren't repeated.
     """
-    for _ in range(4):
+    for _ in range(1 if any("disturbed" in reason for reason in left_out) else 4):
         command = [sys.executable, SIMULATION, *simulation.split()]
         with subprocess.Popen(command, stdout=subprocess.PIPE, text=True) as workers:
             try:
@@ -36,10 +50,11 @@ def watch(simulation, options, undisturbed=()):
                 is_quiet = all(queued_share(pids[worker - 1]) < 0.08 for worker in undisturbed)
             finally:
                 workers.terminate()
+        expect_sound(result.returncode, result.stdout, options)
         if is_quiet:
             print(result.stdout)
             return result.returncode, result.stdout
-    skip("the machine is too busy to give the workers their own processors")
+    raise Disturbed
 
 
 def number(pattern, report):
@@ -140,25 +155,39 @@ def brief_rounds_of_messages_get_no_advice():
     assert "too brief to distinguish" in report and "Proposed" not in report
 
 
-if len(os.sched_getaffinity(0)) < 2:
-    skip("two processors are needed")
+def attempt(processors, case, *arguments):
+    """A case that can't be judged on this machine is noted, and doesn't stop the others."""
+    if len(os.sched_getaffinity(0)) < processors:
+        left_out.append(f"{case.__name__} needs {processors} processors")
+        return
+    try:
+        case(*arguments)
+    except Disturbed:
+        left_out.append(f"{case.__name__} was disturbed by other programs")
 
-one_straggler_among_many()
+
+# These hold on any machine, however busy, so they're never left out.
 for kind in ["pthread", "python", "pipes"]:
     brief_rounds_get_no_advice(kind)
-for kind in ["pthread", "python", "pipes"]:
-    a_wide_slab_is_narrowed(kind)
-    a_worker_with_a_rival_keeps_its_share(kind)
-
-if len(os.sched_getaffinity(0)) < 4:
-    skip("four processors are needed for the workers that pass messages")
-
 brief_rounds_of_messages_get_no_advice()
-two_stretches_are_two_rounds()
-a_rival_is_found_behind_an_exchange("30 30 30 --barrier exchange", "100,100,100", [1, 3], 60)
-a_rival_is_found_behind_an_exchange("60 60 60 60 --exchange 0.9", "100,100,100,100", [1, 3, 4], 120)
-messages_are_part_of_the_wait()
-a_wait_for_edges_is_waiting()
-the_last_workers_sleep_stays()
-two_heavy_workers_are_both_named()
-workers_without_a_barrier_get_no_advice()
+
+attempt(2, one_straggler_among_many)
+for kind in ["pthread", "python", "pipes"]:
+    attempt(2, a_wide_slab_is_narrowed, kind)
+    attempt(2, a_worker_with_a_rival_keeps_its_share, kind)
+
+attempt(4, two_stretches_are_two_rounds)
+for case in [
+    ("30 30 30 --barrier exchange", "100,100,100", [1, 3], 60),
+    ("60 60 60 60 --exchange 0.9", "100,100,100,100", [1, 3, 4], 120),
+]:
+    attempt(4, a_rival_is_found_behind_an_exchange, *case)
+attempt(4, messages_are_part_of_the_wait)
+attempt(4, a_wait_for_edges_is_waiting)
+attempt(4, the_last_workers_sleep_stays)
+attempt(4, two_heavy_workers_are_both_named)
+attempt(4, workers_without_a_barrier_get_no_advice)
+
+if left_out:
+    with open(os.environ["SKIP_FILE"], "w") as file:
+        file.write("the other cases passed, but " + ", ".join(dict.fromkeys(left_out)))
