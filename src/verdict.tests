@@ -1,6 +1,7 @@
 // Whole watches of workers that wait by passing messages.
 import ./lockstep { Load, survey_of }
 import ./messaging { Barrier, Messaging, OwnSleep }
+import ./recorded
 
 fn loads_of(works: [Int], unit: Duration = 1ms) -> List<Load> {
   works.map(work => Load { work: unit * work })
@@ -585,4 +586,42 @@ test "a worker with a rival keeps its share while a heavier one is narrowed, on 
     watch(simulation, 850ms, seed) else panic("expected a proposal")
   expect found.stragglers().map(worker => loads[worker].work) == [100ms]
   expect found.cause(slowed) == :competition and proposal.widths[slowed] == 100
+}
+
+// Watches a recording of real workers, and gives each 100 rows.
+fn replay(name: Str) -> Verdict {
+  frames = recorded.frames_of(name)
+  widths: List<Rows> = frames[0].samples.map(_ => Rows(100))
+  of(survey_of(frames), widths)
+}
+
+test "real workers get the same advice on each of seven barriers" {
+  outcome = replay(each("pthread", "python", "pipes", "collector", "exchange", "tree", "doubling"))
+  outcome.expect_rounds(50ms, straggler: 3)
+  outcome.expect_waits([30, 10, 20, 0])
+  outcome.expect_proposal([137, 96, 97, 70], saving_percent: 30)
+}
+
+test "real workers with no barrier aren't in lockstep" {
+  expect replay("edges") == :unclear(:not_in_lockstep)
+}
+
+test "a real rival isn't mistaken for work" {
+  outcome = replay("rival")
+  outcome.expect_rounds(60ms, straggler: 1)
+  expect outcome.diagnosis().cause(1) == :competition
+  expect outcome is :clear(_, :keep)
+}
+
+test "a real wait for a neighbor's edges isn't held against more rows" {
+  outcome = replay("partway")
+  outcome.expect_rounds(100ms, straggler: 2)
+  outcome.expect_waits([60, 20, 0, 40])
+  outcome.expect_proposal([137, 83, 70, 110], saving_percent: 30)
+}
+
+test "a real sleep of the last worker's own isn't promised as a saving" {
+  outcome = replay("sleeper")
+  outcome.expect_rounds(60ms, straggler: 1)
+  outcome.expect_proposal([117, 67, 116], saving_percent: 22)
 }
