@@ -2,6 +2,7 @@
 import ./lockstep { Load, survey_of }
 import ./messaging { Barrier, Messaging, OwnSleep }
 import ./recorded
+import ./sample { Frame }
 
 fn loads_of(works: [Int], unit: Duration = 1ms) -> List<Load> {
   works.map(work => Load { work: unit * work })
@@ -181,6 +182,31 @@ test "workers with no barrier are judged only if they start their steps together
   staggers = List.filled_by(25, step => stagger(starts, slowest, step + 10))
   if staggers.all(apart => apart >= 9ms) { expect outcome == :unclear(:not_in_lockstep) }
   if staggers.all(apart => apart <= 1ms) { outcome.expect_rounds(50ms, straggler: slowest) }
+}
+
+type Steps = Int where 1 <= it <= 30
+
+// The workers have drifted apart before the watch begins, so it never sees them start together.
+test "a watch that begins late never judges workers that start apart, and says why if it's long" (
+  others: Works,
+  place: u8,
+  is_acknowledged: Bool,
+  steps: Steps,
+  seed: u8,
+) {
+  slowest = Int(place) % (others.size + 1)
+  var loads = loads_of(others)
+  loads.insert(slowest, Load { work: 50ms })
+  simulation = Messaging { rounds: [loads], barrier: none, is_acknowledged }
+  starts = simulation.starts(2500ms)
+  if List.filled_by(30, step => stagger(starts, slowest, step + 18)).any(apart => apart < 9ms) {
+    return
+  }
+
+  frames = simulation.frames(1s + 50ms * steps, seed).filter(frame => frame.at >= 1s)
+  outcome = of(survey_of(frames.map(frame => Frame { ..frame, at: frame.at - frames[0].at })), none)
+  expect outcome is :unclear(_)
+  if steps >= 20 { expect outcome == :unclear(:not_in_lockstep) }
 }
 
 test "a message from one small slab to another doesn't move a finish" {
