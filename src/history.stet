@@ -67,6 +67,9 @@ pub fn History.add(edit self, before: Sample, after: Sample, wakeup: Wakeup, now
   // The time that a waiting worker spends on a message is set aside, and a computing one's isn't.
   claim if old @waiting_since is not none and wakeup is not :start and old @has_computed {
     @has_computed and @messages.is_after(old @messages, before, after)
+  } else if @waiting_since is not none and (old @waiting_since is none or wakeup is :start) {
+    // A new wait begins with no messages.
+    @messages == Activity {} and @has_computed == (@done.work >= 1ms)
   } else {
     @messages == old @messages or @messages == Activity {}
   }
@@ -79,6 +82,10 @@ pub fn History.add(edit self, before: Sample, after: Sample, wakeup: Wakeup, now
       and @sleeps == old @sleeps + [sleep]
       and sleep.from == (old @waiting_since else now)
       and sleep.until == now
+      and sleep.work_before
+        == old @done.work
+          + (if before.state is :asleep { before } else { after }).work
+          - before.work
       and sleep.is_for_message == (wakeup is :message)
       and sleep.length == if before.state is :asleep { now - old @asleep_since } else { 0s }
   }
@@ -157,6 +164,8 @@ pub fn History.has_run_since(self, time: Duration) -> Bool {
 
 // Whether the worker has woken from a wait that lasted `length` or longer.
 pub fn History.has_waited(self, length: Duration) -> Bool {
+  claim result == any sleep in @sleeps { sleep.until - sleep.from >= length }
+
   @sleeps.any(sleep => sleep.until - sleep.from >= length)
 }
 

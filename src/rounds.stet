@@ -10,7 +10,7 @@ part proofs/rounds
 
 import ./activity { Activity }
 import ./history { History, Sleep }
-import ./sample { Frame }
+import ./sample { Frame, Sample }
 import ./wakeups { Wakeup }
 
 // How long a worker slept before it finished. It `is_late` if it woke from more than a sample of
@@ -115,6 +115,12 @@ fn Tracker.next_wakeups(self) -> List<Wakeup>? {
   judged
 }
 
+spec fn has_change(before: [Sample], after: [Sample]) -> Bool {
+  any worker, now in after {
+    before.get(worker) is some(was) and (was.state != now.state or was.sleeps != now.sleeps)
+  }
+}
+
 // Returns the round that ended just before this frame, if one did.
 fn Tracker.advance(edit self, take frame: Frame, judged: [Wakeup]) -> Round? {
   require frame.samples.size == @histories.size, frame.at >= @latest.at
@@ -127,6 +133,20 @@ fn Tracker.advance(edit self, take frame: Frame, judged: [Wakeup]) -> Round? {
     none => old @release is none or @release == old @release
   }
 
+  // A round's blur is its longest gap in which anybody slept or woke, counting the gaps at both
+  // ends.
+  spec last_gap = (old frame).at - (old @latest).at
+  spec widest = if has_change((old @latest).samples, (old frame).samples) {
+    max(old @blur, last_gap)
+  } else {
+    old @blur
+  }
+
+  claim match result {
+    some(round) => round.blur == widest and @blur == last_gap and @exchanges == 0
+    none => @blur == widest or (old @release is none and @blur == last_gap)
+  }
+
   gap = frame.at - @latest.at
   now = frame.at - gap / 2
   for worker, after in frame.samples {
@@ -134,6 +154,13 @@ fn Tracker.advance(edit self, take frame: Frame, judged: [Wakeup]) -> Round? {
     invariant every later in worker..@histories.size {
       @histories[later] == (old @histories)[later]
     }
+
+    invariant @blur
+      == if has_change(@latest.samples, frame.samples[..worker]) {
+        max(old @blur, gap)
+      } else {
+        old @blur
+      }
 
     before = @latest.samples[worker]
     @histories[worker].add(before, after, judged[worker], now)
@@ -375,6 +402,13 @@ spec fn slab_activity(history: History, has_waited: Bool) -> Activity {
   }
 }
 
+// Adds up the messages of those of the first `count` workers that waited at the barrier.
+spec fn Tracker.message_work_of(self, finishes: [Duration], count: Int) -> Duration {
+  history = @histories.get(count - 1) else return 0s
+  earlier = @message_work_of(finishes, count - 1)
+  if finishes.get(count - 1) == @latest_date { earlier } else { earlier + history.messages.work }
+}
+
 fn Tracker.round_since(self, opening: Release, shared_since: Duration) -> Round {
   proved require opening.at <= @latest_date
 
@@ -390,6 +424,11 @@ fn Tracker.round_since(self, opening: Release, shared_since: Duration) -> Round 
           == (history.time_asleep(shared_since, finishes[worker]) > @blur)
         and result.activities[worker] == slab_activity(history, finishes[worker] != @latest_date)
     }
+  }
+
+  // The work that's left out of the slabs is all counted as messages.
+  claim if @finishes(shared_since) returns finishes {
+    result.message_work == @message_work_of(finishes, @histories.size)
   }
 
   // Every worker that started computing in the middle of the round is counted as a stray.
@@ -413,6 +452,8 @@ fn Tracker.round_since(self, opening: Release, shared_since: Duration) -> Round 
     invariant every other, each in @histories {
       activities[other] == slab_activity(each, other < worker and finishes[other] != @latest_date)
     }
+
+    invariant message_work == @message_work_of(finishes, worker)
 
     // If a worker was computing at the end, its latest wait wasn't at the barrier.
     if finishes[worker] == @latest_date { continue }
