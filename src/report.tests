@@ -77,3 +77,32 @@ test "each doubt is given its own reason" {
   text = write([11, 12], survey_of(drawn(["##", "##"])), :unclear(doubt))
   expect text.contains(reason) and text.contains("No rebalancing is offered.")
 }
+
+test "queueing isn't reported as time that's lost elsewhere" {
+  expect conclusion(Worker { work: 20ms, queued: 2ms, finish: 26ms, times_last: 5 }) == """
+    Some rounds wait for worker 1 (pid 11), last in 5 of 10 rounds.
+    It has neither clearly more work nor less processor time.
+
+    """
+}
+
+test "each worker's cause is listed, and only one with just a rival is said to keep its share" {
+  workers = [(10ms, 0s), (30ms, 0s), (10ms, 10ms), (30ms, 10ms)].map(((work, queued)) => {
+    Worker { work, queued, finish: work + queued, times_last: 0 }
+  })
+
+  found = Diagnosis { round_count: 10, round_length: 40ms, workers }
+  expect workers_table([11, 12, 13, 14], found) == """
+    worker  pid     work   queued  waiting  last  slowed by
+         1   11  10.0 ms   0.0 ms  30.0 ms     0
+         2   12  30.0 ms   0.0 ms  10.0 ms     0  more work
+         3   13  10.0 ms  10.0 ms  20.0 ms     0  competition
+         4   14  30.0 ms  10.0 ms   0.0 ms     0  more work and competition
+
+    """
+
+  proposal = Proposal { widths: [16, 24, 10, 30], works: List.filled(4, 20ms), round_length: 30ms }
+  text = recommendation(found, each(Advice.keep, Advice.change([10, 30, 10, 30], proposal)))
+  expect text.lines().filter(line => line.contains("keeps its share"))
+    == ["Worker 3 keeps its share, since it's slowed only by competition."]
+}

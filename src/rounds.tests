@@ -262,3 +262,75 @@ test "but one with a sleep of its own may reach the barrier together with anothe
   ])) else panic("expected two rounds")
   expect first.unhindered_ms() == [4, 20, 20] and second.unhindered_ms() == [4, 20, 20]
 }
+
+test "short sleeps end a round if most of the workers wake from them together" {
+  (sleeper, busy) = ("..########..########..##", "########################")
+  expect lengths([sleeper, sleeper, sleeper, busy, busy]) == [10, 10]
+  expect lengths([sleeper, sleeper, busy, busy, busy]).is_empty()
+}
+
+test "one worker's sleep doesn't end a round if it's under an eighth of it" {
+  sleeper = "......" + "#".repeat(60) + "......" + "#".repeat(20) + ".".repeat(20) + "##"
+  busy = "#".repeat(sleeper.size)
+  expect lengths([sleeper, busy, busy, busy]) == [106]
+}
+
+test "the last worker may be seen asleep just as it releases the other" {
+  expect lengths([
+    "..####......####......###",
+    "############.#########.##",
+  ]) == [10, 10]
+}
+
+test "a worker that woke for under half as much work again, and is waiting, didn't start a step" {
+  expect lengths([
+    "..########..............................................###...............##",
+    "..########....................................................###.........##",
+    "############################################################################",
+  ]) == [72]
+}
+
+test "a waiting worker that wakes as the last one finishes was only the first to be released" {
+  [round] = rounds_in(drawn([
+    "..##########..............................................######",
+    "..####################........................................##",
+    "##########################################################....##",
+  ])) else panic("expected one round")
+  expect round.finishes == [10ms, 20ms, 56ms] and round.last_workers() == [2]
+}
+
+test "nor is the first of several that are woken in turn the last to finish" {
+  [round] = rounds_in(drawn([
+    "..##########............................................########",
+    "..####################.....................................#####",
+    "####################################################..........##",
+  ])) else panic("expected one round")
+  expect round.finishes == [10ms, 20ms, 50ms] and round.last_workers() == [2]
+}
+
+test "nor is one that woke early and is asleep again well before the release" {
+  [round] = rounds_in(drawn([
+    "..##....................................................##......",
+    "..####################........................................##",
+    "####################################################..........##",
+  ])) else panic("expected one round")
+  expect round.last_workers() == [2]
+}
+
+test "a worker that woke late isn't last if another finished within a sample of the release" {
+  [round] = rounds_in(drawn([
+    "..####################....................................######",
+    "#############################################################.##",
+    "..##########..................................................##",
+  ])) else panic("expected one round")
+  expect round.last_workers() == [1] and round.unhindered_ms() == [23, 59, 10]
+}
+
+test "a release that wakes the workers in turn doesn't move the start of the next round's middle" {
+  [round] = rounds_in(drawn([
+    "..................................#######..######...............................##",
+    "......................................###########...............................##",
+    "##################################################################################",
+  ])) else panic("expected one round")
+  expect round.length == 42ms and round.strays == 1
+}
