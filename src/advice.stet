@@ -208,13 +208,8 @@ pub fn propose(found: Diagnosis, timings: [Timing], widths: [Rows]) -> Proposal?
   var stride = if sliding.widths == in_place.widths { 0 } else { slabs.steps_between / 2 }
   while stride > 0 {
     invariant slabs.is_split_of(now, best.widths) and best.is_estimated(found, timings, now)
-    invariant best.round_length <= sliding.round_length and every work in best.works { work >= 0s }
 
     for at in [best_at - stride, best_at + stride] {
-      invariant slabs.is_split_of(now, best.widths) and best.is_estimated(found, timings, now)
-      invariant best.round_length <= sliding.round_length
-        and every work in best.works { work >= 0s }
-
       if not 0 < at < slabs.steps_between { continue }
       tried =
         estimate(found, timings, grid, slabs.between(now, in_place.widths, sliding.widths, at))

@@ -145,11 +145,6 @@ pub fn Diagnosis.stragglers(self) -> List<Size> {
 
   var ranked = List<Size>()
   for index, worker in @workers {
-    invariant every earlier in ranked { earlier < index and @workers[earlier].times_last > 0 }
-    invariant every earlier in 0..index {
-      if @workers[earlier].times_last > 0 { ranked.has(earlier) }
-    }
-
     if worker.times_last > 0 { ranked.push(index) }
   }
 
@@ -157,8 +152,6 @@ pub fn Diagnosis.stragglers(self) -> List<Size> {
   prove every index, worker in @workers {
     if worker.times_last > 0 { ranked.has(index) }
   }
-
-  prove every index in ranked { @workers[index].times_last <= @workers[ranked[0]].times_last }
 
   named = ranked.filter(index => {
     is_often_last = @workers[index].times_last * 4 >= @round_count

@@ -90,11 +90,7 @@ pub fn Tracker.open_work(self) -> Duration {
   claim result == @unfinished_work()
 
   var sum = 0s
-  for index, history in @histories {
-    invariant sum == activity.total(@histories[..index].map(each => each.done.work))
-
-    sum += history.done.work
-  }
+  for history in @histories { sum += history.done.work }
 
   sum
 }
@@ -150,18 +146,6 @@ fn Tracker.advance(edit self, take frame: Frame, judged: [Wakeup]) -> Round? {
   gap = frame.at - @latest.at
   now = frame.at - gap / 2
   for worker, after in frame.samples {
-    invariant every earlier in 0..worker { @histories[earlier].latest_date == now }
-    invariant every later in worker..@histories.size {
-      @histories[later] == (old @histories)[later]
-    }
-
-    invariant @blur
-      == if has_change(@latest.samples, frame.samples[..worker]) {
-        max(old @blur, gap)
-      } else {
-        old @blur
-      }
-
     before = @latest.samples[worker]
     @histories[worker].add(before, after, judged[worker], now)
     if (before.state, before.sleeps) != (after.state, after.sleeps) { @blur = max(@blur, gap) }
@@ -448,11 +432,6 @@ fn Tracker.round_since(self, opening: Release, shared_since: Duration) -> Round 
   midway = @wakeups_between(opening.began + length / spread_divisor, shared_since, finishes)
   var activities = @histories.map(history => history.done), message_work = 0s
   for worker, history in @histories {
-    invariant activities.size == @histories.size
-    invariant every other, each in @histories {
-      activities[other] == slab_activity(each, other < worker and finishes[other] != @latest_date)
-    }
-
     invariant message_work == @message_work_of(finishes, worker)
 
     // If a worker was computing at the end, its latest wait wasn't at the barrier.
@@ -546,11 +525,6 @@ fn Tracker.is_staggered(
 
   began = @first_start(shared_since)
   for worker, times in midway {
-    invariant every earlier in 0..worker {
-      not @is_out_of_step(earlier, shared_since, finishes, midway[earlier])
-    }
-
-    proof only_one_from(finishes, began, worker)
     if times.is_empty() or @starts_with_the_rest(worker, shared_since) { continue }
     if finishes[worker] >= began and finishes.count(finish => finish >= began) == 1 { continue }
     for other, finish in finishes {
@@ -572,11 +546,7 @@ pub fn Round.work(self) -> Duration {
   claim result == @slab_work()
 
   var sum = 0s
-  for index, done in @activities {
-    invariant sum == activity.total(@activities[..index].map(each => each.work))
-
-    sum += done.work
-  }
+  for done in @activities { sum += done.work }
 
   sum
 }

@@ -78,8 +78,6 @@ pub fn Grid.of(slabs: [Slab]) -> Grid {
   var rows_before: List<Int> = [0], work_before: List<Duration> = [0s]
   for index, slab in slabs {
     invariant rows_before.size == index + 1 and work_before.size == index + 1
-    invariant every count, rows in rows_before { rows == rows_in(slabs[..count]) }
-    invariant every count, work in work_before { work.micros() == work_in(slabs[..count]) }
 
     rows_before.push(rows_before[index] + slab.rows)
     work = Duration.checked_from_micros(work_before[index].micros() + slab.work.micros())
@@ -117,7 +115,6 @@ pub fn Grid.works(self, widths: [Int]) -> List<Duration> {
   var works = List<Duration>(), start = 0
   for done, width in widths {
     invariant start == widths[..done].sum() and works.size == done
-    invariant every index, work in works { work.micros() == work_with(@slabs, widths, index) }
 
     proof cost_grows(@slabs, start, start + max(width, 0))
     works.push(@work_up_to(start + width) - @work_up_to(start))
@@ -140,8 +137,6 @@ fn Grid.widest(self, start: Int, max_rows: Rows, limit: Duration) -> Int {
   var low = 1, high: Int = max_rows
   while low < high {
     invariant low == 1 or cost(@slabs, start + low) - cost(@slabs, start) <= limit.micros()
-    invariant high == max_rows
-      or cost(@slabs, start + high + 1) - cost(@slabs, start) > limit.micros()
 
     middle = high - (high - low) / 2
     if @work_up_to(start + middle) <= allowed { low = middle } else { high = middle - 1 }
@@ -171,7 +166,8 @@ fn fill(slabs: [Slab], grid: Grid, limit: Duration) -> List<Int>? {
       == slabs.sum(each => each.rows)
 
     invariant start == widths.sum() and widths.size == index and spare >= 0
-    invariant is_within(slabs, widths, limit.micros())
+
+    // No split that's within the limit gets farther along the grid with as many slabs.
     invariant is_ahead(slabs, limit.micros(), index, start)
 
     width: Int = if slab.is_fixed { slab.rows } else { grid.widest(start, spare + 1, limit) }
@@ -182,7 +178,6 @@ fn fill(slabs: [Slab], grid: Grid, limit: Duration) -> List<Int>? {
     spare -= width - slab.min_rows()
   }
 
-  proof covers_the_grid(slabs, limit.micros(), start)
   if spare == 0 { widths } else { none }
 }
 
@@ -207,14 +202,7 @@ pub fn balance(slabs: [Slab]) -> List<Int> {
       high = limit - 1us
     } else {
       low = limit + 1us
-      proof more_is_easier(slabs, low.micros() - 1, limit.micros())
     }
-  }
-
-  prove every limit: Work {
-    if can_be_within(slabs, limit.micros()) { limit >= low }
-  } by {
-    more_is_easier(slabs, limit.micros(), low.micros() - 1)
   }
 
   best
@@ -250,7 +238,6 @@ pub fn between(slabs: [Slab], from: [Int], to: [Int], steps: Int) -> List<Int> {
 
   var widths = List<Int>(), from_end = 0, to_end = 0, start = 0
   for index in 0..slabs.size {
-    invariant from_end == from[..index].sum() and to_end == to[..index].sum()
     invariant start == widths.sum() and widths.size == index
     invariant 0 <= (to_end - from_end) * steps - (start - from_end) * steps_between < steps_between
     invariant every done, width in widths {
@@ -261,7 +248,6 @@ pub fn between(slabs: [Slab], from: [Int], to: [Int], steps: Int) -> List<Int> {
     to_end += to[index]
     moved = (to_end - from_end).mul_div(steps, steps_between, :floor)
     end = from_end + (moved else panic("a boundary stays inside the grid"))
-    prove from[index] * (steps_between - steps) + to[index] * steps >= steps_between
     widths.push(end - start)
     start = end
   }

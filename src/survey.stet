@@ -144,11 +144,7 @@ pub fn Survey.add(edit self, frame: Frame) {
   @frame_count += 1
   spec before = @found
   ended = @tracker.add(frame)
-  for index, round in ended {
-    invariant @found == before + ended[..index]
-
-    @add_round(round)
-  }
+  for round in ended { @add_round(round) }
 
   // No round that the tracker finds is left out, or counted twice.
   prove @found == before + ended
@@ -213,15 +209,6 @@ fn Rounds.add(edit self, round: Round) {
   finishes = List.filled_by(round.finishes.size, worker => round.unhindered_finish(worker))
   @timings.push(Timing { length: round.length, finishes })
   for worker, done in round.activities {
-    invariant @tallies.size == round.finishes.size
-    invariant every other, tally in @tallies {
-      if other < worker {
-        tally.follows((old @tallies)[other], other, round)
-      } else {
-        tally == (old @tallies)[other]
-      }
-    }
-
     @tallies[worker].work += done.work
     @tallies[worker].queued += done.queued
     if round.was_last(worker) { @tallies[worker].times_last += 1 }

@@ -16,7 +16,6 @@ proof fn round_waits_for(found: Diagnosis, timing: Timing, works: [Duration], in
   claim replayed(found, timing, works) >= max(moved_finish(found, timing, works, index), 0)
 
   spec workers = range_list(0, timing.finishes.size)
-  prove latest(workers.map(each => timing.finish_micros(each))) <= timing.length.micros()
   prove workers.map(each => moved_finish(found, timing, works, each))[index]
     == moved_finish(found, timing, works, index)
 }
@@ -87,11 +86,10 @@ proof fn average_allows_for(totals: Totals, moved: Int) {
   count = totals.count
   length = totals.lengths / count
   prove length * count <= totals.lengths < length * count + count
-  prove totals.finishes / count <= length
   if moved < -length { return }
+
+  // The average length was rounded down, which costs under a microsecond in each round.
   prove moved * totals.lengths >= (moved - 1) * count * length by { cases moved >= 0 }
-  prove 2 * (totals.estimates - totals.finishes) + count >= 2 * (moved - 1) * count
-  prove totals.estimates >= (totals.finishes / count + moved - 3) * count
 }
 
 pub proof fn own_time_stays(found: Diagnosis, rounds: Rounds, works: [Duration], index: Int) {

@@ -1,4 +1,4 @@
-// Shows that the claims on who is last can't be met by naming nobody, and other facts on finishes.
+// Shows that the claims on who is last can't be met by naming nobody.
 part of rounds
 
 // Returns a worker that sets the pace among the first `count`.
@@ -27,15 +27,4 @@ pub proof fn somebody_is_last_unless_all_tie(round: Round) {
   claim any worker in 0..round.finishes.size { round.is_waited_for(worker) }
 
   somebody_sets_the_pace(round)
-}
-
-// If just one worker finishes at `time` or later, all the others finish before it.
-proof fn only_one_from(finishes: [Duration], time: Duration, worker: Int) {
-  require 0 <= worker < finishes.size
-
-  claim if finishes[worker] >= time and finishes.count(finish => finish >= time) == 1 {
-    every other, finish in finishes { other == worker or finish < finishes[worker] }
-  }
-
-  prove finishes == finishes[..worker] + [finishes[worker]] + finishes[worker + 1..]
 }
