@@ -3,6 +3,7 @@
 ## Open questions about the spec
 
 - Is a worker that's last in only some rounds "the last worker" of rule 10? I decide it for each round, so its sleeps count as waiting in the others, and the saving can be too large. Keeping them all would instead hold its waits for a neighbor against it, which breaks rule 9.
+- How short a watch does rule 8 cover? With fewer than 20 steps, workers that start apart may be told that no rounds were found, or too few. They're offered no rebalancing either way. I left that, since so few wakeups could also be sleeps inside one long round.
 
 ## Rules that must always hold
 
