@@ -84,8 +84,13 @@ fn Life.sample(self, time: Duration) -> Sample {
   }
 }
 
-// A worker sleeps for reasons of its own, after `percent` of its work in each round.
-pub data OwnSleep { worker: Int, percent: Int, length: Duration }
+// A worker sleeps for reasons of its own, after `percent` of its work.
+pub data OwnSleep {
+  worker: Int,
+  percent: Int,
+  length: Duration,
+  only_round: Int? = none,  // counted from 0; by default it sleeps in them all
+}
 
 // `rounds` has each worker's load for each round of a step. With no barrier, the workers only
 // exchange their edges.
@@ -104,11 +109,18 @@ fn percent_of(load: Load, percent: Int) -> Action {
 }
 
 // What a worker does in a round before it reaches the barrier.
-fn Messaging.slab_actions(self, worker: Int, load: Load, edges: [Action]) -> List<Action> {
+fn Messaging.slab_actions(
+  self,
+  worker: Int,
+  round: Int,
+  load: Load,
+  edges: [Action],
+) -> List<Action> {
   var breaks = List<(Int, List<Action>)>()
   if @exchange_percent is some(percent) { breaks.push((percent, edges)) }
   for own in @own_sleeps {
-    if own.worker == worker { breaks.push((own.percent, [Action.sleep(own.length)])) }
+    if own.worker != worker or (own.only_round else round) != round { continue }
+    breaks.push((own.percent, [Action.sleep(own.length)]))
   }
 
   var actions = List<Action>(), done = 0
@@ -125,10 +137,11 @@ const wakeup_time = 30us
 fn Messaging.play_round(self, loads: [Load], edit lives: List<Life>) {
   var to_do = List<Deque<Action>>(), sent = Map<(Int, Int), Deque<Duration>>()
   for worker, load in loads {
+    round = lives[worker].starts.size
     lives[worker].starts.push(lives[worker].now)
     edges = edge_actions(worker, loads.size, @is_acknowledged)
     waiting = @barrier.map(kind => kind.actions(worker, loads.size, edges)) else edges
-    to_do.push(Deque.of(@slab_actions(worker, load, edges) + waiting))
+    to_do.push(Deque.of(@slab_actions(worker, round, load, edges) + waiting))
   }
 
   while to_do.any(actions => not actions.is_empty()) {

@@ -614,6 +614,24 @@ test "a worker with a rival keeps its share while a heavier one is narrowed, on 
   expect found.cause(slowed) == :competition and proposal.widths[slowed] == 100
 }
 
+// One worker stops for a second in one round, as it might to write a checkpoint.
+fn with_checkpoint(loads: List<Load>, worker: Int) -> Messaging {
+  own_sleeps = [OwnSleep { worker, percent: 50, length: 1s, only_round: 10 }]
+  Messaging { rounds: [loads], barrier: :plain, own_sleeps }
+}
+
+test "a light worker's checkpoint doesn't hide what the other rounds would save" {
+  // Twenty rounds take 1,960 ms. With even work, they would take 1,600.
+  outcome = watch(with_checkpoint(loads_of([10, 50, 30]), worker: 0), 2030ms)
+  outcome.expect_proposal([140, 60, 100], saving_percent: 18)
+}
+
+test "a heavy worker's checkpoint isn't a reason to make the other rounds slower" {
+  // Any row that the first worker gives up goes to the second, which finishes just before it.
+  loads = [Load { work: 50ms }, Load { work: 24500us, queued: 24500us }, Load { work: 10ms }]
+  expect watch(with_checkpoint(loads, worker: 0), 2070ms) is :clear(_, :keep)
+}
+
 // Watches a recording of real workers, and gives each 100 rows.
 fn replay(name: Str) -> Verdict {
   frames = recorded.frames_of(name)
