@@ -39,6 +39,7 @@
 - A worker has competition if it's queued for more than a tenth as long as it works, and for more than 0.5 ms a round.
 - A worker has more work if it's over 2% above the average, or over 10% if it has competition. One with both may have its slab changed, by its work alone.
 - Time that's lost to a disk, a stop signal, a CPU quota or a hypervisor isn't competition, and is expected to stay as it is.
+- A change in a worker's work is shared among the rounds by how long their busiest workers computed, and not by their lengths.
 - Workers that finish between the same two samples are last together. If that's all of them, nobody is last, and their sleeps are still their own.
 - But of those, one that woke in the round's last eighth, from a sleep of more than a sample, isn't last if another didn't.
 - A worker that wakes alone in the round's last eighth, and computes until the others wake together, is last. That's unless it woke just as the last of them finished, when it was the first to be released.

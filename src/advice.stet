@@ -24,13 +24,12 @@ spec fn nearest(numerator: Int, denominator: Int) -> Int {
 
 // The estimate is worked out in microseconds, since Durations would stop at their limit and be
 // wrong.
-fn scaled(micros: Int, numerator: Duration, denominator: Duration) -> Int {
-  require denominator > 0s
+fn scaled(micros: Int, numerator: Int, denominator: Int) -> Int {
+  require denominator > 0
 
-  claim result == nearest(micros * numerator.micros(), denominator.micros())
+  claim result == nearest(micros * numerator, denominator)
 
-  micros.mul_div(numerator.micros(), denominator.micros(), :half_even)
-    else panic("a round lasts less than centuries")
+  micros.mul_div(numerator, denominator, :half_even) else panic("a round lasts less than centuries")
 }
 
 spec fn expected_delay(worker: Worker, work: Duration) -> Int {
@@ -54,7 +53,7 @@ fn delay(found: Diagnosis, index: Size, work: Duration) -> Int {
   change = work.micros() - worker.work.micros()
   has_rival = found.cause(index) is :competition | :both
   if has_rival and worker.work > 0s {
-    change + scaled(change, worker.queued, worker.work)
+    change + scaled(change, worker.queued.micros(), worker.work.micros())
   } else {
     change
   }
@@ -72,7 +71,8 @@ spec fn latest(times: [Int]) -> Int {
 spec fn moved_finish(found: Diagnosis, timing: Timing, works: [Duration], index: Int) -> Int {
   worker = found.workers.get(index) else return 0
   moved = expected_delay(worker, works.get(index) else worker.work)
-  timing.finish_micros(index) + nearest(moved * timing.length.micros(), found.round_length.micros())
+  timing.finish_micros(index)
+    + nearest(moved * (timing.busy_time.micros() * found.round_count), found.busy_micros)
 }
 
 // A round ends as much sooner or later as its latest finish does.
@@ -98,6 +98,9 @@ fn replay(found: Diagnosis, timings: [Timing], works: [Duration]) -> Duration {
   for done, timing in timings {
     invariant total == timings[..done].sum(each => replayed(found, each, works))
 
+    // A step may have a long round and a short one, which share the change by how long they're
+    // busy. A pause makes a round longer, but gives it no more work to move.
+    share = timing.busy_time.micros() * found.round_count
     var last_before = 0, last_after = 0
     for index, finish in timing.finishes {
       invariant last_before == latest(range_list(0, index).map(each => timing.finish_micros(each)))
@@ -105,9 +108,7 @@ fn replay(found: Diagnosis, timings: [Timing], works: [Duration]) -> Duration {
         == latest(range_list(0, index).map(each => moved_finish(found, timing, works, each)))
 
       last_before = max(last_before, finish.micros())
-
-      // A step may have a long round and a short one, which share the change by their lengths.
-      moved = scaled(delays[index], timing.length, found.round_length)
+      moved = scaled(delays[index], share, found.busy_micros)
       last_after = max(last_after, finish.micros() + moved)
     }
 
@@ -161,7 +162,7 @@ pub spec fn is_best_choice(
 // Returns none unless some split is expected to be clearly faster. `timings` are the rounds that
 // `found` describes.
 pub fn propose(found: Diagnosis, timings: [Timing], widths: [Rows]) -> Proposal? {
-  require widths.size == found.workers.size, found.round_length > 0s
+  require widths.size == found.workers.size, found.round_length > 0s, found.busy_micros > 0
 
   // The slabs are at least one row each, and cover the grid exactly.
   claim if result is some(proposal) {

@@ -28,6 +28,16 @@ test "the barrier's own time isn't counted as a saving" {
   expect_proposal(advise(simulation, [10, 30]), [20, 20], 30ms)
 }
 
+test "the kernel's ticks don't shrink the saving on short rounds" {
+  tick = each(1ms, 4ms, 10ms)
+
+  // The second worker never sleeps, so its processor time only moves at a tick.
+  var frames = of_ms([3, 13, 8]).frames(1s)
+  for edit frame in frames { frame.samples[1].work = frame.at.round_down(tick) }
+  :clear(rounds) = survey_of(frames).finding() else panic("the rounds should be clear")
+  expect_proposal(propose(diagnosis.of(rounds), rounds.timings, [3, 13, 8]), [8, 8, 8], 8ms)
+}
+
 test "a split that's nearly even is left alone" {
   expect advise(of_ms([100, 102, 101]), [1000, 1020, 1010]) is none
 }
@@ -63,8 +73,8 @@ test "a worker with a rival slides part of the way, if all of it would make it l
 test "workers that take turns at being slow gain nothing" {
   // The first has more work on average, but each round would only wait longer for the other.
   timings = [
-    Timing { length: 40ms, finishes: [40ms, 10ms] },
-    Timing { length: 40ms, finishes: [20ms, 40ms] },
+    Timing { length: 40ms, busy_time: 40ms, finishes: [40ms, 10ms] },
+    Timing { length: 40ms, busy_time: 40ms, finishes: [20ms, 40ms] },
   ]
   rounds = Rounds { timings, tallies: [Tally { work: 60ms }, Tally { work: 50ms }] }
   expect propose(diagnosis.of(rounds), timings, [300, 250]) is none

@@ -12,7 +12,12 @@ pub spec fn Worker.own_micros(self) -> Int {
   @finish.micros() - @work.micros() - max(@queued.micros(), 0)
 }
 
-pub data Diagnosis { round_count: Size, round_length: Duration, workers: List<Worker> }
+pub data Diagnosis {
+  round_count: Size,
+  round_length: Duration,
+  busy_micros: Int,  // the busy time of all the rounds together
+  workers: List<Worker>,
+}
 
 // This adds up microseconds, since a sum of Durations would stop at their limit and be wrong.
 fn average(times: [Duration]) -> Duration {
@@ -23,12 +28,13 @@ fn average(times: [Duration]) -> Duration {
   times.sum(time => time.micros()) / times.size * 1us
 }
 
-// Each figure is the average of the rounds, rounded to a whole microsecond toward zero.
+// Each time is the average of the rounds, rounded to a whole microsecond toward zero.
 pub spec fn Diagnosis.describes(self, rounds: Rounds) -> Bool {
   count = rounds.timings.size
   @round_count == count
     and count > 0
     and @round_length.micros() == rounds.timings.sum(timing => timing.length.micros()) / count
+    and @busy_micros == rounds.timings.sum(timing => timing.busy_time.micros())
     and @workers.size == rounds.tallies.size
     and every i, worker in @workers {
       worker.work.micros() == rounds.tallies[i].work.micros() / count
@@ -52,7 +58,8 @@ pub fn of(rounds: Rounds) -> Diagnosis {
   })
 
   round_length = average(rounds.timings.map(timing => timing.length))
-  Diagnosis { round_count: count, round_length, workers }
+  busy_micros = rounds.timings.sum(timing => timing.busy_time.micros())
+  Diagnosis { round_count: count, round_length, busy_micros, workers }
 }
 
 pub spec fn Diagnosis.average_micros(self) -> Int {

@@ -58,7 +58,7 @@ test cause_beside_20ms {
 
 fn stragglers_of(times_last: [Size], queued: Duration = 1ms) -> List<Size> {
   workers = times_last.map(times => Worker { work: 1ms, queued, finish: 1ms, times_last: times })
-  Diagnosis { round_count: 100, round_length: 1ms, workers }.stragglers()
+  Diagnosis { round_count: 100, round_length: 1ms, busy_micros: 100_000, workers }.stragglers()
 }
 
 test "several workers may take turns at being last" {

@@ -4,7 +4,13 @@ import ./lockstep { drawn, survey_of }
 // Reports on 10 rounds of 40 ms, in which the second worker has 20 ms of work and nothing else.
 fn conclusion(first: Worker, second_times_last: Size = 0) -> Text {
   second = Worker { work: 20ms, queued: 0s, finish: 20ms, times_last: second_times_last }
-  found = Diagnosis { round_count: 10, round_length: 40ms, workers: [first, second] }
+  found = Diagnosis {
+    round_count: 10,
+    round_length: 40ms,
+    busy_micros: max(first.work, second.work).micros() * 10,
+    workers: [first, second],
+  }
+
   stragglers([11, 12], found).split_text("\n\n").list()[2..].join("\n")
 }
 
@@ -91,7 +97,7 @@ test "each worker's cause is listed, and only one with just a rival is said to k
     Worker { work, queued, finish: work + queued, times_last: 0 }
   })
 
-  found = Diagnosis { round_count: 10, round_length: 40ms, workers }
+  found = Diagnosis { round_count: 10, round_length: 40ms, busy_micros: 300_000, workers }
   expect workers_table([11, 12, 13, 14], found) == """
     worker  pid     work   queued  waiting  last  slowed by
          1   11  10.0 ms   0.0 ms  30.0 ms     0

@@ -553,6 +553,25 @@ pub fn Round.work(self) -> Duration {
 
 pub spec fn Round.slab_work(self) -> Duration { activity.total(@activities.map(done => done.work)) }
 
+// The kernel brings a worker's processor time up to date when it sleeps, and otherwise at each
+// tick.
+const max_tick = 10ms
+
+// How long the busiest worker computed. If it never slept, its count may be a tick ahead or behind.
+pub fn Round.busy_time(self) -> Duration {
+  claim result <= @length and every done in @activities { result >= min(done.work, @length) }
+
+  // However long a pause makes the round, it adds no more than a tick to this.
+  claim any done in @activities { result <= done.work + 10ms }
+
+  times = @activities.map(done => {
+    if done.sleeps > 0 { return done.work }
+    (@length - done.queued).clamp(done.work, done.work + max_tick)
+  })
+
+  min(times.max() else panic("a round has workers"), @length)
+}
+
 // The worker finished after the other, or with it and not just after a wait that the other lacked.
 spec fn Round.is_no_sooner(self, worker: Int, other: Int) -> Bool {
   require 0 <= worker < @finishes.size, 0 <= other < @finishes.size

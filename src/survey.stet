@@ -49,7 +49,7 @@ fn quality_of(round: Round) -> Quality {
 }
 
 // Each finish leaves out the time that the worker spent waiting for others before it.
-pub data Timing { length: Duration, finishes: List<Duration> }
+pub data Timing { length: Duration, busy_time: Duration, finishes: List<Duration> }
 
 pub spec fn Timing.finish_micros(self, worker: Int) -> Int {
   (@finishes.get(worker) else 0s).micros()
@@ -68,6 +68,7 @@ pub data Rounds { timings: List<Timing>, tallies: List<Tally> }
 // The timing has each worker's finish, less its sleeps unless it set the pace.
 spec fn Timing.is_of(self, round: Round) -> Bool {
   @length == round.length
+    and @busy_time == round.busy_time()
     and @finishes.size == round.finishes.size
     and every worker, finish in round.finishes {
       @finishes[worker]
@@ -207,7 +208,7 @@ fn Rounds.add(edit self, round: Round) {
   claim every worker, tally in @tallies { tally.follows((old @tallies)[worker], worker, round) }
 
   finishes = List.filled_by(round.finishes.size, worker => round.unhindered_finish(worker))
-  @timings.push(Timing { length: round.length, finishes })
+  @timings.push(Timing { length: round.length, busy_time: round.busy_time(), finishes })
   for worker, done in round.activities {
     @tallies[worker].work += done.work
     @tallies[worker].queued += done.queued

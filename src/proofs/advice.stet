@@ -20,45 +20,49 @@ proof fn round_waits_for(found: Diagnosis, timing: Timing, works: [Duration], in
     == moved_finish(found, timing, works, index)
 }
 
-// Some rounds' totals, in microseconds: their lengths, one worker's finishes, and their new
+// Some rounds' totals, in microseconds: their busy times, one worker's finishes, and their new
 // lengths.
-spec data Totals { count: Int, lengths: Int, finishes: Int, estimates: Int }
+spec data Totals { count: Int, busy: Int, finishes: Int, estimates: Int }
 
 spec fn totals_of(found: Diagnosis, timings: [Timing], works: [Duration], index: Int) -> Totals {
   Totals {
     count: timings.size,
-    lengths: timings.sum(timing => timing.length.micros()),
+    busy: timings.sum(timing => timing.busy_time.micros()),
     finishes: timings.sum(timing => timing.finish_micros(index)),
     estimates: timings.sum(timing => replayed(found, timing, works)),
   }
 }
 
-// The estimates allow for the rounds' shares of a delay, but for half a microsecond each.
-spec fn Totals.allow_for(self, moved: Int, round_length: Int) -> Bool {
+// The estimates allow for these rounds' shares of a delay in each of `all_count` rounds, but for
+// half a microsecond each.
+spec fn Totals.allow_for(self, moved: Int, all_count: Int, all_busy: Int) -> Bool {
   @estimates >= 0
-    and @finishes <= @lengths
-    and (2 * (@estimates - @finishes) + @count) * round_length >= 2 * moved * @lengths
+    and (2 * (@estimates - @finishes) + @count) * all_busy >= 2 * moved * (@busy * all_count)
 }
 
-proof fn one_more_round(before: Totals, after: Totals, moved: Int, round_length: Int) {
-  require round_length > 0, before.allow_for(moved, round_length), after.count == before.count + 1
-  require after.finishes - before.finishes <= after.lengths - before.lengths
+proof fn one_more_round(before: Totals, after: Totals, moved: Int, all_count: Int, all_busy: Int) {
+  require all_busy > 0,
+    before.allow_for(moved, all_count, all_busy),
+    after.count == before.count + 1
   require after.estimates - before.estimates >= max(
     after.finishes
       - before.finishes
-      + nearest(moved * (after.lengths - before.lengths), round_length),
+      + nearest(moved * ((after.busy - before.busy) * all_count), all_busy),
     0,
   )
 
-  claim after.allow_for(moved, round_length)
+  claim after.allow_for(moved, all_count, all_busy)
 }
 
 proof fn rounds_wait_for(found: Diagnosis, timings: [Timing], works: [Duration], index: Int) {
-  require 0 <= index < found.workers.size, works.size == found.workers.size, found.round_length > 0s
+  require 0 <= index < found.workers.size, works.size == found.workers.size, found.busy_micros > 0
   require every timing in timings { timing.is_in_order() and timing.finishes.size == works.size }
 
-  claim totals_of(found, timings, works, index)
-    .allow_for(expected_delay(found.workers[index], works[index]), found.round_length.micros())
+  claim totals_of(found, timings, works, index).allow_for(
+    expected_delay(found.workers[index], works[index]),
+    found.round_count,
+    found.busy_micros,
+  )
 
   last = timings.last() else return
   earlier = timings[..timings.size - 1]
@@ -66,34 +70,28 @@ proof fn rounds_wait_for(found: Diagnosis, timings: [Timing], works: [Duration],
   round_waits_for(found, last, works, index)
   before = totals_of(found, earlier, works, index)
   after = totals_of(found, timings, works, index)
-  prove after.lengths - before.lengths == last.length.micros()
+  prove after.busy - before.busy == last.busy_time.micros()
   prove after.finishes - before.finishes == last.finish_micros(index)
   prove after.estimates - before.estimates == replayed(found, last, works)
   one_more_round(
     before,
     after,
     expected_delay(found.workers[index], works[index]),
-    found.round_length.micros(),
+    found.round_count,
+    found.busy_micros,
   )
 }
 
 proof fn average_allows_for(totals: Totals, moved: Int) {
-  require totals.count > 0, totals.lengths / totals.count > 0
-  require totals.allow_for(moved, totals.lengths / totals.count)
+  require totals.count > 0, totals.busy > 0, totals.allow_for(moved, totals.count, totals.busy)
 
   claim totals.estimates / totals.count >= totals.finishes / totals.count + moved - 3
 
-  count = totals.count
-  length = totals.lengths / count
-  prove length * count <= totals.lengths < length * count + count
-  if moved < -length { return }
-
-  // The average length was rounded down, which costs under a microsecond in each round.
-  prove moved * totals.lengths >= (moved - 1) * count * length by { cases moved >= 0 }
+  prove 2 * (totals.estimates - totals.finishes) + totals.count >= 2 * moved * totals.count
 }
 
 pub proof fn own_time_stays(found: Diagnosis, rounds: Rounds, works: [Duration], index: Int) {
-  require found.describes(rounds), found.round_length > 0s
+  require found.describes(rounds), found.busy_micros > 0
   require 0 <= index < found.workers.size, works.size == found.workers.size
   require every timing in rounds.timings {
     timing.is_in_order() and timing.finishes.size == works.size
