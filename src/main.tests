@@ -129,6 +129,14 @@ test "a worker's exit ends the watch, and what was seen is reported" with scenar
   })
 }
 
+test "a worker that has already exited is refused" with scenarios {
+  with_workers([11, 12], () => {
+    publish(12, Sample { ..starting, state: :exited })
+    expect run_command("11 12")
+      == CommandResult { exit_code: 2, stderr: "waitsfor: there is no process 12\n" }
+  })
+}
+
 test "a signal ends the watch, and what was seen is reported" with scenarios {
   with_workers([11, 12], () => {
     watcher = start_command("11 12 --for 1h")
