@@ -58,6 +58,9 @@ fn run(options: Options) -> u8 {
     pids == options.pids and verdict.of(reported, options.widths?.rows) returned given
   }
 
+  // Both exit codes come with a report.
+  claim if succeeds { report.write returned _ and io.write_stdout returned _ }
+
   var so_far: Survey? = none
 
   // A signal only cuts the watch short, and what was seen until then is still reported.
