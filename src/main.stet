@@ -74,7 +74,7 @@ fn run(options: Options) -> u8 {
     Log.line("waitsfor: process {pid} exited, which ended the watch")
   }
 
-  watched = so_far else return 1
+  watched = so_far else panic("a watch that isn't refused has a frame")
   outcome = verdict.of(watched, options.widths?.rows)
   io.write_stdout(report.write(options.pids, watched, outcome))
   if outcome is :unclear(_) { 1 } else { 0 }

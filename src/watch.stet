@@ -77,14 +77,22 @@ expect default_pause(600us) == 9ms
 fn own_processor_time() -> Duration { Process.read_clock(:thread) / 1000 * 1us }
 
 // Passes a frame to `handle` after each `interval`, until `length` has passed, a worker exits or
-// the task is canceled.
+// the task is canceled. A worker that exits before the first frame can't be watched at all.
 pub fn run(pids: [Pid], length: Duration, interval: Duration?, handle: fn(Frame)) -> Ending {
   var probes = pids.map(pid => Probe.open(pid)), frame_count = 0
   start = Clock.monotonic()
   spent_before = own_processor_time()
   loop {
     var samples = List<Sample>()
-    for edit probe in probes { samples.push(probe.read() else return :exited(probe.pid)) }
+    for edit probe in probes {
+      found = probe.read() else {
+        if frame_count == 0 { fail Error.no_such_process(probe.pid) }
+        return :exited(probe.pid)
+      }
+
+      samples.push(found)
+    }
+
     at = Clock.monotonic() - start
     handle(Frame { at, samples })
     frame_count += 1
