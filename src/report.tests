@@ -1,5 +1,6 @@
 import ./diagnosis { Worker }
-import ./lockstep { drawn, survey_of }
+import ./lockstep { Load, drawn, survey_of }
+import ./messaging { Barrier, Messaging, OwnSleep }
 
 // Reports on 10 rounds of 40 ms, in which the second worker has 20 ms of work and nothing else.
 fn conclusion(first: Worker, second_times_last: Size = 0) -> Text {
@@ -111,4 +112,34 @@ test "each worker's cause is listed, and only one with just a rival is said to k
   text = recommendation(found, each(Advice.keep, Advice.change([10, 30, 10, 30], proposal)))
   expect text.lines().filter(line => line.contains("keeps its share"))
     == ["Worker 3 keeps its share, since it's slowed only by competition."]
+}
+
+// Reports on workers with 100 rows each, one of which has a sleep of its own in every round.
+fn report_on(works: [Int], own: OwnSleep, barrier: Barrier = :plain, seed: Int = 0) -> Text {
+  rounds = [works.map(work => Load { work: 1ms * work })]
+  watched = survey_of(Messaging { rounds, barrier, own_sleeps: [own] }.frames(850ms, seed))
+  widths: List<Rows> = works.map(_ => Rows(100))
+  write(List.filled_by(works.size, worker => 11 + worker), watched, verdict.of(watched, widths))
+}
+
+// Returns the milliseconds that follow `words` in a report.
+fn time_after(words: Str, text: Str) -> Duration? {
+  rest = try text.cut_text(words).1
+  1us * try (try (try rest.words().first()).to_float() * 1000.0).to_int()
+}
+
+fn expect_time_after(words: Str, text: Str, expected: Duration) {
+  time = time_after(words, text) else panic("expected {words} in {text}")
+  expect (time - expected).abs() <= 2500us
+}
+
+test "a little more work doesn't hide that the last worker sleeps for half of the round" {
+  text = report_on([20, 22, 20], OwnSleep { worker: 1, percent: 50, length: 22ms })
+  expect text.contains("Everyone waits for worker 2 ") and text.contains("It has more work")
+  expect_time_after("loses", text, 22ms)
+}
+
+test "I'm told if the worker that's named as last is itself kept waiting" {
+  text = report_on([20, 30, 10], OwnSleep { worker: 0, percent: 100, length: 40ms })
+  expect_time_after("All of them then wait for", text, 30ms)
 }
