@@ -143,3 +143,40 @@ test "I'm told if the worker that's named as last is itself kept waiting" {
   text = report_on([20, 30, 10], OwnSleep { worker: 0, percent: 100, length: 40ms })
   expect_time_after("All of them then wait for", text, 30ms)
 }
+
+type OtherMs = Int where 5 <= it <= 85
+type Others = List<OtherMs> where 3 <= it.size <= 7
+type SleepMs = Int where 15 <= it <= 60
+type Percent = Int where 1 <= it <= 100
+
+test "a long sleep that everyone waits for is in the report, wherever it falls" (
+  others: Others,
+  place: u8,
+  sleep: SleepMs,
+  percent: Percent,
+  is_at_the_end: Bool,
+  barrier: Barrier,
+  seed: u8,
+) {
+  worker = Int(place) % (others.size + 1)
+  works: List<Int> =
+    others[..worker].map(ms => Int(ms)) + [100 - sleep] + others[worker..].map(ms => Int(ms))
+  own = OwnSleep { worker, percent: if is_at_the_end { 100 } else { percent }, length: 1ms * sleep }
+
+  // Its end passes for a release if nobody waits through it, or if another worker finishes just
+  // then.
+  woke = 10us * works[worker] * own.percent + own.length
+  if others.all(work => 1ms * work + 2500us > woke) { return }
+  if others.any(work => (1ms * work - woke).abs() < 2500us) { return }
+
+  // With only a few samples of work after it, it's seen one way in some rounds and one in others.
+  if 95ms < woke < 99500us { return }
+
+  text = report_on(works, own, barrier, seed)
+  if woke <= 95ms {
+    expect text.contains("waits for worker {worker + 1} ") and not text.contains("All of them")
+    expect_time_after("loses", text, own.length)
+  } else {
+    expect_time_after("All of them then wait for", text, 100ms - 1ms * (works.max() else 0))
+  }
+}
