@@ -45,5 +45,7 @@
 - A worker that wakes alone in the round's last eighth, and computes until the others wake together, is last. That's unless it woke just as the last of them finished, when it was the first to be released.
 - Who is last, and so whose sleeps are its own, is decided for each round by itself.
 - The report names the worker that's most often last, and any other that's last in a quarter of the rounds and has more work or competition.
+- If a worker that's named loses over a tenth of the round off the processor, the report says so, whatever else slows it.
+- If over a tenth of the average round comes after the last finish, the report warns that the real straggler may be another. It still proposes slabs, and expects that time to stay.
 - A split is proposed only if it's expected to save at least 2%.
 - Workers are numbered from 1, and rows from 0.

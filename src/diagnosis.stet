@@ -15,7 +15,8 @@ pub spec fn Worker.own_micros(self) -> Int {
 pub data Diagnosis {
   round_count: Size,
   round_length: Duration,
-  busy_micros: Int,  // the busy time of all the rounds together
+  busy_micros: Int,            // the busy time of all the rounds together
+  shared_wait: Duration = 0s,  // from the last finish to the release
   workers: List<Worker>,
 }
 
@@ -35,6 +36,7 @@ pub spec fn Diagnosis.describes(self, rounds: Rounds) -> Bool {
     and count > 0
     and @round_length.micros() == rounds.timings.sum(timing => timing.length.micros()) / count
     and @busy_micros == rounds.timings.sum(timing => timing.busy_time.micros())
+    and @shared_wait.micros() == rounds.timings.sum(timing => timing.shared_wait().micros()) / count
     and @workers.size == rounds.tallies.size
     and every i, worker in @workers {
       worker.work.micros() == rounds.tallies[i].work.micros() / count
@@ -59,7 +61,8 @@ pub fn of(rounds: Rounds) -> Diagnosis {
 
   round_length = average(rounds.timings.map(timing => timing.length))
   busy_micros = rounds.timings.sum(timing => timing.busy_time.micros())
-  Diagnosis { round_count: count, round_length, busy_micros, workers }
+  shared_wait = average(rounds.timings.map(timing => timing.shared_wait()))
+  Diagnosis { round_count: count, round_length, busy_micros, shared_wait, workers }
 }
 
 pub spec fn Diagnosis.average_micros(self) -> Int {

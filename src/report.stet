@@ -65,24 +65,36 @@ fn workers_table(pids: [Int], found: Diagnosis) -> Text {
   unicode.format_table(rows, [:right; 6])
 }
 
+fn is_worth_saying(time: Duration, found: Diagnosis) -> Bool { time > found.round_length / 10 }
+
 fn reason(found: Diagnosis, index: Size) -> Text {
   worker = found.workers[index]
   average = found.average_work()
   extra = "{percent(worker.work - average, average)} above the average"
   queued = "queued for {percent(worker.queued, worker.work + worker.queued)} of the time that it could have run"
-  match found.cause(index) {
+  elsewhere = worker.finish - worker.work - worker.queued
+  lost = "loses {milliseconds(elsewhere)} a round off the processor, as to a disk or a CPU quota"
+  cause = match found.cause(index) {
     :more_work => "It has more work: {extra}."
     :competition => "It gets less processor time: it's {queued}."
     :both => "It has more work: {extra}.\nIt also gets less processor time: it's {queued}."
-    :nothing => {
-      elsewhere = worker.finish - worker.work - worker.queued
-      if elsewhere <= found.round_length / 10 {
-        return "It has neither clearly more work nor less processor time."
-      }
-
-      "It loses {milliseconds(elsewhere)} a round off the processor, as to a disk or a CPU quota."
-    }
+    :nothing if is_worth_saying(elsewhere, found) => return "It {lost}."
+    :nothing => "It has neither clearly more work nor less processor time."
   }
+
+  if is_worth_saying(elsewhere, found) { "{cause}\nIt also {lost}." } else { cause }
+}
+
+// Samples can't tell a slow barrier from a sleep at the very end of a worker's step.
+fn shared_wait(found: Diagnosis) -> Text {
+  if not is_worth_saying(found.shared_wait, found) { return "" }
+  """
+
+    All of them then wait for {milliseconds(found.shared_wait)} a round. Unless your barrier takes that long, the real
+    straggler is a worker that sleeps at the end of its step, or a process that you didn't name,
+    and new slabs may save less than is estimated, or nothing.
+
+    """
 }
 
 fn stragglers(pids: [Int], found: Diagnosis) -> Text {
@@ -100,7 +112,7 @@ fn stragglers(pids: [Int], found: Diagnosis) -> Text {
     text += "{reason(found, index)}\n"
   }
 
-  text
+  text + shared_wait(found)
 }
 
 fn slabs_table(present: [Rows], proposal: Proposal) -> Text {

@@ -51,6 +51,11 @@ fn quality_of(round: Round) -> Quality {
 // Each finish leaves out the time that the worker spent waiting for others before it.
 pub data Timing { length: Duration, busy_time: Duration, finishes: List<Duration> }
 
+// How long the round went on after every worker had finished.
+pub fn Timing.shared_wait(self) -> Duration {
+  @length - (@finishes.max() else panic("a round has workers"))
+}
+
 pub spec fn Timing.finish_micros(self, worker: Int) -> Int {
   (@finishes.get(worker) else 0s).micros()
 }
