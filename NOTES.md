@@ -2,7 +2,11 @@
 
 ## Open questions about the spec
 
-- Is a worker that's last in only some rounds "the last worker" of rule 10? I decide it for each round, so its sleeps count as waiting in the others, and the saving can be too large. Keeping them all would instead hold its waits for a neighbor against it, which breaks rule 9.
+- Is a worker that's last in only some rounds "the last worker" of rule 10? I decide it for each round, so its sleeps count as waiting in the others, and the saving can be too large. Keeping them all would instead hold its waits for a neighbor against it, which breaks rule 9. The advice can do harm: a worker with 20 ms of work and 20 ms of sleep was last in 70% of the rounds, 8% was promised, and the new slabs were 5% slower. When it was last in fewer than half, 24% was promised, and they were 4% slower. A middle way is to keep, in every round, the sleep that a worker usually has when it's last.
+- Should slabs be proposed when all the workers wait together at the end of a round? That may be a slow barrier, or a worker's sleep at the end of its step, where rules 5 and 10 don't hold. I propose them with a warning. Refusing would also refuse every slow barrier.
+- With two workers, should a very short sleep end a round? It does, since that's all that an even pair shows. So a pair with 30 and 46 ms of work, who each sleep for 0.1 ms midway, is told of three rounds a step and to keep its slabs, though 17% could be saved. Asking for a sleep of 5 ms would find no rounds for an even pair.
+- May a saving be promised for giving many rows to a very small slab? Such a worker is hardly ever queued, even if it has a rival or shares a processor with another worker. I take it to have a processor to itself, so 49% was promised where nothing was saved. The alternative is to limit how much a slab may grow at once, and ask for a second watch.
+- Should a cause be judged in just the rounds in which the worker is last? I go by the average round. So where two workers each have five times the other's work in alternate rounds, one is named, with no cause. And a rival that takes under a tenth isn't named, even if it's all that the others wait for.
 - How short a watch does rule 8 cover? With fewer than 20 steps, workers that start apart may be told that no rounds were found, or too few. They're offered no rebalancing either way. I left that, since so few wakeups could also be sleeps inside one long round.
 
 ## Rules that must always hold
