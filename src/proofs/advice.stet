@@ -86,8 +86,6 @@ proof fn average_allows_for(totals: Totals, moved: Int) {
   require totals.count > 0, totals.busy > 0, totals.allow_for(moved, totals.count, totals.busy)
 
   claim totals.estimates / totals.count >= totals.finishes / totals.count + moved - 3
-
-  prove 2 * (totals.estimates - totals.finishes) + totals.count >= 2 * moved * totals.count
 }
 
 pub proof fn own_time_stays(found: Diagnosis, rounds: Rounds, works: [Duration], index: Int) {
@@ -103,6 +101,7 @@ pub proof fn own_time_stays(found: Diagnosis, rounds: Rounds, works: [Duration],
   claim expected_micros(found, rounds.timings, works)
     >= works[index].micros() + found.workers[index].own_micros() - 3
 
+  // The prover finds this step by itself, but it's the reason that the worker's own time is safe.
   only_work_and_queueing_shrink(found.workers[index], works[index])
   rounds_wait_for(found, rounds.timings, works, index)
   totals = totals_of(found, rounds.timings, works, index)
