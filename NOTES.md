@@ -2,12 +2,7 @@
 
 ## Open questions about the spec
 
-- Is a worker that's last in only some rounds "the last worker" of rule 10? I decide it for each round, so its sleeps count as waiting in the others, and the saving can be too large. Keeping them all would instead hold its waits for a neighbor against it, which breaks rule 9. The advice can do harm: a worker with 20 ms of work and 20 ms of sleep was last in 70% of the rounds, 8% was promised, and the new slabs were 5% slower. When it was last in fewer than half, 24% was promised, and they were 4% slower. A middle way is to keep, in every round, the sleep that a worker usually has when it's last.
-- Should slabs be proposed when all the workers wait together at the end of a round? That may be a slow barrier, or a worker's sleep at the end of its step, where rules 5 and 10 don't hold. I propose them with a warning. Refusing would also refuse every slow barrier.
-- With two workers, should a very short sleep end a round? It does, since that's all that an even pair shows. So a pair with 30 and 46 ms of work, who each sleep for 0.1 ms midway, is told of three rounds a step and to keep its slabs, though 17% could be saved. Asking for a sleep of 5 ms would find no rounds for an even pair.
-- May a saving be promised for giving many rows to a very small slab? Such a worker is hardly ever queued, even if it has a rival or shares a processor with another worker. I take it to have a processor to itself, so 49% was promised where nothing was saved. The alternative is to limit how much a slab may grow at once, and ask for a second watch.
-- Should a cause be judged in just the rounds in which the worker is last? I go by the average round. So where two workers each have five times the other's work in alternate rounds, one is named, with no cause. And a rival that takes under a tenth isn't named, even if it's all that the others wait for.
-- How short a watch does rule 8 cover? With fewer than 20 steps, workers that start apart may be told that no rounds were found, or too few. They're offered no rebalancing either way. I left that, since so few wakeups could also be sleeps inside one long round.
+None.
 
 ## Rules that must always hold
 
@@ -18,7 +13,7 @@
 5. The worker that's named as last is the one the others wait for, and competition isn't mistaken for work.
 6. Watching never changes my simulation: the watcher only reads /proc.
 7. The rounds, the worker that's named and the estimated saving don't depend on how my workers pass their barrier.
-8. When my workers don't start their steps together, I'm told that they don't seem to be in lockstep, and offered no rebalancing.
+8. When my workers don't start their steps together, I'm told that they don't seem to be in lockstep, and offered no rebalancing. That covers watches of 20 steps or more. A shorter one still offers no rebalancing.
 9. Time that a worker spends waiting for a slower one is never held against giving it more rows.
 10. The time that the last worker spends in a sleep of its own is never promised as a saving.
 
@@ -26,8 +21,10 @@
 
 - A worker's share is its number of rows. A slab that keeps its share may still slide along the grid, all or part of the way that evens out the others. It isn't slid just to find it cheaper rows.
 - A cost belongs to the rows, and not to the worker. A slab's processor time is spread evenly over its rows, and a row takes its cost along when a boundary moves.
+- A small slab may grow without limit.
 - Workers that compete with each other have competition too.
 - A step with two stretches of computing, each ending at a barrier, is two rounds.
+- A very short sleep ends a round if all the workers but one sleep at that moment, since it looks just like a barrier after an even stretch of work.
 - A wakeup doesn't end a round if one worker stops computing at it while another computes straight through it.
 - Nor does it if a worker that has been waiting goes on waiting while others compute straight through it. If at most one does, as at a barrier, the waiting worker has to have slept through it, or been woken apart from the rest, or for less than half as much work as it had already done.
 - Nor does it if a worker that waited for the previous round's end, and has waited again since, computes straight through it beside one that hasn't. Both waits have to be 5 ms or longer.
@@ -40,6 +37,7 @@
 - Only clear rounds are reported. There have to be five, and they have to hold two thirds of the work in all the rounds that were found.
 - The rounds are also too brief if the median worker sleeps more than eight times for each clear round. From 128 workers on, each doubling allows one more.
 - When the rounds can't be judged, the report says why, and lists each worker's totals for the whole watch.
+- Causes go by the average round.
 - A worker has competition if it's queued for more than a tenth as long as it works, and for more than 0.5 ms a round.
 - A worker has more work if it's over 2% above the average, or over 10% if it has competition. One with both may have its slab changed, by its work alone.
 - Time that's lost to a disk, a stop signal, a CPU quota or a hypervisor isn't competition, and is expected to stay as it is.
@@ -47,7 +45,7 @@
 - Workers that finish between the same two samples are last together. If that's all of them, nobody is last, and their sleeps are still their own.
 - But of those, one that woke in the round's last eighth, from a sleep of more than a sample, isn't last if another didn't.
 - A worker that wakes alone in the round's last eighth, and computes until the others wake together, is last. That's unless it woke just as the last of them finished, when it was the first to be released.
-- Who is last, and so whose sleeps are its own, is decided for each round by itself.
+- Who is last, and so whose sleeps are its own, is decided for each round by itself. A worker that isn't last is taken to be waiting whenever it sleeps.
 - The report names the worker that's most often last, and any other that's last in a quarter of the rounds and has more work or competition.
 - If a worker that's named loses over a tenth of the round off the processor, the report says so, whatever else slows it.
 - If over a tenth of the average round comes after the last finish, the report warns that the real straggler may be another. It still proposes slabs, and expects that time to stay.

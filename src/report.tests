@@ -144,6 +144,12 @@ test "I'm told if the worker that's named as last is itself kept waiting" {
   expect_time_after("All of them then wait for", text, 30ms)
 }
 
+test "a sleep at the end of a step that's over before the last finish can't be seen" {
+  text = report_on([20, 50, 20], OwnSleep { worker: 0, percent: 100, length: 25ms })
+  expect not text.contains("All of them")
+  expect_time_after("A round would take about", text, 30ms)
+}
+
 type OtherMs = Int where 5 <= it <= 85
 type Others = List<OtherMs> where 3 <= it.size <= 7
 type SleepMs = Int where 15 <= it <= 60

@@ -532,6 +532,14 @@ test "workers with no barrier aren't in lockstep, even if one late wakeup looks 
   expect watch(simulation, 2s, seed: 193) == :unclear(:not_in_lockstep)
 }
 
+test "a very short sleep ends a round if all the workers but one sleep at that moment" {
+  works = each([30, 46], [30, 30, 46], [30, 30, 30, 46])
+  own_sleeps =
+    List.filled_by(works.size - 1, worker => OwnSleep { worker, percent: 50, length: 100us })
+  found = watch(Messaging { ..simulation_of(works, :plain), own_sleeps }).diagnosis()
+  expect (found.round_length - 23ms).abs() <= 1ms
+}
+
 test "a short watch of steps with an exchange is only too short" {
   expect watch(exchanging([60, 80, 40, 100]), 295ms) == :unclear(:too_few)
 }
