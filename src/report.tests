@@ -1,6 +1,8 @@
 import ./diagnosis { Worker }
 import ./lockstep { Load, drawn, survey_of }
 import ./messaging { Barrier, Messaging, OwnSleep }
+import ./recorded
+import ./sample { Frame }
 
 // Reports on 10 rounds of 40 ms, in which the second worker has 20 ms of work and nothing else.
 fn conclusion(first: Worker, second_times_last: Size = 0) -> Text {
@@ -114,12 +116,20 @@ test "each worker's cause is listed, and only one with just a rival is said to k
     == ["Worker 3 keeps its share, since it's slowed only by competition."]
 }
 
+// Each worker has 100 rows, unless `widths` are given.
+fn report_of(frames: [Frame], widths: List<Rows>? = none) -> Text {
+  watched = survey_of(frames)
+  present: List<Rows> = widths else frames[0].samples.map(_ => Rows(100))
+  write(List.filled_by(present.size, worker => 11 + worker), watched, verdict.of(watched, present))
+}
+
+fn simulation_of(works: [Int], barrier: Barrier = :plain) -> Messaging {
+  Messaging { rounds: [works.map(work => Load { work: 1ms * work })], barrier }
+}
+
 // Reports on workers with 100 rows each, one of which has a sleep of its own in every round.
 fn report_on(works: [Int], own: OwnSleep, barrier: Barrier = :plain, seed: Int = 0) -> Text {
-  rounds = [works.map(work => Load { work: 1ms * work })]
-  watched = survey_of(Messaging { rounds, barrier, own_sleeps: [own] }.frames(850ms, seed))
-  widths: List<Rows> = works.map(_ => Rows(100))
-  write(List.filled_by(works.size, worker => 11 + worker), watched, verdict.of(watched, widths))
+  report_of(Messaging { ..simulation_of(works, barrier), own_sleeps: [own] }.frames(850ms, seed))
 }
 
 // Returns the milliseconds that follow `words` in a report.
@@ -184,5 +194,79 @@ test "a long sleep that everyone waits for is in the report, wherever it falls" 
     expect_time_after("loses", text, own.length)
   } else {
     expect_time_after("All of them then wait for", text, 100ms - 1ms * (works.max() else 0))
+  }
+}
+
+fn proposed_widths(text: Str) -> List<Int>? {
+  line = (try text.cut_text("Proposed widths: ").1).cut('\n').0
+  line.split(',').filter_map(rows => rows.to_int())
+}
+
+// Allows 3 rows on a width.
+fn expect_advice(text: Str, widths: [Int], round_length: Duration) {
+  proposed = proposed_widths(text) else panic("expected a proposal in {text}")
+  for worker, width in widths { expect (proposed[worker] - width).abs() <= 3 }
+  expect_time_after("A round would take about", text, round_length)
+}
+
+const second_estimate = "If such sleeps are the workers' own, a round would take about"
+
+// Workers are numbered from 1 here, as in the report.
+fn expect_sleep_warning(text: Str, workers: [Int], round_length: Duration) {
+  expect workers.any(worker => text.contains("That takes worker {worker}'s sleeps partway"))
+  expect_time_after(second_estimate, text, round_length)
+}
+
+fn expect_no_warning(text: Str) {
+  expect text.lines().last()?.starts_with("A round would take about") == true
+}
+
+fn halfway(worker: Int, length: Duration) -> OwnSleep { OwnSleep { worker, percent: 50, length } }
+
+test "I'm warned if a sleep that's taken for a wait would make the new slabs slower" {
+  text = report_on([20, 50, 20], halfway(0, 25ms), each(Barrier.all))
+  expect_advice(text, [120, 60, 120], 30ms)
+  expect_sleep_warning(text, [1], 55ms)
+  expect text.ends_with("% slower than now.\n")
+}
+
+test "I'm warned if it would only make the saving smaller" {
+  text = report_on([20, 50, 20], halfway(0, 10ms))
+  expect_sleep_warning(text, [1], 40ms)
+  expect text.cut_text(second_estimate).1?.contains(" ms, a saving of ") == true
+}
+
+test "I'm warned of a sleeper that's last in only some of the rounds" {
+  steps = [[210, 475, 200], [190, 525, 195], [205, 485, 210], [195, 515, 190], [200, 500, 205]]
+  rounds = steps.map(works => works.map(work => Load { work: 100us * work }))
+  text = report_of(Messaging { rounds, barrier: :plain, own_sleeps: [halfway(0, 29ms)] }.frames(2s))
+  expect text.contains("Everyone waits for worker 2 ")
+  expect_sleep_warning(text, [1], 59ms)
+}
+
+test "there's no warning of a sleep that's in the estimate already" {
+  made_up = report_on([20, 40, 20], halfway(1, 20ms))
+  for text in [made_up, report_of(recorded.frames_of("sleeper"))] {
+    expect_advice(text, [117, 67, 116], 47ms)
+    expect_no_warning(text)
+  }
+}
+
+test "there's no warning of a wait at the barrier" {
+  text = report_of(simulation_of([20, 40, 30, 50], each(Barrier.all)).frames(1s))
+  expect_advice(text, [137, 96, 97, 70], 35ms)
+  expect_no_warning(text)
+}
+
+test "nor is there for real workers, on any of seven barriers" {
+  name = each("pthread", "python", "pipes", "collector", "exchange", "tree", "doubling")
+  expect_no_warning(report_of(recorded.frames_of(name)))
+}
+
+test "a wait for a neighbor's edges looks just like a sleep of a worker's own" {
+  made_up = Messaging { ..simulation_of([40, 80, 100, 60]), exchange_percent: 90 }.frames(1s)
+  for text in [report_of(made_up), report_of(recorded.frames_of("partway"))] {
+    expect_advice(text, [137, 83, 70, 110], 70ms)
+    expect_sleep_warning(text, [1, 4], 106ms)
   }
 }
