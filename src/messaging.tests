@@ -204,3 +204,23 @@ pub fn Messaging.frames(self, length: Duration, seed: Int = 0) -> List<Frame> {
     samples: List.filled_by(lives.size, worker => lives[worker].sample(time + read_time * worker)),
   })
 }
+
+// The same simulation on new slabs. Each had 100 rows, and a row takes its cost along.
+pub fn Messaging.with_widths(self, widths: [Int]) -> Messaging {
+  rounds = @rounds.map(loads => {
+    List.filled_by(loads.size, worker => {
+      start = widths[..worker].sum()
+      var work = 0s
+      for row in start..start + widths[worker] { work += loads[row / 100].work / 100 }
+      Load { work, queued: loads[worker].queued * work.micros() / loads[worker].work.micros() }
+    })
+  })
+
+  Messaging { ..self, rounds }
+}
+
+// When the tenth round ends, and the average length of the nine after the first.
+pub fn Messaging.ten_rounds(self) -> (Duration, Duration) {
+  starts = @starts(4s)[0]
+  (starts[10], (starts[10] - starts[1]) / 9)
+}

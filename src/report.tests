@@ -270,3 +270,113 @@ test "a wait for a neighbor's edges looks just like a sleep of a worker's own" {
     expect_sleep_warning(text, [1, 4], 106ms)
   }
 }
+
+// A slab's work, and how long its worker sleeps after what part of that.
+data Sleeper { work: SleeperMs, length: AnySleepMs, percent: PercentBefore }
+type SleeperMs = Int where 20 <= it <= 85
+type AnySleepMs = Int where 1 <= it <= 60
+type PercentBefore = Int where 0 <= it <= 85
+type Sleepers = List<Sleeper> where 1 <= it.size <= 2
+
+fn Sleeper.work_before(self) -> Duration { 10us * @work * @percent }
+fn Sleeper.woke(self) -> Duration { @work_before() + 1ms * @length }
+fn Sleeper.finish(self) -> Duration { 1ms * (@work + @length) }
+
+const two_samples = 2500us
+
+fn finishes_near(time: Duration, finishes: [Duration]) -> Int {
+  finishes.count(finish => (finish - time).abs() < two_samples)
+}
+
+// A sleep that ends in the round's last eighth looks like a wait at the barrier, if another worker
+// finishes just then, or together with the sleeper.
+fn Sleeper.may_pass_for_barrier(self, finishes: [Duration], round_length: Duration) -> Bool {
+  @woke() + two_samples > round_length * 7 / 8
+    and (finishes_near(@woke(), finishes) > 0 or finishes_near(@finish(), finishes) > 1)
+}
+
+// If both are so, it seems to take its steps from another worker, whenever the sleep ends.
+fn Sleeper.seems_out_of_step(self, finishes: [Duration]) -> Bool {
+  finishes_near(@woke(), finishes) > 0 and finishes_near(@finish(), finishes) > 1
+}
+
+const refusal = "No rebalancing is offered."
+
+// These keep clear of README.md's limits. Fewer than half of the workers sleep, a few samples of
+// work follow each sleep, and the worker with 2 ms of work waits through its end.
+test "whoever sleeps partway, the new slabs are as fast as the report's last estimate says" (
+  sleepers: Sleepers,
+  others: Others,
+  place: u8,
+  barrier: Barrier,
+  seed: u8,
+) {
+  first = Int(place) % (others.size + 3)
+  steady = others.map(ms => Int(ms)) + [100, 2]
+  works: List<Int> = steady[..first] + sleepers.map(own => Int(own.work)) + steady[first..]
+  own_sleeps = List.filled_by(sleepers.size, index => {
+    own = sleepers[index]
+    OwnSleep { worker: first + index, percent: own.percent, length: 1ms * own.length }
+  })
+
+  simulation = Messaging { ..simulation_of(works, barrier), own_sleeps }
+  (end, present) = simulation.ten_rounds()
+  finishes = steady.map(work => 1ms * work) + sleepers.map(own => own.finish())
+  if sleepers.any(own => own.may_pass_for_barrier(finishes, present)) { return }
+
+  text = report_of(simulation.frames(end + 20ms, seed))
+  if sleepers.any(own => own.seems_out_of_step(finishes)) and text.contains(refusal) { return }
+
+  // A worker that sleeps as soon as it starts seems not to have been released. So a release may be
+  // missed, or dated up to an eighth of a round late, which can misplace a sleeper's finish.
+  starts_asleep = sleepers.any(own => own.work_before() < two_samples)
+  if starts_asleep and (text.contains(refusal) or sleepers.size > 1) { return }
+  misdated = if starts_asleep { present / 8 } else { 0s }
+
+  if not starts_asleep { expect_time_after("rounds of", text, present) }
+  widths = proposed_widths(text) else return
+  (_, real) = simulation.with_widths(widths).ten_rounds()
+  if time_after(second_estimate, text) is some(second) {
+    expect real <= second + misdated + two_samples
+
+    // The messages of two that are last together can make a third seem to compute until the end.
+    is_tied = finishes_near(present, finishes) > 1
+    if not starts_asleep and not is_tied { expect second <= real + two_samples }
+  } else {
+    promised = time_after("A round would take about", text) else panic("there's an estimate")
+    expect real <= promised + present / 50 + misdated + 2ms
+  }
+}
+
+type MessageMicros = Int where 5 <= it <= 60
+type DelayMicros = Int where 0 <= it <= 1000
+
+// A very small slab has a fortieth of the work that was drawn, which is 0.1 to 2.1 ms.
+test "workers that only wait at their barrier get no warning about sleeps, however they pass it" (
+  others: Others,
+  small_slabs: u8,
+  place: u8,
+  rival_delay: DelayMicros?,
+  barrier: Barrier,
+  is_acknowledged: Bool,
+  message: MessageMicros,
+  seed: u8,
+) {
+  var loads = List.filled_by(others.size, worker => {
+    is_small = (Int(small_slabs) >> worker) % 2 == 1
+    Load { work: others[worker] * if is_small { 25us } else { 1ms } }
+  })
+
+  if rival_delay is not none { loads.insert(1, Load { work: 10ms, queued: 10ms }) }
+  loads.insert(Int(place) % (loads.size + 1), Load { work: 100ms })
+  simulation = Messaging {
+    rounds: [loads],
+    barrier,
+    is_acknowledged,
+    message_work: 1us * message,
+    rival_delay: 1us * (rival_delay else 0),
+  }
+
+  text = report_of(simulation.frames(850ms, seed))
+  expect text.contains("Proposed widths") and not text.contains("sleeps partway")
+}

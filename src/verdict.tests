@@ -640,35 +640,15 @@ test "a heavy worker's checkpoint isn't a reason to make the other rounds slower
   expect watch(with_checkpoint(loads, worker: 0), 2070ms) is :clear(_, :keep)
 }
 
-// The same simulation on new slabs. Each had 100 rows, and a row takes its cost along.
-fn with_widths(simulation: Messaging, widths: [Int]) -> Messaging {
-  rounds = simulation.rounds.map(loads => {
-    List.filled_by(loads.size, worker => {
-      start = widths[..worker].sum()
-      var work = 0s
-      for row in start..start + widths[worker] { work += loads[row / 100].work / 100 }
-      Load { work, queued: loads[worker].queued * work.micros() / loads[worker].work.micros() }
-    })
-  })
-
-  Messaging { ..simulation, rounds }
-}
-
-// When the simulation's tenth round ends, and the average length of the nine after its first.
-fn ten_rounds_of(simulation: Messaging) -> (Duration, Duration) {
-  starts = simulation.starts(4s)[0]
-  (starts[10], (starts[10] - starts[1]) / 9)
-}
-
 // Returns the average round that's promised, and the one that following the advice really gives.
 fn promised_and_real(simulation: Messaging, seed: Int) -> (Duration, Duration) {
-  (end, present) = ten_rounds_of(simulation)
+  (end, present) = simulation.ten_rounds()
 
   // A release isn't counted until a worker with a rival has had the processor.
   outcome = watch(simulation, end + 85ms, seed)
   expect outcome.diagnosis().round_count == 9
   :clear(_, :change(_, proposal)) = outcome else return (present, present)
-  (proposal.round_length, ten_rounds_of(with_widths(simulation, proposal.widths)).1)
+  (proposal.round_length, simulation.with_widths(proposal.widths).ten_rounds().1)
 }
 
 type PauseMs = Int where 110 <= it <= 900
