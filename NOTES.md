@@ -2,7 +2,9 @@
 
 ## Open questions about the spec
 
-None.
+- Does rule 11 cover a sleep that the rounds take for a barrier? I say no, since rule 12 keeps the rounds as they were. So with 20, 50 and 40 ms of work, and 25 ms of sleep halfway through the first worker's, nobody is waiting when that sleep ends, and a step is two rounds. About 4% is promised with no warning, and the new slabs are over 20% slower. A warning whenever a round ends with only one worker waking would cover it, but would also come with one light slab among even ones, where the ticket wants none.
+- Is a sleep that comes before any computing a wait at the barrier? Where it's seen, I count it as a sleep, so that rule 11 holds. But a rival that holds up a doubling barrier's last messages looks the same, and can bring a warning of a few milliseconds.
+- The warning names the worker that would be latest on average, as the ticket says. If the sleeps come in only some rounds, that may be a worker that never sleeps. Should it name the one whose sleeps add the most?
 
 ## Rules that must always hold
 
@@ -16,6 +18,8 @@ None.
 8. When my workers don't start their steps together, I'm told that they don't seem to be in lockstep, and offered no rebalancing. That covers watches of 20 steps or more. A shorter one still offers no rebalancing.
 9. Time that a worker spends waiting for a slower one is never held against giving it more rows.
 10. The time that the last worker spends in a sleep of its own is never promised as a saving.
+11. When slabs come with no warning about sleeps, keeping every sleep would lengthen the estimate by no more than 1 ms, or by no more than 2% of the present round.
+12. The warnings only add words. They never change the rounds, the workers that are named, the widths, the first estimate or the exit code.
 
 ## Other rules
 
@@ -50,4 +54,6 @@ None.
 - If a worker that's named loses over a tenth of the round off the processor, the report says so, whatever else slows it.
 - If over a tenth of the average round comes after the last finish, the report warns that the real straggler may be another. It still proposes slabs, and expects that time to stay.
 - A split is proposed only if it's expected to save at least 2%.
+- Proposed slabs get a second estimate, in which every sleep before a worker's finish stays, in every round, whoever is last. Waiting at the barrier isn't such a sleep. It's given in a warning just if it's beyond both margins of rule 11.
+- That warning names the worker whose finish would then be latest on average, and the lowest number in a tie. It says "no faster than now" if the change rounds to 0%.
 - Workers are numbered from 1, and rows from 0.

@@ -3,7 +3,7 @@ part proofs/advice
 
 import ./diagnosis { Diagnosis, Worker }
 import ./slabs { Grid, Rows, Slab }
-import ./survey { Rounds, Timing }
+import ./survey { Timing }
 
 // A smaller saving than this is lost in the noise of the measurements.
 pub const min_saving_percent = 2
@@ -88,9 +88,15 @@ pub spec fn expected_micros(found: Diagnosis, timings: [Timing], works: [Duratio
   timings.sum(timing => replayed(found, timing, works)) / max(timings.size, 1)
 }
 
+// A step may have a long round and a short one, which share a delay by how long they're busy. A
+// pause makes a round longer, but gives it no more work to move.
+fn share_of(micros: Int, found: Diagnosis, timing: Timing) -> Int {
+  scaled(micros, timing.busy_time.micros() * found.round_count, found.busy_micros)
+}
+
 // Replays each round with the workers' finishes moved. Working from the averages would promise too
 // much, since a round waits for whoever is slow that time.
-fn replay(found: Diagnosis, timings: [Timing], works: [Duration]) -> Duration {
+pub fn replay(found: Diagnosis, timings: [Timing], works: [Duration]) -> Duration {
   claim result.micros() == expected_micros(found, timings, works)
 
   delays = List.filled_by(works.size, index => delay(found, index, works[index]))
@@ -98,9 +104,6 @@ fn replay(found: Diagnosis, timings: [Timing], works: [Duration]) -> Duration {
   for done, timing in timings {
     invariant total == timings[..done].sum(each => replayed(found, each, works))
 
-    // A step may have a long round and a short one, which share the change by how long they're
-    // busy. A pause makes a round longer, but gives it no more work to move.
-    share = timing.busy_time.micros() * found.round_count
     var last_before = 0, last_after = 0
     for index, finish in timing.finishes {
       invariant last_before == latest(range_list(0, index).map(each => timing.finish_micros(each)))
@@ -108,8 +111,7 @@ fn replay(found: Diagnosis, timings: [Timing], works: [Duration]) -> Duration {
         == latest(range_list(0, index).map(each => moved_finish(found, timing, works, each)))
 
       last_before = max(last_before, finish.micros())
-      moved = scaled(delays[index], share, found.busy_micros)
-      last_after = max(last_after, finish.micros() + moved)
+      last_after = max(last_after, finish.micros() + share_of(delays[index], found, timing))
     }
 
     // The barrier's own time stays as it was.
@@ -117,6 +119,31 @@ fn replay(found: Diagnosis, timings: [Timing], works: [Duration]) -> Duration {
   }
 
   Duration.checked_from_micros(total / timings.size) else panic("a round lasts less than centuries")
+}
+
+spec fn total_finish(found: Diagnosis, timings: [Timing], works: [Duration], index: Int) -> Int {
+  timings.sum(timing => moved_finish(found, timing, works, index))
+}
+
+// With these `works`, no worker would finish later on average, and none before it as late.
+pub spec fn is_latest(index: Int, found: Diagnosis, timings: [Timing], works: [Duration]) -> Bool {
+  own = total_finish(found, timings, works, index)
+  0 <= index < works.size and every other in 0..works.size {
+    theirs = total_finish(found, timings, works, other)
+    theirs < own or (theirs == own and other >= index)
+  }
+}
+
+pub fn latest_worker(found: Diagnosis, timings: [Timing], works: [Duration]) -> Size {
+  claim is_latest(result, found, timings, works)
+
+  totals = List.filled_by(works.size, index => {
+    moved = delay(found, index, works[index])
+    timings.sum(timing => timing.finishes[index].micros() + share_of(moved, found, timing))
+  })
+
+  prove every index, total in totals { total == total_finish(found, timings, works, index) }
+  totals.find_max_by(total => total) else panic("there's a worker")
 }
 
 spec fn present_slabs(found: Diagnosis, widths: [Rows]) -> [Slab] {

@@ -76,7 +76,12 @@ test "workers that take turns at being slow gain nothing" {
     Timing { length: 40ms, busy_time: 40ms, finishes: [40ms, 10ms] },
     Timing { length: 40ms, busy_time: 40ms, finishes: [20ms, 40ms] },
   ]
-  rounds = Rounds { timings, tallies: [Tally { work: 60ms }, Tally { work: 50ms }] }
+  rounds = Rounds {
+    timings,
+    with_sleeps: timings,
+    tallies: [Tally { work: 60ms }, Tally { work: 50ms }],
+  }
+
   expect propose(diagnosis.of(rounds), timings, [300, 250]) is none
 }
 

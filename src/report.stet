@@ -5,6 +5,7 @@ import ./diagnosis { Cause, Diagnosis }
 import ./slabs { Rows }
 import ./survey { Doubt, Survey }
 import ./verdict { Advice, Verdict }
+import ./warnings { SecondEstimate }
 
 fn milliseconds(time: Duration) -> Text { "{(time.float_seconds() * 1000.0).to_fixed(1)} ms" }
 
@@ -146,16 +147,34 @@ fn kept_shares(found: Diagnosis) -> Text {
   text
 }
 
+fn comparison(estimate: Duration, present: Duration) -> Text {
+  change = percent((estimate - present).abs(), present)
+  if change == "0%" { return "which is no faster than now" }
+  if estimate < present { "a saving of {change}" } else { "which is {change} slower than now" }
+}
+
+fn sleep_warning(found: Diagnosis, warned: SecondEstimate?) -> Text {
+  second = warned else return ""
+  outcome = comparison(second.round_length, found.round_length)
+  """
+
+    That takes worker {second.worker + 1}'s sleeps partway through a round to be waits for other workers.
+    If such sleeps are the workers' own, a round would take about {milliseconds(second.round_length)}, {outcome}.
+
+    """
+}
+
 fn recommendation(found: Diagnosis, given: Advice) -> Text {
   match given {
     :needs_widths => "For a fairer split, give the slabs' rows with --widths.\n"
     :keep => "Keep the present slabs. No split was found that would save {advice.min_saving_percent}% or more.\n"
       + kept_shares(found)
-    :change(present, proposal) => {
+    :change(present, proposal, warned) => {
       widths = proposal.widths.map(width => "{width}").join(",")
       saving = percent(found.round_length - proposal.round_length, found.round_length)
       "Proposed widths: {widths}\n\n{slabs_table(present, proposal)}\n{kept_shares(found)}"
         + "A round would take about {milliseconds(proposal.round_length)}, a saving of {saving}.\n"
+        + sleep_warning(found, warned.sleeps)
     }
   }
 }

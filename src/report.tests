@@ -3,6 +3,7 @@ import ./lockstep { Load, drawn, survey_of }
 import ./messaging { Barrier, Messaging, OwnSleep }
 import ./recorded
 import ./sample { Frame }
+import ./warnings { Warnings }
 
 // Reports on 10 rounds of 40 ms, in which the second worker has 20 ms of work and nothing else.
 fn conclusion(first: Worker, second_times_last: Size = 0) -> Text {
@@ -111,7 +112,8 @@ test "each worker's cause is listed, and only one with just a rival is said to k
     """
 
   proposal = Proposal { widths: [16, 24, 10, 30], works: List.filled(4, 20ms), round_length: 30ms }
-  text = recommendation(found, each(Advice.keep, Advice.change([10, 30, 10, 30], proposal)))
+  change = Advice.change([10, 30, 10, 30], proposal, Warnings {})
+  text = recommendation(found, each(Advice.keep, change))
   expect text.lines().filter(line => line.contains("keeps its share"))
     == ["Worker 3 keeps its share, since it's slowed only by competition."]
 }
@@ -271,6 +273,15 @@ test "a wait for a neighbor's edges looks just like a sleep of a worker's own" {
   }
 }
 
+test comparison {
+  40ms, 50ms    => "a saving of 20%"
+  49700us, 50ms => "a saving of 1%"
+  49800us, 50ms => "which is no faster than now"
+  50ms, 50ms    => "which is no faster than now"
+  50200us, 50ms => "which is no faster than now"
+  55100us, 50ms => "which is 10% slower than now"
+}
+
 // A slab's work, and how long its worker sleeps after what part of that.
 data Sleeper { work: SleeperMs, length: AnySleepMs, percent: PercentBefore }
 type SleeperMs = Int where 20 <= it <= 85
@@ -301,6 +312,63 @@ fn Sleeper.seems_out_of_step(self, finishes: [Duration]) -> Bool {
 }
 
 const refusal = "No rebalancing is offered."
+
+test "a sleeper that wakes as one worker finishes, and ties for last with another, is out of step" {
+  own = OwnSleep { worker: 0, percent: 6, length: 59ms }
+  expect report_on([42, 61, 5, 5, 100, 2], own, seed: 201).contains(refusal)
+}
+
+test "a worker that sleeps before it has computed may hide the releases" {
+  own = OwnSleep { worker: 0, percent: 1, length: 12ms }
+  expect report_on([20, 12, 5, 5, 100, 2], own, :exchange).contains(refusal)
+  last = OwnSleep { worker: 3, percent: 0, length: 25ms }
+  expect report_on([5, 5, 5, 81, 100, 2], last, seed: 226).contains(refusal)
+}
+
+test "a short sleep at the start of a step brings the warning, unless it passes for the barrier" {
+  own = OwnSleep { worker: 0, percent: 0, length: 5ms }
+  expect_sleep_warning(report_on([20, 5, 5, 5, 100, 2], own), [1], 28ms)
+
+  own_sleeps = [OwnSleep { ..own, length: 1ms }, OwnSleep { ..own, worker: 1, length: 7ms }]
+  simulation = Messaging { ..simulation_of([20, 85, 5, 5, 5, 5, 100, 2], :doubling), own_sleeps }
+  expect_no_warning(report_of(simulation.frames(1020ms)))
+}
+
+test "a late sleep that ends as the last of the others finishes is taken for the barrier's" {
+  text = report_on([55, 5, 5, 5, 100, 2], OwnSleep { worker: 0, percent: 80, length: 56ms })
+  expect text.contains("Everyone waits for worker 5 ") and not text.contains("sleeps partway")
+}
+
+test "a sleep at the start of a step can misplace another sleeper's finish, either way" {
+  early = OwnSleep { worker: 1, percent: 3, length: 1ms }
+  own_sleeps = [OwnSleep { worker: 0, percent: 0, length: 5ms }, early]
+  simulation = Messaging { ..simulation_of([83, 32, 5, 5, 5, 5, 100, 2], :doubling), own_sleeps }
+  expect_sleep_warning(report_of(simulation.frames(1020ms)), [2], 35ms + 20ms)
+
+  late = OwnSleep { worker: 0, percent: 84, length: 54ms }
+  both = [late, OwnSleep { worker: 1, percent: 0, length: 2ms }]
+  frames = Messaging { ..simulation_of([58, 20, 5, 5, 5, 100, 2]), own_sleeps: both }.frames(1140ms)
+  expect report_of(frames).contains("All of them then wait for")
+}
+
+test "a sleep that nobody else waits through ends a round, and so brings no warning" {
+  text = report_on([20, 50, 40], halfway(0, 25ms))
+  expect_time_after("rounds of", text, 25ms)
+  expect_no_warning(text)
+}
+
+// In one of these seven rounds, the sleeper is read just before the release.
+test "a late sleeper that finishes together with another brings the warning, but may be underrated" {
+  own = OwnSleep { worker: 0, percent: 81, length: 39ms }
+  expect_sleep_warning(report_on([60, 5, 5, 5, 100, 2], own, seed: 5), [1], 68500us - 39ms / 7)
+}
+
+// In one of these nine rounds, the seventh worker is seen running at two messages in a row.
+test "a worker that only seems to compute until the release adds its wait to the second estimate" {
+  own_sleeps = [OwnSleep { worker: 2, percent: 4, length: 24ms }]
+  simulation = Messaging { ..simulation_of([5, 5, 77, 5, 5, 100, 2], :doubling), own_sleeps }
+  expect_sleep_warning(report_of(simulation.frames(1040ms, seed: 183)), [3], 53ms + 73ms / 9)
+}
 
 // These keep clear of README.md's limits. Fewer than half of the workers sleep, a few samples of
 // work follow each sleep, and the worker with 2 ms of work waits through its end.

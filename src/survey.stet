@@ -48,7 +48,7 @@ fn quality_of(round: Round) -> Quality {
   if round.strays * 2 >= round.finishes.size or round.is_staggered { :disorderly } else { :clear }
 }
 
-// Each finish leaves out the time that the worker spent waiting for others before it.
+// A round, as an estimate replays it.
 pub data Timing { length: Duration, busy_time: Duration, finishes: List<Duration> }
 
 // How long the round went on after every worker had finished.
@@ -68,7 +68,11 @@ pub spec fn Timing.is_in_order(self) -> Bool {
 pub data Tally { work: Duration = 0s, queued: Duration = 0s, times_last: Size = 0 }
 
 // The rounds that were seen clearly.
-pub data Rounds { timings: List<Timing>, tallies: List<Tally> }
+pub data Rounds {
+  timings: List<Timing>,      // each finish leaves out the sleeps that are taken to be waits
+  with_sleeps: List<Timing>,  // the same rounds, with every sleep before a finish left in
+  tallies: List<Tally>,
+}
 
 // The timing has each worker's finish, less its sleeps unless it set the pace.
 spec fn Timing.is_of(self, round: Round) -> Bool {
@@ -79,6 +83,11 @@ spec fn Timing.is_of(self, round: Round) -> Bool {
       @finishes[worker]
         == if round.is_pacesetter(worker) { finish } else { finish - round.pauses[worker].total }
     }
+}
+
+// The timing has each worker's finish just as it was seen, whoever set the pace.
+spec fn Timing.has_sleeps_of(self, round: Round) -> Bool {
+  @length == round.length and @busy_time == round.busy_time() and @finishes == round.finishes
 }
 
 spec fn done_in(round: Round, worker: Int) -> Activity {
@@ -94,6 +103,8 @@ spec fn Tally.is_of(self, worker: Int, found: [Round]) -> Bool {
 pub spec fn Rounds.are_of(self, found: [Round]) -> Bool {
   @timings.size == found.size
     and every index, timing in @timings { timing.is_of(found[index]) }
+    and @with_sleeps.size == found.size
+    and every index, timing in @with_sleeps { timing.has_sleeps_of(found[index]) }
     and every worker, tally in @tallies { tally.is_of(worker, found) }
 }
 
@@ -140,7 +151,7 @@ pub fn Survey.new(first: Frame) -> Survey {
     first,
     last: first,
     tracker: Tracker.new(first),
-    clear: Rounds { timings: [], tallies: List.filled(workers, Tally {}) },
+    clear: Rounds { timings: [], with_sleeps: [], tallies: List.filled(workers, Tally {}) },
     sleeps: List.filled(workers, 0),
   }
 }
@@ -209,11 +220,17 @@ fn Rounds.add(edit self, round: Round) {
 
   claim @timings.last() is some(last) and last.is_of(round) and @timings == old @timings + [last]
   claim @timings.last() is some(last) and last.is_in_order()
+  claim @with_sleeps.last() is some(last)
+    and last.has_sleeps_of(round)
+    and @with_sleeps == old @with_sleeps + [last]
+
   claim @tallies.size == old @tallies.size
   claim every worker, tally in @tallies { tally.follows((old @tallies)[worker], worker, round) }
 
   finishes = List.filled_by(round.finishes.size, worker => round.unhindered_finish(worker))
-  @timings.push(Timing { length: round.length, busy_time: round.busy_time(), finishes })
+  busy_time = round.busy_time()
+  @timings.push(Timing { length: round.length, busy_time, finishes })
+  @with_sleeps.push(Timing { length: round.length, busy_time, finishes: round.finishes })
   for worker, done in round.activities {
     @tallies[worker].work += done.work
     @tallies[worker].queued += done.queued
@@ -303,6 +320,14 @@ pub fn Survey.finding(self) -> Finding {
     every timing in rounds.timings {
       timing.is_in_order() and timing.finishes.size == rounds.tallies.size
     }
+  }
+
+  claim if result is :clear(rounds) {
+    rounds.with_sleeps.map(timing => timing.busy_time.micros())
+        == rounds.timings.map(timing => timing.busy_time.micros())
+      and every timing in rounds.with_sleeps {
+        timing.is_in_order() and timing.finishes.size == rounds.tallies.size
+      }
   }
 
   if @doubt() is some(doubt) { :unclear(doubt) } else { :clear(@clear) }

@@ -3,8 +3,9 @@ import ./advice { Proposal }
 import ./diagnosis { Diagnosis }
 import ./slabs { Rows }
 import ./survey { Doubt, Survey }
+import ./warnings { Warnings }
 
-pub type Advice = needs_widths | keep | change(from: List<Rows>, to: Proposal)
+pub type Advice = needs_widths | keep | change(from: List<Rows>, to: Proposal, warnings: Warnings)
 
 pub type Verdict = unclear(Doubt) | clear(Diagnosis, Advice)
 
@@ -21,7 +22,7 @@ pub fn of(watched: Survey, widths: List<Rows>?) -> Verdict {
   }
 
   // The new slabs are at least one row each, and cover the user's grid exactly.
-  claim if result is :clear(_, :change(present, proposal)) {
+  claim if result is :clear(_, :change(present, proposal, _)) {
     widths == present
       and proposal.widths.size == present.size
       and proposal.widths.sum() == present.sum()
@@ -29,14 +30,14 @@ pub fn of(watched: Survey, widths: List<Rows>?) -> Verdict {
   }
 
   // A worker that's slowed only by competition keeps its share.
-  claim if result is :clear(found, :change(present, proposal)) {
+  claim if result is :clear(found, :change(present, proposal, _)) {
     every index, rows in present {
       if found.is_slowed_only_by_competition(index) { proposal.widths[index] == rows }
     }
   }
 
   // A change is advised only if it saves 2%, and always if the most even split does.
-  claim if result is :clear(found, :change(present, proposal)) {
+  claim if result is :clear(found, :change(present, proposal, _)) {
     proposal.round_length < found.round_length
       and proposal.saves_two_percent(found)
       and advice.is_best_choice(proposal, found, watched.summary().timings, present)
@@ -47,9 +48,23 @@ pub fn of(watched: Survey, widths: List<Rows>?) -> Verdict {
   }
 
   // The promised round has time for each worker's new work and its own sleeps, but for rounding.
-  claim if result is :clear(found, :change(_, proposal)) {
+  claim if result is :clear(found, :change(_, proposal, _)) {
     every index, worker in found.workers {
       proposal.round_length.micros() >= proposal.works[index].micros() + worker.own_micros() - 3
+    }
+  }
+
+  // The user is warned just if keeping every sleep would lengthen the estimate beyond the margin.
+  claim if result is :clear(found, :change(_, proposal, warned)) {
+    warned.cover_sleeps(found, watched.summary().with_sleeps, proposal)
+  }
+
+  // With no warning, the promised round is within the margin of having time for each worker's new
+  // work and all of its sleeps, whoever is last. With one, the second estimate has that time.
+  claim if result is :clear(found, :change(_, proposal, warned)) {
+    every index, worker in found.workers {
+      time_off = advice.time_off_micros(worker, index, watched.summary().with_sleeps)
+      warned.leave_time_for(proposal.works[index].micros() + time_off - 3, found, proposal)
     }
   }
 
@@ -62,10 +77,19 @@ pub fn of(watched: Survey, widths: List<Rows>?) -> Verdict {
       prove every index, worker in found.workers {
         proposal.round_length.micros() >= proposal.works[index].micros() + worker.own_micros() - 3
       } by {
-        advice.own_time_stays(found, rounds, proposal.works, index)
+        advice.time_off_stays(found, rounds.timings, proposal.works, index)
       }
 
-      :clear(found, :change(present, proposal))
+      prove every index, worker in found.workers {
+        advice.expected_micros(found, rounds.with_sleeps, proposal.works)
+          >= proposal.works[index].micros()
+            + advice.time_off_micros(worker, index, rounds.with_sleeps)
+            - 3
+      } by {
+        advice.time_off_stays(found, rounds.with_sleeps, proposal.works, index)
+      }
+
+      :clear(found, :change(present, proposal, warnings.of(found, rounds.with_sleeps, proposal)))
     }
   }
 }

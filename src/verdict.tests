@@ -31,7 +31,7 @@ fn Verdict.expect_rounds(self, length: Duration, straggler: Size) {
 
 // Allows 5 rows on a width, and 5 points on the saving.
 fn Verdict.expect_proposal(self, widths: [Int], saving_percent: Int) {
-  :clear(found, :change(_, proposal)) = self else panic("expected a proposal")
+  :clear(found, :change(_, proposal, _)) = self else panic("expected a proposal")
   for worker, width in widths { expect (proposal.widths[worker] - width).abs() <= 5 }
   saving = (found.round_length - proposal.round_length) * 100 / found.round_length
   expect (saving - saving_percent).abs() <= 5
@@ -96,7 +96,7 @@ type Works = List<WorkMs> where 1 <= it.size <= 7
 type MessageMicros = Int where 5 <= it <= 60
 
 fn Verdict.saving_percent(self) -> Int {
-  :clear(found, :change(_, proposal)) = self else return 0
+  :clear(found, :change(_, proposal, _)) = self else return 0
   (found.round_length - proposal.round_length) * 100 / found.round_length
 }
 
@@ -511,7 +511,7 @@ test "the last worker's own sleep is never promised as a saving, wherever it fal
   outcome = watch(Messaging { ..simulation_of(works, barrier), own_sleeps }, 850ms, seed)
   outcome.expect_rounds(100ms, straggler: sleeper)
   expect outcome.diagnosis().round_length - outcome.diagnosis().workers[sleeper].finish <= 1500us
-  :clear(_, :change(_, proposal)) = outcome else return
+  :clear(_, :change(_, proposal, _)) = outcome else return
   expect proposal.round_length >= proposal.works[sleeper] + 1ms * sleep - 1ms
 }
 
@@ -616,7 +616,7 @@ test "a worker with a rival keeps its share while a heavier one is narrowed, on 
   var loads = loads_of(with_heaviest(others, Int(seed) % (others.size + 1)))
   loads.insert(slowed, Load { work: 10ms, queued: 10ms })
   simulation = Messaging { rounds: [loads], barrier, is_acknowledged, rival_delay: 1us * delay }
-  :clear(found, :change(_, proposal)) =
+  :clear(found, :change(_, proposal, _)) =
     watch(simulation, 850ms, seed) else panic("expected a proposal")
   expect found.stragglers().map(worker => loads[worker].work) == [100ms]
   expect found.cause(slowed) == :competition and proposal.widths[slowed] == 100
@@ -647,7 +647,7 @@ fn promised_and_real(simulation: Messaging, seed: Int) -> (Duration, Duration) {
   // A release isn't counted until a worker with a rival has had the processor.
   outcome = watch(simulation, end + 85ms, seed)
   expect outcome.diagnosis().round_count == 9
-  :clear(_, :change(_, proposal)) = outcome else return (present, present)
+  :clear(_, :change(_, proposal, _)) = outcome else return (present, present)
   (proposal.round_length, simulation.with_widths(proposal.widths).ten_rounds().1)
 }
 

@@ -88,22 +88,29 @@ proof fn average_allows_for(totals: Totals, moved: Int) {
   claim totals.estimates / totals.count >= totals.finishes / totals.count + moved - 3
 }
 
-pub proof fn own_time_stays(found: Diagnosis, rounds: Rounds, works: [Duration], index: Int) {
-  require found.describes(rounds), found.busy_micros > 0
-  require 0 <= index < found.workers.size, works.size == found.workers.size
-  require every timing in rounds.timings {
-    timing.is_in_order() and timing.finishes.size == works.size
-  }
+// On average, the time before a worker's finish in which it's neither working nor queued.
+pub spec fn time_off_micros(worker: Worker, index: Int, timings: [Timing]) -> Int {
+  timings.sum(timing => timing.finish_micros(index)) / max(timings.size, 1)
+    - worker.work.micros()
+    - max(worker.queued.micros(), 0)
+}
 
+// This holds whether or not the finishes in `timings` have their sleeps.
+pub proof fn time_off_stays(found: Diagnosis, timings: [Timing], works: [Duration], index: Int) {
+  require found.round_count == timings.size, timings.size > 0
+  require found.busy_micros == timings.sum(timing => timing.busy_time.micros()),
+    found.busy_micros > 0
+  require 0 <= index < found.workers.size, works.size == found.workers.size
+  require every timing in timings { timing.is_in_order() and timing.finishes.size == works.size }
   require works[index] >= 0s
 
   // The three microseconds are for rounding.
-  claim expected_micros(found, rounds.timings, works)
-    >= works[index].micros() + found.workers[index].own_micros() - 3
+  claim expected_micros(found, timings, works)
+    >= works[index].micros() + time_off_micros(found.workers[index], index, timings) - 3
 
   // The prover finds this step by itself, but it's the reason that the worker's own time is safe.
   only_work_and_queueing_shrink(found.workers[index], works[index])
-  rounds_wait_for(found, rounds.timings, works, index)
-  totals = totals_of(found, rounds.timings, works, index)
+  rounds_wait_for(found, timings, works, index)
+  totals = totals_of(found, timings, works, index)
   average_allows_for(totals, expected_delay(found.workers[index], works[index]))
 }

@@ -1,0 +1,30 @@
+import ./diagnosis
+import ./survey { Rounds, Tally }
+
+// Takes the workers' finishes in each round. All have 10 ms of work, before the change and after.
+fn warning_for(length: Duration, finishes: [List<Duration>], first: Duration) -> SecondEstimate? {
+  timings = finishes.map(round => Timing { length, busy_time: 10ms, finishes: round })
+  tallies = finishes[0].map(_ => Tally { work: 10ms * finishes.size })
+  found = diagnosis.of(Rounds { timings, with_sleeps: timings, tallies })
+  works = tallies.map(_ => 10ms)
+  of(found, timings, Proposal { widths: works.map(_ => 1), works, round_length: first }).sleeps
+}
+
+fn is_warned(length: Duration, extra: Duration) -> Bool {
+  warning_for(length, [[10ms, length]], first: length - extra) is not none
+}
+
+test is_warned {
+  20ms, 1ms     => false
+  20ms, 1001us  => true
+  100ms, 2ms    => false
+  100ms, 2001us => true
+}
+
+test "the worker that's latest on average is named, even if it's never last" {
+  expect warning_for(50ms, [[50ms, 45ms, 20ms], [20ms, 45ms, 50ms]], first: 30ms)?.worker == 1
+}
+
+test "the lowest number is named in a tie" {
+  expect warning_for(50ms, [[10ms, 40ms, 50ms], [10ms, 50ms, 40ms]], first: 30ms)?.worker == 1
+}
