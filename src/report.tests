@@ -448,3 +448,40 @@ test "workers that only wait at their barrier get no warning about sleeps, howev
   text = report_of(simulation.frames(850ms, seed))
   expect text.contains("Proposed widths") and not text.contains("sleeps partway")
 }
+
+// Returns what the warning about small slabs says before it gives its reason.
+fn small_slabs_named(text: Str) -> Str? {
+  (before, some(after)) = text.cut_text(" had too little work to show a rival") else return none
+  expect after.contains("a processor to itself") and after.contains("watch again after the change")
+  before.cut_last('\n').1
+}
+
+// A rival that never keeps its worker queued leaves these very samples.
+test "I'm warned of a slab that's too small to show its rival" {
+  text = report_of(simulation_of([1, 45, 45], each(Barrier.all)).frames(1s), [2, 90, 90])
+  expect_advice(text, [60, 61, 61], 30ms)
+  expect small_slabs_named(text) == "Worker 1 has"
+  expect not text.contains("sleeps partway")
+}
+
+test "a slab with 8 ms of work may more than double with no warning" {
+  text = report_of(simulation_of([8, 40, 40]).frames(1s), [16, 80, 80])
+  expect_advice(text, [58, 59, 59], 29500us)
+  expect_no_warning(text)
+}
+
+test "one warning names every small slab, and comes after the one about sleeps" {
+  text = report_on([20, 2, 90, 3, 2], halfway(0, 25ms))
+  expect small_slabs_named(text) == "Workers 2, 4 and 5 have"
+  expect text.cut_text(second_estimate).1?.contains("too little work") == true
+  expect text.count("too little work") == 1
+}
+
+test "neither warning is given when no slabs are proposed" {
+  simulation = Messaging { ..simulation_of([20, 2, 90, 3, 2]), own_sleeps: [halfway(0, 25ms)] }
+  watched = survey_of(simulation.frames(1s))
+  widths: List<Rows>? = if each(false, true) { [1, 1, 1, 1, 1] } else { none }
+  text = write([11, 12, 13, 14, 15], watched, verdict.of(watched, widths))
+  expect text.contains("Everyone waits for worker 3 ") and not text.contains("Proposed")
+  expect not text.contains("sleeps partway") and not text.contains("too little work")
+}
