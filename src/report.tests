@@ -485,3 +485,38 @@ test "neither warning is given when no slabs are proposed" {
   expect text.contains("Everyone waits for worker 3 ") and not text.contains("Proposed")
   expect not text.contains("sleeps partway") and not text.contains("too little work")
 }
+
+// A slab's work in tenths of a millisecond, and whether its worker is seen to have a rival.
+type Tenths = Int where 3 <= it <= 120
+type LightSlabs = List<(Tenths, Bool)> where 1 <= it.size <= 6
+type HeavyMs = Int where 30 <= it <= 60
+
+test "I'm told of just those small slabs whose work would more than double, and might meet a rival" (
+  light: LightSlabs,
+  heavy: HeavyMs,
+  place: u8,
+  seed: u8,
+) {
+  var loads = light.map(((tenths, has_rival)) => {
+    Load { work: 100us * tenths, queued: if has_rival { 3ms } else { 0s } }
+  })
+
+  loads.insert(Int(place) % (loads.size + 1), Load { work: 1ms * heavy })
+  simulation = Messaging { rounds: [loads], barrier: :plain }
+  text = report_of(simulation.frames(850ms, seed))
+  widths = proposed_widths(text) else return
+  words = (small_slabs_named(text) else "").replace(",", "")
+  named = words.words().filter_map(word => word.to_int())
+
+  // Measured work also has the barrier's messages, so it's only known to about 0.2 ms.
+  for worker, after in simulation.with_widths(widths).rounds[0] {
+    (work, is_queued) = (loads[worker].work, loads[worker].queued > 0s)
+    if not is_queued and work < 4800us and after.work > work * 2 + 600us {
+      expect named.has(worker + 1)
+    }
+
+    if is_queued or work > 5200us or after.work < work * 2 - 600us {
+      expect not named.has(worker + 1)
+    }
+  }
+}
