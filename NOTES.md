@@ -56,4 +56,6 @@
 - A split is proposed only if it's expected to save at least 2%.
 - Proposed slabs get a second estimate, in which every sleep before a worker's finish stays, in every round, whoever is last. Waiting at the barrier isn't such a sleep. It's given in a warning just if it's beyond both margins of rule 11.
 - That warning names the worker whose finish would then be latest on average, and the lowest number in a tie. It says "no faster than now" if the change rounds to 0%.
+- If the proposal more than doubles the work of workers that have under 5 ms a round, and no competition that was seen, one warning names them all. It comes after the one about sleeps.
+- Neither warning is given when no slabs are proposed.
 - Workers are numbered from 1, and rows from 0.

@@ -164,6 +164,24 @@ fn sleep_warning(found: Diagnosis, warned: SecondEstimate?) -> Text {
     """
 }
 
+fn small_slab_warning(workers: [Size]) -> Text {
+  numbers = workers.map(index => "{index + 1}")
+  last = numbers.last() else return ""
+  earlier = numbers[..numbers.size - 1].join(", ")
+  (subject, each_one) = if earlier.is_empty() {
+    ("Worker {last} has", "it")
+  } else {
+    ("Workers {earlier} and {last} have", "each")
+  }
+
+  """
+
+    {subject} had too little work to show a rival.
+    The saving needs {each_one} to have a processor to itself, so watch again after the change.
+
+    """
+}
+
 fn recommendation(found: Diagnosis, given: Advice) -> Text {
   match given {
     :needs_widths => "For a fairer split, give the slabs' rows with --widths.\n"
@@ -175,6 +193,7 @@ fn recommendation(found: Diagnosis, given: Advice) -> Text {
       "Proposed widths: {widths}\n\n{slabs_table(present, proposal)}\n{kept_shares(found)}"
         + "A round would take about {milliseconds(proposal.round_length)}, a saving of {saving}.\n"
         + sleep_warning(found, warned.sleeps)
+        + small_slab_warning(warned.small_slabs)
     }
   }
 }

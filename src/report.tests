@@ -331,7 +331,8 @@ test "a short sleep at the start of a step brings the warning, unless it passes 
 
   own_sleeps = [OwnSleep { ..own, length: 1ms }, OwnSleep { ..own, worker: 1, length: 7ms }]
   simulation = Messaging { ..simulation_of([20, 85, 5, 5, 5, 5, 100, 2], :doubling), own_sleeps }
-  expect_no_warning(report_of(simulation.frames(1020ms)))
+  text = report_of(simulation.frames(1020ms))
+  expect text.contains("Proposed widths") and not text.contains("sleeps partway")
 }
 
 test "a late sleep that ends as the last of the others finishes is taken for the barrier's" {
@@ -447,6 +448,24 @@ test "workers that only wait at their barrier get no warning about sleeps, howev
 
   text = report_of(simulation.frames(850ms, seed))
   expect text.contains("Proposed widths") and not text.contains("sleeps partway")
+}
+
+test "both warnings follow the estimate, and leave the rest of the report as it was" {
+  workers = [20ms, 50ms, 1ms].map(work => Worker { work, queued: 0s, finish: work, times_last: 0 })
+  found = Diagnosis { round_count: 10, round_length: 50ms, busy_micros: 500_000, workers }
+  proposal = Proposal { widths: [11, 5, 14], works: List.filled(3, 24ms), round_length: 24ms }
+  sleeps = SecondEstimate { round_length: 55100us, worker: 0 }
+  plain = recommendation(found, :change([10, 10, 10], proposal, Warnings {}))
+  warned = Advice.change([10, 10, 10], proposal, Warnings { sleeps, small_slabs: [2] })
+  expect recommendation(found, warned).strip_prefix(plain) == """
+
+    That takes worker 1's sleeps partway through a round to be waits for other workers.
+    If such sleeps are the workers' own, a round would take about 55.1 ms, which is 10% slower than now.
+
+    Worker 3 has had too little work to show a rival.
+    The saving needs it to have a processor to itself, so watch again after the change.
+
+    """
 }
 
 // Returns what the warning about small slabs says before it gives its reason.

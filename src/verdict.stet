@@ -68,6 +68,11 @@ pub fn of(watched: Survey, widths: List<Rows>?) -> Verdict {
     }
   }
 
+  // The user is warned of just those small slabs that would more than double with no rival seen.
+  claim if result is :clear(found, :change(_, proposal, warned)) {
+    warned.cover_small_slabs(found, proposal)
+  }
+
   match watched.finding() {
     :unclear(doubt) => :unclear(doubt)
     :clear(rounds) => {

@@ -1,4 +1,4 @@
-import ./diagnosis
+import ./diagnosis { Worker }
 import ./survey { Rounds, Tally }
 
 // Takes the workers' finishes in each round. All have 10 ms of work, before the change and after.
@@ -27,4 +27,20 @@ test "the worker that's latest on average is named, even if it's never last" {
 
 test "the lowest number is named in a tie" {
   expect warning_for(50ms, [[10ms, 40ms, 50ms], [10ms, 50ms, 40ms]], first: 30ms)?.worker == 1
+}
+
+fn is_named(work: Duration, queued: Duration, new_work: Duration) -> Bool {
+  workers: List<Worker> = [Worker { work, queued, finish: work + queued, times_last: 0 }]
+  found = Diagnosis { round_count: 1, round_length: 50ms, busy_micros: 50_000, workers }
+  small_slabs(found, Proposal { widths: [1], works: [new_work], round_length: 30ms }) == [0]
+}
+
+test is_named {
+  4999us, 0s, 30ms => true
+  5ms, 0s, 30ms    => false
+  2ms, 0s, 4001us  => true
+  2ms, 0s, 4ms     => false
+  0s, 0s, 30ms     => true
+  2ms, 500us, 30ms => true
+  2ms, 501us, 30ms => false
 }
