@@ -167,7 +167,8 @@ def main():
     parser.add_argument("--barrier", choices=BARRIERS, default="pthread")
     parser.add_argument("--rival", type=int, help="make this worker share its processor (from 1)")
     parser.add_argument("--exchange", type=float, help="exchange edges after this part of the work")
-    parser.add_argument("--sleeper", type=int, help="make this worker sleep for 20 ms partway")
+    parser.add_argument("--sleeper", type=int, help="make this worker sleep partway")
+    parser.add_argument("--sleep", type=float, default=20, help="the sleeper's milliseconds")
     parser.add_argument("--vary", type=float, default=0, help="vary the work by up to this part")
     parser.add_argument("--seconds", type=float, default=30)
     options = parser.parse_args()
@@ -183,7 +184,7 @@ def main():
                 load = loads[worker] * random.uniform(1 - options.vary, 1 + options.vary)
                 compute(load * first_part)
                 if worker + 1 == options.sleeper:
-                    time.sleep(0.02)
+                    time.sleep(options.sleep / 1000)
                 if exchange:
                     exchange(worker)
                 compute(load * (1 - first_part))

@@ -6,6 +6,7 @@ import subprocess
 import sys
 
 SIMULATION = os.path.join(os.path.dirname(os.path.abspath(__file__)), "lockstep.py")
+SLEEPS, SMALL_SLABS = "sleeps partway through a round", "too little work to show a rival"
 left_out = []
 
 
@@ -24,6 +25,7 @@ def expect_sound(code, report, options):
     assert code == (1 if "No rebalancing is offered" in report else 0), report
     proposed = re.search(r"Proposed widths: (.*)", report)
     if not proposed:
+        assert SLEEPS not in report and SMALL_SLABS not in report, report
         return
     before = [int(rows) for rows in re.search(r"--widths (\S+)", options).group(1).split(",")]
     after = [int(rows) for rows in proposed.group(1).split(",")]
@@ -104,10 +106,30 @@ def expect_advice(work, barrier, stragglers, widths, saving, rows="100,100,100,1
 
 
 def messages_are_part_of_the_wait():
-    expect_advice("20 40 30 50", "collector", [4], [137, 96, 97, 70], 30)
-    expect_advice("20 30 40 50", "exchange", [4], [150, 100, 80, 70], 30)
-    expect_advice("30 10 50 40", "tree", [3], [125, 125, 69, 81], 35)
-    expect_advice("50 30 40 20", "doubling", [1], [70, 97, 96, 137], 30)
+    for case in [
+        ("20 40 30 50", "collector", [4], [137, 96, 97, 70], 30),
+        ("20 30 40 50", "exchange", [4], [150, 100, 80, 70], 30),
+        ("30 10 50 40", "tree", [3], [125, 125, 69, 81], 35),
+        ("50 30 40 20", "doubling", [1], [70, 97, 96, 137], 30),
+    ]:
+        assert SLEEPS not in expect_advice(*case)
+
+
+def expect_sleep_warning(report, workers, length):
+    assert number(r"That takes worker (\d+)'s sleeps", report) in workers
+    assert abs(number(r"own, a round would take about ([\d.]+) ms", report) - length) <= length / 20
+
+
+def a_sleep_that_is_taken_for_a_wait_brings_a_warning():
+    work = "20 50 20 --sleeper 1 --sleep 25"
+    report = expect_advice(work, "pthread", [2], [120, 60, 120], 39, "100,100,100")
+    expect_sleep_warning(report, [1], 55)
+    assert report.endswith("% slower than now.\n")
+
+
+def a_small_slab_brings_a_warning():
+    report = expect_advice("1 45 45 --vary 0.01", "pthread", [2, 3], [60, 61, 61], 32, "2,90,90", 45)
+    assert f"Worker 1 has had {SMALL_SLABS}" in report and SLEEPS not in report
 
 
 def a_wait_for_edges_is_waiting():
@@ -117,13 +139,15 @@ def a_wait_for_edges_is_waiting():
     report = expect("40 80 100 60", 3, [137, 83, 70, 110])
     waits = [number(rf"\n +{worker} .* ([\d.]+) ms +\d+", report) for worker in [1, 2, 3, 4]]
     assert all(abs(wait - true) <= 5 for wait, true in zip(waits, [60, 20, 0, 40]))
+    expect_sleep_warning(report, [1, 4], 106)
     expect("100 60 80 40", 1, [70, 97, 96, 137])
     expect("40 60 100 80", 3, [150, 90, 72, 88])
     expect("60 80 40 100", 4, [112, 88, 130, 70])
 
 
 def the_last_workers_sleep_stays():
-    expect_advice("20 40 20 --sleeper 2", "pthread", [2], [117, 67, 116], 22, "100,100,100", 60)
+    work = "20 40 20 --sleeper 2"
+    assert SLEEPS not in expect_advice(work, "pthread", [2], [117, 67, 116], 22, "100,100,100", 60)
 
 
 def two_heavy_workers_are_both_named():
@@ -185,6 +209,8 @@ for case in [
 attempt(4, messages_are_part_of_the_wait)
 attempt(4, a_wait_for_edges_is_waiting)
 attempt(4, the_last_workers_sleep_stays)
+attempt(4, a_sleep_that_is_taken_for_a_wait_brings_a_warning)
+attempt(4, a_small_slab_brings_a_warning)
 attempt(4, two_heavy_workers_are_both_named)
 attempt(4, workers_without_a_barrier_get_no_advice)
 
