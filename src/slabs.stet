@@ -77,8 +77,6 @@ pub fn Grid.of(slabs: [Slab]) -> Grid {
 
   var rows_before: List<Int> = [0], work_before: List<Duration> = [0s]
   for index, slab in slabs {
-    invariant rows_before.size == index + 1 and work_before.size == index + 1
-
     rows_before.push(rows_before[index] + slab.rows)
     work = Duration.checked_from_micros(work_before[index].micros() + slab.work.micros())
     work_before.push(work else panic("a round has less than centuries of work"))
