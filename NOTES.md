@@ -2,15 +2,16 @@
 
 ## Open questions about the spec
 
-- Does rule 11 cover a sleep that the rounds take for a barrier? I say no, since rule 12 keeps the rounds as they were. So with 20, 50 and 40 ms of work, and 25 ms of sleep halfway through the first worker's, nobody is waiting when that sleep ends, and a step is two rounds. About 4% is promised with no warning, and the new slabs are over 20% slower. A warning whenever a round ends with only one worker waking would cover it, but would also come with one light slab among even ones, where the ticket wants none.
-- Is a sleep that comes before any computing a wait at the barrier? Where it's seen, I count it as a sleep, so that rule 11 holds. But a rival that holds up a doubling barrier's last messages looks the same, and can bring a warning of a few milliseconds.
-- The warning names the worker that would be latest on average, as the ticket says. If the sleeps come in only some rounds, that may be a worker that never sleeps. Should it name the one whose sleeps add the most?
+- With `--neighbors`, may a watch be too brief when neither of the two given signs shows it? I say yes, since rule 3 outranks them. A stretch of under 1 ms looks like a message, so with 0.2, 3 and 3 ms of work only some of the rounds are counted, and they seem long enough. The last rule under "With --neighbors" refuses that. It can also refuse rounds of up to a few times five samples, if every light slab has under 1 ms of work.
+- With `--neighbors`, should a slab with under 1 ms of work show the rounds? I say no, since a wakeup for a message isn't a round. So 0.5, 0.5 and 50 ms of work show none, and are refused as too brief, because the median worker sleeps so often.
 
 ## Rules that must always hold
 
+Rules 5, 7, 8, 10 and 11 are about lockstep, who is last and the second estimate, and apply only without `--neighbors`.
+
 1. The proposed slabs are whole numbers of rows, each at least one, and cover my grid exactly.
-2. A worker that's slowed only by competition keeps its share, on every kind of barrier.
-3. When my rounds are too brief to distinguish, I'm offered no rebalancing, on every kind of barrier.
+2. A worker that's slowed only by competition keeps its share, on every kind of barrier, and with `--neighbors`.
+3. When my rounds are too brief to distinguish, I'm offered no rebalancing, on every kind of barrier, and with `--neighbors`.
 4. I'm never told to change to a split that's expected to be no faster.
 5. The worker that's named as last is the one the others wait for, and competition isn't mistaken for work.
 6. Watching never changes my simulation: the watcher only reads /proc.
@@ -18,10 +19,13 @@
 8. When my workers don't start their steps together, I'm told that they don't seem to be in lockstep, and offered no rebalancing. That covers watches of 20 steps or more. A shorter one still offers no rebalancing.
 9. Time that a worker spends waiting for a slower one is never held against giving it more rows.
 10. The time that the last worker spends in a sleep of its own is never promised as a saving.
-11. When slabs come with no warning about sleeps, keeping every sleep would lengthen the estimate by no more than 1 ms, or by no more than 2% of the present round.
+11. When slabs come with no warning about sleeps, keeping every sleep would lengthen the estimate by no more than 1 ms, or by no more than 2% of the present round. A sleep that the rounds take for a barrier needs no warning.
 12. The warnings only add words. They never change the rounds, the workers that are named, the widths, the first estimate or the exit code.
+13. With `--neighbors`, the worker that's named is where the delay starts, and never one that only passes it along, whatever the order of the slabs.
 
 ## Other rules
+
+Those on finding the rounds, lockstep, who is last and the second estimate apply only without `--neighbors`.
 
 - A worker's share is its number of rows. A slab that keeps its share may still slide along the grid, all or part of the way that evens out the others. It isn't slid just to find it cheaper rows.
 - A cost belongs to the rows, and not to the worker. A slab's processor time is spread evenly over its rows, and a row takes its cost along when a boundary moves.
@@ -33,6 +37,7 @@
 - Nor does it if a worker that has been waiting goes on waiting while others compute straight through it. If at most one does, as at a barrier, the waiting worker has to have slept through it, or been woken apart from the rest, or for less than half as much work as it had already done.
 - Nor does it if a worker that waited for the previous round's end, and has waited again since, computes straight through it beside one that hasn't. Both waits have to be 5 ms or longer.
 - Workers aren't in lockstep if the last third of the watch's work has five such wakeups and no end of a round.
+- The refusal for not being in lockstep suggests `--neighbors`.
 - A round whose end falls in the last few samples of a watch isn't counted.
 - A round is too brief if its length, or its busiest worker's work, is under five times the longest gap between samples in which someone slept or woke.
 - A round is also too brief if messages take more than a fifth of its processor time.
@@ -54,8 +59,24 @@
 - If a worker that's named loses over a tenth of the round off the processor, the report says so, whatever else slows it.
 - If over a tenth of the average round comes after the last finish, the report warns that the real straggler may be another. It still proposes slabs, and expects that time to stay.
 - A split is proposed only if it's expected to save at least 2%.
-- Proposed slabs get a second estimate, in which every sleep before a worker's finish stays, in every round, whoever is last. Waiting at the barrier isn't such a sleep. It's given in a warning just if it's beyond both margins of rule 11.
-- That warning names the worker whose finish would then be latest on average, and the lowest number in a tie. It says "no faster than now" if the change rounds to 0%.
+- Proposed slabs get a second estimate, in which every sleep before a worker's finish stays, in every round, whoever is last. Waiting at the barrier isn't such a sleep, but one that's seen before any computing is. It's given in a warning just if it's beyond both margins of rule 11.
+- That warning names the worker with the most time in sleeps that the first estimate took for waits, and the lowest number in a tie. It says "no faster than now" if the change rounds to 0%.
 - If the proposal more than doubles the work of workers that have under 5 ms a round, and no competition that was seen, one warning names them all. It comes after the one about sleeps.
 - Neither warning is given when no slabs are proposed.
 - Workers are numbered from 1, and rows from 0.
+
+### With --neighbors
+
+- A round is a stretch of computing between waits, with at least 1 ms of processor time. Anything shorter is for a message. A stall that's seen, as for a disk, isn't a wait.
+- The number of rounds is that of the worker with the most. A stretch is counted when it ends, even if it began before the watch.
+- Every figure is the whole watch's total, messages included, divided by that number.
+- Waiting is time asleep: the time in which a worker wasn't working, queued or seen stalled, but no less and no more than its samples allow.
+- The report names the worker that waits least, and the lowest number in a tie. Then it names, by number, any other that waits at most 2% of a round longer, and has more work or competition.
+- The estimate is the longest that any worker would need for its new work, its queueing and the time that it loses off the processor, plus the least waiting.
+- If the least waiting is over a tenth of the round, the report warns that the real straggler may be another, whether or not slabs are proposed.
+- Proposed slabs always come with the line about what they assume, and then any warning about small slabs.
+- A refusal gives the first of these reasons that applies:
+  1. The rounds are too brief. The busiest worker's work in a round is under five times the average gap between samples, or the median worker sleeps more often than it may without the option. With no rounds, it may sleep as often as in one.
+  2. There are no rounds, or fewer than 20.
+  3. Some workers were seen asleep, without waking even for a message, for half of the watch or more. Each is named.
+- If none applies, the rounds are still too brief if they may be more than were counted, and so many that they'd span under five samples. A worker that spends over a fifth of its processor time on messages shows that they're no more than its sleeps. Any other that waits for over a quarter of the watch shows that they're no more than its stretches. The lowest of those numbers is used.
