@@ -121,31 +121,6 @@ pub fn replay(found: Diagnosis, timings: [Timing], works: [Duration]) -> Duratio
   Duration.checked_from_micros(total / timings.size) else panic("a round lasts less than centuries")
 }
 
-spec fn total_finish(found: Diagnosis, timings: [Timing], works: [Duration], index: Int) -> Int {
-  timings.sum(timing => moved_finish(found, timing, works, index))
-}
-
-// With these `works`, no worker would finish later on average, and none before it as late.
-pub spec fn is_latest(index: Int, found: Diagnosis, timings: [Timing], works: [Duration]) -> Bool {
-  own = total_finish(found, timings, works, index)
-  0 <= index < works.size and every other in 0..works.size {
-    theirs = total_finish(found, timings, works, other)
-    theirs < own or (theirs == own and other >= index)
-  }
-}
-
-pub fn latest_worker(found: Diagnosis, timings: [Timing], works: [Duration]) -> Size {
-  claim is_latest(result, found, timings, works)
-
-  totals = List.filled_by(works.size, index => {
-    moved = delay(found, index, works[index])
-    timings.sum(timing => timing.finishes[index].micros() + share_of(moved, found, timing))
-  })
-
-  prove every index, total in totals { total == total_finish(found, timings, works, index) }
-  totals.find_max_by(total => total) else panic("there's a worker")
-}
-
 spec fn present_slabs(found: Diagnosis, widths: [Rows]) -> [Slab] {
   range_list(0, widths.size).map(index => Slab {
     rows: widths.get(index) else 1,

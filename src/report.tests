@@ -246,6 +246,14 @@ test "I'm warned of a sleeper that's last in only some of the rounds" {
   expect_sleep_warning(text, [1], 59ms)
 }
 
+test "the warning names the sleeper, and not a worker that would be later on average" {
+  own_sleeps = List.filled_by(20, step => OwnSleep { ..halfway(0, 40ms), only_round: step * 2 })
+  text = report_of(Messaging { ..simulation_of([10, 60, 5]), own_sleeps }.frames(2s), [1, 2, 1])
+  expect proposed_widths(text) == [1, 1, 2]
+  expect_time_after("A round would take about", text, 35ms)
+  expect_sleep_warning(text, [1], 42500us)
+}
+
 test "there's no warning of a sleep that's in the estimate already" {
   made_up = report_on([20, 40, 20], halfway(1, 20ms))
   for text in [made_up, report_of(recorded.frames_of("sleeper"))] {
@@ -364,11 +372,12 @@ test "a late sleeper that finishes together with another brings the warning, but
   expect_sleep_warning(report_on([60, 5, 5, 5, 100, 2], own, seed: 5), [1], 68500us - 39ms / 7)
 }
 
-// In one of these nine rounds, the seventh worker is seen running at two messages in a row.
+// In one of these nine rounds, the seventh worker is seen running at two messages in a row. It's
+// named, since the third worker is last, and so its sleeps are in the first estimate.
 test "a worker that only seems to compute until the release adds its wait to the second estimate" {
   own_sleeps = [OwnSleep { worker: 2, percent: 4, length: 24ms }]
   simulation = Messaging { ..simulation_of([5, 5, 77, 5, 5, 100, 2], :doubling), own_sleeps }
-  expect_sleep_warning(report_of(simulation.frames(1040ms, seed: 183)), [3], 53ms + 73ms / 9)
+  expect_sleep_warning(report_of(simulation.frames(1040ms, seed: 183)), [7], 53ms + 73ms / 9)
 }
 
 // These keep clear of README.md's limits. Fewer than half of the workers sleep, a few samples of
@@ -410,7 +419,10 @@ test "whoever sleeps partway, the new slabs are as fast as the report's last est
 
     // The messages of two that are last together can make a third seem to compute until the end.
     is_tied = finishes_near(present, finishes) > 1
-    if not starts_asleep and not is_tied { expect second <= real + two_samples }
+    if not starts_asleep and not is_tied {
+      expect second <= real + two_samples
+      expect own_sleeps.any(own => text.contains("That takes worker {own.worker + 1}'s sleeps"))
+    }
   } else {
     promised = time_after("A round would take about", text) else panic("there's an estimate")
     expect real <= promised + present / 50 + misdated + 2ms

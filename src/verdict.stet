@@ -56,7 +56,7 @@ pub fn of(watched: Survey, widths: List<Rows>?) -> Verdict {
 
   // The user is warned just if keeping every sleep would lengthen the estimate beyond the margin.
   claim if result is :clear(found, :change(_, proposal, warned)) {
-    warned.cover_sleeps(found, watched.summary().with_sleeps, proposal)
+    warned.cover_sleeps(found, watched.summary(), proposal)
   }
 
   // With no warning, the promised round is within the margin of having time for each worker's new
@@ -94,7 +94,7 @@ pub fn of(watched: Survey, widths: List<Rows>?) -> Verdict {
         advice.time_off_stays(found, rounds.with_sleeps, proposal.works, index)
       }
 
-      :clear(found, :change(present, proposal, warnings.of(found, rounds.with_sleeps, proposal)))
+      :clear(found, :change(present, proposal, warnings.of(found, rounds, proposal)))
     }
   }
 }

@@ -1,9 +1,10 @@
 // Finds what a proposal's saving rests on, where the samples can't settle it.
 import ./advice { Proposal }
 import ./diagnosis { Diagnosis }
-import ./survey { Timing }
+import ./survey { Rounds }
 
-// How long a round would take if every sleep stayed, and the worker that would then be latest.
+// How long a round would take if every sleep stayed, and the worker with the most time in sleeps
+// that the first estimate took for waits.
 pub data SecondEstimate { round_length: Duration, worker: Size }
 
 pub data Warnings {
@@ -16,19 +17,34 @@ spec fn is_within_margin(extra_micros: Int, found: Diagnosis) -> Bool {
   extra_micros <= 1000 or extra_micros * 100 <= found.round_length.micros() * 2
 }
 
+// The time in a worker's sleeps that the first estimate took for waits, in all the rounds.
+spec fn micros_taken_for_waits(rounds: Rounds, index: Int) -> Int {
+  rounds.with_sleeps.sum(timing => timing.finish_micros(index))
+    - rounds.timings.sum(timing => timing.finish_micros(index))
+}
+
+// No worker has more of that time, and none before it has as much.
+spec fn is_main_sleeper(index: Int, rounds: Rounds) -> Bool {
+  own = micros_taken_for_waits(rounds, index)
+  0 <= index < rounds.tallies.size and every other in 0..rounds.tallies.size {
+    theirs = micros_taken_for_waits(rounds, other)
+    theirs < own or (theirs == own and other >= index)
+  }
+}
+
 // There's a warning about sleeps just if keeping them all adds more than the margin.
 pub spec fn Warnings.cover_sleeps(
   self,
   found: Diagnosis,
-  with_sleeps: [Timing],
+  rounds: Rounds,
   proposal: Proposal,
 ) -> Bool {
-  kept = advice.expected_micros(found, with_sleeps, proposal.works)
+  kept = advice.expected_micros(found, rounds.with_sleeps, proposal.works)
   is_near = is_within_margin(kept - proposal.round_length.micros(), found)
   match @sleeps {
     some(second) => not is_near
       and second.round_length.micros() == kept
-      and advice.is_latest(second.worker, found, with_sleeps, proposal.works)
+      and is_main_sleeper(second.worker, rounds)
     none => is_near
   }
 }
@@ -57,23 +73,35 @@ pub spec fn Warnings.cover_small_slabs(self, found: Diagnosis, proposal: Proposa
     }
 }
 
-// `with_sleeps` are the rounds that `found` describes, with every sleep before a finish left in.
-pub fn of(found: Diagnosis, with_sleeps: [Timing], proposal: Proposal) -> Warnings {
-  claim result.cover_sleeps(found, with_sleeps, proposal)
+// `rounds` are those that `found` describes.
+pub fn of(found: Diagnosis, rounds: Rounds, proposal: Proposal) -> Warnings {
+  claim result.cover_sleeps(found, rounds, proposal)
   claim result.cover_small_slabs(found, proposal)
 
   Warnings {
-    sleeps: second_estimate(found, with_sleeps, proposal),
+    sleeps: second_estimate(found, rounds, proposal),
     small_slabs: small_slabs(found, proposal),
   }
 }
 
 // Returns none if it's too near the first estimate to matter.
-fn second_estimate(found: Diagnosis, with_sleeps: [Timing], proposal: Proposal) -> SecondEstimate? {
-  round_length = advice.replay(found, with_sleeps, proposal.works)
+fn second_estimate(found: Diagnosis, rounds: Rounds, proposal: Proposal) -> SecondEstimate? {
+  round_length = advice.replay(found, rounds.with_sleeps, proposal.works)
   margin = max(1000, found.round_length.micros() / 50)
   if round_length.micros() - proposal.round_length.micros() <= margin { return none }
-  SecondEstimate { round_length, worker: advice.latest_worker(found, with_sleeps, proposal.works) }
+  SecondEstimate { round_length, worker: main_sleeper(rounds) }
+}
+
+fn main_sleeper(rounds: Rounds) -> Size {
+  claim is_main_sleeper(result, rounds)
+
+  totals = List.filled_by(rounds.tallies.size, index => {
+    rounds.with_sleeps.sum(timing => timing.finishes[index].micros())
+      - rounds.timings.sum(timing => timing.finishes[index].micros())
+  })
+
+  prove every index, total in totals { total == micros_taken_for_waits(rounds, index) }
+  totals.find_max_by(total => total) else panic("there's a worker")
 }
 
 // A worker with less work than this may be done each time before its rival takes the processor.

@@ -1,13 +1,14 @@
 import ./diagnosis { Worker }
-import ./survey { Rounds, Tally }
+import ./survey { Tally, Timing }
 
 // Takes the workers' finishes in each round. All have 10 ms of work, before the change and after.
 fn warning_for(length: Duration, finishes: [List<Duration>], first: Duration) -> SecondEstimate? {
   timings = finishes.map(round => Timing { length, busy_time: 10ms, finishes: round })
   tallies = finishes[0].map(_ => Tally { work: 10ms * finishes.size })
-  found = diagnosis.of(Rounds { timings, with_sleeps: timings, tallies })
+  rounds = Rounds { timings, with_sleeps: timings, tallies }
   works = tallies.map(_ => 10ms)
-  of(found, timings, Proposal { widths: works.map(_ => 1), works, round_length: first }).sleeps
+  proposal = Proposal { widths: works.map(_ => 1), works, round_length: first }
+  of(diagnosis.of(rounds), rounds, proposal).sleeps
 }
 
 fn is_warned(length: Duration, extra: Duration) -> Bool {
@@ -21,13 +22,24 @@ test is_warned {
   100ms, 2001us => true
 }
 
-test "the worker that's latest on average is named, even if it's never last" {
-  expect warning_for(50ms, [[50ms, 45ms, 20ms], [20ms, 45ms, 50ms]], first: 30ms)?.worker == 1
+// Takes each round's sleeps that were taken for waits. The third worker always finishes last.
+fn sleeper_among(sleeps: [(Duration, Duration)]) -> Size {
+  timing = Timing { length: 50ms, busy_time: 50ms, finishes: [10ms, 20ms, 50ms] }
+  main_sleeper(Rounds {
+    timings: sleeps.map(_ => timing),
+    with_sleeps: sleeps.map(((first, second)) => {
+      Timing { ..timing, finishes: [10ms + first, 20ms + second, 50ms] }
+    }),
+    tallies: List.filled(3, Tally {}),
+  })
 }
 
-test "the lowest number is named in a tie" {
-  expect warning_for(50ms, [[10ms, 40ms, 50ms], [10ms, 50ms, 40ms]], first: 30ms)?.worker == 1
+test "the worker with the most time in such sleeps is named, however seldom it sleeps" {
+  expect sleeper_among([(21ms, 10ms), (0s, 10ms)]) == 0
+  expect sleeper_among([(19ms, 10ms), (0s, 10ms)]) == 1
 }
+
+test "the lowest number is named in a tie" { expect sleeper_among([(20ms, 10ms), (0s, 10ms)]) == 0 }
 
 fn is_named(work: Duration, queued: Duration, new_work: Duration) -> Bool {
   workers: List<Worker> = [Worker { work, queued, finish: work + queued, times_last: 0 }]
