@@ -1,0 +1,95 @@
+// How one worker has computed and waited over a whole watch, whatever the others were doing.
+import ./activity { Activity }
+import ./sample { Sample }
+import ./wakeups
+
+pub type Pace {
+  pub readonly done: Activity = Activity {},
+  pub readonly stretches: Size = 0,  // of computing, each ended by a wait
+  // The processor time that it had between two waits without computing.
+  pub readonly message_work: Duration = 0s,
+  pub readonly longest_sleep: Duration = 0s,
+  work_since_wait: Duration = 0s,
+  current_sleep: Duration = 0s,
+  // The gaps between samples that it slept right through, and those in which it slept at all.
+  pub readonly surely_asleep: Duration = 0s,
+  pub readonly maybe_asleep: Duration = 0s,
+  stalled: Duration = 0s,
+}
+  claim 0s <= @current_sleep <= @longest_sleep <= @surely_asleep <= @maybe_asleep
+
+pub fn Pace.new() -> Pace { Pace {} }
+
+// Whether a wait began between two samples, with the processor time in `after` up to its start.
+// The kernel counts a stall as a sleep too. And if the worker was asleep and is now running, its
+// new time may all be from the stretch that it has just started.
+fn has_stopped(before: Sample, after: Sample) -> Bool {
+  is_running = before.state is :running and after.state is :running
+  after.sleeps > before.sleeps and (after.state is :asleep or is_running)
+}
+
+pub fn Pace.add(edit self, before: Sample, after: Sample, gap: Duration) {
+  require gap >= 0s
+
+  claim @done.is_after(old @done, before, after)
+
+  // A stretch is counted just when a worker that has had 1 ms since its last wait stops again.
+  spec since_wait = old @work_since_wait + (after.work - before.work)
+  spec stops = after.sleeps > before.sleeps
+    and (after.state is :asleep or (before.state, after.state) == (:running, :running))
+  claim @stretches == old @stretches + if stops and since_wait >= 1ms { 1 } else { 0 }
+  claim @work_since_wait == if stops { 0s } else { since_wait }
+
+  // No time in which a worker didn't sleep can be taken for waiting.
+  claim if before.state is not :asleep and after.state is not :asleep and not stops {
+    @maybe_asleep == old @maybe_asleep
+  }
+
+  // Any wakeup ends a sleep, even one for a message.
+  claim @current_sleep
+    == if before.state is :asleep and after.state is :asleep and after.sleeps == before.sleeps {
+      old @current_sleep + gap
+    } else {
+      0s
+    }
+
+  claim @longest_sleep == max(old @longest_sleep, @current_sleep)
+
+  @done.add(before, after)
+  @work_since_wait += after.work - before.work
+  if has_stopped(before, after) {
+    if @work_since_wait >= wakeups.min_computing {
+      @stretches += 1
+    } else {
+      @message_work += @work_since_wait
+    }
+
+    @work_since_wait = 0s
+  }
+
+  if before.state is :asleep or after.state is :asleep or has_stopped(before, after) {
+    @maybe_asleep += gap
+  }
+
+  if before.state is :asleep and after.state is :asleep and after.sleeps == before.sleeps {
+    @surely_asleep += gap
+    @current_sleep += gap
+    @longest_sleep = max(@longest_sleep, @current_sleep)
+  } else {
+    @current_sleep = 0s
+  }
+
+  for end in [before, after] {
+    if end.state is :stalled { @stalled += gap / 2 }
+  }
+}
+
+// Returns the time that the worker was asleep, in a watch of this `length`.
+//
+// The kernel's totals give that more finely than samples can, even if the watcher was held up. But
+// they leave out time that's lost to a CPU quota or a hypervisor, so the samples set its limits.
+pub fn Pace.asleep(self, length: Duration) -> Duration {
+  claim @surely_asleep <= result <= @maybe_asleep
+
+  (length - @done.work - @done.queued - @stalled).clamp(@surely_asleep, @maybe_asleep)
+}
