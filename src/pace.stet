@@ -10,6 +10,7 @@ pub type Pace {
   pub readonly message_work: Duration = 0s,
   pub readonly longest_sleep: Duration = 0s,
   work_since_wait: Duration = 0s,
+  has_just_woken: Bool = false,  // between its last two samples
   current_sleep: Duration = 0s,
   // The gaps between samples that it slept right through, and those in which it slept at all.
   pub readonly surely_asleep: Duration = 0s,
@@ -20,12 +21,16 @@ pub type Pace {
 
 pub fn Pace.new() -> Pace { Pace {} }
 
-// Whether a wait began between two samples, with the processor time in `after` up to its start.
-// The kernel counts a stall as a sleep too. And if the worker was asleep and is now running, its
-// new time may all be from the stretch that it has just started.
-fn has_stopped(before: Sample, after: Sample) -> Bool {
-  is_running = before.state is :running and after.state is :running
-  after.sleeps > before.sleeps and (after.state is :asleep or is_running)
+// The kernel counts a stall as a sleep too, so this leaves out a worker that's seen stalled.
+fn has_slept_unseen(before: Sample, after: Sample) -> Bool {
+  after.sleeps > before.sleeps and before.state is :running and after.state is :running
+}
+
+// Whether the worker's processor time up to `after` came before a wait. If it's running again, and
+// had only just woken, that time may all be from the stretch that it has now begun.
+fn Pace.has_stopped(self, before: Sample, after: Sample) -> Bool {
+  if after.state is :asleep { return after.sleeps > before.sleeps }
+  has_slept_unseen(before, after) and not @has_just_woken
 }
 
 pub fn Pace.add(edit self, before: Sample, after: Sample, gap: Duration) {
@@ -35,14 +40,16 @@ pub fn Pace.add(edit self, before: Sample, after: Sample, gap: Duration) {
 
   // A stretch is counted just when a worker that has had 1 ms since its last wait stops again.
   spec since_wait = old @work_since_wait + (after.work - before.work)
+  spec runs_on = before.state is :running and after.state is :running
   spec stops = after.sleeps > before.sleeps
-    and (after.state is :asleep or (before.state, after.state) == (:running, :running))
+    and (after.state is :asleep or (runs_on and not old @has_just_woken))
   claim @stretches == old @stretches + if stops and since_wait >= 1ms { 1 } else { 0 }
   claim @work_since_wait == if stops { 0s } else { since_wait }
+  claim @has_just_woken == (after.state is :running and (before.state is :asleep or stops))
 
   // No time in which a worker didn't sleep can be taken for waiting.
-  claim if before.state is not :asleep and after.state is not :asleep and not stops {
-    @maybe_asleep == old @maybe_asleep
+  claim if before.state is not :asleep and after.state is not :asleep {
+    @maybe_asleep == old @maybe_asleep or (runs_on and after.sleeps > before.sleeps)
   }
 
   // Any wakeup ends a sleep, even one for a message.
@@ -57,7 +64,9 @@ pub fn Pace.add(edit self, before: Sample, after: Sample, gap: Duration) {
 
   @done.add(before, after)
   @work_since_wait += after.work - before.work
-  if has_stopped(before, after) {
+  has_stopped = @has_stopped(before, after)
+  @has_just_woken = after.state is :running and (before.state is :asleep or has_stopped)
+  if has_stopped {
     if @work_since_wait >= wakeups.min_computing {
       @stretches += 1
     } else {
@@ -67,7 +76,7 @@ pub fn Pace.add(edit self, before: Sample, after: Sample, gap: Duration) {
     @work_since_wait = 0s
   }
 
-  if before.state is :asleep or after.state is :asleep or has_stopped(before, after) {
+  if before.state is :asleep or after.state is :asleep or has_slept_unseen(before, after) {
     @maybe_asleep += gap
   }
 

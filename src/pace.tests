@@ -25,6 +25,11 @@ test stretches_in {
   "###DD###.."   => 1
 }
 
+test "a stretch isn't counted twice if it begins with messages that are seen in two samples" {
+  expect stretches_in("..m!###..") == 1
+  expect stretches_in("###!!###") == 1
+}
+
 fn longest_sleep_in(row: Str) -> Duration { pace_in(drawn([row])).longest_sleep }
 
 test longest_sleep_in {
