@@ -1,5 +1,6 @@
 // Made-up simulations, and what the kernel would say about them, for the other tests to watch.
 import random
+import ./neighbors { Totals }
 import ./sample { Frame, Sample }
 import ./survey { Survey }
 
@@ -89,6 +90,12 @@ pub fn drawn(rows: [Str]) -> List<Frame> {
 
 pub fn survey_of(frames: [Frame]) -> Survey {
   var found = Survey.new(frames[0])
+  for frame in frames[1..] { found.add(frame) }
+  found
+}
+
+pub fn totals_of(frames: [Frame]) -> Totals {
+  var found = Totals.new(frames[0])
   for frame in frames[1..] { found.add(frame) }
   found
 }

@@ -224,3 +224,18 @@ pub fn Messaging.ten_rounds(self) -> (Duration, Duration) {
   starts = @starts(4s)[0]
   (starts[10], (starts[10] - starts[1]) / 9)
 }
+
+// Workers in a line, which exchange edges at the end of each step and have no barrier.
+pub fn line_of(works: [Int], unit: Duration = 1ms) -> Messaging {
+  Messaging { rounds: [works.map(work => Load { work: unit * work })], barrier: none }
+}
+
+// A watch that begins once the light workers have run as far ahead as they can.
+pub fn Messaging.later_frames(
+  self,
+  length: Duration = 2s,
+  seed: Int = 0,
+  after: Duration = 1s,
+) -> List<Frame> {
+  @frames(after + length, seed).filter(frame => frame.at >= after)
+}

@@ -19,11 +19,20 @@ fn heading(pids: [Int], watched: Survey) -> Text {
   "Watched {pids.size} workers for {seconds} s ({samples} of each).\n"
 }
 
-table explanation(doubt: Doubt) -> Str {
-  :no_rounds       => "No rounds were found. Every process that's named has to be a worker that sleeps while it\nwaits, and the watch has to span several rounds."
-  :too_brief       => "The rounds are too brief to distinguish. Each needs enough work to span several samples."
-  :not_in_lockstep => "These processes often wake at different times, so they don't seem to be in lockstep."
-  :too_few         => "Too few whole rounds were seen. Watch for longer, with --for."
+fn explanation(pids: [Int], doubt: Doubt) -> Text {
+  match doubt {
+    :no_rounds => "No rounds were found. Every process that's named has to be a worker that sleeps while it\nwaits, and the watch has to span several rounds."
+    :too_brief =>
+      "The rounds are too brief to distinguish. Each needs enough work to span several samples."
+    :not_in_lockstep =>
+      "These processes often wake at different times, so they don't seem to be in lockstep."
+    :too_few => "Too few whole rounds were seen. Watch for longer, with --for."
+    :not_keeping_pace(workers) => workers.map(index => idle_worker(pids, index)).join("\n")
+  }
+}
+
+fn idle_worker(pids: [Int], index: Size) -> Text {
+  "Worker {index + 1} (pid {pids[index]}) isn't keeping pace: it stayed asleep for half of the watch or more."
 }
 
 // Says why the rounds can't be judged, and lists what each worker did during the whole watch.
@@ -39,7 +48,8 @@ fn unclear(pids: [Int], watched: Survey, doubt: Doubt) -> Text {
     ])
   }
 
-  "{explanation(doubt)}\nNo rebalancing is offered.\n\n" + unicode.format_table(rows, [:right; 5])
+  "{explanation(pids, doubt)}\nNo rebalancing is offered.\n\n"
+    + unicode.format_table(rows, [:right; 5])
 }
 
 table label(cause: Cause) -> Str {

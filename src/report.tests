@@ -82,6 +82,8 @@ test "each doubt is given its own reason" {
     (Doubt.too_brief, "The rounds are too brief to distinguish."),
     (Doubt.not_in_lockstep, "they don't seem to be in lockstep."),
     (Doubt.too_few, "Too few whole rounds were seen."),
+    (Doubt.not_keeping_pace([0, 1]), "Worker 1 (pid 11) isn't keeping pace"),
+    (Doubt.not_keeping_pace([0, 1]), "Worker 2 (pid 12) isn't keeping pace"),
   )
 
   text = write([11, 12], survey_of(drawn(["##", "##"])), :unclear(doubt))

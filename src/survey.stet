@@ -10,7 +10,7 @@ pub const min_rounds = 5
 
 // A barrier may take a few sleeps to pass, or one for each doubling of the workers. Many more than
 // that are rounds that went unseen.
-fn max_sleeps_per_round(workers: Size) -> Int { max(8, workers.bit_width() + 1) }
+pub fn max_sleeps_per_round(workers: Size) -> Int { max(8, workers.bit_width() + 1) }
 
 expect max_sleeps_per_round(127) == 8
 expect max_sleeps_per_round(1024) == 12
@@ -113,7 +113,12 @@ spec fn work_in(found: [Round]) -> Duration {
 }
 
 // The reasons why the rounds can't be judged.
-pub type Doubt = no_rounds | too_brief | not_in_lockstep | too_few
+pub type Doubt =
+  | no_rounds
+  | too_brief
+  | not_in_lockstep
+  | too_few
+  | not_keeping_pace(workers: List<Size>)  // only with --neighbors
 
 pub type Finding = clear(Rounds) | unclear(Doubt)
 

@@ -1,0 +1,122 @@
+// Sums up a watch of workers that wait only for their neighbors.
+//
+// They needn't start their steps together, so there are no shared wakeups to find rounds by. But
+// they keep pace, so a worker that waits in every round shows how many there were.
+import ./activity { Activity }
+import ./pace { Pace }
+import ./sample { Frame }
+import ./survey { Doubt }
+
+// With fewer, the part of a round at each end of the watch would weigh too much.
+const min_rounds = 20
+
+pub type Totals {
+  last: Frame,
+  pub readonly length: Duration = 0s,
+  pub readonly frame_count: Size = 1,
+  pub readonly paces: List<Pace>,
+}
+
+pub fn Totals.new(first: Frame) -> Totals {
+  Totals { last: first, paces: first.samples.map(_ => Pace.new()) }
+}
+
+pub fn Totals.add(edit self, frame: Frame) {
+  require frame.samples.size == @paces.size
+
+  gap = frame.at - @last.at
+  for worker, after in frame.samples { @paces[worker].add(@last.samples[worker], after, gap) }
+  @length += gap
+  @frame_count += 1
+  @last = frame
+}
+
+pub fn Totals.activities(self) -> List<Activity> { @paces.map(each => each.done) }
+
+// The next five state NOTES.md's rules, with none of the code's constants.
+pub spec fn Totals.has_rounds(self, count: Int) -> Bool {
+  (any each in @paces { each.stretches == count })
+    and every each in @paces { each.stretches <= count }
+}
+
+// Even the busiest worker would have under five average gaps of work in each of `count` rounds.
+spec fn Totals.lacks_work_for(self, count: Int) -> Bool {
+  every each in @paces {
+    each.done.work.micros() * (@frame_count - 1) < @length.micros() * 5 * count
+  }
+}
+
+pub spec fn Totals.is_too_brief(self, count: Int) -> Bool {
+  median = @paces.map(each => each.done.sleeps).sorted().get(@paces.size / 2) else 0
+  allowed = if @paces.size < 128 { 8 } else { @paces.size.bit_width() + 1 }
+  @lacks_work_for(count) or median > max(count, 1) * allowed
+}
+
+pub spec fn Totals.is_idle(self, worker: Int) -> Bool {
+  @paces.get(worker) is some(own) and own.longest_sleep.micros() * 2 >= @length.micros()
+}
+
+pub spec fn Totals.is_well_founded(self, count: Int) -> Bool {
+  not @is_too_brief(count)
+    and count >= 20
+    and every worker in 0..@paces.size { not @is_idle(worker) }
+}
+
+pub fn Totals.round_count(self) -> Size {
+  claim @has_rounds(result)
+
+  @paces.map(each => each.stretches).max() else panic("a watch has workers")
+}
+
+fn Totals.most_work(self) -> Duration {
+  @paces.map(each => each.done.work).max() else panic("a watch has workers")
+}
+
+fn Totals.spans_too_few_samples(self, count: Int) -> Bool {
+  claim result == @lacks_work_for(count)
+
+  i128(@most_work().micros()) * (@frame_count - 1)
+    < i128(@length.micros()) * survey.min_gaps_per_round * count
+}
+
+fn Totals.idle_workers(self) -> List<Size> {
+  claim every worker in result { @is_idle(worker) }
+  claim every worker in 0..@paces.size { result.has(worker) == @is_idle(worker) }
+
+  var idle = List<Size>()
+  for worker, own in @paces {
+    if own.longest_sleep.micros() * 2 >= @length.micros() { idle.push(worker) }
+  }
+
+  idle
+}
+
+// Returns the first reason why the rounds can't be judged.
+pub fn Totals.doubt(self) -> Doubt? {
+  claim if @round_count() returns count {
+    match result {
+      none => @is_well_founded(count)
+      some(:too_brief) => @is_too_brief(count)
+      some(:no_rounds) => not @is_too_brief(count) and count == 0
+      some(:too_few) => not @is_too_brief(count) and 0 < count < 20
+      some(:not_keeping_pace(idle)) => not @is_too_brief(count)
+        and count >= 20
+        and not idle.is_empty()
+        and (every worker in idle { @is_idle(worker) })
+        and every worker in 0..@paces.size { idle.has(worker) == @is_idle(worker) }
+      some(:not_in_lockstep) => false
+    }
+  }
+
+  count = @round_count()
+  typical_sleeps = @paces.map(each => each.done.sleeps).sorted()[@paces.size / 2]
+
+  // A watch that's shorter than a round may still see a few sleeps.
+  sleeps_allowed = max(count, 1) * survey.max_sleeps_per_round(@paces.size)
+  if @spans_too_few_samples(count) or typical_sleeps > sleeps_allowed { return :too_brief }
+  if count == 0 { return :no_rounds }
+  if count < min_rounds { return :too_few }
+
+  idle = @idle_workers()
+  if idle.is_empty() { none } else { :not_keeping_pace(idle) }
+}
