@@ -2,7 +2,7 @@
 
 ## Open questions about the spec
 
-- With `--neighbors`, may a watch be too brief when neither of the two given signs shows it? I say yes, since rule 3 outranks them. A stretch of under 1 ms looks like a message, so with 0.2, 3 and 3 ms of work only some of the rounds are counted, and they seem long enough. The last rule under "With --neighbors" refuses that. It can also refuse rounds of up to a few times five samples, if every light slab has under 1 ms of work.
+- With `--neighbors`, may a watch be too brief when neither of the two given signs shows it? I say yes, since rule 3 outranks them. A stretch of under 1 ms looks like a message, so with 0.2, 3 and 3 ms of work only some of the rounds are counted, and they seem long enough. The last rule under "With --neighbors" refuses that. It can also refuse rounds of up to a few times five samples, if every light slab has about 1 ms of work or less.
 - With `--neighbors`, should a slab with under 1 ms of work show the rounds? I say no, since a wakeup for a message isn't a round. So 0.5, 0.5 and 50 ms of work show none, and are refused as too brief, because the median worker sleeps so often.
 
 ## Rules that must always hold
@@ -79,4 +79,4 @@ Those on finding the rounds, lockstep, who is last and the second estimate apply
   1. The rounds are too brief. The busiest worker's work in a round is under five times the average gap between samples, or the median worker sleeps more often than it may without the option. With no rounds, it may sleep as often as in one.
   2. There are no rounds, or fewer than 20.
   3. Some workers were seen asleep, without waking even for a message, for half of the watch or more. Each is named.
-- If none applies, the rounds are still too brief if they may be more than were counted, and so many that they'd span under five samples. A worker that spends over a fifth of its processor time on messages shows that they're no more than its sleeps. Any other that waits for over a quarter of the watch shows that they're no more than its stretches. The lowest of those numbers is used.
+- Once any have been counted, the rounds are also too brief if they may be more than were counted, and so many that they'd span under five samples. They may be as many as a worker's sleeps if messages take over half of its processor time, twice its stretches if they take over a fifth, and otherwise just its stretches if it waits for over a quarter of the watch. The lowest of those numbers is used.

@@ -33,7 +33,7 @@ pub fn Totals.add(edit self, frame: Frame) {
 
 pub fn Totals.activities(self) -> List<Activity> { @paces.map(each => each.done) }
 
-// The next five state NOTES.md's rules, with none of the code's constants.
+// The next six state NOTES.md's rules, with none of the code's constants.
 pub spec fn Totals.has_rounds(self, count: Int) -> Bool {
   (any each in @paces { each.stretches == count })
     and every each in @paces { each.stretches <= count }
@@ -50,6 +50,11 @@ pub spec fn Totals.is_too_brief(self, count: Int) -> Bool {
   median = @paces.map(each => each.done.sleeps).sorted().get(@paces.size / 2) else 0
   allowed = if @paces.size < 128 { 8 } else { @paces.size.bit_width() + 1 }
   @lacks_work_for(count) or median > max(count, 1) * allowed
+}
+
+spec fn Totals.messages_may_be_rounds(self, own: Pace) -> Bool {
+  (own.message_work * 2 > own.done.work and @lacks_work_for(own.done.sleeps))
+    or (own.message_work * 5 > own.done.work and @lacks_work_for(own.stretches * 2))
 }
 
 pub spec fn Totals.is_idle(self, worker: Int) -> Bool {
@@ -79,6 +84,21 @@ fn Totals.spans_too_few_samples(self, count: Int) -> Bool {
     < i128(@length.micros()) * survey.min_gaps_per_round * count
 }
 
+// About the most rounds that there can have been, if this worker shows that. A tiny slab's
+// stretches look like messages, and so do some of a slab's with about 1 ms of work. A worker that's
+// mostly busy may not wait in every round.
+fn Totals.most_rounds_by(self, own: Pace) -> Int? {
+  if own.message_work * 2 > own.done.work { return own.done.sleeps }
+  if own.message_work * 5 > own.done.work { return own.stretches * 2 }
+  if own.asleep(@length) * 4 > @length { own.stretches } else { none }
+}
+
+// Whether rounds that weren't counted could make them all too brief.
+fn Totals.may_hide_brief_rounds(self) -> Bool {
+  most = @paces.filter_map(own => @most_rounds_by(own)).min() else return false
+  @spans_too_few_samples(most)
+}
+
 fn Totals.idle_workers(self) -> List<Size> {
   claim every worker in result { @is_idle(worker) }
   claim every worker in 0..@paces.size { result.has(worker) == @is_idle(worker) }
@@ -96,7 +116,8 @@ pub fn Totals.doubt(self) -> Doubt? {
   claim if @round_count() returns count {
     match result {
       none => @is_well_founded(count)
-      some(:too_brief) => @is_too_brief(count)
+      some(:too_brief) =>
+        @is_too_brief(count) or (count > 0 and any own in @paces { @messages_may_be_rounds(own) })
       some(:no_rounds) => not @is_too_brief(count) and count == 0
       some(:too_few) => not @is_too_brief(count) and 0 < count < 20
       some(:not_keeping_pace(idle)) => not @is_too_brief(count)
@@ -115,6 +136,7 @@ pub fn Totals.doubt(self) -> Doubt? {
   sleeps_allowed = max(count, 1) * survey.max_sleeps_per_round(@paces.size)
   if @spans_too_few_samples(count) or typical_sleeps > sleeps_allowed { return :too_brief }
   if count == 0 { return :no_rounds }
+  if @may_hide_brief_rounds() { return :too_brief }
   if count < min_rounds { return :too_few }
 
   idle = @idle_workers()

@@ -1,3 +1,4 @@
+import random
 import ./lockstep { Load, drawn, of_ms, totals_of }
 import ./messaging { Barrier, Messaging, line_of }
 import ./sample { Sample }
@@ -70,4 +71,51 @@ test "the first reason that applies is given" {
   expect doubt_in(with_sleeper(line_of([1, 2, 3]).later_frames(30ms))) == :too_brief
   expect doubt_in(with_sleeper(line_of([20, 30, 40]).later_frames(500ms))) == :too_few
   expect doubt_in(with_sleeper(of_ms([20, 20]).frames(1s))) == :no_rounds
+}
+
+// Each worker's load varies by up to `percent` from one step to the next, as a real one does.
+fn varying(works: [Duration], percent: Int, barrier: Barrier?, seed: Int = 0) -> Messaging {
+  var rng = random.new(seed)
+  rounds = List.filled_by(50, _ => {
+    works.map(work => Load { work: work * (100 - percent + rng.below(percent * 2 + 1)) / 100 })
+  })
+
+  Messaging { rounds, barrier }
+}
+
+test "brief rounds are refused even if only some of them are counted" {
+  // These stretches mostly pass for messages, and those heavy workers take turns at waiting.
+  works: List<Duration> = each([900us, 900us, 3ms], [200us, 3500us, 3500us])
+  watched = totals_of(varying(works, 10, none).later_frames(1s, after: 50ms))
+  expect watched.length / watched.round_count() > 6ms
+  expect watched.doubt() == :too_brief
+}
+
+test "a tiny slab's many sleeps are no reason to refuse, if another worker shows the rounds" {
+  simulation = line_of([20, 2, 50, 80], unit: 100us)
+  expect doubt_in(Messaging { ..simulation, barrier: each(Barrier.all) }.later_frames(1s)) is none
+}
+
+type BriefMicros = Int where 20 <= it <= 3500
+type BriefWorks = List<BriefMicros> where 2 <= it.size <= 6
+type Percent = Int where 0 <= it <= 20
+
+// These keep clear of README.md's limit on a nearly even balance, by having one slab with at most
+// half of the heaviest one's work.
+test "brief rounds are never taken for long ones" (
+  micros: BriefWorks,
+  percent: Percent,
+  barrier: Barrier?,
+  seed: u8,
+) {
+  var works = micros.map(work => 1us * work)
+  works.insert(Int(seed) % works.size, works[0] / 2)
+  frames = varying(works, percent, barrier, seed).later_frames(400ms, seed, after: 30ms)
+  expect doubt_in(frames) == :too_brief
+}
+
+test "I'm not told to watch brief rounds for longer" {
+  simulation = varying([426us, 852us, 2668us, 20us, 20us], 13, none)
+  watched = totals_of(simulation.later_frames(400ms, after: 30ms))
+  expect 0 < watched.round_count() < 20 and watched.doubt() == :too_brief
 }
