@@ -171,3 +171,53 @@ pub fn Diagnosis.stragglers(self) -> List<Size> {
   prove named.first() == ranked.first()
   named
 }
+
+pub spec fn Diagnosis.waiting_micros(self, index: Int) -> Int {
+  @round_length.micros() - (@workers.get(index)?.finish else 0s).micros()
+}
+
+pub spec fn Diagnosis.shares_least_waiting(self) -> Bool {
+  (any index in 0..@workers.size { @waiting_micros(index) == @shared_wait.micros() })
+    and every index in 0..@workers.size { @waiting_micros(index) >= @shared_wait.micros() }
+}
+
+// Among workers that wait only for their neighbors, one that passes a delay along waits for it
+// first. So this returns the worker that waits least, and then any others that wait about as little
+// for a known cause.
+pub fn Diagnosis.sources_of_delay(self) -> List<Size> {
+  require @round_length >= 0s
+
+  claim result.first() is some(first)
+    and first < @workers.size
+    and every other in 0..@workers.size {
+      @waiting_micros(other) > @waiting_micros(first)
+        or (@waiting_micros(other) == @waiting_micros(first) and other >= first)
+    }
+
+  claim if result.first() is some(first) {
+    every index, worker in @workers {
+      if index != first {
+        result.has(index)
+          == ((@waiting_micros(index) - @waiting_micros(first)) * 100 <= @round_length.micros() * 2
+            and (worker.has_rival() or worker.has_more_work(@average_micros())))
+      }
+    }
+  }
+
+  // However much work it has, nobody is named who waits over 2% of a round longer than another.
+  claim every index in result {
+    index < @workers.size and every other in 0..@workers.size {
+      (@waiting_micros(index) - @waiting_micros(other)) * 50 <= @round_length.micros()
+    }
+  }
+
+  first = @workers.find_max_by(worker => worker.finish) else panic("there's a worker")
+  var named: List<Size> = [first]
+  for index, worker in @workers {
+    is_close =
+      @workers[first].finish.micros() - worker.finish.micros() <= @round_length.micros() / 50
+    if index != first and is_close and @cause(index) is not :nothing { named.push(index) }
+  }
+
+  named
+}

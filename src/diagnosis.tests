@@ -76,3 +76,26 @@ test "two slabs that are equally heavy are both stragglers" {
   expect found.stragglers() == [1, 2]
   expect found.workers[1].times_last == found.round_count
 }
+
+// Takes each worker's work, queueing and waiting, in a round of 50 ms.
+fn sources_among(loads: [(Duration, Duration, Duration)]) -> List<Size> {
+  workers = loads.map(((work, queued, waiting)) => {
+    Worker { work, queued, finish: 50ms - waiting, times_last: 0 }
+  })
+
+  Diagnosis { round_count: 20, round_length: 50ms, busy_micros: 1, workers }.sources_of_delay()
+}
+
+test "the worker that waits least is named first, and the lowest number in a tie" {
+  expect sources_among([(40ms, 0s, 10ms), (20ms, 0s, 5ms)]) == [1]
+  expect sources_among([(49ms, 0s, 1ms), (50ms, 0s, 0s), (50ms, 0s, 0s)]) == [1]
+}
+
+test "another is named if it waits at most 2% of a round longer, and has more work or competition" {
+  light = (10ms, 0s, 40ms)
+  heavy = (50ms, 0s, 0s)
+  expect sources_among([light, (49ms, 0s, 1ms), heavy]) == [2, 1]
+  expect sources_among([light, (49ms, 0s, 1001us), heavy]) == [2]
+  expect sources_among([light, heavy, (25ms, 24ms, 1ms)]) == [1, 2]
+  expect sources_among([light, heavy, (25ms, 0s, 1ms)]) == [1]
+}

@@ -15,9 +15,13 @@ fn workers_where(count: Size, is_wanted: fn(Int) -> Bool) -> List<Int> {
   List.filled_by(count, worker => Int(worker)).filter(is_wanted)
 }
 
-fn edge_actions(worker: Int, count: Size, is_acknowledged: Bool) -> List<Action> {
-  neighbors = workers_where(count, other => (other - worker).abs() == 1)
-  if not is_acknowledged { return send_each(neighbors) + hear_each(neighbors) }
+fn Messaging.edge_actions(self, worker: Int, count: Size) -> List<Action> {
+  neighbors = workers_where(count, other => {
+    distance = (other - worker).abs()
+    distance == 1 or (@is_ring and distance == count - 1)
+  })
+
+  if not @is_acknowledged { return send_each(neighbors) + hear_each(neighbors) }
   replies = neighbors.flat_map(other => hear_each([other]) + send_each([other]))
   send_each(neighbors) + replies + hear_each(neighbors)
 }
@@ -97,6 +101,7 @@ pub data OwnSleep {
 pub data Messaging {
   rounds: List<List<Load>>,
   barrier: Barrier?,
+  is_ring: Bool = false,          // whether the first and last slabs are neighbors
   is_acknowledged: Bool = false,  // whether a worker waits to hear that its edges were taken
   message_work: Duration = 20us,  // to send or take one message
   rival_delay: Duration = 0s,     // how long a worker that has a rival is queued after each wakeup
@@ -139,7 +144,7 @@ fn Messaging.play_round(self, loads: [Load], edit lives: List<Life>) {
   for worker, load in loads {
     round = lives[worker].starts.size
     lives[worker].starts.push(lives[worker].now)
-    edges = edge_actions(worker, loads.size, @is_acknowledged)
+    edges = @edge_actions(worker, loads.size)
     waiting = @barrier.map(kind => kind.actions(worker, loads.size, edges)) else edges
     to_do.push(Deque.of(@slab_actions(worker, round, load, edges) + waiting))
   }
@@ -238,4 +243,11 @@ pub fn Messaging.later_frames(
   after: Duration = 1s,
 ) -> List<Frame> {
   @frames(after + length, seed).filter(frame => frame.at >= after)
+}
+
+pub fn orders_of(works: [Int]) -> List<List<Int>> {
+  if works.is_empty() { return [[]] }
+  works.flat_map(first => {
+    orders_of(works.filter(work => work != first)).map(rest => [first] + rest)
+  })
 }

@@ -3,6 +3,7 @@
 // They needn't start their steps together, so there are no shared wakeups to find rounds by. But
 // they keep pace, so a worker that waits in every round shows how many there were.
 import ./activity { Activity }
+import ./diagnosis { Diagnosis, Worker }
 import ./pace { Pace }
 import ./sample { Frame }
 import ./survey { Doubt }
@@ -16,6 +17,7 @@ pub type Totals {
   pub readonly frame_count: Size = 1,
   pub readonly paces: List<Pace>,
 }
+  claim @length >= 0s and every own in @paces { own.maybe_asleep <= @length }
 
 pub fn Totals.new(first: Frame) -> Totals {
   Totals { last: first, paces: first.samples.map(_ => Pace.new()) }
@@ -141,4 +143,44 @@ pub fn Totals.doubt(self) -> Doubt? {
 
   idle = @idle_workers()
   if idle.is_empty() { none } else { :not_keeping_pace(idle) }
+}
+
+// Every figure is the whole watch's total, divided by the number of rounds.
+pub spec fn Totals.are_averaged_in(self, found: Diagnosis) -> Bool {
+  count = found.round_count
+  @has_rounds(count)
+    and count > 0
+    and found.round_length.micros() == @length.micros() / count
+    and found.workers.size == @paces.size
+    and every index, worker in found.workers {
+      own = @paces[index]
+      worker.work.micros() == own.done.work.micros() / count
+        and worker.queued.micros() == own.done.queued.micros() / count
+        and found.waiting_micros(index) == own.asleep_micros(@length) / count
+    }
+}
+
+// A worker's finish is when it would be done if it waited only at the end of the round. Nobody is
+// counted as last, and the wait that they all share is the least that any of them has.
+pub fn Totals.diagnosis(self) -> Diagnosis {
+  claim @are_averaged_in(result) and result.shares_least_waiting()
+  claim every worker in result.workers { 0s <= worker.finish <= result.round_length }
+
+  count = @round_count()
+  round_length = @length / count
+  workers = @paces.map(own => Worker {
+    work: own.done.work / count,
+    queued: own.done.queued / count,
+    finish: round_length - own.asleep(@length) / count,
+    times_last: 0,
+  })
+
+  latest = workers.map(worker => worker.finish).max() else panic("a watch has workers")
+  Diagnosis {
+    round_count: count,
+    round_length,
+    busy_micros: @most_work().micros(),
+    shared_wait: round_length - latest,
+    workers,
+  }
 }

@@ -1,6 +1,6 @@
 import random
 import ./lockstep { Load, drawn, of_ms, totals_of }
-import ./messaging { Barrier, Messaging, line_of }
+import ./messaging { Barrier, Messaging, line_of, orders_of }
 import ./sample { Sample }
 
 fn doubt_in(frames: [Frame]) -> Doubt? { totals_of(frames).doubt() }
@@ -118,4 +118,58 @@ test "I'm not told to watch brief rounds for longer" {
   simulation = varying([426us, 852us, 2668us, 20us, 20us], 13, none)
   watched = totals_of(simulation.later_frames(400ms, after: 30ms))
   expect 0 < watched.round_count() < 20 and watched.doubt() == :too_brief
+}
+
+fn diagnose(simulation: Messaging) -> Diagnosis { totals_of(simulation.later_frames()).diagnosis() }
+
+test "each figure is the whole watch's total, divided by the number of rounds" {
+  found = diagnose(line_of([20, 30, 40, 50]))
+  expect (found.round_length - 50ms).abs() <= 500us and found.shared_wait == 0s
+  for index, worker in found.workers {
+    expect (worker.work - 20ms - 10ms * index).abs() <= 500us and worker.queued == 0s
+    expect (found.round_length - worker.finish - (30ms - 10ms * index)).abs() <= 500us
+  }
+}
+
+test "just the heaviest of four slabs is named, in any order" {
+  works = each(orders_of([20, 30, 40, 50]))
+  found = diagnose(Messaging { ..line_of(works), is_ring: each(false, true) })
+  expect found.sources_of_delay().map(worker => works[worker]) == [50]
+}
+
+test "a worker that loses its time to a disk is named, and not a heavier one that waits for it" {
+  frames = drawn(["######....".repeat(30), "##DDDDDD##".repeat(30)])
+  expect totals_of(frames).diagnosis().sources_of_delay() == [1]
+}
+
+type WorkMs = Int where 4 <= it <= 46
+type Works = List<WorkMs> where 1 <= it.size <= 6
+type PercentBefore = Int where 30 <= it <= 70
+
+// The slow worker needs 50 ms. With a rival, it may have less work than any of the others.
+test "the worker that's named is where the delay starts, however it's passed along" (
+  others: Works,
+  place: u8,
+  has_rival: Bool,
+  is_ring: Bool,
+  barrier: Barrier?,
+  is_acknowledged: Bool,
+  exchange: PercentBefore?,
+  seed: u8,
+) {
+  slow = Int(place) % (others.size + 1)
+  var loads = others.map(work => Load { work: 1ms * work })
+  loads.insert(
+    slow,
+    if has_rival { Load { work: 20ms, queued: 30ms } } else { Load { work: 50ms } },
+  )
+  exchange_percent = exchange.map(percent => Int(percent))
+  simulation = Messaging { rounds: [loads], barrier, is_ring, is_acknowledged, exchange_percent }
+
+  // A worker that's 4 ms lighter takes 13 steps to get one step ahead of its neighbor.
+  watched = totals_of(simulation.later_frames(1200ms, seed, after: 4s))
+  expect watched.doubt() is none
+  found = watched.diagnosis()
+  expect found.sources_of_delay() == [slow]
+  expect (found.cause(slow) is :competition | :both) == has_rival
 }

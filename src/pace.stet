@@ -47,6 +47,8 @@ pub fn Pace.add(edit self, before: Sample, after: Sample, gap: Duration) {
   claim @work_since_wait == if stops { 0s } else { since_wait }
   claim @has_just_woken == (after.state is :running and (before.state is :asleep or stops))
 
+  claim @maybe_asleep <= old @maybe_asleep + gap
+
   // No time in which a worker didn't sleep can be taken for waiting.
   claim if before.state is not :asleep and after.state is not :asleep {
     @maybe_asleep == old @maybe_asleep or (runs_on and after.sleeps > before.sleeps)
@@ -93,11 +95,17 @@ pub fn Pace.add(edit self, before: Sample, after: Sample, gap: Duration) {
   }
 }
 
+pub spec fn Pace.asleep_micros(self, length: Duration) -> Int {
+  unexplained = length - @done.work - @done.queued - @stalled
+  min(max(unexplained, @surely_asleep), @maybe_asleep).micros()
+}
+
 // Returns the time that the worker was asleep, in a watch of this `length`.
 //
 // The kernel's totals give that more finely than samples can, even if the watcher was held up. But
 // they leave out time that's lost to a CPU quota or a hypervisor, so the samples set its limits.
 pub fn Pace.asleep(self, length: Duration) -> Duration {
+  claim result.micros() == @asleep_micros(length)
   claim @surely_asleep <= result <= @maybe_asleep
 
   (length - @done.work - @done.queued - @stalled).clamp(@surely_asleep, @maybe_asleep)

@@ -1,6 +1,6 @@
 // Whole watches of workers that wait by passing messages.
 import ./lockstep { Load, survey_of }
-import ./messaging { Barrier, Messaging, OwnSleep }
+import ./messaging { Barrier, Messaging, OwnSleep, orders_of }
 import ./recorded
 import ./sample { Frame }
 
@@ -354,13 +354,6 @@ test "an exchange partway through a step doesn't end a round while somebody goes
 
   // A round is left out if half of the workers are seen to wake partway through it.
   if not do_many_wake(steps_of(works, 100 - after)) { expect outcome.diagnosis().round_count == 7 }
-}
-
-fn orders_of(works: [Int]) -> List<List<Int>> {
-  if works.is_empty() { return [[]] }
-  works.flat_map(first => {
-    orders_of(works.filter(work => work != first)).map(rest => [first] + rest)
-  })
 }
 
 test "an exchange doesn't split the round in any order of four slabs" {
