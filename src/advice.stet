@@ -88,6 +88,18 @@ pub spec fn expected_micros(found: Diagnosis, timings: [Timing], works: [Duratio
   timings.sum(timing => replayed(found, timing, works)) / max(timings.size, 1)
 }
 
+// What a worker would need for its new work, its queueing and the time that it loses elsewhere.
+spec fn needed_micros(found: Diagnosis, works: [Duration], index: Int) -> Int {
+  worker = found.workers.get(index) else return 0
+  worker.finish.micros() + expected_delay(worker, works.get(index) else worker.work)
+}
+
+// The round is the longest that any worker would need, plus the wait that they all share.
+pub spec fn Proposal.is_longest_need(self, found: Diagnosis) -> Bool {
+  needs = range_list(0, found.workers.size).map(index => needed_micros(found, @works, index))
+  @round_length.micros() == latest(needs) + found.shared_wait.micros()
+}
+
 // A step may have a long round and a short one, which share a delay by how long they're busy. A
 // pause makes a round longer, but gives it no more work to move.
 fn share_of(micros: Int, found: Diagnosis, timing: Timing) -> Int {

@@ -1,5 +1,5 @@
 // Works out what slows each worker: more work than its share, or less processor time.
-import ./survey { Rounds }
+import ./survey { Rounds, Timing }
 
 pub type Cause = nothing | more_work | competition | both
 
@@ -170,6 +170,17 @@ pub fn Diagnosis.stragglers(self) -> List<Size> {
 
   prove named.first() == ranked.first()
   named
+}
+
+// Where the rounds weren't seen one by one, an estimate replays this in their place.
+pub fn Diagnosis.average_round(self) -> Timing {
+  require @round_count > 0
+
+  Timing {
+    length: @round_length,
+    busy_time: @busy_micros / @round_count * 1us,
+    finishes: @workers.map(worker => worker.finish),
+  }
 }
 
 pub spec fn Diagnosis.waiting_micros(self, index: Int) -> Int {

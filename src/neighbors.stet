@@ -165,6 +165,7 @@ pub spec fn Totals.are_averaged_in(self, found: Diagnosis) -> Bool {
 pub fn Totals.diagnosis(self) -> Diagnosis {
   claim @are_averaged_in(result) and result.shares_least_waiting()
   claim every worker in result.workers { 0s <= worker.finish <= result.round_length }
+  claim result.average_round().busy_time.micros() * result.round_count == result.busy_micros
 
   count = @round_count()
   round_length = @length / count
@@ -179,7 +180,7 @@ pub fn Totals.diagnosis(self) -> Diagnosis {
   Diagnosis {
     round_count: count,
     round_length,
-    busy_micros: @most_work().micros(),
+    busy_micros: (@most_work() / count).micros() * count,
     shared_wait: round_length - latest,
     workers,
   }

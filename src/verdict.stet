@@ -1,8 +1,9 @@
 // Puts together all that can be said about a finished watch.
 import ./advice { Proposal }
 import ./diagnosis { Diagnosis }
+import ./neighbors { Totals }
 import ./slabs { Rows }
-import ./survey { Doubt, Survey }
+import ./survey { Doubt, Survey, Timing }
 import ./warnings { Warnings }
 
 pub type Advice = needs_widths | keep | change(from: List<Rows>, to: Proposal, warnings: Warnings)
@@ -97,4 +98,67 @@ pub fn of(watched: Survey, widths: List<Rows>?) -> Verdict {
       :clear(found, :change(present, proposal, warnings.of(found, rounds, proposal)))
     }
   }
+}
+
+// The same, for workers that are said to wait only for their neighbors.
+pub fn of_neighbors(watched: Totals, widths: List<Rows>?) -> Verdict {
+  claim if watched.doubt() returns doubt {
+    match result {
+      :unclear(given) => doubt == given
+      :clear(_, _) => doubt is none
+    }
+  }
+
+  // There's no advice on rounds that are too brief or too few, or on a worker that's idle.
+  claim if result is :clear(found, given) {
+    watched.are_averaged_in(found)
+      and watched.is_well_founded(found.round_count)
+      and found.shares_least_waiting()
+      and (given is :needs_widths) == (widths is none)
+  }
+
+  // The new slabs cover the grid exactly, and one that's slowed only by competition keeps its rows.
+  claim if result is :clear(found, :change(present, proposal, _)) {
+    widths == present
+      and proposal.widths.size == present.size
+      and proposal.widths.sum() == present.sum()
+      and every index, width in proposal.widths {
+        width >= 1 and if found.is_slowed_only_by_competition(index) { width == present[index] }
+      }
+  }
+
+  // A change is advised only if it saves 2%, and always if the most even split does.
+  claim if result is :clear(found, :change(present, proposal, _)) {
+    proposal.round_length < found.round_length
+      and proposal.saves_two_percent(found)
+      and advice.is_best_choice(proposal, found, [found.average_round()], present)
+  }
+
+  claim if result is :clear(found, :keep) and widths is some(present) {
+    advice.is_best_choice(none, found, [found.average_round()], present)
+  }
+
+  claim if result is :clear(found, :change(_, proposal, _)) { proposal.is_longest_need(found) }
+
+  // Neither the time that a worker loses to a disk, nor the least waiting, is promised as a saving.
+  claim if result is :clear(found, :change(_, proposal, _)) {
+    every index, worker in found.workers {
+      proposal.round_length.micros()
+        >= proposal.works[index].micros() + worker.own_micros() + found.shared_wait.micros()
+    }
+  }
+
+  claim if result is :clear(found, :change(_, proposal, warned)) {
+    warned.assumes_only_waits
+      and warned.sleeps is none
+      and warned.cover_small_slabs(found, proposal)
+  }
+
+  if watched.doubt() is some(doubt) { return :unclear(doubt) }
+  found = watched.diagnosis()
+  present = widths else return :clear(found, :needs_widths)
+  timings: List<Timing> = [found.average_round()]
+  proposal = advice.propose(found, timings, present) else return :clear(found, :keep)
+  proof advice.average_round_is_longest_need(found, timings[0], proposal)
+  :clear(found, :change(present, proposal, warnings.of_neighbors(found, proposal)))
 }

@@ -1,6 +1,6 @@
 // Whole watches of workers that wait by passing messages.
-import ./lockstep { Load, survey_of }
-import ./messaging { Barrier, Messaging, OwnSleep, orders_of }
+import ./lockstep { Load, drawn, survey_of, totals_of }
+import ./messaging { Barrier, Messaging, OwnSleep, line_of, orders_of }
 import ./recorded
 import ./sample { Frame }
 
@@ -705,4 +705,112 @@ test "a real sleep of the last worker's own isn't promised as a saving" {
   outcome = replay("sleeper")
   outcome.expect_rounds(60ms, straggler: 1)
   outcome.expect_proposal([117, 67, 116], saving_percent: 22)
+}
+
+// Watches with --neighbors. Each worker has 100 rows, unless `widths` are given.
+fn watch_neighbors(simulation: Messaging, widths: List<Rows>? = none) -> Verdict {
+  present: List<Rows> = widths else simulation.rounds[0].map(_ => Rows(100))
+  of_neighbors(totals_of(simulation.later_frames()), present)
+}
+
+// Allows 1 ms on the length.
+fn Verdict.expect_pace(self, length: Duration, named: [Size]) {
+  expect (@diagnosis().round_length - length).abs() <= 1ms
+  expect @diagnosis().sources_of_delay().sorted() == named
+}
+
+// Allows 3 rows on a width, and 1 ms on the estimate.
+fn Verdict.expect_estimate(self, widths: [Int], length: Duration) {
+  :clear(_, :change(_, proposal, _)) = self else panic("expected a proposal")
+  for worker, width in widths { expect (proposal.widths[worker] - width).abs() <= 3 }
+  expect (proposal.round_length - length).abs() <= 1ms
+}
+
+test "neighbors with no barrier get new slabs" {
+  outcome = watch_neighbors(line_of([20, 30, 40, 50]))
+  outcome.expect_pace(50ms, named: [3])
+  outcome.expect_estimate([150, 100, 80, 70], 35ms)
+}
+
+test "neighbors' saving is the same in any order" {
+  outcome = watch_neighbors(line_of(each(orders_of([20, 30, 40, 50]))))
+  expect (outcome.saving_percent() - 30).abs() <= 1
+}
+
+test "neighbors' advice is the same in a line or a ring, and on any barrier" {
+  barrier: Barrier? = if each(false, true) { each(Barrier.all) } else { none }
+  outcome =
+    watch_neighbors(Messaging { ..line_of([20, 40, 30, 50]), barrier, is_ring: each(false, true) })
+  outcome.expect_pace(50ms, named: [3])
+  outcome.expect_estimate([137, 96, 97, 70], 35ms)
+}
+
+test "a neighbor with a rival keeps its share while the others are evened out" {
+  var simulation = line_of([50, 20, 20, 10])
+  simulation.rounds[0][3].queued = 10ms
+  outcome = watch_neighbors(simulation, [500, 200, 200, 100])
+  outcome.expect_pace(50ms, named: [0])
+  outcome.expect_estimate([300, 300, 300, 100], 30ms)
+  expect outcome is :clear(_, :change(_, proposal, _)) and proposal.widths[3] == 100
+}
+
+test "a neighbor whose rival sets the pace is named for competition, and the slabs are kept" {
+  var simulation = line_of([30, 30, 30, 30])
+  simulation.rounds[0][1].queued = 30ms
+  outcome = watch_neighbors(simulation)
+  expect (outcome.diagnosis().round_length - 60ms).abs() <= 2ms
+  expect outcome.diagnosis().sources_of_delay() == [1]
+  expect outcome.diagnosis().cause(1) == :competition and outcome is :clear(_, :keep)
+}
+
+test "a step in which neighbors wait twice is two rounds" {
+  barrier: Barrier? = if each(false, true) { :plain } else { none }
+  outcome =
+    watch_neighbors(Messaging { ..line_of([40, 60, 80, 100]), barrier, exchange_percent: 50 })
+  outcome.expect_pace(50ms, named: [3])
+  outcome.expect_estimate([150, 100, 80, 70], 35ms)
+}
+
+test "the least waiting among neighbors stays in the estimate" {
+  own_sleeps = [OwnSleep { worker: 3, percent: 100, length: 20ms }]
+  simulation = Messaging { ..line_of([20, 30, 40, 50]), own_sleeps }
+  outcome = of_neighbors(totals_of(simulation.later_frames(5s)), [100, 100, 100, 100])
+  outcome.expect_pace(70ms, named: [3])
+  outcome.expect_estimate([150, 100, 80, 70], 55ms)
+}
+
+test "so does the time that a neighbor loses to a disk" {
+  light = "#####DDDDD".pad_end(30, '.').repeat(40)
+  outcome = of_neighbors(totals_of(drawn([light, "#".repeat(1200)])), [5, 30])
+  outcome.expect_estimate([17, 18], 22500us)
+}
+
+test "two heavy neighbors are both named" {
+  outcome = watch_neighbors(line_of([3, 45, 45]), [6, 90, 90])
+  outcome.expect_pace(45ms, named: [1, 2])
+  outcome.expect_estimate([62, 62, 62], 31ms)
+}
+
+type NeighborMs = Int where 4 <= it <= 45
+type Neighbors = List<NeighborMs> where 1 <= it.size <= 6
+
+test "neighbors that follow the advice are as fast as was estimated" (
+  others: Neighbors,
+  place: u8,
+  has_rival: Bool,
+  is_ring: Bool,
+  barrier: Barrier?,
+  seed: u8,
+) {
+  var loads = others.map(work => Load { work: 1ms * work })
+  loads.insert(Int(place) % (others.size + 1), Load { work: 50ms })
+  if has_rival { loads.insert(1, Load { work: 4ms, queued: 4ms }) }
+  simulation = Messaging { rounds: [loads], barrier, is_ring }
+  watched = totals_of(simulation.later_frames(2500ms, seed, after: 3s))
+  :clear(found, :change(_, proposal, _)) =
+    of_neighbors(watched, loads.map(_ => Rows(100))) else panic("expected a proposal")
+  if has_rival { expect proposal.widths[1] == 100 }
+  after = simulation.with_widths(proposal.widths).rounds[0].map(load => load.work + load.queued)
+  real = after.max() else 0s
+  expect real < found.round_length and (proposal.round_length - real).abs() <= 2ms
 }

@@ -9,7 +9,8 @@ pub data SecondEstimate { round_length: Duration, worker: Size }
 
 pub data Warnings {
   sleeps: SecondEstimate? = none,
-  small_slabs: List<Size> = [],  // the workers that may have a rival that couldn't be seen
+  assumes_only_waits: Bool = false,  // with --neighbors, in place of a second estimate
+  small_slabs: List<Size> = [],      // the workers that may have a rival that couldn't be seen
 }
 
 // This states the margin of NOTES.md, with none of the code's constants.
@@ -75,13 +76,21 @@ pub spec fn Warnings.cover_small_slabs(self, found: Diagnosis, proposal: Proposa
 
 // `rounds` are those that `found` describes.
 pub fn of(found: Diagnosis, rounds: Rounds, proposal: Proposal) -> Warnings {
-  claim result.cover_sleeps(found, rounds, proposal)
+  claim result.cover_sleeps(found, rounds, proposal) and not result.assumes_only_waits
   claim result.cover_small_slabs(found, proposal)
 
   Warnings {
     sleeps: second_estimate(found, rounds, proposal),
     small_slabs: small_slabs(found, proposal),
   }
+}
+
+// There's no second estimate for neighbors, since the user says that their sleeps are all waits.
+pub fn of_neighbors(found: Diagnosis, proposal: Proposal) -> Warnings {
+  claim result.sleeps is none and result.assumes_only_waits
+  claim result.cover_small_slabs(found, proposal)
+
+  Warnings { assumes_only_waits: true, small_slabs: small_slabs(found, proposal) }
 }
 
 // Returns none if it's too near the first estimate to matter.

@@ -114,3 +114,30 @@ pub proof fn time_off_stays(found: Diagnosis, timings: [Timing], works: [Duratio
   totals = totals_of(found, timings, works, index)
   average_allows_for(totals, expected_delay(found.workers[index], works[index]))
 }
+
+// Replaying just the average round moves each worker's finish by the whole of its delay.
+pub proof fn average_round_is_longest_need(found: Diagnosis, timing: Timing, proposal: Proposal) {
+  require timing.length == found.round_length,
+    timing.finishes == found.workers.map(worker => worker.finish)
+  require timing.busy_time.micros() * found.round_count == found.busy_micros, found.busy_micros > 0
+  require found.shares_least_waiting(), every worker in found.workers { worker.finish >= 0s }
+  require proposal.round_length.micros() == expected_micros(found, [timing], proposal.works)
+  require proposal.works.size == found.workers.size, every work in proposal.works { work >= 0s }
+
+  claim proposal.is_longest_need(found)
+  claim every index, worker in found.workers {
+    proposal.round_length.micros()
+      >= proposal.works[index].micros() + worker.own_micros() + found.shared_wait.micros()
+  }
+
+  spec workers = range_list(0, found.workers.size)
+  prove every index in workers {
+    moved_finish(found, timing, proposal.works, index)
+      == needed_micros(found, proposal.works, index)
+  }
+
+  prove workers.map(index => moved_finish(found, timing, proposal.works, index))
+    == workers.map(index => needed_micros(found, proposal.works, index))
+  prove latest(workers.map(index => timing.finish_micros(index)))
+    == found.round_length.micros() - found.shared_wait.micros()
+}
