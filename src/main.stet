@@ -1,19 +1,23 @@
-// waitsfor PID PID... [--widths ROWS,ROWS...] [--for DURATION] [--interval DURATION]
+// waitsfor PID PID... [--widths ROWS,ROWS...] [--neighbors] [--for DURATION] [--interval DURATION]
 //
 // Watches the workers of a lockstep simulation, and reports who everyone waits for.
 import cli
 import io
 import sockets
+import ./neighbors { Totals }
 import ./report
+import ./sample { Frame }
 import ./slabs { Rows }
 import ./survey { Survey }
-import ./verdict
+import ./verdict { Verdict }
 import ./watch { Pid }
 
 // Watches the workers of a lockstep simulation, and reports who everyone waits for.
 data Options {
-  pids: List<Pid>,      // the workers' process IDs, in the order of their slabs
-  widths: Widths?,      // the rows in each worker's slab, such as 200,400,200
+  pids: List<Pid>,  // the workers' process IDs, in the order of their slabs
+  widths: Widths?,  // the rows in each worker's slab, such as 200,400,200
+  // the workers keep pace in a line or a ring, and sleep only to wait for each other
+  neighbors: Bool,
   length: Period = 5s,  // how long to watch
   interval: Period?,    // the pause between samples (by default 1ms, or more for many workers)
 }
@@ -51,32 +55,64 @@ Widths is FromText {
   }
 }
 
-// Returns 0 if the rounds could be judged, and otherwise 1.
-fn run(options: Options) -> u8 {
-  // What's reported is the verdict on this watch, and on the widths that the user gave.
-  claim before report.write(pids, reported, given) {
-    pids == options.pids and verdict.of(reported, options.widths?.rows) returned given
-  }
-
-  // Both exit codes come with a report.
-  claim if succeeds { report.write returned _ and io.write_stdout returned _ }
-
-  var so_far: Survey? = none
-
-  // A signal only cuts the watch short, and what was seen until then is still reported.
+// A signal only cuts the watch short, and what was seen until then is still reported.
+fn watch_until_signal(options: Options, handle: fn(Frame)) {
   (ending, _) = sockets.until_signal([:int, :term], 5s, () => {
-    watch.run(options.pids, options.length, options.interval, frame => {
-      if edit so_far is some(started) { started.add(frame) } else { so_far = Survey.new(frame) }
-    })
+    watch.run(options.pids, options.length, options.interval, handle)
   })
 
   if ending is :exited(pid) {
     Log.line("waitsfor: process {pid} exited, which ended the watch")
   }
+}
+
+fn run_lockstep(options: Options) -> Verdict {
+  // What's reported is the verdict on this watch, and on the widths that the user gave.
+  claim before report.write(pids, reported, given) {
+    pids == options.pids and verdict.of(reported, options.widths?.rows) returned given
+  }
+
+  claim if succeeds { report.write returned _ and io.write_stdout returned _ }
+
+  var so_far: Survey? = none
+  watch_until_signal(options, frame => {
+    if edit so_far is some(started) { started.add(frame) } else { so_far = Survey.new(frame) }
+  })
 
   watched = so_far else panic("a watch that isn't refused has a frame")
   outcome = verdict.of(watched, options.widths?.rows)
   io.write_stdout(report.write(options.pids, watched, outcome))
+  outcome
+}
+
+fn run_neighbors(options: Options) -> Verdict {
+  claim before report.write_neighbors(pids, reported, given) {
+    pids == options.pids and verdict.of_neighbors(reported, options.widths?.rows) returned given
+  }
+
+  claim if succeeds {
+    report.write_neighbors returned _ and io.write_stdout returned _
+  }
+
+  var so_far: Totals? = none
+  watch_until_signal(options, frame => {
+    if edit so_far is some(started) { started.add(frame) } else { so_far = Totals.new(frame) }
+  })
+
+  watched = so_far else panic("a watch that isn't refused has a frame")
+  outcome = verdict.of_neighbors(watched, options.widths?.rows)
+  io.write_stdout(report.write_neighbors(options.pids, watched, outcome))
+  outcome
+}
+
+// Returns 0 if the rounds could be judged, and otherwise 1.
+fn run(options: Options) -> u8 {
+  // Both exit codes come with a report, of the kind that was asked for.
+  claim if succeeds {
+    if options.neighbors { run_neighbors returned _ } else { run_lockstep returned _ }
+  }
+
+  outcome = if options.neighbors { run_neighbors(options) } else { run_lockstep(options) }
   if outcome is :unclear(_) { 1 } else { 0 }
 }
 

@@ -118,9 +118,53 @@ test "offers no rebalancing when the rounds are too brief" with scenarios {
   }
 }
 
+test "with --neighbors, it names the worker that waits least" with scenarios {
+  expect watch_of(of_ms([6, 16, 14]), "--widths 60,160,140 --neighbors") == CommandResult {
+    stdout: """
+      Watched 3 workers for 0.4 s (201 samples of each).
+      Saw 25 rounds of 16.0 ms. In the average round:
+
+      worker  pid     work  queued  waiting  slowed by
+           1   11   6.0 ms  0.0 ms  10.0 ms
+           2   12  16.0 ms  0.0 ms   0.0 ms  more work
+           3   13  14.0 ms  0.0 ms   2.0 ms  more work
+
+      Everyone waits for worker 2 (pid 12), which waits least: 0.0 ms a round.
+      It has more work: 33% above the average.
+
+      Proposed widths: 120,120,120
+
+      worker  rows now  new rows  first row  last row  new work
+           1        60       120          0       119   12.0 ms
+           2       160       120        120       239   12.0 ms
+           3       140       120        240       359   12.0 ms
+
+      A round would take about 12.0 ms, a saving of 25%.
+      That assumes that the workers sleep only to wait for each other.
+
+      """,
+  }
+}
+
+test "with --neighbors, a refusal lists the totals" with scenarios {
+  expect watch_of(of_ms([20, 40]), "--neighbors --widths 100,100") == CommandResult {
+    exit_code: 1,
+    stdout: """
+      Watched 2 workers for 0.4 s (201 samples of each).
+      Too few whole rounds were seen. Watch for longer, with --for.
+      No rebalancing is offered.
+
+      worker  pid      work  queued  sleeps
+           1   11  200.0 ms  0.0 ms      10
+           2   12  400.0 ms  0.0 ms       0
+
+      """,
+  }
+}
+
 test "a worker's exit ends the watch, and what was seen is reported" with scenarios {
   with_workers([11, 12], () => {
-    watcher = start_command("11 12 --for 1h")
+    watcher = start_command("11 12 --for 1h {each("", "--neighbors")}")
     scenarios.wait(50ms)
     publish(12, Sample { ..starting, state: :exited })
     expect watcher.wait_for_exit(1s) == 1
@@ -139,7 +183,7 @@ test "a worker that has already exited is refused" with scenarios {
 
 test "a signal ends the watch, and what was seen is reported" with scenarios {
   with_workers([11, 12], () => {
-    watcher = start_command("11 12 --for 1h")
+    watcher = start_command("11 12 --for 1h {each("", "--neighbors")}")
     scenarios.wait(200ms)
     watcher.signal(each(:int, :term))
     expect watcher.wait_for_exit(1s) == 1

@@ -1,7 +1,9 @@
 // Words the findings for the user.
 import unicode
+import ./activity { Activity }
 import ./advice { Proposal }
 import ./diagnosis { Cause, Diagnosis }
+import ./neighbors { Totals }
 import ./slabs { Rows }
 import ./survey { Doubt, Survey }
 import ./verdict { Advice, Verdict }
@@ -13,9 +15,9 @@ fn percent(part: Duration, whole: Duration) -> Text {
   "{(100.0 * part.float_seconds() / whole.float_seconds()).to_fixed(0)}%"
 }
 
-fn heading(pids: [Int], watched: Survey) -> Text {
-  seconds = watched.length().float_seconds().to_fixed(1)
-  samples = watched.frame_count.with_noun("sample", "samples")
+fn heading(pids: [Int], length: Duration, frame_count: Size) -> Text {
+  seconds = length.float_seconds().to_fixed(1)
+  samples = frame_count.with_noun("sample", "samples")
   "Watched {pids.size} workers for {seconds} s ({samples} of each).\n"
 }
 
@@ -24,8 +26,7 @@ fn explanation(pids: [Int], doubt: Doubt) -> Text {
     :no_rounds => "No rounds were found. Every process that's named has to be a worker that sleeps while it\nwaits, and the watch has to span several rounds."
     :too_brief =>
       "The rounds are too brief to distinguish. Each needs enough work to span several samples."
-    :not_in_lockstep =>
-      "These processes often wake at different times, so they don't seem to be in lockstep."
+    :not_in_lockstep => "These processes often wake at different times, so they don't seem to be in lockstep.\nIf they wait only for their neighbors, watch again with --neighbors."
     :too_few => "Too few whole rounds were seen. Watch for longer, with --for."
     :not_keeping_pace(workers) => workers.map(index => idle_worker(pids, index)).join("\n")
   }
@@ -36,9 +37,9 @@ fn idle_worker(pids: [Int], index: Size) -> Text {
 }
 
 // Says why the rounds can't be judged, and lists what each worker did during the whole watch.
-fn unclear(pids: [Int], watched: Survey, doubt: Doubt) -> Text {
+fn unclear(pids: [Int], activities: [Activity], doubt: Doubt) -> Text {
   var rows: List<List<Text>> = [["worker", "pid", "work", "queued", "sleeps"]]
-  for index, done in watched.activities() {
+  for index, done in activities {
     rows.push([
       "{index + 1}",
       "{pids[index]}",
@@ -59,7 +60,9 @@ table label(cause: Cause) -> Str {
   :both        => "more work and competition"
 }
 
-fn workers_table(pids: [Int], found: Diagnosis) -> Text {
+const last_column = 5
+
+fn workers_table(pids: [Int], found: Diagnosis, has_last: Bool = true) -> Text {
   var rows: List<List<Text>> = [["worker", "pid", "work", "queued", "waiting", "last", "slowed by"]]
   for index, worker in found.workers {
     rows.push([
@@ -73,7 +76,14 @@ fn workers_table(pids: [Int], found: Diagnosis) -> Text {
     ])
   }
 
-  unicode.format_table(rows, [:right; 6])
+  if has_last { return unicode.format_table(rows, [:right; 6]) }
+  for edit row in rows { row.remove(last_column) }
+  unicode.format_table(rows, [:right; 5])
+}
+
+fn average_round(pids: [Int], found: Diagnosis, has_last: Bool) -> Text {
+  "Saw {found.round_count} rounds of {milliseconds(found.round_length)}. In the average round:\n\n"
+    + workers_table(pids, found, has_last)
 }
 
 fn is_worth_saying(time: Duration, found: Diagnosis) -> Bool { time > found.round_length / 10 }
@@ -109,8 +119,7 @@ fn shared_wait(found: Diagnosis) -> Text {
 }
 
 fn stragglers(pids: [Int], found: Diagnosis) -> Text {
-  var text = "Saw {found.round_count} rounds of {milliseconds(found.round_length)}. In the average round:\n\n"
-  text += workers_table(pids, found)
+  var text = average_round(pids, found, has_last: true)
   slowest = found.stragglers()
   if slowest.is_empty() {
     text += "\nThe workers finish too close together to tell who is last.\n"
@@ -124,6 +133,30 @@ fn stragglers(pids: [Int], found: Diagnosis) -> Text {
   }
 
   text + shared_wait(found)
+}
+
+// A worker's own sleep looks just like a wait for a neighbor.
+fn least_waiting(found: Diagnosis) -> Text {
+  if not is_worth_saying(found.shared_wait, found) { return "" }
+  """
+
+    All of them then wait for {milliseconds(found.shared_wait)} a round. Unless your messages take that long,
+    the real straggler may be another: a worker that sleeps for reasons of its own, or a process
+    that you didn't name. New slabs may then save less than is estimated, or nothing.
+
+    """
+}
+
+fn sources_of_delay(pids: [Int], found: Diagnosis) -> Text {
+  var text = average_round(pids, found, has_last: false)
+  for place, index in found.sources_of_delay() {
+    how_much = if place == 0 { "least" } else { "about as little" }
+    waiting = milliseconds(found.round_length - found.workers[index].finish)
+    text += "\nEveryone waits for worker {index + 1} (pid {pids[index]}), which waits {how_much}: {waiting} a round.\n"
+    text += "{reason(found, index)}\n"
+  }
+
+  text + least_waiting(found)
 }
 
 fn slabs_table(present: [Rows], proposal: Proposal) -> Text {
@@ -174,6 +207,8 @@ fn sleep_warning(found: Diagnosis, warned: SecondEstimate?) -> Text {
     """
 }
 
+const assumption = "That assumes that the workers sleep only to wait for each other.\n"
+
 fn small_slab_warning(workers: [Size]) -> Text {
   numbers = workers.map(index => "{index + 1}")
   last = numbers.last() else return ""
@@ -203,6 +238,7 @@ fn recommendation(found: Diagnosis, given: Advice) -> Text {
       "Proposed widths: {widths}\n\n{slabs_table(present, proposal)}\n{kept_shares(found)}"
         + "A round would take about {milliseconds(proposal.round_length)}, a saving of {saving}.\n"
         + sleep_warning(found, warned.sleeps)
+        + (if warned.assumes_only_waits { assumption } else { "" })
         + small_slab_warning(warned.small_slabs)
     }
   }
@@ -210,9 +246,18 @@ fn recommendation(found: Diagnosis, given: Advice) -> Text {
 
 pub fn write(pids: [Int], watched: Survey, outcome: Verdict) -> Text {
   body = match outcome {
-    :unclear(doubt) => unclear(pids, watched, doubt)
+    :unclear(doubt) => unclear(pids, watched.activities(), doubt)
     :clear(found, given) => "{stragglers(pids, found)}\n{recommendation(found, given)}"
   }
 
-  heading(pids, watched) + body
+  heading(pids, watched.length(), watched.frame_count) + body
+}
+
+pub fn write_neighbors(pids: [Int], watched: Totals, outcome: Verdict) -> Text {
+  body = match outcome {
+    :unclear(doubt) => unclear(pids, watched.activities(), doubt)
+    :clear(found, given) => "{sources_of_delay(pids, found)}\n{recommendation(found, given)}"
+  }
+
+  heading(pids, watched.length, watched.frame_count) + body
 }

@@ -1,6 +1,6 @@
 import ./diagnosis { Worker }
-import ./lockstep { Load, drawn, survey_of }
-import ./messaging { Barrier, Messaging, OwnSleep }
+import ./lockstep { Load, drawn, survey_of, totals_of }
+import ./messaging { Barrier, Messaging, OwnSleep, line_of }
 import ./recorded
 import ./sample { Frame }
 import ./warnings { Warnings }
@@ -552,4 +552,64 @@ test "I'm told of just those small slabs whose work would more than double, and 
       expect not named.has(worker + 1)
     }
   }
+}
+
+test "the refusal for not being in lockstep suggests --neighbors" {
+  expect report_of(line_of([20, 30, 40, 50]).frames(2s)).contains("""
+    so they don't seem to be in lockstep.
+    If they wait only for their neighbors, watch again with --neighbors.
+    No rebalancing is offered.
+    """)
+}
+
+fn neighbors_report(frames: [Frame], widths: List<Rows>?) -> Text {
+  watched = totals_of(frames)
+  pids = List.filled_by(watched.paces.size, worker => 11 + worker)
+  write_neighbors(pids, watched, verdict.of_neighbors(watched, widths))
+}
+
+test "nothing is said to be assumed of neighbors unless slabs are proposed" {
+  widths: List<Rows>? = if each(false, true) { [1, 1, 1, 1] } else { none }
+  text = neighbors_report(line_of([20, 40, 30, 50]).later_frames(), widths)
+  expect text.contains("Everyone waits for worker 4 (pid 14), which waits least: 0.0 ms a round.")
+  expect not text.contains("Proposed") and not text.contains("That assumes")
+}
+
+test "I'm warned if even the neighbor that waits least waits for over a tenth of the round" {
+  sleep = each(5ms, 6ms, 20ms)
+  own_sleeps = [OwnSleep { worker: 3, percent: 100, length: sleep }]
+  frames = Messaging { ..line_of([20, 30, 40, 50]), own_sleeps }.later_frames(5s)
+  text = neighbors_report(frames, [100, 100, 100, 100])
+  expect text.contains("Everyone waits for worker 4 ") and not text.contains("sleeps partway")
+  expect text.contains("the real straggler may be another") == (sleep > 5ms)
+  expect_advice(text, [150, 100, 80, 70], 35ms + sleep)
+}
+
+test "what's assumed of neighbors comes after the estimate, and before the small slabs" {
+  text = neighbors_report(line_of([3, 45, 45]).later_frames(), [6, 90, 90])
+  expect text.count("which waits least: ") == 1 and text.count("which waits about as little: ") == 1
+  expect text.contains("waits for worker 2 ") and text.contains("waits for worker 3 ")
+  expect text.ends_with("""
+    %.
+    That assumes that the workers sleep only to wait for each other.
+
+    Worker 1 has had too little work to show a rival.
+    The saving needs it to have a processor to itself, so watch again after the change.
+
+    """)
+}
+
+test "whatever neighbors do, there's a report, and it proposes nothing if it's in doubt" (
+  patterns: Patterns,
+  skipped: Skipped,
+  rows: Rows,
+) {
+  steps = patterns.map(pattern => step_of(pattern).repeat(22))
+  frames = drawn(steps.map(row => row[..])).filter(frame => frame.at.ms() % 131 >= skipped)
+  text = neighbors_report(frames, patterns.map(_ => Rows(max(rows / 4, 1))))
+  is_in_doubt = totals_of(frames).doubt() is not none
+  expect text.contains(refusal) == is_in_doubt
+  expect (text.contains("Proposed widths") or text.contains("Keep the present")) != is_in_doubt
+  expect text.contains("That assumes") == text.contains("Proposed widths")
+  expect not text.contains("NaN") and not text.contains("inf")
 }
