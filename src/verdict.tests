@@ -814,3 +814,17 @@ test "neighbors that follow the advice are as fast as was estimated" (
   real = after.max() else 0s
   expect real < found.round_length and (proposal.round_length - real).abs() <= 2ms
 }
+
+test "real neighbors in a line get new slabs" {
+  outcome = of_neighbors(totals_of(recorded.frames_of("line")), [100, 100, 100, 100])
+  outcome.expect_pace(50ms, named: [3])
+  outcome.expect_waits([30, 10, 20, 0])
+  outcome.expect_proposal([137, 96, 97, 70], saving_percent: 30)
+}
+
+test "a real neighbor in a ring keeps its share if it has a rival" {
+  outcome = of_neighbors(totals_of(recorded.frames_of("ring")), [500, 200, 200, 100])
+  outcome.expect_pace(50ms, named: [0])
+  outcome.expect_proposal([300, 300, 300, 100], saving_percent: 40)
+  expect outcome.diagnosis().cause(3) == :competition
+}

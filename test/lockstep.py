@@ -107,11 +107,12 @@ def doubling_barrier(count):
     return messages(count, steps_of)
 
 
-def edges_only(count):
+def edges_only(count, is_ring=False):
     """Each worker sends to its neighbors and hears from them, which isn't a barrier."""
 
     def steps_of(worker):
-        neighbors = [other for other in [worker - 1, worker + 1] if 0 <= other < count]
+        beside = [other % count if is_ring else other for other in [worker - 1, worker + 1]]
+        neighbors = [other for other in beside if 0 <= other < count]
         return each(SEND, neighbors) + each(HEAR, neighbors)
 
     return messages(count, steps_of)
@@ -128,6 +129,18 @@ def exchange_barrier(count):
     return wait
 
 
+def spinning_barrier(count):
+    """Nobody ever sleeps."""
+    steps = multiprocessing.RawArray("q", count)
+
+    def wait(worker):
+        steps[worker] += 1
+        while min(steps) < steps[worker]:
+            pass
+
+    return wait
+
+
 BARRIERS = {
     "pthread": pthread_barrier,
     "python": python_barrier,
@@ -137,6 +150,8 @@ BARRIERS = {
     "tree": tree_barrier,
     "doubling": doubling_barrier,
     "edges": edges_only,
+    "ring": lambda count: edges_only(count, is_ring=True),
+    "spin": spinning_barrier,
 }
 
 
@@ -169,6 +184,7 @@ def main():
     parser.add_argument("--exchange", type=float, help="exchange edges after this part of the work")
     parser.add_argument("--sleeper", type=int, help="make this worker sleep partway")
     parser.add_argument("--sleep", type=float, default=20, help="the sleeper's milliseconds")
+    parser.add_argument("--sleep-after", type=float, help="sleep after this part of the work")
     parser.add_argument("--vary", type=float, default=0, help="vary the work by up to this part")
     parser.add_argument("--seconds", type=float, default=30)
     options = parser.parse_args()
@@ -176,7 +192,7 @@ def main():
     cpus = sorted(os.sched_getaffinity(0))
     wait = BARRIERS[options.barrier](len(options.work))
     exchange = edges_only(len(options.work)) if options.exchange else None
-    first_part = options.exchange or 0.5
+    first_part = options.exchange or options.sleep_after or 0.5
 
     def work(worker):
         while True:

@@ -20,3 +20,5 @@ record edges 1s 20 30 40 50 --barrier edges
 record rival 450ms 30 30 30 --barrier exchange --rival 2
 record partway 720ms 40 80 100 60 --exchange 0.9
 record sleeper 450ms 20 40 20 --sleeper 2
+record line 1200ms 20 40 30 50 --barrier edges
+record ring 1200ms 50 20 20 10 --barrier ring --rival 4

@@ -30,3 +30,7 @@ sleeper=$!
 expect_exit 1 "$PROGRAM" $$ $sleeper --for 1m
 expect_text err "process $sleeper exited"
 expect_text out 'No rounds were found'
+
+sleep 3 &
+expect_exit 1 "$PROGRAM" $$ $! --neighbors --for 1m
+expect_text out 'No rounds were found'
