@@ -176,6 +176,8 @@ pub fn Diagnosis.stragglers(self) -> List<Size> {
 pub fn Diagnosis.average_round(self) -> Timing {
   require @round_count > 0
 
+  claim result.length == @round_length and result.finishes == @workers.map(worker => worker.finish)
+
   Timing {
     length: @round_length,
     busy_time: @busy_micros / @round_count * 1us,
@@ -225,6 +227,15 @@ pub fn Diagnosis.sources_of_delay(self) -> List<Size> {
   first = @workers.find_max_by(worker => worker.finish) else panic("there's a worker")
   var named: List<Size> = [first]
   for index, worker in @workers {
+    invariant named.first() == first and every each in named { each == first or each < index }
+    invariant every earlier, other in @workers[..index] {
+      if earlier != first {
+        named.has(earlier)
+          == ((@waiting_micros(earlier) - @waiting_micros(first)) * 50 <= @round_length.micros()
+            and (other.has_rival() or other.has_more_work(@average_micros())))
+      }
+    }
+
     is_close =
       @workers[first].finish.micros() - worker.finish.micros() <= @round_length.micros() / 50
     if index != first and is_close and @cause(index) is not :nothing { named.push(index) }

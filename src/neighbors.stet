@@ -17,6 +17,7 @@ pub type Totals {
   pub readonly frame_count: Size = 1,
   pub readonly paces: List<Pace>,
 }
+  claim @frame_count >= 1
   claim @length >= 0s and every own in @paces { own.maybe_asleep <= @length }
 
 pub fn Totals.new(first: Frame) -> Totals {
@@ -24,7 +25,10 @@ pub fn Totals.new(first: Frame) -> Totals {
 }
 
 pub fn Totals.add(edit self, frame: Frame) {
-  require frame.samples.size == @paces.size
+  require frame.samples.size == @paces.size, frame.at >= @last.at
+
+  claim @last == frame and @frame_count == old @frame_count + 1
+  claim @length == old @length + (frame.at - (old @last).at)
 
   gap = frame.at - @last.at
   for worker, after in frame.samples { @paces[worker].add(@last.samples[worker], after, gap) }
