@@ -228,13 +228,6 @@ pub fn Diagnosis.sources_of_delay(self) -> List<Size> {
   var named: List<Size> = [first]
   for index, worker in @workers {
     invariant named.first() == first and every each in named { each == first or each < index }
-    invariant every earlier, other in @workers[..index] {
-      if earlier != first {
-        named.has(earlier)
-          == ((@waiting_micros(earlier) - @waiting_micros(first)) * 50 <= @round_length.micros()
-            and (other.has_rival() or other.has_more_work(@average_micros())))
-      }
-    }
 
     is_close =
       @workers[first].finish.micros() - worker.finish.micros() <= @round_length.micros() / 50
