@@ -49,7 +49,13 @@ pub fn Pace.add(edit self, before: Sample, after: Sample, gap: Duration) {
 
   claim @maybe_asleep <= old @maybe_asleep + gap
 
-  // No time in which a worker didn't sleep can be taken for waiting.
+  // A gap that a worker slept right through is always waiting, and one with no sleep never is.
+  claim if before.state is :asleep and after.state is :asleep and after.sleeps == before.sleeps {
+    @surely_asleep == old @surely_asleep + gap
+  } else {
+    @surely_asleep == old @surely_asleep
+  }
+
   claim if before.state is not :asleep and after.state is not :asleep {
     @maybe_asleep == old @maybe_asleep or (runs_on and after.sleeps > before.sleeps)
   }
