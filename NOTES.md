@@ -2,8 +2,7 @@
 
 ## Open questions about the spec
 
-- With `--neighbors`, may a watch be too brief when neither of the two given signs shows it? I say yes, since rule 3 outranks them. A stretch of under 1 ms looks like a message, so with 0.2, 3 and 3 ms of work only some of the rounds are counted, and they seem long enough. The last rule under "With --neighbors" refuses that. It can also refuse rounds of up to a few times five samples, if every light slab has about 1 ms of work or less.
-- With `--neighbors`, should a slab with under 1 ms of work show the rounds? I say no, since a wakeup for a message isn't a round. So 0.5, 0.5 and 50 ms of work show none, and are refused as too brief, because the median worker sleeps so often.
+- With `--block`, what becomes of a worker that's slowed only by competition, if its rows aren't whole blocks? Rule 2 keeps its number of rows, and rule 14 lets no boundary fall inside a block. I keep both, so no slabs are proposed, however uneven the others are. The same goes if the shares that are kept leave the others less than a block each. Rounding such a share to whole blocks would allow a proposal, but rule 2 would have to say so.
 
 ## Rules that must always hold
 
@@ -22,6 +21,8 @@ Rules 5, 7, 8, 10 and 11 are about lockstep, who is last and the second estimate
 11. When slabs come with no warning about sleeps, keeping every sleep would lengthen the estimate by no more than 1 ms, or by no more than 2% of the present round. A sleep that the rounds take for a barrier needs no warning.
 12. The warnings only add words. They never change the rounds, the workers that are named, the widths, the first estimate or the exit code.
 13. With `--neighbors`, the worker that's named is where the delay starts, and never one that only passes it along, whatever the order of the slabs.
+14. With `--block`, no proposed boundary falls inside a block.
+15. The saving that I'm promised is that of the very widths that are proposed.
 
 ## Other rules
 
@@ -68,6 +69,7 @@ Those on finding the rounds, lockstep, who is last and the second estimate apply
 ### With --neighbors
 
 - A round is a stretch of computing between waits, with at least 1 ms of processor time. Anything shorter is for a message. A stall that's seen, as for a disk, isn't a wait.
+- A slab with under 1 ms of work needn't show the rounds. So 0.5, 0.5 and 50 ms of work show none, and are refused as too brief, because the median worker sleeps so often.
 - The number of rounds is that of the worker with the most. A stretch is counted when it ends, even if it began before the watch.
 - Every figure is the whole watch's total, messages included, divided by that number.
 - Waiting is time asleep: the time in which a worker wasn't working, queued or seen stalled, but no less and no more than its samples allow.
@@ -80,3 +82,11 @@ Those on finding the rounds, lockstep, who is last and the second estimate apply
   2. There are no rounds, or fewer than 20.
   3. Some workers were seen asleep, without waking even for a message, for half of the watch or more. Each is named.
 - Once any have been counted, the rounds are also too brief if they may be more than were counted, and so many that they'd span under five samples. They may be as many as a worker's sleeps if messages take over half of its processor time, twice its stretches if they take over a fifth, and otherwise just its stretches if it waits for over a quarter of the watch. The lowest of those numbers is used.
+
+### With --block
+
+- Every proposed slab begins at a multiple of the block's rows. The last ends where the grid does, so its last block may be short. The present widths needn't be multiples.
+- The work is as even as whole blocks allow if no other split has a lighter heaviest slab, leaving aside slabs of one block and those that keep their share. Where that leaves a choice, earlier slabs get more blocks.
+- A slab that keeps its share, but can't stay where it is, first slides to the nearest start of a block that leaves the others a block each.
+- When no slabs are proposed, the report names the block's rows, unless that's 1. `--block 1` gives just the same report as no option.
+- It's a wrong command line if the block isn't a whole number of at least 1, if `--widths` is missing, or if the grid has fewer blocks than workers, counting a short one. `--block 1` needs `--widths` too.
