@@ -16,6 +16,16 @@ pub spec fn is_split_of(slabs: [Slab], widths: [Int]) -> Bool {
     }
 }
 
+// Each width is a whole number of blocks, except that the grid's last block may be short.
+pub spec fn is_in_blocks(widths: [Int], block: Rows) -> Bool {
+  every i in 0..widths.size - 1 { widths[i] % block == 0 }
+}
+
+// Whether there's any way to divide the grid between its blocks.
+pub spec fn can_be_split(slabs: [Slab], block: Rows) -> Bool {
+  any widths: List<Int> { is_split_of(slabs, widths) and is_in_blocks(widths, block) }
+}
+
 spec fn rows_in(slabs: [Slab]) -> Int { slabs.sum(slab => slab.rows) }
 spec fn work_in(slabs: [Slab]) -> Int { slabs.sum(slab => slab.work.micros()) }
 
@@ -39,25 +49,29 @@ pub spec fn work_with(slabs: [Slab], widths: [Int], index: Int) -> Int {
 }
 
 // No slab has over `limit` microseconds of work, unless it's fixed or can't be any narrower.
-pub spec fn is_within(slabs: [Slab], widths: [Int], limit: Int) -> Bool {
+pub spec fn is_within(slabs: [Slab], widths: [Int], block: Rows, limit: Int) -> Bool {
   widths.size <= slabs.size and every index, width in widths {
-    slabs[index].is_fixed or width == 1 or work_with(slabs, widths, index) <= limit
+    slabs[index].is_fixed or width <= block or work_with(slabs, widths, index) <= limit
   }
 }
 
-// Whether some way to divide the grid is within `limit`.
-pub spec fn can_be_within(slabs: [Slab], limit: Int) -> Bool {
+// Whether some way to divide the grid between its blocks is within `limit`.
+pub spec fn can_be_within(slabs: [Slab], block: Rows, limit: Int) -> Bool {
   opaque
 
   any widths: List<Int> {
-    is_split_of(slabs, widths) and is_within(slabs, widths, limit)
+    is_split_of(slabs, widths)
+      and is_in_blocks(widths, block)
+      and is_within(slabs, widths, block, limit)
   }
 }
 
-// Whatever limit on a slab's work can be met, these widths meet.
-pub spec fn is_evenest(slabs: [Slab], widths: [Int]) -> Bool {
+// Whatever limit on a slab's work can be met with whole blocks, these widths meet.
+pub spec fn is_evenest(slabs: [Slab], widths: [Int], block: Rows) -> Bool {
   every limit: Work {
-    if can_be_within(slabs, limit.micros()) { is_within(slabs, widths, limit.micros()) }
+    if can_be_within(slabs, block, limit.micros()) {
+      is_within(slabs, widths, block, limit.micros())
+    }
   }
 }
 
@@ -122,80 +136,113 @@ pub fn Grid.works(self, widths: [Int]) -> List<Duration> {
   works
 }
 
-// Returns the most rows from `start` on whose work is within `limit`, but at least one.
-fn Grid.widest(self, start: Int, max_rows: Rows, limit: Duration) -> Int {
+// Returns the widest slab from `start` on whose work is within `limit`. It has `fewest` rows in any
+// case, and grows by whole blocks, by at most `spare` rows.
+fn Grid.widest(self, start: Int, fewest: Int, spare: Int, block: Rows, limit: Duration) -> Int {
   require limit >= 0s
+  proved require spare >= 0, spare % block == 0
 
-  claim 1 <= result <= max_rows
-  claim result == 1 or cost(@slabs, start + result) - cost(@slabs, start) <= limit.micros()
-  claim result == max_rows
-    or cost(@slabs, start + result + 1) - cost(@slabs, start) > limit.micros()
+  claim fewest <= result <= fewest + spare and (result - fewest) % block == 0
+  claim result == fewest or cost(@slabs, start + result) - cost(@slabs, start) <= limit.micros()
+  claim result == fewest + spare
+    or cost(@slabs, start + result + block) - cost(@slabs, start) > limit.micros()
 
   allowed = @work_up_to(start) + limit
-  var low = 1, high: Int = max_rows
+  var low = 0, high = spare / block
   while low < high {
-    invariant low == 1 or cost(@slabs, start + low) - cost(@slabs, start) <= limit.micros()
+    invariant low == 0
+      or cost(@slabs, start + fewest + low * block) - cost(@slabs, start) <= limit.micros()
 
     middle = high - (high - low) / 2
-    if @work_up_to(start + middle) <= allowed { low = middle } else { high = middle - 1 }
+    if @work_up_to(start + fewest + middle * block) <= allowed {
+      low = middle
+    } else {
+      high = middle - 1
+    }
   }
 
-  low
+  fewest + low * block
 }
 
-fn Slab.min_rows(self) -> Int {
-  if @is_fixed { @rows } else { 1 }
+// Returns the fewest rows that each slab may have. The last one may have just a short block.
+fn narrowest(slabs: [Slab], block: Rows) -> List<Int> {
+  last_block = (slabs.sum(slab => slab.rows) - 1) % block + 1
+  List.filled_by(slabs.size, index => {
+    if slabs[index].is_fixed {
+      slabs[index].rows
+    } else if index < slabs.size - 1 {
+      block
+    } else {
+      last_block
+    }
+  })
 }
 
-// Gives each slab in turn as many rows as `limit` allows, but leaves enough for those that follow.
-// Returns none if some rows are left over.
-fn fill(slabs: [Slab], grid: Grid, limit: Duration) -> List<Int>? {
+// Returns the rows that are left once each slab has the fewest that it may. Returns none if there
+// are too few blocks, or if a fixed slab can't help dividing one.
+fn spare_rows(slabs: [Slab], fewest: [Int], block: Rows) -> Int? {
+  var spare: Int = slabs.sum(slab => slab.rows)
+  for index, rows in fewest {
+    if rows > spare or (index < fewest.size - 1 and rows % block != 0) { return none }
+    spare -= rows
+  }
+
+  if spare % block == 0 { spare } else { none }
+}
+
+// Gives each slab in turn as many blocks as `limit` allows, but leaves enough for those that
+// follow. Returns none if some rows are left over.
+fn fill(slabs: [Slab], grid: Grid, block: Rows, limit: Duration) -> List<Int>? {
   proved require grid.slabs == slabs
 
-  claim if result is some(widths) { is_split_of(slabs, widths) }
-  claim if result is some(widths) { is_within(slabs, widths, limit.micros()) }
-  claim if result is none { not can_be_within(slabs, limit.micros()) }
+  claim if result is some(widths) { is_split_of(slabs, widths) and is_in_blocks(widths, block) }
+  claim if result is some(widths) { is_within(slabs, widths, block, limit.micros()) }
+  claim if result is none { not can_be_within(slabs, block, limit.micros()) }
 
+  fewest = narrowest(slabs, block)
   var widths = List<Int>(), start = 0
-  var spare = slabs.sum(slab => slab.rows) - slabs.sum(slab => slab.min_rows())
+  var spare = try spare_rows(slabs, fewest, block)
   for index, slab in slabs {
-    // The spare rows are those that are left once each later slab has the fewest that it may.
-    invariant widths.sum() + spare + slabs[index..].sum(later => later.min_rows())
-      == slabs.sum(each => each.rows)
-
+    invariant widths.sum() + spare + fewest[index..].sum() == slabs.sum(each => each.rows)
     invariant start == widths.sum() and widths.size == index and spare >= 0
 
     // No split that's within the limit gets farther along the grid with as many slabs.
-    invariant is_ahead(slabs, limit.micros(), index, start)
+    invariant is_ahead(slabs, block, limit.micros(), index, start)
 
-    width: Int = if slab.is_fixed { slab.rows } else { grid.widest(start, spare + 1, limit) }
-    proof stays_ahead(slabs, limit.micros(), index, start, width)
-    proof stays_within(slabs, widths, width, limit.micros())
+    width: Int = if slab.is_fixed {
+      slab.rows
+    } else {
+      grid.widest(start, fewest[index], spare, block, limit)
+    }
+
+    proof stays_ahead(slabs, block, limit.micros(), index, start, width)
+    proof stays_within(slabs, widths, width, block, limit.micros())
     widths.push(width)
     start += width
-    spare -= width - slab.min_rows()
+    spare -= width - fewest[index]
   }
 
   if spare == 0 { widths } else { none }
 }
 
 // Evens out the work of the slabs that aren't fixed. Those that are may slide along the grid.
-pub fn balance(slabs: [Slab]) -> List<Int> {
-  claim is_split_of(slabs, result)
-  claim is_evenest(slabs, result)
+// Returns none if every split would divide a block.
+pub fn balance(slabs: [Slab], block: Rows = 1) -> List<Int>? {
+  claim (result is not none) == can_be_split(slabs, block)
+  claim if result is some(widths) { is_split_of(slabs, widths) and is_in_blocks(widths, block) }
+  claim if result is some(widths) { is_evenest(slabs, widths, block) }
 
+  // This searches for the lowest limit that leaves no rows over. Every split is within the first.
   grid = Grid.of(slabs)
-  var best: List<Int> = slabs.map(slab => slab.rows)
-
-  // This searches for the lowest limit that leaves no rows over.
-  var low = 0s, high: Duration = slabs.map(slab => slab.work).max() else 0s
-  proof present_is_within(slabs, best, high.micros())
+  var low = 0s, high = grid.work_before[slabs.size]
+  var best = try fill(slabs, grid, block, high)
   while low <= high {
-    invariant low >= 0s and is_split_of(slabs, best) and is_within(slabs, best, high.micros() + 1)
-    invariant low == 0s or not can_be_within(slabs, low.micros() - 1)
+    invariant is_split_of(slabs, best) and is_in_blocks(best, block)
+    invariant low >= 0s and is_within(slabs, best, block, high.micros() + 1)
+    invariant low == 0s or not can_be_within(slabs, block, low.micros() - 1)
 
     limit = low + (high - low) / 2
-    if fill(slabs, grid, limit) is some(widths) {
+    if fill(slabs, grid, block, limit) is some(widths) {
       best = widths
       high = limit - 1us
     } else {
@@ -207,20 +254,20 @@ pub fn balance(slabs: [Slab]) -> List<Int> {
 }
 
 // Like `balance`, but a fixed slab stays where it is, and no rows pass from one side to the other.
-pub fn balance_in_place(slabs: [Slab]) -> List<Int> {
-  claim is_split_of(slabs, result)
+pub fn balance_in_place(slabs: [Slab]) -> List<Int>? {
+  claim if result is some(widths) { is_split_of(slabs, widths) }
 
   var widths = List<Int>()
   for index, slab in slabs {
     invariant widths.size <= index and is_split_of(slabs[..widths.size], widths)
 
     if slab.is_fixed {
-      widths.append(balance(slabs[widths.size..index]))
+      widths.append(try balance(slabs[widths.size..index]))
       widths.push(slab.rows)
     }
   }
 
-  widths.append(balance(slabs[widths.size..]))
+  widths.append(try balance(slabs[widths.size..]))
   widths
 }
 
