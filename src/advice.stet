@@ -210,8 +210,8 @@ pub fn propose(found: Diagnosis, timings: [Timing], widths: [Rows]) -> Proposal?
   prove now == present_slabs(found, widths)
 
   grid = Grid.of(now)
-  in_place = estimate(found, timings, grid, try slabs.balance_in_place(now))
   sliding = estimate(found, timings, grid, try slabs.balance(now))
+  in_place = estimate(found, timings, grid, slabs.balance_in_place(now))
   var best = in_place, best_at = 0
   if sliding.round_length < in_place.round_length {
     best = sliding

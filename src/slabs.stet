@@ -253,22 +253,64 @@ pub fn balance(slabs: [Slab], block: Rows = 1) -> List<Int>? {
   best
 }
 
-// Like `balance`, but a fixed slab stays where it is, and no rows pass from one side to the other.
-pub fn balance_in_place(slabs: [Slab]) -> List<Int>? {
-  claim if result is some(widths) { is_split_of(slabs, widths) }
+// Moves each boundary of `wanted` to the nearest start of a block that leaves each slab enough.
+pub fn round_to_blocks(slabs: [Slab], wanted: [Int], block: Rows) -> List<Int> {
+  proved require is_split_of(slabs, wanted), can_be_split(slabs, block)
+
+  claim is_split_of(slabs, result) and is_in_blocks(result, block)
+
+  fewest = narrowest(slabs, block)
+  var widths = List<Int>(), start = 0, wanted_end = 0
+  var spare = spare_rows(slabs, fewest, block) else panic("there's a split")
+  for index, slab in slabs {
+    wanted_end += wanted[index]
+    more = if slab.is_fixed { 0 } else { (wanted_end - start - fewest[index]).clamp(0, spare) }
+    over = more % block
+    width = fewest[index] + (more - over) + if over > block - over { block } else { 0 }
+    widths.push(width)
+    start += width
+    spare -= width - fewest[index]
+  }
+
+  widths
+}
+
+// Evens out each run of slabs between the fixed ones. Returns none if that would divide a block.
+fn balance_runs(slabs: [Slab], block: Rows) -> List<Int>? {
+  claim if result is some(widths) { is_split_of(slabs, widths) and is_in_blocks(widths, block) }
 
   var widths = List<Int>()
   for index, slab in slabs {
     invariant widths.size <= index and is_split_of(slabs[..widths.size], widths)
 
     if slab.is_fixed {
-      widths.append(try balance(slabs[widths.size..index]))
+      widths.append(try balance(slabs[widths.size..index], block))
       widths.push(slab.rows)
     }
   }
 
-  widths.append(try balance(slabs[widths.size..]))
-  widths
+  widths.append(try balance(slabs[widths.size..], block))
+  but_last = widths.first_items(max(widths.size - 1, 0))
+  if but_last.all(width => width % block == 0) { widths } else { none }
+}
+
+// Like `balance`, but a fixed slab stays where it is, or as near as the blocks allow, and no rows
+// pass from one side to the other.
+pub fn balance_in_place(slabs: [Slab], block: Rows = 1) -> List<Int> {
+  proved require can_be_split(slabs, block)
+
+  claim is_split_of(slabs, result) and is_in_blocks(result, block)
+
+  if balance_runs(slabs, block) is some(widths) { return widths }
+
+  // Each rounded slab's work is taken to be spread evenly, so its run may be a little less even.
+  rounded = round_to_blocks(slabs, slabs.map(slab => slab.rows), block)
+  works = Grid.of(slabs).works(rounded)
+  moved = List.filled_by(slabs.size, index => {
+    Slab { ..slabs[index], rows: rounded[index], work: works[index] }
+  })
+
+  balance_runs(moved, block) else panic("slabs of whole blocks can stay where they are")
 }
 
 // A way from one split to another has this many steps.

@@ -22,6 +22,20 @@ test "a fixed slab keeps its width, and slides only if that's allowed" {
   expect balance_in_place(slabs) == [300, 100, 150, 150]
 }
 
+test "a fixed slab that begins at a block stays there, whatever the other widths" {
+  slabs = [free(100, 10), free(92, 46), fixed(96, 10), free(100, 10)]
+  expect balance_in_place(slabs, 16) == [144, 48, 96, 100]
+}
+
+test "one that can't stay moves to the nearest block that leaves the others a block each" {
+  expect balance_in_place([free(100, 90), fixed(96, 10), free(100, 1)], 16) == [96, 96, 104]
+  expect balance_in_place([free(108, 90), fixed(96, 10), free(92, 1)], 16) == [112, 96, 88]
+  expect balance_in_place([free(8, 9), free(8, 9), fixed(96, 10), free(88, 1)], 16)
+    == [16, 16, 96, 72]
+  expect balance_in_place([free(96, 9), fixed(96, 10), free(4, 1), free(4, 1)], 16)
+    == [80, 96, 16, 8]
+}
+
 test "a split can be moved part of the way to another" {
   slabs = [free(300, 30), fixed(100, 10), free(100, 10)]
   expect between(slabs, [300, 100, 100], [100, 100, 300], steps_between / 4) == [250, 100, 150]
@@ -37,6 +51,8 @@ test "the largest grid" {
 test "the largest blocks" {
   rows = Int.max_value()
   expect balance([free(1, 10), free(rows - 1, 10)], rows - 1) == [rows - 1, 1]
+  expect round_to_blocks([free(1, 10), free(rows - 1, 10)], [1, rows - 1], rows - 1)
+    == [rows - 1, 1]
   expect balance([free(1, 10), free(rows - 1, 10)], rows) is none
   expect balance([free(1, 10), fixed(rows - 2, 10), free(1, 10)], rows / 2) is none
 }
@@ -136,10 +152,25 @@ test "no other split into blocks has a lighter heaviest slab" (
   expect heaviest[all.find(widths) else 0] == heaviest.min()
 }
 
+test "staying in place and rounding divide no block, and leave whole blocks alone" (
+  drawn: MixedSlabs,
+  block: SmallBlock,
+) {
+  slabs = drawn.map(((rows, ms, is_fixed)) => Slab { ..free(rows, ms), is_fixed })
+  total = slabs.sum(slab => slab.rows)
+  all = splits(slabs, 0, total, block)
+  if all.is_empty() { return }
+  expect all.has(balance_in_place(slabs, block))
+  for wanted in splits(slabs, 0, total, 1) {
+    rounded = round_to_blocks(slabs, wanted, block)
+    expect all.has(rounded) and (rounded == wanted) == all.has(wanted)
+  }
+}
+
 test "any slabs are split into whole slabs that cover the grid" (drawn: List<(u32, u16, Bool)>) {
   slabs = drawn.map(((rows, ms, is_fixed)) => Slab { ..free(Int(rows) + 1, ms), is_fixed })
-  chosen = if each(true, false) { balance(slabs) } else { balance_in_place(slabs) }
-  widths = chosen else panic("there's a split")
+  sliding = balance(slabs) else panic("there's a split")
+  widths = if each(true, false) { sliding } else { balance_in_place(slabs) }
   expect widths.size == slabs.size and widths.sum() == slabs.sum(slab => slab.rows)
   for index, slab in slabs {
     expect if slab.is_fixed { widths[index] == slab.rows } else { widths[index] >= 1 }
