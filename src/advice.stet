@@ -152,18 +152,21 @@ pub spec fn Proposal.saves_two_percent(self, found: Diagnosis) -> Bool {
   @round_length.micros() * 100 <= found.round_length.micros() * 98
 }
 
-// A most even split was weighed. Nothing is `chosen` only if that would save under 2%, and what's
-// chosen is rightly estimated, and no slower than that.
+// A most even split into blocks was weighed. Nothing is `chosen` only if there's none, or it would
+// save under 2%. What's chosen is rightly estimated, and no slower than that.
 pub spec fn is_best_choice(
   chosen: Proposal?,
   found: Diagnosis,
   timings: [Timing],
   widths: [Rows],
+  block: Rows,
 ) -> Bool {
   present = present_slabs(found, widths)
+  if chosen is none and not slabs.can_be_split(present, block) { return true }
   any even: Proposal {
     slabs.is_split_of(present, even.widths)
-      and slabs.is_evenest(present, even.widths, 1)
+      and slabs.is_in_blocks(even.widths, block)
+      and slabs.is_evenest(present, even.widths, block)
       and even.is_estimated(found, timings, present)
       and match chosen {
         some(best) =>
@@ -173,9 +176,14 @@ pub spec fn is_best_choice(
   }
 }
 
-// Returns none unless some split is expected to be clearly faster. `timings` are the rounds that
-// `found` describes.
-pub fn propose(found: Diagnosis, timings: [Timing], widths: [Rows]) -> Proposal? {
+// Every slab begins at a row that's a multiple of `block`.
+pub spec fn Proposal.divides_no_block(self, block: Rows) -> Bool {
+  every index in 0..@widths.size { @widths[..index].sum() % block == 0 }
+}
+
+// Returns none unless some split into blocks of `block` rows is expected to be clearly faster.
+// `timings` are the rounds that `found` describes.
+pub fn propose(found: Diagnosis, timings: [Timing], widths: [Rows], block: Rows = 1) -> Proposal? {
   require widths.size == found.workers.size, found.round_length > 0s, found.busy_micros > 0
 
   // The slabs are at least one row each, and cover the grid exactly.
@@ -184,6 +192,8 @@ pub fn propose(found: Diagnosis, timings: [Timing], widths: [Rows]) -> Proposal?
       and proposal.widths.sum() == widths.sum()
       and every width in proposal.widths { width >= 1 }
   }
+
+  claim if result is some(proposal) { proposal.divides_no_block(block) }
 
   // A worker that's slowed only by competition keeps its share.
   claim if result is some(proposal) {
@@ -196,7 +206,7 @@ pub fn propose(found: Diagnosis, timings: [Timing], widths: [Rows]) -> Proposal?
   claim if result is some(proposal) { proposal.round_length < found.round_length }
   claim if result is some(proposal) { proposal.saves_two_percent(found) }
 
-  claim is_best_choice(result, found, timings, widths)
+  claim is_best_choice(result, found, timings, widths, block)
   claim if result is some(proposal) {
     every work in proposal.works { work >= 0s }
   }
@@ -210,8 +220,8 @@ pub fn propose(found: Diagnosis, timings: [Timing], widths: [Rows]) -> Proposal?
   prove now == present_slabs(found, widths)
 
   grid = Grid.of(now)
-  sliding = estimate(found, timings, grid, try slabs.balance(now))
-  in_place = estimate(found, timings, grid, slabs.balance_in_place(now))
+  sliding = estimate(found, timings, grid, try slabs.balance(now, block))
+  in_place = estimate(found, timings, grid, slabs.balance_in_place(now, block))
   var best = in_place, best_at = 0
   if sliding.round_length < in_place.round_length {
     best = sliding
@@ -223,11 +233,12 @@ pub fn propose(found: Diagnosis, timings: [Timing], widths: [Rows]) -> Proposal?
   var stride = if sliding.widths == in_place.widths { 0 } else { slabs.steps_between / 2 }
   while stride > 0 {
     invariant slabs.is_split_of(now, best.widths) and best.is_estimated(found, timings, now)
+    invariant slabs.is_in_blocks(best.widths, block)
 
     for at in [best_at - stride, best_at + stride] {
       if not 0 < at < slabs.steps_between { continue }
-      tried =
-        estimate(found, timings, grid, slabs.between(now, in_place.widths, sliding.widths, at))
+      partway = slabs.between(now, in_place.widths, sliding.widths, at)
+      tried = estimate(found, timings, grid, slabs.round_to_blocks(now, partway, block))
       if tried.round_length < best.round_length {
         best = tried
         best_at = at

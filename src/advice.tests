@@ -2,10 +2,10 @@ import ./diagnosis
 import ./lockstep { Load, Lockstep, of_ms, survey_of }
 import ./survey { Rounds, Tally }
 
-fn advise(simulation: Lockstep, widths: List<Rows>) -> Proposal? {
+fn advise(simulation: Lockstep, widths: List<Rows>, block: Rows = 1) -> Proposal? {
   frames = simulation.frames(simulation.period() * 22)
   :clear(rounds) = survey_of(frames).finding() else panic("the rounds should be clear")
-  propose(diagnosis.of(rounds), rounds.timings, widths)
+  propose(diagnosis.of(rounds), rounds.timings, widths, block)
 }
 
 // Takes each worker's work and queueing, in milliseconds.
@@ -89,8 +89,26 @@ test "a tiny slab with a rival isn't given more rows" {
   expect_proposal(advise(with_rivals([(1, 1), (26, 26), (10, 0)]), [1, 26, 10]), [1, 18, 18], 36ms)
 }
 
+test "a worker with a rival keeps its share of whole blocks" {
+  simulation = with_rivals([(48, 0), (16, 16), (16, 0)])
+  expect_proposal(advise(simulation, [48, 16, 16], 16), [32, 16, 32], 32ms)
+}
+
+test "nothing is proposed if a share that has to be kept would divide a block" {
+  simulation = with_rivals([(50, 0), (10, 10), (10, 0)])
+  expect advise(simulation, [50, 10, 10], 4) is none
+  expect_proposal(advise(simulation, [50, 10, 10], 5), [30, 10, 30], 30ms)
+}
+
+test "a worker with a rival slides part of the way by whole blocks" {
+  // Its slab begins inside a block. It would finish at 64 ms from row 80, and at 91 ms from row 64.
+  loads = [(100, 0), (15, 15), (1, 0)]
+  expect_proposal(advise(with_rivals(loads), [100, 96, 100], 16), [80, 96, 120], 80ms)
+}
+
 type Width = Int where 1 <= it <= 40
 type RowCost = Int where 1 <= it <= 3
+type Block = Int where 2 <= it <= 8
 type Drawn = List<(Width, RowCost, Bool)> where 1 <= it.size <= 4
 
 // A rival takes half of its worker's processor.
@@ -108,7 +126,10 @@ fn simulation_of(row_costs: [Duration], widths: [Int], has_rival: [Bool]) -> Loc
 
 test "a simulation that follows the advice is faster, by about as much as was estimated" (
   drawn: Drawn,
+  drawn_block: Block,
 ) {
+  block = each(1, Int(drawn_block))
+
   // One slab is always long enough for the rounds to be clear.
   all: List<(Width, RowCost, Bool)> = drawn + [(30, 1, false)]
   row_costs = all.flat_map(((rows, cost, _)) => List.filled(rows, cost * 1ms))
@@ -116,7 +137,8 @@ test "a simulation that follows the advice is faster, by about as much as was es
   has_rival = all.map(slab => slab.2)
 
   before = simulation_of(row_costs, all.map(slab => Int(slab.0)), has_rival)
-  proposal = advise(before, widths) else return
+  proposal = advise(before, widths, block) else return
+  for index in 0..widths.size { expect proposal.widths[..index].sum() % block == 0 }
   after = simulation_of(row_costs, proposal.widths, has_rival)
   expect after.period() < before.period()
   expect (after.period() - proposal.round_length).abs() <= before.period() / 20
@@ -131,9 +153,10 @@ test "a simulation that follows the advice is faster, by about as much as was es
 type SlabMs = Int where 1 <= it <= 100
 
 // Tries every place for a middle slab of 40 rows, in a grid of 120.
-fn shortest_round(row_costs: [Duration]) -> Duration {
-  rounds = List.filled_by(79, before => {
-    simulation_of(row_costs, [before + 1, 40, 79 - before], [false, true, false]).period()
+fn shortest_round(row_costs: [Duration], block: Rows) -> Duration {
+  rounds = List.filled_by(79 / block, place => {
+    before = (place + 1) * block
+    simulation_of(row_costs, [before, 40, 80 - before], [false, true, false]).period()
   })
 
   rounds.min() else panic("there's a place")
@@ -144,14 +167,16 @@ test "a slab with a rival is put in the best place between two others" (
   middle: SlabMs,
   last: SlabMs,
 ) {
+  block = each(1, 4, 10)
+
   // The middle slab has less than the average work, and the rounds are long enough to be clear.
   works = [first + 10, min(middle, (first + last) / 2), last + 10]
   row_costs = works.flat_map(work => List.filled(40, 25us * work))
   before = simulation_of(row_costs, [40, 40, 40], [false, true, false])
-  widths: List<Int> = advise(before, [40, 40, 40])?.widths else [40, 40, 40]
+  widths: List<Int> = advise(before, [40, 40, 40], block)?.widths else [40, 40, 40]
   after = simulation_of(row_costs, widths, [false, true, false])
 
   // A slab slides only to even out the others, and never in search of cheaper rows for itself.
-  attainable = max(shortest_round(row_costs), 2ms * works[1])
+  attainable = max(shortest_round(row_costs, block), 2ms * works[1])
   expect after.period() - attainable <= before.period() / 20
 }

@@ -41,11 +41,11 @@ pub fn of(watched: Survey, widths: List<Rows>?) -> Verdict {
   claim if result is :clear(found, :change(present, proposal, _)) {
     proposal.round_length < found.round_length
       and proposal.saves_two_percent(found)
-      and advice.is_best_choice(proposal, found, watched.summary().timings, present)
+      and advice.is_best_choice(proposal, found, watched.summary().timings, present, 1)
   }
 
   claim if result is :clear(found, :keep) and widths is some(present) {
-    advice.is_best_choice(none, found, watched.summary().timings, present)
+    advice.is_best_choice(none, found, watched.summary().timings, present, 1)
   }
 
   // The promised round has time for each worker's new work and its own sleeps, but for rounding.
@@ -131,11 +131,11 @@ pub fn of_neighbors(watched: Totals, widths: List<Rows>?) -> Verdict {
   claim if result is :clear(found, :change(present, proposal, _)) {
     proposal.round_length < found.round_length
       and proposal.saves_two_percent(found)
-      and advice.is_best_choice(proposal, found, [found.average_round()], present)
+      and advice.is_best_choice(proposal, found, [found.average_round()], present, 1)
   }
 
   claim if result is :clear(found, :keep) and widths is some(present) {
-    advice.is_best_choice(none, found, [found.average_round()], present)
+    advice.is_best_choice(none, found, [found.average_round()], present, 1)
   }
 
   claim if result is :clear(found, :change(_, proposal, _)) { proposal.is_longest_need(found) }
