@@ -230,8 +230,11 @@ fn small_slab_warning(workers: [Size]) -> Text {
 fn recommendation(found: Diagnosis, given: Advice) -> Text {
   match given {
     :needs_widths => "For a fairer split, give the slabs' rows with --widths.\n"
-    :keep => "Keep the present slabs. No split was found that would save {advice.min_saving_percent}% or more.\n"
-      + kept_shares(found)
+    :keep(block) => {
+      split = if block == 1 { "split" } else { "split into blocks of {block} rows" }
+      "Keep the present slabs. No {split} was found that would save {advice.min_saving_percent}% or more.\n"
+        + kept_shares(found)
+    }
     :change(present, proposal, warned) => {
       widths = proposal.widths.map(width => "{width}").join(",")
       saving = percent(found.round_length - proposal.round_length, found.round_length)

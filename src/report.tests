@@ -115,16 +115,20 @@ test "each worker's cause is listed, and only one with just a rival is said to k
 
   proposal = Proposal { widths: [16, 24, 10, 30], works: List.filled(4, 20ms), round_length: 30ms }
   change = Advice.change([10, 30, 10, 30], proposal, Warnings {})
-  text = recommendation(found, each(Advice.keep, change))
+  text = recommendation(found, each(Advice.keep(1), Advice.keep(16), change))
   expect text.lines().filter(line => line.contains("keeps its share"))
     == ["Worker 3 keeps its share, since it's slowed only by competition."]
 }
 
 // Each worker has 100 rows, unless `widths` are given.
-fn report_of(frames: [Frame], widths: List<Rows>? = none) -> Text {
+fn report_of(frames: [Frame], widths: List<Rows>? = none, block: Rows = 1) -> Text {
   watched = survey_of(frames)
   present: List<Rows> = widths else frames[0].samples.map(_ => Rows(100))
-  write(List.filled_by(present.size, worker => 11 + worker), watched, verdict.of(watched, present))
+  write(
+    List.filled_by(present.size, worker => 11 + worker),
+    watched,
+    verdict.of(watched, present, block),
+  )
 }
 
 fn simulation_of(works: [Int], barrier: Barrier = :plain) -> Messaging {
@@ -562,10 +566,10 @@ test "the refusal for not being in lockstep suggests --neighbors" {
     """)
 }
 
-fn neighbors_report(frames: [Frame], widths: List<Rows>?) -> Text {
+fn neighbors_report(frames: [Frame], widths: List<Rows>?, block: Rows = 1) -> Text {
   watched = totals_of(frames)
   pids = List.filled_by(watched.paces.size, worker => 11 + worker)
-  write_neighbors(pids, watched, verdict.of_neighbors(watched, widths))
+  write_neighbors(pids, watched, verdict.of_neighbors(watched, widths, block))
 }
 
 test "nothing is said to be assumed of neighbors unless slabs are proposed" {
@@ -612,4 +616,82 @@ test "whatever neighbors do, there's a report, and it proposes nothing if it's i
   expect (text.contains("Proposed widths") or text.contains("Keep the present")) != is_in_doubt
   expect text.contains("That assumes") == text.contains("Proposed widths")
   expect not text.contains("NaN") and not text.contains("inf")
+}
+
+fn expect_blocks(text: Str, widths: [Int], round_length: Duration) {
+  expect proposed_widths(text) == widths
+  expect_time_after("A round would take about", text, round_length)
+}
+
+test "the work is as even as whole blocks allow, on any barrier" {
+  frames = simulation_of([20, 30, 40, 50], each(Barrier.all)).frames(1s)
+  expect_blocks(report_of(frames, block: 16), [160, 96, 80, 64], 38ms)
+  expect_advice(report_of(frames, block: 1), [150, 100, 80, 70], 35ms)
+}
+
+test "neighbors get the same blocks" {
+  text = neighbors_report(line_of([20, 30, 40, 50]).later_frames(), [100, 100, 100, 100], 16)
+  expect_blocks(text, [160, 96, 80, 64], 38ms)
+  expect text.ends_with(assumption)
+}
+
+test "the last block may be short, and may be all that a worker has" {
+  frames = simulation_of([20, 60]).frames(1s)
+  expect_blocks(report_of(frames, block: 16), [128, 72], 43200us)
+  expect_blocks(report_of(frames, block: 150), [150, 50], 50ms)
+  expect_blocks(report_of(simulation_of([10, 80]).frames(1s), [120, 12], 16), [128, 4], 63300us)
+}
+
+test "I'm told if no split into blocks would save enough" {
+  frames = simulation_of([27, 33]).frames(1s)
+  for text in [report_of(frames, [96, 96], 32), neighbors_report(frames, [96, 96], 32)] {
+    expect text.contains("Everyone waits for worker 2 ")
+    expect text.ends_with(
+      "\nKeep the present slabs. No split into blocks of 32 rows was found that would save 2% or more.\n"
+    )
+  }
+
+  expect_advice(report_of(frames, [96, 96]), [105, 87], 30ms)
+}
+
+test "the warning about sleeps is for the blocks that are proposed" {
+  simulation = Messaging { ..simulation_of([20, 60, 20]), own_sleeps: [halfway(0, 20ms)] }
+  text = report_of(simulation.frames(1s), [64, 64, 64], 16)
+  expect_blocks(text, [80, 32, 80], 35ms)
+  expect_sleep_warning(text, [1], 55ms)
+}
+
+test "so is the warning about small slabs" {
+  text = report_of(simulation_of([4, 44]).frames(1s), [8, 88], 40)
+  expect_blocks(text, [40, 56], 28ms)
+  expect small_slabs_named(text) == "Worker 1 has"
+
+  // This worker's work would more than double without blocks.
+  frames = simulation_of([4, 16]).frames(1s)
+  expect small_slabs_named(report_of(frames, [20, 80])) == "Worker 1 has"
+  expect_blocks(report_of(frames, [20, 80], 35), [35, 65], 13ms)
+  expect_no_warning(report_of(frames, [20, 80], 35))
+}
+
+type Block = Int where 2 <= it <= 130
+
+test "slabs of whole blocks are as fast as the report says, with or without --neighbors" (
+  others: Others,
+  block: Block,
+  seed: u8,
+) {
+  simulation = simulation_of(others.map(ms => Int(ms)) + [100])
+  frames = simulation.frames(2200ms, seed)
+  present: List<Rows> = frames[0].samples.map(_ => Rows(100))
+  text = if each(false, true) {
+    neighbors_report(frames, present, block)
+  } else {
+    report_of(frames, present, block)
+  }
+
+  expect text.contains("Proposed widths") != text.contains("No split into blocks of {block} rows")
+  widths = proposed_widths(text) else return
+  for worker in 0..widths.size { expect widths[..worker].sum() % block == 0 }
+  expect widths.sum() == present.sum()
+  expect_time_after("A round would take about", text, simulation.with_widths(widths).ten_rounds().1)
 }

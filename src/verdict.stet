@@ -6,11 +6,15 @@ import ./slabs { Rows }
 import ./survey { Doubt, Survey, Timing }
 import ./warnings { Warnings }
 
-pub type Advice = needs_widths | keep | change(from: List<Rows>, to: Proposal, warnings: Warnings)
+pub type Advice =
+  | needs_widths
+  | keep(block: Rows)
+  | change(from: List<Rows>, to: Proposal, warnings: Warnings)
 
 pub type Verdict = unclear(Doubt) | clear(Diagnosis, Advice)
 
-pub fn of(watched: Survey, widths: List<Rows>?) -> Verdict {
+// New slabs are made of whole blocks, of `block` rows each.
+pub fn of(watched: Survey, widths: List<Rows>?, block: Rows = 1) -> Verdict {
   // When the rounds are in doubt, as when they're too brief, no rebalancing is offered.
   claim (result is :unclear(_)) == (watched.doubt() is not none)
 
@@ -37,15 +41,18 @@ pub fn of(watched: Survey, widths: List<Rows>?) -> Verdict {
     }
   }
 
+  // No new boundary falls inside a block.
+  claim if result is :clear(_, :change(_, proposal, _)) { proposal.divides_no_block(block) }
+
   // A change is advised only if it saves 2%, and always if the most even split does.
   claim if result is :clear(found, :change(present, proposal, _)) {
     proposal.round_length < found.round_length
       and proposal.saves_two_percent(found)
-      and advice.is_best_choice(proposal, found, watched.summary().timings, present, 1)
+      and advice.is_best_choice(proposal, found, watched.summary().timings, present, block)
   }
 
-  claim if result is :clear(found, :keep) and widths is some(present) {
-    advice.is_best_choice(none, found, watched.summary().timings, present, 1)
+  claim if result is :clear(found, :keep(named)) and widths is some(present) {
+    named == block and advice.is_best_choice(none, found, watched.summary().timings, present, block)
   }
 
   // The promised round has time for each worker's new work and its own sleeps, but for rounding.
@@ -79,7 +86,8 @@ pub fn of(watched: Survey, widths: List<Rows>?) -> Verdict {
     :clear(rounds) => {
       found = diagnosis.of(rounds)
       present = widths else return :clear(found, :needs_widths)
-      proposal = advice.propose(found, rounds.timings, present) else return :clear(found, :keep)
+      proposal = advice.propose(found, rounds.timings, present, block)
+        else return :clear(found, :keep(block))
       prove every index, worker in found.workers {
         proposal.round_length.micros() >= proposal.works[index].micros() + worker.own_micros() - 3
       } by {
@@ -101,7 +109,7 @@ pub fn of(watched: Survey, widths: List<Rows>?) -> Verdict {
 }
 
 // The same, for workers that are said to wait only for their neighbors.
-pub fn of_neighbors(watched: Totals, widths: List<Rows>?) -> Verdict {
+pub fn of_neighbors(watched: Totals, widths: List<Rows>?, block: Rows = 1) -> Verdict {
   claim if watched.doubt() returns doubt {
     match result {
       :unclear(given) => doubt == given
@@ -127,15 +135,18 @@ pub fn of_neighbors(watched: Totals, widths: List<Rows>?) -> Verdict {
       }
   }
 
+  // No new boundary falls inside a block.
+  claim if result is :clear(_, :change(_, proposal, _)) { proposal.divides_no_block(block) }
+
   // A change is advised only if it saves 2%, and always if the most even split does.
   claim if result is :clear(found, :change(present, proposal, _)) {
     proposal.round_length < found.round_length
       and proposal.saves_two_percent(found)
-      and advice.is_best_choice(proposal, found, [found.average_round()], present, 1)
+      and advice.is_best_choice(proposal, found, [found.average_round()], present, block)
   }
 
-  claim if result is :clear(found, :keep) and widths is some(present) {
-    advice.is_best_choice(none, found, [found.average_round()], present, 1)
+  claim if result is :clear(found, :keep(named)) and widths is some(present) {
+    named == block and advice.is_best_choice(none, found, [found.average_round()], present, block)
   }
 
   claim if result is :clear(found, :change(_, proposal, _)) { proposal.is_longest_need(found) }
@@ -158,7 +169,7 @@ pub fn of_neighbors(watched: Totals, widths: List<Rows>?) -> Verdict {
   found = watched.diagnosis()
   present = widths else return :clear(found, :needs_widths)
   timings: List<Timing> = [found.average_round()]
-  proposal = advice.propose(found, timings, present) else return :clear(found, :keep)
+  proposal = advice.propose(found, timings, present, block) else return :clear(found, :keep(block))
   proof advice.average_round_is_longest_need(found, timings[0], proposal)
   :clear(found, :change(present, proposal, warnings.of_neighbors(found, proposal)))
 }

@@ -75,7 +75,7 @@ test "a worker with a rival keeps its share on every barrier" {
   outcome = watch(Messaging { rounds: [loads], barrier: each(Barrier.all) })
   outcome.expect_rounds(60ms, straggler: 1)
   expect outcome.diagnosis().cause(1) == :competition
-  expect outcome is :clear(_, :keep)
+  expect outcome is :clear(_, :keep(1))
 }
 
 test "brief rounds get no rebalancing on any barrier" {
@@ -258,7 +258,7 @@ test "a worker with a rival keeps its share when edges are exchanged partway" {
   outcome = watch(simulation)
   outcome.expect_rounds(120ms, straggler: 1)
   expect outcome.diagnosis().cause(1) == :competition
-  expect outcome is :clear(_, :keep)
+  expect outcome is :clear(_, :keep(1))
 }
 
 test "two heavy workers that take turns at being last are both named" {
@@ -458,7 +458,7 @@ test "nor is it in any order of four slabs, however little is left after the exc
 }
 
 test "workers that finish together keep their own sleeps" {
-  expect watch(sleeping([20, 40, 60], sleepers: [1])) is :clear(_, :keep)
+  expect watch(sleeping([20, 40, 60], sleepers: [1])) is :clear(_, :keep(1))
 }
 
 test "a sleep for an instant at the release doesn't make a light worker last" {
@@ -593,7 +593,7 @@ test "a worker with a rival is named, and keeps its share, wherever it is and on
   outcome = watch(simulation, 850ms, seed)
   outcome.expect_rounds(100ms, straggler: slowed)
   expect outcome.diagnosis().cause(slowed) == :competition
-  expect outcome is :clear(_, :keep)
+  expect outcome is :clear(_, :keep(1))
 }
 
 // The heaviest slab sets the pace, so a change is worth making.
@@ -630,7 +630,7 @@ test "a light worker's checkpoint doesn't hide what the other rounds would save"
 test "a heavy worker's checkpoint isn't a reason to make the other rounds slower" {
   // Any row that the first worker gives up goes to the second, which finishes just before it.
   loads = [Load { work: 50ms }, Load { work: 24500us, queued: 24500us }, Load { work: 10ms }]
-  expect watch(with_checkpoint(loads, worker: 0), 2070ms) is :clear(_, :keep)
+  expect watch(with_checkpoint(loads, worker: 0), 2070ms) is :clear(_, :keep(1))
 }
 
 // Returns the average round that's promised, and the one that following the advice really gives.
@@ -691,7 +691,7 @@ test "a real rival isn't mistaken for work" {
   outcome = replay("rival")
   outcome.expect_rounds(60ms, straggler: 1)
   expect outcome.diagnosis().cause(1) == :competition
-  expect outcome is :clear(_, :keep)
+  expect outcome is :clear(_, :keep(1))
 }
 
 test "a real wait for a neighbor's edges isn't held against more rows" {
@@ -760,7 +760,7 @@ test "a neighbor whose rival sets the pace is named for competition, and the sla
   outcome = watch_neighbors(simulation)
   expect (outcome.diagnosis().round_length - 60ms).abs() <= 2ms
   expect outcome.diagnosis().sources_of_delay() == [1]
-  expect outcome.diagnosis().cause(1) == :competition and outcome is :clear(_, :keep)
+  expect outcome.diagnosis().cause(1) == :competition and outcome is :clear(_, :keep(1))
 }
 
 test "a step in which neighbors wait twice is two rounds" {
