@@ -1,4 +1,5 @@
-// waitsfor PID PID... [--widths ROWS,ROWS...] [--neighbors] [--for DURATION] [--interval DURATION]
+// waitsfor PID PID... [--widths ROWS,ROWS...] [--block ROWS] [--neighbors] [--for DURATION]
+//   [--interval DURATION]
 //
 // Watches the workers of a lockstep simulation, and reports who everyone waits for.
 import cli
@@ -16,6 +17,7 @@ import ./watch { Pid }
 data Options {
   pids: List<Pid>,  // the workers' process IDs, in the order of their slabs
   widths: Widths?,  // the rows in each worker's slab, such as 200,400,200
+  block: Block?,    // begin each proposed slab at a multiple of ROWS (needs --widths)
   // the workers keep pace in a line or a ring, and sleep only to wait for each other
   neighbors: Bool,
   length: Period = 5s,  // how long to watch
@@ -23,18 +25,27 @@ data Options {
 }
   where pids.size >= 2, "name at least two workers",
     Set.of(pids).size == pids.size, "a worker is named twice",
-    (widths?.rows.size else pids.size) == pids.size, "--widths needs one width for each worker"
+    (widths?.rows.size else pids.size) == pids.size, "--widths needs one width for each worker",
+    block is none or widths is not none, "--block needs --widths",
+    (widths?.block_count(block else 1) else pids.size) >= pids.size,
+    "the grid has fewer blocks than workers"
 
 Options is cli.Cli {
   pids as "PID",
   widths as "--widths ROWS,ROWS...",
+  block as "--block ROWS",
   length as "--for DURATION",
   interval as "--interval DURATION"
 }
 
 type Period = Duration where it > 0s, "must be more than zero"
 
+type Block = Int where it >= 1, "must be at least 1"
+
 type Widths { rows: List<Rows> }
+
+// The last block may be short.
+fn Widths.block_count(self, block: Rows) -> Int { @rows.sum().ceil_div(block) }
 
 Widths is Shown {
   fn text(self) -> Text { @rows.map(width => "{width}").join(",") }
@@ -69,7 +80,8 @@ fn watch_until_signal(options: Options, handle: fn(Frame)) {
 fn run_lockstep(options: Options) -> Verdict {
   // What's reported is the verdict on this watch, and on the widths that the user gave.
   claim before report.write(pids, reported, given) {
-    pids == options.pids and verdict.of(reported, options.widths?.rows) returned given
+    pids == options.pids
+      and verdict.of(reported, options.widths?.rows, options.block else 1) returned given
   }
 
   claim if succeeds { report.write returned _ and io.write_stdout returned _ }
@@ -80,14 +92,15 @@ fn run_lockstep(options: Options) -> Verdict {
   })
 
   watched = so_far else panic("a watch that isn't refused has a frame")
-  outcome = verdict.of(watched, options.widths?.rows)
+  outcome = verdict.of(watched, options.widths?.rows, options.block else 1)
   io.write_stdout(report.write(options.pids, watched, outcome))
   outcome
 }
 
 fn run_neighbors(options: Options) -> Verdict {
   claim before report.write_neighbors(pids, reported, given) {
-    pids == options.pids and verdict.of_neighbors(reported, options.widths?.rows) returned given
+    pids == options.pids
+      and verdict.of_neighbors(reported, options.widths?.rows, options.block else 1) returned given
   }
 
   claim if succeeds {
@@ -100,7 +113,7 @@ fn run_neighbors(options: Options) -> Verdict {
   })
 
   watched = so_far else panic("a watch that isn't refused has a frame")
-  outcome = verdict.of_neighbors(watched, options.widths?.rows)
+  outcome = verdict.of_neighbors(watched, options.widths?.rows, options.block else 1)
   io.write_stdout(report.write_neighbors(options.pids, watched, outcome))
   outcome
 }

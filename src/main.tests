@@ -162,6 +162,38 @@ test "with --neighbors, a refusal lists the totals" with scenarios {
   }
 }
 
+test "with --block, the table and the estimate are for whole blocks" with scenarios {
+  expect watch_of(of_ms([20, 30, 40, 50]), "--widths 100,100,100,100 --block 16").stdout
+    .ends_with("""
+      Proposed widths: 160,96,80,64
+
+      worker  rows now  new rows  first row  last row  new work
+           1       100       160          0       159   38.0 ms
+           2       100        96        160       255   34.4 ms
+           3       100        80        256       335   35.6 ms
+           4       100        64        336       399   32.0 ms
+
+      A round would take about 38.0 ms, a saving of 24%.
+
+      """)
+}
+
+test "--block works with --neighbors" with scenarios {
+  expect watch_of(of_ms([6, 16, 14]), "--widths 60,160,140 --neighbors --block 32").stdout
+    .contains("Proposed widths: 128,128,104\n")
+}
+
+test "--block 1 gives just the same report as no option" with scenarios {
+  simulation = of_ms([each(6, 16), 16])
+  arguments = "--widths 100,100 {each("", "--neighbors")}"
+  expect watch_of(simulation, "{arguments} --block 1") == watch_of(simulation, arguments)
+}
+
+test "a grid with just a block for each worker is watched" with scenarios {
+  result = watch_of(of_ms([20, 20, 40]), "--widths 10,10,13 --block 16")
+  expect result.exit_code == 0 and result.stdout.contains("No split into blocks of 16 rows")
+}
+
 test "a worker's exit ends the watch, and what was seen is reported" with scenarios {
   with_workers([11, 12], () => {
     watcher = start_command("11 12 --for 1h {each("", "--neighbors")}")
@@ -218,6 +250,24 @@ test "a wrong command line is refused" with scenarios {
     expect_refusal("11 12 --widths 5,5,5", "one width for each worker")
     for widths in ["5,0", "5,-1", "5,2.5", "5,", "1,9223372036854775807"] {
       expect_refusal("11 12 --widths {widths}", "whole numbers of rows")
+    }
+  })
+}
+
+test "a wrong --block is refused" with scenarios {
+  with_workers([11, 12, 13], () => {
+    workers = "11 12 13 {each("", "--neighbors")}"
+    for block in ["0", "-1"] {
+      expect_refusal("{workers} --widths 50,50,50 --block {block}", "must be at least 1")
+    }
+
+    expect_refusal("{workers} --widths 50,50,50 --block 1.5", "has to be an integer")
+    for block in [1, 16] {
+      expect_refusal("{workers} --block {block}", "--block needs --widths")
+    }
+
+    for block in [16, Int.max_value()] {
+      expect_refusal("{workers} --widths 10,10,12 --block {block}", "fewer blocks than workers")
     }
   })
 }

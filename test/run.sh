@@ -20,6 +20,7 @@ expect_text() {
 
 expect_exit 0 "$PROGRAM" --help
 expect_text out usage
+expect_text out '--block ROWS'
 
 # No process ID is this high.
 expect_exit 2 "$PROGRAM" $$ 99999999
@@ -34,3 +35,10 @@ expect_text out 'No rounds were found'
 sleep 3 &
 expect_exit 1 "$PROGRAM" $$ $! --neighbors --for 1m
 expect_text out 'No rounds were found'
+
+# The largest grid has two of these blocks, and the largest block is all of it.
+sleep 3 &
+largest="$$ $! --widths 9223372036854775806,1"
+expect_exit 2 "$PROGRAM" $largest --block 9223372036854775807
+expect_text err 'fewer blocks than workers'
+expect_exit 1 "$PROGRAM" $largest --block 9223372036854775806 --for 1m
