@@ -166,6 +166,8 @@ fn Grid.widest(self, start: Int, fewest: Int, spare: Int, block: Rows, limit: Du
 
 // Returns the fewest rows that each slab may have. The last one may have just a short block.
 fn narrowest(slabs: [Slab], block: Rows) -> List<Int> {
+  claim is_narrowest(slabs, result, block)
+
   last_block = (slabs.sum(slab => slab.rows) - 1) % block + 1
   List.filled_by(slabs.size, index => {
     if slabs[index].is_fixed {
@@ -181,8 +183,23 @@ fn narrowest(slabs: [Slab], block: Rows) -> List<Int> {
 // Returns the rows that are left once each slab has the fewest that it may. Returns none if there
 // are too few blocks, or if a fixed slab can't help dividing one.
 fn spare_rows(slabs: [Slab], fewest: [Int], block: Rows) -> Int? {
+  proved require is_narrowest(slabs, fewest, block)
+
+  claim if result is some(left) {
+    is_in_blocks(fewest, block)
+      and left >= 0
+      and left % block == 0
+      and fewest.sum() + left == rows_in(slabs)
+  }
+
+  claim if result is none { not can_be_split(slabs, block) }
+
+  proof splits_need_room(slabs, fewest, block)
   var spare: Int = slabs.sum(slab => slab.rows)
   for index, rows in fewest {
+    invariant spare >= 0 and fewest[..index].sum() + spare == rows_in(slabs)
+    invariant every done in 0..min(index, fewest.size - 1) { fewest[done] % block == 0 }
+
     if rows > spare or (index < fewest.size - 1 and rows % block != 0) { return none }
     spare -= rows
   }
@@ -205,6 +222,7 @@ fn fill(slabs: [Slab], grid: Grid, block: Rows, limit: Duration) -> List<Int>? {
   for index, slab in slabs {
     invariant widths.sum() + spare + fewest[index..].sum() == slabs.sum(each => each.rows)
     invariant start == widths.sum() and widths.size == index and spare >= 0
+    invariant spare % block == 0 and is_grown(fewest[..index], widths, block)
 
     // No split that's within the limit gets farther along the grid with as many slabs.
     invariant is_ahead(slabs, block, limit.micros(), index, start)
@@ -215,13 +233,24 @@ fn fill(slabs: [Slab], grid: Grid, block: Rows, limit: Duration) -> List<Int>? {
       grid.widest(start, fewest[index], spare, block, limit)
     }
 
-    proof stays_ahead(slabs, block, limit.micros(), index, start, width)
+    proof blocks_add_up(spare, width - fewest[index], block)
+    proof stays_ahead(
+      slabs,
+      fewest,
+      block,
+      limit.micros(),
+      index,
+      start,
+      width,
+      spare - (width - fewest[index]),
+    )
     proof stays_within(slabs, widths, width, block, limit.micros())
     widths.push(width)
     start += width
     spare -= width - fewest[index]
   }
 
+  proof stays_in_blocks(fewest, widths, block)
   if spare == 0 { widths } else { none }
 }
 
@@ -263,15 +292,30 @@ pub fn round_to_blocks(slabs: [Slab], wanted: [Int], block: Rows) -> List<Int> {
   var widths = List<Int>(), start = 0, wanted_end = 0
   var spare = spare_rows(slabs, fewest, block) else panic("there's a split")
   for index, slab in slabs {
+    invariant widths.sum() + spare + fewest[index..].sum() == rows_in(slabs)
+    invariant start == widths.sum() and widths.size == index and wanted_end == wanted[..index].sum()
+    invariant spare >= 0 and spare % block == 0 and is_grown(fewest[..index], widths, block)
+
+    // The last slab that isn't fixed takes all that's left.
+    invariant spare == 0 or any later in slabs[index..] { not later.is_fixed }
+
     wanted_end += wanted[index]
     more = if slab.is_fixed { 0 } else { (wanted_end - start - fewest[index]).clamp(0, spare) }
     over = more % block
     width = fewest[index] + (more - over) + if over > block - over { block } else { 0 }
+    proof blocks_add_up(spare, more - over, block)
+    proof blocks_add_up(more - over, block, block)
+    proof blocks_add_up(spare, width - fewest[index], block)
+    prove if every later in slabs[index + 1..] { later.is_fixed } {
+      fewest[index + 1..] == wanted[index + 1..]
+    }
+
     widths.push(width)
     start += width
     spare -= width - fewest[index]
   }
 
+  proof stays_in_blocks(fewest, widths, block)
   widths
 }
 
