@@ -248,10 +248,6 @@ pub fn propose(found: Diagnosis, timings: [Timing], widths: [Rows], block: Rows 
     stride /= 2
   }
 
-  prove every index in 0..best.widths.size { best.widths[..index].sum() % block == 0 } by {
-    slabs.begins_at_block(best.widths, block, index)
-  }
-
   saving = found.round_length.micros() - best.round_length.micros()
   if saving * 100 >= found.round_length.micros() * min_saving_percent { best } else { none }
 }

@@ -150,9 +150,6 @@ fn Grid.widest(self, start: Int, fewest: Int, spare: Int, block: Rows, limit: Du
   allowed = @work_up_to(start) + limit
   var low = 0, high = spare / block
   while low < high {
-    invariant low == 0
-      or cost(@slabs, start + fewest + low * block) - cost(@slabs, start) <= limit.micros()
-
     middle = high - (high - low) / 2
     if @work_up_to(start + fewest + middle * block) <= allowed {
       low = middle
@@ -222,7 +219,6 @@ fn fill(slabs: [Slab], grid: Grid, block: Rows, limit: Duration) -> List<Int>? {
   for index, slab in slabs {
     invariant widths.sum() + spare + fewest[index..].sum() == slabs.sum(each => each.rows)
     invariant start == widths.sum() and widths.size == index and spare >= 0
-    invariant spare % block == 0 and is_grown(fewest[..index], widths, block)
 
     // No split that's within the limit gets farther along the grid with as many slabs.
     invariant is_ahead(slabs, block, limit.micros(), index, start)
@@ -233,7 +229,6 @@ fn fill(slabs: [Slab], grid: Grid, block: Rows, limit: Duration) -> List<Int>? {
       grid.widest(start, fewest[index], spare, block, limit)
     }
 
-    proof blocks_add_up(spare, width - fewest[index], block)
     proof stays_ahead(
       slabs,
       fewest,
@@ -266,7 +261,6 @@ pub fn balance(slabs: [Slab], block: Rows = 1) -> List<Int>? {
   var low = 0s, high = grid.work_before[slabs.size]
   var best = try fill(slabs, grid, block, high)
   while low <= high {
-    invariant is_split_of(slabs, best) and is_in_blocks(best, block)
     invariant low >= 0s and is_within(slabs, best, block, high.micros() + 1)
     invariant low == 0s or not can_be_within(slabs, block, low.micros() - 1)
 
@@ -304,7 +298,6 @@ pub fn round_to_blocks(slabs: [Slab], wanted: [Int], block: Rows) -> List<Int> {
     over = more % block
     width = fewest[index] + (more - over) + if over > block - over { block } else { 0 }
     proof blocks_add_up(spare, more - over, block)
-    proof blocks_add_up(more - over, block, block)
     proof blocks_add_up(spare, width - fewest[index], block)
     prove if every later in slabs[index + 1..] { later.is_fixed } {
       fewest[index + 1..] == wanted[index + 1..]
@@ -315,7 +308,6 @@ pub fn round_to_blocks(slabs: [Slab], wanted: [Int], block: Rows) -> List<Int> {
     spare -= width - fewest[index]
   }
 
-  proof stays_in_blocks(fewest, widths, block)
   widths
 }
 

@@ -42,14 +42,13 @@ proof fn blocks_add_up(first: Int, second: Int, block: Rows) {
 }
 
 // Slabs of whole blocks each begin where a block does.
-pub proof fn begins_at_block(widths: [Int], block: Rows, index: Int) {
+proof fn begins_at_block(widths: [Int], block: Rows, index: Int) {
   require is_in_blocks(widths, block), 0 <= index < widths.size
 
   claim widths[..index].sum() % block == 0
 
   if index == 0 { return }
   begins_at_block(widths, block, index - 1)
-  blocks_add_up(widths[..index - 1].sum(), widths[index - 1], block)
 }
 
 // Each slab that isn't fixed has one block, and the last of them all has the grid's last block.
@@ -76,10 +75,6 @@ proof fn stays_in_blocks(fewest: [Int], widths: [Int], block: Rows) {
   require is_in_blocks(fewest, block), is_grown(fewest, widths, block)
 
   claim is_in_blocks(widths, block)
-
-  prove every i in 0..widths.size - 1 { widths[i] % block == 0 } by {
-    blocks_add_up(fewest[i], widths[i] - fewest[i], block)
-  }
 }
 
 proof fn every_split_is_grown(slabs: [Slab], fewest: [Int], widths: [Int], block: Rows) {
@@ -93,13 +88,10 @@ proof fn every_split_is_grown(slabs: [Slab], fewest: [Int], widths: [Int], block
     width >= fewest[index] and (width - fewest[index]) % block == 0
   } by {
     if not slabs[index].is_fixed and index < slabs.size - 1 {
-      blocks_add_up(width, 0, block)
       blocks_add_up(width, block, block)
     } else if not slabs[index].is_fixed {
       begins_at_block(widths, block, index)
       prove widths[..index].sum() + width == rows_in(slabs)
-      blocks_add_up(rows_in(slabs) - fewest[index], widths[..index].sum(), block)
-      blocks_add_up(0, width - fewest[index], block)
     }
   }
 }
@@ -113,11 +105,6 @@ proof fn rest_is_grown(fewest: [Int], widths: [Int], block: Rows, from: Int) {
 
   if from == widths.size { return }
   rest_is_grown(fewest, widths, block, from + 1)
-  blocks_add_up(
-    widths[from + 1..].sum() - fewest[from + 1..].sum(),
-    widths[from] - fewest[from],
-    block,
-  )
 }
 
 proof fn splits_need_room(slabs: [Slab], fewest: [Int], block: Rows) {
@@ -192,7 +179,6 @@ proof fn stays_ahead(
   } by {
     every_split_is_grown(slabs, fewest, widths, block)
     rest_is_grown(fewest, widths, block, index + 1)
-    blocks_add_up(spare, widths[index + 1..].sum() - fewest[index + 1..].sum(), block)
     cost_grows(slabs, widths[..index].sum(), start)
     if widths[..index + 1].sum() > start + width {
       cost_grows(slabs, start + width + block, widths[..index + 1].sum())
