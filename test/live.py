@@ -31,6 +31,8 @@ def expect_sound(code, report, options):
     after = [int(rows) for rows in proposed.group(1).split(",")]
     assert code == 0 and number(r"a saving of (\d+)%", report) >= 2, report
     assert len(after) == len(before) and sum(after) == sum(before) and min(after) >= 1, report
+    if block := re.search(r"--block (\d+)", options):
+        assert all(rows % int(block.group(1)) == 0 for rows in after[:-1]), report
     for worker in re.findall(r"^ +(\d+) .*\d  competition$", report, re.MULTILINE):
         assert after[int(worker) - 1] == before[int(worker) - 1], report
 
