@@ -36,3 +36,42 @@ README.md or NOTES.md allows each of these, but each could hurt a user. I saw th
 - **With more workers than processors, a heavy slab may never be narrowed.** Six unpinned workers on four processors had 80 ms and five times 15 ms of work. The five compete with each other, so all keep their shares, and I was told to keep the slabs, though each waits for over 55 ms a round.
 - **A process that never sleeps is named as the straggler.** I named two workers of 20 and 30 ms, and an unrelated busy process. The report said that everyone waits for that process, "last in 75 of 75 rounds", and proposed slabs with no warning. A mistyped ID or one spinning worker would do that.
 - **A worker's own sleep still gets slabs that README.md says are slower, with no warning.** `20 50 20 --sleeper 1 --sleep 25 --sleep-after 1` is promised 40%, and `20 50 40 --sleeper 1 --sleep 25` is promised 4%.
+
+## 2027-01-07, of d69f8ac (where the first review didn't look)
+
+The code is as it was in the first review, and I didn't try its findings again. I ran the built program on real workers, on four processors. In 173 random runs on ten kinds of barrier, a line and a ring, I compared the report with the known answer. In 99 more, with rivals or shared processors, I ran and timed each of the 61 proposals. I also tried steps with an output phase or two unlike phases, pipelines, polling, edges of up to 4 MB, OpenMP threads, helper threads, niced workers, a rival that comes late, a load that moves, a signal as the watcher starts, a low limit on open files and a four-minute watch. Nothing panicked or was slow.
+
+### Bugs
+
+**3. With `--neighbors`, workers that take turns on one processor get slabs that are much slower, with a promised saving and no warning.**
+
+- Input: a line of three workers, of which the last two share a processor.
+
+      python3 test/lockstep.py 40 18 18 --barrier edges --seconds 7 > tmp/pids &
+      sleep 0.5
+      taskset -pc 1 $(cut -d' ' -f3 tmp/pids)
+      sleep 0.5
+      tmp/main $(cat tmp/pids) --widths 100,100,100 --neighbors
+
+- Right answer: keep the slabs, or at least a warning. Two processors can't do 76 ms of work in under 38 ms, and a step takes 40 ms now. The same workers on a barrier are told to keep their slabs.
+- What it did, in six runs of six: "Proposed widths: 63,96,141" and "A round would take about 25.4 ms, a saving of 36%". It showed no queueing, and added only the line that assumes that they sleep just to wait, which is true here.
+- I then ran those slabs, and a step went from 40.0 ms to **50.6 ms**. With 60 ms on one processor and three times 18 ms on another, 52% was promised, and a step went from 60 ms to 85 ms.
+- The false promise needs no pinning. Seven unpinned workers of 40 ms and six times 18 ms were promised 46%, and saved 6%. Four of 40, 18, 18 and 18 ms, beside one unrelated busy process, were promised 41%, and saved 17%.
+- README.md says that a worker may share a processor unseen if it has "only a millisecond or two of work", and the warning about small slabs stops at 5 ms. These have 18 ms.
+
+**4. Most of the watch can be left out without a word, so the wrong worker is named and the saving is five times too large.**
+
+- Input: three workers on a plain barrier, each on its own processor, with 20, 50 and 20 ms of work. After that barrier, worker 1 computes for 2 ms and then blocks for 200 ms, as when it sends output to a slow server. The others wait for it at a second barrier. Watch with `--widths 100,100,100`.
+- Right answer: everyone waits for worker 1 for four fifths of the time, so it should be named (rule 5 of NOTES.md), or there should be a warning or a refusal. Even slabs save about 8%. Without the 2 ms, or with `--neighbors`, the program does warn, and promises 7% or 8%.
+- What it did, in three runs of three: "Watched 3 workers for 5.0 s", "Saw 20 rounds of 51.4 ms" or nearly that, "Everyone waits for worker 2", "last in 20 of 20 rounds" and a saving of 38% or 39%, with no warning. Worker 1 was never last. Nothing says that the other four seconds were left out.
+- I then ran even slabs, and a step went from 250 ms to 233 ms, which is 7%.
+- It's the same with a collector, and with a second of output in every tenth step. It didn't happen when the output took 10 ms or more of processor time. Leaving out such rounds follows NOTES.md's rule that clear rounds hold two thirds of the *work*, so that line may have to change.
+
+### For the owner to decide
+
+README.md or NOTES.md allows each of these, but each could hurt a user. I saw them all.
+
+- **A step with two unlike phases can be told to keep slabs that are far from the best.** `test/lockstep.py 10 60 60 --then 40 10 60` with `--widths 100,100,100` gets "Keep the present slabs". But 143,90,67, which evens out the work, took 100 ms a step against 120 ms now. A light simulation that updates two fields in turn has such steps.
+- **A worker that keeps its share can take over the work of one that shares its processor.** On a barrier, with 60, 6 and 6 ms of work and the first two on one processor, 65,100,135 is promised 35%, with no warning. Worker 2 slides onto worker 1's costly rows, and I measured 3%.
+- **With a short `--interval` on a full machine, the watcher reports itself as a rival.** `test/lockstep.py 30 30 30 10` is offered about 15%. With `--interval 100us`, worker 4 is "slowed only by competition", and the slabs are to be kept. Nothing says that the rival is the watcher, and a user whose rounds are too brief will try just that option.
+- **A barrier that spins for a while before it sleeps gets a wrong report, and no refusal.** That's GCC's OpenMP by default. Threads of 20, 26 and 10 ms were shown as 26, 26 and 18 ms, with worker 1 named first and a saving of 9%. With `OMP_WAIT_POLICY=passive`, worker 2 is named and the saving is 28%. README.md says only that spinning hides the rounds.
