@@ -2,7 +2,7 @@
 
 ## Open questions about the spec
 
-- With `--block`, what becomes of a worker that's slowed only by competition, if its rows aren't whole blocks? Rule 2 keeps its number of rows, and rule 14 lets no boundary fall inside a block. I keep both, so no slabs are proposed, however uneven the others are. The same goes if the shares that are kept leave the others less than a block each. Rounding such a share to whole blocks would allow a proposal, but rule 2 would have to say so.
+None.
 
 ## Rules that must always hold
 
@@ -87,6 +87,7 @@ Those on finding the rounds, lockstep, who is last and the second estimate apply
 
 - Every proposed slab begins at a multiple of the block's rows. The last ends where the grid does, so its last block may be short. The present widths needn't be multiples.
 - The work is as even as whole blocks allow if no other split has a lighter heaviest slab, leaving aside slabs of one block and those that keep their share. Where that leaves a choice, earlier slabs get more blocks.
+- No slabs are proposed if a share that has to be kept would divide a block, or leave the others less than a block each, however uneven they are.
 - A slab that keeps its share, but can't stay where it is, first slides to the nearest start of a block that leaves the others a block each.
 - When no slabs are proposed, the report names the block's rows, unless that's 1. `--block 1` gives just the same report as no option.
 - It's a wrong command line if the block isn't a whole number of at least 1, if `--widths` is missing, or if the grid has fewer blocks than workers, counting a short one. `--block 1` needs `--widths` too.
