@@ -5,8 +5,9 @@ import server/scenarios { CommandResult, main_host, run_command, start_command }
 import ./lockstep { Load, Lockstep, of_ms }
 import ./sample { Sample }
 
-// Changes the files in place, since the watcher keeps them open.
-fn publish(pid: Int, now: Sample) {
+// Changes the files in place, since the watcher keeps them open. `mask` has a bit for each
+// processor that the worker may run on.
+fn publish(pid: Int, now: Sample, mask: Int = 0xf) {
   letter = match now.state {
     :running => "R"
     :asleep => "S"
@@ -15,8 +16,10 @@ fn publish(pid: Int, now: Sample) {
   }
 
   main_host().edit_disk((edit disk) => {
-    disk.files["/proc/{pid}/status"] =
-      "Name:\tfdtd\nState:\t{letter}\nvoluntary_ctxt_switches:\t{now.sleeps}\n".into_bytes()
+    disk.files["/proc/{pid}/status"] = concat([
+      "Name:\tfdtd\nState:\t{letter}\nCpus_allowed:\t{mask.hex(2)}\n",
+      "voluntary_ctxt_switches:\t{now.sleeps}\n",
+    ])
     disk.files["/proc/{pid}/schedstat"] =
       "{now.work.micros() * 1000} {now.queued.micros() * 1000} 1\n".into_bytes()
   })
@@ -32,17 +35,25 @@ fn with_workers(pids: [Int], scene: fn()) {
   })
 }
 
-// Watches a simulation for 400 ms. Its workers' process IDs are 11, 12 and so on.
-fn watch_of(simulation: Lockstep, arguments: Str = "") -> CommandResult {
+// Watches a simulation whose workers' process IDs are 11, 12 and so on. Any `masks` hold only as
+// the watch begins.
+fn watch_of(
+  simulation: Lockstep,
+  arguments: Str = "",
+  masks: [Int] = [],
+  length: Duration = 400ms,
+) -> CommandResult {
   pids = List.filled_by(simulation.loads.size, worker => 11 + worker)
   var result = CommandResult {}
   with_workers(pids, () => {
-    watcher =
-      start_command("{pids.map(pid => "{pid}").join(" ")} --for 400ms --interval 2ms {arguments}")
+    for worker, mask in masks { publish(pids[worker], starting, mask) }
+    watcher = start_command(
+      "{pids.map(pid => "{pid}").join(" ")} --for {length} --interval 2ms {arguments}"
+    )
 
     // The files change halfway between two samples.
     _ = tasks.sleep(1ms)
-    for step in 1..=200 {
+    for step in 1..=length / 2ms {
       for worker, now in simulation.frame(step * 2ms).samples { publish(pids[worker], now) }
       _ = tasks.sleep(2ms)
     }
@@ -192,6 +203,20 @@ test "--block 1 gives just the same report as no option" with scenarios {
 test "a grid with just a block for each worker is watched" with scenarios {
   result = watch_of(of_ms([20, 20, 40]), "--widths 10,10,13 --block 16")
   expect result.exit_code == 0 and result.stdout.contains("No split into blocks of 16 rows")
+}
+
+// Even slabs would need 50.7 ms of the shared processor, and a round takes 40 ms now.
+test "neighbors that take turns on a processor aren't given more than it can do" with scenarios {
+  result = watch_of(of_ms([40, 18, 18]), "--widths 100,100,100 --neighbors", [1, 2, 2], 1s)
+  expect result.exit_code == 0 and result.stdout.contains("Keep the present slabs.")
+}
+
+test "a worker that shares a processor doesn't save time by taking the other's rows"
+    with scenarios {
+  loads = [Load { work: 60ms, queued: 6ms }, Load { work: 6ms, queued: 4ms }, Load { work: 6ms }]
+  result = watch_of(Lockstep { loads }, "--widths 100,100,100", [1, 1, 2], 1s)
+  expect result.exit_code == 0 and result.stdout.contains("Worker 2 keeps its share")
+  expect result.stdout.contains("a saving of 3%.")
 }
 
 test "a worker's exit ends the watch, and what was seen is reported" with scenarios {

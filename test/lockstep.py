@@ -155,15 +155,15 @@ BARRIERS = {
 }
 
 
-def start(body, cpu=None):
+def start(body, cpus=None):
     """Runs body in a child, which ends when this process does."""
     parent = os.getpid()
     pid = os.fork()
     if pid == 0:
         libc.prctl(PR_SET_PDEATHSIG, signal.SIGKILL)
         if os.getppid() == parent:
-            if cpu is not None:
-                os.sched_setaffinity(0, {cpu})
+            if cpus:
+                os.sched_setaffinity(0, cpus)
             body()
         os._exit(0)
     return pid
@@ -180,6 +180,7 @@ def main():
     parser.add_argument("work", type=float, nargs="+", help="each worker's milliseconds per round")
     parser.add_argument("--then", type=float, nargs="+", help="the same, for every second round")
     parser.add_argument("--barrier", choices=BARRIERS, default="pthread")
+    parser.add_argument("--on", nargs="+", help="each worker's processors (from 1), such as 1 2,3")
     parser.add_argument("--rival", type=int, help="make this worker share its processor (from 1)")
     parser.add_argument("--exchange", type=float, help="exchange edges after this part of the work")
     parser.add_argument("--sleeper", type=int, help="make this worker sleep partway")
@@ -206,10 +207,14 @@ def main():
                 compute(load * (1 - first_part))
                 wait(worker)
 
-    workers = range(len(options.work))
-    pids = [start(lambda: work(worker), cpus[worker % len(cpus)]) for worker in workers]
+    def cpus_of(worker):
+        if options.on:
+            return {cpus[int(number) - 1] for number in options.on[worker].split(",")}
+        return {cpus[worker % len(cpus)]}
+
+    pids = [start(lambda: work(worker), cpus_of(worker)) for worker in range(len(options.work))]
     if options.rival:
-        start(lambda: compute(options.seconds * 1000), cpus[(options.rival - 1) % len(cpus)])
+        start(lambda: compute(options.seconds * 1000), cpus_of(options.rival - 1))
     print(*pids, flush=True)
     time.sleep(options.seconds)
 
