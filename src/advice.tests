@@ -1,11 +1,11 @@
 import ./diagnosis
-import ./lockstep { Load, Lockstep, of_ms, survey_of }
+import ./lockstep { Load, Lockstep, of_ms, one_each, survey_of }
 import ./survey { Rounds, Tally }
 
 fn advise(simulation: Lockstep, widths: List<Rows>, block: Rows = 1) -> Proposal? {
   frames = simulation.frames(simulation.period() * 22)
   :clear(rounds) = survey_of(frames).finding() else panic("the rounds should be clear")
-  propose(diagnosis.of(rounds), rounds.timings, widths, block)
+  propose(diagnosis.of(rounds, one_each(widths.size)), rounds.timings, widths, block)
 }
 
 // Takes each worker's work and queueing, in milliseconds.
@@ -35,7 +35,8 @@ test "the kernel's ticks don't shrink the saving on short rounds" {
   var frames = of_ms([3, 13, 8]).frames(1s)
   for edit frame in frames { frame.samples[1].work = frame.at.round_down(tick) }
   :clear(rounds) = survey_of(frames).finding() else panic("the rounds should be clear")
-  expect_proposal(propose(diagnosis.of(rounds), rounds.timings, [3, 13, 8]), [8, 8, 8], 8ms)
+  found = diagnosis.of(rounds, one_each(3))
+  expect_proposal(propose(found, rounds.timings, [3, 13, 8]), [8, 8, 8], 8ms)
 }
 
 test "a split that's nearly even is left alone" {
@@ -82,7 +83,7 @@ test "workers that take turns at being slow gain nothing" {
     tallies: [Tally { work: 60ms }, Tally { work: 50ms }],
   }
 
-  expect propose(diagnosis.of(rounds), timings, [300, 250]) is none
+  expect propose(diagnosis.of(rounds, one_each(2)), timings, [300, 250]) is none
 }
 
 test "a tiny slab with a rival isn't given more rows" {

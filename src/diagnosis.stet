@@ -1,4 +1,5 @@
 // Works out what slows each worker: more work than its share, or less processor time.
+import ./processors { Processors }
 import ./survey { Rounds, Timing }
 
 pub type Cause = nothing | more_work | competition | both
@@ -18,6 +19,7 @@ pub data Diagnosis {
   busy_micros: Int,            // the busy time of all the rounds together
   shared_wait: Duration = 0s,  // from the last finish to the release
   workers: List<Worker>,
+  processors: Processors,
 }
 
 // This adds up microseconds, since a sum of Durations would stop at their limit and be wrong.
@@ -46,7 +48,7 @@ pub spec fn Diagnosis.describes(self, rounds: Rounds) -> Bool {
     }
 }
 
-pub fn of(rounds: Rounds) -> Diagnosis {
+pub fn of(rounds: Rounds, available: Processors) -> Diagnosis {
   require not rounds.timings.is_empty()
 
   claim result.describes(rounds)
@@ -62,7 +64,14 @@ pub fn of(rounds: Rounds) -> Diagnosis {
   round_length = average(rounds.timings.map(timing => timing.length))
   busy_micros = rounds.timings.sum(timing => timing.busy_time.micros())
   shared_wait = average(rounds.timings.map(timing => timing.shared_wait()))
-  Diagnosis { round_count: count, round_length, busy_micros, shared_wait, workers }
+  Diagnosis {
+    round_count: count,
+    round_length,
+    busy_micros,
+    shared_wait,
+    workers,
+    processors: available,
+  }
 }
 
 pub spec fn Diagnosis.average_micros(self) -> Int {

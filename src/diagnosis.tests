@@ -1,4 +1,4 @@
-import ./lockstep { Load, Lockstep, survey_of }
+import ./lockstep { Load, Lockstep, one_each, survey_of }
 
 // Takes each worker's work and queueing, in milliseconds.
 fn diagnose(loads: [(Int, Int)]) -> Diagnosis {
@@ -8,7 +8,7 @@ fn diagnose(loads: [(Int, Int)]) -> Diagnosis {
 
   :clear(found) =
     survey_of(simulation.frames(2s)).finding() else panic("the rounds should be clear")
-  of(found)
+  of(found, one_each(loads.size))
 }
 
 fn Diagnosis.causes(self) -> List<Cause> { List.filled_by(@workers.size, worker => @cause(worker)) }
@@ -58,7 +58,14 @@ test cause_beside_20ms {
 
 fn stragglers_of(times_last: [Size], queued: Duration = 1ms) -> List<Size> {
   workers = times_last.map(times => Worker { work: 1ms, queued, finish: 1ms, times_last: times })
-  Diagnosis { round_count: 100, round_length: 1ms, busy_micros: 100_000, workers }.stragglers()
+  processors = one_each(workers.size)
+  Diagnosis {
+    round_count: 100,
+    round_length: 1ms,
+    busy_micros: 100_000,
+    workers,
+    processors,
+  }.stragglers()
 }
 
 test "several workers may take turns at being last" {
@@ -83,7 +90,14 @@ fn sources_among(loads: [(Duration, Duration, Duration)]) -> List<Size> {
     Worker { work, queued, finish: 50ms - waiting, times_last: 0 }
   })
 
-  Diagnosis { round_count: 20, round_length: 50ms, busy_micros: 1, workers }.sources_of_delay()
+  processors = one_each(workers.size)
+  Diagnosis {
+    round_count: 20,
+    round_length: 50ms,
+    busy_micros: 1,
+    workers,
+    processors,
+  }.sources_of_delay()
 }
 
 test "the worker that waits least is named first, and the lowest number in a tie" {

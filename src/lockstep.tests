@@ -1,6 +1,7 @@
 // Made-up simulations, and what the kernel would say about them, for the other tests to watch.
 import random
 import ./neighbors { Totals }
+import ./processors { Allowed, Processors }
 import ./sample { Frame, Sample }
 import ./survey { Survey }
 
@@ -88,14 +89,24 @@ pub fn drawn(rows: [Str]) -> List<Frame> {
   frames
 }
 
-pub fn survey_of(frames: [Frame]) -> Survey {
-  var found = Survey.new(frames[0])
+// Takes the numbers of each worker's processors.
+pub fn placed_on(numbers: [List<Int>]) -> Processors {
+  Processors.new(numbers.map(own => Allowed(Set.of(own))))
+}
+
+pub fn one_each(workers: Size) -> Processors {
+  placed_on(List.filled_by(workers, worker => List.filled(1, Int(worker))))
+}
+
+// In these two, each worker has its own processor unless `available` says otherwise.
+pub fn survey_of(frames: [Frame], available: Processors? = none) -> Survey {
+  var found = Survey.new(frames[0], available else one_each(frames[0].samples.size))
   for frame in frames[1..] { found.add(frame) }
   found
 }
 
-pub fn totals_of(frames: [Frame]) -> Totals {
-  var found = Totals.new(frames[0])
+pub fn totals_of(frames: [Frame], available: Processors? = none) -> Totals {
+  var found = Totals.new(frames[0], available else one_each(frames[0].samples.size))
   for frame in frames[1..] { found.add(frame) }
   found
 }

@@ -6,6 +6,7 @@ import cli
 import io
 import sockets
 import ./neighbors { Totals }
+import ./processors { Processors }
 import ./report
 import ./sample { Frame }
 import ./slabs { Rows }
@@ -67,7 +68,7 @@ Widths is FromText {
 }
 
 // A signal only cuts the watch short, and what was seen until then is still reported.
-fn watch_until_signal(options: Options, handle: fn(Frame)) {
+fn watch_until_signal(options: Options, handle: fn(Frame, Processors)) {
   (ending, _) = sockets.until_signal([:int, :term], 5s, () => {
     watch.run(options.pids, options.length, options.interval, handle)
   })
@@ -87,8 +88,12 @@ fn run_lockstep(options: Options) -> Verdict {
   claim if succeeds { report.write returned _ and io.write_stdout returned _ }
 
   var so_far: Survey? = none
-  watch_until_signal(options, frame => {
-    if edit so_far is some(started) { started.add(frame) } else { so_far = Survey.new(frame) }
+  watch_until_signal(options, (frame, available) => {
+    if edit so_far is some(started) {
+      started.add(frame)
+    } else {
+      so_far = Survey.new(frame, available)
+    }
   })
 
   watched = so_far else panic("a watch that isn't refused has a frame")
@@ -108,8 +113,12 @@ fn run_neighbors(options: Options) -> Verdict {
   }
 
   var so_far: Totals? = none
-  watch_until_signal(options, frame => {
-    if edit so_far is some(started) { started.add(frame) } else { so_far = Totals.new(frame) }
+  watch_until_signal(options, (frame, available) => {
+    if edit so_far is some(started) {
+      started.add(frame)
+    } else {
+      so_far = Totals.new(frame, available)
+    }
   })
 
   watched = so_far else panic("a watch that isn't refused has a frame")

@@ -253,7 +253,7 @@ test "a long status file is read to its end" with scenarios {
     groups = "1000 ".repeat(2000)
     scenarios.write_file(
       "/proc/12/status",
-      "Name:\tfdtd\nState:\tS\nGroups:\t{groups}\nvoluntary_ctxt_switches:\t0\n",
+      "Name:\tfdtd\nState:\tS\nGroups:\t{groups}\nCpus_allowed:\tf\nvoluntary_ctxt_switches:\t0\n",
     )
     expect run_command("11 12 --for 10ms").stdout.contains("No rounds were found.")
   })

@@ -5,6 +5,7 @@
 import ./activity { Activity }
 import ./diagnosis { Diagnosis, Worker }
 import ./pace { Pace }
+import ./processors { Processors }
 import ./sample { Frame }
 import ./survey { Doubt }
 
@@ -16,12 +17,13 @@ pub type Totals {
   pub readonly length: Duration = 0s,
   pub readonly frame_count: Size = 1,
   pub readonly paces: List<Pace>,
+  pub readonly processors: Processors,
 }
   claim @frame_count >= 1
   claim @length >= 0s and every own in @paces { own.maybe_asleep <= @length }
 
-pub fn Totals.new(first: Frame) -> Totals {
-  Totals { last: first, paces: first.samples.map(_ => Pace.new()) }
+pub fn Totals.new(first: Frame, available: Processors) -> Totals {
+  Totals { last: first, paces: first.samples.map(_ => Pace.new()), processors: available }
 }
 
 pub fn Totals.add(edit self, frame: Frame) {
@@ -187,5 +189,6 @@ pub fn Totals.diagnosis(self) -> Diagnosis {
     busy_micros: (@most_work() / count).micros() * count,
     shared_wait: round_length - latest,
     workers,
+    processors: @processors,
   }
 }

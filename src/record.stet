@@ -35,7 +35,7 @@ fn word(before: Sample, after: Sample) -> Text {
 fn main() -> u8 {
   options = cli.read<Options>("record") catch e { return cli.report(e) }
   var frames = List<Frame>()
-  _ = watch.run(options.pids, options.length, none, frame => frames.push(frame))
+  _ = watch.run(options.pids, options.length, none, (frame, _) => frames.push(frame))
   for index, frame in frames {
     before = frames[max(index - 1, 0)]
     words = List.filled_by(

@@ -1,5 +1,5 @@
 import ./diagnosis { Worker }
-import ./lockstep { Load, drawn, survey_of, totals_of }
+import ./lockstep { Load, drawn, one_each, survey_of, totals_of }
 import ./messaging { Barrier, Messaging, OwnSleep, line_of }
 import ./recorded
 import ./sample { Frame }
@@ -13,6 +13,7 @@ fn conclusion(first: Worker, second_times_last: Size = 0) -> Text {
     round_length: 40ms,
     busy_micros: max(first.work, second.work).micros() * 10,
     workers: [first, second],
+    processors: one_each(2),
   }
 
   stragglers([11, 12], found).split_text("\n\n").list()[2..].join("\n")
@@ -103,7 +104,14 @@ test "each worker's cause is listed, and only one with just a rival is said to k
     Worker { work, queued, finish: work + queued, times_last: 0 }
   })
 
-  found = Diagnosis { round_count: 10, round_length: 40ms, busy_micros: 300_000, workers }
+  found = Diagnosis {
+    round_count: 10,
+    round_length: 40ms,
+    busy_micros: 300_000,
+    workers,
+    processors: one_each(4),
+  }
+
   expect workers_table([11, 12, 13, 14], found) == """
     worker  pid     work   queued  waiting  last  slowed by
          1   11  10.0 ms   0.0 ms  30.0 ms     0
@@ -470,7 +478,14 @@ test "workers that only wait at their barrier get no warning about sleeps, howev
 
 test "both warnings follow the estimate, and leave the rest of the report as it was" {
   workers = [20ms, 50ms, 1ms].map(work => Worker { work, queued: 0s, finish: work, times_last: 0 })
-  found = Diagnosis { round_count: 10, round_length: 50ms, busy_micros: 500_000, workers }
+  found = Diagnosis {
+    round_count: 10,
+    round_length: 50ms,
+    busy_micros: 500_000,
+    workers,
+    processors: one_each(3),
+  }
+
   proposal = Proposal { widths: [11, 5, 14], works: List.filled(3, 24ms), round_length: 24ms }
   sleeps = SecondEstimate { round_length: 55100us, worker: 0 }
   plain = recommendation(found, :change([10, 10, 10], proposal, Warnings {}))

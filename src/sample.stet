@@ -17,7 +17,7 @@ pub data Frame { at: Duration, samples: List<Sample> }
 
 // Returns the value of a line of /proc/PID/status. The kernel escapes any line break in a process's
 // name, so a name can't pose as a line.
-fn field(status: [u8], label: Str) -> [u8]? {
+pub fn field(status: [u8], label: Str) -> [u8]? {
   (_, rest) = status.cut_bytes(label)
   (try rest).cut('\n').0.trim()
 }

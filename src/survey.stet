@@ -1,5 +1,6 @@
 // Decides whether the rounds that were found can be trusted, and adds up those that can.
 import ./activity { Activity }
+import ./processors { Processors }
 import ./rounds { Round, Tracker }
 import ./sample { Frame }
 
@@ -126,6 +127,7 @@ pub type Survey {
   first: Frame,
   last: Frame,
   pub readonly frame_count: Size = 1,
+  pub readonly processors: Processors,
   tracker: Tracker,
   clear: Rounds,
   has_any_round: Bool = false,
@@ -150,11 +152,12 @@ pub type Survey {
     sleeps == @found.sum(round => done_in(round, worker).sleeps)
   }
 
-pub fn Survey.new(first: Frame) -> Survey {
+pub fn Survey.new(first: Frame, available: Processors) -> Survey {
   workers = first.samples.size
   Survey {
     first,
     last: first,
+    processors: available,
     tracker: Tracker.new(first),
     clear: Rounds { timings: [], with_sleeps: [], tallies: List.filled(workers, Tally {}) },
     sleeps: List.filled(workers, 0),

@@ -84,7 +84,7 @@ pub fn of(watched: Survey, widths: List<Rows>?, block: Rows = 1) -> Verdict {
   match watched.finding() {
     :unclear(doubt) => :unclear(doubt)
     :clear(rounds) => {
-      found = diagnosis.of(rounds)
+      found = diagnosis.of(rounds, watched.processors)
       present = widths else return :clear(found, :needs_widths)
       proposal = advice.propose(found, rounds.timings, present, block)
         else return :clear(found, :keep(block))

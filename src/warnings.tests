@@ -1,4 +1,5 @@
 import ./diagnosis { Worker }
+import ./lockstep { one_each }
 import ./survey { Tally, Timing }
 
 // Takes the workers' finishes in each round. All have 10 ms of work, before the change and after.
@@ -8,7 +9,7 @@ fn warning_for(length: Duration, finishes: [List<Duration>], first: Duration) ->
   rounds = Rounds { timings, with_sleeps: timings, tallies }
   works = tallies.map(_ => 10ms)
   proposal = Proposal { widths: works.map(_ => 1), works, round_length: first }
-  of(diagnosis.of(rounds), rounds, proposal).sleeps
+  of(diagnosis.of(rounds, one_each(works.size)), rounds, proposal).sleeps
 }
 
 fn is_warned(length: Duration, extra: Duration) -> Bool {
@@ -43,7 +44,14 @@ test "the lowest number is named in a tie" { expect sleeper_among([(20ms, 10ms),
 
 fn is_named(work: Duration, queued: Duration, new_work: Duration) -> Bool {
   workers: List<Worker> = [Worker { work, queued, finish: work + queued, times_last: 0 }]
-  found = Diagnosis { round_count: 1, round_length: 50ms, busy_micros: 50_000, workers }
+  found = Diagnosis {
+    round_count: 1,
+    round_length: 50ms,
+    busy_micros: 50_000,
+    workers,
+    processors: one_each(1),
+  }
+
   small_slabs(found, Proposal { widths: [1], works: [new_work], round_length: 30ms }) == [0]
 }
 

@@ -1,6 +1,7 @@
 // Samples the workers through /proc. This is the only module that touches the system's files.
 import io
 import unix
+import ./processors { Allowed, Processors }
 import ./sample { Frame, Sample }
 
 pub type Pid = Int where it >= 1
@@ -65,6 +66,21 @@ fn Probe.read(edit self) -> Sample? {
   found
 }
 
+fn Probe.allowed(self) -> Allowed {
+  status = contents(@status) else fail Error.no_such_process(@pid)
+  processors.parse_allowed(status) else fail Error.unknown_format(@pid)
+}
+
+// A /proc that's mounted to show only processes doesn't say how many processors are online.
+fn processors_of(probes: [Probe]) -> Processors {
+  allowed = probes.map(probe => probe.allowed())
+  stat = io.open("/proc/stat") catch io.Error { reason: :missing | :denied, .. } {
+    return Processors.new(allowed)
+  }
+
+  Processors.new(allowed, processors.parse_online(contents(stat) else []))
+}
+
 pub type Ending = time_up | exited(Pid) | canceled
 
 // On a full machine, the watcher takes its processor time from a worker. Resting fifteen times as
@@ -77,9 +93,16 @@ expect default_pause(600us) == 9ms
 fn own_processor_time() -> Duration { Process.read_clock(:thread) / 1000 * 1us }
 
 // Passes a frame to `handle` after each `interval`, until `length` has passed, a worker exits or
-// the task is canceled. A worker that exits before the first frame can't be watched at all.
-pub fn run(pids: [Pid], length: Duration, interval: Duration?, handle: fn(Frame)) -> Ending {
+// the task is canceled. Each comes with the workers' processors, as they were when the watch began.
+// A worker that exits before the first frame can't be watched at all.
+pub fn run(
+  pids: [Pid],
+  length: Duration,
+  interval: Duration?,
+  handle: fn(Frame, Processors),
+) -> Ending {
   var probes = pids.map(pid => Probe.open(pid)), frame_count = 0
+  available = processors_of(probes)
   start = Clock.monotonic()
   spent_before = own_processor_time()
   loop {
@@ -94,7 +117,7 @@ pub fn run(pids: [Pid], length: Duration, interval: Duration?, handle: fn(Frame)
     }
 
     at = Clock.monotonic() - start
-    handle(Frame { at, samples })
+    handle(Frame { at, samples }, available)
     frame_count += 1
     if at >= length { return :time_up }
 
