@@ -20,6 +20,22 @@ pub fn Processors.new(allowed: List<Allowed>, online: Count? = none) -> Processo
   Processors { allowed, count: min(all.size, online else all.size) }
 }
 
+// The work of all the workers that may run only on the processors in `pool`.
+spec fn Processors.micros_on(self, pool: Allowed, works: [Duration]) -> Int {
+  range_list(0, @allowed.size).sum(worker => {
+    is_confined = @allowed.get(worker) is some(own) and pool.has_all(own)
+    if is_confined { (works.get(worker) else 0s).micros() } else { 0 }
+  })
+}
+
+// In a round of this length, each worker's processors have time for all the work that can go
+// nowhere else, and all of them together have time for all of it.
+pub spec fn Processors.have_time_for(self, works: [Duration], round_micros: Int) -> Bool {
+  works.sum(work => work.micros()) <= round_micros * @count and every pool in @allowed {
+    @micros_on(pool, works) <= round_micros * min(pool.size, @count)
+  }
+}
+
 // Takes the contents of /proc/PID/status, whose mask has the first processors in its last digit.
 pub fn parse_allowed(status: [u8]) -> Allowed? {
   digits = (try sample.field(status, "\nCpus_allowed:")).replace(",", "")

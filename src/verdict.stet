@@ -62,6 +62,14 @@ pub fn of(watched: Survey, widths: List<Rows>?, block: Rows = 1) -> Verdict {
     }
   }
 
+  // Neither estimate needs more processor time than the workers' processors have.
+  claim if result is :clear(_, :change(_, proposal, warned)) {
+    watched.processors.have_time_for(proposal.works, proposal.round_length.micros())
+      and if warned.sleeps is some(second) {
+        watched.processors.have_time_for(proposal.works, second.round_length.micros())
+      }
+  }
+
   // The user is warned just if keeping every sleep would lengthen the estimate beyond the margin.
   claim if result is :clear(found, :change(_, proposal, warned)) {
     warned.cover_sleeps(found, watched.summary(), proposal)
@@ -150,6 +158,10 @@ pub fn of_neighbors(watched: Totals, widths: List<Rows>?, block: Rows = 1) -> Ve
   }
 
   claim if result is :clear(found, :change(_, proposal, _)) { proposal.is_longest_need(found) }
+
+  claim if result is :clear(_, :change(_, proposal, _)) {
+    watched.processors.have_time_for(proposal.works, proposal.round_length.micros())
+  }
 
   // Neither the time that a worker loses to a disk, nor the least waiting, is promised as a saving.
   claim if result is :clear(found, :change(_, proposal, _)) {

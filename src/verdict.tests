@@ -1,5 +1,5 @@
 // Whole watches of workers that wait by passing messages.
-import ./lockstep { Load, drawn, survey_of, totals_of }
+import ./lockstep { Load, drawn, placed_on, survey_of, totals_of }
 import ./messaging { Barrier, Messaging, OwnSleep, line_of, orders_of }
 import ./recorded
 import ./sample { Frame }
@@ -827,4 +827,42 @@ test "a real neighbor in a ring keeps its share if it has a rival" {
   outcome.expect_pace(50ms, named: [0])
   outcome.expect_proposal([300, 300, 300, 100], saving_percent: 40)
   expect outcome.diagnosis().cause(3) == :competition
+}
+
+type Mask = Int where 1 <= it <= 15
+type Placed = List<(NeighborMs, Mask)> where 1 <= it.size <= 6
+
+fn processors_in(mask: Int) -> List<Int> {
+  [0, 1, 2, 3].filter(number => (mask >> number) % 2 == 1)
+}
+
+// The workers are never seen queued, as when they take turns. Each may run on any part of four
+// processors, and those parts may overlap.
+test "I'm never promised a round that needs more processor time than my workers' processors have" (
+  others: Placed,
+  heavy_mask: Mask,
+  is_neighbors: Bool,
+) {
+  masks = others.map(other => Int(other.1)) + [heavy_mask]
+  simulation = simulation_of(others.map(other => Int(other.0)) + [50], :plain)
+  frames = simulation.frames(1100ms)
+  available = placed_on(masks.map(mask => processors_in(mask)))
+  widths: List<Rows> = masks.map(_ => Rows(100))
+  outcome = if is_neighbors {
+    of_neighbors(totals_of(frames, available), widths)
+  } else {
+    of(survey_of(frames, available), widths)
+  }
+
+  :clear(_, :change(_, proposal, _)) = outcome else return
+  var all = 0
+  for mask in masks { all |= mask }
+  for pool in masks + [all] {
+    var needed = 0s
+    for worker, work in proposal.works {
+      if (masks[worker] | pool) == pool { needed += work }
+    }
+
+    expect needed <= proposal.round_length * processors_in(pool).size
+  }
 }
