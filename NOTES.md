@@ -23,6 +23,7 @@ Rules 5, 7, 8, 10 and 11 are about lockstep, who is last and the second estimate
 13. With `--neighbors`, the worker that's named is where the delay starts, and never one that only passes it along, whatever the order of the slabs.
 14. With `--block`, no proposed boundary falls inside a block.
 15. The saving that I'm promised is that of the very widths that are proposed.
+16. I'm never promised a round that needs more processor time than my workers' processors have.
 
 ## Other rules
 
@@ -59,6 +60,8 @@ Those on finding the rounds, lockstep, who is last and the second estimate apply
 - The report names the worker that's most often last, and any other that's last in a quarter of the rounds and has more work or competition.
 - If a worker that's named loses over a tenth of the round off the processor, the report says so, whatever else slows it.
 - If over a tenth of the average round comes after the last finish, the report warns that the real straggler may be another. It still proposes slabs, and expects that time to stay.
+- A worker's group is all the workers that may run only on its processors, as the watch begins. All the workers together are a group too, with every processor that any of them may run on. No group has more processors than are online.
+- No estimate, first or second, is shorter than any group's new work divided by its number of processors. Slabs are chosen, and the 2% is judged, by such estimates.
 - A split is proposed only if it's expected to save at least 2%.
 - Proposed slabs get a second estimate, in which every sleep before a worker's finish stays, in every round, whoever is last. Waiting at the barrier isn't such a sleep, but one that's seen before any computing is. It's given in a warning just if it's beyond both margins of rule 11.
 - That warning names the worker with the most time in sleeps that the first estimate took for waits, and the lowest number in a tie. It says "no faster than now" if the change rounds to 0%.
@@ -74,7 +77,7 @@ Those on finding the rounds, lockstep, who is last and the second estimate apply
 - Every figure is the whole watch's total, messages included, divided by that number.
 - Waiting is time asleep: the time in which a worker wasn't working, queued or seen stalled, but no less and no more than its samples allow.
 - The report names the worker that waits least, and the lowest number in a tie. Then it names, by number, any other that waits at most 2% of a round longer, and has more work or competition.
-- The estimate is the longest that any worker would need for its new work, its queueing and the time that it loses off the processor, plus the least waiting.
+- The estimate is the longest that any worker would need for its new work, its queueing and the time that it loses off the processor, plus the least waiting. It's longer only if the processors need that.
 - If the least waiting is over a tenth of the round, the report warns that the real straggler may be another, whether or not slabs are proposed.
 - Proposed slabs always come with the line about what they assume, and then any warning about small slabs.
 - A refusal gives the first of these reasons that applies:

@@ -88,16 +88,23 @@ pub spec fn expected_micros(found: Diagnosis, timings: [Timing], works: [Duratio
   timings.sum(timing => replayed(found, timing, works)) / max(timings.size, 1)
 }
 
+// The same, but no shorter than the workers' processors allow.
+pub spec fn estimated_micros(found: Diagnosis, timings: [Timing], works: [Duration]) -> Int {
+  max(expected_micros(found, timings, works), found.processors.shortest_micros(works))
+}
+
 // What a worker would need for its new work, its queueing and the time that it loses elsewhere.
 spec fn needed_micros(found: Diagnosis, works: [Duration], index: Int) -> Int {
   worker = found.workers.get(index) else return 0
   worker.finish.micros() + expected_delay(worker, works.get(index) else worker.work)
 }
 
-// The round is the longest that any worker would need, plus the wait that they all share.
+// The round is the longest that any worker would need, plus the wait that they all share, unless
+// their processors need longer.
 pub spec fn Proposal.is_longest_need(self, found: Diagnosis) -> Bool {
   needs = range_list(0, found.workers.size).map(index => needed_micros(found, @works, index))
-  @round_length.micros() == latest(needs) + found.shared_wait.micros()
+  @round_length.micros()
+    == max(latest(needs) + found.shared_wait.micros(), found.processors.shortest_micros(@works))
 }
 
 // A step may have a long round and a short one, which share a delay by how long they're busy. A
@@ -108,7 +115,7 @@ fn share_of(micros: Int, found: Diagnosis, timing: Timing) -> Int {
 
 // Replays each round with the workers' finishes moved. Working from the averages would promise too
 // much, since a round waits for whoever is slow that time.
-pub fn replay(found: Diagnosis, timings: [Timing], works: [Duration]) -> Duration {
+fn replay(found: Diagnosis, timings: [Timing], works: [Duration]) -> Duration {
   claim result.micros() == expected_micros(found, timings, works)
 
   delays = List.filled_by(works.size, index => delay(found, index, works[index]))
@@ -133,6 +140,14 @@ pub fn replay(found: Diagnosis, timings: [Timing], works: [Duration]) -> Duratio
   Duration.checked_from_micros(total / timings.size) else panic("a round lasts less than centuries")
 }
 
+// Workers that take turns on a processor may never be queued, so a replay alone can promise a round
+// that their processors have no time for.
+pub fn round_with(found: Diagnosis, timings: [Timing], works: [Duration]) -> Duration {
+  claim result.micros() == estimated_micros(found, timings, works)
+
+  max(replay(found, timings, works), found.processors.shortest_round(works))
+}
+
 spec fn present_slabs(found: Diagnosis, widths: [Rows]) -> [Slab] {
   range_list(0, widths.size).map(index => Slab {
     rows: widths.get(index) else 1,
@@ -141,11 +156,11 @@ spec fn present_slabs(found: Diagnosis, widths: [Rows]) -> [Slab] {
   })
 }
 
-// The proposal's work is what its rows cost, and its round is the replay with that work.
+// The proposal's work is what its rows cost, and its round is the estimate for that work.
 spec fn Proposal.is_estimated(self, found: Diagnosis, timings: [Timing], present: [Slab]) -> Bool {
   @works.size == @widths.size
     and (every index, work in @works { work.micros() == slabs.work_with(present, @widths, index) })
-    and @round_length.micros() == expected_micros(found, timings, @works)
+    and @round_length.micros() == estimated_micros(found, timings, @works)
 }
 
 pub spec fn Proposal.saves_two_percent(self, found: Diagnosis) -> Bool {
@@ -259,5 +274,5 @@ fn estimate(found: Diagnosis, timings: [Timing], grid: Grid, take widths: List<I
   }
 
   works = grid.works(widths)
-  Proposal { widths, works, round_length: replay(found, timings, works) }
+  Proposal { widths, works, round_length: round_with(found, timings, works) }
 }

@@ -216,7 +216,10 @@ test "a worker that shares a processor doesn't save time by taking the other's r
   loads = [Load { work: 60ms, queued: 6ms }, Load { work: 6ms, queued: 4ms }, Load { work: 6ms }]
   result = watch_of(Lockstep { loads }, "--widths 100,100,100", [1, 1, 2], 1s)
   expect result.exit_code == 0 and result.stdout.contains("Worker 2 keeps its share")
-  expect result.stdout.contains("a saving of 3%.")
+
+  // The first two would have 25.2 and 37.3 ms of work.
+  expect result.stdout.contains("Proposed widths: 42,100,158\n")
+  expect result.stdout.contains("A round would take about 62.5 ms, a saving of 5%.")
 }
 
 test "a worker's exit ends the watch, and what was seen is reported" with scenarios {

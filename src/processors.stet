@@ -20,12 +20,14 @@ pub fn Processors.new(allowed: List<Allowed>, online: Count? = none) -> Processo
   Processors { allowed, count: min(all.size, online else all.size) }
 }
 
+spec fn Processors.micros_of(self, worker: Int, pool: Allowed, works: [Duration]) -> Int {
+  is_confined = @allowed.get(worker) is some(own) and pool.has_all(own)
+  if is_confined { (works.get(worker) else 0s).micros() } else { 0 }
+}
+
 // The work of all the workers that may run only on the processors in `pool`.
 spec fn Processors.micros_on(self, pool: Allowed, works: [Duration]) -> Int {
-  range_list(0, @allowed.size).sum(worker => {
-    is_confined = @allowed.get(worker) is some(own) and pool.has_all(own)
-    if is_confined { (works.get(worker) else 0s).micros() } else { 0 }
-  })
+  range_list(0, @allowed.size).sum(worker => @micros_of(worker, pool, works))
 }
 
 // In a round of this length, each worker's processors have time for all the work that can go
@@ -34,6 +36,68 @@ pub spec fn Processors.have_time_for(self, works: [Duration], round_micros: Int)
   works.sum(work => work.micros()) <= round_micros * @count and every pool in @allowed {
     @micros_on(pool, works) <= round_micros * min(pool.size, @count)
   }
+}
+
+// The shortest round in which these `pools`, and all the processors together, have enough time.
+spec fn Processors.shortest_for(self, pools: [Allowed], works: [Duration]) -> Int {
+  claim works.sum(work => work.micros()) <= result * @count
+  claim every pool in pools { @micros_on(pool, works) <= result * min(pool.size, @count) }
+
+  last = pools.last() else return works.sum(work => work.micros()).ceil_div(@count)
+  share = @micros_on(last, works).ceil_div(min(last.size, @count))
+  max(@shortest_for(pools[..pools.size - 1], works), share)
+}
+
+pub spec fn Processors.shortest_micros(self, works: [Duration]) -> Int {
+  claim @have_time_for(works, result)
+
+  @shortest_for(@allowed, works)
+}
+
+// Returns the work of the workers that may run only on the processors in `pool`, in microseconds.
+fn Processors.work_on(self, pool: Allowed, works: [Duration]) -> Int {
+  claim result == @micros_on(pool, works)
+
+  var micros = 0
+  for worker, own in @allowed {
+    invariant micros == range_list(0, worker).sum(each => @micros_of(each, pool, works))
+
+    if pool.has_all(own) { micros += works[worker].micros() }
+  }
+
+  micros
+}
+
+proof fn same_work(available: Processors, one: Allowed, other: Allowed, works: [Duration]) {
+  require one == other
+
+  claim available.micros_on(one, works) == available.micros_on(other, works)
+
+  prove every worker in 0..available.allowed.size {
+    available.micros_of(worker, one, works) == available.micros_of(worker, other, works)
+  }
+}
+
+pub fn Processors.shortest_round(self, works: [Duration]) -> Duration {
+  require works.size == @allowed.size
+
+  claim result.micros() == @shortest_micros(works)
+
+  // Where the pools overlap, each may have time for its own workers, and all together too little.
+  var micros = works.sum(work => work.micros()).ceil_div(@count)
+  for worker, pool in @allowed {
+    invariant micros == @shortest_for(@allowed[..worker], works)
+
+    // Hundreds of workers may have the same processors, which need to be weighed only once.
+    if @allowed[..worker].find(pool) is some(earlier) {
+      proof same_work(self, pool, @allowed[earlier], works)
+      continue
+    }
+
+    micros = max(micros, @work_on(pool, works).ceil_div(min(pool.size, @count)))
+  }
+
+  Duration.checked_from_micros(micros) else panic("a round lasts less than centuries")
 }
 
 // Takes the contents of /proc/PID/status, whose mask has the first processors in its last digit.

@@ -24,3 +24,24 @@ test "the workers have every processor that any may run on, but no more than are
   expect Processors.new(allowed, each(none, 3, 8)).count == 3
   expect Processors.new(allowed, online: 2).count == 2
 }
+
+// Each worker has 12 ms of work.
+fn shortest_on(numbers: [List<Int>], online: Count = 64) -> Duration {
+  available = Processors.new(numbers.map(own => Allowed(Set.of(own))), online)
+  available.shortest_round(numbers.map(_ => 12ms))
+}
+
+test "a worker counts against any processors that include all of its own" {
+  expect shortest_on([[0], [1], [2]]) == 12ms
+  expect shortest_on([[0], [1], [1]]) == 24ms
+  expect shortest_on([[0], [1], [0, 1], [2]]) == 18ms
+  expect shortest_on([[0], [0], [0, 1, 2, 3]]) == 24ms
+}
+
+test "workers whose processors partly overlap have no more than all of them" {
+  expect shortest_on([[0, 1], [0, 1], [1, 2], [1, 2]]) == 16ms
+}
+
+test "processors that aren't online have no time" {
+  expect shortest_on(List.filled(3, [0, 1, 2, 3]), online: 2) == 18ms
+}

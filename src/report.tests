@@ -1,6 +1,7 @@
 import ./diagnosis { Worker }
-import ./lockstep { Load, drawn, one_each, survey_of, totals_of }
+import ./lockstep { Load, drawn, one_each, placed_on, survey_of, totals_of }
 import ./messaging { Barrier, Messaging, OwnSleep, line_of }
+import ./processors { Processors }
 import ./recorded
 import ./sample { Frame }
 import ./warnings { Warnings }
@@ -129,8 +130,13 @@ test "each worker's cause is listed, and only one with just a rival is said to k
 }
 
 // Each worker has 100 rows, unless `widths` are given.
-fn report_of(frames: [Frame], widths: List<Rows>? = none, block: Rows = 1) -> Text {
-  watched = survey_of(frames)
+fn report_of(
+  frames: [Frame],
+  widths: List<Rows>? = none,
+  block: Rows = 1,
+  available: Processors? = none,
+) -> Text {
+  watched = survey_of(frames, available)
   present: List<Rows> = widths else frames[0].samples.map(_ => Rows(100))
   write(
     List.filled_by(present.size, worker => 11 + worker),
@@ -581,8 +587,13 @@ test "the refusal for not being in lockstep suggests --neighbors" {
     """)
 }
 
-fn neighbors_report(frames: [Frame], widths: List<Rows>?, block: Rows = 1) -> Text {
-  watched = totals_of(frames)
+fn neighbors_report(
+  frames: [Frame],
+  widths: List<Rows>?,
+  block: Rows = 1,
+  available: Processors? = none,
+) -> Text {
+  watched = totals_of(frames, available)
   pids = List.filled_by(watched.paces.size, worker => 11 + worker)
   write_neighbors(pids, watched, verdict.of_neighbors(watched, widths, block))
 }
@@ -709,4 +720,27 @@ test "slabs of whole blocks are as fast as the report says, with or without --ne
   for worker in 0..widths.size { expect widths[..worker].sum() % block == 0 }
   expect widths.sum() == present.sum()
   expect_time_after("A round would take about", text, simulation.with_widths(widths).ten_rounds().1)
+}
+
+fn all_free(workers: Size) -> Processors { placed_on(List.filled(workers, [0, 1, 2, 3])) }
+
+test "neighbors that have enough processors get the same advice, pinned or free" {
+  frames = line_of([40, 18, 18]).later_frames()
+  text = neighbors_report(frames, [100, 100, 100], available: each(one_each(3), all_free(3)))
+  expect_blocks(text, [63, 96, 141], 25400us)
+}
+
+test "seven neighbors on four processors need a quarter of all their work" {
+  frames = line_of([40, 18, 18, 18, 18, 18, 18]).later_frames()
+  text = neighbors_report(frames, List.filled(7, Rows(100)), available: all_free(7))
+  expect 37ms <= (time_after("A round would take about", text) else 0s) <= 37500us
+}
+
+// The first worker's sleep would make a round take 55 ms, if it had a processor to itself.
+test "the second estimate is no shorter than the processors allow either" {
+  simulation = Messaging { ..simulation_of([20, 70, 20]), own_sleeps: [halfway(0, 18ms)] }
+  expect_sleep_warning(report_of(simulation.frames(1s)), [1], 55ms)
+  text = report_of(simulation.frames(1s), available: placed_on(List.filled(3, [0, 1])))
+  expect_time_after("A round would take about", text, 55ms)
+  expect_no_warning(text)
 }

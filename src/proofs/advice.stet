@@ -121,7 +121,7 @@ pub proof fn average_round_is_longest_need(found: Diagnosis, timing: Timing, pro
     timing.finishes == found.workers.map(worker => worker.finish)
   require timing.busy_time.micros() * found.round_count == found.busy_micros, found.busy_micros > 0
   require found.shares_least_waiting(), every worker in found.workers { worker.finish >= 0s }
-  require proposal.round_length.micros() == expected_micros(found, [timing], proposal.works)
+  require proposal.round_length.micros() == estimated_micros(found, [timing], proposal.works)
   require proposal.works.size == found.workers.size, every work in proposal.works { work >= 0s }
 
   claim proposal.is_longest_need(found)
