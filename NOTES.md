@@ -62,6 +62,7 @@ Those on finding the rounds, lockstep, who is last and the second estimate apply
 - If over a tenth of the average round comes after the last finish, the report warns that the real straggler may be another. It still proposes slabs, and expects that time to stay.
 - A worker's group is all the workers that may run only on its processors, as the watch begins. All the workers together are a group too, with every processor that any of them may run on. No group has more processors than are online.
 - No estimate, first or second, is shorter than any group's new work divided by its number of processors. Slabs are chosen, and the 2% is judged, by such estimates.
+- If any group outnumbers its processors, a line says so, just before the first estimate or at the end of the advice to keep the slabs. There's none without `--widths`.
 - A split is proposed only if it's expected to save at least 2%.
 - Proposed slabs get a second estimate, in which every sleep before a worker's finish stays, in every round, whoever is last. Waiting at the barrier isn't such a sleep, but one that's seen before any computing is. It's given in a warning just if it's beyond both margins of rule 11.
 - That warning names the worker with the most time in sleeps that the first estimate took for waits, and the lowest number in a tie. It says "no faster than now" if the change rounds to 0%.

@@ -220,6 +220,7 @@ test "a worker that shares a processor doesn't save time by taking the other's r
   // The first two would have 25.2 and 37.3 ms of work.
   expect result.stdout.contains("Proposed widths: 42,100,158\n")
   expect result.stdout.contains("A round would take about 62.5 ms, a saving of 5%.")
+  expect result.stdout.contains("Some workers have to share processors")
 }
 
 test "a worker's exit ends the watch, and what was seen is reported" with scenarios {

@@ -100,6 +100,9 @@ pub fn Processors.shortest_round(self, works: [Duration]) -> Duration {
   Duration.checked_from_micros(micros) else panic("a round lasts less than centuries")
 }
 
+// Whether some group of workers outnumbers its processors, and so couldn't all work at once.
+pub fn Processors.are_shared(self) -> Bool { @shortest_round(@allowed.map(_ => 1us)) > 1us }
+
 // Takes the contents of /proc/PID/status, whose mask has the first processors in its last digit.
 pub fn parse_allowed(status: [u8]) -> Allowed? {
   digits = (try sample.field(status, "\nCpus_allowed:")).replace(",", "")

@@ -45,3 +45,16 @@ test "workers whose processors partly overlap have no more than all of them" {
 test "processors that aren't online have no time" {
   expect shortest_on(List.filled(3, [0, 1, 2, 3]), online: 2) == 18ms
 }
+
+fn are_shared(numbers: [List<Int>]) -> Bool {
+  Processors.new(numbers.map(own => Allowed(Set.of(own)))).are_shared()
+}
+
+test are_shared {
+  [[0], [1], [2]]                  => false
+  [[0, 1], [0, 1]]                 => false
+  [[0], [0, 1], [1, 2]]            => false
+  [[0], [1], [1], [2, 3, 4]]       => true
+  [[0], [1], [0, 1], [2, 3]]       => true
+  [[0, 1], [0, 1], [1, 2], [1, 2]] => true
+}

@@ -190,6 +190,11 @@ fn kept_shares(found: Diagnosis) -> Text {
   text
 }
 
+fn sharing(found: Diagnosis) -> Str {
+  if not found.processors.are_shared() { return "" }
+  "Some workers have to share processors, which limits what new slabs can save.\n"
+}
+
 fn comparison(estimate: Duration, present: Duration) -> Text {
   change = percent((estimate - present).abs(), present)
   if change == "0%" { return "which is no faster than now" }
@@ -234,11 +239,13 @@ fn recommendation(found: Diagnosis, given: Advice) -> Text {
       split = if block == 1 { "split" } else { "split into blocks of {block} rows" }
       "Keep the present slabs. No {split} was found that would save {advice.min_saving_percent}% or more.\n"
         + kept_shares(found)
+        + sharing(found)
     }
     :change(present, proposal, warned) => {
       widths = proposal.widths.map(width => "{width}").join(",")
       saving = percent(found.round_length - proposal.round_length, found.round_length)
       "Proposed widths: {widths}\n\n{slabs_table(present, proposal)}\n{kept_shares(found)}"
+        + sharing(found)
         + "A round would take about {milliseconds(proposal.round_length)}, a saving of {saving}.\n"
         + sleep_warning(found, warned.sleeps)
         + (if warned.assumes_only_waits { assumption } else { "" })

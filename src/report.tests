@@ -722,18 +722,30 @@ test "slabs of whole blocks are as fast as the report says, with or without --ne
   expect_time_after("A round would take about", text, simulation.with_widths(widths).ten_rounds().1)
 }
 
+const must_share = "Some workers have to share processors, which limits what new slabs can save.\n"
+
 fn all_free(workers: Size) -> Processors { placed_on(List.filled(workers, [0, 1, 2, 3])) }
 
 test "neighbors that have enough processors get the same advice, pinned or free" {
   frames = line_of([40, 18, 18]).later_frames()
   text = neighbors_report(frames, [100, 100, 100], available: each(one_each(3), all_free(3)))
   expect_blocks(text, [63, 96, 141], 25400us)
+  expect not text.contains(must_share)
 }
 
 test "seven neighbors on four processors need a quarter of all their work" {
   frames = line_of([40, 18, 18, 18, 18, 18, 18]).later_frames()
   text = neighbors_report(frames, List.filled(7, Rows(100)), available: all_free(7))
   expect 37ms <= (time_after("A round would take about", text) else 0s) <= 37500us
+  expect text.contains("{must_share}A round would take about")
+}
+
+test "I'm told of shared processors with the advice to keep my slabs, but not without advice" {
+  frames = line_of([40, 18, 18]).later_frames()
+  available = placed_on([[0], [1], [1]])
+  expect neighbors_report(frames, [100, 100, 100], available: available)
+    .ends_with("would save 2% or more.\n{must_share}")
+  expect not neighbors_report(frames, none, available: available).contains(must_share)
 }
 
 // The first worker's sleep would make a round take 55 ms, if it had a processor to itself.

@@ -7,6 +7,7 @@ import time
 
 SIMULATION = os.path.join(os.path.dirname(os.path.abspath(__file__)), "lockstep.py")
 SLEEPS, SMALL_SLABS = "sleeps partway through a round", "too little work to show a rival"
+SHARING = "Some workers have to share processors"
 left_out = []
 
 

@@ -1,0 +1,68 @@
+#!/usr/bin/env python3
+"""Runs the built program, $PROGRAM, on real workers for which new slabs save less than it seems.
+
+It takes about two minutes.
+
+    PROGRAM=tmp/waitsfor slow/promises.py
+"""
+import os
+import re
+import sys
+
+sys.path.insert(0, os.path.join(os.path.dirname(os.path.abspath(__file__)), "..", "test"))
+from live import SHARING, attempt, left_out, number, watch
+
+EVEN = "--widths 100,100,100"
+FREE = " 1,2,3,4"
+
+
+def judge(simulation, options, quiet=(1, 2, 3)):
+    code, report = watch(simulation, options, quiet, delay=0.5)
+    assert code == 0
+    return report
+
+
+def estimate(report):
+    return number(r"A round would take about ([\d.]+) ms", report)
+
+
+def new_works(report):
+    return [float(work) for work in re.findall(r"^(?: +\d+){5} +(\S+) ms$", report, re.MULTILINE)]
+
+
+def expect_widths(report, widths):
+    proposed = re.search(r"Proposed widths: (.*)", report).group(1).split(",")
+    assert all(abs(int(width) - best) <= 4 for width, best in zip(proposed, widths))
+
+
+def neighbors_take_turns():
+    report = judge("40 18 18 --barrier edges --on 1 2 2", f"--neighbors {EVEN} --for 3s", [1])
+    assert "Keep the present slabs" in report and SHARING in report
+
+
+def neighbors_have_enough(placing):
+    report = judge(f"40 18 18 --barrier edges {placing}", f"--neighbors {EVEN} --for 3s")
+    expect_widths(report, [63, 96, 141])
+    assert abs(estimate(report) - 25.4) <= 2 and SHARING not in report
+
+
+def seven_share_four():
+    options = f"--neighbors {EVEN},100,100,100,100 --for 3s"
+    report = judge(f"40{' 18' * 6} --barrier edges --on{FREE * 7}", options, [])
+    assert SHARING in report and ("Proposed" not in report or estimate(report) >= 36.5)
+
+
+def two_share_one_at_a_barrier():
+    report = judge("60 6 6 --on 1 1 2", f"{EVEN} --for 3s", [3])
+    assert SHARING in report and "Worker 2 keeps its share" in report
+    assert estimate(report) >= sum(new_works(report)[:2]) - 0.15
+
+
+attempt(4, neighbors_take_turns)
+for placing in ["", f"--on{FREE * 3}"]:
+    attempt(4, neighbors_have_enough, placing)
+attempt(4, seven_share_four)
+attempt(4, two_share_one_at_a_barrier)
+
+if left_out:
+    sys.exit("the other cases passed, but " + ", ".join(dict.fromkeys(left_out)))
