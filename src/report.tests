@@ -756,3 +756,34 @@ test "the second estimate is no shorter than the processors allow either" {
   expect_time_after("A round would take about", text, 55ms)
   expect_no_warning(text)
 }
+
+// After each step, the first worker computes for 2 ms and blocks, while the others wait for it at a
+// second barrier.
+fn with_output(works: [Int], blocked: Duration, barrier: Barrier = :plain) -> Messaging {
+  output = List.filled_by(works.size, worker => Load { work: if worker == 0 { 2ms } else { 20us } })
+  own_sleeps = List.filled_by(100, step => {
+    OwnSleep { worker: 0, percent: 100, length: blocked, only_round: step * 2 + 1 }
+  })
+
+  Messaging { rounds: simulation_of(works).rounds + [output], barrier, own_sleeps }
+}
+
+fn percent_after(words: Str, text: Str) -> Int? { (try text.cut_text(words).1).cut('%').0.to_int() }
+
+const left_out = "Those rounds cover only "
+const overall_saving = "If the rest stays as it is, the saving is "
+
+fn expect_percent_after(words: Str, text: Str, expected: Int) {
+  given = percent_after(words, text) else panic("expected {words} in {text}")
+  expect (given - expected).abs() <= 2
+}
+
+test "I'm warned if the rounds leave out much of the watch" {
+  (blocked, covered, saving) = each((200ms, 20, 8), (15ms, 75, 30))
+  text = report_of(with_output([20, 50, 20], blocked).frames(5s))
+  expect text.contains("Everyone waits for worker 2 ")
+  expect_time_after("rounds of", text, 50ms)
+  expect_advice(text, [120, 60, 120], 30ms)
+  expect_percent_after(left_out, text, covered)
+  expect_percent_after(overall_saving, text, saving)
+}

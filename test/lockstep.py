@@ -186,6 +186,7 @@ def main():
     parser.add_argument("--sleeper", type=int, help="make this worker sleep partway")
     parser.add_argument("--sleep", type=float, default=20, help="the sleeper's milliseconds")
     parser.add_argument("--sleep-after", type=float, help="sleep after this part of the work")
+    parser.add_argument("--output", type=float, help="after each step, block worker 1 for these ms")
     parser.add_argument("--vary", type=float, default=0, help="vary the work by up to this part")
     parser.add_argument("--seconds", type=float, default=30)
     options = parser.parse_args()
@@ -206,6 +207,14 @@ def main():
                     exchange(worker)
                 compute(load * (1 - first_part))
                 wait(worker)
+                if options.output:
+                    write_output(worker)
+
+    def write_output(worker):
+        if worker == 0:
+            compute(2)
+            time.sleep(options.output / 1000)
+        wait(worker)
 
     def cpus_of(worker):
         if options.on:
