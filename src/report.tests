@@ -787,3 +787,23 @@ test "I'm warned if the rounds leave out much of the watch" {
   expect_percent_after(left_out, text, covered)
   expect_percent_after(overall_saving, text, saving)
 }
+
+type BlockedMs = Int where 1 <= it <= 300
+type LightMs = Int where 5 <= it <= 45
+type LightWorks = List<LightMs> where 2 <= it.size <= 5
+
+// With no warning, an eighth of this watch may be left out, and as much of a saving of up to 75%.
+test "however long the output takes, a whole step saves about what the report says last" (
+  others: LightWorks,
+  blocked: BlockedMs,
+  barrier: Barrier,
+  seed: u8,
+) {
+  simulation = with_output(others.map(ms => Int(ms)) + [50], 1ms * blocked, barrier)
+  text = report_of(simulation.frames(4s, seed))
+  widths = proposed_widths(text) else return
+  (before, _) = simulation.ten_rounds()
+  (after, _) = simulation.with_widths(widths).ten_rounds()
+  promised = percent_after(overall_saving, text) else percent_after("a saving of ", text)
+  expect ((promised else 0) - (before - after) * 100 / before).abs() <= 10
+}
