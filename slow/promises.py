@@ -58,11 +58,27 @@ def two_share_one_at_a_barrier():
     assert estimate(report) >= sum(new_works(report)[:2]) - 0.15
 
 
+def output_is_left_out(blocked, covered, saving):
+    report = judge(f"20 50 20 --output {blocked}", EVEN)
+    assert "Everyone waits for worker 2 " in report and abs(estimate(report) - 30) <= 2
+    expect_widths(report, [120, 60, 120])
+    assert abs(number(r"cover only (\d+)% of the watch", report) - covered) <= 4
+    assert abs(number(r"stays as it is, the saving is (\d+)%\.\n$", report) - saving) <= 3
+
+
+def nothing_is_left_out(work, length):
+    assert "cover only" not in judge(work, f"{EVEN} --for {length}")
+
+
 attempt(4, neighbors_take_turns)
 for placing in ["", f"--on{FREE * 3}"]:
     attempt(4, neighbors_have_enough, placing)
 attempt(4, seven_share_four)
 attempt(4, two_share_one_at_a_barrier)
+attempt(4, output_is_left_out, 200, 20, 8)
+attempt(4, output_is_left_out, 15, 75, 30)
+attempt(4, nothing_is_left_out, "20 50 20", "5s")
+attempt(4, nothing_is_left_out, "300 800 300", "7s")
 
 if left_out:
     sys.exit("the other cases passed, but " + ", ".join(dict.fromkeys(left_out)))

@@ -254,10 +254,22 @@ fn recommendation(found: Diagnosis, given: Advice) -> Text {
   }
 }
 
+// Unlike the other warnings, this doesn't need proposed slabs.
+fn coverage_warning(found: Diagnosis, given: Advice, length: Duration) -> Text {
+  if not warnings.is_much_left_out(found, length) { return "" }
+  covered = percent(found.round_length * found.round_count, length)
+  text =
+    "\nThose rounds cover only {covered} of the watch, and the real straggler may be in the rest.\n"
+  :change(_, proposal, _) = given else return text
+  saved = (found.round_length - proposal.round_length) * found.round_count
+  text + "If the rest stays as it is, the saving is {percent(saved, length)}.\n"
+}
+
 pub fn write(pids: [Int], watched: Survey, outcome: Verdict) -> Text {
   body = match outcome {
     :unclear(doubt) => unclear(pids, watched.activities(), doubt)
     :clear(found, given) => "{stragglers(pids, found)}\n{recommendation(found, given)}"
+      + coverage_warning(found, given, watched.length())
   }
 
   heading(pids, watched.length(), watched.frame_count) + body

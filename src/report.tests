@@ -788,12 +788,29 @@ test "I'm warned if the rounds leave out much of the watch" {
   expect_percent_after(overall_saving, text, saving)
 }
 
+test "that warning only ends the report, and gives a saving only with proposed slabs" {
+  watched = survey_of(with_output([20, 50, 20], 200ms).frames(5s))
+  widths: List<Rows>? = each(none, some([1, 1, 1]), some([100, 100, 100]))
+  outcome = verdict.of(watched, widths)
+  :clear(found, given) = outcome else panic("the rounds should be clear")
+  ending = write([11, 12, 13], watched, outcome).cut_text(recommendation(found, given)).1
+  first = "\nThose rounds cover only 19% of the watch, and the real straggler may be in the rest.\n"
+  second = "If the rest stays as it is, the saving is 7%.\n"
+  expect ending == if given is :change(_, _, _) { first + second } else { first }
+}
+
+test "the rounds that are lost at the ends of a watch bring no warning" {
+  expect_no_warning(report_of(simulation_of([20, 50, 20]).frames(5s)))
+  expect_no_warning(report_of(simulation_of([300, 800, 300]).frames(7150ms)))
+}
+
 type BlockedMs = Int where 1 <= it <= 300
 type LightMs = Int where 5 <= it <= 45
 type LightWorks = List<LightMs> where 2 <= it.size <= 5
 
 // With no warning, an eighth of this watch may be left out, and as much of a saving of up to 75%.
-test "however long the output takes, a whole step saves about what the report says last" (
+// The saving may be understated, if some of the output is joined to the rounds before it.
+test "however long the output takes, a whole step saves as much as the report says last" (
   others: LightWorks,
   blocked: BlockedMs,
   barrier: Barrier,
@@ -805,5 +822,5 @@ test "however long the output takes, a whole step saves about what the report sa
   (before, _) = simulation.ten_rounds()
   (after, _) = simulation.with_widths(widths).ten_rounds()
   promised = percent_after(overall_saving, text) else percent_after("a saving of ", text)
-  expect ((promised else 0) - (before - after) * 100 / before).abs() <= 10
+  expect promised is some(saving) and saving <= (before - after) * 100 / before + 10
 }

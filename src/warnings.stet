@@ -126,3 +126,9 @@ fn small_slabs(found: Diagnosis, proposal: Proposal) -> List<Size> {
 
   named
 }
+
+// Whether the rounds that were reported may not speak for a watch of this `length`. Up to a round
+// is lost at each end of any watch.
+pub fn is_much_left_out(found: Diagnosis, length: Duration) -> Bool {
+  length - found.round_length * found.round_count > length / 10 + found.round_length * 2
+}

@@ -64,3 +64,16 @@ test is_named {
   2ms, 500us, 30ms => true
   2ms, 501us, 30ms => false
 }
+
+// Takes the length of a watch with 16 rounds of 50 ms.
+fn is_warned_in(length: Duration) -> Bool {
+  processors = one_each(2)
+  found = Diagnosis { round_count: 16, round_length: 50ms, busy_micros: 1, workers: [], processors }
+  is_much_left_out(found, length)
+}
+
+test is_warned_in {
+  800ms     => false
+  1s        => false
+  1000002us => true
+}
