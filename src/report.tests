@@ -824,3 +824,25 @@ test "however long the output takes, a whole step saves as much as the report sa
   promised = percent_after(overall_saving, text) else percent_after("a saving of ", text)
   expect promised is some(saving) and saving <= (before - after) * 100 / before + 10
 }
+
+// Workers in a line, one of which has `extra` work in the last step of each `period`.
+fn with_heavy_step(works: [Int], worker: Int, extra: Duration, period: Int) -> Messaging {
+  var rounds = List.filled(period, line_of(works).rounds[0])
+  rounds[period - 1][worker].work += extra
+  Messaging { rounds, barrier: none }
+}
+
+const long_waits = "waiting comes in a few long waits"
+
+test "I'm warned if neighbors' slabs are uneven only in an occasional heavy step" {
+  (extra, period) = each((300ms, 30), (90ms, 10))
+  frames = with_heavy_step([30, 30, 30], 0, extra, period).later_frames(9s)
+  text = neighbors_report(frames, [100, 100, 100])
+  expect_advice(text, [83, 106, 111], 33ms)
+  expect [2, 3].any(worker => text.ends_with("""
+    {assumption}
+    Most of worker {worker}'s waiting comes in a few long waits, so some steps are much slower than the rest.
+    The estimate goes by averages, so the new slabs may save nothing, or be slower.
+
+    """))
+}

@@ -4,6 +4,7 @@ Prints the workers' process IDs, and then runs until its time is up or it's term
 """
 import argparse
 import ctypes
+import itertools
 import mmap
 import multiprocessing
 import os
@@ -186,6 +187,8 @@ def main():
     parser.add_argument("--sleeper", type=int, help="make this worker sleep partway")
     parser.add_argument("--sleep", type=float, default=20, help="the sleeper's milliseconds")
     parser.add_argument("--sleep-after", type=float, help="sleep after this part of the work")
+    parser.add_argument("--heavy", type=float, default=0, help="worker 1's extra ms in a heavy step")
+    parser.add_argument("--every", type=int, default=30, help="the steps from one heavy to the next")
     parser.add_argument("--output", type=float, help="after each step, block worker 1 for these ms")
     parser.add_argument("--vary", type=float, default=0, help="vary the work by up to this part")
     parser.add_argument("--seconds", type=float, default=30)
@@ -197,18 +200,19 @@ def main():
     first_part = options.exchange or options.sleep_after or 0.5
 
     def work(worker):
-        while True:
-            for loads in [options.work, options.then or options.work]:
-                load = loads[worker] * random.uniform(1 - options.vary, 1 + options.vary)
-                compute(load * first_part)
-                if worker + 1 == options.sleeper:
-                    time.sleep(options.sleep / 1000)
-                if exchange:
-                    exchange(worker)
-                compute(load * (1 - first_part))
-                wait(worker)
-                if options.output:
-                    write_output(worker)
+        for step, loads in enumerate(itertools.cycle([options.work, options.then or options.work]), 1):
+            load = loads[worker] * random.uniform(1 - options.vary, 1 + options.vary)
+            if worker == 0 and step % options.every == 0:
+                load += options.heavy
+            compute(load * first_part)
+            if worker + 1 == options.sleeper:
+                time.sleep(options.sleep / 1000)
+            if exchange:
+                exchange(worker)
+            compute(load * (1 - first_part))
+            wait(worker)
+            if options.output:
+                write_output(worker)
 
     def write_output(worker):
         if worker == 0:
