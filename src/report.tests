@@ -846,3 +846,26 @@ test "I'm warned if neighbors' slabs are uneven only in an occasional heavy step
 
     """))
 }
+
+type EvenMs = Int where 15 <= it <= 40
+type ExtraMs = Int where 30 <= it <= 300
+type Period = Int where 5 <= it <= 30
+type Workers = Int where 2 <= it <= 6
+
+// The slabs are even in all the other steps, so moving rows slows those.
+test "whichever neighbor has a heavy step now and then, I'm never promised a saving unwarned" (
+  workers: Workers,
+  work: EvenMs,
+  place: u8,
+  extra: ExtraMs,
+  period: Period,
+  is_ring: Bool,
+  barrier: Barrier?,
+  seed: u8,
+) {
+  works = List.filled(workers, Int(work))
+  line = with_heavy_step(works, Int(place) % workers, 1ms * extra, period)
+  frames = Messaging { ..line, is_ring, barrier }.later_frames(4s, seed)
+  text = neighbors_report(frames, works.map(_ => Rows(100)))
+  expect text.contains(long_waits) == text.contains("Proposed widths")
+}
