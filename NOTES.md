@@ -81,7 +81,9 @@ Those on finding the rounds, lockstep, who is last and the second estimate apply
 - The report names the worker that waits least, and the lowest number in a tie. Then it names, by number, any other that waits at most 2% of a round longer, and has more work or competition.
 - The estimate is the longest that any worker would need for its new work, its queueing and the time that it loses off the processor, plus the least waiting. It's longer only if the processors need that.
 - If the least waiting is over a tenth of the round, the report warns that the real straggler may be another, whether or not slabs are proposed.
-- Proposed slabs always come with the line about what they assume, and then any warning about small slabs.
+- Proposed slabs always come with the line about what they assume, then any warning about long waits, and then any about small slabs.
+- The warning about long waits takes the worker that waits most, and the lowest number in a tie. It's given if that worker's longest waits, one for every five rounds, rounding down, hold over half of its waiting.
+- A wait's length is the time that the worker was seen to sleep right through. It goes on after a message, unless messages have taken over a fifth of the worker's processor time, as a very small slab's steps do.
 - A refusal gives the first of these reasons that applies:
   1. The rounds are too brief. The busiest worker's work in a round is under five times the average gap between samples, or the median worker sleeps more often than it may without the option. With no rounds, it may sleep as often as in one.
   2. There are no rounds, or fewer than 20.

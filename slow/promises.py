@@ -70,6 +70,18 @@ def nothing_is_left_out(work, length):
     assert "cover only" not in judge(work, f"{EVEN} --for {length}")
 
 
+def a_heavy_step_is_warned_of(extra, every):
+    simulation = f"30 30 30 --barrier edges --heavy {extra} --every {every}"
+    report = judge(simulation, f"--neighbors {EVEN} --for 9s")
+    expect_widths(report, [83, 106, 111])
+    assert number(r"Most of worker (\d+)'s waiting", report) in [2, 3]
+
+
+def steady_steps_are_not(work):
+    report = judge(f"{work} --barrier edges", f"--neighbors {EVEN},100")
+    assert "Proposed" in report and "long waits" not in report
+
+
 attempt(4, neighbors_take_turns)
 for placing in ["", f"--on{FREE * 3}"]:
     attempt(4, neighbors_have_enough, placing)
@@ -79,6 +91,10 @@ attempt(4, output_is_left_out, 200, 20, 8)
 attempt(4, output_is_left_out, 15, 75, 30)
 attempt(4, nothing_is_left_out, "20 50 20", "5s")
 attempt(4, nothing_is_left_out, "300 800 300", "7s")
+attempt(4, a_heavy_step_is_warned_of, 300, 30)
+attempt(4, a_heavy_step_is_warned_of, 90, 10)
+for work in ["20 30 40 50", "20 30 40 50 --vary 0.1", "0.3 30 40 50"]:
+    attempt(4, steady_steps_are_not, work)
 
 if left_out:
     sys.exit("the other cases passed, but " + ", ".join(dict.fromkeys(left_out)))

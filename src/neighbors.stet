@@ -97,7 +97,7 @@ fn Totals.spans_too_few_samples(self, count: Int) -> Bool {
 // mostly busy may not wait in every round.
 fn Totals.most_rounds_by(self, own: Pace) -> Int? {
   if own.message_work * 2 > own.done.work { return own.done.sleeps }
-  if own.message_work * 5 > own.done.work { return own.stretches * 2 }
+  if own.may_hide_stretches() { return own.stretches * 2 }
   if own.asleep(@length) * 4 > @length { own.stretches } else { none }
 }
 

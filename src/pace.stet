@@ -16,6 +16,9 @@ pub type Pace {
   pub readonly surely_asleep: Duration = 0s,
   pub readonly maybe_asleep: Duration = 0s,
   stalled: Duration = 0s,
+  // The gaps that it slept right through again, added up for each wait.
+  earlier_waits: List<Duration> = [],
+  latest_wait: Duration = 0s,
 }
   claim 0s <= @current_sleep <= @longest_sleep <= @surely_asleep <= @maybe_asleep
 
@@ -32,6 +35,9 @@ fn Pace.has_stopped(self, before: Sample, after: Sample) -> Bool {
   if after.state is :asleep { return after.sleeps > before.sleeps }
   has_slept_unseen(before, after) and not @has_just_woken
 }
+
+// Whether so much of its work passes for messages that some of those may be stretches.
+pub fn Pace.may_hide_stretches(self) -> Bool { @message_work * 5 > @done.work }
 
 pub fn Pace.add(edit self, before: Sample, after: Sample, gap: Duration) {
   require gap >= 0s
@@ -75,13 +81,14 @@ pub fn Pace.add(edit self, before: Sample, after: Sample, gap: Duration) {
   has_stopped = @has_stopped(before, after)
   @has_just_woken = after.state is :running and (before.state is :asleep or has_stopped)
   if has_stopped {
-    if @work_since_wait >= wakeups.min_computing {
-      @stretches += 1
-    } else {
-      @message_work += @work_since_wait
-    }
-
+    has_computed = @work_since_wait >= wakeups.min_computing
+    if has_computed { @stretches += 1 } else { @message_work += @work_since_wait }
     @work_since_wait = 0s
+
+    // A wait goes on after a message, but a very small slab's whole watch mustn't become one wait.
+    if (has_computed or @may_hide_stretches()) and @latest_wait > 0s {
+      @earlier_waits.push(replace(edit @latest_wait, 0s))
+    }
   }
 
   if before.state is :asleep or after.state is :asleep or has_slept_unseen(before, after) {
@@ -90,6 +97,7 @@ pub fn Pace.add(edit self, before: Sample, after: Sample, gap: Duration) {
 
   if before.state is :asleep and after.state is :asleep and after.sleeps == before.sleeps {
     @surely_asleep += gap
+    @latest_wait += gap
     @current_sleep += gap
     @longest_sleep = max(@longest_sleep, @current_sleep)
   } else {
@@ -115,4 +123,11 @@ pub fn Pace.asleep(self, length: Duration) -> Duration {
   claim @surely_asleep <= result <= @maybe_asleep
 
   (length - @done.work - @done.queued - @stalled).clamp(@surely_asleep, @maybe_asleep)
+}
+
+// Returns the time in the worker's `count` longest waits.
+pub fn Pace.longest_waits(self, count: Size) -> Duration {
+  var sum = 0s
+  for wait in (@earlier_waits + [@latest_wait]).sorted().last_items(count) { sum += wait }
+  sum
 }

@@ -38,6 +38,20 @@ test longest_sleep_in {
   "#DDDDD#"     => 0s
 }
 
+fn longest_waits_in(row: Str, count: Size) -> Duration {
+  pace_in(drawn([row])).longest_waits(count)
+}
+
+test longest_waits_in {
+  "###...###.....###....", 0 => 0s
+  "###...###.....###....", 1 => 4ms
+  "###...###.....###....", 2 => 7ms
+  "###...###.....###....", 9 => 9ms
+  "###....m....###...", 1    => 6ms
+  "m....m....m....m....", 1  => 3ms
+  "###DDDDDD###...", 1       => 2ms
+}
+
 fn asleep_in(row: Str) -> Duration { pace_in(drawn([row])).asleep(1ms * (row.size - 1)) }
 
 test asleep_in {

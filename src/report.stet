@@ -214,6 +214,16 @@ fn sleep_warning(found: Diagnosis, warned: SecondEstimate?) -> Text {
 
 const assumption = "That assumes that the workers sleep only to wait for each other.\n"
 
+fn long_wait_warning(worker: Size?) -> Text {
+  index = worker else return ""
+  """
+
+    Most of worker {index + 1}'s waiting comes in a few long waits, so some steps are much slower than the rest.
+    The estimate goes by averages, so the new slabs may save nothing, or be slower.
+
+    """
+}
+
 fn small_slab_warning(workers: [Size]) -> Text {
   numbers = workers.map(index => "{index + 1}")
   last = numbers.last() else return ""
@@ -249,6 +259,7 @@ fn recommendation(found: Diagnosis, given: Advice) -> Text {
         + "A round would take about {milliseconds(proposal.round_length)}, a saving of {saving}.\n"
         + sleep_warning(found, warned.sleeps)
         + (if warned.assumes_only_waits { assumption } else { "" })
+        + long_wait_warning(warned.long_waits)
         + small_slab_warning(warned.small_slabs)
     }
   }

@@ -1,3 +1,4 @@
+import random
 import ./diagnosis { Worker }
 import ./lockstep { Load, drawn, one_each, placed_on, survey_of, totals_of }
 import ./messaging { Barrier, Messaging, OwnSleep, line_of }
@@ -853,7 +854,7 @@ type Period = Int where 5 <= it <= 30
 type Workers = Int where 2 <= it <= 6
 
 // The slabs are even in all the other steps, so moving rows slows those.
-test "whichever neighbor has a heavy step now and then, I'm never promised a saving unwarned" (
+test "whichever neighbor has a heavy step now and then, a proposal comes with a warning" (
   workers: Workers,
   work: EvenMs,
   place: u8,
@@ -867,5 +868,43 @@ test "whichever neighbor has a heavy step now and then, I'm never promised a sav
   line = with_heavy_step(works, Int(place) % workers, 1ms * extra, period)
   frames = Messaging { ..line, is_ring, barrier }.later_frames(4s, seed)
   text = neighbors_report(frames, works.map(_ => Rows(100)))
+
+  // If the even steps show few rounds, one wait in five may not be over half of the heavy steps'.
+  heavy_steps = 4s / (1ms * (work * period + extra)) + 1
+  if totals_of(frames).round_count() / 5 * 2 <= heavy_steps + 1 { return }
   expect text.contains(long_waits) == text.contains("Proposed widths")
+}
+
+test "frequent heavy steps bring no warning if few of the even ones are counted as rounds" {
+  text = neighbors_report(with_heavy_step([38, 38], 0, 211ms, 5).later_frames(4s), [100, 100])
+  expect text.contains("Saw 29 rounds") and text.ends_with(assumption)
+}
+
+// A very small slab has a fortieth of the work that was drawn, and its steps pass for messages.
+test "neighbors whose work varies by a tenth from step to step get no warning of long waits" (
+  others: LightWorks,
+  small_slabs: u8,
+  barrier: Barrier?,
+  seed: u8,
+) {
+  works = List.filled_by(others.size, worker => {
+    others[worker] * if (Int(small_slabs) >> worker) % 2 == 1 { 25us } else { 1ms }
+  })
+
+  var rng = random.new(seed)
+  rounds = List.filled_by(50, _ => {
+    (works + [50ms]).map(work => Load { work: work * (90 + rng.below(21)) / 100 })
+  })
+
+  frames = Messaging { rounds, barrier }.later_frames(2s, seed)
+  expect not neighbors_report(frames, rounds[0].map(_ => Rows(100))).contains(long_waits)
+}
+
+test "the warning of long waits only adds words, before the one about small slabs" {
+  found = totals_of(line_of([3, 45, 45]).later_frames()).diagnosis()
+  proposal = Proposal { widths: [62, 62, 62], works: List.filled(3, 31ms), round_length: 31ms }
+  others = Warnings { assumes_only_waits: true, small_slabs: [0] }
+  plain = recommendation(found, :change([6, 90, 90], proposal, others))
+  expect recommendation(found, :change([6, 90, 90], proposal, Warnings { ..others, long_waits: 0 }))
+    == plain.replace(assumption, assumption + long_wait_warning(0))
 }

@@ -183,5 +183,5 @@ pub fn of_neighbors(watched: Totals, widths: List<Rows>?, block: Rows = 1) -> Ve
   timings: List<Timing> = [found.average_round()]
   proposal = advice.propose(found, timings, present, block) else return :clear(found, :keep(block))
   proof advice.average_round_is_longest_need(found, timings[0], proposal)
-  :clear(found, :change(present, proposal, warnings.of_neighbors(found, proposal)))
+  :clear(found, :change(present, proposal, warnings.of_neighbors(found, watched, proposal)))
 }

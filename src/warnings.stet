@@ -1,6 +1,7 @@
 // Finds what a proposal's saving rests on, where the samples can't settle it.
 import ./advice { Proposal }
 import ./diagnosis { Diagnosis }
+import ./neighbors { Totals }
 import ./survey { Rounds }
 
 // How long a round would take if every sleep stayed, and the worker with the most time in sleeps
@@ -10,7 +11,8 @@ pub data SecondEstimate { round_length: Duration, worker: Size }
 pub data Warnings {
   sleeps: SecondEstimate? = none,
   assumes_only_waits: Bool = false,  // with --neighbors, in place of a second estimate
-  small_slabs: List<Size> = [],      // the workers that may have a rival that couldn't be seen
+  long_waits: Size? = none,  // with --neighbors, the worker whose waits show that steps differ
+  small_slabs: List<Size> = [],  // the workers that may have a rival that couldn't be seen
 }
 
 // This states the margin of NOTES.md, with none of the code's constants.
@@ -86,11 +88,25 @@ pub fn of(found: Diagnosis, rounds: Rounds, proposal: Proposal) -> Warnings {
 }
 
 // There's no second estimate for neighbors, since the user says that their sleeps are all waits.
-pub fn of_neighbors(found: Diagnosis, proposal: Proposal) -> Warnings {
+pub fn of_neighbors(found: Diagnosis, watched: Totals, proposal: Proposal) -> Warnings {
   claim result.sleeps is none and result.assumes_only_waits
   claim result.cover_small_slabs(found, proposal)
 
-  Warnings { assumes_only_waits: true, small_slabs: small_slabs(found, proposal) }
+  Warnings {
+    assumes_only_waits: true,
+    long_waits: long_waiter(found, watched),
+    small_slabs: small_slabs(found, proposal),
+  }
+}
+
+const rounds_per_long_wait = 5
+
+// Returns the worker that waits most, if a few long waits hold over half of its waiting.
+fn long_waiter(found: Diagnosis, watched: Totals) -> Size? {
+  worker = found.workers.find_min_by(each => each.finish) else panic("there's a worker")
+  own = watched.paces[worker]
+  longest = own.longest_waits(found.round_count / rounds_per_long_wait)
+  if longest * 2 > own.asleep(watched.length) { worker } else { none }
 }
 
 // Returns none if it's too near the first estimate to matter.

@@ -1,5 +1,5 @@
 import ./diagnosis { Worker }
-import ./lockstep { one_each }
+import ./lockstep { drawn, one_each, totals_of }
 import ./survey { Tally, Timing }
 
 // Takes the workers' finishes in each round. All have 10 ms of work, before the change and after.
@@ -76,4 +76,18 @@ test is_warned_in {
   800ms     => false
   1s        => false
   1000002us => true
+}
+
+// The first worker never waits. The other two have short waits of 2 ms, and then one long one.
+fn long_waiter_after(short_waits: Int, long_ms: Int) -> Size? {
+  row = "##..".repeat(short_waits) + "##" + ".".repeat(long_ms) + "#"
+  watched = totals_of(drawn(["#".repeat(row.size), row, row]))
+  long_waiter(watched.diagnosis(), watched)
+}
+
+// A wait that's seen in 11 samples is known to have lasted 10 ms.
+test long_waiter_after {
+  4, 10 => none
+  4, 11 => 1
+  3, 99 => none
 }
