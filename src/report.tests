@@ -1,6 +1,6 @@
 import random
 import ./diagnosis { Worker }
-import ./lockstep { Load, drawn, one_each, placed_on, survey_of, totals_of }
+import ./lockstep { Load, drawn, of_ms, one_each, placed_on, sample_times, survey_of, totals_of }
 import ./messaging { Barrier, Messaging, OwnSleep, line_of }
 import ./processors { Processors }
 import ./recorded
@@ -907,4 +907,34 @@ test "the warning of long waits only adds words, before the one about small slab
   plain = recommendation(found, :change([6, 90, 90], proposal, others))
   expect recommendation(found, :change([6, 90, 90], proposal, Warnings { ..others, long_waits: 0 }))
     == plain.replace(assumption, assumption + long_wait_warning(0))
+}
+
+// Two simulations that never wait for each other. The second began `lead` sooner.
+fn two_jobs(first: [Int], second: [Int], lead: Duration, length: Duration) -> List<Frame> {
+  sample_times(length).map(time => Frame {
+    at: time,
+    samples: of_ms(first).frame(time).samples + of_ms(second).frame(time + lead).samples,
+  })
+}
+
+fn expect_sleepless(text: Str, workers: Str) {
+  expect text.cut('\n').1?.starts_with("""
+    Workers {workers} hardly ever slept, so these processes don't seem to be in lockstep.
+    They may belong to different jobs, or spin while they wait.
+    If they wait only for their neighbors, watch again with --neighbors.
+    No rebalancing is offered.
+    """)
+    == true
+}
+
+test "two jobs aren't taken for one" {
+  (first, second) = each(([20, 170], [10, 37]), ([20, 100], [10, 23]))
+  text = report_of(two_jobs(first, second, 0s, 7s))
+  expect not text.contains("Proposed widths")
+  expect_sleepless(text, "2 and 4")
+}
+
+// Spinning for up to 8 ms makes 20, 26 and 10 ms of work look like this.
+test "workers that spin through their waits are refused" {
+  expect_sleepless(report_of(of_ms([26, 26, 18]).frames(2s)), "1 and 2")
 }

@@ -9,6 +9,7 @@ import mmap
 import multiprocessing
 import os
 import random
+import select
 import signal
 import time
 
@@ -142,6 +143,22 @@ def spinning_barrier(count):
     return wait
 
 
+def spin_then_sleep_barrier(count, milliseconds):
+    """Each worker tells all the others, and spins for a while before it sleeps to hear from them."""
+    pipes = [os.pipe() for _ in range(count)]
+
+    def wait(worker):
+        for pipe in pipes:
+            os.write(pipe[1], b".")
+        end = time.monotonic() + milliseconds / 1000
+        for _ in pipes:
+            while time.monotonic() < end and not select.select([pipes[worker][0]], [], [], 0)[0]:
+                pass
+            os.read(pipes[worker][0], 1)
+
+    return wait
+
+
 BARRIERS = {
     "pthread": pthread_barrier,
     "python": python_barrier,
@@ -181,6 +198,7 @@ def main():
     parser.add_argument("work", type=float, nargs="+", help="each worker's milliseconds per round")
     parser.add_argument("--then", type=float, nargs="+", help="the same, for every second round")
     parser.add_argument("--barrier", choices=BARRIERS, default="pthread")
+    parser.add_argument("--spin", type=float, help="use a barrier that first spins for these ms")
     parser.add_argument("--on", nargs="+", help="each worker's processors (from 1), such as 1 2,3")
     parser.add_argument("--rival", type=int, help="make this worker share its processor (from 1)")
     parser.add_argument("--exchange", type=float, help="exchange edges after this part of the work")
@@ -196,6 +214,8 @@ def main():
 
     cpus = sorted(os.sched_getaffinity(0))
     wait = BARRIERS[options.barrier](len(options.work))
+    if options.spin:
+        wait = spin_then_sleep_barrier(len(options.work), options.spin)
     exchange = edges_only(len(options.work)) if options.exchange else None
     first_part = options.exchange or options.sleep_after or 0.5
 
