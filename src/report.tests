@@ -938,3 +938,11 @@ test "two jobs aren't taken for one" {
 test "workers that spin through their waits are refused" {
   expect_sleepless(report_of(of_ms([26, 26, 18]).frames(2s)), "1 and 2")
 }
+
+type JobMs = Int where 5 <= it <= 200
+type Job = List<JobMs> where 1 <= it.size <= 3
+
+test "I'm never told to move rows between two jobs" (first: Job, second: Job, lead: u8) {
+  frames = two_jobs(first.map(ms => Int(ms)), second.map(ms => Int(ms)), 1ms * lead, 3s)
+  expect report_of(frames).contains(refusal)
+}

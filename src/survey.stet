@@ -251,7 +251,19 @@ pub fn Survey.length(self) -> Duration { @last.at - @first.at }
 // What each worker did during the whole watch, whether or not that was in rounds.
 pub fn Survey.activities(self) -> List<Activity> { activity.between(@first, @last) }
 
-// The next five state NOTES.md's rules for a whole watch, with none of the code's constants.
+// The next seven state NOTES.md's rules for a whole watch, with none of the code's constants.
+pub spec fn Survey.hardly_slept(self, worker: Int) -> Bool {
+  @first.samples.get(worker) is some(before)
+    and @last.samples.get(worker) is some(after)
+    and (after.sleeps - before.sleeps) * 10 < @clear.timings.size
+}
+
+pub spec fn Survey.has_two_sleepless(self) -> Bool {
+  any later in 0..@first.samples.size {
+    @hardly_slept(later) and any earlier in 0..later { @hardly_slept(earlier) }
+  }
+}
+
 spec fn Survey.median_sleeps(self) -> Int { @sleeps.sorted().get(@sleeps.size / 2) else 0 }
 
 spec fn Survey.is_mostly_clear(self) -> Bool {

@@ -26,6 +26,9 @@ pub fn of(watched: Survey, widths: List<Rows>?, block: Rows = 1) -> Verdict {
       and (given is :needs_widths) == (widths is none)
   }
 
+  // Only one worker can be last time after time, so all the others have to have waited.
+  claim if result is :clear(_, _) { not watched.has_two_sleepless() }
+
   // The new slabs are at least one row each, and cover the user's grid exactly.
   claim if result is :clear(_, :change(present, proposal, _)) {
     widths == present
