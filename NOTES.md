@@ -39,6 +39,7 @@ Those on finding the rounds, lockstep, who is last and the second estimate apply
 - Nor does it if a worker that has been waiting goes on waiting while others compute straight through it. If at most one does, as at a barrier, the waiting worker has to have slept through it, or been woken apart from the rest, or for less than half as much work as it had already done.
 - Nor does it if a worker that waited for the previous round's end, and has waited again since, computes straight through it beside one that hasn't. Both waits have to be 5 ms or longer.
 - Workers aren't in lockstep if the last third of the watch's work has five such wakeups and no end of a round.
+- Nor are they if the watch would otherwise be judged, but two or more each slept fewer times than a tenth of its clear rounds. Every sleep in the whole watch counts, however short, and the refusal names all those workers.
 - The refusal for not being in lockstep suggests `--neighbors`.
 - A round whose end falls in the last few samples of a watch isn't counted.
 - A round is too brief if its length, or its busiest worker's work, is under five times the longest gap between samples in which someone slept or woke.

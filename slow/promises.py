@@ -7,10 +7,11 @@ It takes about two minutes.
 """
 import os
 import re
+import subprocess
 import sys
 
 sys.path.insert(0, os.path.join(os.path.dirname(os.path.abspath(__file__)), "..", "test"))
-from live import SHARING, attempt, left_out, number, watch
+from live import SHARING, SIMULATION, attempt, left_out, number, watch
 
 EVEN = "--widths 100,100,100"
 FREE = " 1,2,3,4"
@@ -59,7 +60,8 @@ def two_share_one_at_a_barrier():
 
 
 def output_is_left_out(blocked, covered, saving):
-    report = judge(f"20 50 20 --output {blocked}", EVEN)
+    # Samples that are 2 ms apart can miss the output's work, and join it to the round before.
+    report = judge(f"20 50 20 --output {blocked}", f"{EVEN} --interval 1ms")
     assert "Everyone waits for worker 2 " in report and abs(estimate(report) - 30) <= 2
     expect_widths(report, [120, 60, 120])
     assert abs(number(r"cover only (\d+)% of the watch", report) - covered) <= 4
@@ -82,6 +84,33 @@ def steady_steps_are_not(work):
     assert "Proposed" in report and "long waits" not in report
 
 
+def two_jobs_are_refused(first, second):
+    jobs = [
+        subprocess.Popen([sys.executable, SIMULATION, *job.split()], stdout=subprocess.PIPE, text=True)
+        for job in [f"{first} --on 1 2", f"{second} --on 3 4"]
+    ]
+    try:
+        pids = [pid for job in jobs for pid in job.stdout.readline().split()]
+        command = [os.environ["PROGRAM"], *pids, *f"{EVEN},100 --for 7s".split()]
+        result = subprocess.run(command, stdout=subprocess.PIPE, text=True, timeout=25)
+    finally:
+        for job in jobs:
+            job.terminate()
+            job.wait()
+    print(result.stdout)
+    assert result.returncode == 1 and "No rebalancing is offered" in result.stdout
+    assert "hardly ever" not in result.stdout or "Workers 2 and 4 hardly" in result.stdout
+
+
+def spinners_are_refused():
+    code, report = watch("20 26 10 --spin 8", f"{EVEN} --for 3s", [1, 2, 3], delay=0.5)
+    assert code == 1 and "Workers 1 and 2 hardly ever slept" in report
+
+
+def it_is_still_judged(simulation, options=EVEN):
+    assert "Proposed" in judge(simulation, f"{options} --for 2s")
+
+
 attempt(4, neighbors_take_turns)
 for placing in ["", f"--on{FREE * 3}"]:
     attempt(4, neighbors_have_enough, placing)
@@ -95,6 +124,13 @@ attempt(4, a_heavy_step_is_warned_of, 300, 30)
 attempt(4, a_heavy_step_is_warned_of, 90, 10)
 for work in ["20 30 40 50", "20 30 40 50 --vary 0.1", "0.3 30 40 50"]:
     attempt(4, steady_steps_are_not, work)
+attempt(4, two_jobs_are_refused, "20 170", "10 37")
+attempt(4, two_jobs_are_refused, "20 100", "10 23")
+attempt(4, spinners_are_refused)
+for kind in ["pthread", "python", "pipes", "collector", "exchange", "tree", "doubling"]:
+    attempt(4, it_is_still_judged, f"10 30 30 --barrier {kind}")
+attempt(4, it_is_still_judged, "20 50 20 --spin 1")
+attempt(4, it_is_still_judged, "50 20 20 50 --barrier edges", f"--neighbors {EVEN},100")
 
 if left_out:
     sys.exit("the other cases passed, but " + ", ".join(dict.fromkeys(left_out)))

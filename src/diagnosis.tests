@@ -1,9 +1,10 @@
 import ./lockstep { Load, Lockstep, one_each, survey_of }
 
 // Takes each worker's work and queueing, in milliseconds.
-fn diagnose(loads: [(Int, Int)]) -> Diagnosis {
+fn diagnose(loads: [(Int, Int)], handover: Duration = 0s) -> Diagnosis {
   simulation = Lockstep {
     loads: loads.map(((work, queued)) => Load { work: work * 1ms, queued: queued * 1ms }),
+    handover,
   }
 
   :clear(found) =
@@ -79,7 +80,7 @@ test "even workers aren't all called stragglers" {
 }
 
 test "two slabs that are equally heavy are both stragglers" {
-  found = diagnose([(20, 0), (40, 0), (40, 0), (20, 0)])
+  found = diagnose([(20, 0), (40, 0), (40, 0), (20, 0)], handover: 10us)
   expect found.stragglers() == [1, 2]
   expect found.workers[1].times_last == found.round_count
 }

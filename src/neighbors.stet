@@ -133,7 +133,7 @@ pub fn Totals.doubt(self) -> Doubt? {
         and not idle.is_empty()
         and (every worker in idle { @is_idle(worker) })
         and every worker in 0..@paces.size { idle.has(worker) == @is_idle(worker) }
-      some(:not_in_lockstep) => false
+      some(:not_in_lockstep) | some(:sleepless(_)) => false
     }
   }
 

@@ -21,12 +21,23 @@ fn heading(pids: [Int], length: Duration, frame_count: Size) -> Text {
   "Watched {pids.size} workers for {seconds} s ({samples} of each).\n"
 }
 
+// Lists workers as in "1, 2 and 4".
+fn numbers_of(workers: [Size]) -> Text {
+  numbers = workers.map(index => "{index + 1}")
+  last = numbers.last() else return ""
+  earlier = numbers[..numbers.size - 1].join(", ")
+  if earlier.is_empty() { last } else { "{earlier} and {last}" }
+}
+
+const try_neighbors = "If they wait only for their neighbors, watch again with --neighbors."
+
 fn explanation(pids: [Int], doubt: Doubt) -> Text {
   match doubt {
     :no_rounds => "No rounds were found. Every process that's named has to be a worker that sleeps while it\nwaits, and the watch has to span several rounds."
     :too_brief =>
       "The rounds are too brief to distinguish. Each needs enough work to span several samples."
-    :not_in_lockstep => "These processes often wake at different times, so they don't seem to be in lockstep.\nIf they wait only for their neighbors, watch again with --neighbors."
+    :not_in_lockstep => "These processes often wake at different times, so they don't seem to be in lockstep.\n{try_neighbors}"
+    :sleepless(workers) => "Workers {numbers_of(workers)} hardly ever slept, so these processes don't seem to be in lockstep.\nThey may belong to different jobs, or spin while they wait.\n{try_neighbors}"
     :too_few => "Too few whole rounds were seen. Watch for longer, with --for."
     :not_keeping_pace(workers) => workers.map(index => idle_worker(pids, index)).join("\n")
   }
@@ -225,13 +236,11 @@ fn long_wait_warning(worker: Size?) -> Text {
 }
 
 fn small_slab_warning(workers: [Size]) -> Text {
-  numbers = workers.map(index => "{index + 1}")
-  last = numbers.last() else return ""
-  earlier = numbers[..numbers.size - 1].join(", ")
-  (subject, each_one) = if earlier.is_empty() {
-    ("Worker {last} has", "it")
+  if workers.is_empty() { return "" }
+  (subject, each_one) = if workers.size == 1 {
+    ("Worker {numbers_of(workers)} has", "it")
   } else {
-    ("Workers {earlier} and {last} have", "each")
+    ("Workers {numbers_of(workers)} have", "each")
   }
 
   """

@@ -937,6 +937,18 @@ test "two jobs aren't taken for one" {
 // Spinning for up to 8 ms makes 20, 26 and 10 ms of work look like this.
 test "workers that spin through their waits are refused" {
   expect_sleepless(report_of(of_ms([26, 26, 18]).frames(2s)), "1 and 2")
+  expect_sleepless(report_of(of_ms([26, 18, 26, 26]).frames(2s)), "1, 3 and 4")
+}
+
+test "two heavy workers that block at once are judged, on any barrier" {
+  text = report_of(simulation_of([10, 30, 30], each(Barrier.all)).frames(2s))
+  expect_advice(text, [144, 78, 78], 23500us)
+}
+
+test "so are two neighbors that never sleep" {
+  frames = line_of([50, 20, 20, 50]).later_frames()
+  expect totals_of(frames).paces.map(own => own.done.sleeps == 0) == [true, false, false, true]
+  expect_advice(neighbors_report(frames, [100, 100, 100, 100]), [70, 130, 130, 70], 35ms)
 }
 
 type JobMs = Int where 5 <= it <= 200

@@ -119,6 +119,7 @@ pub type Doubt =
   | too_brief
   | not_in_lockstep
   | too_few
+  | sleepless(workers: List<Size>)         // two or more that hardly ever slept
   | not_keeping_pace(workers: List<Size>)  // only with --neighbors
 
 pub type Finding = clear(Rounds) | unclear(Doubt)
@@ -289,14 +290,44 @@ spec fn Survey.is_adrift(self) -> Bool {
   @tracker.exchanges >= 5 and @tracker.unfinished_work() * 2 >= @clear_work + @brief_work
 }
 
+// A worker with more rounds than this for each of its sleeps has hardly ever waited.
+const max_rounds_per_sleep = 10
+
+fn Survey.sleepless_workers(self) -> List<Size> {
+  claim every worker in result { @hardly_slept(worker) }
+  claim every worker in 0..@first.samples.size { result.has(worker) == @hardly_slept(worker) }
+  claim (result.size >= 2) == @has_two_sleepless()
+
+  var named = List<Size>()
+  for worker, done in @activities() {
+    invariant every each in named { each < worker and @hardly_slept(each) }
+    invariant every each in 0..worker { named.has(each) == @hardly_slept(each) }
+    invariant named.size < 2 or named[0] < named[1]
+
+    if done.sleeps * max_rounds_per_sleep < @clear.timings.size { named.push(worker) }
+  }
+
+  named
+}
+
 // The clear rounds have to hold two thirds of the work, or they don't speak for the simulation.
 pub fn Survey.doubt(self) -> Doubt? {
   // A simulation that does most of its work in brief rounds is never judged by its few long ones.
   claim if @brief_work > @clear_work >= 0s and @disorderly_work >= 0s { result is not none }
 
-  claim (result is none) == (@has_enough_clear_rounds() and not @is_adrift())
+  claim (result is none)
+    == (@has_enough_clear_rounds() and not @is_adrift() and not @has_two_sleepless())
 
-  // Workers are said not to be in lockstep if, and only if, one of two signs shows it.
+  // That last reason is given only if there's no other, and names just those that hardly slept.
+  claim if result is some(:sleepless(named)) {
+    @has_enough_clear_rounds()
+      and not @is_adrift()
+      and @has_two_sleepless()
+      and (every worker in named { @hardly_slept(worker) })
+      and every worker in 0..@first.samples.size { named.has(worker) == @hardly_slept(worker) }
+  }
+
+  // Workers are said to wake at different times if, and only if, one of two signs shows it.
   claim (result == :not_in_lockstep) == (@is_adrift() or @is_mostly_disorderly())
 
   claim if not @is_adrift() { (result == :no_rounds) == not @has_any_round }
@@ -317,7 +348,11 @@ pub fn Survey.doubt(self) -> Doubt? {
   }
 
   if typical_sleeps > @clear.timings.size * max_sleeps_per_round(@sleeps.size) { return :too_brief }
-  if @clear.timings.size < min_rounds { :too_few } else { none }
+  if @clear.timings.size < min_rounds { return :too_few }
+
+  // The last worker needn't sleep at a barrier, but any other has to.
+  sleepless = @sleepless_workers()
+  if sleepless.size >= 2 { :sleepless(sleepless) } else { none }
 }
 
 pub spec fn Survey.summary(self) -> Rounds { @clear }

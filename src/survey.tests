@@ -105,3 +105,22 @@ test "five rounds are needed" {
   expect survey_of(of_ms([10, 20]).frames(110ms)).doubt() == :too_few
   expect survey_of(of_ms([10, 20]).frames(130ms)).doubt() is none
 }
+
+// Watches 20 rounds, in which the last two workers never wait. The second worker has some sleeps
+// before the first round, too short to see.
+fn doubt_after(sleeps: Int) -> Doubt? {
+  var frames = of_ms([10, 20, 20]).frames(430ms)
+  for edit frame in frames[1..] { frame.samples[1].sleeps += sleeps }
+  expect survey_of(frames).clear.timings.size == 20
+  survey_of(frames).doubt()
+}
+
+test doubt_after {
+  1 => :sleepless([1, 2])
+  2 => none
+}
+
+test "any other reason to refuse comes before workers that hardly slept" {
+  expect survey_of(of_ms([10, 20, 20]).frames(110ms)).doubt() == :too_few
+  expect survey_of(of_ms([1, 1, 1, 4, 4]).frames(1s)).doubt() == :too_brief
+}
