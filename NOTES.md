@@ -68,7 +68,7 @@ Those on finding the rounds, lockstep, who is last and the second estimate apply
 - Proposed slabs get a second estimate, in which every sleep before a worker's finish stays, in every round, whoever is last. Waiting at the barrier isn't such a sleep, but one that's seen before any computing is. It's given in a warning just if it's beyond both margins of rule 11.
 - That warning names the worker with the most time in sleeps that the first estimate took for waits, and the lowest number in a tie. It says "no faster than now" if the change rounds to 0%.
 - If the proposal more than doubles the work of workers that have under 5 ms a round, and no competition that was seen, one warning names them all. It comes after the one about sleeps.
-- Neither warning is given when no slabs are proposed.
+- Neither of those two warnings is given when no slabs are proposed.
 - Without `--neighbors`, if the time outside the reported rounds is over a tenth of the watch plus two average rounds, the report ends with a warning that says what part they cover. With proposed slabs, it adds the time that the first estimate saves in all those rounds, as a part of the whole watch.
 - Workers are numbered from 1, and rows from 0.
 
