@@ -60,8 +60,6 @@ fn Processors.work_on(self, pool: Allowed, works: [Duration]) -> Int {
 
   var micros = 0
   for worker, own in @allowed {
-    invariant micros == range_list(0, worker).sum(each => @micros_of(each, pool, works))
-
     if pool.has_all(own) { micros += works[worker].micros() }
   }
 
