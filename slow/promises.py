@@ -59,6 +59,11 @@ def two_share_one_at_a_barrier():
     assert estimate(report) >= sum(new_works(report)[:2]) - 0.15
 
 
+def one_processor_saves_nothing():
+    report = judge("30 90 --on 1 1", "--widths 100,300 --for 2s", [])
+    assert "Keep the present slabs" in report and SHARING in report
+
+
 def output_is_left_out(blocked, covered, saving):
     # Samples that are 2 ms apart can miss the output's work, and join it to the round before.
     report = judge(f"20 50 20 --output {blocked}", f"{EVEN} --interval 1ms")
@@ -116,6 +121,7 @@ for placing in ["", f"--on{FREE * 3}"]:
     attempt(4, neighbors_have_enough, placing)
 attempt(4, seven_share_four)
 attempt(4, two_share_one_at_a_barrier)
+attempt(4, one_processor_saves_nothing)
 attempt(4, output_is_left_out, 200, 20, 8)
 attempt(4, output_is_left_out, 15, 75, 30)
 attempt(4, nothing_is_left_out, "20 50 20", "5s")

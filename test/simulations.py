@@ -3,7 +3,7 @@
 import os
 import re
 
-from live import SHARING, SLEEPS, SMALL_SLABS, attempt, left_out, number, watch
+from live import SLEEPS, SMALL_SLABS, attempt, left_out, number, watch
 
 
 def a_wide_slab_is_narrowed(barrier):
@@ -122,16 +122,10 @@ def brief_rounds_of_messages_get_no_advice():
     assert "too brief to distinguish" in report and "Proposed" not in report
 
 
-def one_processor_saves_nothing():
-    code, report = watch("30 90 --on 1 1", "--widths 100,300 --for 2s")
-    assert "Proposed" not in report and (code == 1 or SHARING in report)
-
-
 # These hold on any machine, however busy, so they're never left out.
 for kind in ["pthread", "python", "pipes"]:
     brief_rounds_get_no_advice(kind)
 brief_rounds_of_messages_get_no_advice()
-one_processor_saves_nothing()
 
 attempt(2, one_straggler_among_many)
 for kind in ["pthread", "python", "pipes"]:
