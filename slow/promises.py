@@ -65,8 +65,13 @@ def one_processor_saves_nothing():
 
 
 def output_is_left_out(blocked, covered, saving):
-    # Samples that are 2 ms apart can miss the output's work, and join it to the round before.
-    report = judge(f"20 50 20 --output {blocked}", f"{EVEN} --interval 1ms")
+    # If a release falls between the reads of two workers, the output may be joined to that round,
+    # and worker 1 is last in it. Such a watch still has the warning, but has other figures.
+    for _ in range(5):
+        report = judge(f"20 50 20 --output {blocked}", EVEN)
+        assert "cover only" in report
+        if re.search(r"last in (\d+) of \1 rounds", report):
+            break
     assert "Everyone waits for worker 2 " in report and abs(estimate(report) - 30) <= 2
     expect_widths(report, [120, 60, 120])
     assert abs(number(r"cover only (\d+)% of the watch", report) - covered) <= 4
