@@ -1,7 +1,7 @@
 // These tests run the real main on a simulated machine, whose /proc they fill in.
 import sim
 import tasks
-import server/scenarios { CommandResult, main_host, run_command, start_command }
+import server/scenarios { CommandResult, HostProcess, main_host, run_command, start_command }
 import ./lockstep { Load, Lockstep, of_ms }
 import ./sample { Sample }
 
@@ -35,34 +35,45 @@ fn with_workers(pids: [Int], scene: fn()) {
   })
 }
 
+// Lets a simulation run for `length`, beside a watcher that has just begun to sample it every 2 ms.
+fn play(simulation: Lockstep, length: Duration) {
+  // The files change halfway between two samples.
+  _ = tasks.sleep(1ms)
+  for step in 1..=length / 2ms {
+    for worker, now in simulation.frame(step * 2ms).samples { publish(11 + worker, now) }
+    _ = tasks.sleep(2ms)
+  }
+}
+
 // Watches a simulation whose workers' process IDs are 11, 12 and so on. Any `masks` hold only as
-// the watch begins.
+// the watch begins. `scene` says what happens once the watcher has started.
+fn watch_while(
+  simulation: Lockstep,
+  arguments: Str,
+  masks: [Int],
+  scene: fn(HostProcess),
+) -> CommandResult {
+  pids = List.filled_by(simulation.loads.size, worker => 11 + worker)
+  var result = CommandResult {}
+  with_workers(pids, () => {
+    for worker, mask in masks { publish(pids[worker], starting, mask) }
+    watcher = start_command("{pids.map(pid => "{pid}").join(" ")} --interval 2ms {arguments}")
+    scene(watcher)
+    exit_code = watcher.wait_for_exit(1s) else panic("the watch should have ended")
+    result = CommandResult { exit_code, stdout: watcher.stdout(), stderr: watcher.stderr() }
+  })
+
+  result
+}
+
+// The same, for a watch that goes on until its time is up.
 fn watch_of(
   simulation: Lockstep,
   arguments: Str = "",
   masks: [Int] = [],
   length: Duration = 400ms,
 ) -> CommandResult {
-  pids = List.filled_by(simulation.loads.size, worker => 11 + worker)
-  var result = CommandResult {}
-  with_workers(pids, () => {
-    for worker, mask in masks { publish(pids[worker], starting, mask) }
-    watcher = start_command(
-      "{pids.map(pid => "{pid}").join(" ")} --for {length} --interval 2ms {arguments}"
-    )
-
-    // The files change halfway between two samples.
-    _ = tasks.sleep(1ms)
-    for step in 1..=length / 2ms {
-      for worker, now in simulation.frame(step * 2ms).samples { publish(pids[worker], now) }
-      _ = tasks.sleep(2ms)
-    }
-
-    exit_code = watcher.wait_for_exit(1s) else panic("the watch should have ended")
-    result = CommandResult { exit_code, stdout: watcher.stdout(), stderr: watcher.stderr() }
-  })
-
-  result
+  watch_while(simulation, "--for {length} {arguments}", masks, _ => play(simulation, length))
 }
 
 test "names a straggler that has more work, and proposes new slabs" with scenarios {
@@ -250,6 +261,41 @@ test "a signal ends the watch, and what was seen is reported" with scenarios {
     expect watcher.wait_for_exit(1s) == 1
     expect watcher.stdout().starts_with("Watched 2 workers for 0.2 s")
   })
+}
+
+test "a watch that Ctrl-C ends gives the advice that a whole one would" with scenarios {
+  (works, options, widths, estimate) = each(
+    ([20, 50, 20][..], "--widths 100,100,100", "120,60,120", "30.0"),
+    ([20, 30, 40, 50][..], "--widths 100,100,100,100 --neighbors", "150,100,80,70", "35.0"),
+  )
+
+  result = watch_while(of_ms(works), "--for 1h {options}", [], watcher => {
+    play(of_ms(works), 2s)
+    watcher.signal(:int)
+  })
+
+  expect result.exit_code == 0 and result.stderr == ""
+  expect result.stdout.starts_with("Watched {works.size} workers for 2.0 s")
+  expect result.stdout.contains("Proposed widths: {widths}\n")
+  expect result.stdout.contains("A round would take about {estimate} ms")
+}
+
+test "so does one that a worker's exit ends" with scenarios {
+  simulation = of_ms([20, 50, 20])
+  result = watch_while(simulation, "--for 1h --widths 100,100,100", [], _ => {
+    play(simulation, 2s)
+    publish(13, Sample { ..starting, state: :exited })
+  })
+
+  expect result.exit_code == 0
+  expect result.stderr == "waitsfor: process 13 exited, which ended the watch\n"
+  expect result.stdout.contains("Proposed widths: 120,60,120\n")
+  expect result.stdout.contains("A round would take about 30.0 ms")
+}
+
+test "the widths may have spaces between them" with scenarios {
+  result = watch_of(of_ms([20, 50, 20]), `--widths "100, 100, 100"`)
+  expect result.exit_code == 0 and result.stdout.contains("Proposed widths: 120,60,120\n")
 }
 
 test "a long status file is read to its end" with scenarios {

@@ -958,3 +958,50 @@ test "I'm never told to move rows between two jobs" (first: Job, second: Job, le
   frames = two_jobs(first.map(ms => Int(ms)), second.map(ms => Int(ms)), 1ms * lead, 3s)
   expect report_of(frames).contains(refusal)
 }
+
+test "the saving over the whole watch is for the blocks that are proposed" {
+  text = report_of(with_output([20, 50, 20], 50ms).frames(5s), block: 25)
+  expect_blocks(text, [125, 50, 125], 32500us)
+  expect_percent_after("a saving of ", text, 35)
+  expect_percent_after(left_out, text, 49)
+  expect_percent_after(overall_saving, text, 17)
+  expect text.lines().last()?.starts_with(overall_saving) == true
+}
+
+fn expect_in_order(text: Str, phrases: [Str]) {
+  var rest = text
+  for phrase in phrases {
+    rest = rest.cut_text(phrase).1 else panic("expected {phrase} in {rest}")
+  }
+}
+
+test "the warnings about sleeps, small slabs and the rest of the watch come in that order" {
+  var simulation = with_output([20, 2, 90, 3], 90ms)
+  for step in 0..100 {
+    simulation.own_sleeps.push(OwnSleep { ..halfway(0, 25ms), only_round: step * 2 })
+  }
+
+  // With some seeds a step's output is joined to its round, which is one of README.md's limits.
+  text = report_of(simulation.frames(5s, seed: 2))
+  expect_time_after("A round would take about", text, 29ms)
+  expect_sleep_warning(text, [1], 53ms)
+  expect small_slabs_named(text) == "Workers 2 and 4 have"
+  expect_percent_after(left_out, text, 49)
+  expect_percent_after(overall_saving, text, 33)
+  expect_in_order(text, ["A round would take about", second_estimate, "too little work", left_out])
+}
+
+test "blocks for two neighbors that share a processor are promised the new work of both" {
+  frames = line_of([90, 10, 10]).later_frames(5s)
+  text = neighbors_report(frames, [100, 100, 100], 10, placed_on([[0], [1], [1]]))
+  expect_blocks(text, [40, 40, 220], 74ms)
+  expect text.contains("{must_share}A round would take about") and not text.contains("competition")
+}
+
+test "blocks get the warning of long waits too, after what's assumed" {
+  frames = with_heavy_step([30, 30, 30], 0, 300ms, 30).later_frames(9s)
+  text = neighbors_report(frames, [100, 100, 100], 10)
+  expect proposed_widths(text) == [80, 110, 110]
+  expect_percent_after("a saving of ", text, 13)
+  expect [2, 3].any(worker => text.contains("{assumption}\nMost of worker {worker}'s {long_waits}"))
+}

@@ -36,6 +36,11 @@ sleep 3 &
 expect_exit 1 "$PROGRAM" $$ $! --neighbors --for 1m
 expect_text out 'No rounds were found'
 
+# A report that can't be printed is an error, whatever it would have said.
+sleep 3 &
+expect_exit 2 sh -c '"$@" > /dev/full' sh "$PROGRAM" $$ $! --for 100ms
+expect_text err 'the disk is full'
+
 # The largest grid has two of these blocks, and the largest block is all of it.
 sleep 3 &
 largest="$$ $! --widths 9223372036854775806,1"
