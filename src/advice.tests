@@ -1,16 +1,11 @@
 import ./diagnosis
-import ./lockstep { Load, Lockstep, of_ms, one_each, survey_of }
+import ./lockstep { Load, Lockstep, of_ms, one_each, survey_of, with_rivals }
 import ./survey { Rounds, Tally }
 
 fn advise(simulation: Lockstep, widths: List<Rows>, block: Rows = 1) -> Proposal? {
   frames = simulation.frames(simulation.period() * 22)
   :clear(rounds) = survey_of(frames).finding() else panic("the rounds should be clear")
   propose(diagnosis.of(rounds, one_each(widths.size)), rounds.timings, widths, block)
-}
-
-// Takes each worker's work and queueing, in milliseconds.
-fn with_rivals(loads: [(Int, Int)]) -> Lockstep {
-  Lockstep { loads: loads.map(((work, queued)) => Load { work: work * 1ms, queued: queued * 1ms }) }
 }
 
 fn expect_proposal(proposed: Proposal?, widths: [Int], round_length: Duration) {

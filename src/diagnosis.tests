@@ -1,12 +1,9 @@
-import ./lockstep { Load, Lockstep, one_each, survey_of }
+import ./findings { busy, diagnosis_of }
+import ./lockstep { Lockstep, one_each, survey_of, with_rivals }
 
 // Takes each worker's work and queueing, in milliseconds.
 fn diagnose(loads: [(Int, Int)], handover: Duration = 0s) -> Diagnosis {
-  simulation = Lockstep {
-    loads: loads.map(((work, queued)) => Load { work: work * 1ms, queued: queued * 1ms }),
-    handover,
-  }
-
+  simulation = Lockstep { ..with_rivals(loads), handover }
   :clear(found) =
     survey_of(simulation.frames(2s)).finding() else panic("the rounds should be clear")
   of(found, one_each(loads.size))
@@ -38,12 +35,11 @@ test "the worker with the most work needn't be the straggler" {
 
 test "a tiny slab can have a rival, but the delay of a wakeup isn't one" {
   expect diagnose([(2, 1), (100, 0)]).cause(0) == :competition
-  expect cause_of(Worker { work: 1ms, queued: 300us, finish: 1300us, times_last: 0 }, 50ms)
-    == :nothing
+  expect cause_of(busy(1ms, 300us), 50ms) == :nothing
 }
 
 fn cause_beside_20ms(work: Duration, queued: Duration) -> Cause {
-  cause_of(Worker { work, queued, finish: work + queued, times_last: 0 }, average_work: 20ms)
+  cause_of(busy(work, queued), average_work: 20ms)
 }
 
 test cause_beside_20ms {
@@ -59,14 +55,7 @@ test cause_beside_20ms {
 
 fn stragglers_of(times_last: [Size], queued: Duration = 1ms) -> List<Size> {
   workers = times_last.map(times => Worker { work: 1ms, queued, finish: 1ms, times_last: times })
-  processors = one_each(workers.size)
-  Diagnosis {
-    round_count: 100,
-    round_length: 1ms,
-    busy_micros: 100_000,
-    workers,
-    processors,
-  }.stragglers()
+  diagnosis_of(workers, 1ms, round_count: 100).stragglers()
 }
 
 test "several workers may take turns at being last" {
@@ -91,14 +80,7 @@ fn sources_among(loads: [(Duration, Duration, Duration)]) -> List<Size> {
     Worker { work, queued, finish: 50ms - waiting, times_last: 0 }
   })
 
-  processors = one_each(workers.size)
-  Diagnosis {
-    round_count: 20,
-    round_length: 50ms,
-    busy_micros: 1,
-    workers,
-    processors,
-  }.sources_of_delay()
+  diagnosis_of(workers, 50ms).sources_of_delay()
 }
 
 test "the worker that waits least is named first, and the lowest number in a tie" {

@@ -16,6 +16,11 @@ pub fn of_ms(works: [Int]) -> Lockstep {
   Lockstep { loads: works.map(ms => Load { work: ms * 1ms }) }
 }
 
+// Takes each worker's work and queueing, in milliseconds.
+pub fn with_rivals(loads: [(Int, Int)]) -> Lockstep {
+  Lockstep { loads: loads.map(((work, queued)) => Load { work: work * 1ms, queued: queued * 1ms }) }
+}
+
 pub fn Lockstep.period(self) -> Duration {
   (@loads.map(load => load.work + load.queued).max() else 0s) + @handover
 }
@@ -41,6 +46,9 @@ pub fn Load.sample(self, period: Duration, time: Duration) -> Sample {
 pub fn Lockstep.frame(self, time: Duration) -> Frame {
   Frame { at: time, samples: @loads.map(load => load.sample(@period(), time)) }
 }
+
+// Times that are nearer than this may fall within two samples of each other.
+pub const two_samples = 2500us
 
 // Returns the times of samples that are 1 to 1.2 ms apart.
 pub fn sample_times(length: Duration, seed: Int = 0) -> List<Duration> {

@@ -1,4 +1,5 @@
 // Made-up simulations whose workers wait by passing messages, played out one message at a time.
+import random
 import ./lockstep { Load, sample_times }
 import ./sample { Frame, Sample }
 
@@ -230,9 +231,28 @@ pub fn Messaging.ten_rounds(self) -> (Duration, Duration) {
   (starts[10], (starts[10] - starts[1]) / 9)
 }
 
+pub fn loads_of(works: [Int], unit: Duration = 1ms) -> List<Load> {
+  works.map(work => Load { work: unit * work })
+}
+
+// Takes each worker's milliseconds of work.
+pub fn simulation_of(works: [Int], barrier: Barrier? = :plain) -> Messaging {
+  Messaging { rounds: [loads_of(works)], barrier }
+}
+
 // Workers in a line, which exchange edges at the end of each step and have no barrier.
 pub fn line_of(works: [Int], unit: Duration = 1ms) -> Messaging {
-  Messaging { rounds: [works.map(work => Load { work: unit * work })], barrier: none }
+  Messaging { rounds: [loads_of(works, unit)], barrier: none }
+}
+
+// Each worker's load varies by up to `percent` from one step to the next, as a real one does.
+pub fn varying(works: [Duration], percent: Int, barrier: Barrier?, seed: Int = 0) -> Messaging {
+  var rng = random.new(seed)
+  rounds = List.filled_by(50, _ => {
+    works.map(work => Load { work: work * (100 - percent + rng.below(percent * 2 + 1)) / 100 })
+  })
+
+  Messaging { rounds, barrier }
 }
 
 // A watch that begins once the light workers have run as far ahead as they can.

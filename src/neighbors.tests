@@ -1,6 +1,5 @@
-import random
 import ./lockstep { Load, drawn, of_ms, totals_of }
-import ./messaging { Barrier, Messaging, line_of, orders_of }
+import ./messaging { Barrier, Messaging, line_of, orders_of, varying }
 import ./sample { Sample }
 
 fn doubt_in(frames: [Frame]) -> Doubt? { totals_of(frames).doubt() }
@@ -71,16 +70,6 @@ test "the first reason that applies is given" {
   expect doubt_in(with_sleeper(line_of([1, 2, 3]).later_frames(30ms))) == :too_brief
   expect doubt_in(with_sleeper(line_of([20, 30, 40]).later_frames(500ms))) == :too_few
   expect doubt_in(with_sleeper(of_ms([20, 20]).frames(1s))) == :no_rounds
-}
-
-// Each worker's load varies by up to `percent` from one step to the next, as a real one does.
-fn varying(works: [Duration], percent: Int, barrier: Barrier?, seed: Int = 0) -> Messaging {
-  var rng = random.new(seed)
-  rounds = List.filled_by(50, _ => {
-    works.map(work => Load { work: work * (100 - percent + rng.below(percent * 2 + 1)) / 100 })
-  })
-
-  Messaging { rounds, barrier }
 }
 
 test "brief rounds are refused even if only some of them are counted" {

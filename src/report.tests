@@ -1,7 +1,9 @@
-import random
 import ./diagnosis { Worker }
-import ./lockstep { Load, drawn, of_ms, one_each, placed_on, sample_times, survey_of, totals_of }
-import ./messaging { Barrier, Messaging, OwnSleep, line_of }
+import ./findings { busy, diagnosis_of }
+import ./lockstep {
+  Load, drawn, of_ms, one_each, placed_on, sample_times, survey_of, totals_of, two_samples,
+}
+import ./messaging { Barrier, Messaging, OwnSleep, line_of, simulation_of, varying }
 import ./processors { Processors }
 import ./recorded
 import ./sample { Frame }
@@ -9,15 +11,7 @@ import ./warnings { Warnings }
 
 // Reports on 10 rounds of 40 ms, in which the second worker has 20 ms of work and nothing else.
 fn conclusion(first: Worker, second_times_last: Size = 0) -> Text {
-  second = Worker { work: 20ms, queued: 0s, finish: 20ms, times_last: second_times_last }
-  found = Diagnosis {
-    round_count: 10,
-    round_length: 40ms,
-    busy_micros: max(first.work, second.work).micros() * 10,
-    workers: [first, second],
-    processors: one_each(2),
-  }
-
+  found = diagnosis_of([first, busy(20ms, times_last: second_times_last)], 40ms)
   stragglers([11, 12], found).split_text("\n\n").list()[2..].join("\n")
 }
 
@@ -102,18 +96,7 @@ test "queueing isn't reported as time that's lost elsewhere" {
 }
 
 test "each worker's cause is listed, and only one with just a rival is said to keep its share" {
-  workers = [(10ms, 0s), (30ms, 0s), (10ms, 10ms), (30ms, 10ms)].map(((work, queued)) => {
-    Worker { work, queued, finish: work + queued, times_last: 0 }
-  })
-
-  found = Diagnosis {
-    round_count: 10,
-    round_length: 40ms,
-    busy_micros: 300_000,
-    workers,
-    processors: one_each(4),
-  }
-
+  found = diagnosis_of([busy(10ms), busy(30ms), busy(10ms, 10ms), busy(30ms, 10ms)], 40ms)
   expect workers_table([11, 12, 13, 14], found) == """
     worker  pid     work   queued  waiting  last  slowed by
          1   11  10.0 ms   0.0 ms  30.0 ms     0
@@ -144,10 +127,6 @@ fn report_of(
     watched,
     verdict.of(watched, present, block),
   )
-}
-
-fn simulation_of(works: [Int], barrier: Barrier = :plain) -> Messaging {
-  Messaging { rounds: [works.map(work => Load { work: 1ms * work })], barrier }
 }
 
 // Reports on workers with 100 rows each, one of which has a sleep of its own in every round.
@@ -322,8 +301,6 @@ fn Sleeper.work_before(self) -> Duration { 10us * @work * @percent }
 fn Sleeper.woke(self) -> Duration { @work_before() + 1ms * @length }
 fn Sleeper.finish(self) -> Duration { 1ms * (@work + @length) }
 
-const two_samples = 2500us
-
 fn finishes_near(time: Duration, finishes: [Duration]) -> Int {
   finishes.count(finish => (finish - time).abs() < two_samples)
 }
@@ -484,15 +461,7 @@ test "workers that only wait at their barrier get no warning about sleeps, howev
 }
 
 test "both warnings follow the estimate, and leave the rest of the report as it was" {
-  workers = [20ms, 50ms, 1ms].map(work => Worker { work, queued: 0s, finish: work, times_last: 0 })
-  found = Diagnosis {
-    round_count: 10,
-    round_length: 50ms,
-    busy_micros: 500_000,
-    workers,
-    processors: one_each(3),
-  }
-
+  found = diagnosis_of([busy(20ms), busy(50ms), busy(1ms)], 50ms)
   proposal = Proposal { widths: [11, 5, 14], works: List.filled(3, 24ms), round_length: 24ms }
   sleeps = SecondEstimate { round_length: 55100us, worker: 0 }
   plain = recommendation(found, :change([10, 10, 10], proposal, Warnings {}))
@@ -891,13 +860,9 @@ test "neighbors whose work varies by a tenth from step to step get no warning of
     others[worker] * if (Int(small_slabs) >> worker) % 2 == 1 { 25us } else { 1ms }
   })
 
-  var rng = random.new(seed)
-  rounds = List.filled_by(50, _ => {
-    (works + [50ms]).map(work => Load { work: work * (90 + rng.below(21)) / 100 })
-  })
-
-  frames = Messaging { rounds, barrier }.later_frames(2s, seed)
-  expect not neighbors_report(frames, rounds[0].map(_ => Rows(100))).contains(long_waits)
+  simulation = varying(works + [50ms], 10, barrier, seed)
+  frames = simulation.later_frames(2s, seed)
+  expect not neighbors_report(frames, simulation.rounds[0].map(_ => Rows(100))).contains(long_waits)
 }
 
 test "the warning of long waits only adds words, before the one about small slabs" {

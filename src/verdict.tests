@@ -1,16 +1,8 @@
 // Whole watches of workers that wait by passing messages.
-import ./lockstep { Load, drawn, placed_on, survey_of, totals_of }
-import ./messaging { Barrier, Messaging, OwnSleep, line_of, orders_of }
+import ./lockstep { Load, drawn, placed_on, survey_of, totals_of, two_samples }
+import ./messaging { Barrier, Messaging, OwnSleep, line_of, loads_of, orders_of, simulation_of }
 import ./recorded
 import ./sample { Frame }
-
-fn loads_of(works: [Int], unit: Duration = 1ms) -> List<Load> {
-  works.map(work => Load { work: unit * work })
-}
-
-fn simulation_of(works: [Int], barrier: Barrier?) -> Messaging {
-  Messaging { rounds: [loads_of(works)], barrier }
-}
 
 // Gives each worker 100 rows.
 fn watch(simulation: Messaging, length: Duration = 1s, seed: Int = 0) -> Verdict {
@@ -284,8 +276,6 @@ fn steps_of(works: [Int], percent: Int) -> List<Step> {
     Step { sends, wakes, resumes, finishes: resumes + 1ms * works[worker] - sends }
   })
 }
-
-const two_samples = 2500us
 
 fn Step.waits_through(self, time: Duration) -> Bool {
   @sends + two_samples < time < @resumes - two_samples or @finishes + two_samples < time

@@ -1,4 +1,5 @@
-import ./diagnosis { Worker }
+import ./diagnosis
+import ./findings { busy, diagnosis_of }
 import ./lockstep { drawn, one_each, totals_of }
 import ./survey { Tally, Timing }
 
@@ -43,15 +44,7 @@ test "the worker with the most time in such sleeps is named, however seldom it s
 test "the lowest number is named in a tie" { expect sleeper_among([(20ms, 10ms), (0s, 10ms)]) == 0 }
 
 fn is_named(work: Duration, queued: Duration, new_work: Duration) -> Bool {
-  workers: List<Worker> = [Worker { work, queued, finish: work + queued, times_last: 0 }]
-  found = Diagnosis {
-    round_count: 1,
-    round_length: 50ms,
-    busy_micros: 50_000,
-    workers,
-    processors: one_each(1),
-  }
-
+  found = diagnosis_of([busy(work, queued)], 50ms)
   small_slabs(found, Proposal { widths: [1], works: [new_work], round_length: 30ms }) == [0]
 }
 
@@ -67,9 +60,7 @@ test is_named {
 
 // Takes the length of a watch with 16 rounds of 50 ms.
 fn is_warned_in(length: Duration) -> Bool {
-  processors = one_each(2)
-  found = Diagnosis { round_count: 16, round_length: 50ms, busy_micros: 1, workers: [], processors }
-  is_much_left_out(found, length)
+  is_much_left_out(diagnosis_of([busy(50ms)], 50ms, round_count: 16), length)
 }
 
 test is_warned_in {
