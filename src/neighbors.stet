@@ -2,8 +2,8 @@
 //
 // They needn't start their steps together, so there are no shared wakeups to find rounds by. But
 // they keep pace, so a worker that waits in every round shows how many there were.
-import ./activity { Activity }
 import ./diagnosis { Diagnosis, Worker }
+import ./overview { Overview }
 import ./pace { Pace }
 import ./processors { Processors }
 import ./sample { Frame }
@@ -12,34 +12,26 @@ import ./survey { Doubt }
 // With fewer, the part of a round at each end of the watch would weigh too much.
 const min_rounds = 20
 
-pub type Totals {
-  last: Frame,
-  pub readonly length: Duration = 0s,
-  pub readonly frame_count: Size = 1,
-  pub readonly paces: List<Pace>,
-  pub readonly processors: Processors,
-}
-  claim @frame_count >= 1
-  claim @length >= 0s and every own in @paces { own.maybe_asleep <= @length }
+pub type Totals { pub readonly overview: Overview, pub readonly paces: List<Pace> }
+  claim every own in @paces { own.maybe_asleep <= @overview.length() }
 
 pub fn Totals.new(first: Frame, available: Processors) -> Totals {
-  Totals { last: first, paces: first.samples.map(_ => Pace.new()), processors: available }
+  Totals { overview: Overview.new(first, available), paces: first.samples.map(_ => Pace.new()) }
 }
 
 pub fn Totals.add(edit self, frame: Frame) {
-  require frame.samples.size == @paces.size, frame.at >= @last.at
+  require frame.samples.size == @paces.size, frame.at >= @overview.last.at
 
-  claim @last == frame and @frame_count == old @frame_count + 1
-  claim @length == old @length + (frame.at - (old @last).at)
+  claim @overview.last == frame and @overview.frame_count == (old @overview).frame_count + 1
+  claim @overview.length() == (old @overview).length() + (frame.at - (old @overview).last.at)
 
-  gap = frame.at - @last.at
-  for worker, after in frame.samples { @paces[worker].add(@last.samples[worker], after, gap) }
-  @length += gap
-  @frame_count += 1
-  @last = frame
+  gap = frame.at - @overview.last.at
+  for worker, after in frame.samples {
+    @paces[worker].add(@overview.last.samples[worker], after, gap)
+  }
+
+  @overview.add(frame)
 }
-
-pub fn Totals.activities(self) -> List<Activity> { @paces.map(each => each.done) }
 
 // The next six state NOTES.md's rules, with none of the code's constants.
 pub spec fn Totals.has_rounds(self, count: Int) -> Bool {
@@ -50,7 +42,7 @@ pub spec fn Totals.has_rounds(self, count: Int) -> Bool {
 // Even the busiest worker would have under five average gaps of work in each of `count` rounds.
 spec fn Totals.lacks_work_for(self, count: Int) -> Bool {
   every each in @paces {
-    each.done.work.micros() * (@frame_count - 1) < @length.micros() * 5 * count
+    each.done.work.micros() * (@overview.frame_count - 1) < @overview.length().micros() * 5 * count
   }
 }
 
@@ -66,7 +58,7 @@ spec fn Totals.messages_may_be_rounds(self, own: Pace) -> Bool {
 }
 
 pub spec fn Totals.is_idle(self, worker: Int) -> Bool {
-  @paces.get(worker) is some(own) and own.longest_sleep.micros() * 2 >= @length.micros()
+  @paces.get(worker) is some(own) and own.longest_sleep.micros() * 2 >= @overview.length().micros()
 }
 
 pub spec fn Totals.is_well_founded(self, count: Int) -> Bool {
@@ -88,8 +80,8 @@ fn Totals.most_work(self) -> Duration {
 fn Totals.spans_too_few_samples(self, count: Int) -> Bool {
   claim result == @lacks_work_for(count)
 
-  i128(@most_work().micros()) * (@frame_count - 1)
-    < i128(@length.micros()) * survey.min_gaps_per_round * count
+  i128(@most_work().micros()) * (@overview.frame_count - 1)
+    < i128(@overview.length().micros()) * survey.min_gaps_per_round * count
 }
 
 // About the most rounds that there can have been, if this worker shows that. A tiny slab's
@@ -98,7 +90,7 @@ fn Totals.spans_too_few_samples(self, count: Int) -> Bool {
 fn Totals.most_rounds_by(self, own: Pace) -> Int? {
   if own.message_work * 2 > own.done.work { return own.done.sleeps }
   if own.may_hide_stretches() { return own.stretches * 2 }
-  if own.asleep(@length) * 4 > @length { own.stretches } else { none }
+  if own.asleep(@overview.length()) * 4 > @overview.length() { own.stretches } else { none }
 }
 
 // Whether rounds that weren't counted could make them all too brief.
@@ -113,7 +105,7 @@ fn Totals.idle_workers(self) -> List<Size> {
 
   var idle = List<Size>()
   for worker, own in @paces {
-    if own.longest_sleep.micros() * 2 >= @length.micros() { idle.push(worker) }
+    if own.longest_sleep.micros() * 2 >= @overview.length().micros() { idle.push(worker) }
   }
 
   idle
@@ -156,13 +148,13 @@ pub spec fn Totals.are_averaged_in(self, found: Diagnosis) -> Bool {
   count = found.round_count
   @has_rounds(count)
     and count > 0
-    and found.round_length.micros() == @length.micros() / count
+    and found.round_length.micros() == @overview.length().micros() / count
     and found.workers.size == @paces.size
     and every index, worker in found.workers {
       own = @paces[index]
       worker.work.micros() == own.done.work.micros() / count
         and worker.queued.micros() == own.done.queued.micros() / count
-        and found.waiting_micros(index) == own.asleep_micros(@length) / count
+        and found.waiting_micros(index) == own.asleep_micros(@overview.length()) / count
     }
 }
 
@@ -174,11 +166,11 @@ pub fn Totals.diagnosis(self) -> Diagnosis {
   claim result.average_round().busy_time.micros() * result.round_count == result.busy_micros
 
   count = @round_count()
-  round_length = @length / count
+  round_length = @overview.length() / count
   workers = @paces.map(own => Worker {
     work: own.done.work / count,
     queued: own.done.queued / count,
-    finish: round_length - own.asleep(@length) / count,
+    finish: round_length - own.asleep(@overview.length()) / count,
     times_last: 0,
   })
 
@@ -189,6 +181,6 @@ pub fn Totals.diagnosis(self) -> Diagnosis {
     busy_micros: (@most_work() / count).micros() * count,
     shared_wait: round_length - latest,
     workers,
-    processors: @processors,
+    processors: @overview.processors,
   }
 }

@@ -76,7 +76,7 @@ test "brief rounds are refused even if only some of them are counted" {
   // These stretches mostly pass for messages, and those heavy workers take turns at waiting.
   works: List<Duration> = each([900us, 900us, 3ms], [200us, 3500us, 3500us])
   watched = totals_of(varying(works, 10, none).later_frames(1s, after: 50ms))
-  expect watched.length / watched.round_count() > 6ms
+  expect watched.overview.length() / watched.round_count() > 6ms
   expect watched.doubt() == :too_brief
 }
 

@@ -4,6 +4,7 @@ import ./activity { Activity }
 import ./advice { Proposal }
 import ./diagnosis { Cause, Diagnosis }
 import ./neighbors { Totals }
+import ./overview { Overview }
 import ./slabs { Rows }
 import ./survey { Doubt, Survey }
 import ./verdict { Advice, Verdict }
@@ -15,9 +16,9 @@ fn percent(part: Duration, whole: Duration) -> Text {
   "{(100.0 * part.float_seconds() / whole.float_seconds()).to_fixed(0)}%"
 }
 
-fn heading(pids: [Int], length: Duration, frame_count: Size) -> Text {
-  seconds = length.float_seconds().to_fixed(1)
-  samples = frame_count.with_noun("sample", "samples")
+fn heading(pids: [Int], watched: Overview) -> Text {
+  seconds = watched.length().float_seconds().to_fixed(1)
+  samples = watched.frame_count.with_noun("sample", "samples")
   "Watched {pids.size} workers for {seconds} s ({samples} of each).\n"
 }
 
@@ -287,19 +288,19 @@ fn coverage_warning(found: Diagnosis, given: Advice, length: Duration) -> Text {
 
 pub fn write(pids: [Int], watched: Survey, outcome: Verdict) -> Text {
   body = match outcome {
-    :unclear(doubt) => unclear(pids, watched.activities(), doubt)
+    :unclear(doubt) => unclear(pids, watched.overview.activities(), doubt)
     :clear(found, given) => "{stragglers(pids, found)}\n{recommendation(found, given)}"
-      + coverage_warning(found, given, watched.length())
+      + coverage_warning(found, given, watched.overview.length())
   }
 
-  heading(pids, watched.length(), watched.frame_count) + body
+  heading(pids, watched.overview) + body
 }
 
 pub fn write_neighbors(pids: [Int], watched: Totals, outcome: Verdict) -> Text {
   body = match outcome {
-    :unclear(doubt) => unclear(pids, watched.activities(), doubt)
+    :unclear(doubt) => unclear(pids, watched.overview.activities(), doubt)
     :clear(found, given) => "{sources_of_delay(pids, found)}\n{recommendation(found, given)}"
   }
 
-  heading(pids, watched.length, watched.frame_count) + body
+  heading(pids, watched.overview) + body
 }

@@ -1,5 +1,6 @@
 // Decides whether the rounds that were found can be trusted, and adds up those that can.
 import ./activity { Activity }
+import ./overview { Overview }
 import ./processors { Processors }
 import ./rounds { Round, Tracker }
 import ./sample { Frame }
@@ -125,10 +126,7 @@ pub type Doubt =
 pub type Finding = clear(Rounds) | unclear(Doubt)
 
 pub type Survey {
-  first: Frame,
-  last: Frame,
-  pub readonly frame_count: Size = 1,
-  pub readonly processors: Processors,
+  pub readonly overview: Overview,
   tracker: Tracker,
   clear: Rounds,
   has_any_round: Bool = false,
@@ -156,9 +154,7 @@ pub type Survey {
 pub fn Survey.new(first: Frame, available: Processors) -> Survey {
   workers = first.samples.size
   Survey {
-    first,
-    last: first,
-    processors: available,
+    overview: Overview.new(first, available),
     tracker: Tracker.new(first),
     clear: Rounds { timings: [], with_sleeps: [], tallies: List.filled(workers, Tally {}) },
     sleeps: List.filled(workers, 0),
@@ -166,8 +162,7 @@ pub fn Survey.new(first: Frame, available: Processors) -> Survey {
 }
 
 pub fn Survey.add(edit self, frame: Frame) {
-  @last = frame
-  @frame_count += 1
+  @overview.add(frame)
   spec before = @found
   ended = @tracker.add(frame)
   for round in ended { @add_round(round) }
@@ -247,20 +242,15 @@ fn Rounds.add(edit self, round: Round) {
   }
 }
 
-pub fn Survey.length(self) -> Duration { @last.at - @first.at }
-
-// What each worker did during the whole watch, whether or not that was in rounds.
-pub fn Survey.activities(self) -> List<Activity> { activity.between(@first, @last) }
-
 // The next seven state NOTES.md's rules for a whole watch, with none of the code's constants.
 pub spec fn Survey.hardly_slept(self, worker: Int) -> Bool {
-  @first.samples.get(worker) is some(before)
-    and @last.samples.get(worker) is some(after)
+  @overview.first.samples.get(worker) is some(before)
+    and @overview.last.samples.get(worker) is some(after)
     and (after.sleeps - before.sleeps) * 10 < @clear.timings.size
 }
 
 pub spec fn Survey.has_two_sleepless(self) -> Bool {
-  any later in 0..@first.samples.size {
+  any later in 0..@overview.first.samples.size {
     @hardly_slept(later) and any earlier in 0..later { @hardly_slept(earlier) }
   }
 }
@@ -283,7 +273,7 @@ spec fn Survey.is_mostly_disorderly(self) -> Bool {
   @has_any_round
     and not @is_mostly_clear()
     and @disorderly_work > @brief_work
-    and @median_sleeps() * 2 <= @frame_count
+    and @median_sleeps() * 2 <= @overview.frame_count
 }
 
 spec fn Survey.is_adrift(self) -> Bool {
@@ -295,11 +285,14 @@ const max_rounds_per_sleep = 10
 
 fn Survey.sleepless_workers(self) -> List<Size> {
   claim every worker in result { @hardly_slept(worker) }
-  claim every worker in 0..@first.samples.size { result.has(worker) == @hardly_slept(worker) }
+  claim every worker in 0..@overview.first.samples.size {
+    result.has(worker) == @hardly_slept(worker)
+  }
+
   claim (result.size >= 2) == @has_two_sleepless()
 
   var named = List<Size>()
-  for worker, done in @activities() {
+  for worker, done in @overview.activities() {
     invariant every each in named { each < worker and @hardly_slept(each) }
     invariant every each in 0..worker { named.has(each) == @hardly_slept(each) }
     invariant named.size < 2 or named[0] < named[1]
@@ -324,7 +317,9 @@ pub fn Survey.doubt(self) -> Doubt? {
       and not @is_adrift()
       and @has_two_sleepless()
       and (every worker in named { @hardly_slept(worker) })
-      and every worker in 0..@first.samples.size { named.has(worker) == @hardly_slept(worker) }
+      and every worker in 0..@overview.first.samples.size {
+        named.has(worker) == @hardly_slept(worker)
+      }
   }
 
   // Workers are said to wake at different times if, and only if, one of two signs shows it.
@@ -343,7 +338,7 @@ pub fn Survey.doubt(self) -> Doubt? {
   typical_sleeps = @sleeps.sorted()[@sleeps.size / 2]
   if @clear.timings.is_empty() or @clear_work < (@brief_work + @disorderly_work) * 2 {
     // Workers that wake between most samples would seem out of step, whether or not they are.
-    is_disorderly = @disorderly_work > @brief_work and typical_sleeps * 2 <= @frame_count
+    is_disorderly = @disorderly_work > @brief_work and typical_sleeps * 2 <= @overview.frame_count
     return if is_disorderly { :not_in_lockstep } else { :too_brief }
   }
 

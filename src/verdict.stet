@@ -67,9 +67,9 @@ pub fn of(watched: Survey, widths: List<Rows>?, block: Rows = 1) -> Verdict {
 
   // Neither estimate needs more processor time than the workers' processors have.
   claim if result is :clear(_, :change(_, proposal, warned)) {
-    watched.processors.have_time_for(proposal.works, proposal.round_length.micros())
+    watched.overview.processors.have_time_for(proposal.works, proposal.round_length.micros())
       and if warned.sleeps is some(second) {
-        watched.processors.have_time_for(proposal.works, second.round_length.micros())
+        watched.overview.processors.have_time_for(proposal.works, second.round_length.micros())
       }
   }
 
@@ -95,7 +95,7 @@ pub fn of(watched: Survey, widths: List<Rows>?, block: Rows = 1) -> Verdict {
   match watched.finding() {
     :unclear(doubt) => :unclear(doubt)
     :clear(rounds) => {
-      found = diagnosis.of(rounds, watched.processors)
+      found = diagnosis.of(rounds, watched.overview.processors)
       present = widths else return :clear(found, :needs_widths)
       proposal = advice.propose(found, rounds.timings, present, block)
         else return :clear(found, :keep(block))
@@ -163,7 +163,7 @@ pub fn of_neighbors(watched: Totals, widths: List<Rows>?, block: Rows = 1) -> Ve
   claim if result is :clear(found, :change(_, proposal, _)) { proposal.is_longest_need(found) }
 
   claim if result is :clear(_, :change(_, proposal, _)) {
-    watched.processors.have_time_for(proposal.works, proposal.round_length.micros())
+    watched.overview.processors.have_time_for(proposal.works, proposal.round_length.micros())
   }
 
   // Neither the time that a worker loses to a disk, nor the least waiting, is promised as a saving.
