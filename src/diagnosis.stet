@@ -6,14 +6,19 @@ pub type Cause = nothing | more_work | competition | both
 
 // One worker's average round. `finish` is when it would have reached the barrier, if it had never
 // waited for the others on the way.
-pub data Worker { work: Duration, queued: Duration, finish: Duration, times_last: Size }
+pub data Worker { work: Duration, queued: Duration, finish: Duration }
 
 // The time before its finish in which a worker is neither working nor queued, as in its own sleep.
 pub spec fn Worker.own_micros(self) -> Int {
   @finish.micros() - @work.micros() - max(@queued.micros(), 0)
 }
 
+// What the workers wait for. Only in lockstep are the rounds seen one by one, and so only there is
+// it known how often each worker was last.
+pub type Pacing = lockstep(times_last: List<Size>) | neighbors
+
 pub data Diagnosis {
+  pacing: Pacing,
   round_count: Size,
   round_length: Duration,
   busy_micros: Int,            // the busy time of all the rounds together
@@ -39,12 +44,13 @@ pub spec fn Diagnosis.describes(self, rounds: Rounds) -> Bool {
     and @round_length.micros() == rounds.timings.sum(timing => timing.length.micros()) / count
     and @busy_micros == rounds.timings.sum(timing => timing.busy_time.micros())
     and @shared_wait.micros() == rounds.timings.sum(timing => timing.shared_wait().micros()) / count
+    and @pacing is :lockstep(times_last)
+    and times_last == rounds.tallies.map(tally => tally.times_last)
     and @workers.size == rounds.tallies.size
     and every i, worker in @workers {
       worker.work.micros() == rounds.tallies[i].work.micros() / count
         and worker.queued.micros() == rounds.tallies[i].queued.micros() / count
         and worker.finish.micros() == rounds.timings.sum(timing => timing.finish_micros(i)) / count
-        and worker.times_last == rounds.tallies[i].times_last
     }
 }
 
@@ -58,13 +64,13 @@ pub fn of(rounds: Rounds, available: Processors) -> Diagnosis {
     work: rounds.tallies[worker].work / count,
     queued: rounds.tallies[worker].queued / count,
     finish: average(rounds.timings.map(timing => timing.finishes[worker])),
-    times_last: rounds.tallies[worker].times_last,
   })
 
   round_length = average(rounds.timings.map(timing => timing.length))
   busy_micros = rounds.timings.sum(timing => timing.busy_time.micros())
   shared_wait = average(rounds.timings.map(timing => timing.shared_wait()))
   Diagnosis {
+    pacing: :lockstep(rounds.tallies.map(tally => tally.times_last)),
     round_count: count,
     round_length,
     busy_micros,
@@ -143,44 +149,6 @@ pub fn Diagnosis.cause(self, worker: Size) -> Cause {
   cause_of(@workers[worker], @average_work())
 }
 
-// Returns the worker that's most often last, and then any others that are last in a quarter of the
-// rounds for a known cause. It's empty if all the workers always finished together.
-pub fn Diagnosis.stragglers(self) -> List<Size> {
-  // Nobody is named who was never last, and somebody is named if anybody ever was.
-  claim every index in result { index < @workers.size and @workers[index].times_last > 0 }
-  claim result.is_empty() == every worker in @workers { worker.times_last == 0 }
-
-  claim if result.first() is some(first) {
-    every worker in @workers { worker.times_last <= @workers[first].times_last }
-  }
-
-  claim every index, worker in @workers {
-    if worker.times_last > 0 and result.first() != index {
-      result.has(index)
-        == (worker.times_last * 4 >= @round_count
-          and (worker.has_rival() or worker.has_more_work(@average_micros())))
-    }
-  }
-
-  var ranked = List<Size>()
-  for index, worker in @workers {
-    if worker.times_last > 0 { ranked.push(index) }
-  }
-
-  ranked.sort_by(index => -@workers[index].times_last)
-  prove every index, worker in @workers {
-    if worker.times_last > 0 { ranked.has(index) }
-  }
-
-  named = ranked.filter(index => {
-    is_often_last = @workers[index].times_last * 4 >= @round_count
-    index == ranked[0] or (is_often_last and @cause(index) is not :nothing)
-  })
-
-  prove named.first() == ranked.first()
-  named
-}
-
 // Where the rounds weren't seen one by one, an estimate replays this in their place.
 pub fn Diagnosis.average_round(self) -> Timing {
   require @round_count > 0
@@ -192,6 +160,54 @@ pub fn Diagnosis.average_round(self) -> Timing {
     busy_time: @busy_micros / @round_count * 1us,
     finishes: @workers.map(worker => worker.finish),
   }
+}
+
+// Returns the workers that everyone waits for, beginning with the one that matters most.
+pub fn Diagnosis.stragglers(self) -> List<Size> {
+  match @pacing {
+    :lockstep(times_last) => @most_often_last(times_last)
+    :neighbors => @sources_of_delay()
+  }
+}
+
+// Returns the worker that's most often last, and then any others that are last in a quarter of the
+// rounds for a known cause. It's empty if all the workers always finished together.
+fn Diagnosis.most_often_last(self, times_last: [Size]) -> List<Size> {
+  require times_last.size == @workers.size
+
+  // Nobody is named who was never last, and somebody is named if anybody ever was.
+  claim every index in result { index < @workers.size and times_last[index] > 0 }
+  claim result.is_empty() == every times in times_last { times == 0 }
+
+  claim if result.first() is some(first) {
+    every times in times_last { times <= times_last[first] }
+  }
+
+  claim every index, worker in @workers {
+    if times_last[index] > 0 and result.first() != index {
+      result.has(index)
+        == (times_last[index] * 4 >= @round_count
+          and (worker.has_rival() or worker.has_more_work(@average_micros())))
+    }
+  }
+
+  var ranked = List<Size>()
+  for index, times in times_last {
+    if times > 0 { ranked.push(index) }
+  }
+
+  ranked.sort_by(index => -times_last[index])
+  prove every index, times in times_last {
+    if times > 0 { ranked.has(index) }
+  }
+
+  named = ranked.filter(index => {
+    is_often_last = times_last[index] * 4 >= @round_count
+    index == ranked[0] or (is_often_last and @cause(index) is not :nothing)
+  })
+
+  prove named.first() == ranked.first()
+  named
 }
 
 pub spec fn Diagnosis.waiting_micros(self, index: Int) -> Int {
@@ -206,7 +222,7 @@ pub spec fn Diagnosis.shares_least_waiting(self) -> Bool {
 // Among workers that wait only for their neighbors, one that passes a delay along waits for it
 // first. So this returns the worker that waits least, and then any others that wait about as little
 // for a known cause.
-pub fn Diagnosis.sources_of_delay(self) -> List<Size> {
+fn Diagnosis.sources_of_delay(self) -> List<Size> {
   require @round_length >= 0s
 
   claim result.first() is some(first)

@@ -54,8 +54,8 @@ test cause_beside_20ms {
 }
 
 fn stragglers_of(times_last: [Size], queued: Duration = 1ms) -> List<Size> {
-  workers = times_last.map(times => Worker { work: 1ms, queued, finish: 1ms, times_last: times })
-  diagnosis_of(workers, 1ms, round_count: 100).stragglers()
+  workers = times_last.map(_ => busy(1ms, queued))
+  diagnosis_of(workers, 1ms, :lockstep(times_last), round_count: 100).stragglers()
 }
 
 test "several workers may take turns at being last" {
@@ -71,16 +71,15 @@ test "even workers aren't all called stragglers" {
 test "two slabs that are equally heavy are both stragglers" {
   found = diagnose([(20, 0), (40, 0), (40, 0), (20, 0)], handover: 10us)
   expect found.stragglers() == [1, 2]
-  expect found.workers[1].times_last == found.round_count
+  expect findings.times_last(found)[1] == found.round_count
 }
 
 // Takes each worker's work, queueing and waiting, in a round of 50 ms.
 fn sources_among(loads: [(Duration, Duration, Duration)]) -> List<Size> {
-  workers = loads.map(((work, queued, waiting)) => {
-    Worker { work, queued, finish: 50ms - waiting, times_last: 0 }
-  })
+  workers =
+    loads.map(((work, queued, waiting)) => { Worker { work, queued, finish: 50ms - waiting } })
 
-  diagnosis_of(workers, 50ms).sources_of_delay()
+  diagnosis_of(workers, 50ms, :neighbors).stragglers()
 }
 
 test "the worker that waits least is named first, and the lowest number in a tie" {

@@ -1,6 +1,7 @@
 // Made-up simulations, and what the kernel would say about them, for the other tests to watch.
 import random
 import ./neighbors { Totals }
+import ./observations { Observations }
 import ./processors { Allowed, Processors }
 import ./sample { Frame, Sample }
 import ./survey { Survey }
@@ -106,15 +107,24 @@ pub fn one_each(workers: Size) -> Processors {
   placed_on(List.filled_by(workers, worker => List.filled(1, Int(worker))))
 }
 
-// In these two, each worker has its own processor unless `available` says otherwise.
-pub fn survey_of(frames: [Frame], available: Processors? = none) -> Survey {
-  var found = Survey.new(frames[0], available else one_each(frames[0].samples.size))
-  for frame in frames[1..] { found.add(frame) }
+// Each worker has its own processor, unless `available` says otherwise.
+pub fn observe(
+  frames: [Frame],
+  available: Processors? = none,
+  are_neighbors: Bool = false,
+) -> Observations {
+  placed = available else one_each(frames[0].samples.size)
+  var watched = Observations.new(frames[0], placed, are_neighbors)
+  for frame in frames[1..] { watched.add(frame) }
+  watched
+}
+
+pub fn survey_of(frames: [Frame]) -> Survey {
+  :lockstep(found) = observe(frames) else panic("it's a watch of lockstep")
   found
 }
 
-pub fn totals_of(frames: [Frame], available: Processors? = none) -> Totals {
-  var found = Totals.new(frames[0], available else one_each(frames[0].samples.size))
-  for frame in frames[1..] { found.add(frame) }
+pub fn totals_of(frames: [Frame]) -> Totals {
+  :neighbors(found) = observe(frames, are_neighbors: true) else panic("it's a watch of neighbors")
   found
 }

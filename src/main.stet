@@ -5,13 +5,12 @@
 import cli
 import io
 import sockets
-import ./neighbors { Totals }
+import ./observations { Observations }
 import ./processors { Processors }
 import ./report
 import ./sample { Frame }
 import ./slabs { Rows }
-import ./survey { Survey }
-import ./verdict { Verdict }
+import ./verdict
 import ./watch { Pid }
 
 // Watches the workers of a lockstep simulation, and reports who everyone waits for.
@@ -78,63 +77,31 @@ fn watch_until_signal(options: Options, handle: fn(Frame, Processors)) {
   }
 }
 
-fn run_lockstep(options: Options) -> Verdict {
-  // What's reported is the verdict on this watch, and on the widths that the user gave.
+// Returns 0 if the rounds could be judged, and otherwise 1.
+fn run(options: Options) -> u8 {
+  // What's reported is the verdict on a watch of the kind that was asked for, and on the widths
+  // that the user gave.
   claim before report.write(pids, reported, given) {
     pids == options.pids
+      and (reported is :neighbors(_)) == options.neighbors
       and verdict.of(reported, options.widths?.rows, options.block else 1) returned given
   }
 
+  // Both exit codes come with a report.
   claim if succeeds { report.write returned _ and io.write_stdout returned _ }
 
-  var so_far: Survey? = none
+  var so_far: Observations? = none
   watch_until_signal(options, (frame, available) => {
     if edit so_far is some(started) {
       started.add(frame)
     } else {
-      so_far = Survey.new(frame, available)
+      so_far = Observations.new(frame, available, options.neighbors)
     }
   })
 
   watched = so_far else panic("a watch that isn't refused has a frame")
   outcome = verdict.of(watched, options.widths?.rows, options.block else 1)
   io.write_stdout(report.write(options.pids, watched, outcome))
-  outcome
-}
-
-fn run_neighbors(options: Options) -> Verdict {
-  claim before report.write_neighbors(pids, reported, given) {
-    pids == options.pids
-      and verdict.of_neighbors(reported, options.widths?.rows, options.block else 1) returned given
-  }
-
-  claim if succeeds {
-    report.write_neighbors returned _ and io.write_stdout returned _
-  }
-
-  var so_far: Totals? = none
-  watch_until_signal(options, (frame, available) => {
-    if edit so_far is some(started) {
-      started.add(frame)
-    } else {
-      so_far = Totals.new(frame, available)
-    }
-  })
-
-  watched = so_far else panic("a watch that isn't refused has a frame")
-  outcome = verdict.of_neighbors(watched, options.widths?.rows, options.block else 1)
-  io.write_stdout(report.write_neighbors(options.pids, watched, outcome))
-  outcome
-}
-
-// Returns 0 if the rounds could be judged, and otherwise 1.
-fn run(options: Options) -> u8 {
-  // Both exit codes come with a report, of the kind that was asked for.
-  claim if succeeds {
-    if options.neighbors { run_neighbors returned _ } else { run_lockstep returned _ }
-  }
-
-  outcome = if options.neighbors { run_neighbors(options) } else { run_lockstep(options) }
   if outcome is :unclear(_) { 1 } else { 0 }
 }
 

@@ -158,10 +158,10 @@ pub spec fn Totals.are_averaged_in(self, found: Diagnosis) -> Bool {
     }
 }
 
-// A worker's finish is when it would be done if it waited only at the end of the round. Nobody is
-// counted as last, and the wait that they all share is the least that any of them has.
+// A worker's finish is when it would be done if it waited only at the end of the round. The wait
+// that they all share is the least that any of them has.
 pub fn Totals.diagnosis(self) -> Diagnosis {
-  claim @are_averaged_in(result) and result.shares_least_waiting()
+  claim result.pacing is :neighbors and @are_averaged_in(result) and result.shares_least_waiting()
   claim every worker in result.workers { 0s <= worker.finish <= result.round_length }
   claim result.average_round().busy_time.micros() * result.round_count == result.busy_micros
 
@@ -171,11 +171,11 @@ pub fn Totals.diagnosis(self) -> Diagnosis {
     work: own.done.work / count,
     queued: own.done.queued / count,
     finish: round_length - own.asleep(@overview.length()) / count,
-    times_last: 0,
   })
 
   latest = workers.map(worker => worker.finish).max() else panic("a watch has workers")
   Diagnosis {
+    pacing: :neighbors,
     round_count: count,
     round_length,
     busy_micros: (@most_work() / count).micros() * count,

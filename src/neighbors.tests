@@ -123,12 +123,12 @@ test "each figure is the whole watch's total, divided by the number of rounds" {
 test "just the heaviest of four slabs is named, in any order" {
   works = each(orders_of([20, 30, 40, 50]))
   found = diagnose(Messaging { ..line_of(works), is_ring: each(false, true) })
-  expect found.sources_of_delay().map(worker => works[worker]) == [50]
+  expect found.stragglers().map(worker => works[worker]) == [50]
 }
 
 test "a worker that loses its time to a disk is named, and not a heavier one that waits for it" {
   frames = drawn(["######....".repeat(30), "##DDDDDD##".repeat(30)])
-  expect totals_of(frames).diagnosis().sources_of_delay() == [1]
+  expect totals_of(frames).diagnosis().stragglers() == [1]
 }
 
 type WorkMs = Int where 4 <= it <= 46
@@ -159,6 +159,6 @@ test "the worker that's named is where the delay starts, however it's passed alo
   watched = totals_of(simulation.later_frames(1200ms, seed, after: 4s))
   expect watched.doubt() is none
   found = watched.diagnosis()
-  expect found.sources_of_delay() == [slow]
+  expect found.stragglers() == [slow]
   expect (found.cause(slow) is :competition | :both) == has_rival
 }

@@ -3,10 +3,10 @@ import unicode
 import ./activity { Activity }
 import ./advice { Proposal }
 import ./diagnosis { Cause, Diagnosis }
-import ./neighbors { Totals }
+import ./observations { Observations }
 import ./overview { Overview }
 import ./slabs { Rows }
-import ./survey { Doubt, Survey }
+import ./survey { Doubt }
 import ./verdict { Advice, Verdict }
 import ./warnings { SecondEstimate }
 
@@ -72,30 +72,30 @@ table label(cause: Cause) -> Str {
   :both        => "more work and competition"
 }
 
-const last_column = 5
-
-fn workers_table(pids: [Int], found: Diagnosis, has_last: Bool = true) -> Text {
-  var rows: List<List<Text>> = [["worker", "pid", "work", "queued", "waiting", "last", "slowed by"]]
+fn workers_table(pids: [Int], found: Diagnosis) -> Text {
+  var titles: List<Text> = ["worker", "pid", "work", "queued", "waiting"]
+  if found.pacing is :lockstep(_) { titles.push("last") }
+  var rows: List<List<Text>> = [titles + ["slowed by"]]
   for index, worker in found.workers {
-    rows.push([
+    var row: List<Text> = [
       "{index + 1}",
       "{pids[index]}",
       milliseconds(worker.work),
       milliseconds(worker.queued),
       milliseconds(found.round_length - worker.finish),
-      "{worker.times_last}",
-      label(found.cause(index)),
-    ])
+    ]
+
+    if found.pacing is :lockstep(times_last) { row.push("{times_last[index]}") }
+    row.push(label(found.cause(index)))
+    rows.push(row)
   }
 
-  if has_last { return unicode.format_table(rows, [:right; 6]) }
-  for edit row in rows { row.remove(last_column) }
-  unicode.format_table(rows, [:right; 5])
+  unicode.format_table(rows, titles.map(_ => unicode.Align.right))
 }
 
-fn average_round(pids: [Int], found: Diagnosis, has_last: Bool) -> Text {
+fn average_round(pids: [Int], found: Diagnosis) -> Text {
   "Saw {found.round_count} rounds of {milliseconds(found.round_length)}. In the average round:\n\n"
-    + workers_table(pids, found, has_last)
+    + workers_table(pids, found)
 }
 
 fn is_worth_saying(time: Duration, found: Diagnosis) -> Bool { time > found.round_length / 10 }
@@ -118,57 +118,61 @@ fn reason(found: Diagnosis, index: Size) -> Text {
   if is_worth_saying(elsewhere, found) { "{cause}\nIt also {lost}." } else { cause }
 }
 
-// Samples can't tell a slow barrier from a sleep at the very end of a worker's step.
-fn shared_wait(found: Diagnosis) -> Text {
-  if not is_worth_saying(found.shared_wait, found) { return "" }
-  """
+// Says how it's known that the others wait for this worker.
+fn evidence(pids: [Int], found: Diagnosis, index: Size, is_first: Bool) -> Text {
+  worker = "worker {index + 1} (pid {pids[index]})"
+  match found.pacing {
+    :lockstep(times_last) => {
+      times = times_last[index]
+      lead = if times * 2 > found.round_count {
+        "Everyone waits for"
+      } else {
+        "Some rounds wait for"
+      }
 
-    All of them then wait for {milliseconds(found.shared_wait)} a round. Unless your barrier takes that long, the real
-    straggler is a worker that sleeps at the end of its step, or a process that you didn't name,
-    and new slabs may save less than is estimated, or nothing.
-
-    """
+      "{lead} {worker}, last in {times} of {found.round_count} rounds."
+    }
+    :neighbors => {
+      how_much = if is_first { "least" } else { "about as little" }
+      waiting = milliseconds(found.round_length - found.workers[index].finish)
+      "Everyone waits for {worker}, which waits {how_much}: {waiting} a round."
+    }
+  }
 }
 
 fn stragglers(pids: [Int], found: Diagnosis) -> Text {
-  var text = average_round(pids, found, has_last: true)
-  slowest = found.stragglers()
-  if slowest.is_empty() {
-    text += "\nThe workers finish too close together to tell who is last.\n"
+  named = found.stragglers()
+  if named.is_empty() {
+    return "\nThe workers finish too close together to tell who is last.\n"
   }
 
-  for index in slowest {
-    times = found.workers[index].times_last
-    lead = if times * 2 > found.round_count { "Everyone waits for" } else { "Some rounds wait for" }
-    text += "\n{lead} worker {index + 1} (pid {pids[index]}), last in {times} of {found.round_count} rounds.\n"
-    text += "{reason(found, index)}\n"
+  var text = ""
+  for place, index in named {
+    text += "\n{evidence(pids, found, index, is_first: place == 0)}\n{reason(found, index)}\n"
   }
 
-  text + shared_wait(found)
+  text
 }
 
-// A worker's own sleep looks just like a wait for a neighbor.
-fn least_waiting(found: Diagnosis) -> Text {
+fn shared_wait_warning(found: Diagnosis) -> Text {
   if not is_worth_saying(found.shared_wait, found) { return "" }
-  """
+  wait = milliseconds(found.shared_wait)
+  match found.pacing {
+    :lockstep(_) => """
 
-    All of them then wait for {milliseconds(found.shared_wait)} a round. Unless your messages take that long,
-    the real straggler may be another: a worker that sleeps for reasons of its own, or a process
-    that you didn't name. New slabs may then save less than is estimated, or nothing.
+      All of them then wait for {wait} a round. Unless your barrier takes that long, the real
+      straggler is a worker that sleeps at the end of its step, or a process that you didn't name,
+      and new slabs may save less than is estimated, or nothing.
 
-    """
-}
+      """
+    :neighbors => """
 
-fn sources_of_delay(pids: [Int], found: Diagnosis) -> Text {
-  var text = average_round(pids, found, has_last: false)
-  for place, index in found.sources_of_delay() {
-    how_much = if place == 0 { "least" } else { "about as little" }
-    waiting = milliseconds(found.round_length - found.workers[index].finish)
-    text += "\nEveryone waits for worker {index + 1} (pid {pids[index]}), which waits {how_much}: {waiting} a round.\n"
-    text += "{reason(found, index)}\n"
+      All of them then wait for {wait} a round. Unless your messages take that long,
+      the real straggler may be another: a worker that sleeps for reasons of its own, or a process
+      that you didn't name. New slabs may then save less than is estimated, or nothing.
+
+      """
   }
-
-  text + least_waiting(found)
 }
 
 fn slabs_table(present: [Rows], proposal: Proposal) -> Text {
@@ -268,7 +272,7 @@ fn recommendation(found: Diagnosis, given: Advice) -> Text {
         + sharing(found)
         + "A round would take about {milliseconds(proposal.round_length)}, a saving of {saving}.\n"
         + sleep_warning(found, warned.sleeps)
-        + (if warned.assumes_only_waits { assumption } else { "" })
+        + (if found.pacing is :neighbors { assumption } else { "" })
         + long_wait_warning(warned.long_waits)
         + small_slab_warning(warned.small_slabs)
     }
@@ -277,7 +281,7 @@ fn recommendation(found: Diagnosis, given: Advice) -> Text {
 
 // Unlike the other warnings, this doesn't need proposed slabs.
 fn coverage_warning(found: Diagnosis, given: Advice, length: Duration) -> Text {
-  if not warnings.is_much_left_out(found, length) { return "" }
+  if found.pacing is :neighbors or not warnings.is_much_left_out(found, length) { return "" }
   covered = percent(found.round_length * found.round_count, length)
   text =
     "\nThose rounds cover only {covered} of the watch, and the real straggler may be in the rest.\n"
@@ -286,21 +290,16 @@ fn coverage_warning(found: Diagnosis, given: Advice, length: Duration) -> Text {
   text + "If the rest stays as it is, the saving is {percent(saved, length)}.\n"
 }
 
-pub fn write(pids: [Int], watched: Survey, outcome: Verdict) -> Text {
+pub fn write(pids: [Int], watched: Observations, outcome: Verdict) -> Text {
+  whole = watched.overview()
   body = match outcome {
-    :unclear(doubt) => unclear(pids, watched.overview.activities(), doubt)
-    :clear(found, given) => "{stragglers(pids, found)}\n{recommendation(found, given)}"
-      + coverage_warning(found, given, watched.overview.length())
+    :unclear(doubt) => unclear(pids, whole.activities(), doubt)
+    :clear(found, given) => average_round(pids, found)
+      + stragglers(pids, found)
+      + shared_wait_warning(found)
+      + "\n{recommendation(found, given)}"
+      + coverage_warning(found, given, whole.length())
   }
 
-  heading(pids, watched.overview) + body
-}
-
-pub fn write_neighbors(pids: [Int], watched: Totals, outcome: Verdict) -> Text {
-  body = match outcome {
-    :unclear(doubt) => unclear(pids, watched.overview.activities(), doubt)
-    :clear(found, given) => "{sources_of_delay(pids, found)}\n{recommendation(found, given)}"
-  }
-
-  heading(pids, watched.overview) + body
+  heading(pids, whole) + body
 }

@@ -1,7 +1,7 @@
 import ./diagnosis { Worker }
 import ./findings { busy, diagnosis_of }
 import ./lockstep {
-  Load, drawn, of_ms, one_each, placed_on, sample_times, survey_of, totals_of, two_samples,
+  Load, drawn, observe, of_ms, one_each, placed_on, sample_times, survey_of, totals_of, two_samples,
 }
 import ./messaging { Barrier, Messaging, OwnSleep, line_of, simulation_of, varying }
 import ./processors { Processors }
@@ -10,13 +10,12 @@ import ./sample { Frame }
 import ./warnings { Warnings }
 
 // Reports on 10 rounds of 40 ms, in which the second worker has 20 ms of work and nothing else.
-fn conclusion(first: Worker, second_times_last: Size = 0) -> Text {
-  found = diagnosis_of([first, busy(20ms, times_last: second_times_last)], 40ms)
-  stragglers([11, 12], found).split_text("\n\n").list()[2..].join("\n")
+fn conclusion(first: Worker, times_last: List<Size>) -> Text {
+  stragglers([11, 12], diagnosis_of([first, busy(20ms)], 40ms, :lockstep(times_last))).trim_start()
 }
 
 test "a straggler with both causes" {
-  expect conclusion(Worker { work: 30ms, queued: 10ms, finish: 40ms, times_last: 10 }) == """
+  expect conclusion(Worker { work: 30ms, queued: 10ms, finish: 40ms }, [10, 0]) == """
     Everyone waits for worker 1 (pid 11), last in 10 of 10 rounds.
     It has more work: 20% above the average.
     It also gets less processor time: it's queued for 25% of the time that it could have run.
@@ -25,12 +24,12 @@ test "a straggler with both causes" {
 }
 
 test "a straggler that's neither working nor queued" {
-  expect conclusion(Worker { work: 20ms, queued: 0s, finish: 40ms, times_last: 10 })
+  expect conclusion(Worker { work: 20ms, queued: 0s, finish: 40ms }, [10, 0])
     .ends_with("It loses 20.0 ms a round off the processor, as to a disk or a CPU quota.\n")
 }
 
 test "even workers that take turns" {
-  expect conclusion(Worker { work: 20ms, queued: 0s, finish: 20ms, times_last: 4 }, 5) == """
+  expect conclusion(Worker { work: 20ms, queued: 0s, finish: 20ms }, [4, 5]) == """
     Some rounds wait for worker 2 (pid 12), last in 5 of 10 rounds.
     It has neither clearly more work nor less processor time.
 
@@ -38,7 +37,7 @@ test "even workers that take turns" {
 }
 
 test "even workers that always tie" {
-  expect conclusion(Worker { work: 20ms, queued: 0s, finish: 20ms, times_last: 0 })
+  expect conclusion(Worker { work: 20ms, queued: 0s, finish: 20ms }, [0, 0])
     == "The workers finish too close together to tell who is last.\n"
 }
 
@@ -63,11 +62,11 @@ test "whatever the workers do, there's a report, and it proposes nothing if it's
 
   // The watcher is held up now and then.
   frames = drawn(steps.map(row => row[..])).filter(frame => frame.at.ms() % 131 >= skipped)
-  watched = survey_of(frames)
+  watched = observe(frames)
   widths: List<Rows> = patterns.map(_ => Rows(max(rows / 4, 1)))
   text =
     write(List.filled_by(widths.size, worker => 11 + worker), watched, verdict.of(watched, widths))
-  is_in_doubt = watched.doubt() is not none
+  is_in_doubt = survey_of(frames).doubt() is not none
   expect text.contains("No rebalancing is offered.") == is_in_doubt
   expect (text.contains("Proposed widths") or text.contains("Keep the present")) != is_in_doubt
   expect not text.contains("NaN") and not text.contains("inf")
@@ -83,12 +82,12 @@ test "each doubt is given its own reason" {
     (Doubt.not_keeping_pace([0, 1]), "Worker 2 (pid 12) isn't keeping pace"),
   )
 
-  text = write([11, 12], survey_of(drawn(["##", "##"])), :unclear(doubt))
+  text = write([11, 12], observe(drawn(["##", "##"])), :unclear(doubt))
   expect text.contains(reason) and text.contains("No rebalancing is offered.")
 }
 
 test "queueing isn't reported as time that's lost elsewhere" {
-  expect conclusion(Worker { work: 20ms, queued: 2ms, finish: 26ms, times_last: 5 }) == """
+  expect conclusion(Worker { work: 20ms, queued: 2ms, finish: 26ms }, [5, 0]) == """
     Some rounds wait for worker 1 (pid 11), last in 5 of 10 rounds.
     It has neither clearly more work nor less processor time.
 
@@ -120,7 +119,7 @@ fn report_of(
   block: Rows = 1,
   available: Processors? = none,
 ) -> Text {
-  watched = survey_of(frames, available)
+  watched = observe(frames, available)
   present: List<Rows> = widths else frames[0].samples.map(_ => Rows(100))
   write(
     List.filled_by(present.size, worker => 11 + worker),
@@ -507,7 +506,7 @@ test "one warning names every small slab, and comes after the one about sleeps" 
 
 test "neither warning is given when no slabs are proposed" {
   simulation = Messaging { ..simulation_of([20, 2, 90, 3, 2]), own_sleeps: [halfway(0, 25ms)] }
-  watched = survey_of(simulation.frames(1s))
+  watched = observe(simulation.frames(1s))
   widths: List<Rows>? = if each(false, true) { [1, 1, 1, 1, 1] } else { none }
   text = write([11, 12, 13, 14, 15], watched, verdict.of(watched, widths))
   expect text.contains("Everyone waits for worker 3 ") and not text.contains("Proposed")
@@ -563,9 +562,9 @@ fn neighbors_report(
   block: Rows = 1,
   available: Processors? = none,
 ) -> Text {
-  watched = totals_of(frames, available)
-  pids = List.filled_by(watched.paces.size, worker => 11 + worker)
-  write_neighbors(pids, watched, verdict.of_neighbors(watched, widths, block))
+  watched = observe(frames, available, are_neighbors: true)
+  pids = List.filled_by(frames[0].samples.size, worker => 11 + worker)
+  write(pids, watched, verdict.of(watched, widths, block))
 }
 
 test "nothing is said to be assumed of neighbors unless slabs are proposed" {
@@ -759,7 +758,7 @@ test "I'm warned if the rounds leave out much of the watch" {
 }
 
 test "that warning only ends the report, and gives a saving only with proposed slabs" {
-  watched = survey_of(with_output([20, 50, 20], 200ms).frames(5s))
+  watched = observe(with_output([20, 50, 20], 200ms).frames(5s))
   widths: List<Rows>? = each(none, some([1, 1, 1]), some([100, 100, 100]))
   outcome = verdict.of(watched, widths)
   :clear(found, given) = outcome else panic("the rounds should be clear")
@@ -868,7 +867,7 @@ test "neighbors whose work varies by a tenth from step to step get no warning of
 test "the warning of long waits only adds words, before the one about small slabs" {
   found = totals_of(line_of([3, 45, 45]).later_frames()).diagnosis()
   proposal = Proposal { widths: [62, 62, 62], works: List.filled(3, 31ms), round_length: 31ms }
-  others = Warnings { assumes_only_waits: true, small_slabs: [0] }
+  others = Warnings { small_slabs: [0] }
   plain = recommendation(found, :change([6, 90, 90], proposal, others))
   expect recommendation(found, :change([6, 90, 90], proposal, Warnings { ..others, long_waits: 0 }))
     == plain.replace(assumption, assumption + long_wait_warning(0))

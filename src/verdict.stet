@@ -2,6 +2,7 @@
 import ./advice { Proposal }
 import ./diagnosis { Diagnosis }
 import ./neighbors { Totals }
+import ./observations { Observations }
 import ./slabs { Rows }
 import ./survey { Doubt, Survey, Timing }
 import ./warnings { Warnings }
@@ -14,7 +15,21 @@ pub type Advice =
 pub type Verdict = unclear(Doubt) | clear(Diagnosis, Advice)
 
 // New slabs are made of whole blocks, of `block` rows each.
-pub fn of(watched: Survey, widths: List<Rows>?, block: Rows = 1) -> Verdict {
+pub fn of(watched: Observations, widths: List<Rows>?, block: Rows = 1) -> Verdict {
+  claim if succeeds {
+    match watched {
+      :lockstep(rounds) => of_lockstep(rounds, widths, block) returned result
+      :neighbors(totals) => of_neighbors(totals, widths, block) returned result
+    }
+  }
+
+  match watched {
+    :lockstep(rounds) => of_lockstep(rounds, widths, block)
+    :neighbors(totals) => of_neighbors(totals, widths, block)
+  }
+}
+
+fn of_lockstep(watched: Survey, widths: List<Rows>?, block: Rows) -> Verdict {
   // When the rounds are in doubt, as when they're too brief, no rebalancing is offered.
   claim (result is :unclear(_)) == (watched.doubt() is not none)
 
@@ -120,7 +135,7 @@ pub fn of(watched: Survey, widths: List<Rows>?, block: Rows = 1) -> Verdict {
 }
 
 // The same, for workers that are said to wait only for their neighbors.
-pub fn of_neighbors(watched: Totals, widths: List<Rows>?, block: Rows = 1) -> Verdict {
+fn of_neighbors(watched: Totals, widths: List<Rows>?, block: Rows) -> Verdict {
   claim if watched.doubt() returns doubt {
     match result {
       :unclear(given) => doubt == given
@@ -130,7 +145,8 @@ pub fn of_neighbors(watched: Totals, widths: List<Rows>?, block: Rows = 1) -> Ve
 
   // There's no advice on rounds that are too brief or too few, or on a worker that's idle.
   claim if result is :clear(found, given) {
-    watched.are_averaged_in(found)
+    found.pacing is :neighbors
+      and watched.are_averaged_in(found)
       and watched.is_well_founded(found.round_count)
       and found.shares_least_waiting()
       and (given is :needs_widths) == (widths is none)
@@ -175,9 +191,7 @@ pub fn of_neighbors(watched: Totals, widths: List<Rows>?, block: Rows = 1) -> Ve
   }
 
   claim if result is :clear(found, :change(_, proposal, warned)) {
-    warned.assumes_only_waits
-      and warned.sleeps is none
-      and warned.cover_small_slabs(found, proposal)
+    warned.sleeps is none and warned.cover_small_slabs(found, proposal)
   }
 
   if watched.doubt() is some(doubt) { return :unclear(doubt) }

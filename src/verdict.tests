@@ -1,5 +1,6 @@
 // Whole watches of workers that wait by passing messages.
-import ./lockstep { Load, drawn, placed_on, survey_of, totals_of, two_samples }
+import ./findings { times_last }
+import ./lockstep { Load, drawn, observe, placed_on, two_samples }
 import ./messaging { Barrier, Messaging, OwnSleep, line_of, loads_of, orders_of, simulation_of }
 import ./recorded
 import ./sample { Frame }
@@ -7,7 +8,7 @@ import ./sample { Frame }
 // Gives each worker 100 rows.
 fn watch(simulation: Messaging, length: Duration = 1s, seed: Int = 0) -> Verdict {
   widths: List<Rows> = simulation.rounds[0].map(_ => Rows(100))
-  of(survey_of(simulation.frames(length, seed)), widths)
+  of(observe(simulation.frames(length, seed)), widths)
 }
 
 fn Verdict.diagnosis(self) -> Diagnosis {
@@ -78,7 +79,7 @@ test "brief rounds get no rebalancing on any barrier" {
 test "two stretches of computing in a step are two rounds" {
   rounds = [loads_of([28, 70, 28]), loads_of([12, 30, 12])]
   frames = Messaging { rounds, barrier: each(Barrier.all) }.frames(3s)
-  outcome = of(survey_of(frames), [200, 500, 200])
+  outcome = of(observe(frames), [200, 500, 200])
   outcome.expect_rounds(50ms, straggler: 1)
   outcome.expect_proposal([300, 300, 300], saving_percent: 40)
 }
@@ -116,7 +117,7 @@ test "the report is true, and the same, however the workers pass their barrier" 
   found = outcome.diagnosis()
   expect found.round_count == 12
   for worker, load in loads {
-    expect found.workers[worker].times_last == if worker == last { 12 } else { 0 }
+    expect times_last(found)[worker] == if worker == last { 12 } else { 0 }
     expect (found.workers[worker].finish - load.work).abs() <= 2ms
   }
 
@@ -196,7 +197,7 @@ test "a watch that begins late never judges workers that start apart, and says w
   }
 
   frames = simulation.frames(1s + 50ms * steps, seed).filter(frame => frame.at >= 1s)
-  outcome = of(survey_of(frames.map(frame => Frame { ..frame, at: frame.at - frames[0].at })), none)
+  outcome = of(observe(frames.map(frame => Frame { ..frame, at: frame.at - frames[0].at })), none)
   expect outcome is :unclear(_)
   if steps >= 20 { expect outcome == :unclear(:not_in_lockstep) }
 }
@@ -232,7 +233,7 @@ test "a sender that's seen running before and after its sleep doesn't end the ro
 test "many workers may sleep at every doubling" {
   loads = List.filled_by(600, worker => Load { work: 100ms - 100us * worker })
   frames = Messaging { rounds: [loads], barrier: :doubling }.frames(800ms)
-  expect (of(survey_of(frames), none).diagnosis().round_length - 100ms).abs() <= 5ms
+  expect (of(observe(frames), none).diagnosis().round_length - 100ms).abs() <= 5ms
 }
 
 // The workers exchange their edges after `percent` of their work, and end at a plain barrier.
@@ -433,9 +434,9 @@ test "waiting for a slower worker is never held against a lighter one" (
 
   // Only one that finishes between the same two samples may be last together with the heaviest.
   found = outcome.diagnosis()
-  expect found.workers[heaviest].times_last == found.round_count
+  expect times_last(found)[heaviest] == found.round_count
   for worker, step in steps_of(works, 100 - after) {
-    if step.finishes + two_samples < 100ms { expect found.workers[worker].times_last == 0 }
+    if step.finishes + two_samples < 100ms { expect times_last(found)[worker] == 0 }
   }
 }
 
@@ -453,7 +454,7 @@ test "workers that finish together keep their own sleeps" {
 
 test "a sleep for an instant at the release doesn't make a light worker last" {
   simulation = Messaging { ..exchanging([97, 26, 55, 40, 100], percent: 94), barrier: :tree }
-  expect watch(simulation, 850ms, seed: 8987).diagnosis().workers[1].times_last == 0
+  expect times_last(watch(simulation, 850ms, seed: 8987).diagnosis())[1] == 0
 }
 
 test "a neighbor's finish just before the last worker's isn't the release" {
@@ -501,7 +502,7 @@ test "the last worker's own sleep is never promised as a saving, wherever it fal
 test "a late sleeper is still last if it's seen asleep on its way through the barrier" {
   own_sleeps = [OwnSleep { worker: 0, percent: 92, length: 3ms }]
   simulation = Messaging { ..simulation_of([97, 5, 5, 5, 5], :doubling), own_sleeps }
-  expect watch(simulation, 850ms, seed: 51).diagnosis().workers[0].times_last == 7
+  expect times_last(watch(simulation, 850ms, seed: 51).diagnosis())[0] == 7
 }
 
 test "a late sleep, and then messages that wake all the others, don't make a release together" {
@@ -663,7 +664,7 @@ test "whoever pauses in one round, the advice is as good as without that, and th
 fn replay(name: Str) -> Verdict {
   frames = recorded.frames_of(name)
   widths: List<Rows> = frames[0].samples.map(_ => Rows(100))
-  of(survey_of(frames), widths)
+  of(observe(frames), widths)
 }
 
 test "real workers get the same advice on each of seven barriers" {
@@ -700,13 +701,13 @@ test "a real sleep of the last worker's own isn't promised as a saving" {
 // Watches with --neighbors. Each worker has 100 rows, unless `widths` are given.
 fn watch_neighbors(simulation: Messaging, widths: List<Rows>? = none) -> Verdict {
   present: List<Rows> = widths else simulation.rounds[0].map(_ => Rows(100))
-  of_neighbors(totals_of(simulation.later_frames()), present)
+  of(observe(simulation.later_frames(), are_neighbors: true), present)
 }
 
 // Allows 1 ms on the length.
 fn Verdict.expect_pace(self, length: Duration, named: [Size]) {
   expect (@diagnosis().round_length - length).abs() <= 1ms
-  expect @diagnosis().sources_of_delay().sorted() == named
+  expect @diagnosis().stragglers().sorted() == named
 }
 
 // Allows 3 rows on a width, and 1 ms on the estimate.
@@ -749,7 +750,7 @@ test "a neighbor whose rival sets the pace is named for competition, and the sla
   simulation.rounds[0][1].queued = 30ms
   outcome = watch_neighbors(simulation)
   expect (outcome.diagnosis().round_length - 60ms).abs() <= 2ms
-  expect outcome.diagnosis().sources_of_delay() == [1]
+  expect outcome.diagnosis().stragglers() == [1]
   expect outcome.diagnosis().cause(1) == :competition and outcome is :clear(_, :keep(1))
 }
 
@@ -764,14 +765,14 @@ test "a step in which neighbors wait twice is two rounds" {
 test "the least waiting among neighbors stays in the estimate" {
   own_sleeps = [OwnSleep { worker: 3, percent: 100, length: 20ms }]
   simulation = Messaging { ..line_of([20, 30, 40, 50]), own_sleeps }
-  outcome = of_neighbors(totals_of(simulation.later_frames(5s)), [100, 100, 100, 100])
+  outcome = of(observe(simulation.later_frames(5s), are_neighbors: true), [100, 100, 100, 100])
   outcome.expect_pace(70ms, named: [3])
   outcome.expect_estimate([150, 100, 80, 70], 55ms)
 }
 
 test "so does the time that a neighbor loses to a disk" {
   light = "#####DDDDD".pad_end(30, '.').repeat(40)
-  outcome = of_neighbors(totals_of(drawn([light, "#".repeat(1200)])), [5, 30])
+  outcome = of(observe(drawn([light, "#".repeat(1200)]), are_neighbors: true), [5, 30])
   outcome.expect_estimate([17, 18], 22500us)
 }
 
@@ -796,9 +797,9 @@ test "neighbors that follow the advice are as fast as was estimated" (
   loads.insert(Int(place) % (others.size + 1), Load { work: 50ms })
   if has_rival { loads.insert(1, Load { work: 4ms, queued: 4ms }) }
   simulation = Messaging { rounds: [loads], barrier, is_ring }
-  watched = totals_of(simulation.later_frames(2500ms, seed, after: 3s))
+  watched = observe(simulation.later_frames(2500ms, seed, after: 3s), are_neighbors: true)
   :clear(found, :change(_, proposal, _)) =
-    of_neighbors(watched, loads.map(_ => Rows(100))) else panic("expected a proposal")
+    of(watched, loads.map(_ => Rows(100))) else panic("expected a proposal")
   if has_rival { expect proposal.widths[1] == 100 }
   after = simulation.with_widths(proposal.widths).rounds[0].map(load => load.work + load.queued)
   real = after.max() else 0s
@@ -806,14 +807,14 @@ test "neighbors that follow the advice are as fast as was estimated" (
 }
 
 test "real neighbors in a line get new slabs" {
-  outcome = of_neighbors(totals_of(recorded.frames_of("line")), [100, 100, 100, 100])
+  outcome = of(observe(recorded.frames_of("line"), are_neighbors: true), [100, 100, 100, 100])
   outcome.expect_pace(50ms, named: [3])
   outcome.expect_waits([30, 10, 20, 0])
   outcome.expect_proposal([137, 96, 97, 70], saving_percent: 30)
 }
 
 test "a real neighbor in a ring keeps its share if it has a rival" {
-  outcome = of_neighbors(totals_of(recorded.frames_of("ring")), [500, 200, 200, 100])
+  outcome = of(observe(recorded.frames_of("ring"), are_neighbors: true), [500, 200, 200, 100])
   outcome.expect_pace(50ms, named: [0])
   outcome.expect_proposal([300, 300, 300, 100], saving_percent: 40)
   expect outcome.diagnosis().cause(3) == :competition
@@ -838,12 +839,7 @@ test "I'm never promised a round that needs more processor time than my workers'
   frames = simulation.frames(1100ms)
   available = placed_on(masks.map(mask => processors_in(mask)))
   widths: List<Rows> = masks.map(_ => Rows(100))
-  outcome = if is_neighbors {
-    of_neighbors(totals_of(frames, available), widths)
-  } else {
-    of(survey_of(frames, available), widths)
-  }
-
+  outcome = of(observe(frames, available, is_neighbors), widths)
   :clear(_, :change(_, proposal, _)) = outcome else return
   var all = 0
   for mask in masks { all |= mask }

@@ -10,8 +10,7 @@ pub data SecondEstimate { round_length: Duration, worker: Size }
 
 pub data Warnings {
   sleeps: SecondEstimate? = none,
-  assumes_only_waits: Bool = false,  // with --neighbors, in place of a second estimate
-  long_waits: Size? = none,  // with --neighbors, the worker whose waits show that steps differ
+  long_waits: Size? = none,      // with --neighbors, the worker whose waits show that steps differ
   small_slabs: List<Size> = [],  // the workers that may have a rival that couldn't be seen
 }
 
@@ -78,7 +77,7 @@ pub spec fn Warnings.cover_small_slabs(self, found: Diagnosis, proposal: Proposa
 
 // `rounds` are those that `found` describes.
 pub fn of(found: Diagnosis, rounds: Rounds, proposal: Proposal) -> Warnings {
-  claim result.cover_sleeps(found, rounds, proposal) and not result.assumes_only_waits
+  claim result.cover_sleeps(found, rounds, proposal)
   claim result.cover_small_slabs(found, proposal)
 
   Warnings {
@@ -89,14 +88,10 @@ pub fn of(found: Diagnosis, rounds: Rounds, proposal: Proposal) -> Warnings {
 
 // There's no second estimate for neighbors, since the user says that their sleeps are all waits.
 pub fn of_neighbors(found: Diagnosis, watched: Totals, proposal: Proposal) -> Warnings {
-  claim result.sleeps is none and result.assumes_only_waits
+  claim result.sleeps is none
   claim result.cover_small_slabs(found, proposal)
 
-  Warnings {
-    assumes_only_waits: true,
-    long_waits: long_waiter(found, watched),
-    small_slabs: small_slabs(found, proposal),
-  }
+  Warnings { long_waits: long_waiter(found, watched), small_slabs: small_slabs(found, proposal) }
 }
 
 const rounds_per_long_wait = 5
