@@ -6,12 +6,10 @@ import cli
 import io
 import sockets
 import ./observations { Observations }
-import ./processors { Processors }
 import ./report
-import ./sample { Frame }
 import ./slabs { Rows }
 import ./verdict
-import ./watch { Pid }
+import ./watch { Ending, Pid }
 
 // Watches the workers of a lockstep simulation, and reports who everyone waits for.
 data Options {
@@ -66,15 +64,13 @@ Widths is FromText {
   }
 }
 
-// A signal only cuts the watch short, and what was seen until then is still reported.
-fn watch_until_signal(options: Options, handle: fn(Frame, Processors)) {
-  (ending, _) = sockets.until_signal([:int, :term], 5s, () => {
-    watch.run(options.pids, options.length, options.interval, handle)
-  })
+fn observe(options: Options) -> (Observations, Ending) {
+  claim if succeeds { (result.0 is :neighbors(_)) == options.neighbors }
 
-  if ending is :exited(pid) {
-    Log.line("waitsfor: process {pid} exited, which ended the watch")
-  }
+  var begun = watch.begin(options.pids)
+  var watched = Observations.new(begun.first, begun.processors, options.neighbors)
+  ending = begun.run(options.length, options.interval, frame => watched.add(frame))
+  (watched, ending)
 }
 
 // Returns 0 if the rounds could be judged, and otherwise 1.
@@ -90,16 +86,12 @@ fn run(options: Options) -> u8 {
   // Both exit codes come with a report.
   claim if succeeds { report.write returned _ and io.write_stdout returned _ }
 
-  var so_far: Observations? = none
-  watch_until_signal(options, (frame, available) => {
-    if edit so_far is some(started) {
-      started.add(frame)
-    } else {
-      so_far = Observations.new(frame, available, options.neighbors)
-    }
-  })
+  // A signal only cuts the watch short, and what was seen until then is still reported.
+  ((watched, ending), _) = sockets.until_signal([:int, :term], 5s, () => observe(options))
+  if ending is :exited(pid) {
+    Log.line("waitsfor: process {pid} exited, which ended the watch")
+  }
 
-  watched = so_far else panic("a watch that isn't refused has a frame")
   outcome = verdict.of(watched, options.widths?.rows, options.block else 1)
   io.write_stdout(report.write(options.pids, watched, outcome))
   if outcome is :unclear(_) { 1 } else { 0 }

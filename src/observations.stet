@@ -20,6 +20,8 @@ pub fn Observations.new(first: Frame, available: Processors, are_neighbors: Bool
 }
 
 pub fn Observations.add(edit self, frame: Frame) {
+  claim (self is :neighbors(_)) == (old self is :neighbors(_))
+
   match edit self {
     :lockstep(rounds) => rounds.add(frame)
     :neighbors(totals) => totals.add(frame)

@@ -34,8 +34,9 @@ fn word(before: Sample, after: Sample) -> Text {
 
 fn main() -> u8 {
   options = cli.read<Options>("record") catch e { return cli.report(e) }
-  var frames = List<Frame>()
-  _ = watch.run(options.pids, options.length, none, (frame, _) => frames.push(frame))
+  var begun = watch.begin(options.pids)
+  var frames: List<Frame> = [begun.first]
+  _ = begun.run(options.length, none, frame => frames.push(frame))
   for index, frame in frames {
     before = frames[max(index - 1, 0)]
     words = List.filled_by(

@@ -92,36 +92,46 @@ expect default_pause(600us) == 9ms
 
 fn own_processor_time() -> Duration { Process.read_clock(:thread) / 1000 * 1us }
 
-// Passes a frame to `handle` after each `interval`, until `length` has passed, a worker exits or
-// the task is canceled. Each comes with the workers' processors, as they were when the watch began.
+type Exit { pid: Pid }
+
+fn read_frame(edit probes: List<Probe>, start: MonotonicTime) -> Frame {
+  var samples = List<Sample>()
+  for edit probe in probes { samples.push(probe.read() else fail Exit { pid: probe.pid }) }
+  Frame { at: Clock.monotonic() - start, samples }
+}
+
+// A watch that has begun. The workers' processors are read only then.
+pub type Watch {
+  pub readonly first: Frame,
+  pub readonly processors: Processors,
+  probes: List<Probe>,
+  start: MonotonicTime,
+  spent_before: Duration,  // the watcher's own processor time, at the start
+}
+
 // A worker that exits before the first frame can't be watched at all.
-pub fn run(
-  pids: [Pid],
-  length: Duration,
-  interval: Duration?,
-  handle: fn(Frame, Processors),
-) -> Ending {
-  var probes = pids.map(pid => Probe.open(pid)), frame_count = 0
+pub fn begin(pids: [Pid]) -> Watch {
+  var probes = pids.map(pid => Probe.open(pid))
   available = processors_of(probes)
   start = Clock.monotonic()
   spent_before = own_processor_time()
-  loop {
-    var samples = List<Sample>()
-    for edit probe in probes {
-      found = probe.read() else {
-        if frame_count == 0 { fail Error.no_such_process(probe.pid) }
-        return :exited(probe.pid)
-      }
+  first = read_frame(edit probes, start) catch Exit { pid } { fail Error.no_such_process(pid) }
+  Watch { first, processors: available, probes, start, spent_before }
+}
 
-      samples.push(found)
-    }
-
-    at = Clock.monotonic() - start
-    handle(Frame { at, samples }, available)
-    frame_count += 1
-    if at >= length { return :time_up }
-
-    pause = interval else default_pause((own_processor_time() - spent_before) / frame_count)
+// Passes a further frame to `handle` after each `interval`, until the watch has lasted for
+// `length`, a worker exits or the task is canceled.
+pub fn Watch.run(edit self, length: Duration, interval: Duration?, handle: fn(Frame)) -> Ending {
+  var at = @first.at, frame_count = 1
+  while at < length {
+    pause = interval else default_pause((own_processor_time() - @spent_before) / frame_count)
     if Timer.sleep(min(pause, length - at)) is not :woke { return :canceled }
+
+    frame = read_frame(edit @probes, @start) catch Exit { pid } { return :exited(pid) }
+    handle(frame)
+    at = frame.at
+    frame_count += 1
   }
+
+  :time_up
 }
