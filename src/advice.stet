@@ -11,6 +11,8 @@ pub const min_saving_percent = 2
 // New widths, with the work that each worker would have and how long a round would take.
 pub data Proposal { widths: List<Int>, works: List<Duration>, round_length: Duration }
 
+pub type Advice = needs_widths | keep(block: Rows) | change(from: List<Rows>, to: Proposal)
+
 // The nearest whole number to a fraction, or the even one of two.
 spec fn nearest(numerator: Int, denominator: Int) -> Int {
   claim if denominator > 0 { (result * denominator - numerator).abs() * 2 <= denominator }
@@ -196,9 +198,15 @@ pub spec fn Proposal.divides_no_block(self, block: Rows) -> Bool {
   every index in 0..@widths.size { @widths[..index].sum() % block == 0 }
 }
 
-// Returns none unless some split into blocks of `block` rows is expected to be clearly faster.
 // `timings` are the rounds that `found` describes.
-pub fn propose(found: Diagnosis, timings: [Timing], widths: [Rows], block: Rows = 1) -> Proposal? {
+pub fn of(found: Diagnosis, timings: [Timing], widths: List<Rows>?, block: Rows) -> Advice {
+  present = widths else return :needs_widths
+  proposal = propose(found, timings, present, block) else return :keep(block)
+  :change(present, proposal)
+}
+
+// Returns none unless some split into blocks of `block` rows is expected to be clearly faster.
+fn propose(found: Diagnosis, timings: [Timing], widths: [Rows], block: Rows = 1) -> Proposal? {
   require widths.size == found.workers.size, found.round_length > 0s, found.busy_micros > 0
 
   // The slabs are at least one row each, and cover the grid exactly.

@@ -149,6 +149,18 @@ pub fn Diagnosis.cause(self, worker: Size) -> Cause {
   cause_of(@workers[worker], @average_work())
 }
 
+// Returns the time if it's over a tenth of the round.
+pub fn Diagnosis.if_worth_saying(self, time: Duration) -> Duration? {
+  if time > @round_length / 10 { time } else { none }
+}
+
+// Returns the time before a worker's finish in which it's neither working nor queued, if that's
+// much.
+pub fn Diagnosis.time_lost(self, index: Size) -> Duration? {
+  worker = @workers[index]
+  @if_worth_saying(worker.finish - worker.work - worker.queued)
+}
+
 // Where the rounds weren't seen one by one, an estimate replays this in their place.
 pub fn Diagnosis.average_round(self) -> Timing {
   require @round_count > 0

@@ -1,14 +1,14 @@
 // Words the findings for the user.
 import unicode
 import ./activity { Activity }
-import ./advice { Proposal }
+import ./advice { Advice, Proposal }
 import ./diagnosis { Cause, Diagnosis }
 import ./observations { Observations }
 import ./overview { Overview }
 import ./slabs { Rows }
 import ./survey { Doubt }
-import ./verdict { Advice, Verdict }
-import ./warnings { SecondEstimate }
+import ./verdict { Verdict }
+import ./warnings { Coverage, SecondEstimate, Warnings }
 
 fn milliseconds(time: Duration) -> Text { "{(time.float_seconds() * 1000.0).to_fixed(1)} ms" }
 
@@ -98,24 +98,24 @@ fn average_round(pids: [Int], found: Diagnosis) -> Text {
     + workers_table(pids, found)
 }
 
-fn is_worth_saying(time: Duration, found: Diagnosis) -> Bool { time > found.round_length / 10 }
-
 fn reason(found: Diagnosis, index: Size) -> Text {
   worker = found.workers[index]
   average = found.average_work()
   extra = "{percent(worker.work - average, average)} above the average"
   queued = "queued for {percent(worker.queued, worker.work + worker.queued)} of the time that it could have run"
-  elsewhere = worker.finish - worker.work - worker.queued
-  lost = "loses {milliseconds(elsewhere)} a round off the processor, as to a disk or a CPU quota"
+  lost = found.time_lost(index).map(time => {
+    "loses {milliseconds(time)} a round off the processor, as to a disk or a CPU quota"
+  })
+
   cause = match found.cause(index) {
     :more_work => "It has more work: {extra}."
     :competition => "It gets less processor time: it's {queued}."
     :both => "It has more work: {extra}.\nIt also gets less processor time: it's {queued}."
-    :nothing if is_worth_saying(elsewhere, found) => return "It {lost}."
+    :nothing if lost is some(loss) => return "It {loss}."
     :nothing => "It has neither clearly more work nor less processor time."
   }
 
-  if is_worth_saying(elsewhere, found) { "{cause}\nIt also {lost}." } else { cause }
+  if lost is some(loss) { "{cause}\nIt also {loss}." } else { cause }
 }
 
 // Says how it's known that the others wait for this worker.
@@ -154,9 +154,8 @@ fn stragglers(pids: [Int], found: Diagnosis) -> Text {
   text
 }
 
-fn shared_wait_warning(found: Diagnosis) -> Text {
-  if not is_worth_saying(found.shared_wait, found) { return "" }
-  wait = milliseconds(found.shared_wait)
+fn shared_wait_warning(found: Diagnosis, warned: Duration?) -> Text {
+  wait = milliseconds(warned else return "")
   match found.pacing {
     :lockstep(_) => """
 
@@ -256,7 +255,7 @@ fn small_slab_warning(workers: [Size]) -> Text {
     """
 }
 
-fn recommendation(found: Diagnosis, given: Advice) -> Text {
+fn recommendation(found: Diagnosis, given: Advice, warned: Warnings) -> Text {
   match given {
     :needs_widths => "For a fairer split, give the slabs' rows with --widths.\n"
     :keep(block) => {
@@ -265,7 +264,7 @@ fn recommendation(found: Diagnosis, given: Advice) -> Text {
         + kept_shares(found)
         + sharing(found)
     }
-    :change(present, proposal, warned) => {
+    :change(present, proposal) => {
       widths = proposal.widths.map(width => "{width}").join(",")
       saving = percent(found.round_length - proposal.round_length, found.round_length)
       "Proposed widths: {widths}\n\n{slabs_table(present, proposal)}\n{kept_shares(found)}"
@@ -279,14 +278,12 @@ fn recommendation(found: Diagnosis, given: Advice) -> Text {
   }
 }
 
-// Unlike the other warnings, this doesn't need proposed slabs.
-fn coverage_warning(found: Diagnosis, given: Advice, length: Duration) -> Text {
-  if found.pacing is :neighbors or not warnings.is_much_left_out(found, length) { return "" }
-  covered = percent(found.round_length * found.round_count, length)
+fn left_out_warning(warned: Coverage?, length: Duration) -> Text {
+  rounds = warned else return ""
+  covered = percent(rounds.covered, length)
   text =
     "\nThose rounds cover only {covered} of the watch, and the real straggler may be in the rest.\n"
-  :change(_, proposal, _) = given else return text
-  saved = (found.round_length - proposal.round_length) * found.round_count
+  saved = rounds.saved else return text
   text + "If the rest stays as it is, the saving is {percent(saved, length)}.\n"
 }
 
@@ -294,11 +291,11 @@ pub fn write(pids: [Int], watched: Observations, outcome: Verdict) -> Text {
   whole = watched.overview()
   body = match outcome {
     :unclear(doubt) => unclear(pids, whole.activities(), doubt)
-    :clear(found, given) => average_round(pids, found)
+    :clear(found, given, warned) => average_round(pids, found)
       + stragglers(pids, found)
-      + shared_wait_warning(found)
-      + "\n{recommendation(found, given)}"
-      + coverage_warning(found, given, whole.length())
+      + shared_wait_warning(found, warned.shared_wait)
+      + "\n{recommendation(found, given, warned)}"
+      + left_out_warning(warned.left_out, whole.length())
   }
 
   heading(pids, whole) + body

@@ -7,7 +7,6 @@ import ./messaging { Barrier, Messaging, OwnSleep, line_of, simulation_of, varyi
 import ./processors { Processors }
 import ./recorded
 import ./sample { Frame }
-import ./warnings { Warnings }
 
 // Reports on 10 rounds of 40 ms, in which the second worker has 20 ms of work and nothing else.
 fn conclusion(first: Worker, times_last: List<Size>) -> Text {
@@ -106,8 +105,8 @@ test "each worker's cause is listed, and only one with just a rival is said to k
     """
 
   proposal = Proposal { widths: [16, 24, 10, 30], works: List.filled(4, 20ms), round_length: 30ms }
-  change = Advice.change([10, 30, 10, 30], proposal, Warnings {})
-  text = recommendation(found, each(Advice.keep(1), Advice.keep(16), change))
+  change = Advice.change([10, 30, 10, 30], proposal)
+  text = recommendation(found, each(Advice.keep(1), Advice.keep(16), change), Warnings {})
   expect text.lines().filter(line => line.contains("keeps its share"))
     == ["Worker 3 keeps its share, since it's slowed only by competition."]
 }
@@ -463,17 +462,18 @@ test "both warnings follow the estimate, and leave the rest of the report as it 
   found = diagnosis_of([busy(20ms), busy(50ms), busy(1ms)], 50ms)
   proposal = Proposal { widths: [11, 5, 14], works: List.filled(3, 24ms), round_length: 24ms }
   sleeps = SecondEstimate { round_length: 55100us, worker: 0 }
-  plain = recommendation(found, :change([10, 10, 10], proposal, Warnings {}))
-  warned = Advice.change([10, 10, 10], proposal, Warnings { sleeps, small_slabs: [2] })
-  expect recommendation(found, warned).strip_prefix(plain) == """
+  given = Advice.change([10, 10, 10], proposal)
+  plain = recommendation(found, given, Warnings {})
+  expect recommendation(found, given, Warnings { sleeps, small_slabs: [2] }).strip_prefix(plain)
+    == """
 
-    That takes worker 1's sleeps partway through a round to be waits for other workers.
-    If such sleeps are the workers' own, a round would take about 55.1 ms, which is 10% slower than now.
+      That takes worker 1's sleeps partway through a round to be waits for other workers.
+      If such sleeps are the workers' own, a round would take about 55.1 ms, which is 10% slower than now.
 
-    Worker 3 has had too little work to show a rival.
-    The saving needs it to have a processor to itself, so watch again after the change.
+      Worker 3 has had too little work to show a rival.
+      The saving needs it to have a processor to itself, so watch again after the change.
 
-    """
+      """
 }
 
 // Returns what the warning about small slabs says before it gives its reason.
@@ -761,11 +761,11 @@ test "that warning only ends the report, and gives a saving only with proposed s
   watched = observe(with_output([20, 50, 20], 200ms).frames(5s))
   widths: List<Rows>? = each(none, some([1, 1, 1]), some([100, 100, 100]))
   outcome = verdict.of(watched, widths)
-  :clear(found, given) = outcome else panic("the rounds should be clear")
-  ending = write([11, 12, 13], watched, outcome).cut_text(recommendation(found, given)).1
+  :clear(found, given, warned) = outcome else panic("the rounds should be clear")
+  ending = write([11, 12, 13], watched, outcome).cut_text(recommendation(found, given, warned)).1
   first = "\nThose rounds cover only 19% of the watch, and the real straggler may be in the rest.\n"
   second = "If the rest stays as it is, the saving is 7%.\n"
-  expect ending == if given is :change(_, _, _) { first + second } else { first }
+  expect ending == if given is :change(_, _) { first + second } else { first }
 }
 
 test "the rounds that are lost at the ends of a watch bring no warning" {
@@ -868,8 +868,9 @@ test "the warning of long waits only adds words, before the one about small slab
   found = totals_of(line_of([3, 45, 45]).later_frames()).diagnosis()
   proposal = Proposal { widths: [62, 62, 62], works: List.filled(3, 31ms), round_length: 31ms }
   others = Warnings { small_slabs: [0] }
-  plain = recommendation(found, :change([6, 90, 90], proposal, others))
-  expect recommendation(found, :change([6, 90, 90], proposal, Warnings { ..others, long_waits: 0 }))
+  given = Advice.change([6, 90, 90], proposal)
+  plain = recommendation(found, given, others)
+  expect recommendation(found, given, Warnings { ..others, long_waits: 0 })
     == plain.replace(assumption, assumption + long_wait_warning(0))
 }
 

@@ -1,5 +1,5 @@
 // Puts together all that can be said about a finished watch.
-import ./advice { Proposal }
+import ./advice { Advice }
 import ./diagnosis { Diagnosis }
 import ./neighbors { Totals }
 import ./observations { Observations }
@@ -7,12 +7,7 @@ import ./slabs { Rows }
 import ./survey { Doubt, Survey, Timing }
 import ./warnings { Warnings }
 
-pub type Advice =
-  | needs_widths
-  | keep(block: Rows)
-  | change(from: List<Rows>, to: Proposal, warnings: Warnings)
-
-pub type Verdict = unclear(Doubt) | clear(Diagnosis, Advice)
+pub type Verdict = unclear(Doubt) | clear(Diagnosis, Advice, Warnings)
 
 // New slabs are made of whole blocks, of `block` rows each.
 pub fn of(watched: Observations, widths: List<Rows>?, block: Rows = 1) -> Verdict {
@@ -34,7 +29,7 @@ fn of_lockstep(watched: Survey, widths: List<Rows>?, block: Rows) -> Verdict {
   claim (result is :unclear(_)) == (watched.doubt() is not none)
 
   // A diagnosis is the average of the clear rounds, and those speak for the whole watch.
-  claim if result is :clear(found, given) {
+  claim if result is :clear(found, given, _) {
     watched.is_well_founded()
       and watched.summary().are_of(watched.clear_rounds())
       and found.describes(watched.summary())
@@ -42,10 +37,10 @@ fn of_lockstep(watched: Survey, widths: List<Rows>?, block: Rows) -> Verdict {
   }
 
   // Only one worker can be last time after time, so all the others have to have waited.
-  claim if result is :clear(_, _) { not watched.has_two_sleepless() }
+  claim if result is :clear(_, _, _) { not watched.has_two_sleepless() }
 
   // The new slabs are at least one row each, and cover the user's grid exactly.
-  claim if result is :clear(_, :change(present, proposal, _)) {
+  claim if result is :clear(_, :change(present, proposal), _) {
     widths == present
       and proposal.widths.size == present.size
       and proposal.widths.sum() == present.sum()
@@ -53,35 +48,35 @@ fn of_lockstep(watched: Survey, widths: List<Rows>?, block: Rows) -> Verdict {
   }
 
   // A worker that's slowed only by competition keeps its share.
-  claim if result is :clear(found, :change(present, proposal, _)) {
+  claim if result is :clear(found, :change(present, proposal), _) {
     every index, rows in present {
       if found.is_slowed_only_by_competition(index) { proposal.widths[index] == rows }
     }
   }
 
   // No new boundary falls inside a block.
-  claim if result is :clear(_, :change(_, proposal, _)) { proposal.divides_no_block(block) }
+  claim if result is :clear(_, :change(_, proposal), _) { proposal.divides_no_block(block) }
 
   // A change is advised only if it saves 2%, and always if the most even split does.
-  claim if result is :clear(found, :change(present, proposal, _)) {
+  claim if result is :clear(found, :change(present, proposal), _) {
     proposal.round_length < found.round_length
       and proposal.saves_two_percent(found)
       and advice.is_best_choice(proposal, found, watched.summary().timings, present, block)
   }
 
-  claim if result is :clear(found, :keep(named)) and widths is some(present) {
+  claim if result is :clear(found, :keep(named), _) and widths is some(present) {
     named == block and advice.is_best_choice(none, found, watched.summary().timings, present, block)
   }
 
   // The promised round has time for each worker's new work and its own sleeps, but for rounding.
-  claim if result is :clear(found, :change(_, proposal, _)) {
+  claim if result is :clear(found, :change(_, proposal), _) {
     every index, worker in found.workers {
       proposal.round_length.micros() >= proposal.works[index].micros() + worker.own_micros() - 3
     }
   }
 
   // Neither estimate needs more processor time than the workers' processors have.
-  claim if result is :clear(_, :change(_, proposal, warned)) {
+  claim if result is :clear(_, :change(_, proposal), warned) {
     watched.overview.processors.have_time_for(proposal.works, proposal.round_length.micros())
       and if warned.sleeps is some(second) {
         watched.overview.processors.have_time_for(proposal.works, second.round_length.micros())
@@ -89,13 +84,13 @@ fn of_lockstep(watched: Survey, widths: List<Rows>?, block: Rows) -> Verdict {
   }
 
   // The user is warned just if keeping every sleep would lengthen the estimate beyond the margin.
-  claim if result is :clear(found, :change(_, proposal, warned)) {
+  claim if result is :clear(found, :change(_, proposal), warned) {
     warned.cover_sleeps(found, watched.summary(), proposal)
   }
 
   // With no warning, the promised round is within the margin of having time for each worker's new
   // work and all of its sleeps, whoever is last. With one, the second estimate has that time.
-  claim if result is :clear(found, :change(_, proposal, warned)) {
+  claim if result is :clear(found, :change(_, proposal), warned) {
     every index, worker in found.workers {
       time_off = advice.time_off_micros(worker, index, watched.summary().with_sleeps)
       warned.leave_time_for(proposal.works[index].micros() + time_off - 3, found, proposal)
@@ -103,7 +98,7 @@ fn of_lockstep(watched: Survey, widths: List<Rows>?, block: Rows) -> Verdict {
   }
 
   // The user is warned of just those small slabs that would more than double with no rival seen.
-  claim if result is :clear(found, :change(_, proposal, warned)) {
+  claim if result is :clear(found, :change(_, proposal), warned) {
     warned.cover_small_slabs(found, proposal)
   }
 
@@ -111,25 +106,25 @@ fn of_lockstep(watched: Survey, widths: List<Rows>?, block: Rows) -> Verdict {
     :unclear(doubt) => :unclear(doubt)
     :clear(rounds) => {
       found = diagnosis.of(rounds, watched.overview.processors)
-      present = widths else return :clear(found, :needs_widths)
-      proposal = advice.propose(found, rounds.timings, present, block)
-        else return :clear(found, :keep(block))
-      prove every index, worker in found.workers {
-        proposal.round_length.micros() >= proposal.works[index].micros() + worker.own_micros() - 3
-      } by {
-        advice.time_off_stays(found, rounds.timings, proposal.works, index)
+      given = advice.of(found, rounds.timings, widths, block)
+      if given is :change(_, proposal) {
+        prove every index, worker in found.workers {
+          proposal.round_length.micros() >= proposal.works[index].micros() + worker.own_micros() - 3
+        } by {
+          advice.time_off_stays(found, rounds.timings, proposal.works, index)
+        }
+
+        prove every index, worker in found.workers {
+          advice.expected_micros(found, rounds.with_sleeps, proposal.works)
+            >= proposal.works[index].micros()
+              + advice.time_off_micros(worker, index, rounds.with_sleeps)
+              - 3
+        } by {
+          advice.time_off_stays(found, rounds.with_sleeps, proposal.works, index)
+        }
       }
 
-      prove every index, worker in found.workers {
-        advice.expected_micros(found, rounds.with_sleeps, proposal.works)
-          >= proposal.works[index].micros()
-            + advice.time_off_micros(worker, index, rounds.with_sleeps)
-            - 3
-      } by {
-        advice.time_off_stays(found, rounds.with_sleeps, proposal.works, index)
-      }
-
-      :clear(found, :change(present, proposal, warnings.of(found, rounds, proposal)))
+      :clear(found, given, warnings.of_lockstep(found, given, rounds, watched.overview.length()))
     }
   }
 }
@@ -139,12 +134,12 @@ fn of_neighbors(watched: Totals, widths: List<Rows>?, block: Rows) -> Verdict {
   claim if watched.doubt() returns doubt {
     match result {
       :unclear(given) => doubt == given
-      :clear(_, _) => doubt is none
+      :clear(_, _, _) => doubt is none
     }
   }
 
   // There's no advice on rounds that are too brief or too few, or on a worker that's idle.
-  claim if result is :clear(found, given) {
+  claim if result is :clear(found, given, _) {
     found.pacing is :neighbors
       and watched.are_averaged_in(found)
       and watched.is_well_founded(found.round_count)
@@ -153,7 +148,7 @@ fn of_neighbors(watched: Totals, widths: List<Rows>?, block: Rows) -> Verdict {
   }
 
   // The new slabs cover the grid exactly, and one that's slowed only by competition keeps its rows.
-  claim if result is :clear(found, :change(present, proposal, _)) {
+  claim if result is :clear(found, :change(present, proposal), _) {
     widths == present
       and proposal.widths.size == present.size
       and proposal.widths.sum() == present.sum()
@@ -163,42 +158,44 @@ fn of_neighbors(watched: Totals, widths: List<Rows>?, block: Rows) -> Verdict {
   }
 
   // No new boundary falls inside a block.
-  claim if result is :clear(_, :change(_, proposal, _)) { proposal.divides_no_block(block) }
+  claim if result is :clear(_, :change(_, proposal), _) { proposal.divides_no_block(block) }
 
   // A change is advised only if it saves 2%, and always if the most even split does.
-  claim if result is :clear(found, :change(present, proposal, _)) {
+  claim if result is :clear(found, :change(present, proposal), _) {
     proposal.round_length < found.round_length
       and proposal.saves_two_percent(found)
       and advice.is_best_choice(proposal, found, [found.average_round()], present, block)
   }
 
-  claim if result is :clear(found, :keep(named)) and widths is some(present) {
+  claim if result is :clear(found, :keep(named), _) and widths is some(present) {
     named == block and advice.is_best_choice(none, found, [found.average_round()], present, block)
   }
 
-  claim if result is :clear(found, :change(_, proposal, _)) { proposal.is_longest_need(found) }
+  claim if result is :clear(found, :change(_, proposal), _) { proposal.is_longest_need(found) }
 
-  claim if result is :clear(_, :change(_, proposal, _)) {
+  claim if result is :clear(_, :change(_, proposal), _) {
     watched.overview.processors.have_time_for(proposal.works, proposal.round_length.micros())
   }
 
   // Neither the time that a worker loses to a disk, nor the least waiting, is promised as a saving.
-  claim if result is :clear(found, :change(_, proposal, _)) {
+  claim if result is :clear(found, :change(_, proposal), _) {
     every index, worker in found.workers {
       proposal.round_length.micros()
         >= proposal.works[index].micros() + worker.own_micros() + found.shared_wait.micros()
     }
   }
 
-  claim if result is :clear(found, :change(_, proposal, warned)) {
+  claim if result is :clear(found, :change(_, proposal), warned) {
     warned.sleeps is none and warned.cover_small_slabs(found, proposal)
   }
 
   if watched.doubt() is some(doubt) { return :unclear(doubt) }
   found = watched.diagnosis()
-  present = widths else return :clear(found, :needs_widths)
   timings: List<Timing> = [found.average_round()]
-  proposal = advice.propose(found, timings, present, block) else return :clear(found, :keep(block))
-  proof advice.average_round_is_longest_need(found, timings[0], proposal)
-  :clear(found, :change(present, proposal, warnings.of_neighbors(found, watched, proposal)))
+  given = advice.of(found, timings, widths, block)
+  if given is :change(_, proposal) {
+    proof advice.average_round_is_longest_need(found, timings[0], proposal)
+  }
+
+  :clear(found, given, warnings.of_neighbors(found, given, watched))
 }

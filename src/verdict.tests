@@ -12,7 +12,7 @@ fn watch(simulation: Messaging, length: Duration = 1s, seed: Int = 0) -> Verdict
 }
 
 fn Verdict.diagnosis(self) -> Diagnosis {
-  :clear(found, _) = self else panic("the rounds should be clear, but got {self}")
+  :clear(found, _, _) = self else panic("the rounds should be clear, but got {self}")
   found
 }
 
@@ -24,7 +24,7 @@ fn Verdict.expect_rounds(self, length: Duration, straggler: Size) {
 
 // Allows 5 rows on a width, and 5 points on the saving.
 fn Verdict.expect_proposal(self, widths: [Int], saving_percent: Int) {
-  :clear(found, :change(_, proposal, _)) = self else panic("expected a proposal")
+  :clear(found, :change(_, proposal), _) = self else panic("expected a proposal")
   for worker, width in widths { expect (proposal.widths[worker] - width).abs() <= 5 }
   saving = (found.round_length - proposal.round_length) * 100 / found.round_length
   expect (saving - saving_percent).abs() <= 5
@@ -68,7 +68,7 @@ test "a worker with a rival keeps its share on every barrier" {
   outcome = watch(Messaging { rounds: [loads], barrier: each(Barrier.all) })
   outcome.expect_rounds(60ms, straggler: 1)
   expect outcome.diagnosis().cause(1) == :competition
-  expect outcome is :clear(_, :keep(1))
+  expect outcome is :clear(_, :keep(1), _)
 }
 
 test "brief rounds get no rebalancing on any barrier" {
@@ -89,7 +89,7 @@ type Works = List<WorkMs> where 1 <= it.size <= 7
 type MessageMicros = Int where 5 <= it <= 60
 
 fn Verdict.saving_percent(self) -> Int {
-  :clear(found, :change(_, proposal, _)) = self else return 0
+  :clear(found, :change(_, proposal), _) = self else return 0
   (found.round_length - proposal.round_length) * 100 / found.round_length
 }
 
@@ -251,7 +251,7 @@ test "a worker with a rival keeps its share when edges are exchanged partway" {
   outcome = watch(simulation)
   outcome.expect_rounds(120ms, straggler: 1)
   expect outcome.diagnosis().cause(1) == :competition
-  expect outcome is :clear(_, :keep(1))
+  expect outcome is :clear(_, :keep(1), _)
 }
 
 test "two heavy workers that take turns at being last are both named" {
@@ -449,7 +449,7 @@ test "nor is it in any order of four slabs, however little is left after the exc
 }
 
 test "workers that finish together keep their own sleeps" {
-  expect watch(sleeping([20, 40, 60], sleepers: [1])) is :clear(_, :keep(1))
+  expect watch(sleeping([20, 40, 60], sleepers: [1])) is :clear(_, :keep(1), _)
 }
 
 test "a sleep for an instant at the release doesn't make a light worker last" {
@@ -495,7 +495,7 @@ test "the last worker's own sleep is never promised as a saving, wherever it fal
   outcome = watch(Messaging { ..simulation_of(works, barrier), own_sleeps }, 850ms, seed)
   outcome.expect_rounds(100ms, straggler: sleeper)
   expect outcome.diagnosis().round_length - outcome.diagnosis().workers[sleeper].finish <= 1500us
-  :clear(_, :change(_, proposal, _)) = outcome else return
+  :clear(_, :change(_, proposal), _) = outcome else return
   expect proposal.round_length >= proposal.works[sleeper] + 1ms * sleep - 1ms
 }
 
@@ -584,7 +584,7 @@ test "a worker with a rival is named, and keeps its share, wherever it is and on
   outcome = watch(simulation, 850ms, seed)
   outcome.expect_rounds(100ms, straggler: slowed)
   expect outcome.diagnosis().cause(slowed) == :competition
-  expect outcome is :clear(_, :keep(1))
+  expect outcome is :clear(_, :keep(1), _)
 }
 
 // The heaviest slab sets the pace, so a change is worth making.
@@ -600,7 +600,7 @@ test "a worker with a rival keeps its share while a heavier one is narrowed, on 
   var loads = loads_of(with_heaviest(others, Int(seed) % (others.size + 1)))
   loads.insert(slowed, Load { work: 10ms, queued: 10ms })
   simulation = Messaging { rounds: [loads], barrier, is_acknowledged, rival_delay: 1us * delay }
-  :clear(found, :change(_, proposal, _)) =
+  :clear(found, :change(_, proposal), _) =
     watch(simulation, 850ms, seed) else panic("expected a proposal")
   expect found.stragglers().map(worker => loads[worker].work) == [100ms]
   expect found.cause(slowed) == :competition and proposal.widths[slowed] == 100
@@ -621,7 +621,7 @@ test "a light worker's checkpoint doesn't hide what the other rounds would save"
 test "a heavy worker's checkpoint isn't a reason to make the other rounds slower" {
   // Any row that the first worker gives up goes to the second, which finishes just before it.
   loads = [Load { work: 50ms }, Load { work: 24500us, queued: 24500us }, Load { work: 10ms }]
-  expect watch(with_checkpoint(loads, worker: 0), 2070ms) is :clear(_, :keep(1))
+  expect watch(with_checkpoint(loads, worker: 0), 2070ms) is :clear(_, :keep(1), _)
 }
 
 // Returns the average round that's promised, and the one that following the advice really gives.
@@ -631,7 +631,7 @@ fn promised_and_real(simulation: Messaging, seed: Int) -> (Duration, Duration) {
   // A release isn't counted until a worker with a rival has had the processor.
   outcome = watch(simulation, end + 85ms, seed)
   expect outcome.diagnosis().round_count == 9
-  :clear(_, :change(_, proposal, _)) = outcome else return (present, present)
+  :clear(_, :change(_, proposal), _) = outcome else return (present, present)
   (proposal.round_length, simulation.with_widths(proposal.widths).ten_rounds().1)
 }
 
@@ -682,7 +682,7 @@ test "a real rival isn't mistaken for work" {
   outcome = replay("rival")
   outcome.expect_rounds(60ms, straggler: 1)
   expect outcome.diagnosis().cause(1) == :competition
-  expect outcome is :clear(_, :keep(1))
+  expect outcome is :clear(_, :keep(1), _)
 }
 
 test "a real wait for a neighbor's edges isn't held against more rows" {
@@ -712,7 +712,7 @@ fn Verdict.expect_pace(self, length: Duration, named: [Size]) {
 
 // Allows 3 rows on a width, and 1 ms on the estimate.
 fn Verdict.expect_estimate(self, widths: [Int], length: Duration) {
-  :clear(_, :change(_, proposal, _)) = self else panic("expected a proposal")
+  :clear(_, :change(_, proposal), _) = self else panic("expected a proposal")
   for worker, width in widths { expect (proposal.widths[worker] - width).abs() <= 3 }
   expect (proposal.round_length - length).abs() <= 1ms
 }
@@ -742,7 +742,7 @@ test "a neighbor with a rival keeps its share while the others are evened out" {
   outcome = watch_neighbors(simulation, [500, 200, 200, 100])
   outcome.expect_pace(50ms, named: [0])
   outcome.expect_estimate([300, 300, 300, 100], 30ms)
-  expect outcome is :clear(_, :change(_, proposal, _)) and proposal.widths[3] == 100
+  expect outcome is :clear(_, :change(_, proposal), _) and proposal.widths[3] == 100
 }
 
 test "a neighbor whose rival sets the pace is named for competition, and the slabs are kept" {
@@ -751,7 +751,7 @@ test "a neighbor whose rival sets the pace is named for competition, and the sla
   outcome = watch_neighbors(simulation)
   expect (outcome.diagnosis().round_length - 60ms).abs() <= 2ms
   expect outcome.diagnosis().stragglers() == [1]
-  expect outcome.diagnosis().cause(1) == :competition and outcome is :clear(_, :keep(1))
+  expect outcome.diagnosis().cause(1) == :competition and outcome is :clear(_, :keep(1), _)
 }
 
 test "a step in which neighbors wait twice is two rounds" {
@@ -798,7 +798,7 @@ test "neighbors that follow the advice are as fast as was estimated" (
   if has_rival { loads.insert(1, Load { work: 4ms, queued: 4ms }) }
   simulation = Messaging { rounds: [loads], barrier, is_ring }
   watched = observe(simulation.later_frames(2500ms, seed, after: 3s), are_neighbors: true)
-  :clear(found, :change(_, proposal, _)) =
+  :clear(found, :change(_, proposal), _) =
     of(watched, loads.map(_ => Rows(100))) else panic("expected a proposal")
   if has_rival { expect proposal.widths[1] == 100 }
   after = simulation.with_widths(proposal.widths).rounds[0].map(load => load.work + load.queued)
@@ -840,7 +840,7 @@ test "I'm never promised a round that needs more processor time than my workers'
   available = placed_on(masks.map(mask => processors_in(mask)))
   widths: List<Rows> = masks.map(_ => Rows(100))
   outcome = of(observe(frames, available, is_neighbors), widths)
-  :clear(_, :change(_, proposal, _)) = outcome else return
+  :clear(_, :change(_, proposal), _) = outcome else return
   var all = 0
   for mask in masks { all |= mask }
   for pool in masks + [all] {

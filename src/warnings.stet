@@ -1,5 +1,6 @@
-// Finds what a proposal's saving rests on, where the samples can't settle it.
-import ./advice { Proposal }
+// Decides every warning. Each is about something that a finding rests on, and that the samples
+// can't settle.
+import ./advice { Advice, Proposal }
 import ./diagnosis { Diagnosis }
 import ./neighbors { Totals }
 import ./survey { Rounds }
@@ -8,10 +9,16 @@ import ./survey { Rounds }
 // that the first estimate took for waits.
 pub data SecondEstimate { round_length: Duration, worker: Size }
 
+// The time in the rounds that were reported, and how much of it any proposed slabs would save.
+pub data Coverage { covered: Duration, saved: Duration? }
+
+// These are in the report's order. Only the first and the last are given without proposed slabs.
 pub data Warnings {
-  sleeps: SecondEstimate? = none,
-  long_waits: Size? = none,      // with --neighbors, the worker whose waits show that steps differ
-  small_slabs: List<Size> = [],  // the workers that may have a rival that couldn't be seen
+  shared_wait: Duration? = none,   // a long wait that all the workers have in each round
+  sleeps: SecondEstimate? = none,  // only in lockstep
+  long_waits: Size? = none,        // only for neighbors: the worker whose waits show unlike steps
+  small_slabs: List<Size> = [],    // the workers that may have a rival that couldn't be seen
+  left_out: Coverage? = none,      // only in lockstep: the rounds are too little of the watch
 }
 
 // This states the margin of NOTES.md, with none of the code's constants.
@@ -75,24 +82,50 @@ pub spec fn Warnings.cover_small_slabs(self, found: Diagnosis, proposal: Proposa
     }
 }
 
-// `rounds` are those that `found` describes.
-pub fn of(found: Diagnosis, rounds: Rounds, proposal: Proposal) -> Warnings {
-  claim result.cover_sleeps(found, rounds, proposal)
-  claim result.cover_small_slabs(found, proposal)
+// The warnings that are about proposed slabs come only with those.
+pub spec fn Warnings.suit(self, given: Advice) -> Bool {
+  given is :change(_, _) or (@sleeps is none and @long_waits is none and @small_slabs.is_empty())
+}
 
-  Warnings {
-    sleeps: second_estimate(found, rounds, proposal),
-    small_slabs: small_slabs(found, proposal),
+// `rounds` are those that `found` describes, in a watch of this `length`.
+pub fn of_lockstep(found: Diagnosis, given: Advice, rounds: Rounds, length: Duration) -> Warnings {
+  claim result.suit(given)
+  claim if given is :change(_, proposal) {
+    result.cover_sleeps(found, rounds, proposal) and result.cover_small_slabs(found, proposal)
   }
+
+  var warned = Warnings {
+    shared_wait: shared_wait(found),
+    left_out: left_out(found, given, length),
+  }
+
+  if given is :change(_, proposal) {
+    warned.sleeps = second_estimate(found, rounds, proposal)
+    warned.small_slabs = small_slabs(found, proposal)
+  }
+
+  warned
 }
 
 // There's no second estimate for neighbors, since the user says that their sleeps are all waits.
-pub fn of_neighbors(found: Diagnosis, watched: Totals, proposal: Proposal) -> Warnings {
-  claim result.sleeps is none
-  claim result.cover_small_slabs(found, proposal)
+// And their rounds leave nothing out, since they're the whole watch divided up.
+pub fn of_neighbors(found: Diagnosis, given: Advice, watched: Totals) -> Warnings {
+  claim result.suit(given) and result.sleeps is none
+  claim if given is :change(_, proposal) { result.cover_small_slabs(found, proposal) }
 
-  Warnings { long_waits: long_waiter(found, watched), small_slabs: small_slabs(found, proposal) }
+  var warned = Warnings { shared_wait: shared_wait(found) }
+  if given is :change(_, proposal) {
+    warned.long_waits = long_waiter(found, watched)
+    warned.small_slabs = small_slabs(found, proposal)
+  }
+
+  warned
 }
+
+// Samples can't tell a slow barrier from a sleep at the very end of a worker's step, or a wait for
+// a neighbor from a worker's own sleep. So the straggler may be another, if even the last one
+// waits.
+fn shared_wait(found: Diagnosis) -> Duration? { found.if_worth_saying(found.shared_wait) }
 
 const rounds_per_long_wait = 5
 
@@ -138,8 +171,11 @@ fn small_slabs(found: Diagnosis, proposal: Proposal) -> List<Size> {
   named
 }
 
-// Whether the rounds that were reported may not speak for a watch of this `length`. Up to a round
-// is lost at each end of any watch.
-pub fn is_much_left_out(found: Diagnosis, length: Duration) -> Bool {
-  length - found.round_length * found.round_count > length / 10 + found.round_length * 2
+// Returns none if the rounds that were reported can speak for a watch of this `length`. Up to a
+// round is lost at each end of any watch.
+fn left_out(found: Diagnosis, given: Advice, length: Duration) -> Coverage? {
+  covered = found.round_length * found.round_count
+  if length - covered <= length / 10 + found.round_length * 2 { return none }
+  :change(_, proposal) = given else return Coverage { covered, saved: none }
+  Coverage { covered, saved: (found.round_length - proposal.round_length) * found.round_count }
 }

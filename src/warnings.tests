@@ -1,6 +1,7 @@
 import ./diagnosis
 import ./findings { busy, diagnosis_of }
 import ./lockstep { drawn, one_each, totals_of }
+import ./slabs { Rows }
 import ./survey { Tally, Timing }
 
 // Takes the workers' finishes in each round. All have 10 ms of work, before the change and after.
@@ -10,7 +11,8 @@ fn warning_for(length: Duration, finishes: [List<Duration>], first: Duration) ->
   rounds = Rounds { timings, with_sleeps: timings, tallies }
   works = tallies.map(_ => 10ms)
   proposal = Proposal { widths: works.map(_ => 1), works, round_length: first }
-  of(diagnosis.of(rounds, one_each(works.size)), rounds, proposal).sleeps
+  found = diagnosis.of(rounds, one_each(works.size))
+  of_lockstep(found, :change(works.map(_ => Rows(1)), proposal), rounds, length).sleeps
 }
 
 fn is_warned(length: Duration, extra: Duration) -> Bool {
@@ -60,7 +62,7 @@ test is_named {
 
 // Takes the length of a watch with 16 rounds of 50 ms.
 fn is_warned_in(length: Duration) -> Bool {
-  is_much_left_out(diagnosis_of([busy(50ms)], 50ms, round_count: 16), length)
+  left_out(diagnosis_of([busy(50ms)], 50ms, round_count: 16), :needs_widths, length) is not none
 }
 
 test is_warned_in {
