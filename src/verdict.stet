@@ -1,5 +1,5 @@
 // Puts together all that can be said about a finished watch.
-import ./advice { Advice }
+import ./advice { Advice, Proposal }
 import ./diagnosis { Diagnosis }
 import ./neighbors { Totals }
 import ./observations { Observations }
@@ -8,6 +8,42 @@ import ./survey { Doubt, Survey, Timing }
 import ./warnings { Warnings }
 
 pub type Verdict = unclear(Doubt) | clear(Diagnosis, Advice, Warnings)
+
+spec fn covers_grid(proposal: Proposal, present: [Rows]) -> Bool {
+  proposal.widths.size == present.size
+    and proposal.widths.sum() == present.sum()
+    and every width in proposal.widths { width >= 1 }
+}
+
+spec fn keeps_shares(proposal: Proposal, present: [Rows], found: Diagnosis) -> Bool {
+  every index, rows in present {
+    if found.is_slowed_only_by_competition(index) { proposal.widths.get(index) == rows }
+  }
+}
+
+// The rules for advice, whatever the workers wait for. A change is advised only if it saves 2%, and
+// always if the most even split does. `timings` are the rounds that an estimate replays.
+spec fn is_sound(
+  given: Advice,
+  found: Diagnosis,
+  timings: [Timing],
+  widths: List<Rows>?,
+  block: Rows,
+) -> Bool {
+  match given {
+    :needs_widths => widths is none
+    :keep(named) => named == block
+      and widths is some(present)
+      and advice.is_best_choice(none, found, timings, present, block)
+    :change(present, proposal) => widths == present
+      and covers_grid(proposal, present)
+      and keeps_shares(proposal, present, found)
+      and proposal.divides_no_block(block)
+      and proposal.round_length < found.round_length
+      and proposal.saves_two_percent(found)
+      and advice.is_best_choice(proposal, found, timings, present, block)
+  }
+}
 
 // New slabs are made of whole blocks, of `block` rows each.
 pub fn of(watched: Observations, widths: List<Rows>?, block: Rows = 1) -> Verdict {
@@ -29,43 +65,17 @@ fn of_lockstep(watched: Survey, widths: List<Rows>?, block: Rows) -> Verdict {
   claim (result is :unclear(_)) == (watched.doubt() is not none)
 
   // A diagnosis is the average of the clear rounds, and those speak for the whole watch.
-  claim if result is :clear(found, given, _) {
+  claim if result is :clear(found, _, _) {
     watched.is_well_founded()
       and watched.summary().are_of(watched.clear_rounds())
       and found.describes(watched.summary())
-      and (given is :needs_widths) == (widths is none)
   }
 
   // Only one worker can be last time after time, so all the others have to have waited.
   claim if result is :clear(_, _, _) { not watched.has_two_sleepless() }
 
-  // The new slabs are at least one row each, and cover the user's grid exactly.
-  claim if result is :clear(_, :change(present, proposal), _) {
-    widths == present
-      and proposal.widths.size == present.size
-      and proposal.widths.sum() == present.sum()
-      and every width in proposal.widths { width >= 1 }
-  }
-
-  // A worker that's slowed only by competition keeps its share.
-  claim if result is :clear(found, :change(present, proposal), _) {
-    every index, rows in present {
-      if found.is_slowed_only_by_competition(index) { proposal.widths[index] == rows }
-    }
-  }
-
-  // No new boundary falls inside a block.
-  claim if result is :clear(_, :change(_, proposal), _) { proposal.divides_no_block(block) }
-
-  // A change is advised only if it saves 2%, and always if the most even split does.
-  claim if result is :clear(found, :change(present, proposal), _) {
-    proposal.round_length < found.round_length
-      and proposal.saves_two_percent(found)
-      and advice.is_best_choice(proposal, found, watched.summary().timings, present, block)
-  }
-
-  claim if result is :clear(found, :keep(named), _) and widths is some(present) {
-    named == block and advice.is_best_choice(none, found, watched.summary().timings, present, block)
+  claim if result is :clear(found, given, warned) {
+    is_sound(given, found, watched.summary().timings, widths, block) and warned.suit(given)
   }
 
   // The promised round has time for each worker's new work and its own sleeps, but for rounding.
@@ -108,6 +118,8 @@ fn of_lockstep(watched: Survey, widths: List<Rows>?, block: Rows) -> Verdict {
       found = diagnosis.of(rounds, watched.overview.processors)
       given = advice.of(found, rounds.timings, widths, block)
       if given is :change(_, proposal) {
+        prove identical(found.processors, watched.overview.processors)
+        prove found.processors.have_time_for(proposal.works, proposal.round_length.micros())
         prove every index, worker in found.workers {
           proposal.round_length.micros() >= proposal.works[index].micros() + worker.own_micros() - 3
         } by {
@@ -129,7 +141,6 @@ fn of_lockstep(watched: Survey, widths: List<Rows>?, block: Rows) -> Verdict {
   }
 }
 
-// The same, for workers that are said to wait only for their neighbors.
 fn of_neighbors(watched: Totals, widths: List<Rows>?, block: Rows) -> Verdict {
   claim if watched.doubt() returns doubt {
     match result {
@@ -139,36 +150,15 @@ fn of_neighbors(watched: Totals, widths: List<Rows>?, block: Rows) -> Verdict {
   }
 
   // There's no advice on rounds that are too brief or too few, or on a worker that's idle.
-  claim if result is :clear(found, given, _) {
+  claim if result is :clear(found, _, _) {
     found.pacing is :neighbors
       and watched.are_averaged_in(found)
       and watched.is_well_founded(found.round_count)
       and found.shares_least_waiting()
-      and (given is :needs_widths) == (widths is none)
   }
 
-  // The new slabs cover the grid exactly, and one that's slowed only by competition keeps its rows.
-  claim if result is :clear(found, :change(present, proposal), _) {
-    widths == present
-      and proposal.widths.size == present.size
-      and proposal.widths.sum() == present.sum()
-      and every index, width in proposal.widths {
-        width >= 1 and if found.is_slowed_only_by_competition(index) { width == present[index] }
-      }
-  }
-
-  // No new boundary falls inside a block.
-  claim if result is :clear(_, :change(_, proposal), _) { proposal.divides_no_block(block) }
-
-  // A change is advised only if it saves 2%, and always if the most even split does.
-  claim if result is :clear(found, :change(present, proposal), _) {
-    proposal.round_length < found.round_length
-      and proposal.saves_two_percent(found)
-      and advice.is_best_choice(proposal, found, [found.average_round()], present, block)
-  }
-
-  claim if result is :clear(found, :keep(named), _) and widths is some(present) {
-    named == block and advice.is_best_choice(none, found, [found.average_round()], present, block)
+  claim if result is :clear(found, given, warned) {
+    is_sound(given, found, [found.average_round()], widths, block) and warned.suit(given)
   }
 
   claim if result is :clear(found, :change(_, proposal), _) { proposal.is_longest_need(found) }
