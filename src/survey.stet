@@ -2,8 +2,9 @@
 import ./activity { Activity }
 import ./overview { Overview }
 import ./processors { Processors }
-import ./rounds { Round, Tracker }
+import ./round { Round }
 import ./sample { Frame }
+import ./tracker { Tracker }
 
 // To be distinguished, a round needs as much work as would fill this many gaps between samples.
 pub const min_gaps_per_round = 5

@@ -1,5 +1,5 @@
 // Shows that the claims on who is last can't be met by naming nobody.
-part of rounds
+part of round
 
 // Returns a worker that sets the pace among the first `count`.
 spec fn Round.slowest_of(self, count: Int) -> Int {
