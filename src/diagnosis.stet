@@ -122,7 +122,9 @@ fn cause_of(worker: Worker, average_work: Duration) -> Cause {
   claim (result is :competition | :both) == worker.has_rival()
   claim (result is :more_work | :both) == worker.has_more_work(average_work.micros())
 
-  // A worker isn't blamed for work that it didn't do, or excused by queueing that didn't happen.
+  // The rest check `has_rival` and `has_more_work`, which the exact claims take on trust, with none
+  // of their thresholds. A worker isn't blamed for work that it didn't do, or excused by queueing
+  // that didn't happen.
   claim if worker.work <= average_work { result is :nothing | :competition }
   claim if worker.queued == 0s { result is :nothing | :more_work }
 

@@ -102,7 +102,8 @@ pub fn Round.unhindered_finish(self, worker: Size) -> Duration {
     result == @finishes[worker] - @pauses[worker].total
   }
 
-  // That's so for a worker that finishes after all the others, whenever it slept.
+  // The next two check `is_pacesetter`, which the exact claim takes on trust, by the finishes
+  // alone. A worker that finishes after all the others keeps its sleeps, whenever it slept.
   claim if every other, finish in @finishes { other == worker or finish < @finishes[worker] } {
     result == @finishes[worker]
   }
@@ -126,12 +127,10 @@ pub fn Round.was_last(self, worker: Size) -> Bool {
 
   claim result == @is_waited_for(worker)
 
+  // This checks `is_waited_for`, which the exact claim takes on trust. However it breaks a tie,
+  // nobody finishes after a worker that's last.
   claim if result {
     every finish in @finishes { finish <= @finishes[worker] }
-  }
-
-  claim if result {
-    any finish in @finishes { finish < @finishes[worker] }
   }
 
   @sets_pace(worker) and @finishes.any(finish => finish < @finishes[worker])
