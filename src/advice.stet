@@ -85,14 +85,19 @@ spec fn replayed(found: Diagnosis, timing: Timing, works: [Duration]) -> Int {
     + latest(workers.map(index => moved_finish(found, timing, works, index)))
 }
 
-// How long the average round would take, if the workers had these `works`.
-pub spec fn expected_micros(found: Diagnosis, timings: [Timing], works: [Duration]) -> Int {
+// How long the average round would take, if the workers had these `works` and never had to take
+// turns on a processor.
+pub spec fn micros_ignoring_processors(
+  found: Diagnosis,
+  timings: [Timing],
+  works: [Duration],
+) -> Int {
   timings.sum(timing => replayed(found, timing, works)) / max(timings.size, 1)
 }
 
 // The same, but no shorter than the workers' processors allow.
-pub spec fn estimated_micros(found: Diagnosis, timings: [Timing], works: [Duration]) -> Int {
-  max(expected_micros(found, timings, works), found.processors.shortest_micros(works))
+pub spec fn micros_given_processors(found: Diagnosis, timings: [Timing], works: [Duration]) -> Int {
+  max(micros_ignoring_processors(found, timings, works), found.processors.shortest_micros(works))
 }
 
 // What a worker would need for its new work, its queueing and the time that it loses elsewhere.
@@ -117,8 +122,8 @@ fn share_of(micros: Int, found: Diagnosis, timing: Timing) -> Int {
 
 // Replays each round with the workers' finishes moved. Working from the averages would promise too
 // much, since a round waits for whoever is slow that time.
-fn replay(found: Diagnosis, timings: [Timing], works: [Duration]) -> Duration {
-  claim result.micros() == expected_micros(found, timings, works)
+fn round_ignoring_processors(found: Diagnosis, timings: [Timing], works: [Duration]) -> Duration {
+  claim result.micros() == micros_ignoring_processors(found, timings, works)
 
   delays = List.filled_by(works.size, index => delay(found, index, works[index]))
   var total = 0
@@ -144,10 +149,10 @@ fn replay(found: Diagnosis, timings: [Timing], works: [Duration]) -> Duration {
 
 // Workers that take turns on a processor may never be queued, so a replay alone can promise a round
 // that their processors have no time for.
-pub fn round_with(found: Diagnosis, timings: [Timing], works: [Duration]) -> Duration {
-  claim result.micros() == estimated_micros(found, timings, works)
+pub fn round_given_processors(found: Diagnosis, timings: [Timing], works: [Duration]) -> Duration {
+  claim result.micros() == micros_given_processors(found, timings, works)
 
-  max(replay(found, timings, works), found.processors.shortest_round(works))
+  max(round_ignoring_processors(found, timings, works), found.processors.shortest_round(works))
 }
 
 spec fn present_slabs(found: Diagnosis, widths: [Rows]) -> [Slab] {
@@ -162,7 +167,7 @@ spec fn present_slabs(found: Diagnosis, widths: [Rows]) -> [Slab] {
 spec fn Proposal.is_estimated(self, found: Diagnosis, timings: [Timing], present: [Slab]) -> Bool {
   @works.size == @widths.size
     and (every index, work in @works { work.micros() == slabs.work_with(present, @widths, index) })
-    and @round_length.micros() == estimated_micros(found, timings, @works)
+    and @round_length.micros() == micros_given_processors(found, timings, @works)
 }
 
 pub spec fn Proposal.saves_two_percent(self, found: Diagnosis) -> Bool {
@@ -282,5 +287,5 @@ fn estimate(found: Diagnosis, timings: [Timing], grid: Grid, take widths: List<I
   }
 
   works = grid.works(widths)
-  Proposal { widths, works, round_length: round_with(found, timings, works) }
+  Proposal { widths, works, round_length: round_given_processors(found, timings, works) }
 }

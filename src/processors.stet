@@ -99,7 +99,14 @@ pub fn Processors.shortest_round(self, works: [Duration]) -> Duration {
 }
 
 // Whether some group of workers outnumbers its processors, and so couldn't all work at once.
-pub fn Processors.are_shared(self) -> Bool { @shortest_round(@allowed.map(_ => 1us)) > 1us }
+//
+// Give every worker the same work, and a round has to be longer than that just if some group has to
+// take turns. Asking `shortest_round` means that these are the very groups that limit the
+// estimates.
+pub fn Processors.are_shared(self) -> Bool {
+  any_work = 1us
+  @shortest_round(@allowed.map(_ => any_work)) > any_work
+}
 
 // Takes the contents of /proc/PID/status, whose mask has the first processors in its last digit.
 pub fn parse_allowed(status: [u8]) -> Allowed? {

@@ -127,7 +127,7 @@ fn of_lockstep(watched: Survey, widths: List<Rows>?, block: Rows) -> Verdict {
         }
 
         prove every index, worker in found.workers {
-          advice.expected_micros(found, rounds.with_sleeps, proposal.works)
+          advice.micros_ignoring_processors(found, rounds.with_sleeps, proposal.works)
             >= proposal.works[index].micros()
               + advice.time_off_micros(worker, index, rounds.with_sleeps)
               - 3

@@ -48,7 +48,7 @@ pub spec fn Warnings.cover_sleeps(
   rounds: Rounds,
   proposal: Proposal,
 ) -> Bool {
-  kept = advice.estimated_micros(found, rounds.with_sleeps, proposal.works)
+  kept = advice.micros_given_processors(found, rounds.with_sleeps, proposal.works)
   is_near = is_within_margin(kept - proposal.round_length.micros(), found)
   match @sleeps {
     some(second) => not is_near
@@ -139,7 +139,7 @@ fn long_waiter(found: Diagnosis, watched: Totals) -> Size? {
 
 // Returns none if it's too near the first estimate to matter.
 fn second_estimate(found: Diagnosis, rounds: Rounds, proposal: Proposal) -> SecondEstimate? {
-  round_length = advice.round_with(found, rounds.with_sleeps, proposal.works)
+  round_length = advice.round_given_processors(found, rounds.with_sleeps, proposal.works)
   margin = max(1000, found.round_length.micros() / 50)
   if round_length.micros() - proposal.round_length.micros() <= margin { return none }
   SecondEstimate { round_length, worker: main_sleeper(rounds) }

@@ -20,12 +20,12 @@ proof fn round_waits_for(found: Diagnosis, timing: Timing, works: [Duration], in
     == moved_finish(found, timing, works, index)
 }
 
-// Some rounds' totals, in microseconds: their busy times, one worker's finishes, and their new
+// Some rounds' sums, in microseconds: their busy times, one worker's finishes, and their new
 // lengths.
-spec data Totals { count: Int, busy: Int, finishes: Int, estimates: Int }
+spec data Sums { count: Int, busy: Int, finishes: Int, estimates: Int }
 
-spec fn totals_of(found: Diagnosis, timings: [Timing], works: [Duration], index: Int) -> Totals {
-  Totals {
+spec fn sums_of(found: Diagnosis, timings: [Timing], works: [Duration], index: Int) -> Sums {
+  Sums {
     count: timings.size,
     busy: timings.sum(timing => timing.busy_time.micros()),
     finishes: timings.sum(timing => timing.finish_micros(index)),
@@ -35,12 +35,12 @@ spec fn totals_of(found: Diagnosis, timings: [Timing], works: [Duration], index:
 
 // The estimates allow for these rounds' shares of a delay in each of `all_count` rounds, but for
 // half a microsecond each.
-spec fn Totals.allow_for(self, moved: Int, all_count: Int, all_busy: Int) -> Bool {
+spec fn Sums.allow_for(self, moved: Int, all_count: Int, all_busy: Int) -> Bool {
   @estimates >= 0
     and (2 * (@estimates - @finishes) + @count) * all_busy >= 2 * moved * (@busy * all_count)
 }
 
-proof fn one_more_round(before: Totals, after: Totals, moved: Int, all_count: Int, all_busy: Int) {
+proof fn one_more_round(before: Sums, after: Sums, moved: Int, all_count: Int, all_busy: Int) {
   require all_busy > 0,
     before.allow_for(moved, all_count, all_busy),
     after.count == before.count + 1
@@ -58,7 +58,7 @@ proof fn rounds_wait_for(found: Diagnosis, timings: [Timing], works: [Duration],
   require 0 <= index < found.workers.size, works.size == found.workers.size, found.busy_micros > 0
   require every timing in timings { timing.is_in_order() and timing.finishes.size == works.size }
 
-  claim totals_of(found, timings, works, index).allow_for(
+  claim sums_of(found, timings, works, index).allow_for(
     expected_delay(found.workers[index], works[index]),
     found.round_count,
     found.busy_micros,
@@ -68,8 +68,8 @@ proof fn rounds_wait_for(found: Diagnosis, timings: [Timing], works: [Duration],
   earlier = timings[..timings.size - 1]
   rounds_wait_for(found, earlier, works, index)
   round_waits_for(found, last, works, index)
-  before = totals_of(found, earlier, works, index)
-  after = totals_of(found, timings, works, index)
+  before = sums_of(found, earlier, works, index)
+  after = sums_of(found, timings, works, index)
   prove after.busy - before.busy == last.busy_time.micros()
   prove after.finishes - before.finishes == last.finish_micros(index)
   prove after.estimates - before.estimates == replayed(found, last, works)
@@ -82,10 +82,10 @@ proof fn rounds_wait_for(found: Diagnosis, timings: [Timing], works: [Duration],
   )
 }
 
-proof fn average_allows_for(totals: Totals, moved: Int) {
-  require totals.count > 0, totals.busy > 0, totals.allow_for(moved, totals.count, totals.busy)
+proof fn average_allows_for(sums: Sums, moved: Int) {
+  require sums.count > 0, sums.busy > 0, sums.allow_for(moved, sums.count, sums.busy)
 
-  claim totals.estimates / totals.count >= totals.finishes / totals.count + moved - 3
+  claim sums.estimates / sums.count >= sums.finishes / sums.count + moved - 3
 }
 
 // On average, the time before a worker's finish in which it's neither working nor queued.
@@ -105,14 +105,14 @@ pub proof fn time_off_stays(found: Diagnosis, timings: [Timing], works: [Duratio
   require works[index] >= 0s
 
   // The three microseconds are for rounding.
-  claim expected_micros(found, timings, works)
+  claim micros_ignoring_processors(found, timings, works)
     >= works[index].micros() + time_off_micros(found.workers[index], index, timings) - 3
 
   // The prover finds this step by itself, but it's the reason that the worker's own time is safe.
   only_work_and_queueing_shrink(found.workers[index], works[index])
   rounds_wait_for(found, timings, works, index)
-  totals = totals_of(found, timings, works, index)
-  average_allows_for(totals, expected_delay(found.workers[index], works[index]))
+  sums = sums_of(found, timings, works, index)
+  average_allows_for(sums, expected_delay(found.workers[index], works[index]))
 }
 
 // Replaying just the average round moves each worker's finish by the whole of its delay.
@@ -121,7 +121,7 @@ pub proof fn average_round_is_longest_need(found: Diagnosis, timing: Timing, pro
     timing.finishes == found.workers.map(worker => worker.finish)
   require timing.busy_time.micros() * found.round_count == found.busy_micros, found.busy_micros > 0
   require found.shares_least_waiting(), every worker in found.workers { worker.finish >= 0s }
-  require proposal.round_length.micros() == estimated_micros(found, [timing], proposal.works)
+  require proposal.round_length.micros() == micros_given_processors(found, [timing], proposal.works)
   require proposal.works.size == found.workers.size, every work in proposal.works { work >= 0s }
 
   claim proposal.is_longest_need(found)
