@@ -58,7 +58,8 @@ spec fn Totals.messages_may_be_rounds(self, own: Pace) -> Bool {
 }
 
 pub spec fn Totals.is_idle(self, worker: Int) -> Bool {
-  @paces.get(worker) is some(own) and own.longest_sleep.micros() * 2 >= @overview.length().micros()
+  @paces.get(worker) is some(own)
+    and own.surely_asleep.longest_sleep.micros() * 2 >= @overview.length().micros()
 }
 
 pub spec fn Totals.is_well_founded(self, count: Int) -> Bool {
@@ -105,7 +106,9 @@ fn Totals.idle_workers(self) -> List<Size> {
 
   var idle = List<Size>()
   for worker, own in @paces {
-    if own.longest_sleep.micros() * 2 >= @overview.length().micros() { idle.push(worker) }
+    if own.surely_asleep.longest_sleep.micros() * 2 >= @overview.length().micros() {
+      idle.push(worker)
+    }
   }
 
   idle

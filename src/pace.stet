@@ -1,6 +1,7 @@
 // How one worker has computed and waited over a whole watch, whatever the others were doing.
 import ./activity { Activity }
 import ./sample { Sample }
+import ./sure_sleep { SureSleep }
 import ./wakeups
 
 pub type Pace {
@@ -8,19 +9,14 @@ pub type Pace {
   pub readonly stretches: Size = 0,  // of computing, each ended by a wait
   // The processor time that it had between two waits without computing.
   pub readonly message_work: Duration = 0s,
-  pub readonly longest_sleep: Duration = 0s,
   work_since_wait: Duration = 0s,
   has_just_woken: Bool = false,  // between its last two samples
-  current_sleep: Duration = 0s,
   // The gaps between samples that it slept right through, and those in which it slept at all.
-  pub readonly surely_asleep: Duration = 0s,
+  pub readonly surely_asleep: SureSleep = SureSleep.new(),
   pub readonly maybe_asleep: Duration = 0s,
   stalled: Duration = 0s,
-  // The gaps that it slept right through again, added up for each wait.
-  earlier_waits: List<Duration> = [],
-  latest_wait: Duration = 0s,
 }
-  claim 0s <= @current_sleep <= @longest_sleep <= @surely_asleep <= @maybe_asleep
+  claim @surely_asleep.total <= @maybe_asleep
 
 pub fn Pace.new() -> Pace { Pace {} }
 
@@ -55,11 +51,14 @@ pub fn Pace.add(edit self, before: Sample, after: Sample, gap: Duration) {
 
   claim @maybe_asleep <= old @maybe_asleep + gap
 
+  spec sleeps_on =
+    before.state is :asleep and after.state is :asleep and after.sleeps == before.sleeps
+
   // A gap that a worker slept right through is always waiting, and one with no sleep never is.
-  claim if before.state is :asleep and after.state is :asleep and after.sleeps == before.sleeps {
-    @surely_asleep == old @surely_asleep + gap
+  claim if sleeps_on {
+    @surely_asleep.total == old @surely_asleep.total + gap
   } else {
-    @surely_asleep == old @surely_asleep
+    @surely_asleep.total == old @surely_asleep.total
   }
 
   claim if before.state is not :asleep and after.state is not :asleep {
@@ -67,41 +66,43 @@ pub fn Pace.add(edit self, before: Sample, after: Sample, gap: Duration) {
   }
 
   // Any wakeup ends a sleep, even one for a message.
-  claim @current_sleep
-    == if before.state is :asleep and after.state is :asleep and after.sleeps == before.sleeps {
-      old @current_sleep + gap
-    } else {
-      0s
-    }
+  claim @surely_asleep.current_sleep
+    == if sleeps_on { old @surely_asleep.current_sleep + gap } else { 0s }
 
-  claim @longest_sleep == max(old @longest_sleep, @current_sleep)
+  claim @surely_asleep.longest_sleep
+    == max(old @surely_asleep.longest_sleep, @surely_asleep.current_sleep)
 
   @done.add(before, after)
+  @count_work(before, after)
+  @count_time_off(before, after, gap)
+}
+
+// Once the worker stops, its work since its last wait is either a stretch or messages.
+fn Pace.count_work(edit self, before: Sample, after: Sample) {
   @work_since_wait += after.work - before.work
   has_stopped = @has_stopped(before, after)
   @has_just_woken = after.state is :running and (before.state is :asleep or has_stopped)
-  if has_stopped {
-    has_computed = @work_since_wait >= wakeups.min_computing
-    if has_computed { @stretches += 1 } else { @message_work += @work_since_wait }
-    @work_since_wait = 0s
+  if not has_stopped { return }
 
-    // A wait goes on after a message, but a very small slab's whole watch mustn't become one wait.
-    if (has_computed or @may_hide_stretches()) and @latest_wait > 0s {
-      @earlier_waits.push(replace(edit @latest_wait, 0s))
-    }
-  }
+  has_computed = @work_since_wait >= wakeups.min_computing
+  if has_computed { @stretches += 1 } else { @message_work += @work_since_wait }
+  @work_since_wait = 0s
+
+  // A wait goes on after a message, but a very small slab's whole watch mustn't become one wait.
+  if has_computed or @may_hide_stretches() { @surely_asleep.end_wait() }
+}
+
+fn Pace.count_time_off(edit self, before: Sample, after: Sample, gap: Duration) {
+  require gap >= 0s
 
   if before.state is :asleep or after.state is :asleep or has_slept_unseen(before, after) {
     @maybe_asleep += gap
   }
 
   if before.state is :asleep and after.state is :asleep and after.sleeps == before.sleeps {
-    @surely_asleep += gap
-    @latest_wait += gap
-    @current_sleep += gap
-    @longest_sleep = max(@longest_sleep, @current_sleep)
+    @surely_asleep.add(gap)
   } else {
-    @current_sleep = 0s
+    @surely_asleep.end_sleep()
   }
 
   for end in [before, after] {
@@ -111,7 +112,7 @@ pub fn Pace.add(edit self, before: Sample, after: Sample, gap: Duration) {
 
 pub spec fn Pace.asleep_micros(self, length: Duration) -> Int {
   unexplained = length - @done.work - @done.queued - @stalled
-  min(max(unexplained, @surely_asleep), @maybe_asleep).micros()
+  min(max(unexplained, @surely_asleep.total), @maybe_asleep).micros()
 }
 
 // Returns the time that the worker was asleep, in a watch of this `length`.
@@ -120,14 +121,7 @@ pub spec fn Pace.asleep_micros(self, length: Duration) -> Int {
 // they leave out time that's lost to a CPU quota or a hypervisor, so the samples set its limits.
 pub fn Pace.asleep(self, length: Duration) -> Duration {
   claim result.micros() == @asleep_micros(length)
-  claim @surely_asleep <= result <= @maybe_asleep
+  claim @surely_asleep.total <= result <= @maybe_asleep
 
-  (length - @done.work - @done.queued - @stalled).clamp(@surely_asleep, @maybe_asleep)
-}
-
-// Returns the time in the worker's `count` longest waits.
-pub fn Pace.longest_waits(self, count: Size) -> Duration {
-  var sum = 0s
-  for wait in (@earlier_waits + [@latest_wait]).sorted().last_items(count) { sum += wait }
-  sum
+  (length - @done.work - @done.queued - @stalled).clamp(@surely_asleep.total, @maybe_asleep)
 }

@@ -30,7 +30,7 @@ test "a stretch isn't counted twice if it begins with messages that are seen in 
   expect stretches_in("###!!###") == 1
 }
 
-fn longest_sleep_in(row: Str) -> Duration { pace_in(drawn([row])).longest_sleep }
+fn longest_sleep_in(row: Str) -> Duration { pace_in(drawn([row])).surely_asleep.longest_sleep }
 
 test longest_sleep_in {
   "......"      => 5ms
@@ -39,7 +39,7 @@ test longest_sleep_in {
 }
 
 fn longest_waits_in(row: Str, count: Size) -> Duration {
-  pace_in(drawn([row])).longest_waits(count)
+  pace_in(drawn([row])).surely_asleep.longest_waits(count)
 }
 
 test longest_waits_in {

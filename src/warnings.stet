@@ -133,7 +133,7 @@ const rounds_per_long_wait = 5
 fn long_waiter(found: Diagnosis, watched: Totals) -> Size? {
   worker = found.workers.find_min_by(each => each.finish) else panic("there's a worker")
   own = watched.paces[worker]
-  longest = own.longest_waits(found.round_count / rounds_per_long_wait)
+  longest = own.surely_asleep.longest_waits(found.round_count / rounds_per_long_wait)
   if longest * 2 > own.asleep(watched.overview.length()) { worker } else { none }
 }
 
