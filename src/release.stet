@@ -63,7 +63,12 @@ pub fn objection(window: Window, opening: Release?) -> Objection? {
 
   ended = window.histories.filter_map(history => history.ended_since(window.since).first())
   first_wakeup = ended.map(sleep => sleep.until).min() else return :nobody_woke
+  prove any history in window.histories {
+    any sleep in history.sleeps { window.since <= sleep.until and sleep.until == first_wakeup }
+  }
+
   if is_slept_through(window, first_wakeup) { return :slept_through }
+  prove is_shared_wakeup(window)
 
   parts = List.filled_by(window.histories.size, worker => window.part_of(worker))
   long = max(min_barrier_wait, window.spread)
@@ -77,6 +82,12 @@ pub fn objection(window: Window, opening: Release?) -> Objection? {
 
 // Some worker has been asleep since before the first wakeup, and hasn't woken itself.
 fn is_slept_through(window: Window, first_wakeup: Duration) -> Bool {
+  claim result == any worker, history in window.histories {
+    window.samples[worker].state is :asleep
+      and history.asleep_since < first_wakeup
+      and not history.has_woken_since(window.since)
+  }
+
   for worker, history in window.histories {
     was_asleep = window.samples[worker].state is :asleep and history.asleep_since < first_wakeup
     if was_asleep and history.ended_since(window.since).is_empty() { return true }
