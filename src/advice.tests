@@ -1,6 +1,7 @@
 import ./diagnosis
-import ./lockstep { Load, Lockstep, of_ms, one_each, survey_of, with_rivals }
 import ./survey { Rounds, Tally }
+import ./testing/lockstep { Load, Lockstep, of_ms, one_each, with_rivals }
+import ./testing/watches { survey_of }
 
 fn advise(simulation: Lockstep, widths: List<Rows>, block: Rows = 1) -> Proposal? {
   frames = simulation.frames(simulation.period() * 22)

@@ -1,5 +1,6 @@
-import ./findings { busy, diagnosis_of }
-import ./lockstep { Lockstep, one_each, survey_of, with_rivals }
+import ./testing/findings { busy, diagnosis_of }
+import ./testing/lockstep { Lockstep, one_each, with_rivals }
+import ./testing/watches { survey_of }
 
 // Takes each worker's work and queueing, in milliseconds.
 fn diagnose(loads: [(Int, Int)], handover: Duration = 0s) -> Diagnosis {

@@ -1,4 +1,4 @@
-import ./lockstep { drawn }
+import ./testing/lockstep { drawn }
 
 // Returns when a worker began the wait from which it last started, in frames of 1 ms.
 fn finish_in(row: Str) -> Int? {

@@ -2,8 +2,8 @@
 import sim
 import tasks
 import server/scenarios { CommandResult, HostProcess, main_host, run_command, start_command }
-import ./lockstep { Load, Lockstep, of_ms }
 import ./sample { Sample }
+import ./testing/lockstep { Load, Lockstep, of_ms }
 
 // Changes the files in place, since the watcher keeps them open. `mask` has a bit for each
 // processor that the worker may run on.

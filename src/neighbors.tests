@@ -1,6 +1,7 @@
-import ./lockstep { Load, drawn, of_ms, totals_of }
-import ./messaging { Barrier, Messaging, line_of, orders_of, varying }
 import ./sample { Sample }
+import ./testing/lockstep { Load, drawn, of_ms }
+import ./testing/messaging { Barrier, Messaging, line_of, orders_of, varying }
+import ./testing/watches { totals_of }
 
 fn doubt_in(frames: [Frame]) -> Doubt? { totals_of(frames).doubt() }
 

@@ -1,6 +1,6 @@
-import ./lockstep { Load, drawn, of_ms }
-import ./messaging { Barrier, Messaging }
 import ./sample { Frame }
+import ./testing/lockstep { Load, drawn, of_ms }
+import ./testing/messaging { Barrier, Messaging }
 
 fn pace_in(frames: [Frame], worker: Size = 0) -> Pace {
   var found = Pace.new()

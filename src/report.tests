@@ -1,12 +1,22 @@
 import ./diagnosis { Worker }
-import ./findings { busy, diagnosis_of }
-import ./lockstep {
-  Load, drawn, observe, of_ms, one_each, placed_on, sample_times, survey_of, totals_of, two_samples,
-}
-import ./messaging { Barrier, Messaging, OwnSleep, line_of, simulation_of, varying }
 import ./processors { Processors }
-import ./recorded
 import ./sample { Frame }
+import ./verdict
+import ./testing/findings { busy, diagnosis_of }
+import ./testing/lockstep { Load, drawn, of_ms, one_each, placed_on, sample_times, two_samples }
+import ./testing/messaging {
+  Barrier, Messaging, OwnSleep, halfway, line_of, simulation_of, varying, with_output,
+}
+import ./testing/ranges { DelayMicros, LightWorks, MessageMicros, Others }
+import ./testing/recorded
+import ./testing/reports {
+  expect_advice, expect_exact_advice, expect_no_warning, expect_percent_after, expect_sleep_warning,
+  expect_time_after, left_out, overall_saving, percent_after, proposed_widths, refusal,
+  second_estimate, small_slabs_named, time_after, what_is_assumed,
+}
+import ./testing/watches {
+  observe, report_for, report_of, report_on_sleeper, survey_of, totals_of, watch,
+}
 
 // Reports on 10 rounds of 40 ms, in which the second worker has 20 ms of work and nothing else.
 fn conclusion(first: Worker, times_last: List<Size>) -> Text {
@@ -61,10 +71,7 @@ test "whatever the workers do, there's a report, and it proposes nothing if it's
 
   // The watcher is held up now and then.
   frames = drawn(steps.map(row => row[..])).filter(frame => frame.at.ms() % 131 >= skipped)
-  watched = observe(frames)
-  widths: List<Rows> = patterns.map(_ => Rows(max(rows / 4, 1)))
-  text =
-    write(List.filled_by(widths.size, worker => 11 + worker), watched, verdict.of(watched, widths))
+  text = report_of(frames, patterns.map(_ => Rows(max(rows / 4, 1))))
   is_in_doubt = survey_of(frames).doubt() is not none
   expect text.contains("No rebalancing is offered.") == is_in_doubt
   expect (text.contains("Proposed widths") or text.contains("Keep the present")) != is_in_doubt
@@ -111,57 +118,23 @@ test "each worker's cause is listed, and only one with just a rival is said to k
     == ["Worker 3 keeps its share, since it's slowed only by competition."]
 }
 
-// Each worker has 100 rows, unless `widths` are given.
-fn report_of(
-  frames: [Frame],
-  widths: List<Rows>? = none,
-  block: Rows = 1,
-  available: Processors? = none,
-) -> Text {
-  watched = observe(frames, available)
-  present: List<Rows> = widths else frames[0].samples.map(_ => Rows(100))
-  write(
-    List.filled_by(present.size, worker => 11 + worker),
-    watched,
-    verdict.of(watched, present, block),
-  )
-}
-
-// Reports on workers with 100 rows each, one of which has a sleep of its own in every round.
-fn report_on(works: [Int], own: OwnSleep, barrier: Barrier = :plain, seed: Int = 0) -> Text {
-  report_of(Messaging { ..simulation_of(works, barrier), own_sleeps: [own] }.frames(850ms, seed))
-}
-
-// Returns the milliseconds that follow `words` in a report.
-fn time_after(words: Str, text: Str) -> Duration? {
-  rest = try text.cut_text(words).1
-  1us * try (try (try rest.words().first()).to_float() * 1000.0).to_int()
-}
-
-fn expect_time_after(words: Str, text: Str, expected: Duration) {
-  time = time_after(words, text) else panic("expected {words} in {text}")
-  expect (time - expected).abs() <= 2500us
-}
-
 test "a little more work doesn't hide that the last worker sleeps for half of the round" {
-  text = report_on([20, 22, 20], OwnSleep { worker: 1, percent: 50, length: 22ms })
+  text = report_on_sleeper([20, 22, 20], OwnSleep { worker: 1, percent: 50, length: 22ms })
   expect text.contains("Everyone waits for worker 2 ") and text.contains("It has more work")
   expect_time_after("loses", text, 22ms)
 }
 
 test "I'm told if the worker that's named as last is itself kept waiting" {
-  text = report_on([20, 30, 10], OwnSleep { worker: 0, percent: 100, length: 40ms })
+  text = report_on_sleeper([20, 30, 10], OwnSleep { worker: 0, percent: 100, length: 40ms })
   expect_time_after("All of them then wait for", text, 30ms)
 }
 
 test "a sleep at the end of a step that's over before the last finish can't be seen" {
-  text = report_on([20, 50, 20], OwnSleep { worker: 0, percent: 100, length: 25ms })
+  text = report_on_sleeper([20, 50, 20], OwnSleep { worker: 0, percent: 100, length: 25ms })
   expect not text.contains("All of them")
   expect_time_after("A round would take about", text, 30ms)
 }
 
-type OtherMs = Int where 5 <= it <= 85
-type Others = List<OtherMs> where 3 <= it.size <= 7
 type SleepMs = Int where 15 <= it <= 60
 type Percent = Int where 1 <= it <= 100
 
@@ -188,7 +161,7 @@ test "a long sleep that everyone waits for is in the report, wherever it falls" 
   // With only a few samples of work after it, it's seen one way in some rounds and one in others.
   if 95ms < woke < 99500us { return }
 
-  text = report_on(works, own, barrier, seed)
+  text = report_on_sleeper(works, own, barrier, seed)
   if woke <= 95ms {
     expect text.contains("waits for worker {worker + 1} ") and not text.contains("All of them")
     expect_time_after("loses", text, own.length)
@@ -197,41 +170,15 @@ test "a long sleep that everyone waits for is in the report, wherever it falls" 
   }
 }
 
-fn proposed_widths(text: Str) -> List<Int>? {
-  line = (try text.cut_text("Proposed widths: ").1).cut('\n').0
-  line.split(',').filter_map(rows => rows.to_int())
-}
-
-// Allows 3 rows on a width.
-fn expect_advice(text: Str, widths: [Int], round_length: Duration) {
-  proposed = proposed_widths(text) else panic("expected a proposal in {text}")
-  for worker, width in widths { expect (proposed[worker] - width).abs() <= 3 }
-  expect_time_after("A round would take about", text, round_length)
-}
-
-const second_estimate = "If such sleeps are the workers' own, a round would take about"
-
-// Workers are numbered from 1 here, as in the report.
-fn expect_sleep_warning(text: Str, workers: [Int], round_length: Duration) {
-  expect workers.any(worker => text.contains("That takes worker {worker}'s sleeps partway"))
-  expect_time_after(second_estimate, text, round_length)
-}
-
-fn expect_no_warning(text: Str) {
-  expect text.lines().last()?.starts_with("A round would take about") == true
-}
-
-fn halfway(worker: Int, length: Duration) -> OwnSleep { OwnSleep { worker, percent: 50, length } }
-
 test "I'm warned if a sleep that's taken for a wait would make the new slabs slower" {
-  text = report_on([20, 50, 20], halfway(0, 25ms), each(Barrier.all))
+  text = report_on_sleeper([20, 50, 20], halfway(0, 25ms), each(Barrier.all))
   expect_advice(text, [120, 60, 120], 30ms)
   expect_sleep_warning(text, [1], 55ms)
   expect text.ends_with("% slower than now.\n")
 }
 
 test "I'm warned if it would only make the saving smaller" {
-  text = report_on([20, 50, 20], halfway(0, 10ms))
+  text = report_on_sleeper([20, 50, 20], halfway(0, 10ms))
   expect_sleep_warning(text, [1], 40ms)
   expect text.cut_text(second_estimate).1?.contains(" ms, a saving of ") == true
 }
@@ -253,7 +200,7 @@ test "the warning names the sleeper, and not a worker that would be later on ave
 }
 
 test "there's no warning of a sleep that's in the estimate already" {
-  made_up = report_on([20, 40, 20], halfway(1, 20ms))
+  made_up = report_on_sleeper([20, 40, 20], halfway(1, 20ms))
   for text in [made_up, report_of(recorded.frames_of("sleeper"))] {
     expect_advice(text, [117, 67, 116], 47ms)
     expect_no_warning(text)
@@ -296,7 +243,9 @@ type PercentBefore = Int where 0 <= it <= 85
 type Sleepers = List<Sleeper> where 1 <= it.size <= 2
 
 fn Sleeper.work_before(self) -> Duration { 10us * @work * @percent }
+
 fn Sleeper.woke(self) -> Duration { @work_before() + 1ms * @length }
+
 fn Sleeper.finish(self) -> Duration { 1ms * (@work + @length) }
 
 fn finishes_near(time: Duration, finishes: [Duration]) -> Int {
@@ -315,23 +264,21 @@ fn Sleeper.seems_out_of_step(self, finishes: [Duration]) -> Bool {
   finishes_near(@woke(), finishes) > 0 and finishes_near(@finish(), finishes) > 1
 }
 
-const refusal = "No rebalancing is offered."
-
 test "a sleeper that wakes as one worker finishes, and ties for last with another, is out of step" {
   own = OwnSleep { worker: 0, percent: 6, length: 59ms }
-  expect report_on([42, 61, 5, 5, 100, 2], own, seed: 201).contains(refusal)
+  expect report_on_sleeper([42, 61, 5, 5, 100, 2], own, seed: 201).contains(refusal)
 }
 
 test "a worker that sleeps before it has computed may hide the releases" {
   own = OwnSleep { worker: 0, percent: 1, length: 12ms }
-  expect report_on([20, 12, 5, 5, 100, 2], own, :exchange).contains(refusal)
+  expect report_on_sleeper([20, 12, 5, 5, 100, 2], own, :exchange).contains(refusal)
   last = OwnSleep { worker: 3, percent: 0, length: 25ms }
-  expect report_on([5, 5, 5, 81, 100, 2], last, seed: 226).contains(refusal)
+  expect report_on_sleeper([5, 5, 5, 81, 100, 2], last, seed: 226).contains(refusal)
 }
 
 test "a short sleep at the start of a step brings the warning, unless it passes for the barrier" {
   own = OwnSleep { worker: 0, percent: 0, length: 5ms }
-  expect_sleep_warning(report_on([20, 5, 5, 5, 100, 2], own), [1], 28ms)
+  expect_sleep_warning(report_on_sleeper([20, 5, 5, 5, 100, 2], own), [1], 28ms)
 
   own_sleeps = [OwnSleep { ..own, length: 1ms }, OwnSleep { ..own, worker: 1, length: 7ms }]
   simulation = Messaging { ..simulation_of([20, 85, 5, 5, 5, 5, 100, 2], :doubling), own_sleeps }
@@ -340,7 +287,7 @@ test "a short sleep at the start of a step brings the warning, unless it passes 
 }
 
 test "a late sleep that ends as the last of the others finishes is taken for the barrier's" {
-  text = report_on([55, 5, 5, 5, 100, 2], OwnSleep { worker: 0, percent: 80, length: 56ms })
+  text = report_on_sleeper([55, 5, 5, 5, 100, 2], OwnSleep { worker: 0, percent: 80, length: 56ms })
   expect text.contains("Everyone waits for worker 5 ") and not text.contains("sleeps partway")
 }
 
@@ -357,7 +304,7 @@ test "a sleep at the start of a step can misplace another sleeper's finish, eith
 }
 
 test "a sleep that nobody else waits through ends a round, and so brings no warning" {
-  text = report_on([20, 50, 40], halfway(0, 25ms))
+  text = report_on_sleeper([20, 50, 40], halfway(0, 25ms))
   expect_time_after("rounds of", text, 25ms)
   expect_no_warning(text)
 }
@@ -365,7 +312,11 @@ test "a sleep that nobody else waits through ends a round, and so brings no warn
 // In one of these seven rounds, the sleeper is read just before the release.
 test "a late sleeper that finishes together with another brings the warning, but may be underrated" {
   own = OwnSleep { worker: 0, percent: 81, length: 39ms }
-  expect_sleep_warning(report_on([60, 5, 5, 5, 100, 2], own, seed: 5), [1], 68500us - 39ms / 7)
+  expect_sleep_warning(
+    report_on_sleeper([60, 5, 5, 5, 100, 2], own, seed: 5),
+    [1],
+    68500us - 39ms / 7,
+  )
 }
 
 // In one of these nine rounds, the seventh worker is seen running at two messages in a row. It's
@@ -425,9 +376,6 @@ test "whoever sleeps partway, the new slabs are as fast as the report's last est
   }
 }
 
-type MessageMicros = Int where 5 <= it <= 60
-type DelayMicros = Int where 0 <= it <= 1000
-
 // A very small slab has a fortieth of the work that was drawn, which is 0.1 to 2.1 ms.
 test "workers that only wait at their barrier get no warning about sleeps, however they pass it" (
   others: Others,
@@ -476,13 +424,6 @@ test "both warnings follow the estimate, and leave the rest of the report as it 
       """
 }
 
-// Returns what the warning about small slabs says before it gives its reason.
-fn small_slabs_named(text: Str) -> Str? {
-  (before, some(after)) = text.cut_text(" had too little work to show a rival") else return none
-  expect after.contains("a processor to itself") and after.contains("watch again after the change")
-  before.cut_last('\n').1
-}
-
 // A rival that never keeps its worker queued leaves these very samples.
 test "I'm warned of a slab that's too small to show its rival" {
   text = report_of(simulation_of([1, 45, 45], each(Barrier.all)).frames(1s), [2, 90, 90])
@@ -498,7 +439,7 @@ test "a slab with 8 ms of work may more than double with no warning" {
 }
 
 test "one warning names every small slab, and comes after the one about sleeps" {
-  text = report_on([20, 2, 90, 3, 2], halfway(0, 25ms))
+  text = report_on_sleeper([20, 2, 90, 3, 2], halfway(0, 25ms))
   expect small_slabs_named(text) == "Workers 2, 4 and 5 have"
   expect text.cut_text(second_estimate).1?.contains("too little work") == true
   expect text.count("too little work") == 1
@@ -508,7 +449,7 @@ test "neither warning is given when no slabs are proposed" {
   simulation = Messaging { ..simulation_of([20, 2, 90, 3, 2]), own_sleeps: [halfway(0, 25ms)] }
   watched = observe(simulation.frames(1s))
   widths: List<Rows>? = if each(false, true) { [1, 1, 1, 1, 1] } else { none }
-  text = write([11, 12, 13, 14, 15], watched, verdict.of(watched, widths))
+  text = report_for(watched, widths)
   expect text.contains("Everyone waits for worker 3 ") and not text.contains("Proposed")
   expect not text.contains("sleeps partway") and not text.contains("too little work")
 }
@@ -556,20 +497,9 @@ test "the refusal for not being in lockstep suggests --neighbors" {
     """)
 }
 
-fn neighbors_report(
-  frames: [Frame],
-  widths: List<Rows>?,
-  block: Rows = 1,
-  available: Processors? = none,
-) -> Text {
-  watched = observe(frames, available, are_neighbors: true)
-  pids = List.filled_by(frames[0].samples.size, worker => 11 + worker)
-  write(pids, watched, verdict.of(watched, widths, block))
-}
-
 test "nothing is said to be assumed of neighbors unless slabs are proposed" {
   widths: List<Rows>? = if each(false, true) { [1, 1, 1, 1] } else { none }
-  text = neighbors_report(line_of([20, 40, 30, 50]).later_frames(), widths)
+  text = report_for(observe(line_of([20, 40, 30, 50]).later_frames(), are_neighbors: true), widths)
   expect text.contains("Everyone waits for worker 4 (pid 14), which waits least: 0.0 ms a round.")
   expect not text.contains("Proposed") and not text.contains("That assumes")
 }
@@ -578,14 +508,14 @@ test "I'm warned if even the neighbor that waits least waits for over a tenth of
   sleep = each(5ms, 6ms, 20ms)
   own_sleeps = [OwnSleep { worker: 3, percent: 100, length: sleep }]
   frames = Messaging { ..line_of([20, 30, 40, 50]), own_sleeps }.later_frames(5s)
-  text = neighbors_report(frames, [100, 100, 100, 100])
+  text = report_of(frames, are_neighbors: true)
   expect text.contains("Everyone waits for worker 4 ") and not text.contains("sleeps partway")
   expect text.contains("the real straggler may be another") == (sleep > 5ms)
   expect_advice(text, [150, 100, 80, 70], 35ms + sleep)
 }
 
 test "what's assumed of neighbors comes after the estimate, and before the small slabs" {
-  text = neighbors_report(line_of([3, 45, 45]).later_frames(), [6, 90, 90])
+  text = report_of(line_of([3, 45, 45]).later_frames(), [6, 90, 90], are_neighbors: true)
   expect text.count("which waits least: ") == 1 and text.count("which waits about as little: ") == 1
   expect text.contains("waits for worker 2 ") and text.contains("waits for worker 3 ")
   expect text.ends_with("""
@@ -605,7 +535,7 @@ test "whatever neighbors do, there's a report, and it proposes nothing if it's i
 ) {
   steps = patterns.map(pattern => step_of(pattern).repeat(22))
   frames = drawn(steps.map(row => row[..])).filter(frame => frame.at.ms() % 131 >= skipped)
-  text = neighbors_report(frames, patterns.map(_ => Rows(max(rows / 4, 1))))
+  text = report_of(frames, patterns.map(_ => Rows(max(rows / 4, 1))), are_neighbors: true)
   is_in_doubt = totals_of(frames).doubt() is not none
   expect text.contains(refusal) == is_in_doubt
   expect (text.contains("Proposed widths") or text.contains("Keep the present")) != is_in_doubt
@@ -613,33 +543,35 @@ test "whatever neighbors do, there's a report, and it proposes nothing if it's i
   expect not text.contains("NaN") and not text.contains("inf")
 }
 
-fn expect_blocks(text: Str, widths: [Int], round_length: Duration) {
-  expect proposed_widths(text) == widths
-  expect_time_after("A round would take about", text, round_length)
-}
-
 test "the work is as even as whole blocks allow, on any barrier" {
   frames = simulation_of([20, 30, 40, 50], each(Barrier.all)).frames(1s)
-  expect_blocks(report_of(frames, block: 16), [160, 96, 80, 64], 38ms)
+  expect_exact_advice(report_of(frames, block: 16), [160, 96, 80, 64], 38ms)
   expect_advice(report_of(frames, block: 1), [150, 100, 80, 70], 35ms)
 }
 
 test "neighbors get the same blocks" {
-  text = neighbors_report(line_of([20, 30, 40, 50]).later_frames(), [100, 100, 100, 100], 16)
-  expect_blocks(text, [160, 96, 80, 64], 38ms)
-  expect text.ends_with(assumption)
+  text = report_of(line_of([20, 30, 40, 50]).later_frames(), block: 16, are_neighbors: true)
+  expect_exact_advice(text, [160, 96, 80, 64], 38ms)
+  expect text.ends_with(what_is_assumed)
 }
 
 test "the last block may be short, and may be all that a worker has" {
   frames = simulation_of([20, 60]).frames(1s)
-  expect_blocks(report_of(frames, block: 16), [128, 72], 43200us)
-  expect_blocks(report_of(frames, block: 150), [150, 50], 50ms)
-  expect_blocks(report_of(simulation_of([10, 80]).frames(1s), [120, 12], 16), [128, 4], 63300us)
+  expect_exact_advice(report_of(frames, block: 16), [128, 72], 43200us)
+  expect_exact_advice(report_of(frames, block: 150), [150, 50], 50ms)
+  expect_exact_advice(
+    report_of(simulation_of([10, 80]).frames(1s), [120, 12], 16),
+    [128, 4],
+    63300us,
+  )
 }
 
 test "I'm told if no split into blocks would save enough" {
   frames = simulation_of([27, 33]).frames(1s)
-  for text in [report_of(frames, [96, 96], 32), neighbors_report(frames, [96, 96], 32)] {
+  for text in [
+    report_of(frames, [96, 96], 32),
+    report_of(frames, [96, 96], 32, are_neighbors: true),
+  ] {
     expect text.contains("Everyone waits for worker 2 ")
     expect text.ends_with(
       "\nKeep the present slabs. No split into blocks of 32 rows was found that would save 2% or more.\n"
@@ -652,19 +584,19 @@ test "I'm told if no split into blocks would save enough" {
 test "the warning about sleeps is for the blocks that are proposed" {
   simulation = Messaging { ..simulation_of([20, 60, 20]), own_sleeps: [halfway(0, 20ms)] }
   text = report_of(simulation.frames(1s), [64, 64, 64], 16)
-  expect_blocks(text, [80, 32, 80], 35ms)
+  expect_exact_advice(text, [80, 32, 80], 35ms)
   expect_sleep_warning(text, [1], 55ms)
 }
 
 test "so is the warning about small slabs" {
   text = report_of(simulation_of([4, 44]).frames(1s), [8, 88], 40)
-  expect_blocks(text, [40, 56], 28ms)
+  expect_exact_advice(text, [40, 56], 28ms)
   expect small_slabs_named(text) == "Worker 1 has"
 
   // This worker's work would more than double without blocks.
   frames = simulation_of([4, 16]).frames(1s)
   expect small_slabs_named(report_of(frames, [20, 80])) == "Worker 1 has"
-  expect_blocks(report_of(frames, [20, 80], 35), [35, 65], 13ms)
+  expect_exact_advice(report_of(frames, [20, 80], 35), [35, 65], 13ms)
   expect_no_warning(report_of(frames, [20, 80], 35))
 }
 
@@ -678,12 +610,7 @@ test "slabs of whole blocks are as fast as the report says, with or without --ne
   simulation = simulation_of(others.map(ms => Int(ms)) + [100])
   frames = simulation.frames(2200ms, seed)
   present: List<Rows> = frames[0].samples.map(_ => Rows(100))
-  text = if each(false, true) {
-    neighbors_report(frames, present, block)
-  } else {
-    report_of(frames, present, block)
-  }
-
+  text = report_of(frames, present, block, are_neighbors: each(false, true))
   expect text.contains("Proposed widths") != text.contains("No split into blocks of {block} rows")
   widths = proposed_widths(text) else return
   for worker in 0..widths.size { expect widths[..worker].sum() % block == 0 }
@@ -697,14 +624,14 @@ fn all_free(workers: Size) -> Processors { placed_on(List.filled(workers, [0, 1,
 
 test "neighbors that have enough processors get the same advice, pinned or free" {
   frames = line_of([40, 18, 18]).later_frames()
-  text = neighbors_report(frames, [100, 100, 100], available: each(one_each(3), all_free(3)))
-  expect_blocks(text, [63, 96, 141], 25400us)
+  text = report_of(frames, available: each(one_each(3), all_free(3)), are_neighbors: true)
+  expect_exact_advice(text, [63, 96, 141], 25400us)
   expect not text.contains(must_share)
 }
 
 test "seven neighbors on four processors need a quarter of all their work" {
   frames = line_of([40, 18, 18, 18, 18, 18, 18]).later_frames()
-  text = neighbors_report(frames, List.filled(7, Rows(100)), available: all_free(7))
+  text = report_of(frames, available: all_free(7), are_neighbors: true)
   expect 37ms <= (time_after("A round would take about", text) else 0s) <= 37500us
   expect text.contains("{must_share}A round would take about")
 }
@@ -712,9 +639,9 @@ test "seven neighbors on four processors need a quarter of all their work" {
 test "I'm told of shared processors with the advice to keep my slabs, but not without advice" {
   frames = line_of([40, 18, 18]).later_frames()
   available = placed_on([[0], [1], [1]])
-  expect neighbors_report(frames, [100, 100, 100], available: available)
+  expect report_of(frames, available: available, are_neighbors: true)
     .ends_with("would save 2% or more.\n{must_share}")
-  expect not neighbors_report(frames, none, available: available).contains(must_share)
+  expect not report_for(observe(frames, available, are_neighbors: true), none).contains(must_share)
 }
 
 // The first worker's sleep would make a round take 55 ms, if it had a processor to itself.
@@ -724,27 +651,6 @@ test "the second estimate is no shorter than the processors allow either" {
   text = report_of(simulation.frames(1s), available: placed_on(List.filled(3, [0, 1])))
   expect_time_after("A round would take about", text, 55ms)
   expect_no_warning(text)
-}
-
-// After each step, the first worker computes for 2 ms and blocks, while the others wait for it at a
-// second barrier.
-fn with_output(works: [Int], blocked: Duration, barrier: Barrier = :plain) -> Messaging {
-  output = List.filled_by(works.size, worker => Load { work: if worker == 0 { 2ms } else { 20us } })
-  own_sleeps = List.filled_by(100, step => {
-    OwnSleep { worker: 0, percent: 100, length: blocked, only_round: step * 2 + 1 }
-  })
-
-  Messaging { rounds: simulation_of(works).rounds + [output], barrier, own_sleeps }
-}
-
-fn percent_after(words: Str, text: Str) -> Int? { (try text.cut_text(words).1).cut('%').0.to_int() }
-
-const left_out = "Those rounds cover only "
-const overall_saving = "If the rest stays as it is, the saving is "
-
-fn expect_percent_after(words: Str, text: Str, expected: Int) {
-  given = percent_after(words, text) else panic("expected {words} in {text}")
-  expect (given - expected).abs() <= 2
 }
 
 test "I'm warned if the rounds leave out much of the watch" {
@@ -774,8 +680,6 @@ test "the rounds that are lost at the ends of a watch bring no warning" {
 }
 
 type BlockedMs = Int where 1 <= it <= 300
-type LightMs = Int where 5 <= it <= 45
-type LightWorks = List<LightMs> where 2 <= it.size <= 5
 
 // With no warning, an eighth of this watch may be left out, and as much of a saving of up to 75%.
 // The saving may be understated, if some of the output is joined to the rounds before it.
@@ -806,10 +710,10 @@ const long_waits = "waiting comes in a few long waits"
 test "I'm warned if neighbors' slabs are uneven only in an occasional heavy step" {
   (extra, period) = each((300ms, 30), (90ms, 10))
   frames = with_heavy_step([30, 30, 30], 0, extra, period).later_frames(9s)
-  text = neighbors_report(frames, [100, 100, 100])
+  text = report_of(frames, are_neighbors: true)
   expect_advice(text, [83, 106, 111], 33ms)
   expect [2, 3].any(worker => text.ends_with("""
-    {assumption}
+    {what_is_assumed}
     Most of worker {worker}'s waiting comes in a few long waits, so some steps are much slower than the rest.
     The estimate goes by averages, so the new slabs may save nothing, or be slower.
 
@@ -835,7 +739,7 @@ test "whichever neighbor has a heavy step now and then, a proposal comes with a 
   works = List.filled(workers, Int(work))
   line = with_heavy_step(works, Int(place) % workers, 1ms * extra, period)
   frames = Messaging { ..line, is_ring, barrier }.later_frames(4s, seed)
-  text = neighbors_report(frames, works.map(_ => Rows(100)))
+  text = report_of(frames, are_neighbors: true)
 
   // If the even steps show few rounds, one wait in five may not be over half of the heavy steps'.
   heavy_steps = 4s / (1ms * (work * period + extra)) + 1
@@ -844,8 +748,8 @@ test "whichever neighbor has a heavy step now and then, a proposal comes with a 
 }
 
 test "frequent heavy steps bring no warning if few of the even ones are counted as rounds" {
-  text = neighbors_report(with_heavy_step([38, 38], 0, 211ms, 5).later_frames(4s), [100, 100])
-  expect text.contains("Saw 29 rounds") and text.ends_with(assumption)
+  text = report_of(with_heavy_step([38, 38], 0, 211ms, 5).later_frames(4s), are_neighbors: true)
+  expect text.contains("Saw 29 rounds") and text.ends_with(what_is_assumed)
 }
 
 // A very small slab has a fortieth of the work that was drawn, and its steps pass for messages.
@@ -861,7 +765,7 @@ test "neighbors whose work varies by a tenth from step to step get no warning of
 
   simulation = varying(works + [50ms], 10, barrier, seed)
   frames = simulation.later_frames(2s, seed)
-  expect not neighbors_report(frames, simulation.rounds[0].map(_ => Rows(100))).contains(long_waits)
+  expect not report_of(frames, are_neighbors: true).contains(long_waits)
 }
 
 test "the warning of long waits only adds words, before the one about small slabs" {
@@ -913,7 +817,7 @@ test "two heavy workers that block at once are judged, on any barrier" {
 test "so are two neighbors that never sleep" {
   frames = line_of([50, 20, 20, 50]).later_frames()
   expect totals_of(frames).paces.map(own => own.done.sleeps == 0) == [true, false, false, true]
-  expect_advice(neighbors_report(frames, [100, 100, 100, 100]), [70, 130, 130, 70], 35ms)
+  expect_advice(report_of(frames, are_neighbors: true), [70, 130, 130, 70], 35ms)
 }
 
 type JobMs = Int where 5 <= it <= 200
@@ -926,7 +830,7 @@ test "I'm never told to move rows between two jobs" (first: Job, second: Job, le
 
 test "the saving over the whole watch is for the blocks that are proposed" {
   text = report_of(with_output([20, 50, 20], 50ms).frames(5s), block: 25)
-  expect_blocks(text, [125, 50, 125], 32500us)
+  expect_exact_advice(text, [125, 50, 125], 32500us)
   expect_percent_after("a saving of ", text, 35)
   expect_percent_after(left_out, text, 49)
   expect_percent_after(overall_saving, text, 17)
@@ -958,15 +862,17 @@ test "the warnings about sleeps, small slabs and the rest of the watch come in t
 
 test "blocks for two neighbors that share a processor are promised the new work of both" {
   frames = line_of([90, 10, 10]).later_frames(5s)
-  text = neighbors_report(frames, [100, 100, 100], 10, placed_on([[0], [1], [1]]))
-  expect_blocks(text, [40, 40, 220], 74ms)
+  text = report_of(frames, block: 10, available: placed_on([[0], [1], [1]]), are_neighbors: true)
+  expect_exact_advice(text, [40, 40, 220], 74ms)
   expect text.contains("{must_share}A round would take about") and not text.contains("competition")
 }
 
 test "blocks get the warning of long waits too, after what's assumed" {
   frames = with_heavy_step([30, 30, 30], 0, 300ms, 30).later_frames(9s)
-  text = neighbors_report(frames, [100, 100, 100], 10)
+  text = report_of(frames, block: 10, are_neighbors: true)
   expect proposed_widths(text) == [80, 110, 110]
   expect_percent_after("a saving of ", text, 13)
-  expect [2, 3].any(worker => text.contains("{assumption}\nMost of worker {worker}'s {long_waits}"))
+  expect [2, 3].any(
+    worker => text.contains("{what_is_assumed}\nMost of worker {worker}'s {long_waits}")
+  )
 }

@@ -1,4 +1,5 @@
-import ./lockstep { Load, Lockstep, of_ms, sample_times, survey_of }
+import ./testing/lockstep { Load, Lockstep, of_ms, sample_times }
+import ./testing/watches { survey_of }
 
 fn clear_rounds(frames: [Frame]) -> Rounds {
   :clear(found) = survey_of(frames).finding() else panic("the rounds should be clear")

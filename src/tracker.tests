@@ -1,4 +1,4 @@
-import ./lockstep { Load, Lockstep, drawn }
+import ./testing/lockstep { Load, Lockstep, drawn }
 
 fn rounds_in(frames: [Frame]) -> List<Round> {
   var tracker = Tracker.new(frames[0]), found = List<Round>()

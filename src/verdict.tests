@@ -1,40 +1,24 @@
-// Whole watches of workers that wait by passing messages.
-import ./findings { times_last }
-import ./lockstep { Load, drawn, observe, placed_on, two_samples }
-import ./messaging { Barrier, Messaging, OwnSleep, line_of, loads_of, orders_of, simulation_of }
-import ./recorded
+// Whole watches, and the verdicts on them.
 import ./sample { Frame }
-
-// Gives each worker 100 rows.
-fn watch(simulation: Messaging, length: Duration = 1s, seed: Int = 0) -> Verdict {
-  widths: List<Rows> = simulation.rounds[0].map(_ => Rows(100))
-  of(observe(simulation.frames(length, seed)), widths)
+import ./testing/findings { times_last }
+import ./testing/lockstep { Load, drawn, placed_on, two_samples }
+import ./testing/messaging {
+  Barrier, Messaging, OwnSleep, exchanging, line_of, loads_of, orders_of, simulation_of,
 }
-
-fn Verdict.diagnosis(self) -> Diagnosis {
-  :clear(found, _, _) = self else panic("the rounds should be clear, but got {self}")
-  found
+import ./testing/ranges {
+  DelayMicros, Lighter, MessageMicros, NeighborMs, PercentAfter, Works, with_heaviest,
 }
-
-// Allows 5% on the length. Workers are numbered from 0 here.
-fn Verdict.expect_rounds(self, length: Duration, straggler: Size) {
-  expect (@diagnosis().round_length - length).abs() <= length / 20
-  expect @diagnosis().stragglers() == [straggler]
+import ./testing/recorded
+import ./testing/verdicts {
+  expect_estimate, expect_pace, expect_proposal, expect_rounds, expect_waits, found_in, saving_in,
 }
-
-// Allows 5 rows on a width, and 5 points on the saving.
-fn Verdict.expect_proposal(self, widths: [Int], saving_percent: Int) {
-  :clear(found, :change(_, proposal), _) = self else panic("expected a proposal")
-  for worker, width in widths { expect (proposal.widths[worker] - width).abs() <= 5 }
-  saving = (found.round_length - proposal.round_length) * 100 / found.round_length
-  expect (saving - saving_percent).abs() <= 5
-}
+import ./testing/watches { observe, replay, verdict_on, watch, watch_neighbors }
 
 test "a collector that wakes for each report is still waiting" {
   outcome = watch(simulation_of([20, 40, 30, 50], :collector))
-  outcome.expect_rounds(50ms, straggler: 3)
-  outcome.expect_proposal([137, 96, 97, 70], saving_percent: 30)
-  found = outcome.diagnosis()
+  expect_rounds(outcome, 50ms, straggler: 3)
+  expect_proposal(outcome, [137, 96, 97, 70], saving_percent: 30)
+  found = found_in(outcome)
   for worker, wait in [30ms, 10ms, 20ms, 0ms] {
     expect (found.round_length - found.workers[worker].finish - wait).abs() <= 1ms
   }
@@ -42,21 +26,21 @@ test "a collector that wakes for each report is still waiting" {
 
 test "an exchange of edges before the barrier doesn't split the round" {
   outcome = watch(simulation_of([20, 30, 40, 50], :exchange), 3s)
-  outcome.expect_rounds(50ms, straggler: 3)
-  outcome.expect_proposal([150, 100, 80, 70], saving_percent: 30)
-  expect 58 <= outcome.diagnosis().round_count <= 59
+  expect_rounds(outcome, 50ms, straggler: 3)
+  expect_proposal(outcome, [150, 100, 80, 70], saving_percent: 30)
+  expect 58 <= found_in(outcome).round_count <= 59
 }
 
 test "a report that's passed up a tree doesn't split the round" {
   outcome = watch(simulation_of([30, 10, 50, 40], :tree))
-  outcome.expect_rounds(50ms, straggler: 2)
-  outcome.expect_proposal([125, 125, 69, 81], saving_percent: 35)
+  expect_rounds(outcome, 50ms, straggler: 2)
+  expect_proposal(outcome, [125, 125, 69, 81], saving_percent: 35)
 }
 
 test "a worker that passes on a message at each doubling is still waiting" {
   outcome = watch(simulation_of([50, 30, 40, 20], :doubling))
-  outcome.expect_rounds(50ms, straggler: 0)
-  outcome.expect_proposal([70, 97, 96, 137], saving_percent: 30)
+  expect_rounds(outcome, 50ms, straggler: 0)
+  expect_proposal(outcome, [70, 97, 96, 137], saving_percent: 30)
 }
 
 test "workers that only exchange their edges aren't in lockstep" {
@@ -66,8 +50,8 @@ test "workers that only exchange their edges aren't in lockstep" {
 test "a worker with a rival keeps its share on every barrier" {
   loads = [Load { work: 30ms }, Load { work: 30ms, queued: 30ms }, Load { work: 30ms }]
   outcome = watch(Messaging { rounds: [loads], barrier: each(Barrier.all) })
-  outcome.expect_rounds(60ms, straggler: 1)
-  expect outcome.diagnosis().cause(1) == :competition
+  expect_rounds(outcome, 60ms, straggler: 1)
+  expect found_in(outcome).cause(1) == :competition
   expect outcome is :clear(_, :keep(1), _)
 }
 
@@ -79,18 +63,9 @@ test "brief rounds get no rebalancing on any barrier" {
 test "two stretches of computing in a step are two rounds" {
   rounds = [loads_of([28, 70, 28]), loads_of([12, 30, 12])]
   frames = Messaging { rounds, barrier: each(Barrier.all) }.frames(3s)
-  outcome = of(observe(frames), [200, 500, 200])
-  outcome.expect_rounds(50ms, straggler: 1)
-  outcome.expect_proposal([300, 300, 300], saving_percent: 40)
-}
-
-type WorkMs = Int where 1 <= it <= 45
-type Works = List<WorkMs> where 1 <= it.size <= 7
-type MessageMicros = Int where 5 <= it <= 60
-
-fn Verdict.saving_percent(self) -> Int {
-  :clear(found, :change(_, proposal), _) = self else return 0
-  (found.round_length - proposal.round_length) * 100 / found.round_length
+  outcome = verdict_on(frames, [200, 500, 200])
+  expect_rounds(outcome, 50ms, straggler: 1)
+  expect_proposal(outcome, [300, 300, 300], saving_percent: 40)
 }
 
 // A very small slab has a twentieth of the work that was drawn, which is 0.05 to 2.25 ms.
@@ -112,9 +87,9 @@ test "the report is true, and the same, however the workers pass their barrier" 
   loads.insert(last, Load { work: 50ms })
   simulation = Messaging { rounds: [loads], barrier, is_acknowledged, message_work: message * 1us }
   outcome = watch(simulation, 700ms, seed)
-  outcome.expect_rounds(50ms, straggler: last)
+  expect_rounds(outcome, 50ms, straggler: last)
 
-  found = outcome.diagnosis()
+  found = found_in(outcome)
   expect found.round_count == 12
   for worker, load in loads {
     expect times_last(found)[worker] == if worker == last { 12 } else { 0 }
@@ -122,7 +97,7 @@ test "the report is true, and the same, however the workers pass their barrier" 
   }
 
   on_plain = watch(Messaging { ..simulation, barrier: :plain }, 700ms, seed)
-  expect (outcome.saving_percent() - on_plain.saving_percent()).abs() <= 5
+  expect (saving_in(outcome) - saving_in(on_plain)).abs() <= 5
 }
 
 type BriefMicros = Int where 20 <= it <= 3500
@@ -142,7 +117,7 @@ test "what's spent on messages while waiting isn't a slab's work, or a sign of a
   var loads = loads_of([4, 10, 16, 22, 28, 34, 40, 50])
   loads[0].queued = 100us
   simulation = Messaging { rounds: [loads], barrier: :collector, rival_delay: 150us }
-  found = watch(Messaging { ..simulation, message_work: 30us }).diagnosis()
+  found = found_in(watch(Messaging { ..simulation, message_work: 30us }))
   expect (found.workers[0].work - 4ms).abs() <= 300us
   expect found.cause(0) == :nothing
 }
@@ -174,7 +149,7 @@ test "workers with no barrier are judged only if they start their steps together
   starts = simulation.starts(2s)
   staggers = List.filled_by(25, step => stagger(starts, slowest, step + 10))
   if staggers.all(apart => apart >= 9ms) { expect outcome == :unclear(:not_in_lockstep) }
-  if staggers.all(apart => apart <= 1ms) { outcome.expect_rounds(50ms, straggler: slowest) }
+  if staggers.all(apart => apart <= 1ms) { expect_rounds(outcome, 50ms, straggler: slowest) }
 }
 
 type Steps = Int where 1 <= it <= 30
@@ -203,14 +178,14 @@ test "a watch that begins late never judges workers that start apart, and says w
 }
 
 test "a message from one small slab to another doesn't move a finish" {
-  found = watch(simulation_of([50, 4, 1], :doubling)).diagnosis()
+  found = found_in(watch(simulation_of([50, 4, 1], :doubling)))
   expect (found.workers[2].finish - 1ms).abs() <= 1ms
 }
 
 test "a message that's seen a frame before its sender's finish doesn't spoil the round" {
   rounds = [loads_of([44_000, 50, 50_000], unit: 1us)]
   simulation = Messaging { rounds, barrier: :exchange, is_acknowledged: true, message_work: 6us }
-  expect watch(simulation, 700ms, seed: 11).diagnosis().round_count == 12
+  expect found_in(watch(simulation, 700ms, seed: 11)).round_count == 12
 }
 
 test "one worker that starts late is enough, even if a message woke it in time" {
@@ -227,30 +202,25 @@ test "a worker that finishes just after the others have started wasn't waited fo
 test "a sender that's seen running before and after its sleep doesn't end the round" {
   simulation = simulation_of([1, 35, 36, 50], :exchange)
   slow = Messaging { ..simulation, is_acknowledged: true, message_work: 58us }
-  expect watch(slow, 700ms, seed: 160).diagnosis().round_count == 12
+  expect found_in(watch(slow, 700ms, seed: 160)).round_count == 12
 }
 
 test "many workers may sleep at every doubling" {
   loads = List.filled_by(600, worker => Load { work: 100ms - 100us * worker })
   frames = Messaging { rounds: [loads], barrier: :doubling }.frames(800ms)
-  expect (of(observe(frames), none).diagnosis().round_length - 100ms).abs() <= 5ms
-}
-
-// The workers exchange their edges after `percent` of their work, and end at a plain barrier.
-fn exchanging(works: [Int], percent: Int = 90) -> Messaging {
-  Messaging { ..simulation_of(works, :plain), exchange_percent: percent }
+  expect (found_in(of(observe(frames), none)).round_length - 100ms).abs() <= 5ms
 }
 
 test "an exchange that starts one worker and leaves another waiting doesn't split the round" {
-  watch(exchanging([60, 80, 40, 100])).expect_rounds(100ms, straggler: 3)
+  expect_rounds(watch(exchanging([60, 80, 40, 100])), 100ms, straggler: 3)
 }
 
 test "a worker with a rival keeps its share when edges are exchanged partway" {
   var simulation = exchanging([60, 60, 60, 60])
   simulation.rounds[0][1].queued = 60ms
   outcome = watch(simulation)
-  outcome.expect_rounds(120ms, straggler: 1)
-  expect outcome.diagnosis().cause(1) == :competition
+  expect_rounds(outcome, 120ms, straggler: 1)
+  expect found_in(outcome).cause(1) == :competition
   expect outcome is :clear(_, :keep(1), _)
 }
 
@@ -258,9 +228,9 @@ test "two heavy workers that take turns at being last are both named" {
   steps = [(500, 505), (503, 495), (497, 498), (505, 496), (495, 502), (501, 499)]
   rounds = steps.map(((second, third)) => loads_of([202, second, third, 198], unit: 100us))
   outcome = watch(Messaging { rounds, barrier: :plain }, 2s)
-  expect (outcome.diagnosis().round_length - 50ms).abs() <= 2500us
-  expect outcome.diagnosis().stragglers().sorted() == [1, 2]
-  outcome.expect_proposal([130, 70, 70, 130], saving_percent: 30)
+  expect (found_in(outcome).round_length - 50ms).abs() <= 2500us
+  expect found_in(outcome).stragglers().sorted() == [1, 2]
+  expect_proposal(outcome, [130, 70, 70, 130], saving_percent: 30)
 }
 
 // One worker's step: it `sends` its edges, `resumes` once it has its neighbors', and `finishes`.
@@ -324,14 +294,6 @@ fn watch_exchange(works: [Int], percent: Int, barrier: Barrier, seed: Int) -> Ve
   if do_many_wake(steps) and outcome == :unclear(:not_in_lockstep) { none } else { outcome }
 }
 
-type LighterMs = Int where 5 <= it <= 97
-type Lighter = List<LighterMs> where 3 <= it.size <= 7
-type PercentAfter = Int where 2 <= it <= 80
-
-fn with_heaviest(others: [Int], place: Int) -> List<Int> {
-  others[..place] + [100] + others[place..]
-}
-
 test "an exchange partway through a step doesn't end a round while somebody goes on waiting" (
   others: Lighter,
   place: u8,
@@ -341,25 +303,25 @@ test "an exchange partway through a step doesn't end a round while somebody goes
 ) {
   works = with_heaviest(others, Int(place) % (others.size + 1))
   outcome = watch_exchange(works, 100 - after, barrier, seed) else return
-  expect (outcome.diagnosis().round_length - 100ms).abs() <= 1ms
+  expect (found_in(outcome).round_length - 100ms).abs() <= 1ms
 
   // A round is left out if half of the workers are seen to wake partway through it.
-  if not do_many_wake(steps_of(works, 100 - after)) { expect outcome.diagnosis().round_count == 7 }
+  if not do_many_wake(steps_of(works, 100 - after)) { expect found_in(outcome).round_count == 7 }
 }
 
 test "an exchange doesn't split the round in any order of four slabs" {
   works = each(orders_of([40, 60, 80, 100]))
   outcome = watch_exchange(works, each(50, 90), :plain, seed: 0) else return
-  expect (outcome.diagnosis().round_length - 100ms).abs() <= 1ms
+  expect (found_in(outcome).round_length - 100ms).abs() <= 1ms
 }
 
 test "a worker that has just done the rest of its step, and is waiting again, hasn't started another" {
-  watch(exchanging([20, 95, 100, 60])).expect_rounds(100ms, straggler: 2)
+  expect_rounds(watch(exchanging([20, 95, 100, 60])), 100ms, straggler: 2)
 }
 
 test "a message that follows an exchange doesn't make it a release" {
   simulation = Messaging { ..exchanging([60, 40, 100, 80]), barrier: each(Barrier.all) }
-  watch(simulation).expect_rounds(100ms, straggler: 2)
+  expect_rounds(watch(simulation), 100ms, straggler: 2)
 }
 
 test "workers whose every wakeup is an exchange aren't in lockstep" {
@@ -369,27 +331,19 @@ test "workers whose every wakeup is an exchange aren't in lockstep" {
 
 test "two barriers in a step are two rounds, even if a worker has next to no work in one" {
   rounds = [loads_of([28, 70, 28]), loads_of([120, 300, 2], unit: 100us)]
-  watch(Messaging { rounds, barrier: each(Barrier.all) }, 3s).expect_rounds(50ms, straggler: 1)
+  expect_rounds(watch(Messaging { rounds, barrier: each(Barrier.all) }, 3s), 50ms, straggler: 1)
 }
 
 test "a worker that woke for its edges, and is seen starting a frame late, isn't out of step" {
   simulation = Messaging { ..exchanging([87, 9, 76, 5, 100], percent: 89), barrier: :doubling }
-  expect watch(simulation, 850ms, seed: 66).diagnosis().round_count == 7
-}
-
-// Allows 5 ms on a wait.
-fn Verdict.expect_waits(self, waits: [Int]) {
-  found = @diagnosis()
-  for worker, wait in waits {
-    expect (found.round_length - found.workers[worker].finish - 1ms * wait).abs() <= 5ms
-  }
+  expect found_in(watch(simulation, 850ms, seed: 66)).round_count == 7
 }
 
 test "a wait for a neighbor's edges is waiting, and isn't held against more rows" {
   outcome = watch(exchanging([40, 80, 100, 60]))
-  outcome.expect_rounds(100ms, straggler: 2)
-  outcome.expect_waits([60, 20, 0, 40])
-  outcome.expect_proposal([137, 83, 70, 110], saving_percent: 30)
+  expect_rounds(outcome, 100ms, straggler: 2)
+  expect_waits(outcome, [60, 20, 0, 40])
+  expect_proposal(outcome, [137, 83, 70, 110], saving_percent: 30)
 }
 
 test "the saving is the same wherever the heavy slab is" {
@@ -400,8 +354,8 @@ test "the saving is the same wherever the heavy slab is" {
   )
 
   outcome = watch(exchanging(works))
-  outcome.expect_rounds(100ms, straggler)
-  outcome.expect_proposal(widths, saving_percent: 30)
+  expect_rounds(outcome, 100ms, straggler)
+  expect_proposal(outcome, widths, saving_percent: 30)
 }
 
 // The `sleepers` each sleep for 20 ms, after `percent` of their work.
@@ -412,8 +366,8 @@ fn sleeping(works: [Int], sleepers: [Int], percent: Int = 50) -> Messaging {
 
 test "the last worker's own sleep isn't promised as a saving" {
   outcome = watch(sleeping([20, 40, 20], sleepers: [1]))
-  outcome.expect_rounds(60ms, straggler: 1)
-  outcome.expect_proposal([117, 67, 116], saving_percent: 22)
+  expect_rounds(outcome, 60ms, straggler: 1)
+  expect_proposal(outcome, [117, 67, 116], saving_percent: 22)
 }
 
 test "waiting for a slower worker is never held against a lighter one" (
@@ -426,14 +380,14 @@ test "waiting for a slower worker is never held against a lighter one" (
   heaviest = Int(place) % (others.size + 1)
   works = with_heaviest(others, heaviest)
   outcome = watch_exchange(works, 100 - after, barrier, seed) else return
-  outcome.expect_waits(works.map(work => 100 - work))
+  expect_waits(outcome, works.map(work => 100 - work))
 
   // The same workers never wait for each other's edges if they have no exchange.
   without = watch(simulation_of(works, barrier), 850ms, seed)
-  expect (outcome.saving_percent() - without.saving_percent()).abs() <= 5
+  expect (saving_in(outcome) - saving_in(without)).abs() <= 5
 
   // Only one that finishes between the same two samples may be last together with the heaviest.
-  found = outcome.diagnosis()
+  found = found_in(outcome)
   expect times_last(found)[heaviest] == found.round_count
   for worker, step in steps_of(works, 100 - after) {
     if step.finishes + two_samples < 100ms { expect times_last(found)[worker] == 0 }
@@ -443,9 +397,9 @@ test "waiting for a slower worker is never held against a lighter one" (
 test "nor is it in any order of four slabs, however little is left after the exchange" {
   works = each(orders_of([40, 60, 80, 100]))
   outcome = watch_exchange(works, each(50, 90, 97), :plain, seed: 0) else return
-  outcome.expect_rounds(100ms, straggler: works.find(100) else panic("one slab is the heaviest"))
-  outcome.expect_waits(works.map(work => 100 - work))
-  expect (outcome.saving_percent() - 30).abs() <= 5
+  expect_rounds(outcome, 100ms, straggler: works.find(100) else panic("one slab is the heaviest"))
+  expect_waits(outcome, works.map(work => 100 - work))
+  expect (saving_in(outcome) - 30).abs() <= 5
 }
 
 test "workers that finish together keep their own sleeps" {
@@ -454,27 +408,27 @@ test "workers that finish together keep their own sleeps" {
 
 test "a sleep for an instant at the release doesn't make a light worker last" {
   simulation = Messaging { ..exchanging([97, 26, 55, 40, 100], percent: 94), barrier: :tree }
-  expect times_last(watch(simulation, 850ms, seed: 8987).diagnosis())[1] == 0
+  expect times_last(found_in(watch(simulation, 850ms, seed: 8987)))[1] == 0
 }
 
 test "a neighbor's finish just before the last worker's isn't the release" {
   simulation = Messaging { ..exchanging([14, 9, 100, 86, 97], percent: 93), barrier: :collector }
-  expect (watch(simulation).diagnosis().workers[3].finish - 86ms).abs() <= 1ms
+  expect (found_in(watch(simulation)).workers[3].finish - 86ms).abs() <= 1ms
 }
 
 test "a sleep of its own that ends just before the round does leaves a worker last" {
   outcome = watch(sleeping([20, 40, 50], sleepers: [1], percent: 90))
-  outcome.expect_rounds(60ms, straggler: 1)
-  outcome.expect_waits([40, 0, 10])
-  expect outcome.saving_percent() <= 7  // It has 36.7 ms of work at best, and 20 ms of sleep.
+  expect_rounds(outcome, 60ms, straggler: 1)
+  expect_waits(outcome, [40, 0, 10])
+  expect saving_in(outcome) <= 7  // It has 36.7 ms of work at best, and 20 ms of sleep.
 }
 
-type SleepMs = Int where 1 <= it <= 40
+type ShortSleepMs = Int where 1 <= it <= 40
 
 test "the last worker's own sleep is never promised as a saving, wherever it falls" (
   others: Lighter,
   place: u8,
-  sleep: SleepMs,
+  sleep: ShortSleepMs,
   after: PercentAfter,
   barrier: Barrier,
   seed: u8,
@@ -493,8 +447,8 @@ test "the last worker's own sleep is never promised as a saving, wherever it fal
 
   own_sleeps = [OwnSleep { worker: sleeper, percent, length: 1ms * sleep }]
   outcome = watch(Messaging { ..simulation_of(works, barrier), own_sleeps }, 850ms, seed)
-  outcome.expect_rounds(100ms, straggler: sleeper)
-  expect outcome.diagnosis().round_length - outcome.diagnosis().workers[sleeper].finish <= 1500us
+  expect_rounds(outcome, 100ms, straggler: sleeper)
+  expect found_in(outcome).round_length - found_in(outcome).workers[sleeper].finish <= 1500us
   :clear(_, :change(_, proposal), _) = outcome else return
   expect proposal.round_length >= proposal.works[sleeper] + 1ms * sleep - 1ms
 }
@@ -502,13 +456,13 @@ test "the last worker's own sleep is never promised as a saving, wherever it fal
 test "a late sleeper is still last if it's seen asleep on its way through the barrier" {
   own_sleeps = [OwnSleep { worker: 0, percent: 92, length: 3ms }]
   simulation = Messaging { ..simulation_of([97, 5, 5, 5, 5], :doubling), own_sleeps }
-  expect times_last(watch(simulation, 850ms, seed: 51).diagnosis())[0] == 7
+  expect times_last(found_in(watch(simulation, 850ms, seed: 51)))[0] == 7
 }
 
 test "a late sleep, and then messages that wake all the others, don't make a release together" {
   own_sleeps = [OwnSleep { worker: 0, percent: 93, length: 1ms }]
   simulation = Messaging { ..simulation_of([99, 96, 96, 5], each(Barrier.all)), own_sleeps }
-  watch(simulation).expect_rounds(100ms, straggler: 0)
+  expect_rounds(watch(simulation), 100ms, straggler: 0)
 }
 
 test "workers with no barrier aren't in lockstep, even if one late wakeup looks like a release" {
@@ -520,7 +474,7 @@ test "a very short sleep ends a round if all the workers but one sleep at that m
   works = each([30, 46], [30, 30, 46], [30, 30, 30, 46])
   own_sleeps =
     List.filled_by(works.size - 1, worker => OwnSleep { worker, percent: 50, length: 100us })
-  found = watch(Messaging { ..simulation_of(works, :plain), own_sleeps }).diagnosis()
+  found = found_in(watch(Messaging { ..simulation_of(works, :plain), own_sleeps }))
   expect (found.round_length - 23ms).abs() <= 1ms
 }
 
@@ -531,9 +485,9 @@ test "a short watch of steps with an exchange is only too short" {
 // One worker has its edges after 40 ms, and is computing again when another gets its own at 50 ms.
 test "a worker that's doing the rest of its step isn't last, and its wait isn't its own sleep" {
   outcome = watch(exchanging([70, 40, 80, 60, 100], percent: 50))
-  outcome.expect_rounds(100ms, straggler: 4)
-  outcome.expect_waits([30, 60, 20, 40, 0])
-  expect (outcome.saving_percent() - 30).abs() <= 5
+  expect_rounds(outcome, 100ms, straggler: 4)
+  expect_waits(outcome, [30, 60, 20, 40, 0])
+  expect (saving_in(outcome) - 30).abs() <= 5
 }
 
 test "if that makes half of the workers wake partway, I'm not told to keep uneven slabs" {
@@ -546,7 +500,7 @@ test "if that makes half of the workers wake partway, I'm not told to keep uneve
 fn expect_no_wait_held_against(works: [Int], percent: Int, barrier: Barrier, seed: Int) {
   outcome = watch(Messaging { ..exchanging(works, percent), barrier }, 850ms, seed)
   if do_many_wake(steps_of(works, percent)) and outcome == :unclear(:not_in_lockstep) { return }
-  for worker in outcome.diagnosis().workers { expect worker.finish - worker.work <= 4ms }
+  for worker in found_in(outcome).workers { expect worker.finish - worker.work <= 4ms }
 }
 
 test "no wait is held against a worker, however its steps are divided into rounds" (
@@ -565,7 +519,6 @@ test "no wait is held against any of four slabs, in any order" {
 }
 
 type RivalMs = Int where 20 <= it <= 45
-type DelayMicros = Int where 0 <= it <= 1000
 
 // The rival's worker has less work than the average, and is queued for the rest of 100 ms.
 test "a worker with a rival is named, and keeps its share, wherever it is and on any barrier" (
@@ -582,8 +535,8 @@ test "a worker with a rival is named, and keeps its share, wherever it is and on
   loads.insert(slowed, Load { work: 1ms * work, queued: 100ms - 1ms * work })
   simulation = Messaging { rounds: [loads], barrier, is_acknowledged, rival_delay: 1us * delay }
   outcome = watch(simulation, 850ms, seed)
-  outcome.expect_rounds(100ms, straggler: slowed)
-  expect outcome.diagnosis().cause(slowed) == :competition
+  expect_rounds(outcome, 100ms, straggler: slowed)
+  expect found_in(outcome).cause(slowed) == :competition
   expect outcome is :clear(_, :keep(1), _)
 }
 
@@ -615,7 +568,7 @@ fn with_checkpoint(loads: List<Load>, worker: Int) -> Messaging {
 test "a light worker's checkpoint doesn't hide what the other rounds would save" {
   // Twenty rounds take 1,960 ms. With even work, they would take 1,600.
   outcome = watch(with_checkpoint(loads_of([10, 50, 30]), worker: 0), 2030ms)
-  outcome.expect_proposal([140, 60, 100], saving_percent: 18)
+  expect_proposal(outcome, [140, 60, 100], saving_percent: 18)
 }
 
 test "a heavy worker's checkpoint isn't a reason to make the other rounds slower" {
@@ -630,7 +583,7 @@ fn promised_and_real(simulation: Messaging, seed: Int) -> (Duration, Duration) {
 
   // A release isn't counted until a worker with a rival has had the processor.
   outcome = watch(simulation, end + 85ms, seed)
-  expect outcome.diagnosis().round_count == 9
+  expect found_in(outcome).round_count == 9
   :clear(_, :change(_, proposal), _) = outcome else return (present, present)
   (proposal.round_length, simulation.with_widths(proposal.widths).ten_rounds().1)
 }
@@ -660,18 +613,11 @@ test "whoever pauses in one round, the advice is as good as without that, and th
   expect real <= without_pause + 1ms * pause / 9 + real / 50 + 2ms
 }
 
-// Watches a recording of real workers, and gives each 100 rows.
-fn replay(name: Str) -> Verdict {
-  frames = recorded.frames_of(name)
-  widths: List<Rows> = frames[0].samples.map(_ => Rows(100))
-  of(observe(frames), widths)
-}
-
 test "real workers get the same advice on each of seven barriers" {
   outcome = replay(each("pthread", "python", "pipes", "collector", "exchange", "tree", "doubling"))
-  outcome.expect_rounds(50ms, straggler: 3)
-  outcome.expect_waits([30, 10, 20, 0])
-  outcome.expect_proposal([137, 96, 97, 70], saving_percent: 30)
+  expect_rounds(outcome, 50ms, straggler: 3)
+  expect_waits(outcome, [30, 10, 20, 0])
+  expect_proposal(outcome, [137, 96, 97, 70], saving_percent: 30)
 }
 
 test "real workers with no barrier aren't in lockstep" {
@@ -680,68 +626,49 @@ test "real workers with no barrier aren't in lockstep" {
 
 test "a real rival isn't mistaken for work" {
   outcome = replay("rival")
-  outcome.expect_rounds(60ms, straggler: 1)
-  expect outcome.diagnosis().cause(1) == :competition
+  expect_rounds(outcome, 60ms, straggler: 1)
+  expect found_in(outcome).cause(1) == :competition
   expect outcome is :clear(_, :keep(1), _)
 }
 
 test "a real wait for a neighbor's edges isn't held against more rows" {
   outcome = replay("partway")
-  outcome.expect_rounds(100ms, straggler: 2)
-  outcome.expect_waits([60, 20, 0, 40])
-  outcome.expect_proposal([137, 83, 70, 110], saving_percent: 30)
+  expect_rounds(outcome, 100ms, straggler: 2)
+  expect_waits(outcome, [60, 20, 0, 40])
+  expect_proposal(outcome, [137, 83, 70, 110], saving_percent: 30)
 }
 
 test "a real sleep of the last worker's own isn't promised as a saving" {
   outcome = replay("sleeper")
-  outcome.expect_rounds(60ms, straggler: 1)
-  outcome.expect_proposal([117, 67, 116], saving_percent: 22)
-}
-
-// Watches with --neighbors. Each worker has 100 rows, unless `widths` are given.
-fn watch_neighbors(simulation: Messaging, widths: List<Rows>? = none) -> Verdict {
-  present: List<Rows> = widths else simulation.rounds[0].map(_ => Rows(100))
-  of(observe(simulation.later_frames(), are_neighbors: true), present)
-}
-
-// Allows 1 ms on the length.
-fn Verdict.expect_pace(self, length: Duration, named: [Size]) {
-  expect (@diagnosis().round_length - length).abs() <= 1ms
-  expect @diagnosis().stragglers().sorted() == named
-}
-
-// Allows 3 rows on a width, and 1 ms on the estimate.
-fn Verdict.expect_estimate(self, widths: [Int], length: Duration) {
-  :clear(_, :change(_, proposal), _) = self else panic("expected a proposal")
-  for worker, width in widths { expect (proposal.widths[worker] - width).abs() <= 3 }
-  expect (proposal.round_length - length).abs() <= 1ms
+  expect_rounds(outcome, 60ms, straggler: 1)
+  expect_proposal(outcome, [117, 67, 116], saving_percent: 22)
 }
 
 test "neighbors with no barrier get new slabs" {
   outcome = watch_neighbors(line_of([20, 30, 40, 50]))
-  outcome.expect_pace(50ms, named: [3])
-  outcome.expect_estimate([150, 100, 80, 70], 35ms)
+  expect_pace(outcome, 50ms, named: [3])
+  expect_estimate(outcome, [150, 100, 80, 70], 35ms)
 }
 
 test "neighbors' saving is the same in any order" {
   outcome = watch_neighbors(line_of(each(orders_of([20, 30, 40, 50]))))
-  expect (outcome.saving_percent() - 30).abs() <= 1
+  expect (saving_in(outcome) - 30).abs() <= 1
 }
 
 test "neighbors' advice is the same in a line or a ring, and on any barrier" {
   barrier: Barrier? = if each(false, true) { each(Barrier.all) } else { none }
   outcome =
     watch_neighbors(Messaging { ..line_of([20, 40, 30, 50]), barrier, is_ring: each(false, true) })
-  outcome.expect_pace(50ms, named: [3])
-  outcome.expect_estimate([137, 96, 97, 70], 35ms)
+  expect_pace(outcome, 50ms, named: [3])
+  expect_estimate(outcome, [137, 96, 97, 70], 35ms)
 }
 
 test "a neighbor with a rival keeps its share while the others are evened out" {
   var simulation = line_of([50, 20, 20, 10])
   simulation.rounds[0][3].queued = 10ms
   outcome = watch_neighbors(simulation, [500, 200, 200, 100])
-  outcome.expect_pace(50ms, named: [0])
-  outcome.expect_estimate([300, 300, 300, 100], 30ms)
+  expect_pace(outcome, 50ms, named: [0])
+  expect_estimate(outcome, [300, 300, 300, 100], 30ms)
   expect outcome is :clear(_, :change(_, proposal), _) and proposal.widths[3] == 100
 }
 
@@ -749,40 +676,39 @@ test "a neighbor whose rival sets the pace is named for competition, and the sla
   var simulation = line_of([30, 30, 30, 30])
   simulation.rounds[0][1].queued = 30ms
   outcome = watch_neighbors(simulation)
-  expect (outcome.diagnosis().round_length - 60ms).abs() <= 2ms
-  expect outcome.diagnosis().stragglers() == [1]
-  expect outcome.diagnosis().cause(1) == :competition and outcome is :clear(_, :keep(1), _)
+  expect (found_in(outcome).round_length - 60ms).abs() <= 2ms
+  expect found_in(outcome).stragglers() == [1]
+  expect found_in(outcome).cause(1) == :competition and outcome is :clear(_, :keep(1), _)
 }
 
 test "a step in which neighbors wait twice is two rounds" {
   barrier: Barrier? = if each(false, true) { :plain } else { none }
   outcome =
     watch_neighbors(Messaging { ..line_of([40, 60, 80, 100]), barrier, exchange_percent: 50 })
-  outcome.expect_pace(50ms, named: [3])
-  outcome.expect_estimate([150, 100, 80, 70], 35ms)
+  expect_pace(outcome, 50ms, named: [3])
+  expect_estimate(outcome, [150, 100, 80, 70], 35ms)
 }
 
 test "the least waiting among neighbors stays in the estimate" {
   own_sleeps = [OwnSleep { worker: 3, percent: 100, length: 20ms }]
   simulation = Messaging { ..line_of([20, 30, 40, 50]), own_sleeps }
-  outcome = of(observe(simulation.later_frames(5s), are_neighbors: true), [100, 100, 100, 100])
-  outcome.expect_pace(70ms, named: [3])
-  outcome.expect_estimate([150, 100, 80, 70], 55ms)
+  outcome = verdict_on(simulation.later_frames(5s), are_neighbors: true)
+  expect_pace(outcome, 70ms, named: [3])
+  expect_estimate(outcome, [150, 100, 80, 70], 55ms)
 }
 
 test "so does the time that a neighbor loses to a disk" {
   light = "#####DDDDD".pad_end(30, '.').repeat(40)
-  outcome = of(observe(drawn([light, "#".repeat(1200)]), are_neighbors: true), [5, 30])
-  outcome.expect_estimate([17, 18], 22500us)
+  outcome = verdict_on(drawn([light, "#".repeat(1200)]), [5, 30], are_neighbors: true)
+  expect_estimate(outcome, [17, 18], 22500us)
 }
 
 test "two heavy neighbors are both named" {
   outcome = watch_neighbors(line_of([3, 45, 45]), [6, 90, 90])
-  outcome.expect_pace(45ms, named: [1, 2])
-  outcome.expect_estimate([62, 62, 62], 31ms)
+  expect_pace(outcome, 45ms, named: [1, 2])
+  expect_estimate(outcome, [62, 62, 62], 31ms)
 }
 
-type NeighborMs = Int where 4 <= it <= 45
 type Neighbors = List<NeighborMs> where 1 <= it.size <= 6
 
 test "neighbors that follow the advice are as fast as was estimated" (
@@ -797,9 +723,9 @@ test "neighbors that follow the advice are as fast as was estimated" (
   loads.insert(Int(place) % (others.size + 1), Load { work: 50ms })
   if has_rival { loads.insert(1, Load { work: 4ms, queued: 4ms }) }
   simulation = Messaging { rounds: [loads], barrier, is_ring }
-  watched = observe(simulation.later_frames(2500ms, seed, after: 3s), are_neighbors: true)
+  frames = simulation.later_frames(2500ms, seed, after: 3s)
   :clear(found, :change(_, proposal), _) =
-    of(watched, loads.map(_ => Rows(100))) else panic("expected a proposal")
+    verdict_on(frames, are_neighbors: true) else panic("expected a proposal")
   if has_rival { expect proposal.widths[1] == 100 }
   after = simulation.with_widths(proposal.widths).rounds[0].map(load => load.work + load.queued)
   real = after.max() else 0s
@@ -807,17 +733,17 @@ test "neighbors that follow the advice are as fast as was estimated" (
 }
 
 test "real neighbors in a line get new slabs" {
-  outcome = of(observe(recorded.frames_of("line"), are_neighbors: true), [100, 100, 100, 100])
-  outcome.expect_pace(50ms, named: [3])
-  outcome.expect_waits([30, 10, 20, 0])
-  outcome.expect_proposal([137, 96, 97, 70], saving_percent: 30)
+  outcome = verdict_on(recorded.frames_of("line"), are_neighbors: true)
+  expect_pace(outcome, 50ms, named: [3])
+  expect_waits(outcome, [30, 10, 20, 0])
+  expect_proposal(outcome, [137, 96, 97, 70], saving_percent: 30)
 }
 
 test "a real neighbor in a ring keeps its share if it has a rival" {
-  outcome = of(observe(recorded.frames_of("ring"), are_neighbors: true), [500, 200, 200, 100])
-  outcome.expect_pace(50ms, named: [0])
-  outcome.expect_proposal([300, 300, 300, 100], saving_percent: 40)
-  expect outcome.diagnosis().cause(3) == :competition
+  outcome = verdict_on(recorded.frames_of("ring"), [500, 200, 200, 100], are_neighbors: true)
+  expect_pace(outcome, 50ms, named: [0])
+  expect_proposal(outcome, [300, 300, 300, 100], saving_percent: 40)
+  expect found_in(outcome).cause(3) == :competition
 }
 
 type Mask = Int where 1 <= it <= 15
@@ -838,8 +764,7 @@ test "I'm never promised a round that needs more processor time than my workers'
   simulation = simulation_of(others.map(other => Int(other.0)) + [50], :plain)
   frames = simulation.frames(1100ms)
   available = placed_on(masks.map(mask => processors_in(mask)))
-  widths: List<Rows> = masks.map(_ => Rows(100))
-  outcome = of(observe(frames, available, is_neighbors), widths)
+  outcome = verdict_on(frames, available: available, are_neighbors: is_neighbors)
   :clear(_, :change(_, proposal), _) = outcome else return
   var all = 0
   for mask in masks { all |= mask }

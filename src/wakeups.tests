@@ -1,4 +1,4 @@
-import ./lockstep { drawn }
+import ./testing/lockstep { drawn }
 
 // Judges the second frame of one worker's drawing.
 fn judged(row: Str) -> Wakeup? {

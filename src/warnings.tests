@@ -1,8 +1,9 @@
 import ./diagnosis
-import ./findings { busy, diagnosis_of }
-import ./lockstep { drawn, one_each, totals_of }
 import ./slabs { Rows }
 import ./survey { Tally, Timing }
+import ./testing/findings { busy, diagnosis_of }
+import ./testing/lockstep { drawn, one_each }
+import ./testing/watches { totals_of }
 
 // Takes the workers' finishes in each round. All have 10 ms of work, before the change and after.
 fn warning_for(length: Duration, finishes: [List<Duration>], first: Duration) -> SecondEstimate? {

@@ -1,8 +1,8 @@
 // What the kernel said about real workers, as test/record.sh recorded it, for the other tests to
 // watch. Unlike test/simulations.py, that gives the same answer on any machine.
-import ./sample { Frame, Sample }
+import ../sample { Frame, Sample }
 
-const recordings = embed "recordings/"
+const recordings = embed "../recordings/"
 
 fn frames_in(recording: Str) -> List<Frame> {
   var frames = List<Frame>(), samples = List<Sample>(), at = 0s

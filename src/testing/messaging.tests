@@ -1,7 +1,7 @@
 // Made-up simulations whose workers wait by passing messages, played out one message at a time.
 import random
 import ./lockstep { Load, sample_times }
-import ./sample { Frame, Sample }
+import ../sample { Frame, Sample }
 
 // The ways to hold every worker until the last has finished.
 pub type Barrier = plain | collector | exchange | tree | doubling
@@ -253,6 +253,26 @@ pub fn varying(works: [Duration], percent: Int, barrier: Barrier?, seed: Int = 0
   })
 
   Messaging { rounds, barrier }
+}
+
+pub fn halfway(worker: Int, length: Duration) -> OwnSleep {
+  OwnSleep { worker, percent: 50, length }
+}
+
+// The workers exchange their edges after `percent` of their work, and end at a plain barrier.
+pub fn exchanging(works: [Int], percent: Int = 90) -> Messaging {
+  Messaging { ..simulation_of(works, :plain), exchange_percent: percent }
+}
+
+// After each step, the first worker computes for 2 ms and blocks, while the others wait for it at a
+// second barrier.
+pub fn with_output(works: [Int], blocked: Duration, barrier: Barrier = :plain) -> Messaging {
+  output = List.filled_by(works.size, worker => Load { work: if worker == 0 { 2ms } else { 20us } })
+  own_sleeps = List.filled_by(100, step => {
+    OwnSleep { worker: 0, percent: 100, length: blocked, only_round: step * 2 + 1 }
+  })
+
+  Messaging { rounds: simulation_of(works).rounds + [output], barrier, own_sleeps }
 }
 
 // A watch that begins once the light workers have run as far ahead as they can.

@@ -1,5 +1,5 @@
 // Made-up findings, for the tests that need no watch.
-import ./diagnosis { Diagnosis, Pacing, Worker }
+import ../diagnosis { Diagnosis, Pacing, Worker }
 import ./lockstep { one_each }
 
 // A worker that finishes as soon as it has had its processor time.

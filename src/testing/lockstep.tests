@@ -1,10 +1,7 @@
 // Made-up simulations, and what the kernel would say about them, for the other tests to watch.
 import random
-import ./neighbors { Totals }
-import ./observations { Observations }
-import ./processors { Allowed, Processors }
-import ./sample { Frame, Sample }
-import ./survey { Survey }
+import ../processors { Allowed, Processors }
+import ../sample { Frame, Sample }
 
 // What one worker needs in each round.
 pub data Load { work: Duration, queued: Duration = 0s }
@@ -105,26 +102,4 @@ pub fn placed_on(numbers: [List<Int>]) -> Processors {
 
 pub fn one_each(workers: Size) -> Processors {
   placed_on(List.filled_by(workers, worker => List.filled(1, Int(worker))))
-}
-
-// Each worker has its own processor, unless `available` says otherwise.
-pub fn observe(
-  frames: [Frame],
-  available: Processors? = none,
-  are_neighbors: Bool = false,
-) -> Observations {
-  placed = available else one_each(frames[0].samples.size)
-  var watched = Observations.new(frames[0], placed, are_neighbors)
-  for frame in frames[1..] { watched.add(frame) }
-  watched
-}
-
-pub fn survey_of(frames: [Frame]) -> Survey {
-  :lockstep(found) = observe(frames) else panic("it's a watch of lockstep")
-  found
-}
-
-pub fn totals_of(frames: [Frame]) -> Totals {
-  :neighbors(found) = observe(frames, are_neighbors: true) else panic("it's a watch of neighbors")
-  found
 }
