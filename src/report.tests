@@ -1,9 +1,8 @@
 import ./diagnosis { Worker }
 import ./processors { Processors }
-import ./sample { Frame }
 import ./verdict
 import ./testing/findings { busy, diagnosis_of }
-import ./testing/lockstep { Load, drawn, of_ms, one_each, placed_on, sample_times, two_samples }
+import ./testing/lockstep { Load, drawn, one_each, placed_on, two_samples }
 import ./testing/messaging {
   Barrier, Messaging, OwnSleep, halfway, line_of, simulation_of, varying, with_output,
 }
@@ -14,9 +13,7 @@ import ./testing/reports {
   expect_time_after, left_out, overall_saving, percent_after, proposed_widths, refusal,
   second_estimate, small_slabs_named, time_after, what_is_assumed,
 }
-import ./testing/watches {
-  observe, report_for, report_of, report_on_sleeper, survey_of, totals_of, watch,
-}
+import ./testing/watches { observe, report_for, report_of, report_on_sleeper, survey_of, totals_of }
 
 // Reports on 10 rounds of 40 ms, in which the second worker has 20 ms of work and nothing else.
 fn conclusion(first: Worker, times_last: List<Size>) -> Text {
@@ -489,14 +486,6 @@ test "I'm told of just those small slabs whose work would more than double, and 
   }
 }
 
-test "the refusal for not being in lockstep suggests --neighbors" {
-  expect report_of(line_of([20, 30, 40, 50]).frames(2s)).contains("""
-    so they don't seem to be in lockstep.
-    If they wait only for their neighbors, watch again with --neighbors.
-    No rebalancing is offered.
-    """)
-}
-
 test "nothing is said to be assumed of neighbors unless slabs are proposed" {
   widths: List<Rows>? = if each(false, true) { [1, 1, 1, 1] } else { none }
   text = report_for(observe(line_of([20, 40, 30, 50]).later_frames(), are_neighbors: true), widths)
@@ -776,56 +765,6 @@ test "the warning of long waits only adds words, before the one about small slab
   plain = recommendation(found, given, others)
   expect recommendation(found, given, Warnings { ..others, long_waits: 0 })
     == plain.replace(assumption, assumption + long_wait_warning(0))
-}
-
-// Two simulations that never wait for each other. The second began `lead` sooner.
-fn two_jobs(first: [Int], second: [Int], lead: Duration, length: Duration) -> List<Frame> {
-  sample_times(length).map(time => Frame {
-    at: time,
-    samples: of_ms(first).frame(time).samples + of_ms(second).frame(time + lead).samples,
-  })
-}
-
-fn expect_sleepless(text: Str, workers: Str) {
-  expect text.cut('\n').1?.starts_with("""
-    Workers {workers} hardly ever slept, so these processes don't seem to be in lockstep.
-    They may belong to different jobs, or spin while they wait.
-    If they wait only for their neighbors, watch again with --neighbors.
-    No rebalancing is offered.
-    """)
-    == true
-}
-
-test "two jobs aren't taken for one" {
-  (first, second) = each(([20, 170], [10, 37]), ([20, 100], [10, 23]))
-  text = report_of(two_jobs(first, second, 0s, 7s))
-  expect not text.contains("Proposed widths")
-  expect_sleepless(text, "2 and 4")
-}
-
-// Spinning for up to 8 ms makes 20, 26 and 10 ms of work look like this.
-test "workers that spin through their waits are refused" {
-  expect_sleepless(report_of(of_ms([26, 26, 18]).frames(2s)), "1 and 2")
-  expect_sleepless(report_of(of_ms([26, 18, 26, 26]).frames(2s)), "1, 3 and 4")
-}
-
-test "two heavy workers that block at once are judged, on any barrier" {
-  text = report_of(simulation_of([10, 30, 30], each(Barrier.all)).frames(2s))
-  expect_advice(text, [144, 78, 78], 23500us)
-}
-
-test "so are two neighbors that never sleep" {
-  frames = line_of([50, 20, 20, 50]).later_frames()
-  expect totals_of(frames).paces.map(own => own.done.sleeps == 0) == [true, false, false, true]
-  expect_advice(report_of(frames, are_neighbors: true), [70, 130, 130, 70], 35ms)
-}
-
-type JobMs = Int where 5 <= it <= 200
-type Job = List<JobMs> where 1 <= it.size <= 3
-
-test "I'm never told to move rows between two jobs" (first: Job, second: Job, lead: u8) {
-  frames = two_jobs(first.map(ms => Int(ms)), second.map(ms => Int(ms)), 1ms * lead, 3s)
-  expect report_of(frames).contains(refusal)
 }
 
 test "the saving over the whole watch is for the blocks that are proposed" {

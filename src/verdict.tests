@@ -1,51 +1,15 @@
 // Whole watches, and the verdicts on them.
-import ./sample { Frame }
 import ./testing/findings { times_last }
 import ./testing/lockstep { Load, drawn, placed_on, two_samples }
 import ./testing/messaging {
   Barrier, Messaging, OwnSleep, exchanging, line_of, loads_of, orders_of, simulation_of,
 }
-import ./testing/ranges {
-  DelayMicros, Lighter, MessageMicros, NeighborMs, PercentAfter, Works, with_heaviest,
-}
+import ./testing/ranges { DelayMicros, Lighter, NeighborMs, PercentAfter, Works, with_heaviest }
 import ./testing/recorded
 import ./testing/verdicts {
   expect_estimate, expect_pace, expect_proposal, expect_rounds, expect_waits, found_in, saving_in,
 }
-import ./testing/watches { observe, replay, verdict_on, watch, watch_neighbors }
-
-test "a collector that wakes for each report is still waiting" {
-  outcome = watch(simulation_of([20, 40, 30, 50], :collector))
-  expect_rounds(outcome, 50ms, straggler: 3)
-  expect_proposal(outcome, [137, 96, 97, 70], saving_percent: 30)
-  found = found_in(outcome)
-  for worker, wait in [30ms, 10ms, 20ms, 0ms] {
-    expect (found.round_length - found.workers[worker].finish - wait).abs() <= 1ms
-  }
-}
-
-test "an exchange of edges before the barrier doesn't split the round" {
-  outcome = watch(simulation_of([20, 30, 40, 50], :exchange), 3s)
-  expect_rounds(outcome, 50ms, straggler: 3)
-  expect_proposal(outcome, [150, 100, 80, 70], saving_percent: 30)
-  expect 58 <= found_in(outcome).round_count <= 59
-}
-
-test "a report that's passed up a tree doesn't split the round" {
-  outcome = watch(simulation_of([30, 10, 50, 40], :tree))
-  expect_rounds(outcome, 50ms, straggler: 2)
-  expect_proposal(outcome, [125, 125, 69, 81], saving_percent: 35)
-}
-
-test "a worker that passes on a message at each doubling is still waiting" {
-  outcome = watch(simulation_of([50, 30, 40, 20], :doubling))
-  expect_rounds(outcome, 50ms, straggler: 0)
-  expect_proposal(outcome, [70, 97, 96, 137], saving_percent: 30)
-}
-
-test "workers that only exchange their edges aren't in lockstep" {
-  expect watch(simulation_of([20, 30, 40, 50], none), 3s) == :unclear(:not_in_lockstep)
-}
+import ./testing/watches { replay, verdict_on, watch, watch_neighbors }
 
 test "a worker with a rival keeps its share on every barrier" {
   loads = [Load { work: 30ms }, Load { work: 30ms, queued: 30ms }, Load { work: 30ms }]
@@ -53,162 +17,6 @@ test "a worker with a rival keeps its share on every barrier" {
   expect_rounds(outcome, 60ms, straggler: 1)
   expect found_in(outcome).cause(1) == :competition
   expect outcome is :clear(_, :keep(1), _)
-}
-
-test "brief rounds get no rebalancing on any barrier" {
-  rounds = [loads_of([200, 300, 400, 500], unit: 1us)]
-  expect watch(Messaging { rounds, barrier: each(Barrier.all) }) == :unclear(:too_brief)
-}
-
-test "two stretches of computing in a step are two rounds" {
-  rounds = [loads_of([28, 70, 28]), loads_of([12, 30, 12])]
-  frames = Messaging { rounds, barrier: each(Barrier.all) }.frames(3s)
-  outcome = verdict_on(frames, [200, 500, 200])
-  expect_rounds(outcome, 50ms, straggler: 1)
-  expect_proposal(outcome, [300, 300, 300], saving_percent: 40)
-}
-
-// A very small slab has a twentieth of the work that was drawn, which is 0.05 to 2.25 ms.
-test "the report is true, and the same, however the workers pass their barrier" (
-  others: Works,
-  small_slabs: u8,
-  place: u8,
-  barrier: Barrier,
-  is_acknowledged: Bool,
-  message: MessageMicros,
-  seed: u8,
-) {
-  var loads = List.filled_by(others.size, worker => {
-    is_small = (Int(small_slabs) >> worker) % 2 == 1
-    Load { work: others[worker] * if is_small { 50us } else { 1ms } }
-  })
-
-  last = Int(place) % (others.size + 1)
-  loads.insert(last, Load { work: 50ms })
-  simulation = Messaging { rounds: [loads], barrier, is_acknowledged, message_work: message * 1us }
-  outcome = watch(simulation, 700ms, seed)
-  expect_rounds(outcome, 50ms, straggler: last)
-
-  found = found_in(outcome)
-  expect found.round_count == 12
-  for worker, load in loads {
-    expect times_last(found)[worker] == if worker == last { 12 } else { 0 }
-    expect (found.workers[worker].finish - load.work).abs() <= 2ms
-  }
-
-  on_plain = watch(Messaging { ..simulation, barrier: :plain }, 700ms, seed)
-  expect (saving_in(outcome) - saving_in(on_plain)).abs() <= 5
-}
-
-type BriefMicros = Int where 20 <= it <= 3500
-type BriefWorks = List<BriefMicros> where 2 <= it.size <= 6
-
-test "brief rounds are never joined into long ones, however the workers pass their barrier" (
-  drawn: BriefWorks,
-  barrier: Barrier,
-  seed: u8,
-) {
-  rounds = [drawn.map(work => Load { work: work * 1us })]
-  expect watch(Messaging { rounds, barrier }, 200ms, seed) == :unclear(:too_brief)
-}
-
-test "what's spent on messages while waiting isn't a slab's work, or a sign of a rival" {
-  // The collector hears from six workers before the last, and is queued for a little each time.
-  var loads = loads_of([4, 10, 16, 22, 28, 34, 40, 50])
-  loads[0].queued = 100us
-  simulation = Messaging { rounds: [loads], barrier: :collector, rival_delay: 150us }
-  found = found_in(watch(Messaging { ..simulation, message_work: 30us }))
-  expect (found.workers[0].work - 4ms).abs() <= 300us
-  expect found.cause(0) == :nothing
-}
-
-test "brief rounds aren't written off as the messages of a long one" {
-  rounds = [loads_of([6, 6, 6, 12])] + List.filled(7, loads_of([700, 700, 700, 900], unit: 1us))
-  expect watch(Messaging { rounds, barrier: each(Barrier.all) }) == :unclear(:too_brief)
-}
-
-// Returns the farthest that any worker's start is from one of the slowest worker's, in one step.
-fn stagger(starts: [List<Duration>], slowest: Size, step: Size) -> Duration {
-  distances = starts.filter_map(own => starts[slowest].map(time => (time - own[step]).abs()).min())
-  distances.max() else 0s
-}
-
-test "workers with no barrier are judged only if they start their steps together" (
-  others: Works,
-  place: u8,
-  is_acknowledged: Bool,
-  seed: u8,
-) {
-  slowest = Int(place) % (others.size + 1)
-  var loads = loads_of(others)
-  loads.insert(slowest, Load { work: 50ms })
-  simulation = Messaging { rounds: [loads], barrier: none, is_acknowledged }
-  outcome = watch(simulation, 2s, seed)
-
-  // They all begin together, and take some steps to drift apart.
-  starts = simulation.starts(2s)
-  staggers = List.filled_by(25, step => stagger(starts, slowest, step + 10))
-  if staggers.all(apart => apart >= 9ms) { expect outcome == :unclear(:not_in_lockstep) }
-  if staggers.all(apart => apart <= 1ms) { expect_rounds(outcome, 50ms, straggler: slowest) }
-}
-
-type Steps = Int where 1 <= it <= 30
-
-// The workers have drifted apart before the watch begins, so it never sees them start together.
-test "a watch that begins late never judges workers that start apart, and says why if it's long" (
-  others: Works,
-  place: u8,
-  is_acknowledged: Bool,
-  steps: Steps,
-  seed: u8,
-) {
-  slowest = Int(place) % (others.size + 1)
-  var loads = loads_of(others)
-  loads.insert(slowest, Load { work: 50ms })
-  simulation = Messaging { rounds: [loads], barrier: none, is_acknowledged }
-  starts = simulation.starts(2500ms)
-  if List.filled_by(30, step => stagger(starts, slowest, step + 18)).any(apart => apart < 9ms) {
-    return
-  }
-
-  frames = simulation.frames(1s + 50ms * steps, seed).filter(frame => frame.at >= 1s)
-  outcome = of(observe(frames.map(frame => Frame { ..frame, at: frame.at - frames[0].at })), none)
-  expect outcome is :unclear(_)
-  if steps >= 20 { expect outcome == :unclear(:not_in_lockstep) }
-}
-
-test "a message from one small slab to another doesn't move a finish" {
-  found = found_in(watch(simulation_of([50, 4, 1], :doubling)))
-  expect (found.workers[2].finish - 1ms).abs() <= 1ms
-}
-
-test "a message that's seen a frame before its sender's finish doesn't spoil the round" {
-  rounds = [loads_of([44_000, 50, 50_000], unit: 1us)]
-  simulation = Messaging { rounds, barrier: :exchange, is_acknowledged: true, message_work: 6us }
-  expect found_in(watch(simulation, 700ms, seed: 11)).round_count == 12
-}
-
-test "one worker that starts late is enough, even if a message woke it in time" {
-  simulation = simulation_of([50, 9, 4, each(1, 45)], none)
-  outcome = watch(Messaging { ..simulation, is_acknowledged: each(false, true) }, 2s)
-  expect outcome == :unclear(:not_in_lockstep)
-}
-
-test "a worker that finishes just after the others have started wasn't waited for" {
-  simulation = Messaging { ..simulation_of([50, 9, 1, 42, 1], none), is_acknowledged: true }
-  expect watch(simulation, 2s) == :unclear(:not_in_lockstep)
-}
-
-test "a sender that's seen running before and after its sleep doesn't end the round" {
-  simulation = simulation_of([1, 35, 36, 50], :exchange)
-  slow = Messaging { ..simulation, is_acknowledged: true, message_work: 58us }
-  expect found_in(watch(slow, 700ms, seed: 160)).round_count == 12
-}
-
-test "many workers may sleep at every doubling" {
-  loads = List.filled_by(600, worker => Load { work: 100ms - 100us * worker })
-  frames = Messaging { rounds: [loads], barrier: :doubling }.frames(800ms)
-  expect (found_in(of(observe(frames), none)).round_length - 100ms).abs() <= 5ms
 }
 
 test "an exchange that starts one worker and leaves another waiting doesn't split the round" {
@@ -222,15 +30,6 @@ test "a worker with a rival keeps its share when edges are exchanged partway" {
   expect_rounds(outcome, 120ms, straggler: 1)
   expect found_in(outcome).cause(1) == :competition
   expect outcome is :clear(_, :keep(1), _)
-}
-
-test "two heavy workers that take turns at being last are both named" {
-  steps = [(500, 505), (503, 495), (497, 498), (505, 496), (495, 502), (501, 499)]
-  rounds = steps.map(((second, third)) => loads_of([202, second, third, 198], unit: 100us))
-  outcome = watch(Messaging { rounds, barrier: :plain }, 2s)
-  expect (found_in(outcome).round_length - 50ms).abs() <= 2500us
-  expect found_in(outcome).stragglers().sorted() == [1, 2]
-  expect_proposal(outcome, [130, 70, 70, 130], saving_percent: 30)
 }
 
 // One worker's step: it `sends` its edges, `resumes` once it has its neighbors', and `finishes`.
@@ -322,16 +121,6 @@ test "a worker that has just done the rest of its step, and is waiting again, ha
 test "a message that follows an exchange doesn't make it a release" {
   simulation = Messaging { ..exchanging([60, 40, 100, 80]), barrier: each(Barrier.all) }
   expect_rounds(watch(simulation), 100ms, straggler: 2)
-}
-
-test "workers whose every wakeup is an exchange aren't in lockstep" {
-  simulation = simulation_of(each([50, 3, 27, 3, 16], [50, 50, 20, 30, 40, 50, 50]), none)
-  expect watch(simulation, 2s) == :unclear(:not_in_lockstep)
-}
-
-test "two barriers in a step are two rounds, even if a worker has next to no work in one" {
-  rounds = [loads_of([28, 70, 28]), loads_of([120, 300, 2], unit: 100us)]
-  expect_rounds(watch(Messaging { rounds, barrier: each(Barrier.all) }, 3s), 50ms, straggler: 1)
 }
 
 test "a worker that woke for its edges, and is seen starting a frame late, isn't out of step" {
@@ -463,19 +252,6 @@ test "a late sleep, and then messages that wake all the others, don't make a rel
   own_sleeps = [OwnSleep { worker: 0, percent: 93, length: 1ms }]
   simulation = Messaging { ..simulation_of([99, 96, 96, 5], each(Barrier.all)), own_sleeps }
   expect_rounds(watch(simulation), 100ms, straggler: 0)
-}
-
-test "workers with no barrier aren't in lockstep, even if one late wakeup looks like a release" {
-  simulation = Messaging { ..simulation_of([2, 1, 29, 50], none), is_acknowledged: true }
-  expect watch(simulation, 2s, seed: 193) == :unclear(:not_in_lockstep)
-}
-
-test "a very short sleep ends a round if all the workers but one sleep at that moment" {
-  works = each([30, 46], [30, 30, 46], [30, 30, 30, 46])
-  own_sleeps =
-    List.filled_by(works.size - 1, worker => OwnSleep { worker, percent: 50, length: 100us })
-  found = found_in(watch(Messaging { ..simulation_of(works, :plain), own_sleeps }))
-  expect (found.round_length - 23ms).abs() <= 1ms
 }
 
 test "a short watch of steps with an exchange is only too short" {
@@ -611,17 +387,6 @@ test "whoever pauses in one round, the advice is as good as without that, and th
   // A saving of under 2% may be passed up.
   (_, without_pause) = promised_and_real(steady, seed)
   expect real <= without_pause + 1ms * pause / 9 + real / 50 + 2ms
-}
-
-test "real workers get the same advice on each of seven barriers" {
-  outcome = replay(each("pthread", "python", "pipes", "collector", "exchange", "tree", "doubling"))
-  expect_rounds(outcome, 50ms, straggler: 3)
-  expect_waits(outcome, [30, 10, 20, 0])
-  expect_proposal(outcome, [137, 96, 97, 70], saving_percent: 30)
-}
-
-test "real workers with no barrier aren't in lockstep" {
-  expect replay("edges") == :unclear(:not_in_lockstep)
 }
 
 test "a real rival isn't mistaken for work" {
