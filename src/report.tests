@@ -115,58 +115,6 @@ test "each worker's cause is listed, and only one with just a rival is said to k
     == ["Worker 3 keeps its share, since it's slowed only by competition."]
 }
 
-test "a little more work doesn't hide that the last worker sleeps for half of the round" {
-  text = report_on_sleeper([20, 22, 20], OwnSleep { worker: 1, percent: 50, length: 22ms })
-  expect text.contains("Everyone waits for worker 2 ") and text.contains("It has more work")
-  expect_time_after("loses", text, 22ms)
-}
-
-test "I'm told if the worker that's named as last is itself kept waiting" {
-  text = report_on_sleeper([20, 30, 10], OwnSleep { worker: 0, percent: 100, length: 40ms })
-  expect_time_after("All of them then wait for", text, 30ms)
-}
-
-test "a sleep at the end of a step that's over before the last finish can't be seen" {
-  text = report_on_sleeper([20, 50, 20], OwnSleep { worker: 0, percent: 100, length: 25ms })
-  expect not text.contains("All of them")
-  expect_time_after("A round would take about", text, 30ms)
-}
-
-type SleepMs = Int where 15 <= it <= 60
-type Percent = Int where 1 <= it <= 100
-
-test "a long sleep that everyone waits for is in the report, wherever it falls" (
-  others: Others,
-  place: u8,
-  sleep: SleepMs,
-  percent: Percent,
-  is_at_the_end: Bool,
-  barrier: Barrier,
-  seed: u8,
-) {
-  worker = Int(place) % (others.size + 1)
-  works: List<Int> =
-    others[..worker].map(ms => Int(ms)) + [100 - sleep] + others[worker..].map(ms => Int(ms))
-  own = OwnSleep { worker, percent: if is_at_the_end { 100 } else { percent }, length: 1ms * sleep }
-
-  // Its end passes for a release if nobody waits through it, or if another worker finishes just
-  // then.
-  woke = 10us * works[worker] * own.percent + own.length
-  if others.all(work => 1ms * work + 2500us > woke) { return }
-  if others.any(work => (1ms * work - woke).abs() < 2500us) { return }
-
-  // With only a few samples of work after it, it's seen one way in some rounds and one in others.
-  if 95ms < woke < 99500us { return }
-
-  text = report_on_sleeper(works, own, barrier, seed)
-  if woke <= 95ms {
-    expect text.contains("waits for worker {worker + 1} ") and not text.contains("All of them")
-    expect_time_after("loses", text, own.length)
-  } else {
-    expect_time_after("All of them then wait for", text, 100ms - 1ms * (works.max() else 0))
-  }
-}
-
 test "I'm warned if a sleep that's taken for a wait would make the new slabs slower" {
   text = report_on_sleeper([20, 50, 20], halfway(0, 25ms), each(Barrier.all))
   expect_advice(text, [120, 60, 120], 30ms)

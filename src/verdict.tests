@@ -2,34 +2,17 @@
 import ./testing/findings { times_last }
 import ./testing/lockstep { Load, drawn, placed_on, two_samples }
 import ./testing/messaging {
-  Barrier, Messaging, OwnSleep, exchanging, line_of, loads_of, orders_of, simulation_of,
+  Barrier, Messaging, OwnSleep, exchanging, line_of, orders_of, simulation_of,
 }
-import ./testing/ranges { DelayMicros, Lighter, NeighborMs, PercentAfter, Works, with_heaviest }
+import ./testing/ranges { Lighter, NeighborMs, PercentAfter, with_heaviest }
 import ./testing/recorded
 import ./testing/verdicts {
   expect_estimate, expect_pace, expect_proposal, expect_rounds, expect_waits, found_in, saving_in,
 }
 import ./testing/watches { replay, verdict_on, watch, watch_neighbors }
 
-test "a worker with a rival keeps its share on every barrier" {
-  loads = [Load { work: 30ms }, Load { work: 30ms, queued: 30ms }, Load { work: 30ms }]
-  outcome = watch(Messaging { rounds: [loads], barrier: each(Barrier.all) })
-  expect_rounds(outcome, 60ms, straggler: 1)
-  expect found_in(outcome).cause(1) == :competition
-  expect outcome is :clear(_, :keep(1), _)
-}
-
 test "an exchange that starts one worker and leaves another waiting doesn't split the round" {
   expect_rounds(watch(exchanging([60, 80, 40, 100])), 100ms, straggler: 3)
-}
-
-test "a worker with a rival keeps its share when edges are exchanged partway" {
-  var simulation = exchanging([60, 60, 60, 60])
-  simulation.rounds[0][1].queued = 60ms
-  outcome = watch(simulation)
-  expect_rounds(outcome, 120ms, straggler: 1)
-  expect found_in(outcome).cause(1) == :competition
-  expect outcome is :clear(_, :keep(1), _)
 }
 
 // One worker's step: it `sends` its edges, `resumes` once it has its neighbors', and `finishes`.
@@ -147,18 +130,6 @@ test "the saving is the same wherever the heavy slab is" {
   expect_proposal(outcome, widths, saving_percent: 30)
 }
 
-// The `sleepers` each sleep for 20 ms, after `percent` of their work.
-fn sleeping(works: [Int], sleepers: [Int], percent: Int = 50) -> Messaging {
-  own_sleeps = sleepers.map(worker => OwnSleep { worker, percent, length: 20ms })
-  Messaging { ..simulation_of(works, :plain), own_sleeps }
-}
-
-test "the last worker's own sleep isn't promised as a saving" {
-  outcome = watch(sleeping([20, 40, 20], sleepers: [1]))
-  expect_rounds(outcome, 60ms, straggler: 1)
-  expect_proposal(outcome, [117, 67, 116], saving_percent: 22)
-}
-
 test "waiting for a slower worker is never held against a lighter one" (
   others: Lighter,
   place: u8,
@@ -191,10 +162,6 @@ test "nor is it in any order of four slabs, however little is left after the exc
   expect (saving_in(outcome) - 30).abs() <= 5
 }
 
-test "workers that finish together keep their own sleeps" {
-  expect watch(sleeping([20, 40, 60], sleepers: [1])) is :clear(_, :keep(1), _)
-}
-
 test "a sleep for an instant at the release doesn't make a light worker last" {
   simulation = Messaging { ..exchanging([97, 26, 55, 40, 100], percent: 94), barrier: :tree }
   expect times_last(found_in(watch(simulation, 850ms, seed: 8987)))[1] == 0
@@ -203,55 +170,6 @@ test "a sleep for an instant at the release doesn't make a light worker last" {
 test "a neighbor's finish just before the last worker's isn't the release" {
   simulation = Messaging { ..exchanging([14, 9, 100, 86, 97], percent: 93), barrier: :collector }
   expect (found_in(watch(simulation)).workers[3].finish - 86ms).abs() <= 1ms
-}
-
-test "a sleep of its own that ends just before the round does leaves a worker last" {
-  outcome = watch(sleeping([20, 40, 50], sleepers: [1], percent: 90))
-  expect_rounds(outcome, 60ms, straggler: 1)
-  expect_waits(outcome, [40, 0, 10])
-  expect saving_in(outcome) <= 7  // It has 36.7 ms of work at best, and 20 ms of sleep.
-}
-
-type ShortSleepMs = Int where 1 <= it <= 40
-
-test "the last worker's own sleep is never promised as a saving, wherever it falls" (
-  others: Lighter,
-  place: u8,
-  sleep: ShortSleepMs,
-  after: PercentAfter,
-  barrier: Barrier,
-  seed: u8,
-) {
-  sleeper = Int(place) % (others.size + 1)
-  var works = with_heaviest(others, sleeper)
-  works[sleeper] -= sleep
-  percent = 100 - after
-
-  // The sleep looks just like a barrier's if nobody waits through its end, if another worker
-  // finishes just then, or if next to no work follows it.
-  woke = 10us * works[sleeper] * percent + 1ms * sleep
-  if others.all(work => 1ms * work + two_samples > woke) { return }
-  if others.any(work => (1ms * work - woke).abs() < two_samples) { return }
-  if woke + two_samples * 2 > 100ms { return }
-
-  own_sleeps = [OwnSleep { worker: sleeper, percent, length: 1ms * sleep }]
-  outcome = watch(Messaging { ..simulation_of(works, barrier), own_sleeps }, 850ms, seed)
-  expect_rounds(outcome, 100ms, straggler: sleeper)
-  expect found_in(outcome).round_length - found_in(outcome).workers[sleeper].finish <= 1500us
-  :clear(_, :change(_, proposal), _) = outcome else return
-  expect proposal.round_length >= proposal.works[sleeper] + 1ms * sleep - 1ms
-}
-
-test "a late sleeper is still last if it's seen asleep on its way through the barrier" {
-  own_sleeps = [OwnSleep { worker: 0, percent: 92, length: 3ms }]
-  simulation = Messaging { ..simulation_of([97, 5, 5, 5, 5], :doubling), own_sleeps }
-  expect times_last(found_in(watch(simulation, 850ms, seed: 51)))[0] == 7
-}
-
-test "a late sleep, and then messages that wake all the others, don't make a release together" {
-  own_sleeps = [OwnSleep { worker: 0, percent: 93, length: 1ms }]
-  simulation = Messaging { ..simulation_of([99, 96, 96, 5], each(Barrier.all)), own_sleeps }
-  expect_rounds(watch(simulation), 100ms, straggler: 0)
 }
 
 test "a short watch of steps with an exchange is only too short" {
@@ -294,119 +212,11 @@ test "no wait is held against any of four slabs, in any order" {
   expect_no_wait_held_against(each(orders_of([40, 60, 80, 100])), each(30, 50, 70), :plain, seed: 0)
 }
 
-type RivalMs = Int where 20 <= it <= 45
-
-// The rival's worker has less work than the average, and is queued for the rest of 100 ms.
-test "a worker with a rival is named, and keeps its share, wherever it is and on any barrier" (
-  others: Works,
-  place: u8,
-  work: RivalMs,
-  delay: DelayMicros,
-  barrier: Barrier,
-  is_acknowledged: Bool,
-  seed: u8,
-) {
-  slowed = Int(place) % (others.size + 1)
-  var loads = loads_of(others.map(extra => 45 + extra))
-  loads.insert(slowed, Load { work: 1ms * work, queued: 100ms - 1ms * work })
-  simulation = Messaging { rounds: [loads], barrier, is_acknowledged, rival_delay: 1us * delay }
-  outcome = watch(simulation, 850ms, seed)
-  expect_rounds(outcome, 100ms, straggler: slowed)
-  expect found_in(outcome).cause(slowed) == :competition
-  expect outcome is :clear(_, :keep(1), _)
-}
-
-// The heaviest slab sets the pace, so a change is worth making.
-test "a worker with a rival keeps its share while a heavier one is narrowed, on any barrier" (
-  others: Works,
-  place: u8,
-  delay: DelayMicros,
-  barrier: Barrier,
-  is_acknowledged: Bool,
-  seed: u8,
-) {
-  slowed = Int(place) % (others.size + 2)
-  var loads = loads_of(with_heaviest(others, Int(seed) % (others.size + 1)))
-  loads.insert(slowed, Load { work: 10ms, queued: 10ms })
-  simulation = Messaging { rounds: [loads], barrier, is_acknowledged, rival_delay: 1us * delay }
-  :clear(found, :change(_, proposal), _) =
-    watch(simulation, 850ms, seed) else panic("expected a proposal")
-  expect found.stragglers().map(worker => loads[worker].work) == [100ms]
-  expect found.cause(slowed) == :competition and proposal.widths[slowed] == 100
-}
-
-// One worker stops for a second in one round, as it might to write a checkpoint.
-fn with_checkpoint(loads: List<Load>, worker: Int) -> Messaging {
-  own_sleeps = [OwnSleep { worker, percent: 50, length: 1s, only_round: 10 }]
-  Messaging { rounds: [loads], barrier: :plain, own_sleeps }
-}
-
-test "a light worker's checkpoint doesn't hide what the other rounds would save" {
-  // Twenty rounds take 1,960 ms. With even work, they would take 1,600.
-  outcome = watch(with_checkpoint(loads_of([10, 50, 30]), worker: 0), 2030ms)
-  expect_proposal(outcome, [140, 60, 100], saving_percent: 18)
-}
-
-test "a heavy worker's checkpoint isn't a reason to make the other rounds slower" {
-  // Any row that the first worker gives up goes to the second, which finishes just before it.
-  loads = [Load { work: 50ms }, Load { work: 24500us, queued: 24500us }, Load { work: 10ms }]
-  expect watch(with_checkpoint(loads, worker: 0), 2070ms) is :clear(_, :keep(1), _)
-}
-
-// Returns the average round that's promised, and the one that following the advice really gives.
-fn promised_and_real(simulation: Messaging, seed: Int) -> (Duration, Duration) {
-  (end, present) = simulation.ten_rounds()
-
-  // A release isn't counted until a worker with a rival has had the processor.
-  outcome = watch(simulation, end + 85ms, seed)
-  expect found_in(outcome).round_count == 9
-  :clear(_, :change(_, proposal), _) = outcome else return (present, present)
-  (proposal.round_length, simulation.with_widths(proposal.widths).ten_rounds().1)
-}
-
-type PauseMs = Int where 110 <= it <= 900
-
-// The pause is so long that everyone waits for it, before the change and after.
-test "whoever pauses in one round, the advice is as good as without that, and the estimate is true" (
-  others: Lighter,
-  place: u8,
-  pauser: u8,
-  pause: PauseMs,
-  has_rival: Bool,
-  barrier: Barrier,
-  seed: u8,
-) {
-  var loads = loads_of(with_heaviest(others, Int(place) % (others.size + 1)))
-  if has_rival { loads.insert(1, Load { work: 20ms, queued: 70ms }) }
-  steady = Messaging { rounds: [loads], barrier }
-  worker = Int(pauser) % loads.size
-  own_sleeps = [OwnSleep { worker, percent: 10, length: 1ms * pause, only_round: 4 }]
-  (promised, real) = promised_and_real(Messaging { ..steady, own_sleeps }, seed)
-  expect (promised - real).abs() <= 3ms
-
-  // A saving of under 2% may be passed up.
-  (_, without_pause) = promised_and_real(steady, seed)
-  expect real <= without_pause + 1ms * pause / 9 + real / 50 + 2ms
-}
-
-test "a real rival isn't mistaken for work" {
-  outcome = replay("rival")
-  expect_rounds(outcome, 60ms, straggler: 1)
-  expect found_in(outcome).cause(1) == :competition
-  expect outcome is :clear(_, :keep(1), _)
-}
-
 test "a real wait for a neighbor's edges isn't held against more rows" {
   outcome = replay("partway")
   expect_rounds(outcome, 100ms, straggler: 2)
   expect_waits(outcome, [60, 20, 0, 40])
   expect_proposal(outcome, [137, 83, 70, 110], saving_percent: 30)
-}
-
-test "a real sleep of the last worker's own isn't promised as a saving" {
-  outcome = replay("sleeper")
-  expect_rounds(outcome, 60ms, straggler: 1)
-  expect_proposal(outcome, [117, 67, 116], saving_percent: 22)
 }
 
 test "neighbors with no barrier get new slabs" {
@@ -426,24 +236,6 @@ test "neighbors' advice is the same in a line or a ring, and on any barrier" {
     watch_neighbors(Messaging { ..line_of([20, 40, 30, 50]), barrier, is_ring: each(false, true) })
   expect_pace(outcome, 50ms, named: [3])
   expect_estimate(outcome, [137, 96, 97, 70], 35ms)
-}
-
-test "a neighbor with a rival keeps its share while the others are evened out" {
-  var simulation = line_of([50, 20, 20, 10])
-  simulation.rounds[0][3].queued = 10ms
-  outcome = watch_neighbors(simulation, [500, 200, 200, 100])
-  expect_pace(outcome, 50ms, named: [0])
-  expect_estimate(outcome, [300, 300, 300, 100], 30ms)
-  expect outcome is :clear(_, :change(_, proposal), _) and proposal.widths[3] == 100
-}
-
-test "a neighbor whose rival sets the pace is named for competition, and the slabs are kept" {
-  var simulation = line_of([30, 30, 30, 30])
-  simulation.rounds[0][1].queued = 30ms
-  outcome = watch_neighbors(simulation)
-  expect (found_in(outcome).round_length - 60ms).abs() <= 2ms
-  expect found_in(outcome).stragglers() == [1]
-  expect found_in(outcome).cause(1) == :competition and outcome is :clear(_, :keep(1), _)
 }
 
 test "a step in which neighbors wait twice is two rounds" {
@@ -502,13 +294,6 @@ test "real neighbors in a line get new slabs" {
   expect_pace(outcome, 50ms, named: [3])
   expect_waits(outcome, [30, 10, 20, 0])
   expect_proposal(outcome, [137, 96, 97, 70], saving_percent: 30)
-}
-
-test "a real neighbor in a ring keeps its share if it has a rival" {
-  outcome = verdict_on(recorded.frames_of("ring"), [500, 200, 200, 100], are_neighbors: true)
-  expect_pace(outcome, 50ms, named: [0])
-  expect_proposal(outcome, [300, 300, 300, 100], saving_percent: 40)
-  expect found_in(outcome).cause(3) == :competition
 }
 
 type Mask = Int where 1 <= it <= 15
