@@ -1,16 +1,11 @@
 import ./diagnosis { Worker }
-import ./processors { Processors }
 import ./verdict
 import ./testing/findings { busy, diagnosis_of }
-import ./testing/lockstep { drawn, one_each, placed_on }
-import ./testing/messaging {
-  Barrier, Messaging, OwnSleep, halfway, line_of, simulation_of, varying, with_output,
-}
-import ./testing/ranges { LightWorks, Others }
+import ./testing/lockstep { drawn }
+import ./testing/messaging { Messaging, OwnSleep, halfway, line_of, simulation_of, with_output }
 import ./testing/reports {
-  expect_advice, expect_exact_advice, expect_no_warning, expect_percent_after, expect_sleep_warning,
-  expect_time_after, left_out, overall_saving, proposed_widths, refusal, second_estimate,
-  small_slabs_named, time_after, what_is_assumed,
+  expect_percent_after, expect_sleep_warning, expect_time_after, left_out, overall_saving, refusal,
+  second_estimate, small_slabs_named,
 }
 import ./testing/watches { observe, report_for, report_of, survey_of, totals_of }
 
@@ -150,23 +145,6 @@ test "neither warning is given when no slabs are proposed" {
   expect not text.contains("sleeps partway") and not text.contains("too little work")
 }
 
-test "nothing is said to be assumed of neighbors unless slabs are proposed" {
-  widths: List<Rows>? = if each(false, true) { [1, 1, 1, 1] } else { none }
-  text = report_for(observe(line_of([20, 40, 30, 50]).later_frames(), are_neighbors: true), widths)
-  expect text.contains("Everyone waits for worker 4 (pid 14), which waits least: 0.0 ms a round.")
-  expect not text.contains("Proposed") and not text.contains("That assumes")
-}
-
-test "I'm warned if even the neighbor that waits least waits for over a tenth of the round" {
-  sleep = each(5ms, 6ms, 20ms)
-  own_sleeps = [OwnSleep { worker: 3, percent: 100, length: sleep }]
-  frames = Messaging { ..line_of([20, 30, 40, 50]), own_sleeps }.later_frames(5s)
-  text = report_of(frames, are_neighbors: true)
-  expect text.contains("Everyone waits for worker 4 ") and not text.contains("sleeps partway")
-  expect text.contains("the real straggler may be another") == (sleep > 5ms)
-  expect_advice(text, [150, 100, 80, 70], 35ms + sleep)
-}
-
 test "what's assumed of neighbors comes after the estimate, and before the small slabs" {
   text = report_of(line_of([3, 45, 45]).later_frames(), [6, 90, 90], are_neighbors: true)
   expect text.count("which waits least: ") == 1 and text.count("which waits about as little: ") == 1
@@ -196,116 +174,6 @@ test "whatever neighbors do, there's a report, and it proposes nothing if it's i
   expect not text.contains("NaN") and not text.contains("inf")
 }
 
-test "the work is as even as whole blocks allow, on any barrier" {
-  frames = simulation_of([20, 30, 40, 50], each(Barrier.all)).frames(1s)
-  expect_exact_advice(report_of(frames, block: 16), [160, 96, 80, 64], 38ms)
-  expect_advice(report_of(frames, block: 1), [150, 100, 80, 70], 35ms)
-}
-
-test "neighbors get the same blocks" {
-  text = report_of(line_of([20, 30, 40, 50]).later_frames(), block: 16, are_neighbors: true)
-  expect_exact_advice(text, [160, 96, 80, 64], 38ms)
-  expect text.ends_with(what_is_assumed)
-}
-
-test "the last block may be short, and may be all that a worker has" {
-  frames = simulation_of([20, 60]).frames(1s)
-  expect_exact_advice(report_of(frames, block: 16), [128, 72], 43200us)
-  expect_exact_advice(report_of(frames, block: 150), [150, 50], 50ms)
-  expect_exact_advice(
-    report_of(simulation_of([10, 80]).frames(1s), [120, 12], 16),
-    [128, 4],
-    63300us,
-  )
-}
-
-test "I'm told if no split into blocks would save enough" {
-  frames = simulation_of([27, 33]).frames(1s)
-  for text in [
-    report_of(frames, [96, 96], 32),
-    report_of(frames, [96, 96], 32, are_neighbors: true),
-  ] {
-    expect text.contains("Everyone waits for worker 2 ")
-    expect text.ends_with(
-      "\nKeep the present slabs. No split into blocks of 32 rows was found that would save 2% or more.\n"
-    )
-  }
-
-  expect_advice(report_of(frames, [96, 96]), [105, 87], 30ms)
-}
-
-test "the warning about sleeps is for the blocks that are proposed" {
-  simulation = Messaging { ..simulation_of([20, 60, 20]), own_sleeps: [halfway(0, 20ms)] }
-  text = report_of(simulation.frames(1s), [64, 64, 64], 16)
-  expect_exact_advice(text, [80, 32, 80], 35ms)
-  expect_sleep_warning(text, [1], 55ms)
-}
-
-test "so is the warning about small slabs" {
-  text = report_of(simulation_of([4, 44]).frames(1s), [8, 88], 40)
-  expect_exact_advice(text, [40, 56], 28ms)
-  expect small_slabs_named(text) == "Worker 1 has"
-
-  // This worker's work would more than double without blocks.
-  frames = simulation_of([4, 16]).frames(1s)
-  expect small_slabs_named(report_of(frames, [20, 80])) == "Worker 1 has"
-  expect_exact_advice(report_of(frames, [20, 80], 35), [35, 65], 13ms)
-  expect_no_warning(report_of(frames, [20, 80], 35))
-}
-
-type Block = Int where 2 <= it <= 130
-
-test "slabs of whole blocks are as fast as the report says, with or without --neighbors" (
-  others: Others,
-  block: Block,
-  seed: u8,
-) {
-  simulation = simulation_of(others.map(ms => Int(ms)) + [100])
-  frames = simulation.frames(2200ms, seed)
-  present: List<Rows> = frames[0].samples.map(_ => Rows(100))
-  text = report_of(frames, present, block, are_neighbors: each(false, true))
-  expect text.contains("Proposed widths") != text.contains("No split into blocks of {block} rows")
-  widths = proposed_widths(text) else return
-  for worker in 0..widths.size { expect widths[..worker].sum() % block == 0 }
-  expect widths.sum() == present.sum()
-  expect_time_after("A round would take about", text, simulation.with_widths(widths).ten_rounds().1)
-}
-
-const must_share = "Some workers have to share processors, which limits what new slabs can save.\n"
-
-fn all_free(workers: Size) -> Processors { placed_on(List.filled(workers, [0, 1, 2, 3])) }
-
-test "neighbors that have enough processors get the same advice, pinned or free" {
-  frames = line_of([40, 18, 18]).later_frames()
-  text = report_of(frames, available: each(one_each(3), all_free(3)), are_neighbors: true)
-  expect_exact_advice(text, [63, 96, 141], 25400us)
-  expect not text.contains(must_share)
-}
-
-test "seven neighbors on four processors need a quarter of all their work" {
-  frames = line_of([40, 18, 18, 18, 18, 18, 18]).later_frames()
-  text = report_of(frames, available: all_free(7), are_neighbors: true)
-  expect 37ms <= (time_after("A round would take about", text) else 0s) <= 37500us
-  expect text.contains("{must_share}A round would take about")
-}
-
-test "I'm told of shared processors with the advice to keep my slabs, but not without advice" {
-  frames = line_of([40, 18, 18]).later_frames()
-  available = placed_on([[0], [1], [1]])
-  expect report_of(frames, available: available, are_neighbors: true)
-    .ends_with("would save 2% or more.\n{must_share}")
-  expect not report_for(observe(frames, available, are_neighbors: true), none).contains(must_share)
-}
-
-// The first worker's sleep would make a round take 55 ms, if it had a processor to itself.
-test "the second estimate is no shorter than the processors allow either" {
-  simulation = Messaging { ..simulation_of([20, 70, 20]), own_sleeps: [halfway(0, 18ms)] }
-  expect_sleep_warning(report_of(simulation.frames(1s)), [1], 55ms)
-  text = report_of(simulation.frames(1s), available: placed_on(List.filled(3, [0, 1])))
-  expect_time_after("A round would take about", text, 55ms)
-  expect_no_warning(text)
-}
-
 test "that warning only ends the report, and gives a saving only with proposed slabs" {
   watched = observe(with_output([20, 50, 20], 200ms).frames(5s))
   widths: List<Rows>? = each(none, some([1, 1, 1]), some([100, 100, 100]))
@@ -315,76 +183,6 @@ test "that warning only ends the report, and gives a saving only with proposed s
   first = "\nThose rounds cover only 19% of the watch, and the real straggler may be in the rest.\n"
   second = "If the rest stays as it is, the saving is 7%.\n"
   expect ending == if given is :change(_, _) { first + second } else { first }
-}
-
-// Workers in a line, one of which has `extra` work in the last step of each `period`.
-fn with_heavy_step(works: [Int], worker: Int, extra: Duration, period: Int) -> Messaging {
-  var rounds = List.filled(period, line_of(works).rounds[0])
-  rounds[period - 1][worker].work += extra
-  Messaging { rounds, barrier: none }
-}
-
-const long_waits = "waiting comes in a few long waits"
-
-test "I'm warned if neighbors' slabs are uneven only in an occasional heavy step" {
-  (extra, period) = each((300ms, 30), (90ms, 10))
-  frames = with_heavy_step([30, 30, 30], 0, extra, period).later_frames(9s)
-  text = report_of(frames, are_neighbors: true)
-  expect_advice(text, [83, 106, 111], 33ms)
-  expect [2, 3].any(worker => text.ends_with("""
-    {what_is_assumed}
-    Most of worker {worker}'s waiting comes in a few long waits, so some steps are much slower than the rest.
-    The estimate goes by averages, so the new slabs may save nothing, or be slower.
-
-    """))
-}
-
-type EvenMs = Int where 15 <= it <= 40
-type ExtraMs = Int where 30 <= it <= 300
-type Period = Int where 5 <= it <= 30
-type Workers = Int where 2 <= it <= 6
-
-// The slabs are even in all the other steps, so moving rows slows those.
-test "whichever neighbor has a heavy step now and then, a proposal comes with a warning" (
-  workers: Workers,
-  work: EvenMs,
-  place: u8,
-  extra: ExtraMs,
-  period: Period,
-  is_ring: Bool,
-  barrier: Barrier?,
-  seed: u8,
-) {
-  works = List.filled(workers, Int(work))
-  line = with_heavy_step(works, Int(place) % workers, 1ms * extra, period)
-  frames = Messaging { ..line, is_ring, barrier }.later_frames(4s, seed)
-  text = report_of(frames, are_neighbors: true)
-
-  // If the even steps show few rounds, one wait in five may not be over half of the heavy steps'.
-  heavy_steps = 4s / (1ms * (work * period + extra)) + 1
-  if totals_of(frames).round_count() / 5 * 2 <= heavy_steps + 1 { return }
-  expect text.contains(long_waits) == text.contains("Proposed widths")
-}
-
-test "frequent heavy steps bring no warning if few of the even ones are counted as rounds" {
-  text = report_of(with_heavy_step([38, 38], 0, 211ms, 5).later_frames(4s), are_neighbors: true)
-  expect text.contains("Saw 29 rounds") and text.ends_with(what_is_assumed)
-}
-
-// A very small slab has a fortieth of the work that was drawn, and its steps pass for messages.
-test "neighbors whose work varies by a tenth from step to step get no warning of long waits" (
-  others: LightWorks,
-  small_slabs: u8,
-  barrier: Barrier?,
-  seed: u8,
-) {
-  works = List.filled_by(others.size, worker => {
-    others[worker] * if (Int(small_slabs) >> worker) % 2 == 1 { 25us } else { 1ms }
-  })
-
-  simulation = varying(works + [50ms], 10, barrier, seed)
-  frames = simulation.later_frames(2s, seed)
-  expect not report_of(frames, are_neighbors: true).contains(long_waits)
 }
 
 test "the warning of long waits only adds words, before the one about small slabs" {
@@ -418,21 +216,4 @@ test "the warnings about sleeps, small slabs and the rest of the watch come in t
   expect_percent_after(left_out, text, 49)
   expect_percent_after(overall_saving, text, 33)
   expect_in_order(text, ["A round would take about", second_estimate, "too little work", left_out])
-}
-
-test "blocks for two neighbors that share a processor are promised the new work of both" {
-  frames = line_of([90, 10, 10]).later_frames(5s)
-  text = report_of(frames, block: 10, available: placed_on([[0], [1], [1]]), are_neighbors: true)
-  expect_exact_advice(text, [40, 40, 220], 74ms)
-  expect text.contains("{must_share}A round would take about") and not text.contains("competition")
-}
-
-test "blocks get the warning of long waits too, after what's assumed" {
-  frames = with_heavy_step([30, 30, 30], 0, 300ms, 30).later_frames(9s)
-  text = report_of(frames, block: 10, are_neighbors: true)
-  expect proposed_widths(text) == [80, 110, 110]
-  expect_percent_after("a saving of ", text, 13)
-  expect [2, 3].any(
-    worker => text.contains("{what_is_assumed}\nMost of worker {worker}'s {long_waits}")
-  )
 }

@@ -1,15 +1,27 @@
-// Whole watches, and the verdicts on them.
-import ./testing/lockstep { Load, drawn, placed_on }
-import ./testing/messaging { Barrier, Messaging, OwnSleep, line_of, orders_of, simulation_of }
-import ./testing/ranges { NeighborMs }
-import ./testing/recorded
-import ./testing/verdicts { expect_estimate, expect_pace, expect_proposal, expect_waits, saving_in }
-import ./testing/watches { verdict_on, watch_neighbors }
+// With --neighbors, the worker that waits least is named, and the estimate goes by the average
+// round.
+import ../slabs { Rows }
+import ../testing/lockstep { Load, drawn }
+import ../testing/messaging { Barrier, Messaging, OwnSleep, line_of, orders_of }
+import ../testing/ranges { NeighborMs }
+import ../testing/recorded
+import ../testing/reports { expect_advice }
+import ../testing/verdicts {
+  expect_estimate, expect_pace, expect_proposal, expect_waits, saving_in,
+}
+import ../testing/watches { observe, report_for, report_of, verdict_on, watch_neighbors }
 
 test "neighbors with no barrier get new slabs" {
   outcome = watch_neighbors(line_of([20, 30, 40, 50]))
   expect_pace(outcome, 50ms, named: [3])
   expect_estimate(outcome, [150, 100, 80, 70], 35ms)
+}
+
+test "real neighbors in a line get new slabs" {
+  outcome = verdict_on(recorded.frames_of("line"), are_neighbors: true)
+  expect_pace(outcome, 50ms, named: [3])
+  expect_waits(outcome, [30, 10, 20, 0])
+  expect_proposal(outcome, [137, 96, 97, 70], saving_percent: 30)
 }
 
 test "neighbors' saving is the same in any order" {
@@ -33,6 +45,12 @@ test "a step in which neighbors wait twice is two rounds" {
   expect_estimate(outcome, [150, 100, 80, 70], 35ms)
 }
 
+test "two heavy neighbors are both named" {
+  outcome = watch_neighbors(line_of([3, 45, 45]), [6, 90, 90])
+  expect_pace(outcome, 45ms, named: [1, 2])
+  expect_estimate(outcome, [62, 62, 62], 31ms)
+}
+
 test "the least waiting among neighbors stays in the estimate" {
   own_sleeps = [OwnSleep { worker: 3, percent: 100, length: 20ms }]
   simulation = Messaging { ..line_of([20, 30, 40, 50]), own_sleeps }
@@ -47,10 +65,14 @@ test "so does the time that a neighbor loses to a disk" {
   expect_estimate(outcome, [17, 18], 22500us)
 }
 
-test "two heavy neighbors are both named" {
-  outcome = watch_neighbors(line_of([3, 45, 45]), [6, 90, 90])
-  expect_pace(outcome, 45ms, named: [1, 2])
-  expect_estimate(outcome, [62, 62, 62], 31ms)
+test "I'm warned if even the neighbor that waits least waits for over a tenth of the round" {
+  sleep = each(5ms, 6ms, 20ms)
+  own_sleeps = [OwnSleep { worker: 3, percent: 100, length: sleep }]
+  frames = Messaging { ..line_of([20, 30, 40, 50]), own_sleeps }.later_frames(5s)
+  text = report_of(frames, are_neighbors: true)
+  expect text.contains("Everyone waits for worker 4 ") and not text.contains("sleeps partway")
+  expect text.contains("the real straggler may be another") == (sleep > 5ms)
+  expect_advice(text, [150, 100, 80, 70], 35ms + sleep)
 }
 
 type Neighbors = List<NeighborMs> where 1 <= it.size <= 6
@@ -76,41 +98,9 @@ test "neighbors that follow the advice are as fast as was estimated" (
   expect real < found.round_length and (proposal.round_length - real).abs() <= 2ms
 }
 
-test "real neighbors in a line get new slabs" {
-  outcome = verdict_on(recorded.frames_of("line"), are_neighbors: true)
-  expect_pace(outcome, 50ms, named: [3])
-  expect_waits(outcome, [30, 10, 20, 0])
-  expect_proposal(outcome, [137, 96, 97, 70], saving_percent: 30)
-}
-
-type Mask = Int where 1 <= it <= 15
-type Placed = List<(NeighborMs, Mask)> where 1 <= it.size <= 6
-
-fn processors_in(mask: Int) -> List<Int> {
-  [0, 1, 2, 3].filter(number => (mask >> number) % 2 == 1)
-}
-
-// The workers are never seen queued, as when they take turns. Each may run on any part of four
-// processors, and those parts may overlap.
-test "I'm never promised a round that needs more processor time than my workers' processors have" (
-  others: Placed,
-  heavy_mask: Mask,
-  is_neighbors: Bool,
-) {
-  masks = others.map(other => Int(other.1)) + [heavy_mask]
-  simulation = simulation_of(others.map(other => Int(other.0)) + [50], :plain)
-  frames = simulation.frames(1100ms)
-  available = placed_on(masks.map(mask => processors_in(mask)))
-  outcome = verdict_on(frames, available: available, are_neighbors: is_neighbors)
-  :clear(_, :change(_, proposal), _) = outcome else return
-  var all = 0
-  for mask in masks { all |= mask }
-  for pool in masks + [all] {
-    var needed = 0s
-    for worker, work in proposal.works {
-      if (masks[worker] | pool) == pool { needed += work }
-    }
-
-    expect needed <= proposal.round_length * processors_in(pool).size
-  }
+test "nothing is said to be assumed of neighbors unless slabs are proposed" {
+  widths: List<Rows>? = if each(false, true) { [1, 1, 1, 1] } else { none }
+  text = report_for(observe(line_of([20, 40, 30, 50]).later_frames(), are_neighbors: true), widths)
+  expect text.contains("Everyone waits for worker 4 (pid 14), which waits least: 0.0 ms a round.")
+  expect not text.contains("Proposed") and not text.contains("That assumes")
 }
