@@ -1,3 +1,4 @@
+// These go from frames to rounds, and so also test src/release.stet and src/round.stet.
 import ./testing/lockstep { Load, Lockstep, drawn }
 
 fn rounds_in(frames: [Frame]) -> List<Round> {
