@@ -1,4 +1,5 @@
 """Runs the built program, $PROGRAM, on real workers, for the scripts that check its reports."""
+import contextlib
 import os
 import re
 import subprocess
@@ -6,13 +7,109 @@ import sys
 import time
 
 SIMULATION = os.path.join(os.path.dirname(os.path.abspath(__file__)), "lockstep.py")
+THREE, FOUR = "--widths 100,100,100", "--widths 100,100,100,100"
 SLEEPS, SMALL_SLABS = "sleeps partway through a round", "too little work to show a rival"
 SHARING = "Some workers have to share processors"
+ASSUMED = "That assumes that the workers sleep only to wait for each other.\n"
 left_out = []
 
 
 class Disturbed(Exception):
     """The machine is too busy to give the workers their own processors."""
+
+
+def numbers(pattern, text):
+    return [float(number) for number in re.findall(pattern, text, re.MULTILINE)]
+
+
+def figure(pattern):
+    """A Report's property, for the first number that the pattern finds."""
+    return property(lambda report: float(re.search(pattern, report).group(1)))
+
+
+class Report(str):
+    """What the watcher printed. Times are in milliseconds, and workers are numbered from 1."""
+
+    round_length = figure(r"rounds of ([\d.]+) ms")
+    estimate = figure(r"A round would take about ([\d.]+) ms")
+    saving = figure(r"a saving of (\d+)%")
+    sleeper = figure(r"That takes worker (\d+)'s sleeps")
+    second_estimate = figure(r"own, a round would take about ([\d.]+) ms")
+    long_waiter = figure(r"Most of worker (\d+)'s waiting")
+    covered = figure(r"cover only (\d+)% of the watch")
+    overall_saving = figure(r"stays as it is, the saving is (\d+)%\.\n$")
+
+    @property
+    def stragglers(self):
+        return sorted(numbers(r"waits? for worker (\d+)", self))
+
+    @property
+    def waits(self):
+        return numbers(r"^ +\d+ +\d+ +\S+ ms +\S+ ms +(\S+) ms", self)
+
+    @property
+    def widths(self):
+        proposed = re.search(r"Proposed widths: (.*)\n", self)
+        return proposed and [int(rows) for rows in proposed.group(1).split(",")]
+
+    @property
+    def new_works(self):
+        return numbers(r"^(?: +\d+){5} +(\S+) ms$", self)
+
+
+def expect_near(found, expected, within):
+    """Takes two numbers, or two lists of them."""
+    pairs = zip(found, expected, strict=True) if isinstance(expected, list) else [(found, expected)]
+    assert all(abs(one - other) <= within for one, other in pairs), (found, expected, within)
+
+
+def expect_rounds(report, length, stragglers, within):
+    expect_near(report.round_length, length, within)
+    assert report.stragglers == stragglers
+
+
+def expect_advice(report, widths, rows_within, *, estimate=None, saving=None):
+    """Allows 2 ms on an estimate, and 5 points on a saving."""
+    expect_near(report.widths, widths, rows_within)
+    if estimate is not None:
+        expect_near(report.estimate, estimate, 2)
+    if saving is not None:
+        expect_near(report.saving, saving, 5)
+
+
+def expect_sleep_warning(report, workers, length, within):
+    assert report.sleeper in workers and SLEEPS in report
+    expect_near(report.second_estimate, length, within)
+
+
+def expect_sound(code, report, options):
+    """Checks the rules that hold whatever else the machine is doing."""
+    assert code == (1 if "No rebalancing is offered" in report else 0), report
+    after = report.widths
+    if not after:
+        assert SLEEPS not in report and SMALL_SLABS not in report, report
+        return
+    before = [int(rows) for rows in re.search(r"--widths (\S+)", options).group(1).split(",")]
+    assert code == 0 and report.saving >= 2, report
+    assert len(after) == len(before) and sum(after) == sum(before) and min(after) >= 1, report
+    assert (ASSUMED in report) == ("--neighbors" in options), report
+    if block := re.search(r"--block (\d+)", options):
+        assert all(rows % int(block.group(1)) == 0 for rows in after[:-1]), report
+    for worker in re.findall(r"^ +(\d+) .*\d  competition$", report, re.MULTILINE):
+        assert after[int(worker) - 1] == before[int(worker) - 1], report
+
+
+@contextlib.contextmanager
+def workers_of(simulation):
+    """Gives the workers' IDs, while they run. A + separates the arguments of separate jobs."""
+    with contextlib.ExitStack() as jobs:
+        outputs = []
+        for arguments in simulation.split("+"):
+            command = [sys.executable, SIMULATION, *arguments.split()]
+            job = jobs.enter_context(subprocess.Popen(command, stdout=subprocess.PIPE, text=True))
+            jobs.callback(job.terminate)
+            outputs.append(job.stdout)
+        yield [pid for output in outputs for pid in output.readline().split()]
 
 
 def queued_share(pid):
@@ -21,50 +118,27 @@ def queued_share(pid):
     return queued / max(work, 1)
 
 
-def expect_sound(code, report, options):
-    """Checks the rules that hold whatever else the machine is doing."""
-    assert code == (1 if "No rebalancing is offered" in report else 0), report
-    proposed = re.search(r"Proposed widths: (.*)", report)
-    if not proposed:
-        assert SLEEPS not in report and SMALL_SLABS not in report, report
-        return
-    before = [int(rows) for rows in re.search(r"--widths (\S+)", options).group(1).split(",")]
-    after = [int(rows) for rows in proposed.group(1).split(",")]
-    assert code == 0 and number(r"a saving of (\d+)%", report) >= 2, report
-    assert len(after) == len(before) and sum(after) == sum(before) and min(after) >= 1, report
-    if block := re.search(r"--block (\d+)", options):
-        assert all(rows % int(block.group(1)) == 0 for rows in after[:-1]), report
-    for worker in re.findall(r"^ +(\d+) .*\d  competition$", report, re.MULTILINE):
-        assert after[int(worker) - 1] == before[int(worker) - 1], report
-
-
-def watch(simulation, options, undisturbed=(), delay=0):
-    """Returns the watcher's exit code and report, for a watch that begins after `delay` seconds.
+def watch(simulation, options, undisturbed=None, code=0, delay=0.5):
+    """Returns the report of a watch that begins after `delay` seconds, and exits with `code`.
 
     Other programs on this machine are real rivals, and would change the right answer. So a run is
-    repeated if the kernel says that one of the `undisturbed` workers had a rival. Once that has
-    failed to help, later runs aren't repeated.
+    repeated if the kernel says that one of the `undisturbed` workers had a rival. By default that's
+    all of them. Once that has failed to help, later runs aren't repeated.
     """
     for _ in range(1 if any("disturbed" in reason for reason in left_out) else 4):
-        command = [sys.executable, SIMULATION, *simulation.split()]
-        with subprocess.Popen(command, stdout=subprocess.PIPE, text=True) as workers:
-            try:
-                pids = workers.stdout.readline().split()
-                time.sleep(delay)
-                command = [os.environ["PROGRAM"], *pids, *options.split()]
-                result = subprocess.run(command, stdout=subprocess.PIPE, text=True, timeout=25)
-                is_quiet = all(queued_share(pids[worker - 1]) < 0.08 for worker in undisturbed)
-            finally:
-                workers.terminate()
-        expect_sound(result.returncode, result.stdout, options)
+        with workers_of(simulation) as pids:
+            time.sleep(delay)
+            command = [os.environ["PROGRAM"], *pids, *options.split()]
+            result = subprocess.run(command, stdout=subprocess.PIPE, text=True, timeout=25)
+            alone = pids if undisturbed is None else [pids[worker - 1] for worker in undisturbed]
+            is_quiet = all(queued_share(pid) < 0.08 for pid in alone)
+        report = Report(result.stdout)
+        expect_sound(result.returncode, report, options)
         if is_quiet:
-            print(result.stdout)
-            return result.returncode, result.stdout
+            print(report)
+            assert result.returncode == code
+            return report
     raise Disturbed
-
-
-def number(pattern, report):
-    return float(re.search(pattern, report).group(1))
 
 
 def attempt(processors, case, *arguments):
@@ -76,3 +150,14 @@ def attempt(processors, case, *arguments):
         case(*arguments)
     except Disturbed:
         left_out.append(f"{case.__name__} was disturbed by other programs")
+
+
+def finish():
+    """Names any cases that were left out. That's a skip under `stet test`, and otherwise a failure."""
+    if not left_out:
+        return
+    message = "the other cases passed, but " + ", ".join(dict.fromkeys(left_out))
+    if "SKIP_FILE" not in os.environ:
+        sys.exit(message)
+    with open(os.environ["SKIP_FILE"], "w") as file:
+        file.write(message)
