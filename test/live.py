@@ -12,6 +12,7 @@ SLEEPS, SMALL_SLABS = "sleeps partway through a round", "too little work to show
 SHARING = "Some workers have to share processors"
 ASSUMED = "That assumes that the workers sleep only to wait for each other.\n"
 left_out = []
+stolen_share = 0  # of the machine's time, during the latest watch that was sound
 
 
 class Disturbed(Exception):
@@ -118,6 +119,12 @@ def queued_share(pid):
     return queued / max(work, 1)
 
 
+def stolen_seconds():
+    """The time that a hypervisor has taken from the average processor."""
+    with open("/proc/stat") as file:
+        return int(file.readline().split()[8]) / os.sysconf("SC_CLK_TCK") / os.cpu_count()
+
+
 def watch(simulation, options, undisturbed=None, code=0, delay=0.5):
     """Returns the report of a watch that begins after `delay` seconds, and exits with `code`.
 
@@ -125,16 +132,21 @@ def watch(simulation, options, undisturbed=None, code=0, delay=0.5):
     repeated if the kernel says that one of the `undisturbed` workers had a rival. By default that's
     all of them. Once that has failed to help, later runs aren't repeated.
     """
+    global stolen_share
+    stolen_share = 0
     for _ in range(1 if any("disturbed" in reason for reason in left_out) else 4):
         with workers_of(simulation) as pids:
             time.sleep(delay)
             command = [os.environ["PROGRAM"], *pids, *options.split()]
+            began, stolen_before = time.monotonic(), stolen_seconds()
             result = subprocess.run(command, stdout=subprocess.PIPE, text=True, timeout=25)
+            stolen = (stolen_seconds() - stolen_before) / (time.monotonic() - began)
             alone = pids if undisturbed is None else [pids[worker - 1] for worker in undisturbed]
             is_quiet = all(queued_share(pid) < 0.08 for pid in alone)
         report = Report(result.stdout)
         expect_sound(result.returncode, report, options)
         if is_quiet:
+            stolen_share = stolen
             print(report)
             assert result.returncode == code
             return report
@@ -142,14 +154,23 @@ def watch(simulation, options, undisturbed=None, code=0, delay=0.5):
 
 
 def attempt(processors, case, *arguments):
-    """A case that can't be judged on this machine is noted, and doesn't stop the others."""
+    """A case that can't be judged on this machine is noted, and doesn't stop the others.
+
+    A hypervisor makes the rounds truly longer, with no queueing to show for it. So a case that fails
+    while over 2% of the time is stolen gets up to five tries, and still has to pass one.
+    """
     if len(os.sched_getaffinity(0)) < processors:
         left_out.append(f"{case.__name__} needs {processors} processors")
         return
-    try:
-        case(*arguments)
-    except Disturbed:
-        left_out.append(f"{case.__name__} was disturbed by other programs")
+    for tries_left in reversed(range(5)):
+        try:
+            return case(*arguments)
+        except Disturbed:
+            return left_out.append(f"{case.__name__} was disturbed by other programs")
+        except AssertionError:
+            print(f"{case.__name__} failed, with {stolen_share:.1%} of the time stolen")
+            if stolen_share <= 0.02 or not tries_left:
+                raise
 
 
 def finish():
