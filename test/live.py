@@ -2,9 +2,10 @@
 import contextlib
 import os
 import re
-import subprocess
 import sys
 import time
+from pathlib import Path
+from subprocess import PIPE, Popen
 
 SIMULATION = os.path.join(os.path.dirname(os.path.abspath(__file__)), "lockstep.py")
 THREE, FOUR = "--widths 100,100,100", "--widths 100,100,100,100"
@@ -31,6 +32,8 @@ def figure(pattern):
 class Report(str):
     """What the watcher printed. Times are in milliseconds, and workers are numbered from 1."""
 
+    errors = ""  # what went to standard error
+    seconds = figure(r"workers for ([\d.]+) s")
     round_length = figure(r"rounds of ([\d.]+) ms")
     estimate = figure(r"A round would take about ([\d.]+) ms")
     saving = figure(r"a saving of (\d+)%")
@@ -85,7 +88,7 @@ def expect_sleep_warning(report, workers, length, within):
 
 def expect_sound(code, report, options):
     """Checks the rules that hold whatever else the machine is doing."""
-    assert code == (1 if "No rebalancing is offered" in report else 0), report
+    assert code == (1 if "No rebalancing is offered" in report else 0), report + report.errors
     after = report.widths
     if not after:
         assert SLEEPS not in report and SMALL_SLABS not in report, report
@@ -102,12 +105,19 @@ def expect_sound(code, report, options):
 
 @contextlib.contextmanager
 def workers_of(simulation):
-    """Gives the workers' IDs, while they run. A + separates the arguments of separate jobs."""
+    """Gives the workers' IDs, while they run.
+
+    `simulation` has lockstep.py's arguments, with a + between those of separate jobs. Or else it's
+    the Path of another program that prints its workers' IDs.
+    """
+    if isinstance(simulation, Path):
+        commands = [[simulation]]
+    else:
+        commands = [[sys.executable, SIMULATION, *job.split()] for job in simulation.split("+")]
     with contextlib.ExitStack() as jobs:
         outputs = []
-        for arguments in simulation.split("+"):
-            command = [sys.executable, SIMULATION, *arguments.split()]
-            job = jobs.enter_context(subprocess.Popen(command, stdout=subprocess.PIPE, text=True))
+        for command in commands:
+            job = jobs.enter_context(Popen(command, stdout=PIPE, text=True))
             jobs.callback(job.terminate)
             outputs.append(job.stdout)
         yield [pid for output in outputs for pid in output.readline().split()]
@@ -125,8 +135,24 @@ def stolen_seconds():
         return int(file.readline().split()[8]) / os.sysconf("SC_CLK_TCK") / os.cpu_count()
 
 
-def watch(simulation, options, undisturbed=None, code=0, delay=0.5):
+def run_watcher(pids, options, meanwhile):
+    command = [os.environ["PROGRAM"], *pids, *options.split()]
+    with Popen(command, stdout=PIPE, stderr=PIPE, text=True) as watcher:
+        try:
+            if meanwhile:
+                meanwhile(watcher, pids)
+            printed, errors = watcher.communicate(timeout=25)
+        finally:
+            watcher.kill()
+    report = Report(printed)
+    report.errors = errors
+    return watcher.returncode, report
+
+
+def watch(simulation, options, undisturbed=None, code=0, delay=0.5, meanwhile=None):
     """Returns the report of a watch that begins after `delay` seconds, and exits with `code`.
+
+    `meanwhile` is called with the watcher's process and the workers' IDs, once it has started.
 
     Other programs on this machine are real rivals, and would change the right answer. So a run is
     repeated if the kernel says that one of the `undisturbed` workers had a rival. By default that's
@@ -137,18 +163,16 @@ def watch(simulation, options, undisturbed=None, code=0, delay=0.5):
     for _ in range(1 if any("disturbed" in reason for reason in left_out) else 4):
         with workers_of(simulation) as pids:
             time.sleep(delay)
-            command = [os.environ["PROGRAM"], *pids, *options.split()]
             began, stolen_before = time.monotonic(), stolen_seconds()
-            result = subprocess.run(command, stdout=subprocess.PIPE, text=True, timeout=25)
+            exit_code, report = run_watcher(pids, options, meanwhile)
             stolen = (stolen_seconds() - stolen_before) / (time.monotonic() - began)
             alone = pids if undisturbed is None else [pids[worker - 1] for worker in undisturbed]
             is_quiet = all(queued_share(pid) < 0.08 for pid in alone)
-        report = Report(result.stdout)
-        expect_sound(result.returncode, report, options)
+        expect_sound(exit_code, report, options)
         if is_quiet:
             stolen_share = stolen
-            print(report)
-            assert result.returncode == code
+            print(report, report.errors, sep="")
+            assert exit_code == code
             return report
     raise Disturbed
 
@@ -156,8 +180,8 @@ def watch(simulation, options, undisturbed=None, code=0, delay=0.5):
 def attempt(processors, case, *arguments):
     """A case that can't be judged on this machine is noted, and doesn't stop the others.
 
-    A hypervisor makes the rounds truly longer, with no queueing to show for it. So a case that fails
-    while over 2% of the time is stolen gets up to five tries, and still has to pass one.
+    A hypervisor makes the rounds truly longer, with no queueing to show for it. So a case that
+    fails while over 2% of the time is stolen gets up to five tries, and still has to pass one.
     """
     if len(os.sched_getaffinity(0)) < processors:
         left_out.append(f"{case.__name__} needs {processors} processors")
@@ -174,7 +198,7 @@ def attempt(processors, case, *arguments):
 
 
 def finish():
-    """Names any cases that were left out. That's a skip under `stet test`, and otherwise a failure."""
+    """Names any cases that were left out. That's a skip under `stet test`, or else a failure."""
     if not left_out:
         return
     message = "the other cases passed, but " + ", ".join(dict.fromkeys(left_out))
