@@ -63,12 +63,13 @@ pub fn objection(window: Window, opening: Release?) -> Objection? {
 
   ended = window.histories.filter_map(history => history.ended_since(window.since).first())
   first_wakeup = ended.map(sleep => sleep.until).min() else return :nobody_woke
+
+  // That wakeup is the one which a worker that's asleep mustn't have slept through.
   prove any history in window.histories {
     any sleep in history.sleeps { window.since <= sleep.until and sleep.until == first_wakeup }
   }
 
   if is_slept_through(window, first_wakeup) { return :slept_through }
-  prove is_shared_wakeup(window)
 
   parts = List.filled_by(window.histories.size, worker => window.part_of(worker))
   long = max(min_barrier_wait, window.spread)

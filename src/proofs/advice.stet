@@ -131,6 +131,8 @@ pub proof fn average_round_is_longest_need(found: Diagnosis, timing: Timing, pro
   }
 
   spec workers = range_list(0, found.workers.size)
+
+  // The one round has all of the busy time, and so gets the whole delay.
   prove every index in workers {
     moved_finish(found, timing, proposal.works, index)
       == needed_micros(found, proposal.works, index)
