@@ -90,7 +90,7 @@ type BriefMicros = Int where 20 <= it <= 3500
 type BriefWorks = List<BriefMicros> where 2 <= it.size <= 6
 type Percent = Int where 0 <= it <= 20
 
-// These keep clear of README.md's limit on a nearly even balance, by having one slab with at most
+// These keep clear of LIMITS.md's limit on a nearly even balance, by having one slab with at most
 // half of the heaviest one's work.
 test "brief rounds are never taken for long ones" (
   micros: BriefWorks,

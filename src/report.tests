@@ -166,7 +166,7 @@ test "the warnings about sleeps, small slabs and the rest of the watch come in t
     simulation.own_sleeps.push(OwnSleep { ..halfway(0, 25ms), only_round: step * 2 })
   }
 
-  // With some seeds a step's output is joined to its round, which is one of README.md's limits.
+  // With some seeds a step's output is joined to its round, as LIMITS.md says.
   text = report_of(simulation.frames(5s, seed: 2))
   expect_time_after("A round would take about", text, 29ms)
   expect_sleep_warning(text, [1], 53ms)

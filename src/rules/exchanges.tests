@@ -64,7 +64,7 @@ fn seems_two_barriers(steps: [Step], barrier: Barrier) -> Bool {
 }
 
 // Watches workers that exchange edges partway through a step of 100 ms. Returns none only in the
-// two cases where README.md doesn't promise the true rounds.
+// two cases where LIMITS.md doesn't promise the true rounds.
 fn watch_exchange(works: [Int], percent: Int, barrier: Barrier, seed: Int) -> Verdict? {
   steps = steps_of(works, percent)
   if seems_two_barriers(steps, barrier) { return none }

@@ -124,8 +124,8 @@ fn Sleeper.seems_out_of_step(self, finishes: [Duration]) -> Bool {
   finishes_near(@woke(), finishes) > 0 and finishes_near(@finish(), finishes) > 1
 }
 
-// These keep clear of README.md's limits. Fewer than half of the workers sleep, a few samples of
-// work follow each sleep, and the worker with 2 ms of work waits through its end.
+// These keep clear of the limits in LIMITS.md. Fewer than half of the workers sleep, a few samples
+// of work follow each sleep, and the worker with 2 ms of work waits through its end.
 test "whoever sleeps partway, the new slabs are as fast as the report's last estimate says" (
   sleepers: Sleepers,
   others: Others,
