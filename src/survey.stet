@@ -193,7 +193,13 @@ fn Survey.add_round(edit self, round: Round) {
   work = round.work() + round.message_work
   match quality_of(round) {
     :brief => @brief_work += work
-    :disorderly => @disorderly_work += work
+    :disorderly => {
+      @disorderly_work += work
+
+      // The prover finds this by itself, but only after a long search.
+      prove @found.filter(each => is_disorderly(each))
+        == before.filter(each => is_disorderly(each)) + [round]
+    }
     :clear => {
       @clear_work += work
       spec clear_before = before.filter(each => is_clear(each))
